@@ -1,0 +1,30 @@
+// Times of day and measurements. Each one's range is part of its type, so it's checked once, where
+// it's read from a request or from the disk.
+
+pub const minutes_per_day = 1_440
+
+pub type Minute = Int where 0 <= it < minutes_per_day  // Counted from midnight.
+pub type Radiation = Int where 0 <= it <= 2_000        // In W/m². Full sun is about 1,000.
+
+// Reads hours and minutes, such as "7:30" or "07:30", as a number of minutes.
+pub fn parse_minutes(word: Str) -> Int? {
+  (hours_text, rest) = word.cut(':')
+  minutes_text = try rest
+  if hours_text.size > 2 or minutes_text.size != 2 { return none }
+  hours = try hours_text.parse_digits(10)
+  minutes = try minutes_text.parse_digits(10)
+  if minutes < 60 { hours * 60 + minutes } else { none }
+}
+
+pub fn clock_text(minutes: Int) -> Text {
+  require minutes >= 0
+
+  "{(minutes / 60).zero_pad(2)}:{(minutes % 60).zero_pad(2)}"
+}
+
+expect parse_minutes("7:30") == 450
+expect ["", "730", "7:3", ":30", "7:60", "-7:30", "007:30"].all(word => parse_minutes(word) is none)
+
+test "a time reads back as it's written" (minute: Minute) {
+  expect parse_minutes(clock_text(minute)) == minute
+}
