@@ -6,6 +6,11 @@ pub const minutes_per_day = 1_440
 pub type Minute = Int where 0 <= it < minutes_per_day  // Counted from midnight.
 pub type Radiation = Int where 0 <= it <= 2_000        // In W/m². Full sun is about 1,000.
 
+// Temperatures are in tenths of a degree Celsius.
+pub type Temperature = Int where 0 <= it <= 500
+pub type Boost = Int where -200 <= it <= 200   // What full brightness adds to a Temperature.
+pub type Target = Int where -200 <= it <= 700  // A Temperature with some or all of its Boost.
+
 // Reads hours and minutes, such as "7:30" or "07:30", as a number of minutes.
 pub fn parse_minutes(word: Str) -> Int? {
   (hours_text, rest) = word.cut(':')

@@ -1,0 +1,25 @@
+// The supplied times of sunrise and sunset.
+import time { Date }
+import ./units { Minute }
+
+pub data Daylight { sunrise: Minute, sunset: Minute } where sunrise < sunset
+
+// A period can start on the other side of midnight from the sunrise or sunset that it's tied to, so
+// a day's targets depend on the daylight of the days around it.
+pub data Window { two_before: Daylight, before: Daylight, today: Daylight, after: Daylight }
+
+pub data Calendar { days: Map<Date, Daylight> = Map() }
+
+// Returns none if the date hasn't been supplied. Where the supplied days end, the last one repeats.
+pub fn Calendar.window(self, date: Date) -> Window? {
+  claim result?.today == @days.get(date)
+
+  today = try @days.get(date)
+  after = @near(date, 1) else today
+  before = @near(date, -1) else return Window { two_before: today, before: today, today, after }
+  Window { two_before: @near(date, -2) else before, before, today, after }
+}
+
+fn Calendar.near(self, date: Date, days_later: Int) -> Daylight? {
+  @days.get(try date.plus_days(days_later))
+}

@@ -1,0 +1,15 @@
+fn march(day: Int) -> Date { Date.of(2027, 3, day) else panic("March has that day") }
+
+// Each supplied day's sunrise is its number, so the result shows whose daylight the window has.
+fn window_days(supplied: [Minute], day: Int) -> List<Int> {
+  days = Map.of(supplied, each => (march(each), Daylight { sunrise: each, sunset: 1_000 }))
+  window = Calendar { days }.window(march(day)) else return []
+  [window.two_before.sunrise, window.before.sunrise, window.today.sunrise, window.after.sunrise]
+}
+
+test "a window has the days around it, and repeats the last one where they end" {
+  expect window_days([1, 2, 3, 4, 5], 3) == [1, 2, 3, 4]
+  expect window_days([2, 3], 3) == [2, 2, 3, 3]
+  expect window_days([1, 3, 4], 3) == [3, 3, 3, 4]
+  expect window_days([1, 2, 4], 3) == []
+}

@@ -1,0 +1,28 @@
+// A shared schedule's settings.
+import ./daylight { Daylight }
+import ./units { Boost, Minute, Temperature }
+
+pub type Name = Text where is_name(it)
+
+fn is_name(text: Str) -> Bool {
+  1 <= text.size <= 32 and text.bytes.all(c => c is 'a'..='z' | '0'..='9' | '-')
+}
+
+// These are in minutes. The limit on an Offset is why a daylight.Window has the days that it has.
+pub type Offset = Int where -720 <= it <= 720
+pub type Ramp = Int where 0 <= it <= 720
+
+pub type Start = clock(Minute) | sunrise(Offset) | sunset(Offset)
+
+// Returns the minutes since that day's midnight, which may fall on the day before or after.
+pub fn Start.on(self, daylight: Daylight) -> Int {
+  match self {
+    :clock(minute) => minute
+    :sunrise(offset) => daylight.sunrise + offset
+    :sunset(offset) => daylight.sunset + offset
+  }
+}
+
+// From its start, a period takes `ramp` minutes to move the target from the previous period's to
+// its own, which then holds until the next one starts.
+pub data Period { name: Name, start: Start, ramp: Ramp, temp: Temperature, boost: Boost }
