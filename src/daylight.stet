@@ -4,6 +4,8 @@ import ./units { Minute }
 
 pub data Daylight { sunrise: Minute, sunset: Minute } where sunrise < sunset
 
+pub fn Daylight.is_sun_up(self, minute: Minute) -> Bool { @sunrise <= minute < @sunset }
+
 // A period can start on the other side of midnight from the sunrise or sunset that it's tied to, so
 // a day's targets depend on the daylight of the days around it.
 pub data Window { two_before: Daylight, before: Daylight, today: Daylight, after: Daylight }

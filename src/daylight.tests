@@ -1,4 +1,4 @@
-fn march(day: Int) -> Date { Date.of(2027, 3, day) else panic("March has that day") }
+import ./samples { march }
 
 // Each supplied day's sunrise is its number, so the result shows whose daylight the window has.
 fn window_days(supplied: [Minute], day: Int) -> List<Int> {

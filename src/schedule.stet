@@ -1,6 +1,6 @@
 // A shared schedule's settings.
 import ./daylight { Daylight }
-import ./units { Boost, Minute, Temperature }
+import ./units { Boost, Margin, Minute, Radiation, Temperature }
 
 pub type Name = Text where is_name(it)
 
@@ -26,3 +26,16 @@ pub fn Start.on(self, daylight: Daylight) -> Int {
 // From its start, a period takes `ramp` minutes to move the target from the previous period's to
 // its own, which then holds until the next one starts.
 pub data Period { name: Name, start: Start, ramp: Ramp, temp: Temperature, boost: Boost }
+
+// A period's boost begins above one radiation, and is complete at the other.
+pub data LightRange { from: Radiation, to: Radiation } where from < to
+
+// Heating and venting each have their own periods, listed in the order that they should start.
+pub data Schedule {
+  margin: Margin = 10,
+  light: LightRange = LightRange { from: 200, to: 600 },
+  heat: List<Period> = [],
+  vent: List<Period> = [],
+}
+
+pub fn Schedule.is_complete(self) -> Bool { @heat.size > 0 and @vent.size > 0 }

@@ -1,11 +1,8 @@
+import ./samples { every_day }
 import ./schedule { Start }
 import ./units { Temperature }
 
 const six_to_six = Daylight { sunrise: 6 * 60, sunset: 18 * 60 }
-
-fn every_day(today: Daylight) -> Window {
-  Window { two_before: today, before: today, today, after: today }
-}
 
 fn period(start: Start, ramp: Ramp, temp: Temperature) -> Period {
   Period { name: "any", start, ramp, temp, boost: 0 }

@@ -10,6 +10,7 @@ pub type Radiation = Int where 0 <= it <= 2_000        // In W/m². Full sun is 
 pub type Temperature = Int where 0 <= it <= 500
 pub type Boost = Int where -200 <= it <= 200   // What full brightness adds to a Temperature.
 pub type Target = Int where -200 <= it <= 700  // A Temperature with some or all of its Boost.
+pub type Margin = Int where 0 <= it <= 200     // How far venting has to stay above heating.
 
 // Reads hours and minutes, such as "7:30" or "07:30", as a number of minutes.
 pub fn parse_minutes(word: Str) -> Int? {

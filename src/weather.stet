@@ -11,3 +11,19 @@ pub fn of(take readings: List<Reading>) -> Weather? {
   in_order = every i in 1..readings.size { readings[i - 1].minute < readings[i].minute }
   if in_order { Weather { readings } } else { none }
 }
+
+// A reading holds until the next one, or the end of the day. Returns none before the first.
+pub fn Weather.radiation_at(self, minute: Minute) -> Radiation? {
+  taken = @readings.partition_point(reading => reading.minute <= minute)
+  if taken == 0 { none } else { @readings[taken - 1].radiation }
+}
+
+test "a reading holds until the next" {
+  record = Weather {
+    readings: [Reading { minute: 5, radiation: 50 }, Reading { minute: 9, radiation: 90 }],
+  }
+
+  expect record.radiation_at(4) is none
+  expect record.radiation_at(5) == 50 and record.radiation_at(8) == 50
+  expect record.radiation_at(9) == 90 and record.radiation_at(1_439) == 90
+}

@@ -1,0 +1,96 @@
+// Works out one day's heating and venting targets, and whether they could work against each other.
+import ./daylight { Daylight, Window }
+import ./schedule { LightRange, Schedule }
+import ./timeline { Level, Timeline }
+import ./units { Margin, Minute, Radiation, Target, minutes_per_day }
+
+pub type Percent = Int where 0 <= it <= 100
+
+pub data Targets { heat: Target, vent: Target }
+
+// A schedule, placed on one day.
+pub data Day {
+  heat: Timeline,
+  vent: Timeline,
+  daylight: Daylight,
+  light: LightRange,
+  margin: Margin,
+}
+
+pub fn Day.new(plan: Schedule, window: Window) -> Day {
+  proved require plan.is_complete()
+  claim result.margin == plan.margin
+
+  Day {
+    heat: Timeline(plan.heat, window),
+    vent: Timeline(plan.vent, window),
+    daylight: window.today,
+    light: plan.light,
+    margin: plan.margin,
+  }
+}
+
+// How much of a boost applies. It's dull at night, whatever was recorded, and when nothing was.
+pub fn Day.brightness(self, minute: Minute, recorded: Radiation?) -> Percent {
+  radiation = recorded else return 0
+  if not @daylight.is_sun_up(minute) or radiation <= @light.from { return 0 }
+  if radiation >= @light.to { return 100 }
+  100 * (radiation - @light.from) / (@light.to - @light.from)
+}
+
+// Every target that the server reports comes from here.
+pub fn Day.targets(self, minute: Minute, radiation: Radiation?) -> Targets {
+  brightness = @brightness(minute, radiation)
+  Targets {
+    heat: boosted(@heat.position(minute).level(), brightness),
+    vent: boosted(@vent.position(minute).level(), brightness),
+  }
+}
+
+fn boosted(level: Level, brightness: Percent) -> Target {
+  timeline.blend(level.dull, level.bright, brightness, 100)
+}
+
+// ## The margin
+
+pub spec fn Day.keeps_margin_at(self, minute: Minute, radiation: Radiation?) -> Bool {
+  targets = @targets(minute, radiation)
+  targets.vent >= targets.heat + @margin
+}
+
+pub spec fn Day.keeps_margin(self) -> Bool {
+  every minute in 0..minutes_per_day {
+    every radiation: Radiation? { @keeps_margin_at(minute, radiation) }
+  }
+}
+
+// A minute and a radiation at which venting is below heating plus the margin.
+pub data Clash { minute: Minute, radiation: Radiation }
+
+pub fn Day.first_clash(self) -> Clash? {
+  // **The margin.** A day passes only if it keeps the margin at every minute, in any weather, and
+  // a clash that's reported is real.
+  claim if result is none { @keeps_margin() }
+  claim if result is some(clash) { not @keeps_margin_at(clash.minute, clash.radiation) }
+
+  for minute in 0..minutes_per_day {
+    if @clashing_radiation(minute) is some(radiation) { return Clash { minute, radiation } }
+  }
+
+  none
+}
+
+// Both targets move in a straight line from dull to bright, so only those two ends need testing.
+fn Day.clashing_radiation(self, minute: Minute) -> Radiation? {
+  claim if result is none {
+    every radiation: Radiation? { @keeps_margin_at(minute, radiation) }
+  }
+
+  claim if result is some(radiation) { not @keeps_margin_at(minute, radiation) }
+
+  heat = @heat.position(minute).level()
+  vent = @vent.position(minute).level()
+  if vent.dull < heat.dull + @margin { return 0 }
+  if @daylight.is_sun_up(minute) and vent.bright < heat.bright + @margin { return @light.to }
+  none
+}
