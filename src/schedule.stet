@@ -39,3 +39,27 @@ pub data Schedule {
 }
 
 pub fn Schedule.is_complete(self) -> Bool { @heat.size > 0 and @vent.size > 0 }
+
+pub type Track = heat | vent
+
+pub fn Schedule.periods(self, track: Track) -> edit List<Period> {
+  match track {
+    :heat => @heat
+    :vent => @vent
+  }
+}
+
+// Heating and venting may each have a period of the same name.
+pub data PeriodId { track: Track, name: Name }
+
+pub PeriodId is Shown {
+  fn text(self) -> Text { "{@track.name} {@name}" }
+}
+
+pub fn Schedule.has(self, id: PeriodId) -> Bool {
+  @periods(id.track).any(period => period.name == id.name)
+}
+
+// One of a period's settings, without and with a value.
+pub type Field = start | ramp | temp | boost
+pub type Setting = start(Start) | ramp(Ramp) | temp(Temperature) | boost(Boost)

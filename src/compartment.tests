@@ -1,0 +1,39 @@
+import ./samples { winter_crop }
+
+const day_heat = PeriodId { track: :heat, name: "day" }
+
+test "an override hides one setting of one period, and the rest follow the schedule" {
+  var north = Compartment { follows: "crop" }, shared = winter_crop()
+  north.override(day_heat, :temp(190))
+  shared.heat[0].temp = 210
+  shared.heat[0].ramp = 30
+
+  plan = north.plan(shared)
+  expect plan.heat[0].temp == 190 and plan.heat[0].ramp == 30
+  expect plan.heat[1] == shared.heat[1] and plan.vent == shared.vent
+}
+
+test "inheriting every setting undoes any overrides" (settings: List<Setting>) {
+  var north = Compartment { follows: "crop" }
+  for setting in settings { north.override(day_heat, setting) }
+  for field in Field.all { north.inherit(day_heat, field) }
+
+  expect north == Compartment { follows: "crop" }
+}
+
+test "inheriting one setting leaves the others" {
+  var north = Compartment { follows: "crop" }
+  north.override(day_heat, :temp(190))
+  north.override(day_heat, :boost(5))
+  north.inherit(day_heat, :temp)
+  expect north.overrides(day_heat) == Overrides { boost: 5 }
+}
+
+test "an override is an orphan if only the other track has its period" {
+  var north = Compartment { follows: "crop" }, shared = winter_crop()
+  north.override(day_heat, :temp(190))
+  expect north.orphans(shared).is_empty()
+
+  _ = shared.heat.remove(0)
+  expect north.orphans(shared) == [day_heat]
+}
