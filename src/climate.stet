@@ -70,7 +70,7 @@ pub data Clash { minute: Minute, radiation: Radiation }
 pub fn Day.first_clash(self) -> Clash? {
   // **The margin.** A day passes only if it keeps the margin at every minute, in any weather, and
   // a clash that's reported is real.
-  claim if result is none { @keeps_margin() }
+  claim (result is none) == @keeps_margin()
   claim if result is some(clash) { not @keeps_margin_at(clash.minute, clash.radiation) }
 
   for minute in 0..minutes_per_day {

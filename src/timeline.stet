@@ -16,7 +16,7 @@ pub data Stint {
 }
 
 // Returns the stints of all the window's days, with each day's in the order that they're listed.
-pub fn stints(periods: [Period], window: Window) -> List<Stint> {
+fn stints(periods: [Period], window: Window) -> List<Stint> {
   claim if periods.size > 0 { result.size > 0 and result[0].start <= 0 }
 
   stints_on(periods, -2, window.two_before)

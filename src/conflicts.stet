@@ -1,0 +1,164 @@
+// Finds the periods of a plan that swap order or work against each other. A plan is a shared
+// schedule, or one with a compartment's overrides laid over it.
+import time { Date }
+import ./climate { Clash, Day, Targets }
+import ./daylight { Calendar, Window }
+import ./schedule { Period, PeriodId, Schedule, Track }
+import ./units { minutes_per_day }
+
+pub type Kind =
+  | swap     // The second period doesn't start after the first.
+  | overlap  // The second period starts before the first one's ramp ends.
+  | clash    // The first heats to within the margin of where the second vents.
+
+pub data Conflict { kind: Kind, first: PeriodId, second: PeriodId }
+
+// These times are in minutes since the day's midnight, and may fall outside the day.
+pub type Evidence =
+  | times(first_start: Int, ramp_end: Int, second_start: Int)
+  | targets(clash: Clash, targets: Targets)
+
+// ## What a sound day is
+
+// Each period starts after the one that's listed before it, and not before that one's ramp ends.
+// The same goes across both midnights, where the first period follows the last.
+pub spec fn are_in_order(periods: [Period], window: Window) -> Bool {
+  first = periods.first() else return true
+  last = periods.last() else return true
+  within_the_day = every i in 1..periods.size {
+    periods[i].start.on(window.today) - periods[i - 1].start.on(window.today)
+      >= max(periods[i - 1].ramp, 1)
+  }
+
+  within_the_day
+    and 1_440 + first.start.on(window.today) - last.start.on(window.before) >= max(last.ramp, 1)
+    and 1_440 + first.start.on(window.after) - last.start.on(window.today) >= max(last.ramp, 1)
+}
+
+pub spec fn is_sound(plan: Schedule, window: Window) -> Bool {
+  plan.is_complete()
+    and are_in_order(plan.heat, window)
+    and are_in_order(plan.vent, window)
+    and Day(plan, window).keeps_margin()
+}
+
+pub spec fn is_sound_on(plan: Schedule, calendar: Calendar, date: Date) -> Bool {
+  window = calendar.window(date) else return true
+  is_sound(plan, window)
+}
+
+// ## One day
+
+data Incident { conflict: Conflict, evidence: Evidence }
+
+fn incidents_on(plan: Schedule, window: Window) -> List<Incident> {
+  proved require plan.is_complete()
+  claim result.is_empty() == is_sound(plan, window)
+
+  bad_handovers(:heat, plan.heat, window)
+    + bad_handovers(:vent, plan.vent, window)
+    + clashes(plan, window)
+}
+
+// Only the day's first clash is reported.
+fn clashes(plan: Schedule, window: Window) -> List<Incident> {
+  proved require plan.is_complete()
+  claim result.is_empty() == Day(plan, window).keeps_margin()
+
+  day = Day(plan, window)
+  clash = day.first_clash() else return []
+  heating = plan.heat[day.heat.position(clash.minute).current.period]
+  venting = plan.vent[day.vent.position(clash.minute).current.period]
+  conflict = Conflict {
+    kind: :clash,
+    first: PeriodId { track: :heat, name: heating.name },
+    second: PeriodId { track: :vent, name: venting.name },
+  }
+
+  [Incident { conflict, evidence: :targets(clash, day.targets(clash.minute, clash.radiation)) }]
+}
+
+// Tests the handover to each of today's periods, and to the first of tomorrow's.
+fn bad_handovers(track: Track, periods: [Period], window: Window) -> List<Incident> {
+  proved require periods.size > 0
+  claim result.is_empty() == are_in_order(periods, window)
+
+  (first, last) = (periods[0], periods[periods.size - 1])
+  var found = List<Incident>()
+  for i in 1..periods.size {
+    (from, to) = (periods[i - 1], periods[i])
+    check_handover(
+      edit found,
+      track,
+      from,
+      from.start.on(window.today),
+      to,
+      to.start.on(window.today),
+    )
+  }
+
+  yesterday = last.start.on(window.before) - minutes_per_day
+  tomorrow = first.start.on(window.after) + minutes_per_day
+  check_handover(edit found, track, last, yesterday, first, first.start.on(window.today))
+  check_handover(edit found, track, last, last.start.on(window.today), first, tomorrow)
+  found
+}
+
+fn check_handover(
+  edit found: List<Incident>,
+  track: Track,
+  from: Period,
+  from_start: Int,
+  to: Period,
+  to_start: Int,
+) {
+  ramp_end = from_start + from.ramp
+  if to_start > from_start and to_start >= ramp_end { return }
+
+  found.push(Incident {
+    conflict: Conflict {
+      kind: if to_start <= from_start { :swap } else { :overlap },
+      first: PeriodId { track, name: from.name },
+      second: PeriodId { track, name: to.name },
+    },
+    evidence: :times(from_start, ramp_end, to_start),
+  })
+}
+
+// ## A season
+
+// The days on which a conflict happens. The evidence is from the first.
+pub data Occurrences { first: Date, last: Date, days: Int, evidence: Evidence }
+
+// Checks a plan on these dates, which should be in order.
+pub fn find(plan: Schedule, calendar: Calendar, dates: [Date]) -> Map<Conflict, Occurrences> {
+  proved require plan.is_complete()
+  claim result.is_empty() == every date in dates { is_sound_on(plan, calendar, date) }
+
+  var found = Map<Conflict, Occurrences>()
+  for done, date in dates {
+    invariant found.is_empty() == every i in 0..done { is_sound_on(plan, calendar, dates[i]) }
+
+    window = calendar.window(date) else continue
+    incidents = incidents_on(plan, window)
+    spec was_empty = found.is_empty()
+    for counted, incident in incidents {
+      invariant found.is_empty() == (was_empty and counted == 0)
+
+      edit seen = found.get_or_insert(incident.conflict, Occurrences {
+        first: date,
+        last: date,
+        days: 1,
+        evidence: incident.evidence,
+      })
+
+      // A handover across midnight can fail at both ends of one day.
+      if seen.last != date {
+        seen.last = date
+        seen.days += 1
+      }
+    }
+  }
+
+  found
+}
