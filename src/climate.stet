@@ -19,6 +19,7 @@ pub data Day {
 
 pub fn Day.new(plan: Schedule, window: Window) -> Day {
   proved require plan.is_complete()
+  claim never panics
   claim result.margin == plan.margin
 
   Day {
@@ -40,6 +41,8 @@ pub fn Day.brightness(self, minute: Minute, recorded: Radiation?) -> Percent {
 
 // Every target that the server reports comes from here.
 pub fn Day.targets(self, minute: Minute, radiation: Radiation?) -> Targets {
+  claim never panics
+
   brightness = @brightness(minute, radiation)
   Targets {
     heat: boosted(@heat.position(minute).level(), brightness),

@@ -36,6 +36,7 @@ pub spec fn are_in_order(periods: [Period], window: Window) -> Bool {
 }
 
 pub spec fn is_sound(plan: Schedule, window: Window) -> Bool {
+  opaque
   plan.is_complete()
     and are_in_order(plan.heat, window)
     and are_in_order(plan.vent, window)

@@ -1,6 +1,9 @@
 // A shared schedule's settings.
+import bytes { Bytes }
 import ./daylight { Daylight }
 import ./units { Boost, Margin, Minute, Radiation, Temperature }
+
+pub const max_periods = 16  // For heating, and again for venting.
 
 pub type Name = Text where is_name(it)
 
@@ -36,13 +39,13 @@ pub data Schedule {
   light: LightRange = LightRange { from: 200, to: 600 },
   heat: List<Period> = [],
   vent: List<Period> = [],
-}
+} where heat.size <= max_periods and vent.size <= max_periods
 
 pub fn Schedule.is_complete(self) -> Bool { @heat.size > 0 and @vent.size > 0 }
 
 pub type Track = heat | vent
 
-pub fn Schedule.periods(self, track: Track) -> edit List<Period> {
+pub fn Schedule.periods(self, track: Track) -> [Period] {
   match track {
     :heat => @heat
     :vent => @vent
@@ -51,6 +54,8 @@ pub fn Schedule.periods(self, track: Track) -> edit List<Period> {
 
 // Heating and venting may each have a period of the same name.
 pub data PeriodId { track: Track, name: Name }
+
+pub PeriodId is Bytes
 
 pub PeriodId is Shown {
   fn text(self) -> Text { "{@track.name} {@name}" }

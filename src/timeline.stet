@@ -6,11 +6,16 @@ import ./units { Minute, Target, minutes_per_day }
 // A target in dull weather, and in fully bright weather.
 pub data Level { dull: Target, bright: Target }
 
+pub type DayOffset = Int where -2 <= it <= 1  // 0 is today, and -1 is yesterday.
+
+// Minutes since today's midnight, for a time that's in or near a Window.
+pub type WindowTime = Int where -3 * minutes_per_day <= it <= 3 * minutes_per_day
+
 // One period's turn on one day.
 pub data Stint {
   period: Size,  // Its position in the list of periods.
-  day: Int,      // The day that it belongs to, where 0 is today and -1 is yesterday.
-  start: Int,    // In minutes since today's midnight.
+  day: DayOffset,
+  start: WindowTime,
   ramp: Ramp,
   level: Level,
 }
@@ -25,7 +30,7 @@ fn stints(periods: [Period], window: Window) -> List<Stint> {
     + stints_on(periods, 1, window.after)
 }
 
-fn stints_on(periods: [Period], day: Int, daylight: Daylight) -> List<Stint> {
+fn stints_on(periods: [Period], day: DayOffset, daylight: Daylight) -> List<Stint> {
   List.filled_by(periods.size, index => {
     period = periods[index]
     Stint {
@@ -45,7 +50,8 @@ pub type Timeline { stints: List<Stint> }
   claim every i in 1..@stints.size { @stints[i - 1].start <= @stints[i].start }
 
 pub fn Timeline.new(periods: [Period], window: Window) -> Timeline {
-  proved require periods.size > 0
+  proved require 0 < periods.size <= schedule.max_periods
+  claim never panics
 
   all = stints(periods, window)
   begun = all.filter(stint => stint.start < minutes_per_day)

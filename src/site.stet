@@ -1,0 +1,155 @@
+// What's committed. It only changes through `adopt`, which checks the season first.
+import time { Date }
+import server/store
+import ./climate { Day }
+import ./compartment { Compartment }
+import ./conflicts { Conflict, Occurrences }
+import ./daylight { Calendar }
+import ./schedule { Name, PeriodId, Schedule, Track }
+import ./setup { Setup, Subject }
+import ./units { Minute, Radiation }
+
+pub type Problem =
+  | empty(Track)       // It has no periods for heating, or none for venting.
+  | no_schedule(Name)  // The schedule that it follows is gone.
+  | orphan(PeriodId)   // It overrides a period that its schedule doesn't have.
+  | conflict(Conflict, Occurrences)
+
+pub data Finding { subject: Subject, problem: Problem }
+
+// ## What a safe setup is
+
+spec fn holds_all_season(plan: Schedule, calendar: Calendar) -> Bool {
+  plan.is_complete()
+    and every date, _ in calendar.days { conflicts.is_sound_on(plan, calendar, date) }
+}
+
+spec fn is_safe_compartment(setup: Setup, own: Compartment) -> Bool {
+  shared = setup.schedules.get(own.follows) else return false
+  overrides_apply = every id, _ in own.periods { shared.has(id) }
+  overrides_apply and holds_all_season(own.plan(shared), setup.calendar)
+}
+
+pub spec fn is_safe(setup: Setup) -> Bool {
+  schedules_hold = every _, shared in setup.schedules { holds_all_season(shared, setup.calendar) }
+  schedules_hold and every _, own in setup.compartments { is_safe_compartment(setup, own) }
+}
+
+// **No heating while venting.** In a safe setup, every compartment has targets for every minute of
+// a supplied day, and they keep its schedule's margin in any weather.
+pub proof fn never_heats_while_venting(
+  setup: Setup,
+  name: Name,
+  date: Date,
+  minute: Minute,
+  radiation: Radiation?,
+) {
+  require is_safe(setup), setup.compartments.has(name), setup.calendar.days.has(date)
+  claim setup.plan(:compartment(name)) is some(plan)
+    and plan.is_complete()
+    and setup.calendar.window(date) is some(window)
+    and Day(plan, window).targets(minute, radiation).vent
+      >= Day(plan, window).targets(minute, radiation).heat
+        + setup.schedules[setup.compartments[name].follows].margin
+
+  own = setup.compartments[name]
+  prove is_safe_compartment(setup, own)
+  if setup.plan(:compartment(name)) is some(own_plan)
+      and setup.calendar.window(date) is some(days) {
+    prove conflicts.is_sound_on(own_plan, setup.calendar, date)
+    prove conflicts.is_sound(own_plan, days)
+    prove Day(own_plan, days).keeps_margin() by { unfold conflicts.is_sound(own_plan, days) }
+    prove Day(own_plan, days).keeps_margin_at(minute, radiation)
+  }
+}
+
+// ## The site
+
+pub type Site { pub readonly setup: Setup = Setup {} }
+  // **Commits.** A site starts out safe, and nothing makes it unsafe.
+  claim every method {
+    if is_safe(old @setup) { is_safe(@setup) }
+  }
+
+pub Site is store.Row
+
+pub fn Site.new() -> Site {
+  claim is_safe(result.setup)
+
+  Site {}
+}
+
+// Makes `next` the committed setup, unless it has problems, which are then returned.
+pub fn Site.adopt(edit self, take next: Setup) -> List<Finding> {
+  claim identical(@setup, if result.is_empty() { old next } else { old @setup })
+
+  findings = @review(next)
+  if findings.is_empty() { @setup = next }
+  findings
+}
+
+// Returns the problems that `next` has. Whatever it shares with the committed setup has passed
+// already, so a plan that's unchanged is only checked on the days whose daylight has changed.
+pub fn Site.review(self, next: Setup) -> List<Finding> {
+  claim if is_safe(@setup) and result.is_empty() { is_safe(next) }
+
+  var findings = List<Finding>()
+  for name, shared in next.schedules {
+    invariant if is_safe(@setup) and findings.is_empty() {
+      every done, each in next.schedules {
+        _rest.has(done) or holds_all_season(each, next.calendar)
+      }
+    }
+
+    subject = Subject.schedule(name)
+    findings += findings_for(subject, @plan_problems(subject, shared, next.calendar))
+  }
+
+  spec schedules_passed = findings.is_empty()
+  for name, own in next.compartments {
+    invariant if is_safe(@setup) and findings.is_empty() {
+      schedules_passed and every done, each in next.compartments {
+        _rest.has(done) or is_safe_compartment(next, each)
+      }
+    }
+
+    findings += findings_for(:compartment(name), @compartment_problems(name, own, next))
+  }
+
+  findings
+}
+
+fn findings_for(subject: Subject, problems: [Problem]) -> List<Finding> {
+  problems.map(problem => Finding { subject, problem })
+}
+
+fn Site.compartment_problems(self, name: Name, own: Compartment, next: Setup) -> List<Problem> {
+  claim if is_safe(@setup) and result.is_empty() { is_safe_compartment(next, own) }
+
+  shared = next.schedules.get(own.follows) else return [:no_schedule(own.follows)]
+  own.orphans(shared).map(id => Problem.orphan(id))
+    + @plan_problems(:compartment(name), own.plan(shared), next.calendar)
+}
+
+fn Site.plan_problems(self, subject: Subject, plan: Schedule, calendar: Calendar) -> List<Problem> {
+  claim if is_safe(@setup) and result.is_empty() { holds_all_season(plan, calendar) }
+
+  if plan.heat.is_empty() { return [:empty(:heat)] }
+  if plan.vent.is_empty() { return [:empty(:vent)] }
+
+  dates = @unchecked_dates(subject, plan, calendar)
+  conflicts.find(plan, calendar, dates).map((conflict, seen) => Problem.conflict(conflict, seen))
+}
+
+fn Site.unchecked_dates(self, subject: Subject, plan: Schedule, calendar: Calendar) -> List<Date> {
+  claim if is_safe(@setup) {
+    every date, _ in calendar.days {
+      result.has(date) or conflicts.is_sound_on(plan, calendar, date)
+    }
+  }
+
+  dates = calendar.days.keys().sorted()
+  if @setup.plan(subject) != plan { return dates }
+
+  dates.filter(date => calendar.window(date) != @setup.calendar.window(date))
+}
