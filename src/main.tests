@@ -54,3 +54,29 @@ test "a day's weather replaces its earlier record, and survives a power failure"
     expect send("bob", "READINGS 2027-03-01") == "reading 08:00 50\nreading 12:00 450\nOK"
   })
 }
+
+// ## Daylight
+
+test "daylight is supplied for a run of days, in any order, and may be corrected" {
+  with_server(() => {
+    expect send("ann", "DAYLIGHT 2027-03-01 07:26-18:20 07:24-18:22") == "OK"
+    expect send("ann", "DAYLIGHT 2027-02-28 07:28-18:18 07:27-18:21") == "OK"
+
+    power_loss()
+    start([])
+    expect send("bob", "DAYS") == """
+      day 2027-02-28 07:28-18:18
+      day 2027-03-01 07:27-18:21
+      day 2027-03-02 07:24-18:22
+      OK
+      """
+  })
+}
+
+test "daylight that doesn't all fit is refused whole" {
+  with_server(() => {
+    expect send("ann", "DAYLIGHT 2027-01-01" + " 8:00-17:00".repeat(1_101))
+      == "ERR full there's room for 1100 days of daylight"
+    expect send("ann", "DAYS") == "OK"
+  })
+}

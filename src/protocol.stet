@@ -1,10 +1,15 @@
 // Parses a line into a request. README.md describes the commands.
 import time { Date }
+import ./daylight { Daylight }
 import ./rejection { Rejection }
 import ./units { Minute, Radiation }
 import ./weather { Reading, Weather }
 
-pub type Request = record_weather(date: Date, record: Weather) | readings(date: Date)
+pub type Request =
+  | record_weather(date: Date, record: Weather)
+  | readings(date: Date)
+  | supply_daylight(days: List<(Date, Daylight)>)
+  | days
 
 pub fn parse(line: [u8]) -> Request {
   text = line.utf8() else fail Rejection(:unknown, "that isn't a command")
@@ -12,6 +17,8 @@ pub fn parse(line: [u8]) -> Request {
   match words[..] {
     ["WEATHER", date, _, ..] => :record_weather(parse_date(date), parse_weather(words[2..]))
     ["READINGS", date] => :readings(parse_date(date))
+    ["DAYLIGHT", first, _, ..] => :supply_daylight(parse_days(parse_date(first), words[2..]))
+    ["DAYS"] => :days
     [command, ..] if usage(command) is some(form) => fail Rejection(:usage, form)
     else => fail Rejection(:unknown, "that isn't a command")
   }
@@ -20,6 +27,8 @@ pub fn parse(line: [u8]) -> Request {
 table usage(command: Str) -> Str? {
   "WEATHER"  => "WEATHER date time=radiation..."
   "READINGS" => "READINGS date"
+  "DAYLIGHT" => "DAYLIGHT first-date sunrise-sunset..."
+  "DAYS"     => "DAYS"
   else       => none
 }
 
@@ -53,4 +62,22 @@ fn parse_reading(word: Str) -> Reading {
 
 fn parse_weather(words: [Str]) -> Weather {
   weather.of(words.map(parse_reading)) else fail expected("readings in order of time")
+}
+
+fn parse_daylight(word: Str) -> Daylight {
+  (first, some(second)) = word.cut('-') else fail expected("daylight such as 07:26-18:20")
+  (sunrise, sunset) = (parse_minute(first), parse_minute(second))
+  if sunrise >= sunset { fail expected("a sunset that's after its sunrise") }
+  Daylight { sunrise, sunset }
+}
+
+// Each word is for the day after the one before it.
+fn parse_days(first: Date, words: [Str]) -> List<(Date, Daylight)> {
+  var days = List<(Date, Daylight)>()
+  for index, word in words {
+    date = first.plus_days(index) else fail expected("days that end by 9999-12-31")
+    days.push((date, parse_daylight(word)))
+  }
+
+  days
 }

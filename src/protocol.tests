@@ -15,6 +15,11 @@ test "a malformed request is told why" {
     ("WEATHER 2027-03-01 12:00=2001", "bad"),
     ("WEATHER 2027-03-01 12:00=1 11:00=1", "bad"),
     ("WEATHER 2027-03-01 00:00=0  23:59=2000", "accepted"),
+    ("DAYLIGHT 2027-03-01", "usage"),
+    ("DAYLIGHT 2027-03-01 07:00", "bad"),
+    ("DAYLIGHT 2027-03-01 07:00-07:00", "bad"),
+    ("DAYLIGHT 9999-12-31 07:00-18:00 07:00-18:00", "bad"),
+    ("DAYLIGHT 9999-12-31 00:00-23:59", "accepted"),
   ] {
     expect (line, code_for(line)) == (line, code)
   }

@@ -1,12 +1,19 @@
 // Why a request was rejected. The client gets "ERR", the code's name and the message.
+import ./site { Finding }
 
 pub type Code =
-  | unknown  // There's no such command.
-  | usage    // The command has the wrong words after it.
-  | bad      // A value is malformed or out of range.
-  | missing  // Something that the request names doesn't exist.
-  | full     // A quota has been reached.
+  | unknown   // There's no such command.
+  | usage     // The command has the wrong words after it.
+  | bad       // A value is malformed or out of range.
+  | missing   // Something that the request names doesn't exist.
+  | problems  // The change doesn't pass the checks.
+  | full      // A quota has been reached.
 
-pub data Rejection { code: Code, message: Text }
+pub data Rejection { code: Code, message: Text, findings: List<Finding> = [] }
 
 pub fn Rejection.new(code: Code, take message: Text) -> Rejection { Rejection { code, message } }
+
+pub fn fail_if_any(take findings: List<Finding>) {
+  if findings.is_empty() { return }
+  fail Rejection { code: :problems, message: "{findings.size} found", findings }
+}

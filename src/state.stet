@@ -3,12 +3,18 @@ import time { Date }
 import server/rules
 import server/saved_state
 import server/store
-import ./rejection { Rejection }
+import ./daylight { Daylight }
+import ./rejection { Rejection, fail_if_any }
+import ./site { Site }
 import ./weather { Weather }
 
-const max_weather_days = 1_100  // About three years.
+pub const max_days = 1_100  // About three years of daylight, and as many of weather.
 
-pub type State { weather: store.Table<Date, Weather> = store.Table(max_rows: max_weather_days) }
+pub type State {
+  // This is one value because it's checked as a whole. The quotas keep it small.
+  pub readonly site: Site = Site(),
+  weather: store.Table<Date, Weather> = store.Table(max_rows: max_days),
+}
 
 pub State is store.Tables
 
@@ -18,12 +24,22 @@ pub State is saved_state.Stored {
 
 pub const database = saved_state.Database<State>.new()
 
+pub fn State.supply_daylight(edit self, days: [(Date, Daylight)]) {
+  var next = copy @site.setup
+  for (date, times) in days { next.calendar.days[date] = times }
+  if next.calendar.days.size > max_days {
+    fail Rejection(:full, "there's room for {max_days} days of daylight")
+  }
+
+  fail_if_any(@site.adopt(next))
+}
+
 // A day with no record has no readings.
 pub fn State.weather_on(self, date: Date) -> Weather { @weather.get(date) else Weather {} }
 
 pub fn State.record_weather(edit self, date: Date, take record: Weather) {
-  if @weather.size() >= max_weather_days and not @weather.has(date) {
-    fail Rejection(:full, "there's room for {max_weather_days} days of weather")
+  if @weather.size() >= max_days and not @weather.has(date) {
+    fail Rejection(:full, "there's room for {max_days} days of weather")
   }
 
   @weather.put(date, record)

@@ -6,8 +6,8 @@ import tasks
 import server/listener { Connection }
 import ./protocol { Request }
 import ./rejection { Rejection }
+import ./report
 import ./state { database }
-import ./units
 
 const max_line_size = 32 << 10  // A reading for every minute of a day takes half of this.
 
@@ -26,6 +26,7 @@ pub fn handle_connection(edit connection: Connection) {
     respond(edit connection, protocol.parse(line)) catch e {
       match e {
         Rejection(reason) => {
+          for finding in reason.findings { connection.send("{report.problem(finding)}\n") }
           connection.send("ERR {reason.code.name} {reason.message}\n")
 
           // The client may be speaking another protocol, so its later lines mustn't run.
@@ -44,15 +45,17 @@ pub fn handle_connection(edit connection: Connection) {
 fn respond(edit connection: Connection, request: Request) {
   match request {
     :record_weather(date, record) => state.change(saved => saved.record_weather(date, record))
-    :readings(date) => {
-      record = database.state().weather_on(date)
-      for reading in record.readings {
-        connection.send("reading {units.clock_text(reading.minute)} {reading.radiation}\n")
-      }
-    }
+    :supply_daylight(days) => state.change(saved => saved.supply_daylight(days))
+    :readings(date) =>
+      send_lines(edit connection, report.readings(database.state().weather_on(date)))
+    :days => send_lines(edit connection, report.days(database.state().site.setup.calendar))
   }
 
   connection.send("OK\n")
+}
+
+fn send_lines(edit connection: Connection, lines: [Text]) {
+  for line in lines { connection.send("{line}\n") }
 }
 
 pub fn send_goodbye(socket: net.Conn, reason: listener.EndReason) {

@@ -12,6 +12,8 @@ pub type Boost = Int where -200 <= it <= 200   // What full brightness adds to a
 pub type Target = Int where -200 <= it <= 700  // A Temperature with some or all of its Boost.
 pub type Margin = Int where 0 <= it <= 200     // How far venting has to stay above heating.
 
+type Tenths = Decimal(1)
+
 // Reads hours and minutes, such as "7:30" or "07:30", as a number of minutes.
 pub fn parse_minutes(word: Str) -> Int? {
   (hours_text, rest) = word.cut(':')
@@ -28,6 +30,9 @@ pub fn clock_text(minutes: Int) -> Text {
   "{(minutes / 60).zero_pad(2)}:{(minutes % 60).zero_pad(2)}"
 }
 
+pub fn degrees_text(tenths: Int) -> Text { Tenths.units(tenths).text() }
+
+expect degrees_text(-5) == "-0.5" and degrees_text(200) == "20.0"
 expect parse_minutes("7:30") == 450
 expect ["", "730", "7:3", ":30", "7:60", "-7:30", "007:30"].all(word => parse_minutes(word) is none)
 

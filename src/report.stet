@@ -1,0 +1,57 @@
+// Writes the lines of data in a reply. Each begins with a word in lower case that says what it is.
+import ./conflicts { Evidence }
+import ./daylight { Calendar, Daylight }
+import ./site { Finding }
+import ./units { clock_text, degrees_text, minutes_per_day }
+import ./weather { Weather }
+
+// A time on another day says which, as in "23:30(-1d)".
+fn time_text(minutes: Int) -> Text {
+  (day, clock) =
+    (minutes.floor_div(minutes_per_day), clock_text(minutes.floor_mod(minutes_per_day)))
+  if day == 0 { clock } else if day > 0 { "{clock}(+{day}d)" } else { "{clock}({day}d)" }
+}
+
+expect time_text(-30) == "23:30(-1d)"
+  and time_text(0) == "00:00"
+  and time_text(1_440) == "00:00(+1d)"
+
+// ## Supplied days
+
+pub fn readings(record: Weather) -> List<Text> {
+  record.readings.map(reading => "reading {clock_text(reading.minute)} {reading.radiation}")
+}
+
+pub fn days(calendar: Calendar) -> List<Text> {
+  calendar.days.keys().sorted().map(date => "day {date} {daylight_text(calendar.days[date])}")
+}
+
+fn daylight_text(times: Daylight) -> Text {
+  "{clock_text(times.sunrise)}-{clock_text(times.sunset)}"
+}
+
+// ## Problems
+
+pub fn problem(finding: Finding) -> Text {
+  subject = finding.subject
+  match finding.problem {
+    :empty(track) => "empty {subject}: it has no {track.name} periods"
+    :no_schedule(name) => "orphan {subject}: it follows schedule {name}"
+    :orphan(id) => "orphan {subject}: it overrides {id}"
+    :conflict(conflict, seen) =>
+      "{conflict.kind.name} {subject}: {conflict.first} and {conflict.second}"
+        + " on {seen.days.with_noun("day", "days")} from {seen.first} to {seen.last};"
+        + " on the first, {evidence_text(seen.evidence)}"
+  }
+}
+
+fn evidence_text(evidence: Evidence) -> Text {
+  match evidence {
+    :times(first_start, _, second_start) if second_start <= first_start =>
+      "they start at {time_text(first_start)} and {time_text(second_start)}"
+    :times(_, ramp_end, second_start) =>
+      "one ramps until {time_text(ramp_end)} and the next starts at {time_text(second_start)}"
+    :targets(clash, targets) => "at {clock_text(clash.minute)} with radiation {clash.radiation},"
+      + " heat is {degrees_text(targets.heat)} and vent is {degrees_text(targets.vent)}"
+  }
+}
