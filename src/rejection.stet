@@ -6,6 +6,9 @@ pub type Code =
   | usage     // The command has the wrong words after it.
   | bad       // A value is malformed or out of range.
   | missing   // Something that the request names doesn't exist.
+  | exists    // A period already has that name.
+  | scope     // That edit is for the other kind of draft.
+  | stale     // Someone else has committed the same schedule or compartment.
   | problems  // The change doesn't pass the checks.
   | full      // A quota has been reached.
 

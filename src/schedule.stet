@@ -52,6 +52,15 @@ pub fn Schedule.periods(self, track: Track) -> [Period] {
   }
 }
 
+pub fn Schedule.edit_periods(edit self, track: Track, change: fn(edit List<Period>)) {
+  var periods = copy @periods(track)
+  change(edit periods)
+  match track {
+    :heat => @heat = periods
+    :vent => @vent = periods
+  }
+}
+
 // Heating and venting may each have a period of the same name.
 pub data PeriodId { track: Track, name: Name }
 
@@ -68,3 +77,12 @@ pub fn Schedule.has(self, id: PeriodId) -> Bool {
 // One of a period's settings, without and with a value.
 pub type Field = start | ramp | temp | boost
 pub type Setting = start(Start) | ramp(Ramp) | temp(Temperature) | boost(Boost)
+
+pub fn Period.set(edit self, setting: Setting) {
+  match setting {
+    :start(start) => @start = start
+    :ramp(ramp) => @ramp = ramp
+    :temp(temp) => @temp = temp
+    :boost(boost) => @boost = boost
+  }
+}

@@ -1,0 +1,173 @@
+// One session's uncommitted changes to a shared schedule or to one compartment. A draft is a value
+// that its connection owns, so no other session can see it.
+import ./compartment { Compartment }
+import ./rejection { Rejection, fail_if_any }
+import ./schedule {
+  Field, LightRange, Name, Period, PeriodId, Schedule, Setting, Track, max_periods,
+}
+import ./setup { Setup, Subject }
+import ./site { Site }
+import ./units { Margin }
+
+pub const max_schedules = 20
+pub const max_compartments = 100
+
+// `base` is what was committed when the draft began, and is none if the subject is new.
+pub type Draft =
+  | schedule(name: Name, base: Schedule?, edited: Schedule)
+  | compartment(name: Name, base: Compartment?, edited: Compartment)
+
+pub fn of_schedule(committed: Setup, name: Name) -> Draft {
+  base = copy committed.schedules.get(name)
+  :schedule(name, base, base else Schedule {})
+}
+
+// A new compartment has to name its schedule. One that exists may, and then moves to that one.
+pub fn of_compartment(committed: Setup, name: Name, follows: Name?) -> Draft {
+  base = copy committed.compartments.get(name)
+  schedule_name = follows
+    else base?.follows
+    else fail Rejection(:missing, "compartment {name} is new, so name the schedule that it follows")
+  if not committed.schedules.has(schedule_name) { fail no_such(:schedule(schedule_name)) }
+
+  own = base else Compartment { follows: schedule_name }
+  :compartment(name, base, Compartment { ..own, follows: schedule_name })
+}
+
+pub fn no_such(subject: Subject) -> Rejection { Rejection(:missing, "there's no {subject}") }
+
+// ## Editing
+
+pub type Edit =
+  | add(track: Track, period: Period, before: Name?)
+  | remove(id: PeriodId)
+  | set(id: PeriodId, setting: Setting)
+  | set_light(LightRange)
+  | set_margin(Margin)
+  | inherit(id: PeriodId, field: Field)
+  | inherit_light
+
+// An edit that's rejected leaves the draft as it was.
+pub fn Draft.apply(edit self, change: Edit, committed: Setup) {
+  match edit self {
+    :schedule(_, _, edited) => edit_schedule(edit edited, change)
+    :compartment(_, _, edited) => edit_compartment(edit edited, change, committed)
+  }
+}
+
+fn edit_schedule(edit shared: Schedule, change: Edit) {
+  match change {
+    :add(track, period, before) => {
+      id = PeriodId { track, name: period.name }
+      if shared.has(id) { fail Rejection(:exists, "there's already a period {id}") }
+      count = shared.periods(track).size
+      if count == max_periods {
+        fail Rejection(:full, "there's room for {max_periods} {track.name} periods")
+      }
+
+      index = if before is some(name) { index_of(shared, PeriodId { track, name }) } else { count }
+      shared.edit_periods(track, periods => periods.insert(index, period))
+    }
+    :remove(id) => {
+      index = index_of(shared, id)
+      shared.edit_periods(id.track, periods => _ = periods.remove(index))
+    }
+    :set(id, setting) => {
+      index = index_of(shared, id)
+      shared.edit_periods(id.track, periods => periods[index].set(setting))
+    }
+    :set_light(light) => shared.light = light
+    :set_margin(margin) => shared.margin = margin
+    :inherit(..) | :inherit_light => fail Rejection(:scope, "only a compartment inherits")
+  }
+}
+
+fn index_of(shared: Schedule, id: PeriodId) -> Size {
+  shared.periods(id.track).find_where(period => period.name == id.name) else fail no_period(id)
+}
+
+fn no_period(id: PeriodId) -> Rejection { Rejection(:missing, "there's no period {id}") }
+
+fn edit_compartment(edit own: Compartment, change: Edit, committed: Setup) {
+  shared = committed.schedules.get(own.follows) else fail no_such(:schedule(own.follows))
+  match change {
+    :set(id, setting) => {
+      if not shared.has(id) { fail no_period(id) }
+      own.override(id, setting)
+    }
+    :inherit(id, field) => {
+      // After a move to another schedule, this is how an orphaned override is given up.
+      if not shared.has(id) and not own.periods.has(id) { fail no_period(id) }
+      own.inherit(id, field)
+    }
+    :set_light(light) => own.light = light
+    :inherit_light => own.light = none
+    :add(..) | :remove(_) | :set_margin(_) =>
+      fail Rejection(:scope, "the margin and the list of periods belong to the shared schedule")
+  }
+}
+
+// ## Committing
+
+// Returns the setup as it would be if this were committed now.
+pub fn Draft.laid_over(self, committed: Setup) -> Setup {
+  var next = copy committed
+  match self {
+    :schedule(name, _, edited) => next.schedules[name] = edited
+    :compartment(name, _, edited) => next.compartments[name] = edited
+  }
+
+  next
+}
+
+// Like `laid_over`, but fails if it couldn't be committed whatever its settings were.
+pub fn Draft.proposal(self, committed: Setup) -> Setup {
+  is_stale = match self {
+    :schedule(name, base, _) => committed.schedules.get(name) != base
+    :compartment(name, base, _) => committed.compartments.get(name) != base
+  }
+
+  if is_stale {
+    fail Rejection(:stale, "someone else has changed it since this draft began")
+  }
+
+  next = @laid_over(committed)
+  if next.schedules.size > max_schedules or next.compartments.size > max_compartments {
+    fail Rejection(
+      :full,
+      "there's room for {max_schedules} schedules and {max_compartments} compartments",
+    )
+  }
+
+  next
+}
+
+pub fn Draft.commit(self, edit committed: Site) {
+  spec before = old committed.setup
+
+  // **Refusals.** A commit that's refused changes nothing.
+  claim if fails { identical(committed.setup, before) }
+
+  // **Overrides.** Committing a schedule leaves every compartment's overrides as they were.
+  claim if self is :schedule(..) { identical(committed.setup.compartments, before.compartments) }
+
+  // **Lost updates.** A commit replaces only what its draft began from, with just what it holds.
+  claim if succeeds and self is :schedule(name, base, edited) {
+    before.schedules.get(name) == base
+      and committed.setup.schedules.get(name) == edited
+      and every other: Name {
+        other == name or committed.setup.schedules.get(other) == before.schedules.get(other)
+      }
+  }
+
+  claim if succeeds and self is :compartment(name, base, edited) {
+    before.compartments.get(name) == base
+      and committed.setup.compartments.get(name) == edited
+      and identical(committed.setup.schedules, before.schedules)
+      and every other: Name {
+        other == name or committed.setup.compartments.get(other) == before.compartments.get(other)
+      }
+  }
+
+  fail_if_any(committed.adopt(@proposal(committed.setup)))
+}
