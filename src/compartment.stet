@@ -13,6 +13,15 @@ pub data Overrides {
   boost: Boost? = none,
 }
 
+pub fn Overrides.settings(self) -> List<Setting> {
+  var settings = List<Setting>()
+  if @start is some(start) { settings.push(:start(start)) }
+  if @ramp is some(ramp) { settings.push(:ramp(ramp)) }
+  if @temp is some(temp) { settings.push(:temp(temp)) }
+  if @boost is some(boost) { settings.push(:boost(boost)) }
+  settings
+}
+
 pub data Compartment {
   follows: Name,
   light: LightRange? = none,

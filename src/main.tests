@@ -80,3 +80,53 @@ test "daylight that doesn't all fit is refused whole" {
     expect send("ann", "DAYS") == "OK"
   })
 }
+
+// ## Drafts
+
+fn send_all(client: Str, requests: [Str]) {
+  for request in requests { expect (request, send(client, request)) == (request, "OK") }
+}
+
+// Heating rises at sunrise, but venting rises at 06:00, so this clashes if the sun rises earlier.
+fn draft_crop(client: Str) {
+  send_all(client, [
+    "EDIT schedule crop",
+    "ADD heat day sunrise 60 20 2",
+    "ADD heat night sunset-1:00 120 16 0",
+    "ADD vent night 23:00 0 18 0",
+    "ADD vent day 06:00 0 24 -1 before night",
+  ])
+}
+
+test "a draft is shown to its own session only, until it's discarded" {
+  with_server(() => {
+    draft_crop("ann")
+    send_all("ann", ["SET light 100 500", "SET margin 0.5", "SET vent night ramp 15"])
+    expect send("ann", "SHOW schedule crop") == """
+      margin 0.5
+      light 100 500
+      period heat day sunrise 60 20.0 2.0
+      period heat night sunset-01:00 120 16.0 0.0
+      period vent day 06:00 0 24.0 -1.0
+      period vent night 23:00 15 18.0 0.0
+      OK
+      """
+    expect send("bob", "SHOW schedule crop") == "ERR missing there's no schedule crop"
+
+    send_all("ann", ["DISCARD"])
+    expect send("ann", "SHOW schedule crop") == "ERR missing there's no schedule crop"
+  })
+}
+
+test "an edit needs a draft, and no mistake loses one" {
+  with_server(() => {
+    expect send("ann", "SET margin 1") == "ERR no_draft begin one with EDIT"
+    draft_crop("ann")
+    shown = send("ann", "SHOW schedule crop")
+    expect send("ann", "EDIT schedule other") == "ERR open_draft COMMIT or DISCARD it first"
+    expect send("ann", "INHERIT light") == "ERR scope only a compartment inherits"
+    expect send("ann", "REMOVE vent dusk") == "ERR missing there's no period vent dusk"
+    expect send("ann", "SETT margin 1") == "ERR unknown that isn't a command"
+    expect send("ann", "SHOW schedule crop") == shown
+  })
+}

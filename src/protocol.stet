@@ -1,8 +1,11 @@
 // Parses a line into a request. README.md describes the commands.
 import time { Date }
 import ./daylight { Daylight }
+import ./draft { Edit }
 import ./rejection { Rejection }
-import ./units { Minute, Radiation }
+import ./schedule { Field, LightRange, Name, Offset, Period, PeriodId, Ramp, Setting, Start, Track }
+import ./setup { Subject }
+import ./units { Boost, Margin, Minute, Radiation, Temperature }
 import ./weather { Reading, Weather }
 
 pub type Request =
@@ -10,6 +13,11 @@ pub type Request =
   | readings(date: Date)
   | supply_daylight(days: List<(Date, Daylight)>)
   | days
+  | edit_schedule(name: Name)
+  | edit_compartment(name: Name, follows: Name?)
+  | change(Edit)
+  | discard
+  | show(Subject)
 
 pub fn parse(line: [u8]) -> Request {
   text = line.utf8() else fail Rejection(:unknown, "that isn't a command")
@@ -19,6 +27,23 @@ pub fn parse(line: [u8]) -> Request {
     ["READINGS", date] => :readings(parse_date(date))
     ["DAYLIGHT", first, _, ..] => :supply_daylight(parse_days(parse_date(first), words[2..]))
     ["DAYS"] => :days
+    ["EDIT", "schedule", name] => :edit_schedule(parse_name(name))
+    ["EDIT", "compartment", name] => :edit_compartment(parse_name(name), none)
+    ["EDIT", "compartment", name, follows] =>
+      :edit_compartment(parse_name(name), parse_name(follows))
+    ["ADD", track, _, _, _, _, _] =>
+      :change(:add(parse_track(track), parse_period(words[2..]), none))
+    ["ADD", track, _, _, _, _, _, "before", next] =>
+      :change(:add(parse_track(track), parse_period(words[2..7]), parse_name(next)))
+    ["REMOVE", track, name] => :change(:remove(parse_id(track, name)))
+    ["SET", "margin", margin] => :change(:set_margin(parse_margin(margin)))
+    ["SET", "light", from, to] => :change(:set_light(parse_light(from, to)))
+    ["SET", track, name, field, value] =>
+      :change(:set(parse_id(track, name), parse_setting(parse_field(field), value)))
+    ["INHERIT", "light"] => :change(:inherit_light)
+    ["INHERIT", track, name, field] => :change(:inherit(parse_id(track, name), parse_field(field)))
+    ["DISCARD"] => :discard
+    ["SHOW", kind, name] => :show(parse_subject(kind, name))
     [command, ..] if usage(command) is some(form) => fail Rejection(:usage, form)
     else => fail Rejection(:unknown, "that isn't a command")
   }
@@ -29,11 +54,20 @@ table usage(command: Str) -> Str? {
   "READINGS" => "READINGS date"
   "DAYLIGHT" => "DAYLIGHT first-date sunrise-sunset..."
   "DAYS"     => "DAYS"
+  "EDIT"     => "EDIT schedule name, or EDIT compartment name [schedule]"
+  "ADD"      => "ADD heat|vent name start ramp temp boost [before name]"
+  "REMOVE"   => "REMOVE heat|vent name"
+  "SET"      => "SET heat|vent name field value, SET light from to, or SET margin degrees"
+  "INHERIT"  => "INHERIT heat|vent name field, or INHERIT light"
+  "DISCARD"  => "DISCARD"
+  "SHOW"     => "SHOW schedule|compartment name"
   else       => none
 }
 
 // The word itself isn't sent back, since it may hold anything.
 fn expected(what: Str) -> Rejection { Rejection(:bad, "expected {what}") }
+
+// ## Supplied days
 
 fn parse_date(word: Str) -> Date {
   Date.read(word) else fail expected("a date such as 2027-03-01")
@@ -80,4 +114,96 @@ fn parse_days(first: Date, words: [Str]) -> List<(Date, Daylight)> {
   }
 
   days
+}
+
+// ## Settings
+
+fn parse_name(word: Str) -> Name {
+  Name.of(word) else fail expected("a name of up to 32 lower-case letters, digits and hyphens")
+}
+
+fn parse_subject(kind: Str, name: Str) -> Subject {
+  match kind {
+    "schedule" => :schedule(parse_name(name))
+    "compartment" => :compartment(parse_name(name))
+    else => fail expected("schedule or compartment")
+  }
+}
+
+fn parse_track(word: Str) -> Track { Track.from_name(word) else fail expected("heat or vent") }
+
+fn parse_id(track: Str, name: Str) -> PeriodId {
+  PeriodId { track: parse_track(track), name: parse_name(name) }
+}
+
+fn parse_field(word: Str) -> Field {
+  Field.from_name(word) else fail expected("start, ramp, temp or boost")
+}
+
+fn parse_setting(field: Field, word: Str) -> Setting {
+  match field {
+    :start => :start(parse_start(word))
+    :ramp => :ramp(parse_ramp(word))
+    :temp => :temp(parse_temp(word))
+    :boost => :boost(parse_boost(word))
+  }
+}
+
+fn parse_period(words: [Str]) -> Period {
+  require words.size == 5
+
+  Period {
+    name: parse_name(words[0]),
+    start: parse_start(words[1]),
+    ramp: parse_ramp(words[2]),
+    temp: parse_temp(words[3]),
+    boost: parse_boost(words[4]),
+  }
+}
+
+fn parse_start(word: Str) -> Start {
+  read_start(word)
+    else fail expected("a start such as 07:00, sunrise or sunset-1:30, within 12:00 of the sun")
+}
+
+fn read_start(word: Str) -> Start? {
+  if word.strip_prefix("sunrise") is some(offset) { return :sunrise(try read_offset(offset)) }
+  if word.strip_prefix("sunset") is some(offset) { return :sunset(try read_offset(offset)) }
+  :clock(try Minute.of(try units.parse_minutes(word)))
+}
+
+fn read_offset(text: Str) -> Offset? {
+  if text.is_empty() { return 0 }
+  if text.strip_prefix("+") is some(later) { return Offset.of(try units.parse_minutes(later)) }
+  Offset.of(-(try units.parse_minutes(try text.strip_prefix("-"))))
+}
+
+fn parse_ramp(word: Str) -> Ramp {
+  if word.parse_digits(10) is some(number) and Ramp.of(number) is some(ramp) { return ramp }
+  fail expected("a ramp from 0 to 720 minutes")
+}
+
+fn parse_tenths(word: Str) -> Int {
+  units.parse_degrees(word) else fail expected("degrees with at most one decimal place")
+}
+
+fn parse_temp(word: Str) -> Temperature {
+  Temperature.of(parse_tenths(word)) else fail expected("a temperature from 0 to 50")
+}
+
+fn parse_boost(word: Str) -> Boost {
+  Boost.of(parse_tenths(word)) else fail expected("a boost from -20 to 20")
+}
+
+fn parse_margin(word: Str) -> Margin {
+  Margin.of(parse_tenths(word)) else fail expected("a margin from 0 to 20")
+}
+
+fn parse_light(low: Str, high: Str) -> LightRange {
+  (from, to) = (parse_radiation(low), parse_radiation(high))
+  if from >= to {
+    fail expected("a light range that ends above where it begins")
+  }
+
+  LightRange { from, to }
 }

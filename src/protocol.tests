@@ -1,3 +1,5 @@
+import ./report
+
 fn code_for(line: Str) -> Text {
   _ = parse(line) catch reason { return reason.code.name }
   "accepted"
@@ -20,7 +22,30 @@ test "a malformed request is told why" {
     ("DAYLIGHT 2027-03-01 07:00-07:00", "bad"),
     ("DAYLIGHT 9999-12-31 07:00-18:00 07:00-18:00", "bad"),
     ("DAYLIGHT 9999-12-31 00:00-23:59", "accepted"),
+    ("EDIT schedule Crop", "bad"),
+    ("EDIT schedule crop other", "usage"),
+    ("SHOW period day", "bad"),
+    ("ADD heat day 07:00 0 20 0 after night", "usage"),
+    ("ADD cool day 07:00 0 20 0", "bad"),
+    ("SET heat day colour 1", "bad"),
+    ("SET heat day start sunrise1:00", "bad"),
+    ("SET heat day start sunrise+-1:00", "bad"),
+    ("SET heat day start sunset+12:01", "bad"),
+    ("SET heat day start sunset-12:00", "accepted"),
+    ("SET heat day ramp 721", "bad"),
+    ("SET heat day temp 20.05", "bad"),
+    ("SET heat day temp 50.1", "bad"),
+    ("SET heat day temp 99999999999999999999", "bad"),
+    ("SET heat day boost -20.1", "bad"),
+    ("SET heat day boost +1.5", "accepted"),
+    ("SET margin -0.1", "bad"),
+    ("SET light 400 400", "bad"),
   ] {
     expect (line, code_for(line)) == (line, code)
   }
+}
+
+test "a setting reads back as it's shown" (setting: Setting) {
+  expect parse("SET vent day {report.setting_text(setting)}")
+    == :change(:set(PeriodId { track: :vent, name: "day" }, setting))
 }

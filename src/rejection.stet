@@ -2,15 +2,17 @@
 import ./site { Finding }
 
 pub type Code =
-  | unknown   // There's no such command.
-  | usage     // The command has the wrong words after it.
-  | bad       // A value is malformed or out of range.
-  | missing   // Something that the request names doesn't exist.
-  | exists    // A period already has that name.
-  | scope     // That edit is for the other kind of draft.
-  | stale     // Someone else has committed the same schedule or compartment.
-  | problems  // The change doesn't pass the checks.
-  | full      // A quota has been reached.
+  | unknown     // There's no such command.
+  | usage       // The command has the wrong words after it.
+  | bad         // A value is malformed or out of range.
+  | missing     // Something that the request names doesn't exist.
+  | exists      // A period already has that name.
+  | no_draft    // The command needs a draft, and none is open.
+  | open_draft  // A draft is open already.
+  | scope       // That edit is for the other kind of draft.
+  | stale       // Someone else has committed the same schedule or compartment.
+  | problems    // The change doesn't pass the checks.
+  | full        // A quota has been reached.
 
 pub data Rejection { code: Code, message: Text, findings: List<Finding> = [] }
 

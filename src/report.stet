@@ -1,6 +1,8 @@
 // Writes the lines of data in a reply. Each begins with a word in lower case that says what it is.
+import ./compartment { Compartment }
 import ./conflicts { Evidence }
 import ./daylight { Calendar, Daylight }
+import ./schedule { Offset, Schedule, Setting, Start, Track }
 import ./site { Finding }
 import ./units { clock_text, degrees_text, minutes_per_day }
 import ./weather { Weather }
@@ -28,6 +30,61 @@ pub fn days(calendar: Calendar) -> List<Text> {
 
 fn daylight_text(times: Daylight) -> Text {
   "{clock_text(times.sunrise)}-{clock_text(times.sunset)}"
+}
+
+// ## Settings
+
+pub fn settings(plan: Schedule) -> List<Text> {
+  var lines: List<Text> = [
+    "margin {degrees_text(plan.margin)}",
+    "light {plan.light.from} {plan.light.to}",
+  ]
+  for track in Track.all {
+    for period in plan.periods(track) {
+      timing = "{start_text(period.start)} {period.ramp}"
+      degrees = "{degrees_text(period.temp)} {degrees_text(period.boost)}"
+      lines.push("period {track.name} {period.name} {timing} {degrees}")
+    }
+  }
+
+  lines
+}
+
+pub fn overrides(own: Compartment) -> List<Text> {
+  var lines: List<Text> = ["follows {own.follows}"]
+  if own.light is some(light) { lines.push("override light {light.from} {light.to}") }
+  for id, overridden in own.periods {
+    for setting in overridden.settings() { lines.push("override {id} {setting_text(setting)}") }
+  }
+
+  lines
+}
+
+pub fn setting_text(setting: Setting) -> Text {
+  match setting {
+    :start(start) => "start {start_text(start)}"
+    :ramp(ramp) => "ramp {ramp}"
+    :temp(temp) => "temp {degrees_text(temp)}"
+    :boost(boost) => "boost {degrees_text(boost)}"
+  }
+}
+
+fn start_text(start: Start) -> Text {
+  match start {
+    :clock(minute) => clock_text(minute)
+    :sunrise(offset) => "sunrise{offset_text(offset)}"
+    :sunset(offset) => "sunset{offset_text(offset)}"
+  }
+}
+
+fn offset_text(offset: Offset) -> Text {
+  if offset == 0 {
+    ""
+  } else if offset > 0 {
+    "+{clock_text(offset)}"
+  } else {
+    "-{clock_text(-offset)}"
+  }
 }
 
 // ## Problems

@@ -4,10 +4,10 @@ import error
 import net
 import tasks
 import server/listener { Connection }
-import ./protocol { Request }
+import ./protocol
 import ./rejection { Rejection }
 import ./report
-import ./state { database }
+import ./session { Session }
 
 const max_line_size = 32 << 10  // A reading for every minute of a day takes half of this.
 
@@ -20,17 +20,19 @@ pub const options: listener.Options = listener.Options {
 }
 
 pub fn handle_connection(edit connection: Connection) {
+  var client = Session()
   loop {
     connection.mark_idle()  // A shutdown doesn't wait for a connection that is between requests.
     line = connection.read_line(max_line_size)
-    respond(edit connection, protocol.parse(line)) catch e {
+    client.respond(edit connection, protocol.parse(line)) catch e {
       match e {
         Rejection(reason) => {
           for finding in reason.findings { connection.send("{report.problem(finding)}\n") }
           connection.send("ERR {reason.code.name} {reason.message}\n")
 
-          // The client may be speaking another protocol, so its later lines mustn't run.
-          if reason.code is :unknown { return }
+          // The client may be speaking another protocol, so its later lines mustn't run. One
+          // that has opened a draft isn't, and shouldn't lose it to a typing mistake.
+          if reason.code is :unknown and not client.has_draft() { return }
         }
         error.Error(failure) => {
           Log.line("can't save a change: {failure}")
@@ -40,22 +42,6 @@ pub fn handle_connection(edit connection: Connection) {
       }
     }
   }
-}
-
-fn respond(edit connection: Connection, request: Request) {
-  match request {
-    :record_weather(date, record) => state.change(saved => saved.record_weather(date, record))
-    :supply_daylight(days) => state.change(saved => saved.supply_daylight(days))
-    :readings(date) =>
-      send_lines(edit connection, report.readings(database.state().weather_on(date)))
-    :days => send_lines(edit connection, report.days(database.state().site.setup.calendar))
-  }
-
-  connection.send("OK\n")
-}
-
-fn send_lines(edit connection: Connection, lines: [Text]) {
-  for line in lines { connection.send("{line}\n") }
 }
 
 pub fn send_goodbye(socket: net.Conn, reason: listener.EndReason) {

@@ -30,6 +30,9 @@ pub fn clock_text(minutes: Int) -> Text {
   "{(minutes / 60).zero_pad(2)}:{(minutes % 60).zero_pad(2)}"
 }
 
+// Reads degrees with at most one decimal place, such as "18" or "-0.5", as tenths.
+pub fn parse_degrees(word: Str) -> Int? { Tenths.read(word)?.units }
+
 pub fn degrees_text(tenths: Int) -> Text { Tenths.units(tenths).text() }
 
 expect degrees_text(-5) == "-0.5" and degrees_text(200) == "20.0"

@@ -1,0 +1,62 @@
+// Carries out one connection's requests, and holds its draft.
+import server/listener { Connection }
+import ./draft { Draft, no_such }
+import ./protocol { Request }
+import ./rejection { Rejection }
+import ./report
+import ./setup { Setup, Subject }
+import ./state { database }
+
+pub type Session { pending: Draft? = none }
+
+pub fn Session.new() -> Session { Session {} }
+
+pub fn Session.has_draft(self) -> Bool { @pending is not none }
+
+pub fn Session.respond(edit self, edit connection: Connection, request: Request) {
+  match request {
+    :record_weather(date, record) => state.change(saved => saved.record_weather(date, record))
+    :supply_daylight(days) => state.change(saved => saved.supply_daylight(days))
+    :readings(date) =>
+      send_lines(edit connection, report.readings(database.state().weather_on(date)))
+    :days => send_lines(edit connection, report.days(committed().calendar))
+    :edit_schedule(name) => @begin(draft.of_schedule(committed(), name))
+    :edit_compartment(name, follows) => @begin(draft.of_compartment(committed(), name, follows))
+    :change(change) => @open_draft().apply(change, committed())
+    :discard => _ = @pending.take() else fail no_draft()
+    :show(subject) => send_lines(edit connection, show(@view(), subject))
+  }
+
+  connection.send("OK\n")
+}
+
+fn send_lines(edit connection: Connection, lines: [Text]) {
+  for line in lines { connection.send("{line}\n") }
+}
+
+fn committed() -> Setup { database.state().site.setup }
+
+// What this session sees: the latest that's committed, with its own draft laid over that.
+fn Session.view(self) -> Setup {
+  if @pending is some(changes) { changes.laid_over(committed()) } else { committed() }
+}
+
+fn Session.begin(edit self, take changes: Draft) {
+  if @has_draft() { fail Rejection(:open_draft, "COMMIT or DISCARD it first") }
+  @pending = changes
+}
+
+fn Session.open_draft(self) -> edit Draft fails Rejection {
+  edit changes = @pending else fail no_draft()
+  changes
+}
+
+fn no_draft() -> Rejection { Rejection(:no_draft, "begin one with EDIT") }
+
+fn show(view: Setup, subject: Subject) -> List<Text> {
+  lines = report.settings(view.plan(subject) else fail no_such(subject))
+  match subject {
+    :schedule(_) => lines
+    :compartment(name) => lines + report.overrides(view.compartments[name])
+  }
+}
