@@ -1,5 +1,8 @@
 // These tests run the real main on a simulated network, disk and clock.
-import server/scenarios { checkpoint, power_loss, send_sigterm, start, write_bytes }
+import tasks
+import server/scenarios {
+  checkpoint, close, power_loss, send_sigterm, set_disk_fault, start, write_bytes,
+}
 
 with scenarios
 
@@ -128,5 +131,151 @@ test "an edit needs a draft, and no mistake loses one" {
     expect send("ann", "REMOVE vent dusk") == "ERR missing there's no period vent dusk"
     expect send("ann", "SETT margin 1") == "ERR unknown that isn't a command"
     expect send("ann", "SHOW schedule crop") == shown
+  })
+}
+
+// ## Commits
+
+// Commits the crop schedule for two days, with compartments north and south following it.
+fn with_crop(scenario: fn()) {
+  with_server(() => {
+    send_all("setup", ["DAYLIGHT 2027-03-01 07:00-18:00 06:58-18:02"])
+    draft_crop("setup")
+    commit("setup", [])
+    for name in ["north", "south"] { commit("setup", ["EDIT compartment {name} crop"]) }
+    scenario()
+  })
+}
+
+fn commit(client: Str, requests: [Str]) {
+  send_all(client, requests)
+  expect send(client, "COMMIT") == "checked 2 days\nOK"
+}
+
+fn shows(client: Str, subject: Str, line: Str) -> Bool {
+  send(client, "SHOW {subject}").lines().has(line)
+}
+
+test "a schedule's edits reach its compartments, except where they have overrides" {
+  with_crop(() => {
+    commit("ann", ["EDIT compartment north", "SET heat day temp 19", "SET light 300 700"])
+    commit("bob", [
+      "EDIT schedule crop",
+      "REMOVE heat day",
+      "ADD heat day sunrise+0:30 45 19.5 1 before night",
+    ])
+
+    power_loss()
+    start([])
+    expect send("cy", "LIST") == "schedule crop\ncompartment north crop\ncompartment south crop\nOK"
+    expect shows("cy", "compartment south", "period heat day sunrise+00:30 45 19.5 1.0")
+    expect send("cy", "SHOW compartment north") == """
+      margin 1.0
+      light 300 700
+      period heat day sunrise+00:30 45 19.0 1.0
+      period heat night sunset-01:00 120 16.0 0.0
+      period vent day 06:00 0 24.0 -1.0
+      period vent night 23:00 0 18.0 0.0
+      follows crop
+      override light 300 700
+      override heat day temp 19.0
+      OK
+      """
+
+    commit("cy", ["EDIT compartment north", "INHERIT heat day temp", "INHERIT light"])
+    expect send("cy", "SHOW compartment north") == send("cy", "SHOW compartment south")
+  })
+}
+
+test "CHECK and COMMIT give the same problems, and the draft stays open to be mended" {
+  with_crop(() => {
+    send_all("ann", [
+      "EDIT compartment north",
+      "SET vent day start 23:30",
+      "SET heat night start sunrise+0:30",
+    ])
+    problems = """
+      overlap compartment north: heat day and heat night on 2 days from 2027-03-01 to 2027-03-02; on the first, one ramps until 08:00 and the next starts at 07:30
+      swap compartment north: vent day and vent night on 2 days from 2027-03-01 to 2027-03-02; on the first, they start at 23:30 and 23:00
+      ERR problems 2 found
+      """
+    expect send("ann", "CHECK") == problems
+    expect send("ann", "COMMIT") == problems
+    expect not send("bob", "SHOW compartment north").contains("override")
+
+    send_all("ann", ["INHERIT vent day start", "SET heat night start sunset"])
+    expect send("ann", "CHECK") == "checked 2 days\nOK"
+    expect not send("bob", "SHOW compartment north").contains("override")
+    commit("ann", [])
+    expect send("ann", "COMMIT") == "ERR no_draft begin one with EDIT"
+  })
+}
+
+test "daylight that would break a committed schedule is refused" {
+  with_crop(() => {
+    days = send("ann", "DAYS")
+    reply = send("ann", "DAYLIGHT 2027-06-01 05:20-21:40").lines().map(line => "{line}")
+    expect reply[0]
+      == "clash schedule crop: heat day and vent night on 1 day from 2027-06-01 to 2027-06-01;"
+        + " on the first, at 05:31 with radiation 600, heat is 17.1 and vent is 18.0"
+    expect reply[3] == "ERR problems 3 found"
+    expect send("ann", "DAYS") == days
+  })
+}
+
+test "a draft goes with its connection" {
+  with_crop(() => {
+    send_all("ann", ["EDIT schedule crop", "SET margin 0"])
+    close("ann")
+    expect shows("ann", "schedule crop", "margin 1.0")
+  })
+}
+
+test "of two drafts of one schedule that commit at once, one is told that it's stale" {
+  with_crop(() => {
+    for i in 0..2 {
+      send_all("client-{i}", ["EDIT schedule crop", "SET margin 0.{i}"])
+    }
+
+    replies = simulate(only: [], () => tasks.map_index(2, i => send("client-{i}", "COMMIT")))
+
+    winner = replies.find("checked 2 days\nOK") else panic("one of them commits")
+    expect replies[1 - winner] == "ERR stale someone else has changed it since this draft began"
+    expect shows("cy", "schedule crop", "margin 0.{winner}")
+  })
+}
+
+test "changes that are each safe, but clash in pairs, can't slip through together" {
+  with_crop(() => {
+    commit("setup", ["EDIT schedule crop", "SET vent night temp 19"])
+    send_all("client-0", ["EDIT schedule crop", "SET vent night temp 17"])
+    send_all("client-1", ["EDIT compartment north", "SET heat night temp 18"])
+    for i in 0..2 { expect send("client-{i}", "CHECK") == "checked 2 days\nOK" }
+
+    replies = simulate(only: [], () => tasks.map_index(2, i => send("client-{i}", "COMMIT")))
+    expect replies.map(reply => "{reply.lines().last() else ""}").sorted()
+      == ["ERR problems 1 found", "OK"]
+  })
+}
+
+test "a commit that can't be saved isn't visible" {
+  with_crop(() => {
+    send_all("ann", ["EDIT schedule crop", "SET margin 0"])
+    set_disk_fault(:full)
+    expect send("ann", "COMMIT") == "ERR down the change may not have been saved"
+    expect shows("bob", "schedule crop", "margin 1.0")
+  })
+}
+
+// This runs many times, with a crash, a power loss or a disk fault at each step in turn.
+test "whatever fails, a commit happens whole or not at all, and a confirmed one is kept" {
+  with_crop(() => {
+    send_all("ann", ["EDIT schedule crop", "SET margin 0.5", "SET light 100 200"])
+    reply = simulate(() => send("ann", "COMMIT"))
+
+    shown = send("bob", "SHOW schedule crop")
+    was_saved = shown.starts_with("margin 0.5\nlight 100 200")
+    was_dropped = shown.starts_with("margin 1.0\nlight 200 600")
+    expect was_saved or (was_dropped and not reply.ends_with("OK"))
   })
 }

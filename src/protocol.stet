@@ -16,7 +16,10 @@ pub type Request =
   | edit_schedule(name: Name)
   | edit_compartment(name: Name, follows: Name?)
   | change(Edit)
+  | check
+  | commit
   | discard
+  | list
   | show(Subject)
 
 pub fn parse(line: [u8]) -> Request {
@@ -42,6 +45,9 @@ pub fn parse(line: [u8]) -> Request {
       :change(:set(parse_id(track, name), parse_setting(parse_field(field), value)))
     ["INHERIT", "light"] => :change(:inherit_light)
     ["INHERIT", track, name, field] => :change(:inherit(parse_id(track, name), parse_field(field)))
+    ["CHECK"] => :check
+    ["COMMIT"] => :commit
+    ["LIST"] => :list
     ["DISCARD"] => :discard
     ["SHOW", kind, name] => :show(parse_subject(kind, name))
     [command, ..] if usage(command) is some(form) => fail Rejection(:usage, form)
@@ -59,6 +65,9 @@ table usage(command: Str) -> Str? {
   "REMOVE"   => "REMOVE heat|vent name"
   "SET"      => "SET heat|vent name field value, SET light from to, or SET margin degrees"
   "INHERIT"  => "INHERIT heat|vent name field, or INHERIT light"
+  "CHECK"    => "CHECK"
+  "COMMIT"   => "COMMIT"
+  "LIST"     => "LIST"
   "DISCARD"  => "DISCARD"
   "SHOW"     => "SHOW schedule|compartment name"
   else       => none

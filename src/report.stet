@@ -3,6 +3,7 @@ import ./compartment { Compartment }
 import ./conflicts { Evidence }
 import ./daylight { Calendar, Daylight }
 import ./schedule { Offset, Schedule, Setting, Start, Track }
+import ./setup { Setup }
 import ./site { Finding }
 import ./units { clock_text, degrees_text, minutes_per_day }
 import ./weather { Weather }
@@ -33,6 +34,15 @@ fn daylight_text(times: Daylight) -> Text {
 }
 
 // ## Settings
+
+pub fn names(view: Setup) -> List<Text> {
+  schedules = view.schedules.map((name, _) => "schedule {name}")
+  compartments = view.compartments.map((name, own) => "compartment {name} {own.follows}")
+  schedules.sorted() + compartments.sorted()
+}
+
+// With no supplied days there's little to check, so a client is told how many there were.
+pub fn days_checked(count: Size) -> Text { "checked {count.with_noun("day", "days")}" }
 
 pub fn settings(plan: Schedule) -> List<Text> {
   var lines: List<Text> = [

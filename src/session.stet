@@ -1,8 +1,9 @@
 // Carries out one connection's requests, and holds its draft.
-import server/listener { Connection }
+import cores
+import server/listener { Connection, EndReason }
 import ./draft { Draft, no_such }
 import ./protocol { Request }
-import ./rejection { Rejection }
+import ./rejection { Rejection, fail_if_any }
 import ./report
 import ./setup { Setup, Subject }
 import ./state { database }
@@ -23,6 +24,9 @@ pub fn Session.respond(edit self, edit connection: Connection, request: Request)
     :edit_schedule(name) => @begin(draft.of_schedule(committed(), name))
     :edit_compartment(name, follows) => @begin(draft.of_compartment(committed(), name, follows))
     :change(change) => @open_draft().apply(change, committed())
+    :check => send_lines(edit connection, [check(@open_draft())])
+    :commit => send_lines(edit connection, [@commit()])
+    :list => send_lines(edit connection, report.names(@view()))
     :discard => _ = @pending.take() else fail no_draft()
     :show(subject) => send_lines(edit connection, show(@view(), subject))
   }
@@ -52,6 +56,21 @@ fn Session.open_draft(self) -> edit Draft fails Rejection {
 }
 
 fn no_draft() -> Rejection { Rejection(:no_draft, "begin one with EDIT") }
+
+fn check(changes: Draft) -> Text {
+  site = copy database.state().site
+  next = changes.proposal(site.setup)
+  fail_if_any(cores.compute(() => site.review(next)) else fail EndReason.aborted)
+  report.days_checked(next.calendar.days.size)
+}
+
+// A draft that's refused stays open, so that it can be mended.
+fn Session.commit(edit self) -> Text {
+  changes = @open_draft()
+  days = state.change(saved => saved.commit(changes))
+  @pending = none
+  report.days_checked(days)
+}
 
 fn show(view: Setup, subject: Subject) -> List<Text> {
   lines = report.settings(view.plan(subject) else fail no_such(subject))

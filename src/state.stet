@@ -4,6 +4,7 @@ import server/rules
 import server/saved_state
 import server/store
 import ./daylight { Daylight }
+import ./draft { Draft }
 import ./rejection { Rejection, fail_if_any }
 import ./site { Site }
 import ./weather { Weather }
@@ -23,6 +24,12 @@ pub State is saved_state.Stored {
 }
 
 pub const database = saved_state.Database<State>.new()
+
+// Returns the number of days that it holds for.
+pub fn State.commit(edit self, changes: Draft) -> Size {
+  changes.commit(edit @site)
+  @site.setup.calendar.days.size
+}
 
 pub fn State.supply_daylight(edit self, days: [(Date, Daylight)]) {
   var next = copy @site.setup
@@ -45,18 +52,21 @@ pub fn State.record_weather(edit self, date: Date, take record: Weather) {
   @weather.put(date, record)
 }
 
+type Outcome<T: Copy + Owned> = accepted(T) | rejected(Rejection)
+
 // Runs `apply` on a copy of the State, and waits until its edits are on disk. If it fails, they're
 // discarded.
-pub fn change(apply: pure fn(edit State) fails Rejection uses nothing) {
-  // database.change can't pass on a failure of our own type, so a rejection is its result.
-  outcome: Rejection? = database.change(rules.no_caller(), (state, tx) => {
-    apply(edit state) catch reason {
+pub fn change<T: Copy + Owned>(apply: pure fn(edit State) -> T fails Rejection uses nothing) -> T {
+  // database.change can't pass on a failure of our own type, so a rejection is in its result.
+  outcome = database.change(rules.no_caller(), (state, tx) => {
+    Outcome<T>.accepted(apply(edit state)) catch reason {
       tx.rollback()
-      return some(reason)
+      Outcome<T>.rejected(reason)
     }
-
-    none
   })
 
-  if outcome is some(reason) { fail reason }
+  match outcome {
+    :accepted(value) => value
+    :rejected(reason) => fail reason
+  }
 }
