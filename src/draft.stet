@@ -1,11 +1,11 @@
 // One session's uncommitted changes to a shared schedule or to one compartment. A draft is a value
 // that its connection owns, so no other session can see it.
 import ./compartment { Compartment }
-import ./rejection { Rejection, fail_if_any }
+import ./rejection { Rejection, fail_if_any, no_such }
 import ./schedule {
   Field, LightRange, Name, Period, PeriodId, Schedule, Setting, Track, max_periods,
 }
-import ./setup { Setup, Subject }
+import ./setup { Setup }
 import ./site { Site }
 import ./units { Margin }
 
@@ -33,8 +33,6 @@ pub fn of_compartment(committed: Setup, name: Name, follows: Name?) -> Draft {
   own = base else Compartment { follows: schedule_name }
   :compartment(name, base, Compartment { ..own, follows: schedule_name })
 }
-
-pub fn no_such(subject: Subject) -> Rejection { Rejection(:missing, "there's no {subject}") }
 
 // ## Editing
 

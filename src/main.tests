@@ -2,6 +2,7 @@
 import tasks
 import server/scenarios {
   checkpoint, close, power_loss, send_sigterm, set_disk_fault, start, write_bytes,
+  write_bytes_until,
 }
 
 with scenarios
@@ -277,5 +278,56 @@ test "whatever fails, a commit happens whole or not at all, and a confirmed one 
     was_saved = shown.starts_with("margin 0.5\nlight 100 200")
     was_dropped = shown.starts_with("margin 1.0\nlight 200 600")
     expect was_saved or (was_dropped and not reply.ends_with("OK"))
+  })
+}
+
+// ## Previews
+
+test "a preview follows the recorded weather, and a day without any is dull" {
+  with_crop(() => {
+    send_all("ann", ["WEATHER 2027-03-01 10:00=400 14:00=0"])
+    expect send("ann", "PREVIEW compartment north 2027-03-01 2027-03-02 360") == """
+      target 2027-03-01 00:00 heat 16.0 vent 18.0 radiation none
+      target 2027-03-01 06:00 heat 16.0 vent 24.0 radiation none
+      target 2027-03-01 12:00 heat 21.0 vent 23.5 radiation 400
+      target 2027-03-01 18:00 heat 18.0 vent 24.0 radiation 0
+      average 2027-03-01 heat 17.92 vent 22.17 readings 2
+      target 2027-03-02 00:00 heat 16.0 vent 18.0 radiation none
+      target 2027-03-02 06:00 heat 16.0 vent 24.0 radiation none
+      target 2027-03-02 12:00 heat 20.0 vent 24.0 radiation none
+      target 2027-03-02 18:00 heat 18.1 vent 24.0 radiation none
+      average 2027-03-02 heat 17.76 vent 22.25 readings 0
+      OK
+      """
+  })
+}
+
+test "only its own session previews a draft, even one that couldn't be committed" {
+  with_crop(() => {
+    request = "AVERAGES compartment south 2027-03-02 2027-03-02"
+    send_all("ann", ["EDIT schedule crop", "REMOVE heat day", "SET heat night temp 30"])
+    expect send("ann", request) == "average 2027-03-02 heat 30.00 vent 22.25 readings 0\nOK"
+    expect send("bob", request) == "average 2027-03-02 heat 17.76 vent 22.25 readings 0\nOK"
+
+    send_all("ann", ["REMOVE heat night"])
+    expect send("ann", request)
+      == "ERR missing compartment south needs a heat period and a vent period"
+  })
+}
+
+test "a preview is refused before it begins if a day hasn't been supplied" {
+  with_crop(() => {
+    expect send("ann", "PREVIEW schedule crop 2027-03-01 9999-12-31 1")
+      == "ERR missing there's no daylight for 2027-03-03"
+  })
+}
+
+test "a commit doesn't wait for a slow reader, whose stream keeps the settings that it began with" {
+  with_crop(() => {
+    _ = write_bytes_until("slow", "PREVIEW schedule crop 2027-03-01 2027-03-02 1\n", 0s, _ => true)
+    commit("ann", ["EDIT schedule crop", "SET vent day temp 25"])
+
+    rest = write_bytes("slow", "", 10s).bytes().utf8_lossy()
+    expect rest.ends_with("average 2027-03-02 heat 17.76 vent 22.25 readings 0\nOK\n")
   })
 }

@@ -2,11 +2,14 @@
 import time { Date }
 import ./daylight { Daylight }
 import ./draft { Edit }
+import ./preview { Step }
 import ./rejection { Rejection }
 import ./schedule { Field, LightRange, Name, Offset, Period, PeriodId, Ramp, Setting, Start, Track }
 import ./setup { Subject }
 import ./units { Boost, Margin, Minute, Radiation, Temperature }
 import ./weather { Reading, Weather }
+
+pub data DateRange { first: Date, last: Date } where first <= last
 
 pub type Request =
   | record_weather(date: Date, record: Weather)
@@ -21,6 +24,7 @@ pub type Request =
   | discard
   | list
   | show(Subject)
+  | preview(subject: Subject, dates: DateRange, step: Step?)  // With no step, only the averages.
 
 pub fn parse(line: [u8]) -> Request {
   text = line.utf8() else fail Rejection(:unknown, "that isn't a command")
@@ -50,6 +54,10 @@ pub fn parse(line: [u8]) -> Request {
     ["LIST"] => :list
     ["DISCARD"] => :discard
     ["SHOW", kind, name] => :show(parse_subject(kind, name))
+    ["PREVIEW", kind, name, first, last, step] =>
+      :preview(parse_subject(kind, name), parse_range(first, last), parse_step(step))
+    ["AVERAGES", kind, name, first, last] =>
+      :preview(parse_subject(kind, name), parse_range(first, last), none)
     [command, ..] if usage(command) is some(form) => fail Rejection(:usage, form)
     else => fail Rejection(:unknown, "that isn't a command")
   }
@@ -70,6 +78,8 @@ table usage(command: Str) -> Str? {
   "LIST"     => "LIST"
   "DISCARD"  => "DISCARD"
   "SHOW"     => "SHOW schedule|compartment name"
+  "PREVIEW"  => "PREVIEW schedule|compartment name first-date last-date step"
+  "AVERAGES" => "AVERAGES schedule|compartment name first-date last-date"
   else       => none
 }
 
@@ -80,6 +90,17 @@ fn expected(what: Str) -> Rejection { Rejection(:bad, "expected {what}") }
 
 fn parse_date(word: Str) -> Date {
   Date.read(word) else fail expected("a date such as 2027-03-01")
+}
+
+fn parse_range(from: Str, to: Str) -> DateRange {
+  (first, last) = (parse_date(from), parse_date(to))
+  if first > last { fail expected("a last date that isn't before the first") }
+  DateRange { first, last }
+}
+
+fn parse_step(word: Str) -> Step {
+  if word.parse_digits(10) is some(number) and Step.of(number) is some(step) { return step }
+  fail expected("a step from 1 to 1440 minutes")
 }
 
 fn parse_minute(word: Str) -> Minute {

@@ -40,6 +40,8 @@ test "a malformed request is told why" {
     ("SET heat day boost +1.5", "accepted"),
     ("SET margin -0.1", "bad"),
     ("SET light 400 400", "bad"),
+    ("PREVIEW schedule crop 2027-03-01 2027-03-01 0", "bad"),
+    ("AVERAGES schedule crop 2027-03-02 2027-03-01", "bad"),
   ] {
     expect (line, code_for(line)) == (line, code)
   }

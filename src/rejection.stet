@@ -1,4 +1,5 @@
 // Why a request was rejected. The client gets "ERR", the code's name and the message.
+import ./setup { Subject }
 import ./site { Finding }
 
 pub type Code =
@@ -17,6 +18,8 @@ pub type Code =
 pub data Rejection { code: Code, message: Text, findings: List<Finding> = [] }
 
 pub fn Rejection.new(code: Code, take message: Text) -> Rejection { Rejection { code, message } }
+
+pub fn no_such(subject: Subject) -> Rejection { Rejection(:missing, "there's no {subject}") }
 
 pub fn fail_if_any(take findings: List<Finding>) {
   if findings.is_empty() { return }

@@ -1,11 +1,14 @@
 // Writes the lines of data in a reply. Each begins with a word in lower case that says what it is.
+import time { Date }
+import ./climate { Targets }
 import ./compartment { Compartment }
 import ./conflicts { Evidence }
 import ./daylight { Calendar, Daylight }
+import ./preview { Averages }
 import ./schedule { Offset, Schedule, Setting, Start, Track }
 import ./setup { Setup }
 import ./site { Finding }
-import ./units { clock_text, degrees_text, minutes_per_day }
+import ./units { Minute, Radiation, clock_text, degrees_text, minutes_per_day }
 import ./weather { Weather }
 
 // A time on another day says which, as in "23:30(-1d)".
@@ -95,6 +98,22 @@ fn offset_text(offset: Offset) -> Text {
   } else {
     "-{clock_text(-offset)}"
   }
+}
+
+// ## Targets
+
+pub fn target(date: Date, minute: Minute, targets: Targets, radiation: Radiation?) -> Text {
+  degrees = "heat {degrees_text(targets.heat)} vent {degrees_text(targets.vent)}"
+  "target {date} {clock_text(minute)} {degrees} radiation {radiation_text(radiation)}"
+}
+
+fn radiation_text(recorded: Radiation?) -> Text {
+  if recorded is some(radiation) { "{radiation}" } else { "none" }
+}
+
+// The count of readings tells a day that was dull from one that wasn't recorded.
+pub fn average(date: Date, averages: Averages, record: Weather) -> Text {
+  "average {date} heat {averages.heat} vent {averages.vent} readings {record.readings.size}"
 }
 
 // ## Problems

@@ -1,12 +1,15 @@
 // Carries out one connection's requests, and holds its draft.
 import cores
 import server/listener { Connection, EndReason }
-import ./draft { Draft, no_such }
-import ./protocol { Request }
-import ./rejection { Rejection, fail_if_any }
+import ./climate { Day }
+import ./draft { Draft }
+import ./preview { Step }
+import ./protocol { DateRange, Request }
+import ./rejection { Rejection, fail_if_any, no_such }
 import ./report
 import ./setup { Setup, Subject }
 import ./state { database }
+import ./units { minutes_per_day }
 
 pub type Session { pending: Draft? = none }
 
@@ -29,6 +32,7 @@ pub fn Session.respond(edit self, edit connection: Connection, request: Request)
     :list => send_lines(edit connection, report.names(@view()))
     :discard => _ = @pending.take() else fail no_draft()
     :show(subject) => send_lines(edit connection, show(@view(), subject))
+    :preview(subject, dates, step) => @stream(edit connection, subject, dates, step)
   }
 
   connection.send("OK\n")
@@ -77,5 +81,34 @@ fn show(view: Setup, subject: Subject) -> List<Text> {
   match subject {
     :schedule(_) => lines
     :compartment(name) => lines + report.overrides(view.compartments[name])
+  }
+}
+
+// The settings and the daylight are fixed when the stream begins. Each day's weather is read as
+// it's reached, so that a slow client doesn't keep an old version of the whole store in memory.
+fn Session.stream(
+  self,
+  edit connection: Connection,
+  subject: Subject,
+  dates: DateRange,
+  step: Step?,
+) {
+  (plan, windows) = {
+    view = @view()
+    (preview.plan_of(view, subject), preview.windows_of(view, dates.first, dates.last))
+  }
+
+  for (date, window) in windows {
+    record = database.state().weather_on(date)
+    targets = preview.run(Day(plan, window), record)
+    var lines = List<Text>()
+    if step is some(minutes) {
+      for minute in 0..minutes_per_day by minutes {
+        lines.push(report.target(date, minute, targets[minute], record.radiation_at(minute)))
+      }
+    }
+
+    lines.push(report.average(date, preview.averages(targets), record))
+    send_lines(edit connection, lines)
   }
 }

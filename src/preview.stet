@@ -1,0 +1,61 @@
+// Runs a plan through the recorded weather, a day at a time.
+import time { Date }
+import ./climate { Day, Targets }
+import ./daylight { Window }
+import ./rejection { Rejection }
+import ./schedule { Schedule }
+import ./setup { Setup, Subject }
+import ./units { Minute, minutes_per_day }
+import ./weather { Weather }
+
+pub type Step = Int where 1 <= it <= minutes_per_day  // The minutes between two rows.
+
+// A plan that has targets. If it's from a draft, it may still have conflicts.
+pub type Runnable = Schedule where it.is_complete()
+
+pub fn plan_of(view: Setup, subject: Subject) -> Runnable {
+  plan = view.plan(subject) else fail rejection.no_such(subject)
+  Runnable.of(plan) else fail Rejection(:missing, "{subject} needs a heat period and a vent period")
+}
+
+pub fn window_of(view: Setup, date: Date) -> Window {
+  view.calendar.window(date) else fail Rejection(:missing, "there's no daylight for {date}")
+}
+
+// Fails unless every day has been supplied, so that a stream never stops partway for that.
+pub fn windows_of(view: Setup, first: Date, last: Date) -> List<(Date, Window)> {
+  var windows = List<(Date, Window)>()
+  for days_later in 0..=time.days_between(first, last) {
+    date = first.plus_days(days_later) else panic("it's no later than `last`")
+    windows.push((date, window_of(view, date)))
+  }
+
+  windows
+}
+
+// Returns the targets for each minute of a day.
+pub fn run(day: Day, record: Weather) -> List<Targets> {
+  claim result.size == minutes_per_day
+  claim every minute: Minute {
+    result[minute] == day.targets(minute, record.radiation_at(minute))
+  }
+
+  List.filled_by(minutes_per_day, minute => day.targets(minute, record.radiation_at(minute)))
+}
+
+pub type Hundredths = Decimal(2)
+
+pub data Averages { heat: Hundredths, vent: Hundredths }
+
+pub fn averages(minutes: [Targets]) -> Averages {
+  require minutes.size == minutes_per_day
+
+  Averages {
+    heat: mean(minutes.sum(targets => targets.heat)),
+    vent: mean(minutes.sum(targets => targets.vent)),
+  }
+}
+
+fn mean(total_tenths: Int) -> Hundredths {
+  Hundredths.units(10 * total_tenths).div(minutes_per_day, :half_up)
+}
