@@ -331,3 +331,49 @@ test "a commit doesn't wait for a slow reader, whose stream keeps the settings t
     expect rest.ends_with("average 2027-03-02 heat 17.76 vent 22.25 readings 0\nOK\n")
   })
 }
+
+// ## Explanations
+
+test "an explanation names each setting behind a minute, and where it was set" {
+  with_crop(() => {
+    commit("ann", ["EDIT compartment north", "SET heat night temp 15", "SET light 100 500"])
+
+    // An override counts as one even if it has the schedule's value, and a draft's counts too.
+    send_all("ann", [
+      "WEATHER 2027-03-01 07:00=300",
+      "EDIT compartment north",
+      "SET heat day ramp 60",
+    ])
+    expect send("ann", "EXPLAIN compartment north 2027-03-01 07:30") == """
+      day 2027-03-01 07:00-18:00
+      setting light 100 500 from compartment north
+      brightness 50% with the sun up
+      active heat day since 07:00
+      setting heat day start sunrise from schedule crop
+      setting heat day ramp 60 from compartment north
+      setting heat day temp 20.0 from schedule crop
+      setting heat day boost 2.0 from schedule crop
+      ramping 30 of 60 minutes from heat night
+      setting heat night temp 15.0 from compartment north
+      setting heat night boost 0.0 from schedule crop
+      level heat dull 17.5 bright 18.5
+      active vent day since 06:00
+      setting vent day start 06:00 from schedule crop
+      setting vent day ramp 0 from schedule crop
+      setting vent day temp 24.0 from schedule crop
+      setting vent day boost -1.0 from schedule crop
+      level vent dull 24.0 bright 23.0
+      target 2027-03-01 07:30 heat 18.0 vent 23.5 radiation 300
+      OK
+      """
+  })
+}
+
+test "the small hours are explained by yesterday's period" {
+  with_crop(() => {
+    lines = send("ann", "EXPLAIN schedule crop 2027-03-02 01:00")
+    expect lines.contains("\nbrightness 0% with the sun down\nactive heat night since 17:00(-1d)\n")
+    expect send("ann", "EXPLAIN compartment east 2027-03-02 01:00")
+      == "ERR missing there's no compartment east"
+  })
+}

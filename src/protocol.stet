@@ -24,6 +24,7 @@ pub type Request =
   | discard
   | list
   | show(Subject)
+  | explain(subject: Subject, date: Date, minute: Minute)
   | preview(subject: Subject, dates: DateRange, step: Step?)  // With no step, only the averages.
 
 pub fn parse(line: [u8]) -> Request {
@@ -58,6 +59,8 @@ pub fn parse(line: [u8]) -> Request {
       :preview(parse_subject(kind, name), parse_range(first, last), parse_step(step))
     ["AVERAGES", kind, name, first, last] =>
       :preview(parse_subject(kind, name), parse_range(first, last), none)
+    ["EXPLAIN", kind, name, date, minute] =>
+      :explain(parse_subject(kind, name), parse_date(date), parse_minute(minute))
     [command, ..] if usage(command) is some(form) => fail Rejection(:usage, form)
     else => fail Rejection(:unknown, "that isn't a command")
   }
@@ -80,6 +83,7 @@ table usage(command: Str) -> Str? {
   "SHOW"     => "SHOW schedule|compartment name"
   "PREVIEW"  => "PREVIEW schedule|compartment name first-date last-date step"
   "AVERAGES" => "AVERAGES schedule|compartment name first-date last-date"
+  "EXPLAIN"  => "EXPLAIN schedule|compartment name date time"
   else       => none
 }
 

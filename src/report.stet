@@ -12,10 +12,10 @@ import ./units { Minute, Radiation, clock_text, degrees_text, minutes_per_day }
 import ./weather { Weather }
 
 // A time on another day says which, as in "23:30(-1d)".
-fn time_text(minutes: Int) -> Text {
-  (day, clock) =
-    (minutes.floor_div(minutes_per_day), clock_text(minutes.floor_mod(minutes_per_day)))
-  if day == 0 { clock } else if day > 0 { "{clock}(+{day}d)" } else { "{clock}({day}d)" }
+pub fn time_text(minutes: Int) -> Text {
+  clock = clock_text(minutes.floor_mod(minutes_per_day))
+  shift = minutes.floor_div(minutes_per_day)
+  if shift == 0 { clock } else if shift > 0 { "{clock}(+{shift}d)" } else { "{clock}({shift}d)" }
 }
 
 expect time_text(-30) == "23:30(-1d)"
@@ -29,11 +29,11 @@ pub fn readings(record: Weather) -> List<Text> {
 }
 
 pub fn days(calendar: Calendar) -> List<Text> {
-  calendar.days.keys().sorted().map(date => "day {date} {daylight_text(calendar.days[date])}")
+  calendar.days.keys().sorted().map(date => day(date, calendar.days[date]))
 }
 
-fn daylight_text(times: Daylight) -> Text {
-  "{clock_text(times.sunrise)}-{clock_text(times.sunset)}"
+pub fn day(date: Date, times: Daylight) -> Text {
+  "day {date} {clock_text(times.sunrise)}-{clock_text(times.sunset)}"
 }
 
 // ## Settings

@@ -3,6 +3,7 @@ import cores
 import server/listener { Connection, EndReason }
 import ./climate { Day }
 import ./draft { Draft }
+import ./explain
 import ./preview { Step }
 import ./protocol { DateRange, Request }
 import ./rejection { Rejection, fail_if_any, no_such }
@@ -32,6 +33,10 @@ pub fn Session.respond(edit self, edit connection: Connection, request: Request)
     :list => send_lines(edit connection, report.names(@view()))
     :discard => _ = @pending.take() else fail no_draft()
     :show(subject) => send_lines(edit connection, show(@view(), subject))
+    :explain(subject, date, minute) => {
+      lines = explain.minute(@view(), subject, date, minute, database.state().weather_on(date))
+      send_lines(edit connection, lines)
+    }
     :preview(subject, dates, step) => @stream(edit connection, subject, dates, step)
   }
 

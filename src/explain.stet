@@ -1,0 +1,84 @@
+// Says which settings produced one minute's targets, and where each of them was set.
+import time { Date }
+import ./climate { Day }
+import ./compartment { Compartment }
+import ./preview
+import ./report
+import ./schedule { PeriodId, Schedule, Setting, Track }
+import ./setup { Setup, Subject }
+import ./timeline { Position }
+import ./units { Minute, clock_text, degrees_text }
+import ./weather { Weather }
+
+// A shared schedule is explained as if it were a compartment with no overrides.
+type Sources { subject: Subject, own: Compartment }
+
+fn Sources.new(view: Setup, subject: Subject) -> Sources {
+  own = match subject {
+    :schedule(name) => Compartment { follows: name }
+    :compartment(name) => view.compartments[name]
+  }
+
+  Sources { subject, own }
+}
+
+fn Sources.source(self, is_overridden: Bool) -> Subject {
+  if is_overridden { @subject } else { :schedule(@own.follows) }
+}
+
+fn Sources.setting_line(self, id: PeriodId, setting: Setting) -> Text {
+  source = @source(@own.overrides(id).settings().has(setting))
+  "setting {id} {report.setting_text(setting)} from {source}"
+}
+
+pub fn minute(
+  view: Setup,
+  subject: Subject,
+  date: Date,
+  at: Minute,
+  record: Weather,
+) -> List<Text> {
+  plan = preview.plan_of(view, subject)
+  day = Day(plan, preview.window_of(view, date))
+  sources = Sources(view, subject)
+  radiation = record.radiation_at(at)
+
+  light_source = sources.source(sources.own.light is not none)
+  sun = if day.daylight.is_sun_up(at) { "up" } else { "down" }
+  weather_lines: List<Text> = [
+    report.day(date, day.daylight),
+    "setting light {plan.light.from} {plan.light.to} from {light_source}",
+    "brightness {day.brightness(at, radiation)}% with the sun {sun}",
+  ]
+
+  weather_lines
+    + track_lines(:heat, plan, day.heat.position(at), sources)
+    + track_lines(:vent, plan, day.vent.position(at), sources)
+    + [report.target(date, at, day.targets(at, radiation), radiation)]
+}
+
+fn track_lines(track: Track, plan: Schedule, position: Position, sources: Sources) -> List<Text> {
+  period = plan.periods(track)[position.current.period]
+  id = PeriodId { track, name: period.name }
+  var lines: List<Text> = [
+    "active {id} since {report.time_text(position.current.start)}",
+    sources.setting_line(id, :start(period.start)),
+    sources.setting_line(id, :ramp(period.ramp)),
+    sources.setting_line(id, :temp(period.temp)),
+    sources.setting_line(id, :boost(period.boost)),
+  ]
+
+  if position.is_ramping() {
+    previous = plan.periods(track)[position.previous.period]
+    previous_id = PeriodId { track, name: previous.name }
+    lines.push("ramping {position.ramped} of {period.ramp} minutes from {previous_id}")
+    lines.push(sources.setting_line(previous_id, :temp(previous.temp)))
+    lines.push(sources.setting_line(previous_id, :boost(previous.boost)))
+  }
+
+  level = position.level()
+  lines.push(
+    "level {track.name} dull {degrees_text(level.dull)} bright {degrees_text(level.bright)}"
+  )
+  lines
+}
