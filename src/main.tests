@@ -377,3 +377,41 @@ test "the small hours are explained by yesterday's period" {
       == "ERR missing there's no compartment east"
   })
 }
+
+// ## Removing things
+
+test "a schedule can be deleted once nothing follows it" {
+  with_crop(() => {
+    send_all("ann", ["DELETE compartment north"])
+    expect send("ann", "DELETE compartment north") == "ERR missing there's no compartment north"
+    expect send("ann", "DELETE schedule crop")
+      == "orphan compartment south: it follows schedule crop\nERR problems 1 found"
+
+    send_all("ann", ["DELETE compartment south", "DELETE schedule crop", "LIST"])
+  })
+}
+
+test "a draft can't bring back what was deleted, or follow it" {
+  with_crop(() => {
+    send_all("ann", ["EDIT compartment north"])
+    send_all("bob", ["EDIT compartment east crop"])
+    expect send("ann", "DELETE compartment south") == "ERR open_draft COMMIT or DISCARD it first"
+    send_all("cy", ["DELETE compartment north", "DELETE compartment south", "DELETE schedule crop"])
+
+    expect send("ann", "COMMIT").starts_with("ERR stale")
+    expect send("bob", "COMMIT")
+      == "orphan compartment east: it follows schedule crop\nERR problems 1 found"
+  })
+}
+
+test "forgetting days removes their daylight and their weather, and leaves the rest" {
+  with_crop(() => {
+    for date in ["2027-02-28", "2027-03-01", "2027-03-02"] {
+      send_all("ann", ["WEATHER {date} 12:00=5"])
+    }
+
+    send_all("ann", ["FORGET 2027-02-28 2027-03-01", "READINGS 2027-02-28", "READINGS 2027-03-01"])
+    expect send("ann", "DAYS") == "day 2027-03-02 06:58-18:02\nOK"
+    expect send("ann", "READINGS 2027-03-02") == "reading 12:00 5\nOK"
+  })
+}

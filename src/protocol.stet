@@ -16,12 +16,14 @@ pub type Request =
   | readings(date: Date)
   | supply_daylight(days: List<(Date, Daylight)>)
   | days
+  | forget(DateRange)
   | edit_schedule(name: Name)
   | edit_compartment(name: Name, follows: Name?)
   | change(Edit)
   | check
   | commit
   | discard
+  | delete(Subject)
   | list
   | show(Subject)
   | explain(subject: Subject, date: Date, minute: Minute)
@@ -35,6 +37,7 @@ pub fn parse(line: [u8]) -> Request {
     ["READINGS", date] => :readings(parse_date(date))
     ["DAYLIGHT", first, _, ..] => :supply_daylight(parse_days(parse_date(first), words[2..]))
     ["DAYS"] => :days
+    ["FORGET", first, last] => :forget(parse_range(first, last))
     ["EDIT", "schedule", name] => :edit_schedule(parse_name(name))
     ["EDIT", "compartment", name] => :edit_compartment(parse_name(name), none)
     ["EDIT", "compartment", name, follows] =>
@@ -52,6 +55,7 @@ pub fn parse(line: [u8]) -> Request {
     ["INHERIT", track, name, field] => :change(:inherit(parse_id(track, name), parse_field(field)))
     ["CHECK"] => :check
     ["COMMIT"] => :commit
+    ["DELETE", kind, name] => :delete(parse_subject(kind, name))
     ["LIST"] => :list
     ["DISCARD"] => :discard
     ["SHOW", kind, name] => :show(parse_subject(kind, name))
@@ -71,6 +75,7 @@ table usage(command: Str) -> Str? {
   "READINGS" => "READINGS date"
   "DAYLIGHT" => "DAYLIGHT first-date sunrise-sunset..."
   "DAYS"     => "DAYS"
+  "FORGET"   => "FORGET first-date last-date"
   "EDIT"     => "EDIT schedule name, or EDIT compartment name [schedule]"
   "ADD"      => "ADD heat|vent name start ramp temp boost [before name]"
   "REMOVE"   => "REMOVE heat|vent name"
@@ -78,6 +83,7 @@ table usage(command: Str) -> Str? {
   "INHERIT"  => "INHERIT heat|vent name field, or INHERIT light"
   "CHECK"    => "CHECK"
   "COMMIT"   => "COMMIT"
+  "DELETE"   => "DELETE schedule|compartment name"
   "LIST"     => "LIST"
   "DISCARD"  => "DISCARD"
   "SHOW"     => "SHOW schedule|compartment name"

@@ -22,6 +22,7 @@ pub fn Session.respond(edit self, edit connection: Connection, request: Request)
   match request {
     :record_weather(date, record) => state.change(saved => saved.record_weather(date, record))
     :supply_daylight(days) => state.change(saved => saved.supply_daylight(days))
+    :forget(dates) => state.change(saved => saved.forget(dates.first, dates.last))
     :readings(date) =>
       send_lines(edit connection, report.readings(database.state().weather_on(date)))
     :days => send_lines(edit connection, report.days(committed().calendar))
@@ -30,6 +31,11 @@ pub fn Session.respond(edit self, edit connection: Connection, request: Request)
     :change(change) => @open_draft().apply(change, committed())
     :check => send_lines(edit connection, [check(@open_draft())])
     :commit => send_lines(edit connection, [@commit()])
+    :delete(subject) => {
+      // This takes effect at once, and inside a draft it would look as if DISCARD could undo it.
+      @check_no_draft()
+      state.change(saved => saved.delete(subject))
+    }
     :list => send_lines(edit connection, report.names(@view()))
     :discard => _ = @pending.take() else fail no_draft()
     :show(subject) => send_lines(edit connection, show(@view(), subject))
@@ -54,8 +60,12 @@ fn Session.view(self) -> Setup {
   if @pending is some(changes) { changes.laid_over(committed()) } else { committed() }
 }
 
-fn Session.begin(edit self, take changes: Draft) {
+fn Session.check_no_draft(self) {
   if @has_draft() { fail Rejection(:open_draft, "COMMIT or DISCARD it first") }
+}
+
+fn Session.begin(edit self, take changes: Draft) {
+  @check_no_draft()
   @pending = changes
 }
 

@@ -5,7 +5,8 @@ import server/saved_state
 import server/store
 import ./daylight { Daylight }
 import ./draft { Draft }
-import ./rejection { Rejection, fail_if_any }
+import ./rejection { Rejection, fail_if_any, no_such }
+import ./setup { Subject }
 import ./site { Site }
 import ./weather { Weather }
 
@@ -31,6 +32,18 @@ pub fn State.commit(edit self, changes: Draft) -> Size {
   @site.setup.calendar.days.size
 }
 
+pub fn State.delete(edit self, subject: Subject) {
+  var next = copy @site.setup
+  existed = match subject {
+    :schedule(name) => next.schedules.swap_remove(name) is not none
+    :compartment(name) => next.compartments.swap_remove(name) is not none
+  }
+
+  if not existed { fail no_such(subject) }
+
+  fail_if_any(@site.adopt(next))
+}
+
 pub fn State.supply_daylight(edit self, days: [(Date, Daylight)]) {
   var next = copy @site.setup
   for (date, times) in days { next.calendar.days[date] = times }
@@ -39,6 +52,15 @@ pub fn State.supply_daylight(edit self, days: [(Date, Daylight)]) {
   }
 
   fail_if_any(@site.adopt(next))
+}
+
+// Removes both the daylight and the weather of these days.
+pub fn State.forget(edit self, first: Date, last: Date) {
+  var next = copy @site.setup
+  next.calendar.days.retain((date, _) => date < first or date > last)
+  fail_if_any(@site.adopt(next))
+
+  for date in @weather.all().from(first).through(last).keys() { @weather.remove(date) }
 }
 
 // A day with no record has no readings.
