@@ -22,6 +22,13 @@ expect time_text(-30) == "23:30(-1d)"
   and time_text(0) == "00:00"
   and time_text(1_440) == "00:00(+1d)"
 
+// Programs read this, so the number has no commas.
+fn days_text(count: Int) -> Text {
+  if count == 1 { "1 day" } else { "{count} days" }
+}
+
+expect days_text(1) == "1 day" and days_text(1_100) == "1100 days"
+
 // ## Supplied days
 
 pub fn readings(record: Weather) -> List<Text> {
@@ -45,7 +52,7 @@ pub fn names(view: Setup) -> List<Text> {
 }
 
 // With no supplied days there's little to check, so a client is told how many there were.
-pub fn days_checked(count: Size) -> Text { "checked {count.with_noun("day", "days")}" }
+pub fn days_checked(count: Size) -> Text { "checked {days_text(count)}" }
 
 pub fn settings(plan: Schedule) -> List<Text> {
   var lines: List<Text> = [
@@ -126,7 +133,7 @@ pub fn problem(finding: Finding) -> Text {
     :orphan(id) => "orphan {subject}: it overrides {id}"
     :conflict(conflict, seen) =>
       "{conflict.kind.name} {subject}: {conflict.first} and {conflict.second}"
-        + " on {seen.days.with_noun("day", "days")} from {seen.first} to {seen.last};"
+        + " on {days_text(seen.days)} from {seen.first} to {seen.last};"
         + " on the first, {evidence_text(seen.evidence)}"
   }
 }

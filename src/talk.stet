@@ -16,7 +16,9 @@ pub const options: listener.Options = listener.Options {
   request_read_timeout: 1m,
   shutdown_timeout: 10s,
   memory_per_connection: 256 << 10,
-  limits: tasks.Limits { cpu: :per_slice(10s), memory: 64 << 20 },
+
+  // Checking a site that's at every quota takes about three seconds.
+  limits: tasks.Limits { cpu: :per_slice(1m), memory: 64 << 20 },
 }
 
 pub fn handle_connection(edit connection: Connection) {
