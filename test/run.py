@@ -1,58 +1,107 @@
 #!/usr/bin/env python3
-"""Runs the built server, whose path is in PROGRAM, on the port in PORT."""
-import os
-import socket
-import subprocess
+"""Fills every quota of the built server, and runs the largest request of each kind."""
+import datetime
+import time
+from contextlib import contextmanager
 
-PORT = int(os.environ["PORT"])
+from harness import Client, Server, clock
 
-
-class Server:
-    def __enter__(self):
-        command = [os.environ["PROGRAM"], "--listen", f"127.0.0.1:{PORT}"]
-        self.process = subprocess.Popen(command, stdout=subprocess.PIPE)
-        assert self.process.stdout.readline().startswith(b"listening on")
-        return self
-
-    def __exit__(self, *_):
-        self.process.terminate()
-        assert self.process.wait(30) == 0
+DAYS = [datetime.date(2027, 1, 1) + datetime.timedelta(n) for n in range(1100)]
+SEASON = f"{DAYS[0]} {DAYS[-1]}"
+PERIODS = [(track, n) for track in ("heat", "vent") for n in range(16)]
 
 
-class Client:
-    def __init__(self):
-        self.socket = socket.create_connection(("127.0.0.1", PORT), timeout=120)
-        self.lines = self.socket.makefile()
-
-    def send(self, request):
-        self.socket.sendall(request.encode() + b"\n")
-
-    def reply(self):
-        """Returns the lines of the next reply, ending with its OK or ERR."""
-        lines = []
-        for line in self.lines:
-            lines.append(line.rstrip("\n"))
-            if line.startswith(("OK", "ERR")):
-                return lines
-        raise EOFError("the server closed the connection")
-
-    def ask(self, request):
-        self.send(request)
-        return self.reply()
-
-    def ok(self, request):
-        """Returns the lines of data from a request that has to succeed."""
-        *data, status = self.ask(request)
-        assert status.startswith("OK"), (request[:80], data[:5], status)
-        return data
+@contextmanager
+def timed(what):
+    start = time.monotonic()
+    yield
+    print(f"{time.monotonic() - start:6.2f} s  {what}")
 
 
-def clock(minute):
-    return f"{minute // 60:02}:{minute % 60:02}"
+def daylight(days):
+    """No two days are alike."""
+    times = (f"{clock(300 + n % 2)}-{clock(1000 + n % 431)}" for n in range(days))
+    return f"DAYLIGHT {DAYS[0]} " + " ".join(times)
+
+
+def period(track, n):
+    """Every minute of the day is on a ramp, or nearly, which is the slowest to check."""
+    temp = (15 if track == "heat" else 30) + n % 2
+    offset = n * 90 - 720
+    start = f"sunrise{'-' if offset < 0 else '+'}{clock(abs(offset))}"
+    return {"start": start, "ramp": 89, "temp": temp, "boost": 1}
+
+
+def fill_settings(client):
+    for schedule in range(20):
+        client.ok(f"EDIT schedule s{schedule}")
+        for track, n in PERIODS:
+            client.ok(f"ADD {track} p{n} " + " ".join(map(str, period(track, n).values())))
+        client.ok("COMMIT")
+
+    for compartment in range(100):
+        client.ok(f"EDIT compartment c{compartment} s0")
+        for track, n in PERIODS:
+            for field, value in (period(track, n) | {"boost": compartment / 10}).items():
+                client.ok(f"SET {track} p{n} {field} {value}")
+        client.ok("COMMIT")
+
+
+def while_others_read(client, request):
+    """Returns the reply to a slow request, which mustn't hold up another client's reads."""
+    other = Client()
+    client.send(request)
+    time.sleep(0.05)
+    with timed("  another client's read meanwhile"):
+        assert len(other.ok("LIST")) == 120
+    return client.reply()
 
 
 with Server():
-    Client().ok("WEATHER 2027-03-01 " + " ".join(f"{clock(m)}=2000" for m in range(1440)))
+    client = Client()
+    with timed("commit 20 schedules and 100 compartments"):
+        fill_settings(client)
+
+    with timed("record every minute's weather for 1,100 days"):
+        readings = " ".join(f"{clock(minute)}={minute}" for minute in range(1440))
+        for day in DAYS:
+            client.ok(f"WEATHER {day} {readings}")
+    assert client.ask(f"WEATHER 2020-01-01 {readings}")[0].startswith("ERR full")
+
+    with timed("supply 1,100 days of daylight"):
+        assert while_others_read(client, daylight(1100)) == ["OK"]
+
+    client.ok("EDIT schedule s0")
+    client.ok("SET margin 2")
+    for command in ("CHECK", "COMMIT"):
+        with timed(f"{command} a schedule that they all follow"):
+            assert while_others_read(client, command) == ["checked 1100 days", "OK"]
+
+    client.ok("EDIT schedule s0")
+    client.ok("SET margin 20")
+    with timed("refuse one that clashes everywhere"):
+        assert client.ask("COMMIT")[-1].startswith("ERR problems")
+    client.ok("DISCARD")
+
+    with timed("stream every minute of 1,100 days"):
+        rows = while_others_read(client, f"PREVIEW compartment c99 {SEASON} 1")
+        assert len(rows) == 1100 * 1441 + 1
+
+    with timed("average them"):
+        averages = while_others_read(client, f"AVERAGES compartment c99 {SEASON}")
+        assert averages == [row for row in rows if not row.startswith("target")]
 
 with Server():
-    assert len(Client().ok("READINGS 2027-03-01")) == 1440
+    crowd = [Client() for _ in range(100)]
+    for n, each in enumerate(crowd):
+        each.ok(f"EDIT compartment c{n // 2}")
+        each.ok(f"SET light {n} 900")
+    with timed("100 clients commit at once, two to a compartment"):
+        for each in crowd:
+            each.send("COMMIT")
+        assert sorted(each.reply()[-1][:9] for each in crowd) == ["ERR stale"] * 50 + ["OK"] * 50
+
+    assert crowd[0].ask(f"AVERAGES compartment c99 {SEASON}") == averages
+    with timed("forget every day"):
+        crowd[0].ok(f"FORGET {SEASON}")
+    assert crowd[0].ok("DAYS") == []
