@@ -1,7 +1,7 @@
 // These tests run the real main on a simulated network, disk and clock.
 import tasks
 import server/scenarios {
-  checkpoint, close, power_loss, send_sigterm, set_disk_fault, start, write_bytes,
+  checkpoint, close, power_loss, send_sigterm, set_disk_fault, start, wait, write_bytes,
   write_bytes_until,
 }
 
@@ -229,6 +229,16 @@ test "a draft goes with its connection" {
     send_all("ann", ["EDIT schedule crop", "SET margin 0"])
     close("ann")
     expect shows("ann", "schedule crop", "margin 1.0")
+  })
+}
+
+test "a draft lasts through an hour's silence, and then its client is told that it's gone" {
+  with_crop(() => {
+    send_all("ann", ["EDIT schedule crop"])
+    wait(59m, jumps: 5)
+    send_all("ann", ["SET margin 0"])
+    wait(61m, jumps: 5)
+    expect send("ann", "") == "ERR idle the connection timed out, and any draft is gone"
   })
 }
 

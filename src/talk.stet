@@ -50,6 +50,7 @@ pub fn send_goodbye(socket: net.Conn, reason: listener.EndReason) {
   match reason {
     :full => _ = Net.write(socket, "ERR busy there are too many connections\n")
     :too_long => _ = Net.write(socket, "ERR long a line may have {max_line_size} bytes\n")
-    :draining | :idle | :stopped(_) | :closed | :aborted => {}
+    :idle => _ = Net.write(socket, "ERR idle the connection timed out, and any draft is gone\n")
+    :draining | :stopped(_) | :closed | :aborted => {}
   }
 }
