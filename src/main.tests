@@ -409,6 +409,7 @@ test "a draft can't bring back what was deleted, or follow it" {
     send_all("cy", ["DELETE compartment north", "DELETE compartment south", "DELETE schedule crop"])
 
     expect send("ann", "COMMIT").starts_with("ERR stale")
+    expect send("bob", "SHOW compartment east") == "ERR missing there's no schedule crop"
     expect send("bob", "COMMIT")
       == "orphan compartment east: it follows schedule crop\nERR problems 1 found"
   })

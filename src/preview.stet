@@ -14,7 +14,7 @@ pub type Step = Int where 1 <= it <= minutes_per_day  // The minutes between two
 pub type Runnable = Schedule where it.is_complete()
 
 pub fn plan_of(view: Setup, subject: Subject) -> Runnable {
-  plan = view.plan(subject) else fail rejection.no_such(subject)
+  plan = view.plan(subject) else fail rejection.no_plan(view, subject)
   Runnable.of(plan) else fail Rejection(:missing, "{subject} needs a heat period and a vent period")
 }
 

@@ -1,5 +1,5 @@
 // Why a request was rejected. The client gets "ERR", the code's name and the message.
-import ./setup { Subject }
+import ./setup { Setup, Subject }
 import ./site { Finding }
 
 pub type Code =
@@ -20,6 +20,15 @@ pub data Rejection { code: Code, message: Text, findings: List<Finding> = [] }
 pub fn Rejection.new(code: Code, take message: Text) -> Rejection { Rejection { code, message } }
 
 pub fn no_such(subject: Subject) -> Rejection { Rejection(:missing, "there's no {subject}") }
+
+// Says why `view.plan(subject)` is none. A draft's schedule may have been deleted since it began.
+pub fn no_plan(view: Setup, subject: Subject) -> Rejection {
+  if subject is :compartment(name) and view.compartments.get(name) is some(own) {
+    return no_such(:schedule(own.follows))
+  }
+
+  no_such(subject)
+}
 
 pub fn fail_if_any(take findings: List<Finding>) {
   if findings.is_empty() { return }

@@ -6,7 +6,7 @@ import ./draft { Draft }
 import ./explain
 import ./preview { Step }
 import ./protocol { DateRange, Request }
-import ./rejection { Rejection, fail_if_any, no_such }
+import ./rejection { Rejection, fail_if_any, no_plan }
 import ./report
 import ./setup { Setup, Subject }
 import ./state { database }
@@ -92,7 +92,7 @@ fn Session.commit(edit self) -> Text {
 }
 
 fn show(view: Setup, subject: Subject) -> List<Text> {
-  lines = report.settings(view.plan(subject) else fail no_such(subject))
+  lines = report.settings(view.plan(subject) else fail no_plan(view, subject))
   match subject {
     :schedule(_) => lines
     :compartment(name) => lines + report.overrides(view.compartments[name])
