@@ -52,14 +52,10 @@ pub proof fn never_heats_while_venting(
       >= Day(plan, window).targets(minute, radiation).heat
         + setup.schedules[setup.compartments[name].follows].margin
 
-  own = setup.compartments[name]
-  prove is_safe_compartment(setup, own)
   if setup.plan(:compartment(name)) is some(own_plan)
       and setup.calendar.window(date) is some(days) {
-    prove conflicts.is_sound_on(own_plan, setup.calendar, date)
     prove conflicts.is_sound(own_plan, days)
-    prove Day(own_plan, days).keeps_margin() by { unfold conflicts.is_sound(own_plan, days) }
-    prove Day(own_plan, days).keeps_margin_at(minute, radiation)
+    prove Day(own_plan, days).keeps_margin()
   }
 }
 

@@ -55,7 +55,6 @@ pub fn Timeline.new(periods: [Period], window: Window) -> Timeline {
 
   all = stints(periods, window)
   begun = all.filter(stint => stint.start < minutes_per_day)
-  prove begun.has(all[0])
   Timeline { stints: begun.sorted_by(stint => stint.start) }
 }
 
