@@ -16,3 +16,18 @@
 5. Nobody else sees my draft until I commit it, and my commit never overwrites one that I haven't seen.
 6. A confirmed change survives a crash, and a refused one changes nothing.
 7. The explanation of a minute gives the same targets as the preview.
+
+## Other rules
+- Every day has 1,440 minutes, so supply times on one clock all year, with no summer time.
+- Sunrise comes before sunset, and both are from 00:00 to 23:59. For a sun that sets after midnight, supply 23:59.
+- A draft belongs to its connection, and is lost when that closes, which it does after an hour's silence.
+- A session has one draft at a time, and can't DELETE while it's open. A refused commit or edit leaves it open.
+- A draft is stale once what's committed for its own subject differs from what it began with, and then has to be discarded and made again. Other commits don't make it stale, but it's checked against them.
+- A compartment can't add or remove periods. Its overrides go by a period's track and name, so they survive when a schedule removes and adds that period in one draft, and when the compartment moves to another schedule.
+- A shared schedule has to pass by itself too, even if every compartment overrides the setting at fault.
+- With no days supplied, a commit passes with `checked 0 days`, and is checked when they arrive.
+- A draft with swaps, overlaps or clashes can still be previewed and explained.
+- Only a day's first clash is counted, so mending it may show another.
+- A preview is refused unless all of its days have daylight. Its settings and daylight are fixed when it begins, and each day's weather is read as it's reached.
+- A line that isn't a command closes the connection, unless a draft is open. So does a line of over 32 KB, always.
+- After `ERR down`, or no reply, a change may or may not have been saved.

@@ -1,3 +1,127 @@
 # Greenhouse climate schedule drafts
 
-A TCP server for greenhouse heating and venting schedules. SPEC.md says what it's for.
+A TCP server for greenhouse heating and venting schedules. Compartments follow shared schedules and override single settings of them. A session edits a private draft, previews it against recorded weather, and commits it if it holds up on every supplied day.
+
+    stet build
+    tmp/main --listen 127.0.0.1:7000 --data data
+
+There's no sign-in and no encryption, so only listen where everyone who can connect may commit.
+
+## A session
+Connect with any client that sends lines, such as `nc`. The lines after `>` are the client's.
+
+    > DAYLIGHT 2027-03-01 07:26-18:20 07:24-18:22
+    OK
+    > WEATHER 2027-03-01 08:00=150 11:00=500 15:00=250
+    OK
+    > EDIT schedule tomato
+    OK
+    > ADD heat day sunrise-1:00 90 20 1.5
+    OK
+    > ADD heat night sunset 60 16 0
+    OK
+    > ADD vent day 08:00 30 23 0
+    OK
+    > ADD vent night 21:00 30 18 0
+    OK
+    > COMMIT
+    clash schedule tomato: heat day and vent night on 2 days from 2027-03-01 to 2027-03-02; on the first, at 06:50 with radiation 0, heat is 17.1 and vent is 18.0
+    ERR problems 1 found
+    > SET vent day start sunrise-1:30
+    OK
+    > COMMIT
+    checked 2 days
+    OK
+    > EDIT compartment north tomato
+    OK
+    > SET heat night temp 15
+    OK
+    > PREVIEW compartment north 2027-03-01 2027-03-01 360
+    target 2027-03-01 00:00 heat 15.0 vent 18.0 radiation none
+    target 2027-03-01 06:00 heat 15.0 vent 18.7 radiation none
+    target 2027-03-01 12:00 heat 21.1 vent 23.0 radiation 500
+    target 2027-03-01 18:00 heat 20.2 vent 23.0 radiation 250
+    average 2027-03-01 heat 17.64 vent 21.14 readings 3
+    OK
+    > EXPLAIN compartment north 2027-03-01 12:00
+    day 2027-03-01 07:26-18:20
+    setting light 200 600 from schedule tomato
+    brightness 75% with the sun up
+    active heat day since 06:26
+    setting heat day start sunrise-01:00 from schedule tomato
+    setting heat day ramp 90 from schedule tomato
+    setting heat day temp 20.0 from schedule tomato
+    setting heat day boost 1.5 from schedule tomato
+    level heat dull 20.0 bright 21.5
+    active vent day since 05:56
+    setting vent day start sunrise-01:30 from schedule tomato
+    setting vent day ramp 30 from schedule tomato
+    setting vent day temp 23.0 from schedule tomato
+    setting vent day boost 0.0 from schedule tomato
+    level vent dull 23.0 bright 23.0
+    target 2027-03-01 12:00 heat 21.1 vent 23.0 radiation 500
+    OK
+    > COMMIT
+    checked 2 days
+    OK
+
+## How targets are worked out
+Heating and venting each have a list of periods, in the order that they should start. A period has four settings:
+
+| Field | Meaning | Range |
+|-|-|-|
+| `start` | `07:00`, `sunrise` or `sunset-1:30`. It may fall on the other side of midnight | within 12:00 of the sun |
+| `ramp` | Minutes from its start, in which the target moves from the previous period's to its own | 0 to 720 |
+| `temp` | The target in dull weather, in °C | 0 to 50, in tenths |
+| `boost` | What's added in fully bright weather. It's ramped along with `temp` | -20 to 20, in tenths |
+
+The period that started most recently is in force. Brightness rises from 0% to 100% across the `light` range (200 to 600 W/m² unless it's set), and is 0% while the sun is down or nothing has been recorded. Venting has to stay at least `margin` above heating (1.0 unless it's set).
+
+A ramp and then a boost are each rounded to the nearest tenth of a degree, with halves going up. Brightness is rounded down to a whole percent. An average is of all 1,440 minutes, to the nearest hundredth. Where the supplied days end, the last one's daylight is taken to repeat.
+
+## Commands
+A request is one line. Its reply is any number of lines of data, which begin in lower case, and then `OK` or `ERR code message`. src/rejection.stet explains the codes, apart from `busy`, `long`, `idle` and `down`, which close the connection. A *subject* is `schedule name` or `compartment name`, and a *track* is `heat` or `vent`.
+
+| Command | What it does |
+|-|-|
+| `EDIT schedule name` | Opens a draft of a schedule, which may be new |
+| `EDIT compartment name [schedule]` | Opens a draft of a compartment. Name a schedule to create it, or to move it |
+| `ADD track name start ramp temp boost [before name]`, `REMOVE track name` | Changes a schedule's periods |
+| `SET track name field value`, `SET light from to` | Changes a schedule's setting, or overrides it in a compartment |
+| `SET margin degrees` | Changes a schedule's margin |
+| `INHERIT track name field`, `INHERIT light` | Gives up a compartment's override |
+| `CHECK`, `COMMIT`, `DISCARD` | Checks the draft, checks and saves it, or drops it |
+| `LIST`, `SHOW subject` | Lists the subjects, or the settings that apply to one |
+| `PREVIEW subject first-date last-date step` | Streams the targets every `step` minutes, and each day's averages |
+| `AVERAGES subject first-date last-date` | Streams just the averages |
+| `EXPLAIN subject date time` | Lists the settings behind one minute, and where each was set |
+| `DAYLIGHT first-date sunrise-sunset...` | Supplies or corrects a run of days |
+| `WEATHER date time=radiation...` | Replaces a day's readings. Each holds until the next, or midnight |
+| `DAYS`, `READINGS date` | Lists the daylight, or a day's weather |
+| `FORGET first-date last-date` | Removes those days' daylight and weather |
+| `DELETE subject` | Removes a compartment, or a schedule that none follows |
+
+A session sees the latest commits with its own draft laid over them. DAYLIGHT, WEATHER, FORGET and DELETE are never part of a draft, and take effect at once. A change that would leave any of these problems is refused, with a line for each:
+
+| Problem | Meaning |
+|-|-|
+| `swap` | A period doesn't start after the one that's listed before it. The first follows the last, across midnight |
+| `overlap` | A period starts before the previous one's ramp has ended |
+| `clash` | At some brightness, venting would be below heating plus the margin |
+| `orphan` | A compartment overrides a period, or follows a schedule, that wouldn't exist |
+| `empty` | A schedule has no heating periods, or no venting periods |
+
+There's room for 20 schedules with 16 periods on each track, 100 compartments, and 1,100 days each of daylight and weather. With all of that in use a check takes up to three seconds, in which other changes wait and reads don't.
+
+## What's proved, and what's tested
+Proved:
+- Every committed compartment has a heating and a venting target for every minute of every supplied day, and venting is at least its schedule's margin above heating, whatever the radiation.
+- On those days its periods start in their listed order, and no ramp runs into the next period.
+- The check of a day reports a swap, an overlap or a clash only if that day has one of them.
+- Committing a schedule leaves every compartment's overrides as they were. Each overridden period still exists, and each override wins over the schedule.
+- A commit replaces only the version that its draft began from, and changes no other schedule or compartment. One that's refused changes nothing.
+
+Only tested:
+- That the targets are the ones that the settings call for, and the averages, explanations and details of each problem. test/model.py compares targets, averages and kinds of problem with a separate, plain model.
+- Reading requests and writing replies, and that drafts are private.
+- That confirmed changes survive crashes and disk faults, and that clients can commit at the same time.
