@@ -55,9 +55,7 @@ pub fn Compartment.inherit(edit self, id: PeriodId, field: Field) {
 
 // Returns the overridden periods that a schedule doesn't have.
 pub fn Compartment.orphans(self, shared: Schedule) -> List<PeriodId> {
-  claim if result.is_empty() {
-    every id, _ in @periods { shared.has(id) }
-  }
+  claim result.is_empty() == every id, _ in @periods { shared.has(id) }
 
   @periods.keys().filter(id => not shared.has(id))
 }

@@ -6,7 +6,7 @@ import ./schedule {
   Field, LightRange, Name, Period, PeriodId, Schedule, Setting, Track, max_periods,
 }
 import ./setup { Setup }
-import ./site { Site }
+import ./site { Site, is_safe }
 import ./units { Margin }
 
 pub const max_schedules = 20
@@ -140,8 +140,27 @@ pub fn Draft.proposal(self, committed: Setup) -> Setup {
   next
 }
 
+spec fn Draft.is_up_to_date(self, committed: Setup) -> Bool {
+  match self {
+    :schedule(name, base, _) => committed.schedules.get(name) == base
+    :compartment(name, base, _) => committed.compartments.get(name) == base
+  }
+}
+
+spec fn is_within_quotas(setup: Setup) -> Bool {
+  setup.schedules.size <= 20 and setup.compartments.size <= 100
+}
+
 pub fn Draft.commit(self, edit committed: Site) {
   spec before = old committed.setup
+
+  // **Fair commits.** A commit is refused only if it's stale, over a quota or unsafe.
+  claim if is_safe(before) and @laid_over(before) returns next {
+    succeeds == (@is_up_to_date(before) and is_within_quotas(next) and is_safe(next))
+  }
+
+  claim if succeeds { identical(committed.setup, @laid_over(before)) }
+  claim identical(committed.setup.calendar, before.calendar)
 
   // **Refusals.** A commit that's refused changes nothing.
   claim if fails { identical(committed.setup, before) }

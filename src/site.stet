@@ -78,6 +78,7 @@ pub fn Site.new() -> Site {
 // Makes `next` the committed setup, unless it has problems, which are then returned.
 pub fn Site.adopt(edit self, take next: Setup) -> List<Finding> {
   claim identical(@setup, if result.is_empty() { old next } else { old @setup })
+  claim if is_safe(old @setup) { result.is_empty() == is_safe(old next) }
 
   findings = @review(next)
   if findings.is_empty() { @setup = next }
@@ -87,10 +88,13 @@ pub fn Site.adopt(edit self, take next: Setup) -> List<Finding> {
 // Returns the problems that `next` has. Whatever it shares with the committed setup has passed
 // already, so a plan that's unchanged is only checked on the days whose daylight has changed.
 pub fn Site.review(self, next: Setup) -> List<Finding> {
+  // **The check is exact.** It passes a setup if that's safe, and only then.
   claim if is_safe(@setup) and result.is_empty() { is_safe(next) }
+  claim if is_safe(next) { result.is_empty() }
 
   var findings = List<Finding>()
   for name, shared in next.schedules {
+    invariant if is_safe(next) { findings.is_empty() }
     invariant if is_safe(@setup) and findings.is_empty() {
       every done, each in next.schedules {
         _rest.has(done) or holds_all_season(each, next.calendar)
@@ -103,6 +107,7 @@ pub fn Site.review(self, next: Setup) -> List<Finding> {
 
   spec schedules_passed = findings.is_empty()
   for name, own in next.compartments {
+    invariant if is_safe(next) { findings.is_empty() }
     invariant if is_safe(@setup) and findings.is_empty() {
       schedules_passed and every done, each in next.compartments {
         _rest.has(done) or is_safe_compartment(next, each)
@@ -121,6 +126,7 @@ fn findings_for(subject: Subject, problems: [Problem]) -> List<Finding> {
 
 fn Site.compartment_problems(self, name: Name, own: Compartment, next: Setup) -> List<Problem> {
   claim if is_safe(@setup) and result.is_empty() { is_safe_compartment(next, own) }
+  claim if is_safe_compartment(next, own) { result.is_empty() }
 
   shared = next.schedules.get(own.follows) else return [:no_schedule(own.follows)]
   own.orphans(shared).map(id => Problem.orphan(id))
@@ -129,6 +135,7 @@ fn Site.compartment_problems(self, name: Name, own: Compartment, next: Setup) ->
 
 fn Site.plan_problems(self, subject: Subject, plan: Schedule, calendar: Calendar) -> List<Problem> {
   claim if is_safe(@setup) and result.is_empty() { holds_all_season(plan, calendar) }
+  claim if holds_all_season(plan, calendar) { result.is_empty() }
 
   if plan.heat.is_empty() { return [:empty(:heat)] }
   if plan.vent.is_empty() { return [:empty(:vent)] }
