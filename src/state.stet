@@ -6,8 +6,8 @@ import server/store
 import ./daylight { Daylight }
 import ./draft { Draft }
 import ./rejection { Rejection, fail_if_any, no_such }
-import ./setup { Subject }
-import ./site { Site }
+import ./setup { Setup, Subject }
+import ./site { Site, is_safe }
 import ./weather { Weather }
 
 pub const max_days = 1_100  // About three years of daylight, and as many of weather.
@@ -21,7 +21,22 @@ pub type State {
 pub State is store.Tables
 
 pub State is saved_state.Stored {
-  fn rules(_before: State, _after: State, edit _tx: saved_state.Tx) {}
+  // These are proved of every change that the program makes, and so are never run.
+  fn rules(before: State, after: State, edit _tx: saved_state.Tx) {
+    // **What's saved.** No change makes the saved site unsafe.
+    proved require if is_safe(before.site.setup) { is_safe(after.site.setup) }
+
+    // **Overrides.** No change to the schedules or the days touches a compartment.
+    proved require keeps_overrides(before.site.setup, after.site.setup)
+  }
+}
+
+// **A new server.** It starts out safe, and so by the rule above, all that it saves is safe.
+pub proof fn starts_safe() { claim is_safe(State {}.site.setup) }
+
+spec fn keeps_overrides(before: Setup, after: Setup) -> Bool {
+  identical(after.compartments, before.compartments)
+    or (identical(after.schedules, before.schedules) and identical(after.calendar, before.calendar))
 }
 
 pub const database = saved_state.Database<State>.new()
