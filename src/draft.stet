@@ -140,7 +140,7 @@ pub fn Draft.proposal(self, committed: Setup) -> Setup {
   next
 }
 
-spec fn Draft.is_up_to_date(self, committed: Setup) -> Bool {
+pub spec fn Draft.is_up_to_date(self, committed: Setup) -> Bool {
   match self {
     :schedule(name, base, _) => committed.schedules.get(name) == base
     :compartment(name, base, _) => committed.compartments.get(name) == base

@@ -1,7 +1,8 @@
 // Everything that decides a site's targets, apart from the weather. A Setup may be a draft, so
 // nothing here has been checked.
+import time { Date }
 import ./compartment { Compartment }
-import ./daylight { Calendar }
+import ./daylight { Calendar, Daylight }
 import ./schedule { Name, Schedule }
 
 pub data Setup {
@@ -31,4 +32,16 @@ pub fn Setup.plan(self, subject: Subject) -> Schedule? {
       own.plan(try @schedules.get(own.follows))
     }
   }
+}
+
+pub fn Setup.with_daylight(self, days: [(Date, Daylight)]) -> Setup {
+  var next = copy self
+  for (date, times) in days { next.calendar.days[date] = times }
+  next
+}
+
+pub fn Setup.without_days(self, first: Date, last: Date) -> Setup {
+  var next = copy self
+  next.calendar.days.retain((date, _) => date < first or date > last)
+  next
 }

@@ -6,6 +6,7 @@ import server/store
 import ./daylight { Daylight }
 import ./draft { Draft }
 import ./rejection { Rejection, fail_if_any, no_such }
+import ./schedule { Name }
 import ./setup { Setup, Subject }
 import ./site { Site, is_safe }
 import ./weather { Weather }
@@ -43,11 +44,41 @@ pub const database = saved_state.Database<State>.new()
 
 // Returns the number of days that it holds for.
 pub fn State.commit(edit self, changes: Draft) -> Size {
+  spec before = old @site.setup
+
+  // **COMMIT.** It saves the draft and nothing else, or is refused and changes nothing.
+  claim identical(@site.setup, if succeeds { changes.laid_over(before) } else { before })
+  claim identical(@weather, old @weather)
+  claim if succeeds { changes.is_up_to_date(before) }
+
   changes.commit(edit @site)
   @site.setup.calendar.days.size
 }
 
 pub fn State.delete(edit self, subject: Subject) {
+  spec before = old @site.setup
+
+  // **DELETE.** It removes its subject and nothing else, or is refused and changes nothing.
+  claim if fails { identical(@site.setup, before) }
+  claim identical(@site.setup.calendar, before.calendar) and identical(@weather, old @weather)
+  claim if succeeds {
+    every name: Name {
+      @site.setup.schedules.get(name)
+          == (if subject == :schedule(name) { none } else { before.schedules.get(name) })
+        and @site.setup.compartments.get(name)
+          == (if subject == :compartment(name) { none } else { before.compartments.get(name) })
+    }
+  }
+
+  // Any compartment can be deleted, and so can a schedule that none follows.
+  claim if is_safe(before) {
+    succeeds == match subject {
+      :compartment(name) => before.compartments.has(name)
+      :schedule(name) => before.schedules.has(name)
+        and every _, own in before.compartments { own.follows != name }
+    }
+  }
+
   var next = copy @site.setup
   existed = match subject {
     :schedule(name) => next.schedules.swap_remove(name) is not none
@@ -60,8 +91,24 @@ pub fn State.delete(edit self, subject: Subject) {
 }
 
 pub fn State.supply_daylight(edit self, days: [(Date, Daylight)]) {
-  var next = copy @site.setup
-  for (date, times) in days { next.calendar.days[date] = times }
+  spec before = old @site.setup
+
+  // **DAYLIGHT.** It sets its days' times and nothing else, or is refused and changes nothing.
+  claim if fails { identical(@site.setup, before) }
+  claim has_same_settings(before, @site.setup) and identical(@weather, old @weather)
+  claim if succeeds {
+    every date: Date {
+      @site.setup.calendar.days.get(date)
+        == (supplied(days, date) else before.calendar.days.get(date))
+    }
+  }
+
+  // It's refused only if it's over the quota or unsafe.
+  claim if is_safe(before) and before.with_daylight(days) returns proposed {
+    succeeds == (proposed.calendar.days.size <= 1_100 and is_safe(proposed))
+  }
+
+  next = @site.setup.with_daylight(days)
   if next.calendar.days.size > max_days {
     fail Rejection(:full, "there's room for {max_days} days of daylight")
   }
@@ -69,19 +116,69 @@ pub fn State.supply_daylight(edit self, days: [(Date, Daylight)]) {
   fail_if_any(@site.adopt(next))
 }
 
-// Removes both the daylight and the weather of these days.
-pub fn State.forget(edit self, first: Date, last: Date) {
-  var next = copy @site.setup
-  next.calendar.days.retain((date, _) => date < first or date > last)
-  fail_if_any(@site.adopt(next))
+// The last times that `days` gives for a date.
+spec fn supplied(days: [(Date, Daylight)], date: Date) -> Daylight? {
+  (last_date, times) = try days.last()
+  if last_date == date { times } else { supplied(days[..days.size - 1], date) }
+}
 
-  for date in @weather.all().from(first).through(last).keys() { @weather.remove(date) }
+spec fn has_same_settings(before: Setup, after: Setup) -> Bool {
+  identical(after.schedules, before.schedules)
+    and identical(after.compartments, before.compartments)
+}
+
+pub fn State.forget(edit self, first: Date, last: Date) {
+  spec before = old @site.setup
+
+  // **FORGET.** It removes its days' daylight and weather and nothing else, or is refused and
+  // changes nothing.
+  claim if fails { identical(self, old self) }
+  claim has_same_settings(before, @site.setup)
+  claim if succeeds {
+    every date: Date {
+      if first <= date <= last {
+        not @site.setup.calendar.days.has(date) and @weather.row(date) is none
+      } else {
+        @site.setup.calendar.days.get(date) == before.calendar.days.get(date)
+          and @weather.row(date) == (old @weather).row(date)
+      }
+    }
+  }
+
+  // It's refused only if the days that are left would be unsafe without their neighbors.
+  claim if is_safe(before) { succeeds == is_safe(before.without_days(first, last)) }
+
+  fail_if_any(@site.adopt(@site.setup.without_days(first, last)))
+
+  recorded = @weather.keys_in(:all).filter(date => first <= date <= last)
+  prove every date in recorded { first <= date <= last }
+  prove every date: Date {
+    if first <= date <= last and @weather.row(date) is not none { recorded.has(date) }
+  }
+
+  for done, date in recorded {
+    invariant every other: Date {
+      @weather.row(other)
+        == if recorded[..done].has(other) { none } else { (old @weather).row(other) }
+    }
+
+    @weather.remove(date)
+  }
 }
 
 // A day with no record has no readings.
 pub fn State.weather_on(self, date: Date) -> Weather { @weather.get(date) else Weather {} }
 
 pub fn State.record_weather(edit self, date: Date, take record: Weather) {
+  // **WEATHER.** It replaces one day's readings and nothing else, and is only refused for room.
+  claim identical(@site, old @site)
+  claim if fails { identical(self, old self) }
+  claim if succeeds {
+    @weather.row(date) == old record and @weather.differs_only_at(old @weather, date)
+  }
+
+  claim succeeds == ((old @weather).size() < 1_100 or (old @weather).row(date) is not none)
+
   if @weather.size() >= max_days and not @weather.has(date) {
     fail Rejection(:full, "there's room for {max_days} days of weather")
   }
