@@ -30,6 +30,17 @@ pub data Compartment {
 
 pub fn Compartment.overrides(self, id: PeriodId) -> Overrides { @periods.get(id) else Overrides {} }
 
+// The value that it gives to one field of a period, or none if it inherits that.
+pub spec fn Compartment.own_setting(self, id: PeriodId, field: Field) -> Setting? {
+  own = try @periods.get(id)
+  match field {
+    :start => Setting.start(try own.start)
+    :ramp => Setting.ramp(try own.ramp)
+    :temp => Setting.temp(try own.temp)
+    :boost => Setting.boost(try own.boost)
+  }
+}
+
 pub fn Compartment.override(edit self, id: PeriodId, setting: Setting) {
   edit own = @periods.get_or_insert(id, Overrides {})
   match setting {
@@ -41,6 +52,9 @@ pub fn Compartment.override(edit self, id: PeriodId, setting: Setting) {
 }
 
 pub fn Compartment.inherit(edit self, id: PeriodId, field: Field) {
+  // An empty entry would still stop the schedule from dropping that period.
+  claim @periods.get(id) != Overrides {}
+
   edit own = @periods.get(id) else return
   match field {
     :start => own.start = none
@@ -49,7 +63,6 @@ pub fn Compartment.inherit(edit self, id: PeriodId, field: Field) {
     :boost => own.boost = none
   }
 
-  // An empty entry would still stop the schedule from dropping that period.
   if own == Overrides {} { @periods.swap_remove(id) }
 }
 

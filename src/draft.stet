@@ -18,12 +18,29 @@ pub type Draft =
   | compartment(name: Name, base: Compartment?, edited: Compartment)
 
 pub fn of_schedule(committed: Setup, name: Name) -> Draft {
+  // **Opening a schedule.** Its draft begins as what's committed.
+  spec was = committed.schedules.get(name)
+  claim result == :schedule(name, was, was else Schedule {})
+
   base = copy committed.schedules.get(name)
   :schedule(name, base, base else Schedule {})
 }
 
 // A new compartment has to name its schedule. One that exists may, and then moves to that one.
 pub fn of_compartment(committed: Setup, name: Name, follows: Name?) -> Draft {
+  // **Opening a compartment.** Its draft begins with all of its overrides, even if it's moving.
+  spec was = committed.compartments.get(name)
+  claim succeeds
+    == ((follows else was?.follows) is some(chosen) and committed.schedules.has(chosen))
+  claim if succeeds {
+    result is :compartment(subject, began_from, edited)
+      and subject == name
+      and identical(began_from, was)
+      and edited.follows == (follows else was?.follows)
+      and edited.light == was?.light
+      and every id: PeriodId { edited.periods.get(id) == was?.periods.get(id) }
+  }
+
   base = copy committed.compartments.get(name)
   schedule_name = follows
     else base?.follows
@@ -45,8 +62,42 @@ pub type Edit =
   | inherit(id: PeriodId, field: Field)
   | inherit_light
 
-// An edit that's rejected leaves the draft as it was.
+// Whether a compartment has changed in just the one override that the edit names.
+spec fn is_only_change(change: Edit, before: Compartment, after: Compartment) -> Bool {
+  light: LightRange? = match change {
+    :set_light(range) => range
+    :inherit_light => none
+    else => before.light
+  }
+
+  after.follows == before.follows and after.light == light and every id: PeriodId {
+    every field: Field {
+      match change {
+        :set(named, setting) if named == id and setting.field() == field =>
+          after.own_setting(id, field) == setting
+        :inherit(named, given_up) if named == id and given_up == field =>
+          after.own_setting(id, field) is none
+        else => after.own_setting(id, field) == before.own_setting(id, field)
+      }
+    }
+  }
+}
+
 pub fn Draft.apply(edit self, change: Edit, committed: Setup) {
+  // **Edits.** One that's rejected leaves the draft as it was. None changes what the draft is of or
+  // what it began from, and setting or giving up one override keeps all the others.
+  claim if fails { identical(self, old self) }
+  claim if old self is :schedule(name, base, _) {
+    self is :schedule(same_name, same_base, _) and same_name == name and same_base == base
+  }
+
+  claim if succeeds and old self is :compartment(name, base, before) {
+    self is :compartment(same_name, same_base, after)
+      and same_name == name
+      and identical(same_base, base)
+      and is_only_change(change, before, after)
+  }
+
   match edit self {
     :schedule(_, _, edited) => edit_schedule(edit edited, change)
     :compartment(_, _, edited) => edit_compartment(edit edited, change, committed)
@@ -87,6 +138,16 @@ fn index_of(shared: Schedule, id: PeriodId) -> Size {
 fn no_period(id: PeriodId) -> Rejection { Rejection(:missing, "there's no period {id}") }
 
 fn edit_compartment(edit own: Compartment, change: Edit, committed: Setup) {
+  // Any of its schedule's periods can be overridden, and any override can be given up.
+  claim if committed.schedules.get(old own.follows) is some(followed) {
+    succeeds == match change {
+      :set(id, _) => followed.has(id)
+      :inherit(id, _) => followed.has(id) or (old own.periods).has(id)
+      :set_light(_) | :inherit_light => true
+      :add(..) | :remove(_) | :set_margin(_) => false
+    }
+  }
+
   shared = committed.schedules.get(own.follows) else fail no_such(:schedule(own.follows))
   match change {
     :set(id, setting) => {

@@ -78,6 +78,15 @@ pub fn Schedule.has(self, id: PeriodId) -> Bool {
 pub type Field = start | ramp | temp | boost
 pub type Setting = start(Start) | ramp(Ramp) | temp(Temperature) | boost(Boost)
 
+pub spec fn Setting.field(self) -> Field {
+  match self {
+    :start(_) => :start
+    :ramp(_) => :ramp
+    :temp(_) => :temp
+    :boost(_) => :boost
+  }
+}
+
 pub fn Period.set(edit self, setting: Setting) {
   match setting {
     :start(start) => @start = start
