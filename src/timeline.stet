@@ -20,9 +20,46 @@ pub data Stint {
   level: Level,
 }
 
+// When a period starts on one of a window's days, in minutes since today's midnight.
+pub spec fn start_of(period: Period, window: Window, day: Int) -> Int {
+  times = match day {
+    -2 => window.two_before
+    -1 => window.before
+    0 => window.today
+    else => window.after
+  }
+
+  1_440 * day + match period.start {
+    :clock(minute) => minute
+    :sunrise(offset) => times.sunrise + offset
+    :sunset(offset) => times.sunset + offset
+  }
+}
+
+// Whether it has the settings of the period that it names.
+pub spec fn Stint.is_turn_of(self, periods: [Period], window: Window) -> Bool {
+  period = periods.get(@period) else return false
+  @start == start_of(period, window, @day)
+    and @ramp == period.ramp
+    and @level.dull == period.temp
+    and @level.bright == period.temp + period.boost
+}
+
+// Whether these are the periods' turns, with none twice, and none left out that starts by midnight.
+spec fn are_turns_of(stints: [Stint], periods: [Period], window: Window) -> Bool {
+  are_real = every stint in stints { stint.is_turn_of(periods, window) }
+  are_real and stints.all_distinct(stint => (stint.day, stint.period)) and every day in -2..=1 {
+    every index, period in periods {
+      start_of(period, window, day) >= 1_440
+        or any stint in stints { stint.day == day and stint.period == index }
+    }
+  }
+}
+
 // Returns the stints of all the window's days, with each day's in the order that they're listed.
 fn stints(periods: [Period], window: Window) -> List<Stint> {
   claim if periods.size > 0 { result.size > 0 and result[0].start <= 0 }
+  claim are_turns_of(result, periods, window)
 
   stints_on(periods, -2, window.two_before)
     + stints_on(periods, -1, window.before)
@@ -52,6 +89,7 @@ pub type Timeline { stints: List<Stint> }
 pub fn Timeline.new(periods: [Period], window: Window) -> Timeline {
   proved require 0 < periods.size <= schedule.max_periods
   claim never panics
+  claim are_turns_of(result.stints, periods, window)
 
   all = stints(periods, window)
   begun = all.filter(stint => stint.start < minutes_per_day)
@@ -70,6 +108,17 @@ pub fn Timeline.position(self, minute: Minute) -> Position {
   claim @stints.has(result.current) and result.current.start <= minute
   claim every stint in @stints { stint.start <= result.current.start or stint.start > minute }
 
+  // It ramps from the one that started before it.
+  claim @stints.has(result.previous) and result.previous.start <= result.current.start
+  claim every stint in @stints {
+    stint == result.current or stint.start <= result.previous.start or stint.start > minute
+  }
+
+  claim if result.previous == result.current
+      and @stints.all_distinct(stint => (stint.day, stint.period)) {
+    every stint in @stints { stint == result.current or stint.start > minute }
+  }
+
   index = @stints.find_last_where(stint => stint.start <= minute)
     else panic("a stint has started by midnight")
   current = @stints[index]
@@ -77,6 +126,36 @@ pub fn Timeline.position(self, minute: Minute) -> Position {
   // The first stint is only ever in force if there's a single period, which follows itself.
   previous = if index == 0 { current } else { @stints[index - 1] }
   Position { previous, current, ramped: min(minute - current.start, current.ramp) }
+}
+
+// Whether this is where the periods' settings put a minute.
+pub spec fn Position.is_right_for(self, periods: [Period], window: Window, minute: Minute) -> Bool {
+  are_the_latest = every day in -2..=1 {
+    every index, period in periods {
+      (day == @current.day and index == @current.period)
+        or not (@previous.start < start_of(period, window, day) <= minute)
+    }
+  }
+
+  @current.is_turn_of(periods, window)
+    and @previous.is_turn_of(periods, window)
+    and @previous.start <= @current.start <= minute
+    and (@previous != @current or periods.size == 1)
+    and are_the_latest
+    and @ramped == min(minute - @current.start, @current.ramp)
+}
+
+// **Periods.** The period in force is the one that started most recently, and it ramps from the
+// one that started before that.
+pub proof fn follows_the_periods(periods: [Period], window: Window, minute: Minute) {
+  require 0 < periods.size <= schedule.max_periods
+  claim Timeline(periods, window).position(minute).is_right_for(periods, window, minute)
+
+  if periods.size > 1 {
+    prove start_of(periods[0], window, -2) <= 0 and start_of(periods[1], window, -2) <= 0
+    prove any stint in Timeline(periods, window).stints { stint.day == -2 and stint.period == 0 }
+    prove any stint in Timeline(periods, window).stints { stint.day == -2 and stint.period == 1 }
+  }
 }
 
 pub fn Position.is_ramping(self) -> Bool { @ramped < @current.ramp }
