@@ -1,7 +1,7 @@
 // Works out one day's heating and venting targets, and whether they could work against each other.
 import ./daylight { Daylight, Window }
 import ./schedule { LightRange, Schedule }
-import ./timeline { Level, Timeline }
+import ./timeline { Level, Timeline, is_part_way }
 import ./units { Margin, Minute, Radiation, Target, minutes_per_day }
 
 pub type Percent = Int where 0 <= it <= 100
@@ -21,6 +21,9 @@ pub fn Day.new(plan: Schedule, window: Window) -> Day {
   proved require plan.is_complete()
   claim never panics
   claim result.margin == plan.margin
+    and result.light == plan.light
+    and result.daylight == window.today
+  claim result.heat == Timeline(plan.heat, window) and result.vent == Timeline(plan.vent, window)
 
   Day {
     heat: Timeline(plan.heat, window),
@@ -33,6 +36,14 @@ pub fn Day.new(plan: Schedule, window: Window) -> Day {
 
 // How much of a boost applies. It's dull at night, whatever was recorded, and when nothing was.
 pub fn Day.brightness(self, minute: Minute, recorded: Radiation?) -> Percent {
+  // **Brightness.** It's how far the radiation is across the light range, rounded down.
+  spec width = @light.to - @light.from
+  claim if recorded is some(measured) and @daylight.sunrise <= minute < @daylight.sunset {
+    result * width <= 100 * min(max(measured - @light.from, 0), width) < (result + 1) * width
+  } else {
+    result == 0
+  }
+
   radiation = recorded else return 0
   if not @daylight.is_sun_up(minute) or radiation <= @light.from { return 0 }
   if radiation >= @light.to { return 100 }
@@ -42,6 +53,12 @@ pub fn Day.brightness(self, minute: Minute, recorded: Radiation?) -> Percent {
 // Every target that the server reports comes from here.
 pub fn Day.targets(self, minute: Minute, radiation: Radiation?) -> Targets {
   claim never panics
+
+  // **Boosts.** Each target is as far from its dull level to its bright one as the day is bright.
+  spec heat = @heat.position(minute).level()
+  spec vent = @vent.position(minute).level()
+  claim is_part_way(result.heat, heat.dull, heat.bright, @brightness(minute, radiation), 100)
+  claim is_part_way(result.vent, vent.dull, vent.bright, @brightness(minute, radiation), 100)
 
   brightness = @brightness(minute, radiation)
   Targets {

@@ -12,9 +12,23 @@ pub data Window { two_before: Daylight, before: Daylight, today: Daylight, after
 
 pub data Calendar { days: Map<Date, Daylight> = Map() }
 
+spec fn Calendar.supplied(self, date: Date, days_later: Int) -> Daylight? {
+  @days.entry_list().first_where(day => time.days_between(date, day.key) == days_later)?.value
+}
+
 // Returns none if the date hasn't been supplied. Where the supplied days end, the last one repeats.
 pub fn Calendar.window(self, date: Date) -> Window? {
   claim result?.today == @days.get(date)
+  claim if result is some(found) {
+    found.after == (@supplied(date, 1) else found.today)
+      and found.before == (@supplied(date, -1) else found.today)
+      and found.two_before
+        == if @supplied(date, -1) is none {
+          found.today
+        } else {
+          @supplied(date, -2) else found.before
+        }
+  }
 
   today = try @days.get(date)
   after = @near(date, 1) else today

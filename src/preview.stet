@@ -50,6 +50,10 @@ pub data Averages { heat: Hundredths, vent: Hundredths }
 pub fn averages(minutes: [Targets]) -> Averages {
   require minutes.size == minutes_per_day
 
+  // **Averages.** Each is of all the day's minutes, to the nearest hundredth of a degree.
+  claim (1_440 * result.heat.units - 10 * minutes.sum(targets => targets.heat)).abs() <= 720
+  claim (1_440 * result.vent.units - 10 * minutes.sum(targets => targets.vent)).abs() <= 720
+
   Averages {
     heat: mean(minutes.sum(targets => targets.heat)),
     vent: mean(minutes.sum(targets => targets.vent)),

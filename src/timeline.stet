@@ -161,6 +161,16 @@ pub proof fn follows_the_periods(periods: [Period], window: Window, minute: Minu
 pub fn Position.is_ramping(self) -> Bool { @ramped < @current.ramp }
 
 pub fn Position.level(self) -> Level {
+  // **Ramps.** The level moves in a straight line from the previous period's, and then holds.
+  claim if @ramped == @current.ramp {
+    result == @current.level
+  } else {
+    is_part_way(result.dull, @previous.level.dull, @current.level.dull, @ramped, @current.ramp)
+      and is_part_way(
+        result.bright, @previous.level.bright, @current.level.bright, @ramped, @current.ramp,
+      )
+  }
+
   if not @is_ramping() { return @current.level }
 
   (from, to) = (@previous.level, @current.level)
@@ -170,12 +180,16 @@ pub fn Position.level(self) -> Level {
   }
 }
 
-// Returns the target that's `part / whole` of the way from one to another. It's rounded to the
-// nearest tenth of a degree, and a half is rounded up.
+// Whether a target is `part / whole` of the way from one to another, rounded to the nearest tenth
+// of a degree, with a half rounded up.
+pub spec fn is_part_way(target: Int, from: Int, to: Int, part: Int, whole: Int) -> Bool {
+  -whole < 2 * ((target - from) * whole - (to - from) * part) <= whole
+}
+
 pub fn blend(from: Target, to: Target, part: Ramp, whole: Ramp) -> Target {
   require part <= whole and whole > 0
   claim min(from, to) <= result <= max(from, to)
-  claim 2 * ((result - from) * whole - (to - from) * part).abs() <= whole
+  claim is_part_way(result, from, to, part, whole)
 
   from + (2 * (to - from) * part + whole).floor_div(2 * whole)
 }

@@ -12,8 +12,15 @@ pub fn of(take readings: List<Reading>) -> Weather? {
   if in_order { Weather { readings } } else { none }
 }
 
-// A reading holds until the next one, or the end of the day. Returns none before the first.
 pub fn Weather.radiation_at(self, minute: Minute) -> Radiation? {
+  // **Readings.** Each holds until the next, or the end of the day. There's none before the first.
+  claim (result is none) == every reading in @readings { reading.minute > minute }
+  claim every i, reading in @readings {
+    if reading.minute <= minute < (@readings.get(i + 1)?.minute else 1_440) {
+      result == reading.radiation
+    }
+  }
+
   taken = @readings.partition_point(reading => reading.minute <= minute)
   if taken == 0 { none } else { @readings[taken - 1].radiation }
 }
