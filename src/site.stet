@@ -5,8 +5,10 @@ import ./climate { Day }
 import ./compartment { Compartment }
 import ./conflicts { Conflict, Occurrences }
 import ./daylight { Calendar }
+import ./handover
 import ./schedule { Name, PeriodId, Schedule, Track }
 import ./setup { Setup, Subject }
+import ./timeline { Timeline }
 import ./units { Minute, Radiation }
 
 pub type Problem =
@@ -57,6 +59,34 @@ pub proof fn never_heats_while_venting(
     prove conflicts.is_sound(own_plan, days)
     prove Day(own_plan, days).keeps_margin()
   }
+}
+
+// **Order.** In a safe setup, at every minute of a supplied day, the period in force ramps from the
+// one that's listed before it, whose own ramp had ended.
+pub proof fn ramps_from_the_period_before(
+  setup: Setup,
+  subject: Subject,
+  track: Track,
+  date: Date,
+  minute: Minute,
+) {
+  require is_safe(setup)
+  claim if setup.plan(subject) is some(plan) and setup.calendar.window(date) is some(window) {
+    plan.is_complete()
+      and handover.is_clean(
+        Timeline(plan.periods(track), window).position(minute),
+        plan.periods(track).size,
+      )
+  }
+
+  own_plan = setup.plan(subject) else return
+  days = setup.calendar.window(date) else return
+  prove holds_all_season(own_plan, setup.calendar)
+  prove every each: Date {
+    if setup.calendar.window(each) is some(near) { conflicts.is_sound(own_plan, near) }
+  }
+
+  handover.hands_over_cleanly(own_plan.periods(track), setup.calendar, date, days, minute)
 }
 
 // ## The site
