@@ -2,7 +2,7 @@
 import time { Date }
 import ./climate { Day }
 import ./compartment { Compartment }
-import ./preview
+import ./preview { Step }
 import ./report
 import ./schedule { PeriodId, Schedule, Setting, Track }
 import ./setup { Setup, Subject }
@@ -38,6 +38,13 @@ pub fn minute(
   at: Minute,
   record: Weather,
 ) -> List<Text> {
+  claim succeeds == (view.plan(subject)?.is_complete() == true and view.calendar.days.has(date))
+  claim if succeeds
+      and view.plan(subject) is some(settings)
+      and view.calendar.window(date) is some(window) {
+    result.last() == preview.row_at(date, Day(settings, window), record, at)
+  }
+
   plan = preview.plan_of(view, subject)
   day = Day(plan, preview.window_of(view, date))
   sources = Sources(view, subject)
@@ -55,6 +62,27 @@ pub fn minute(
     + track_lines(:heat, plan, day.heat.position(at), sources)
     + track_lines(:vent, plan, day.vent.position(at), sources)
     + [report.target(date, at, day.targets(at, radiation), radiation)]
+}
+
+// **EXPLAIN.** A minute's explanation ends with the very row that a preview has for it.
+pub proof fn agrees_with_preview(
+  view: Setup,
+  subject: Subject,
+  first: Date,
+  last: Date,
+  record: Weather,
+  step: Step,
+  day: Size,
+  row: Size,
+) {
+  require row * step < 1_440
+  claim if preview.plan_of(view, subject) returns plan
+      and preview.windows_of(view, first, last) returns windows
+      and windows.get(day) is some((date, window))
+      and preview.lines(date, Day(plan, window), record, step) returns rows
+      and minute(view, subject, date, row * step, record) returns explanation {
+    explanation.last() == rows[row]
+  }
 }
 
 fn track_lines(track: Track, plan: Schedule, position: Position, sources: Sources) -> List<Text> {

@@ -3,6 +3,7 @@ import time { Date }
 import ./climate { Day, Targets }
 import ./daylight { Window }
 import ./rejection { Rejection }
+import ./report
 import ./schedule { Schedule }
 import ./setup { Setup, Subject }
 import ./units { Minute, minutes_per_day }
@@ -14,6 +15,9 @@ pub type Step = Int where 1 <= it <= minutes_per_day  // The minutes between two
 pub type Runnable = Schedule where it.is_complete()
 
 pub fn plan_of(view: Setup, subject: Subject) -> Runnable {
+  claim succeeds == (view.plan(subject)?.is_complete() == true)
+  claim if succeeds { result == view.plan(subject) }
+
   plan = view.plan(subject) else fail rejection.no_plan(view, subject)
   Runnable.of(plan) else fail Rejection(:missing, "{subject} needs a heat period and a vent period")
 }
@@ -24,6 +28,12 @@ pub fn window_of(view: Setup, date: Date) -> Window {
 
 // Fails unless every day has been supplied, so that a stream never stops partway for that.
 pub fn windows_of(view: Setup, first: Date, last: Date) -> List<(Date, Window)> {
+  claim if succeeds {
+    result.size == max(time.days_between(first, last) + 1, 0) and every i, day in result {
+      day.0 == first.plus_days(i) and day.1 == view.calendar.window(day.0)
+    }
+  }
+
   var windows = List<(Date, Window)>()
   for days_later in 0..=time.days_between(first, last) {
     date = first.plus_days(days_later) else panic("it's no later than `last`")
@@ -33,8 +43,36 @@ pub fn windows_of(view: Setup, first: Date, last: Date) -> List<(Date, Window)> 
   windows
 }
 
+// Returns one day of a preview. With no step, that's only its averages.
+pub fn lines(date: Date, day: Day, record: Weather, step: Step?) -> List<Text> {
+  // **PREVIEW.** There's a row for every step of the day, with that minute's targets, and then the
+  // averages.
+  claim result.size == 1 + if step is some(minutes) { 1_440.ceil_div(minutes) } else { 0 }
+  claim if step is some(minutes) {
+    every row in 0..result.size - 1 { result[row] == row_at(date, day, record, row * minutes) }
+  }
+
+  claim result.last() == report.average(date, averages(run(day, record)), record)
+
+  targets = run(day, record)
+  average = report.average(date, averages(targets), record)
+  gap = step else return [average]
+  var rows = List.filled_by(minutes_per_day.ceil_div(gap), row => {
+    minute = row * gap
+    report.target(date, minute, targets[minute], record.radiation_at(minute))
+  })
+
+  rows.push(average)
+  rows
+}
+
+pub spec fn row_at(date: Date, day: Day, record: Weather, minute: Minute) -> Text {
+  radiation = record.radiation_at(minute)
+  report.target(date, minute, day.targets(minute, radiation), radiation)
+}
+
 // Returns the targets for each minute of a day.
-pub fn run(day: Day, record: Weather) -> List<Targets> {
+fn run(day: Day, record: Weather) -> List<Targets> {
   claim result.size == minutes_per_day
   claim every minute: Minute {
     result[minute] == day.targets(minute, record.radiation_at(minute))

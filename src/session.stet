@@ -10,7 +10,6 @@ import ./rejection { Rejection, fail_if_any, no_plan }
 import ./report
 import ./setup { Setup, Subject }
 import ./state { database }
-import ./units { minutes_per_day }
 
 pub type Session { pending: Draft? = none }
 
@@ -115,15 +114,6 @@ fn Session.stream(
 
   for (date, window) in windows {
     record = database.state().weather_on(date)
-    targets = preview.run(Day(plan, window), record)
-    var lines = List<Text>()
-    if step is some(minutes) {
-      for minute in 0..minutes_per_day by minutes {
-        lines.push(report.target(date, minute, targets[minute], record.radiation_at(minute)))
-      }
-    }
-
-    lines.push(report.average(date, preview.averages(targets), record))
-    send_lines(edit connection, lines)
+    send_lines(edit connection, preview.lines(date, Day(plan, window), record, step))
   }
 }
