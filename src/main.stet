@@ -7,8 +7,13 @@ import system
 import tasks
 import server/listener
 import server/saved_state
+import ./session
 import ./state { database }
 import ./talk
+
+// Nothing writes to the store but a request, so the claims on Session.respond cover every write.
+claim never uses saved_state.Database.change except [state.change]
+claim never uses state.change except [session.Session.respond]
 
 data Options is cli.Cli {
   listen: net.Address,  // where clients connect

@@ -9,7 +9,7 @@ import ./protocol { DateRange, Request }
 import ./rejection { Rejection, fail_if_any, no_plan }
 import ./report
 import ./setup { Setup, Subject }
-import ./state { database }
+import ./state { State, database }
 
 pub type Session { pending: Draft? = none }
 
@@ -17,7 +17,42 @@ pub fn Session.new() -> Session { Session {} }
 
 pub fn Session.has_draft(self) -> Bool { @pending is not none }
 
+spec fn saves(request: Request) -> Bool {
+  request is :record_weather(..) | :supply_daylight(_) | :forget(_) | :commit | :delete(_)
+}
+
 pub fn Session.respond(edit self, edit connection: Connection, request: Request) {
+  // **Confirmations.** A request that saves is one change to the store, and only then gets its OK.
+  claim state.change.calls.size <= if saves(request) { 1 } else { 0 }
+  claim before confirm(_) { not saves(request) or state.change returned _ }
+  claim before confirm(_) {
+    match request {
+      :record_weather(..) => State.record_weather returned _
+      :supply_daylight(_) => State.supply_daylight returned _
+      :forget(_) => State.forget returned _
+      :commit => State.commit returned _
+      :delete(_) => State.delete returned _
+      else => true
+    }
+  }
+
+  // **Private drafts.** A draft only reaches the store by its own COMMIT. Every other change is
+  // given just what its request says.
+  claim before State.commit(_, changes) {
+    request is :commit and identical(some(changes), old @pending)
+  }
+
+  claim before State.record_weather(_, date, record) { request == :record_weather(date, record) }
+  claim before State.supply_daylight(_, days) { request is :supply_daylight(sent) and sent == days }
+  claim before State.delete(_, subject) { request == :delete(subject) }
+  claim before State.forget(_, first, last) {
+    request is :forget(dates) and dates.first == first and dates.last == last
+  }
+
+  // **Open drafts.** A refusal leaves the draft as it was, and COMMIT or DISCARD closes it.
+  claim if fails Rejection(_) { identical(@pending, old @pending) }
+  claim if succeeds and request is :commit | :discard { @pending is none }
+
   match request {
     :record_weather(date, record) => state.change(saved => saved.record_weather(date, record))
     :supply_daylight(days) => state.change(saved => saved.supply_daylight(days))
@@ -45,8 +80,10 @@ pub fn Session.respond(edit self, edit connection: Connection, request: Request)
     :preview(subject, dates, step) => @stream(edit connection, subject, dates, step)
   }
 
-  connection.send("OK\n")
+  confirm(edit connection)
 }
+
+fn confirm(edit connection: Connection) { connection.send("OK\n") }
 
 fn send_lines(edit connection: Connection, lines: [Text]) {
   for line in lines { connection.send("{line}\n") }

@@ -4,6 +4,7 @@ import error
 import net
 import tasks
 import server/listener { Connection }
+import server/saved_state
 import ./protocol
 import ./rejection { Rejection }
 import ./report
@@ -21,7 +22,10 @@ pub const options: listener.Options = listener.Options {
   limits: tasks.Limits { cpu: :per_slice(1m), memory: 64 << 20 },
 }
 
-pub fn handle_connection(edit connection: Connection) {
+// Drafts are private because the store is the only data that connections share. Another shared
+// port in this list would be a way round that.
+pub fn handle_connection(edit connection: Connection)
+    uses Clock, Log, Random, network.io, saved_state.Store, tasks {
   var client = Session()
   loop {
     connection.mark_idle()  // A shutdown doesn't wait for a connection that is between requests.
