@@ -426,3 +426,114 @@ test "forgetting days removes their daylight and their weather, and leaves the r
     expect send("ann", "READINGS 2027-03-02") == "reading 12:00 5\nOK"
   })
 }
+
+test "a day can't be forgotten if the one before would clash without it, and its weather stays" {
+  with_server(() => {
+    // Heating starts seven hours before sunrise, which for 2 March is after the vents have risen.
+    // Without that day, 1 March's sunrise repeats, and starts it at 22:00.
+    send_all("ann", ["DAYLIGHT 2027-03-01 05:00-18:00 08:00-18:00", "WEATHER 2027-03-02 12:00=5"])
+    commit("ann", [
+      "EDIT schedule early",
+      "ADD heat day sunrise-7:00 0 20 0",
+      "ADD heat night 12:00 0 16 0",
+      "ADD vent day 00:00 0 23 0",
+      "ADD vent night 13:00 0 18 0",
+    ])
+
+    expect send("ann", "FORGET 2027-03-02 2027-03-02") == """
+      clash schedule early: heat day and vent night on 1 day from 2027-03-01 to 2027-03-01; on the first, at 22:00 with radiation 0, heat is 20.0 and vent is 18.0
+      ERR problems 1 found
+      """
+
+    power_loss()
+    start([])
+    expect send("bob", "DAYS") == "day 2027-03-01 05:00-18:00\nday 2027-03-02 08:00-18:00\nOK"
+    expect send("bob", "READINGS 2027-03-02") == "reading 12:00 5\nOK"
+    send_all("bob", ["FORGET 2027-03-01 2027-03-02", "DAYS", "READINGS 2027-03-02"])
+  })
+}
+
+// ## Faults
+
+// What a request that only reads gets before a change, and after it.
+data Effect { query: Str, before: Str, after: Str }
+
+// Makes a change with a crash, a power loss or a disk fault at each step in turn, and then cuts the
+// power. It has to have all of its effects or none, and all of them if it was confirmed.
+fn check_whole_or_nothing(request: Str, effects: [Effect]) {
+  reply = simulate(() => send("ann", request))
+  power_loss()
+  start([])
+
+  replies = effects.map(effect => send("bob", effect.query))
+  was_saved = replies == effects.map(effect => "{effect.after}")
+  was_dropped = replies == effects.map(effect => "{effect.before}")
+  expect was_saved or (was_dropped and not reply.ends_with("OK"))
+}
+
+const crop_days = "day 2027-03-01 07:00-18:00\nday 2027-03-02 06:58-18:02\nOK"
+
+test "whatever fails, FORGET removes all of its daylight and weather or none" {
+  with_crop(() => {
+    send_all("ann", ["WEATHER 2027-03-01 12:00=1", "WEATHER 2027-03-02 12:00=2"])
+    check_whole_or_nothing("FORGET 2027-03-01 2027-03-02", [
+      Effect { query: "DAYS", before: crop_days, after: "OK" },
+      Effect { query: "READINGS 2027-03-01", before: "reading 12:00 1\nOK", after: "OK" },
+      Effect { query: "READINGS 2027-03-02", before: "reading 12:00 2\nOK", after: "OK" },
+    ])
+  })
+}
+
+test "whatever fails, DAYLIGHT supplies all of its days or none" {
+  with_crop(() => {
+    after = """
+      day 2027-03-01 07:00-18:00
+      day 2027-03-02 07:30-18:00
+      day 2027-03-03 07:45-18:00
+      OK
+      """
+    check_whole_or_nothing("DAYLIGHT 2027-03-02 07:30-18:00 07:45-18:00", [
+      Effect { query: "DAYS", before: crop_days, after },
+    ])
+  })
+}
+
+test "whatever fails, WEATHER leaves the earlier record or the new one" {
+  with_server(() => {
+    send_all("ann", ["WEATHER 2027-03-01 12:00=1"])
+    check_whole_or_nothing("WEATHER 2027-03-01 13:00=2", [
+      Effect {
+        query: "READINGS 2027-03-01",
+        before: "reading 12:00 1\nOK",
+        after: "reading 13:00 2\nOK",
+      },
+    ])
+  })
+}
+
+test "whatever fails, a compartment whose DELETE was confirmed stays deleted" {
+  with_crop(() => {
+    check_whole_or_nothing("DELETE compartment north", [
+      Effect {
+        query: "LIST",
+        before: "schedule crop\ncompartment north crop\ncompartment south crop\nOK",
+        after: "schedule crop\ncompartment south crop\nOK",
+      },
+    ])
+  })
+}
+
+test "whatever fails, a compartment's commit changes all of its overrides or none" {
+  with_crop(() => {
+    query = "SHOW compartment north"
+    commit("ann", ["EDIT compartment north", "SET heat day temp 19", "SET light 300 700"])
+    before = send("ann", query)
+    send_all("ann", ["EDIT compartment north", "INHERIT light", "SET vent day boost 0"])
+    after = send("ann", query)
+    expect after.ends_with(
+      "follows crop\noverride heat day temp 19.0\noverride vent day boost 0.0\nOK"
+    )
+
+    check_whole_or_nothing("COMMIT", [Effect { query, before, after }])
+  })
+}
