@@ -5,9 +5,10 @@ The model is written from README.md. It checks everything at every change, in ex
 """
 import copy
 import datetime
+import functools
 import math
 import random
-from collections import Counter
+from collections import Counter, namedtuple
 from fractions import Fraction
 
 from harness import Client, Server, clock
@@ -22,9 +23,34 @@ rng = random.Random(2027)
 
 # ## The model
 
+Position = namedtuple("Position", "before now start dull bright")
+
 
 def nearest(value):
     return math.floor(value + Fraction(1, 2))
+
+
+@functools.cache
+def part_way(a, b, part, whole):
+    return nearest(a + (b - a) * Fraction(part, whole))
+
+
+def time_text(minutes):
+    shift, minute = divmod(minutes, 1440)
+    return clock(minute) + (f"({shift:+}d)" if shift else "")
+
+
+def days_text(count):
+    return "1 day" if count == 1 else f"{count} days"
+
+
+def text(field, value):
+    if field != "start":
+        return str(value if field == "ramp" else value / 10)
+    anchor, offset = value
+    if anchor == "clock":
+        return clock(offset)
+    return f"{anchor}{'-' if offset < 0 else '+'}{clock(abs(offset))}" if offset else anchor
 
 
 def plan(site, name):
@@ -54,54 +80,100 @@ def starts(periods, days, date):
             yield shift, shift * 1440 + base + offset, period
 
 
-def levels(periods, days, date):
-    """Returns each minute's (dull, bright) target."""
+def positions(periods, days, date):
+    """Returns where the periods stand at each minute."""
     turns = sorted(starts(periods, days, date), key=lambda turn: turn[1])
     result = []
     for minute in range(1440):
         (_, _, before), (_, start, now) = [turn for turn in turns if turn[1] <= minute][-2:]
-        done = Fraction(minute - start, now["ramp"]) if minute - start < now["ramp"] else 1
-        ends = [(p["temp"], p["temp"] + p["boost"]) for p in (before, now)]
-        result.append([b if done == 1 else nearest(a + (b - a) * done) for a, b in zip(*ends)])
+        dull, bright = now["temp"], now["temp"] + now["boost"]
+        if minute - start < now["ramp"]:
+            dull = part_way(before["temp"], dull, minute - start, now["ramp"])
+            bright = part_way(before["temp"] + before["boost"], bright, minute - start, now["ramp"])
+        result.append(Position(before, now, start, dull, bright))
     return result
 
 
+def conflicts(periods, days, date):
+    """Lists one day's conflicts, as (kind, the two periods, evidence)."""
+    for track in TRACKS:
+        turns = list(starts(periods[track], days, date))
+        for (day_a, a, first), (day_b, b, second) in zip(turns, turns[1:]):
+            if 0 not in (day_a, day_b):
+                continue
+            pair, end = f"{track} {first['name']} and {track} {second['name']}", a + first["ramp"]
+            if b <= a:
+                yield "swap", pair, f"they start at {time_text(a)} and {time_text(b)}"
+            elif b < end:
+                yield "overlap", pair, f"one ramps until {time_text(end)} and the next starts at {time_text(b)}"
+
+    sunrise, sunset = days[date]
+    for minute, (heat, vent) in enumerate(zip(*(positions(periods[track], days, date) for track in TRACKS))):
+        ends = [(0, heat.dull, vent.dull), (LIGHT[1], heat.bright, vent.bright)]
+        for radiation, low, high in ends if sunrise <= minute < sunset else ends[:1]:
+            if high < low + MARGIN:
+                evidence = f"at {clock(minute)} with radiation {radiation}, heat is {low / 10} and vent is {high / 10}"
+                yield "clash", f"heat {heat.now['name']} and vent {vent.now['name']}", evidence
+                return
+
+
 def problems(site):
-    """Returns the kinds of problem that each subject has."""
-    found, days = set(), site["days"]
+    """Lists the line for each problem, in no particular order."""
     for name in ["crop", *site["overrides"]]:
-        periods = plan(site, name)
-        for track, period, _ in site["overrides"].get(name, {}):
+        subject = "schedule crop" if name == "crop" else f"compartment {name}"
+        periods, found = plan(site, name), {}
+        for track, period in {key[:2] for key in site["overrides"].get(name, {})}:
             if all(p["name"] != period for p in periods[track]):
-                found.add((name, "orphan"))
-        for date, (sunrise, sunset) in days.items():
-            for track in TRACKS:
-                turns = list(starts(periods[track], days, date))
-                for (day_a, a, period), (day_b, b, _) in zip(turns, turns[1:]):
-                    if 0 in (day_a, day_b) and (b <= a or b < a + period["ramp"]):
-                        found.add((name, "swap" if b <= a else "overlap"))
-            both = zip(*(levels(periods[track], days, date) for track in TRACKS))
-            for minute, (heat, vent) in enumerate(both):
-                for end in (0, 1) if sunrise <= minute < sunset else (0,):
-                    if vent[end] < heat[end] + MARGIN:
-                        found.add((name, "clash"))
-    return found
+                yield f"orphan {subject}: it overrides {track} {period}"
+        for date in site["days"]:
+            for kind, pair, evidence in conflicts(periods, site["days"], date):
+                found.setdefault((kind, pair), {}).setdefault(date, evidence)
+        for (kind, pair), dates in found.items():
+            when = f"on {days_text(len(dates))} from {min(dates)} to {max(dates)}"
+            yield f"{kind} {subject}: {pair} {when}; on the first, {dates[min(dates)]}"
 
 
-def preview(site, name, date, readings):
-    both = zip(*(levels(plan(site, name)[track], site["days"], date) for track in TRACKS))
+def run_day(site, name, date, readings):
+    """Lists each minute's (positions, brightness, targets, row)."""
+    both = zip(*(positions(plan(site, name)[track], site["days"], date) for track in TRACKS))
     sunrise, sunset = site["days"][date]
-    radiation, rows, totals = None, [], [0, 0]
+    radiation = None
     for minute, pair in enumerate(both):
         radiation = readings.get(minute, radiation)
         light = radiation if radiation is not None and sunrise <= minute < sunset else 0
         percent = min(max(100 * (light - LIGHT[0]) // (LIGHT[1] - LIGHT[0]), 0), 100)
-        heat, vent = (nearest(dull + Fraction((bright - dull) * percent, 100)) for dull, bright in pair)
-        totals = [totals[0] + heat, totals[1] + vent]
+        heat, vent = (part_way(at.dull, at.bright, percent, 100) for at in pair)
         shown = "none" if radiation is None else radiation
-        rows.append(f"target {date} {clock(minute)} heat {heat / 10} vent {vent / 10} radiation {shown}")
-    heat, vent = (nearest(Fraction(10 * total, 1440)) / 100 for total in totals)
-    return rows + [f"average {date} heat {heat:.2f} vent {vent:.2f} readings {len(readings)}"]
+        row = f"target {date} {clock(minute)} heat {heat / 10} vent {vent / 10} radiation {shown}"
+        yield pair, percent, (heat, vent), row
+
+
+def preview(site, name, date, readings):
+    _, _, targets, rows = zip(*run_day(site, name, date, readings))
+    heat, vent = (nearest(Fraction(10 * sum(track), 1440)) / 100 for track in zip(*targets))
+    return [*rows, f"average {date} heat {heat:.2f} vent {vent:.2f} readings {len(readings)}"]
+
+
+def explain(site, name, date, minute, readings):
+    def settings(track, period, fields):
+        for field in fields:
+            is_own = (track, period["name"], field) in site["overrides"][name]
+            source = f"compartment {name}" if is_own else "schedule crop"
+            yield f"setting {track} {period['name']} {field} {text(field, period[field])} from {source}"
+
+    pair, percent, _, row = list(run_day(site, name, date, readings))[minute]
+    sunrise, sunset = site["days"][date]
+    yield f"day {date} {clock(sunrise)}-{clock(sunset)}"
+    yield f"setting light {LIGHT[0]} {LIGHT[1]} from schedule crop"
+    yield f"brightness {percent}% with the sun {'up' if sunrise <= minute < sunset else 'down'}"
+    for track, at in zip(TRACKS, pair):
+        yield f"active {track} {at.now['name']} since {time_text(at.start)}"
+        yield from settings(track, at.now, FIELDS)
+        if minute - at.start < at.now["ramp"]:
+            yield f"ramping {minute - at.start} of {at.now['ramp']} minutes from {track} {at.before['name']}"
+            yield from settings(track, at.before, ("temp", "boost"))
+        yield f"level {track} dull {at.dull / 10} bright {at.bright / 10}"
+    yield row
 
 
 # ## Random changes
@@ -116,13 +188,6 @@ def random_value(track, field):
     if field == "temp":
         return rng.randint(140, 210) + (50 if track == "vent" else 0)
     return rng.randint(-30, 30)
-
-
-def text(field, value):
-    if field != "start":
-        return str(value if field == "ramp" else value / 10)
-    anchor, offset = value
-    return clock(offset) if anchor == "clock" else f"{anchor}{'-' if offset < 0 else '+'}{clock(abs(offset))}"
 
 
 def add_period(site, track, name):
@@ -168,12 +233,8 @@ def compare_preview(client, site):
         assert row == expected, (row, expected, site)
 
     minute = rng.randrange(1440)
-    *reasons, target = client.ok(f"EXPLAIN compartment {name} {date} {clock(minute)}")
-    assert target == rows[minute]
-    for words in map(str.split, reasons):
-        if words[0] == "setting" and words[1] != "light":
-            is_own = tuple(words[1:4]) in site["overrides"][name]
-            assert words[-1] == (name if is_own else "crop"), (words, site)
+    lines = client.ok(f"EXPLAIN compartment {name} {date} {clock(minute)}")
+    assert lines == list(explain(site, name, date, minute, readings)), (lines, site)
 
 
 def first_site(client):
@@ -202,9 +263,8 @@ with Server():
             compare_preview(client, changed)
 
         *lines, status = client.ask(last)
-        reported = set() if status == "OK" else {(w[2][:-1], w[0]) for w in map(str.split, lines)}
-        assert reported == problems(changed), (edits, last, lines, status, changed)
-        seen.update({kind for _, kind in reported} or ["accepted"])
+        assert sorted(lines if status != "OK" else []) == sorted(problems(changed)), (edits, last, lines, changed)
+        seen.update(["accepted"] if status == "OK" else {line.split()[0] for line in lines})
         if status == "OK":
             site = changed
         elif edits:
