@@ -1,108 +1,173 @@
 #!/usr/bin/env python3
-"""Makes random changes to the built server and to a plain model, and compares the two."""
-import copy
+"""Has three sessions send random requests to the built server and to a plain model, across restarts.
+
+Every reply has to match. A session in the model can't reach another's draft, so this also shows that
+no reply gives one away. Set SEED to try other requests.
+"""
 import datetime
+import os
 import random
 from collections import Counter
 
 from harness import Client, Server, clock
-from plain import FIELDS, TRACKS, explain, preview, problems, text
+from plain import FIELDS, KINDS, TRACKS, plan, text
+from plain_session import Session, Store
 
+# There are few of each, so that requests often meet.
 DATES = [datetime.date(2027, 12, 29) + datetime.timedelta(n) for n in range(5)]
-rng = random.Random(2027)
+NAMES = {"schedule": ["crop", "trial", "spare"], "compartment": ["north", "south", "crop"]}
+PERIODS = ["dawn", "day", "dusk", "night", "late"]
+SUBJECTS = [(kind, name) for kind in KINDS for name in NAMES[kind]]
+rng = random.Random(int(os.environ.get("SEED", 2027)))
+
+# A run that seldom met one of these would pass without having tested it.
+OUTCOMES = {
+    "COMMIT": "OK stale swap overlap clash orphan empty no_draft",
+    "CHECK": "OK stale clash",
+    "DAYLIGHT": "OK problems",
+    "FORGET": "OK",
+    "DELETE": "OK missing orphan open_draft",
+    "EDIT": "OK missing open_draft",
+    "ADD": "OK exists scope",
+    "SET": "OK missing scope",
+    "INHERIT": "OK scope",
+    "PREVIEW": "OK missing",
+    "EXPLAIN": "OK missing",
+    "move": "OK orphan",
+}
+
+# ## Random requests
+
+
+def pick(weights):
+    return rng.choices(list(weights), list(weights.values()))[0]
+
+
+def usually(choices, otherwise):
+    return rng.choice(list(choices) if choices and rng.random() < 0.85 else otherwise)
 
 
 def random_value(track, field):
     if field == "start":
         anchor = rng.choice(["clock", "sunrise", "sunset"])
-        return anchor, 60 * (rng.randrange(24) if anchor == "clock" else rng.randint(-12, 12))
-    if field == "ramp":
-        return rng.choice([0, 1, 60, 175, 720])
-    if field == "temp":
-        return rng.randint(140, 210) + (50 if track == "vent" else 0)
-    return rng.randint(-30, 30)
+        value = anchor, 60 * (rng.randrange(24) if anchor == "clock" else rng.randint(-12, 12))
+    elif field == "ramp":
+        value = rng.choice([0, 1, 60, 175, 720])
+    elif field == "temp":
+        value = rng.randint(140, 210) + (50 if track == "vent" else 0)
+    else:
+        value = rng.randint(-30, 30)
+    return text(field, value)
 
 
-def add_period(site, track, name):
-    period = {"name": name} | {field: random_value(track, field) for field in FIELDS}
-    site[track].append(period)
-    return f"ADD {track} {name} " + " ".join(text(field, period[field]) for field in FIELDS)
+def random_add(track):
+    return f"ADD {track} {rng.choice(PERIODS)} " + " ".join(random_value(track, field) for field in FIELDS)
 
 
-def random_change(site):
-    """Edits the model, and returns the requests that make the same change."""
-    track, field = rng.choice(TRACKS), rng.choice(FIELDS)
-    period, value = rng.choice(site[track]), random_value(track, field)
-    setting = f"{track} {period['name']} {field}"
-    name = rng.choice(["north", "south"])
-    own = site["overrides"][name]
-    match rng.choice(["daylight", "set", "override", "inherit", "period", "period"]):
-        case "daylight":
-            date, times = rng.choice(DATES), (60 * rng.randint(2, 10), 60 * rng.randint(14, 23))
-            site["days"][date] = times
-            return [f"DAYLIGHT {date} {clock(times[0])}-{clock(times[1])}"]
-        case "set":
-            period[field] = value
-            return ["EDIT schedule crop", f"SET {setting} {text(field, value)}", "COMMIT"]
-        case "override":
-            own[track, period["name"], field] = value
-            return [f"EDIT compartment {name}", f"SET {setting} {text(field, value)}", "COMMIT"]
-        case "inherit":
-            own.pop((track, period["name"], field), None)
-            return [f"EDIT compartment {name}", f"INHERIT {setting}", "COMMIT"]
-        case "period" if len(site[track]) > rng.randint(1, 4):
-            site[track].remove(period)
-            return ["EDIT schedule crop", f"REMOVE {track} {period['name']}", "COMMIT"]
-        case "period":
-            return ["EDIT schedule crop", add_period(site, track, f"p{rng.randrange(10**9)}"), "COMMIT"]
+def random_command(session):
+    anywhere = {"PREVIEW": 4, "AVERAGES": 1, "EXPLAIN": 4, "DAYLIGHT": 3, "WEATHER": 2, "FORGET": 1}
+    if not session.store.site["days"]:
+        anywhere["DAYLIGHT"] = 30  # With no days, nearly every commit passes, and soon no day would.
+    misplaced = dict.fromkeys(["EDIT", "DELETE", "ADD", "REMOVE", "margin", "INHERIT", "COMMIT", "DISCARD"], 0.4)
+    if not session.subject:
+        return pick(anywhere | misplaced | {"EDIT": 30, "DELETE": 3})
+    in_draft = anywhere | misplaced | {"SET": 10, "light": 2, "CHECK": 3, "COMMIT": 14, "DISCARD": 5}
+    if session.subject[0] == "schedule":
+        return pick(in_draft | {"ADD": 8, "REMOVE": 3, "margin": 2})
+    return pick(in_draft | {"INHERIT": 5})
 
 
-def compare_preview(client, site):
-    name, date = rng.choice(["north", "south"]), rng.choice(list(site["days"]))
-    readings = {minute: rng.randrange(800) for minute in sorted(rng.sample(range(1440), 40))}
-    client.ok(f"WEATHER {date} " + " ".join(f"{clock(m)}={r}" for m, r in readings.items()))
-    rows = client.ok(f"PREVIEW compartment {name} {date} {date} 1")
-    for row, expected in zip(rows, preview(site, name, date, readings), strict=True):
-        assert row == expected, (row, expected, site)
+def random_request(session):
+    view, track, field = session.view(), rng.choice(TRACKS), rng.choice(FIELDS)
+    settings = session.subject and plan(view, session.subject)
+    if settings and not settings[track] and rng.random() < 0.9:
+        return random_add(track)
 
-    minute = rng.randrange(1440)
-    lines = client.ok(f"EXPLAIN compartment {name} {date} {clock(minute)}")
-    assert lines == list(explain(site, name, date, minute, readings)), (lines, site)
+    period = usually(settings and [each["name"] for each in settings[track]], PERIODS)
+    subject = " ".join(usually([(kind, name) for kind in KINDS for name in view[kind]], SUBJECTS))
+    first, last = sorted(usually(view["days"], DATES) for _ in range(2))
+    match command := random_command(session):
+        case "EDIT":
+            kind, name = rng.choice(SUBJECTS)
+            names_schedule = kind == "compartment" and rng.random() < (0.3 if name in view[kind] else 0.9)
+            return f"EDIT {kind} {name} {usually(view['schedule'], NAMES['schedule']) if names_schedule else ''}"
+        case "ADD":
+            return random_add(track) + rng.choice(["", f" before {period}"])
+        case "REMOVE":
+            return f"REMOVE {track} {period}"
+        case "SET":
+            return f"SET {track} {period} {field} {random_value(track, field)}"
+        case "light":
+            return "SET light {} {}".format(*sorted(rng.sample(range(900), 2)))
+        case "margin":
+            return f"SET margin {rng.randrange(40) / 10}"
+        case "INHERIT":
+            overridden = session.subject and session.draft.get("overrides")
+            return "INHERIT " + " ".join(usually(overridden, [(track, period, field), ("light",)]))
+        case "DELETE":
+            return f"DELETE {rng.choice([subject, ' '.join(rng.choice(SUBJECTS))])}"
+        case "DAYLIGHT":
+            at = rng.randrange(len(DATES))
+            days = DATES[at : at + rng.randint(1, 3)]
+            return f"DAYLIGHT {days[0]} " + " ".join(f"{rng.randint(2, 10)}:00-{rng.randint(14, 23)}:00" for _ in days)
+        case "WEATHER":
+            minutes = sorted(rng.sample(range(1440), rng.choice([1, 40, 40])))
+            return f"WEATHER {rng.choice(DATES)} " + " ".join(f"{clock(m)}={rng.randrange(800)}" for m in minutes)
+        case "FORGET":
+            return f"FORGET {first} {rng.choice([first, last])}"
+        case "PREVIEW":
+            return f"PREVIEW {subject} {first} {last} {rng.choice([1, 1, 1, 7, 1439, 1440])}"
+        case "AVERAGES":
+            return f"AVERAGES {subject} {first} {last}"
+        case "EXPLAIN":
+            return f"EXPLAIN {subject} {rng.choice([first, last])} {clock(rng.randrange(1440))}"
+    return command
 
 
-def first_site(client):
-    site = {"overrides": {"north": {}, "south": {}}, "days": {DATES[2]: (420, 1080)}}
-    client.ok(f"DAYLIGHT {DATES[2]} 07:00-18:00")
-    client.ok("EDIT schedule crop")
-    for track, temp in (("heat", 160), ("vent", 240)):
-        site[track] = [{"name": "first", "start": ("sunrise", 0), "ramp": 60, "temp": temp, "boost": 0}]
-        client.ok(f"ADD {track} first sunrise 60 {temp / 10} 0")
-    client.ok("COMMIT")
-    for name in site["overrides"]:
-        client.ok(f"EDIT compartment {name} crop")
-        client.ok("COMMIT")
-    return site
+# ## Comparing
 
 
-with Server():
-    client, seen = Client(), Counter()
-    site = first_site(client)
-    for _ in range(200):
-        changed = copy.deepcopy(site)
-        *edits, last = random_change(changed)
-        for request in edits:
-            client.ok(request)
-        if edits:
-            compare_preview(client, changed)
+def normalized(lines, code):
+    """Problems and overrides may be listed in any order."""
+    loose = [line for line in lines if code == "problems" or line.startswith("override ")]
+    return lines[: len(lines) - len(loose)] + sorted(loose)
 
-        *lines, status = client.ask(last)
-        assert sorted(lines if status != "OK" else []) == sorted(problems(changed)), (edits, last, lines, changed)
-        seen.update(["accepted"] if status == "OK" else {line.split()[0] for line in lines})
-        if status == "OK":
-            site = changed
-        elif edits:
-            client.ok("DISCARD")
 
-    compare_preview(client, site)
-    print(dict(seen))
-    assert all(seen[kind] >= 3 for kind in ("accepted", "swap", "overlap", "clash", "orphan"))
+def compare(client, session, request):
+    *lines, status = client.ask(request)
+    expected, code = session.reply(request)
+    context = request, status, session.view()
+    assert status == "OK" if code == "OK" else status.startswith(f"ERR {code} "), (code, expected[:5], context)
+    assert code != "problems" or status == f"ERR problems {len(expected)} found", (lines, expected, context)
+    for line, wanted in zip(normalized(lines, code), normalized(expected, code), strict=True):
+        assert line == wanted, (line, wanted, context)
+    return {code} | {line.split()[0] for line in lines if code == "problems"}
+
+
+def compare_everything(client, session):
+    shows = [f"SHOW {kind} {name}" for kind, name in SUBJECTS]
+    for request in ["LIST", "DAYS", *shows, *(f"READINGS {date}" for date in DATES)]:
+        compare(client, session, request)
+
+
+def is_moving(session):
+    return session.subject and session.base and session.base.get("follows") != session.draft.get("follows")
+
+
+store, seen = Store(), Counter()
+for _ in range(4):
+    with Server():
+        pairs = [(Client(), Session(store)) for _ in range(3)]
+        compare_everything(*pairs[0])
+        for _ in range(900):
+            client, session = rng.choice(pairs)
+            request = random_request(session)
+            command = "move" if request == "COMMIT" and is_moving(session) else request.split()[0]
+            seen.update((command, outcome) for outcome in compare(client, session, request))
+            if rng.random() < 0.2:
+                compare_everything(*rng.choice(pairs))
+
+for command, outcomes in OUTCOMES.items():
+    counts = {outcome: seen[command, outcome] for outcome in outcomes.split()}
+    print(command, counts)
+    assert min(counts.values()) >= 3

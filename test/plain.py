@@ -1,4 +1,4 @@
-"""A slow, plain version of the server, which model.py compares it with.
+"""A slow, plain version of the server's targets, checks and explanations, for model.py.
 
 It's written from README.md and NOTES.md. It checks everything at every change, in exact fractions.
 """
@@ -13,10 +13,18 @@ from harness import clock
 TRACKS = ("heat", "vent")
 DAY = datetime.timedelta(1)
 FIELDS = ("start", "ramp", "temp", "boost")
-LIGHT = (200, 600)
-MARGIN = 10
+KINDS = ("schedule", "compartment")
 
 Position = namedtuple("Position", "before now start dull bright")
+
+
+def new_schedule():
+    return {"margin": 10, "light": (200, 600), "heat": [], "vent": []}
+
+
+def new_compartment(follows):
+    """Its overrides go by (track, period, field)."""
+    return {"follows": follows, "light": None, "overrides": {}}
 
 
 def nearest(value):
@@ -46,13 +54,19 @@ def text(field, value):
     return f"{anchor}{'-' if offset < 0 else '+'}{clock(abs(offset))}" if offset else anchor
 
 
-def plan(site, name):
-    """A name that isn't a compartment's has no overrides, and so gets the schedule itself."""
-    own = site["overrides"].get(name, {})
-    return {
+def plan(site, subject):
+    """Returns the schedule as it applies to a subject, or None if either is missing."""
+    kind, name = subject
+    found = site[kind].get(name)
+    if kind == "schedule" or found is None:
+        return found
+    shared, own = site["schedule"].get(found["follows"]), found["overrides"]
+    if shared is None:
+        return None
+    return {"margin": shared["margin"], "light": found["light"] or shared["light"]} | {
         track: [
             period | {f: own[track, period["name"], f] for f in FIELDS if (track, period["name"], f) in own}
-            for period in site[track]
+            for period in shared[track]
         ]
         for track in TRACKS
     }
@@ -75,10 +89,15 @@ def starts(periods, days, date):
 
 def positions(periods, days, date):
     """Returns where the periods stand at each minute."""
-    turns = sorted(starts(periods, days, date), key=lambda turn: turn[1])
+    return positions_of(tuple((start, tuple(period.items())) for _, start, period in starts(periods, days, date)))
+
+
+@functools.lru_cache(256)
+def positions_of(listed):
+    turns = sorted(((start, dict(period)) for start, period in listed), key=lambda turn: turn[0])
     result = []
     for minute in range(1440):
-        (_, _, before), (_, start, now) = [turn for turn in turns if turn[1] <= minute][-2:]
+        (_, before), (start, now) = [turn for turn in turns if turn[0] <= minute][-2:]
         dull, bright = now["temp"], now["temp"] + now["boost"]
         if minute - start < now["ramp"]:
             dull = part_way(before["temp"], dull, minute - start, now["ramp"])
@@ -87,10 +106,10 @@ def positions(periods, days, date):
     return result
 
 
-def conflicts(periods, days, date):
+def conflicts(settings, days, date):
     """Lists one day's conflicts, as (kind, the two periods, evidence)."""
     for track in TRACKS:
-        turns = list(starts(periods[track], days, date))
+        turns = list(starts(settings[track], days, date))
         for (day_a, a, first), (day_b, b, second) in zip(turns, turns[1:]):
             if 0 not in (day_a, day_b):
                 continue
@@ -101,69 +120,89 @@ def conflicts(periods, days, date):
                 yield "overlap", pair, f"one ramps until {time_text(end)} and the next starts at {time_text(b)}"
 
     sunrise, sunset = days[date]
-    for minute, (heat, vent) in enumerate(zip(*(positions(periods[track], days, date) for track in TRACKS))):
-        ends = [(0, heat.dull, vent.dull), (LIGHT[1], heat.bright, vent.bright)]
+    for minute, (heat, vent) in enumerate(zip(*(positions(settings[track], days, date) for track in TRACKS))):
+        ends = [(0, heat.dull, vent.dull), (settings["light"][1], heat.bright, vent.bright)]
         for radiation, low, high in ends if sunrise <= minute < sunset else ends[:1]:
-            if high < low + MARGIN:
+            if high < low + settings["margin"]:
                 evidence = f"at {clock(minute)} with radiation {radiation}, heat is {low / 10} and vent is {high / 10}"
                 yield "clash", f"heat {heat.now['name']} and vent {vent.now['name']}", evidence
                 return
 
 
+def season_problems(subject, settings, days):
+    found = {}
+    for date in days:
+        for kind, pair, evidence in conflicts(settings, days, date):
+            found.setdefault((kind, pair), {}).setdefault(date, evidence)
+    for (kind, pair), dates in found.items():
+        when = f"on {days_text(len(dates))} from {min(dates)} to {max(dates)}"
+        yield f"{kind} {subject}: {pair} {when}; on the first, {dates[min(dates)]}"
+
+
 def problems(site):
     """Lists the line for each problem, in no particular order."""
-    for name in ["crop", *site["overrides"]]:
-        subject = "schedule crop" if name == "crop" else f"compartment {name}"
-        periods, found = plan(site, name), {}
-        for track, period in {key[:2] for key in site["overrides"].get(name, {})}:
-            if all(p["name"] != period for p in periods[track]):
-                yield f"orphan {subject}: it overrides {track} {period}"
-        for date in site["days"]:
-            for kind, pair, evidence in conflicts(periods, site["days"], date):
-                found.setdefault((kind, pair), {}).setdefault(date, evidence)
-        for (kind, pair), dates in found.items():
-            when = f"on {days_text(len(dates))} from {min(dates)} to {max(dates)}"
-            yield f"{kind} {subject}: {pair} {when}; on the first, {dates[min(dates)]}"
+    for name, own in site["compartment"].items():
+        shared = site["schedule"].get(own["follows"])
+        if shared is None:
+            yield f"orphan compartment {name}: it follows schedule {own['follows']}"
+            continue
+        for track, period in {key[:2] for key in own["overrides"]}:
+            if all(p["name"] != period for p in shared[track]):
+                yield f"orphan compartment {name}: it overrides {track} {period}"
+
+    for kind in KINDS:
+        for name in site[kind]:
+            if settings := plan(site, (kind, name)):
+                if empty := [track for track in TRACKS if not settings[track]]:
+                    yield f"empty {kind} {name}: it has no {empty[0]} periods"
+                else:
+                    yield from season_problems(f"{kind} {name}", settings, site["days"])
 
 
-def run_day(site, name, date, readings):
+def run_day(settings, days, date, readings):
     """Lists each minute's (positions, brightness, targets, row)."""
-    both = zip(*(positions(plan(site, name)[track], site["days"], date) for track in TRACKS))
-    sunrise, sunset = site["days"][date]
+    both = zip(*(positions(settings[track], days, date) for track in TRACKS))
+    (sunrise, sunset), (low, high) = days[date], settings["light"]
     radiation = None
     for minute, pair in enumerate(both):
         radiation = readings.get(minute, radiation)
         light = radiation if radiation is not None and sunrise <= minute < sunset else 0
-        percent = min(max(100 * (light - LIGHT[0]) // (LIGHT[1] - LIGHT[0]), 0), 100)
+        percent = min(max(100 * (light - low) // (high - low), 0), 100)
         heat, vent = (part_way(at.dull, at.bright, percent, 100) for at in pair)
         shown = "none" if radiation is None else radiation
         row = f"target {date} {clock(minute)} heat {heat / 10} vent {vent / 10} radiation {shown}"
         yield pair, percent, (heat, vent), row
 
 
-def preview(site, name, date, readings):
-    _, _, targets, rows = zip(*run_day(site, name, date, readings))
+def preview(settings, days, date, readings, step):
+    _, _, targets, rows = zip(*run_day(settings, days, date, readings))
     heat, vent = (nearest(Fraction(10 * sum(track), 1440)) / 100 for track in zip(*targets))
-    return [*rows, f"average {date} heat {heat:.2f} vent {vent:.2f} readings {len(readings)}"]
+    shown = rows[::step] if step else []
+    return [*shown, f"average {date} heat {heat:.2f} vent {vent:.2f} readings {len(readings)}"]
 
 
-def explain(site, name, date, minute, readings):
-    def settings(track, period, fields):
+def explain(site, subject, date, minute, readings):
+    (kind, name), settings = subject, plan(site, subject)
+    own = site[kind][name] if kind == "compartment" else new_compartment(name)
+
+    def source(is_own):
+        return f"compartment {name}" if is_own else f"schedule {own['follows']}"
+
+    def setting_lines(track, period, fields):
         for field in fields:
-            is_own = (track, period["name"], field) in site["overrides"][name]
-            source = f"compartment {name}" if is_own else "schedule crop"
-            yield f"setting {track} {period['name']} {field} {text(field, period[field])} from {source}"
+            key = track, period["name"], field
+            yield f"setting {' '.join(key)} {text(field, period[field])} from {source(key in own['overrides'])}"
 
-    pair, percent, _, row = list(run_day(site, name, date, readings))[minute]
-    sunrise, sunset = site["days"][date]
+    pair, percent, _, row = list(run_day(settings, site["days"], date, readings))[minute]
+    (sunrise, sunset), (low, high) = site["days"][date], settings["light"]
     yield f"day {date} {clock(sunrise)}-{clock(sunset)}"
-    yield f"setting light {LIGHT[0]} {LIGHT[1]} from schedule crop"
+    yield f"setting light {low} {high} from {source(own['light'])}"
     yield f"brightness {percent}% with the sun {'up' if sunrise <= minute < sunset else 'down'}"
     for track, at in zip(TRACKS, pair):
         yield f"active {track} {at.now['name']} since {time_text(at.start)}"
-        yield from settings(track, at.now, FIELDS)
+        yield from setting_lines(track, at.now, FIELDS)
         if minute - at.start < at.now["ramp"]:
             yield f"ramping {minute - at.start} of {at.now['ramp']} minutes from {track} {at.before['name']}"
-            yield from settings(track, at.before, ("temp", "boost"))
+            yield from setting_lines(track, at.before, ("temp", "boost"))
         yield f"level {track} dull {at.dull / 10} bright {at.bright / 10}"
     yield row

@@ -1,0 +1,207 @@
+"""A plain version of the server's commands and drafts, for model.py. Requests must be well formed."""
+import copy
+import datetime
+
+import plain
+from harness import clock
+from plain import DAY, FIELDS, TRACKS, text
+
+parse_date = datetime.date.fromisoformat
+
+
+class Refused(Exception):
+    def __init__(self, code, lines=()):
+        self.code, self.lines = code, list(lines)
+
+
+def need(condition, code):
+    if not condition:
+        raise Refused(code)
+
+
+def parse_minutes(word):
+    hours, minutes = word.split(":")
+    return 60 * int(hours) + int(minutes)
+
+
+def parse_value(field, word):
+    if field != "start":
+        return int(word) if field == "ramp" else round(10 * float(word))
+    for anchor in ("sunrise", "sunset"):
+        if word.startswith(anchor):
+            offset = word.removeprefix(anchor) or "+0:00"
+            return anchor, parse_minutes(offset[1:]) * (1 if offset[0] == "+" else -1)
+    return "clock", parse_minutes(word)
+
+
+def parse_dates(first, last):
+    first, last = parse_date(first), parse_date(last)
+    return [first + n * DAY for n in range((last - first).days + 1)]
+
+
+def index_of(schedule, track, name):
+    names = [period["name"] for period in schedule[track]]
+    need(name in names, "missing")
+    return names.index(name)
+
+
+def checked(site):
+    if lines := list(plain.problems(site)):
+        raise Refused("problems", lines)
+    return site
+
+
+def edit_schedule(shared, words):
+    match words:
+        case ["ADD", track, name, *values]:
+            need(all(period["name"] != name for period in shared[track]), "exists")
+            index = index_of(shared, track, values[5]) if values[4:] else len(shared[track])
+            shared[track].insert(index, {"name": name} | {f: parse_value(f, v) for f, v in zip(FIELDS, values)})
+        case ["REMOVE", track, name]:
+            del shared[track][index_of(shared, track, name)]
+        case ["SET", "margin", margin]:
+            shared["margin"] = parse_value("margin", margin)
+        case ["SET", "light", low, high]:
+            shared["light"] = int(low), int(high)
+        case ["SET", track, name, field, value]:
+            shared[track][index_of(shared, track, name)][field] = parse_value(field, value)
+        case _:
+            raise Refused("scope")
+
+
+def edit_compartment(own, shared, words):
+    need(shared, "missing")
+    match words:
+        case ["SET", "light", low, high]:
+            own["light"] = int(low), int(high)
+        case ["INHERIT", "light"]:
+            own["light"] = None
+        case ["SET", track, name, field, value]:
+            index_of(shared, track, name)
+            own["overrides"][track, name, field] = parse_value(field, value)
+        case ["INHERIT", track, name, field]:
+            if all(key[:2] != (track, name) for key in own["overrides"]):
+                index_of(shared, track, name)
+            own["overrides"].pop((track, name, field), None)
+        case _:
+            raise Refused("scope")
+
+
+def show(site, kind, name):
+    need(settings := plain.plan(site, (kind, name)), "missing")
+    yield f"margin {settings['margin'] / 10}"
+    yield "light {} {}".format(*settings["light"])
+    for track in TRACKS:
+        for period in settings[track]:
+            yield f"period {track} {period['name']} " + " ".join(text(f, period[f]) for f in FIELDS)
+    if kind == "compartment":
+        own = site[kind][name]
+        yield f"follows {own['follows']}"
+        if own["light"]:
+            yield "override light {} {}".format(*own["light"])
+        for key, value in own["overrides"].items():
+            yield f"override {' '.join(key)} {text(key[2], value)}"
+
+
+def runnable(site, subject, dates):
+    settings = plain.plan(site, subject)
+    need(settings and all(settings[track] for track in TRACKS), "missing")
+    need(all(date in site["days"] for date in dates), "missing")
+    return settings
+
+
+class Store:
+    def __init__(self):
+        self.site, self.weather = {"schedule": {}, "compartment": {}, "days": {}}, {}
+
+
+class Session:
+    def __init__(self, store):
+        self.store = store
+        self.subject = self.base = self.draft = None
+
+    def view(self):
+        site = copy.deepcopy(self.store.site)
+        if self.subject:
+            kind, name = self.subject
+            site[kind][name] = self.draft
+        return site
+
+    def reply(self, request):
+        """Returns the lines of data, and "OK" or the code of the error."""
+        try:
+            return list(self.run(request.split())), "OK"
+        except Refused as refusal:
+            return refusal.lines, refusal.code
+
+    def begin(self, kind, name, follows=None):
+        base = self.store.site[kind].get(name)
+        if kind == "schedule":
+            draft = base or plain.new_schedule()
+        else:
+            follows = follows or (base and base["follows"])
+            need(follows in self.store.site["schedule"], "missing")
+            draft = (base or plain.new_compartment(follows)) | {"follows": follows}
+        need(not self.subject, "open_draft")
+        self.subject, self.base, self.draft = (kind, name), base, copy.deepcopy(draft)
+
+    def run(self, words):
+        store, view, changed = self.store, self.view(), copy.deepcopy(self.store.site)
+        match words:
+            case ["EDIT", *subject]:
+                self.begin(*subject)
+            case ["ADD" | "REMOVE" | "SET" | "INHERIT", *_]:
+                need(self.subject, "no_draft")
+                if self.subject[0] == "schedule":
+                    edit_schedule(self.draft, words)
+                else:
+                    edit_compartment(self.draft, view["schedule"].get(self.draft["follows"]), words)
+            case ["CHECK" | "COMMIT"]:
+                need(self.subject, "no_draft")
+                kind, name = self.subject
+                need(store.site[kind].get(name) == self.base, "stale")
+                yield f"checked {plain.days_text(len(checked(view)['days']))}"
+                if words == ["COMMIT"]:
+                    store.site, self.subject = view, None
+            case ["DISCARD"]:
+                need(self.subject, "no_draft")
+                self.subject = None
+            case ["DELETE", kind, name]:
+                need(not self.subject, "open_draft")
+                need(changed[kind].pop(name, None), "missing")
+                store.site = checked(changed)
+            case ["DAYLIGHT", first, *days]:
+                for n, times in enumerate(days):
+                    changed["days"][parse_date(first) + n * DAY] = tuple(map(parse_minutes, times.split("-")))
+                store.site = checked(changed)
+            case ["WEATHER", date, *readings]:
+                pairs = (reading.split("=") for reading in readings)
+                store.weather[parse_date(date)] = {parse_minutes(time): int(radiation) for time, radiation in pairs}
+            case ["FORGET", first, last]:
+                for date in parse_dates(first, last):
+                    changed["days"].pop(date, None)
+                store.site = checked(changed)
+                for date in parse_dates(first, last):
+                    store.weather.pop(date, None)
+            case ["DAYS"]:
+                for date, (sunrise, sunset) in sorted(view["days"].items()):
+                    yield f"day {date} {clock(sunrise)}-{clock(sunset)}"
+            case ["READINGS", date]:
+                for minute, radiation in store.weather.get(parse_date(date), {}).items():
+                    yield f"reading {clock(minute)} {radiation}"
+            case ["LIST"]:
+                yield from sorted(f"schedule {name}" for name in view["schedule"])
+                yield from sorted(f"compartment {name} {own['follows']}" for name, own in view["compartment"].items())
+            case ["SHOW", kind, name]:
+                yield from show(view, kind, name)
+            case ["PREVIEW" | "AVERAGES", kind, name, first, last, *rest]:
+                dates, step = parse_dates(first, last), int(rest[0]) if rest else None
+                settings = runnable(view, (kind, name), dates)
+                for date in dates:
+                    yield from plain.preview(settings, view["days"], date, store.weather.get(date, {}), step)
+            case ["EXPLAIN", kind, name, day, time]:
+                date = parse_date(day)
+                runnable(view, (kind, name), [date])
+                yield from plain.explain(view, (kind, name), date, parse_minutes(time), store.weather.get(date, {}))
+            case _:
+                raise ValueError(words)
