@@ -28,6 +28,13 @@ test "a line that isn't a command closes the connection, and the lines after it 
   })
 }
 
+test "a line that isn't text closes the connection" {
+  with_server(() => {
+    reply = write_bytes("stranger", [0xff, '\n'], 1s)
+    expect reply.bytes() == "ERR unknown that isn't a command\n" and reply.is_closed()
+  })
+}
+
 test "a line that's too long closes the connection" {
   with_server(() => {
     expect send("ann", "9".repeat(40_000)) == "ERR long a line may have 32768 bytes"
@@ -269,6 +276,19 @@ test "changes that are each safe, but clash in pairs, can't slip through togethe
   })
 }
 
+test "a commit and the daylight that would break it can't slip through together" {
+  with_crop(() => {
+    send_all("client-0", ["EDIT compartment north", "SET vent day start 06:55"])
+    requests = ["COMMIT", "DAYLIGHT 2027-03-02 06:10-18:00"]
+
+    replies = simulate(only: [], () => tasks.map_index(2, i => send("client-{i}", requests[i])))
+    expect replies.map(reply => "{reply.lines().last() else ""}").sorted()
+      == ["ERR problems 1 found", "OK"]
+    expect send("cy", "DAYS").contains("06:10") == (replies[1] == "OK")
+    expect send("cy", "SHOW compartment north").contains("override") == (replies[1] != "OK")
+  })
+}
+
 test "a commit that can't be saved isn't visible" {
   with_crop(() => {
     send_all("ann", ["EDIT schedule crop", "SET margin 0"])
@@ -339,6 +359,20 @@ test "a commit doesn't wait for a slow reader, whose stream keeps the settings t
 
     rest = write_bytes("slow", "", 10s).bytes().utf8_lossy()
     expect rest.ends_with("average 2027-03-02 heat 17.76 vent 22.25 readings 0\nOK\n")
+  })
+}
+
+test "a slow reader's stream keeps its daylight, but gets the weather of days that it hasn't reached" {
+  with_crop(() => {
+    _ = write_bytes_until("slow", "PREVIEW schedule crop 2027-03-01 2027-03-02 1\n", 0s, _ => true)
+    send_all("ann", [
+      "READINGS 2027-03-02",
+      "FORGET 2027-03-01 2027-03-02",
+      "WEATHER 2027-03-02 12:00=0",
+    ])
+
+    rest = write_bytes("slow", "", 10s).bytes().utf8_lossy()
+    expect rest.ends_with("average 2027-03-02 heat 17.76 vent 22.25 readings 1\nOK\n")
   })
 }
 
