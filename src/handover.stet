@@ -30,8 +30,6 @@ pub proof fn hands_over_cleanly(
 
   claim is_clean(Timeline(periods, window).position(minute), periods.size)
 
-  prove are_in_order(periods, window)
-
   window_is_in_order(periods, calendar, date, window)
   timeline.follows_the_periods(periods, window, minute)
   latest_two_are_neighbors(periods, window, minute, Timeline(periods, window).position(minute))
@@ -111,7 +109,6 @@ proof fn latest_two_are_neighbors(
     (current.day, current.period - 1)
   }
 
-  starts_rise(periods, window, day, prior, current.day, current.period)
   if previous.day != day or previous.period != prior {
     starts_rise(periods, window, previous.day, previous.period, day, prior)
   }

@@ -82,9 +82,6 @@ pub proof fn ramps_from_the_period_before(
   own_plan = setup.plan(subject) else return
   days = setup.calendar.window(date) else return
   prove holds_all_season(own_plan, setup.calendar)
-  prove every each: Date {
-    if setup.calendar.window(each) is some(near) { conflicts.is_sound(own_plan, near) }
-  }
 
   handover.hands_over_cleanly(own_plan.periods(track), setup.calendar, date, days, minute)
 }
@@ -124,7 +121,6 @@ pub fn Site.review(self, next: Setup) -> List<Finding> {
 
   var findings = List<Finding>()
   for name, shared in next.schedules {
-    invariant if is_safe(next) { findings.is_empty() }
     invariant if is_safe(@setup) and findings.is_empty() {
       every done, each in next.schedules {
         _rest.has(done) or holds_all_season(each, next.calendar)
@@ -137,7 +133,6 @@ pub fn Site.review(self, next: Setup) -> List<Finding> {
 
   spec schedules_passed = findings.is_empty()
   for name, own in next.compartments {
-    invariant if is_safe(next) { findings.is_empty() }
     invariant if is_safe(@setup) and findings.is_empty() {
       schedules_passed and every done, each in next.compartments {
         _rest.has(done) or is_safe_compartment(next, each)
