@@ -28,7 +28,12 @@ pub data Compartment {
   periods: Map<PeriodId, Overrides> = Map(),
 }
 
-pub fn Compartment.overrides(self, id: PeriodId) -> Overrides { @periods.get(id) else Overrides {} }
+pub fn Compartment.overrides(self, id: PeriodId) -> Overrides {
+  claim result.start == @periods.get(id)?.start and result.ramp == @periods.get(id)?.ramp
+  claim result.temp == @periods.get(id)?.temp and result.boost == @periods.get(id)?.boost
+
+  @periods.get(id) else Overrides {}
+}
 
 // The value that it gives to one field of a period, or none if it inherits that.
 pub spec fn Compartment.own_setting(self, id: PeriodId, field: Field) -> Setting? {

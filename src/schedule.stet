@@ -71,6 +71,9 @@ pub PeriodId is Shown {
 }
 
 pub fn Schedule.has(self, id: PeriodId) -> Bool {
+  spec listed = if id.track == :heat { @heat } else { @vent }
+  claim result == any period in listed { period.name == id.name }
+
   @periods(id.track).any(period => period.name == id.name)
 }
 

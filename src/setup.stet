@@ -25,6 +25,15 @@ pub Subject is Shown {
 
 // Returns the settings that apply to a subject, or none if it or its schedule doesn't exist.
 pub fn Setup.plan(self, subject: Subject) -> Schedule? {
+  claim if subject is :schedule(name) { result == @schedules.get(name) }
+  claim if subject is :compartment(name) {
+    if @compartments.get(name) is some(own) and @schedules.get(own.follows) is some(shared) {
+      result == own.plan(shared)
+    } else {
+      result is none
+    }
+  }
+
   match subject {
     :schedule(name) => @schedules.get(name)
     :compartment(name) => {

@@ -50,6 +50,7 @@ pub fn State.commit(edit self, changes: Draft) -> Size {
   claim identical(@site.setup, if succeeds { changes.laid_over(before) } else { before })
   claim identical(@weather, old @weather)
   claim if succeeds { changes.is_up_to_date(before) }
+  claim if fails { Draft.commit failed _ }
 
   changes.commit(edit @site)
   @site.setup.calendar.days.size

@@ -45,7 +45,7 @@ pub spec fn Stint.is_turn_of(self, periods: [Period], window: Window) -> Bool {
     and @level.bright == period.temp + period.boost
 }
 
-// Whether these are the periods' turns, with none twice, and none left out that starts by midnight.
+// Whether these are the periods' turns, each once, with every one that starts before today ends.
 spec fn are_turns_of(stints: [Stint], periods: [Period], window: Window) -> Bool {
   are_real = every stint in stints { stint.is_turn_of(periods, window) }
   are_real and stints.all_distinct(stint => (stint.day, stint.period)) and every day in -2..=1 {
