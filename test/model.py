@@ -135,10 +135,10 @@ def normalized(lines, code):
 
 def compare(client, session, request):
     *lines, status = client.ask(request)
-    expected, code = session.reply(request)
+    expected, expected_status = session.reply(request)
     context = request, status, session.view()
-    assert status == "OK" if code == "OK" else status.startswith(f"ERR {code} "), (code, expected[:5], context)
-    assert code != "problems" or status == f"ERR problems {len(expected)} found", (lines, expected, context)
+    assert status == expected_status, (expected_status, lines[:5], expected[:5], context)
+    code = status.removeprefix("ERR ").split()[0]
     for line, wanted in zip(normalized(lines, code), normalized(expected, code), strict=True):
         assert line == wanted, (line, wanted, context)
     return {code} | {line.split()[0] for line in lines if code == "problems"}

@@ -6,17 +6,19 @@ import plain
 from harness import clock
 from plain import DAY, FIELDS, TRACKS, text
 
+NO_DRAFT = "no_draft begin one with EDIT"
+OPEN_DRAFT = "open_draft COMMIT or DISCARD it first"
 parse_date = datetime.date.fromisoformat
 
 
 class Refused(Exception):
-    def __init__(self, code, lines=()):
-        self.code, self.lines = code, list(lines)
+    def __init__(self, error, lines=()):
+        self.error, self.lines = error, list(lines)
 
 
-def need(condition, code):
+def need(condition, error):
     if not condition:
-        raise Refused(code)
+        raise Refused(error)
 
 
 def parse_minutes(word):
@@ -41,20 +43,21 @@ def parse_dates(first, last):
 
 def index_of(schedule, track, name):
     names = [period["name"] for period in schedule[track]]
-    need(name in names, "missing")
+    need(name in names, f"missing there's no period {track} {name}")
     return names.index(name)
 
 
 def checked(site):
     if lines := list(plain.problems(site)):
-        raise Refused("problems", lines)
+        raise Refused(f"problems {len(lines)} found", lines)
     return site
 
 
 def edit_schedule(shared, words):
     match words:
         case ["ADD", track, name, *values]:
-            need(all(period["name"] != name for period in shared[track]), "exists")
+            is_new = all(period["name"] != name for period in shared[track])
+            need(is_new, f"exists there's already a period {track} {name}")
             index = index_of(shared, track, values[5]) if values[4:] else len(shared[track])
             shared[track].insert(index, {"name": name} | {f: parse_value(f, v) for f, v in zip(FIELDS, values)})
         case ["REMOVE", track, name]:
@@ -66,11 +69,11 @@ def edit_schedule(shared, words):
         case ["SET", track, name, field, value]:
             shared[track][index_of(shared, track, name)][field] = parse_value(field, value)
         case _:
-            raise Refused("scope")
+            raise Refused("scope only a compartment inherits")
 
 
 def edit_compartment(own, shared, words):
-    need(shared, "missing")
+    need(shared, f"missing there's no schedule {own['follows']}")
     match words:
         case ["SET", "light", low, high]:
             own["light"] = int(low), int(high)
@@ -84,11 +87,17 @@ def edit_compartment(own, shared, words):
                 index_of(shared, track, name)
             own["overrides"].pop((track, name, field), None)
         case _:
-            raise Refused("scope")
+            raise Refused("scope the margin and the list of periods belong to the shared schedule")
+
+
+def plan_of(site, kind, name):
+    need(found := site[kind].get(name), f"missing there's no {kind} {name}")
+    need(settings := plain.plan(site, (kind, name)), f"missing there's no schedule {found.get('follows')}")
+    return settings
 
 
 def show(site, kind, name):
-    need(settings := plain.plan(site, (kind, name)), "missing")
+    settings = plan_of(site, kind, name)
     yield f"margin {settings['margin'] / 10}"
     yield "light {} {}".format(*settings["light"])
     for track in TRACKS:
@@ -104,9 +113,11 @@ def show(site, kind, name):
 
 
 def runnable(site, subject, dates):
-    settings = plain.plan(site, subject)
-    need(settings and all(settings[track] for track in TRACKS), "missing")
-    need(all(date in site["days"] for date in dates), "missing")
+    settings = plan_of(site, *subject)
+    for track in TRACKS:
+        need(settings[track], f"missing {' '.join(subject)} needs a heat period and a vent period")
+    for date in dates:
+        need(date in site["days"], f"missing there's no daylight for {date}")
     return settings
 
 
@@ -128,11 +139,11 @@ class Session:
         return site
 
     def reply(self, request):
-        """Returns the lines of data, and "OK" or the code of the error."""
+        """Returns the lines of data, and the OK or ERR line."""
         try:
             return list(self.run(request.split())), "OK"
         except Refused as refusal:
-            return refusal.lines, refusal.code
+            return refusal.lines, f"ERR {refusal.error}"
 
     def begin(self, kind, name, follows=None):
         base = self.store.site[kind].get(name)
@@ -140,9 +151,10 @@ class Session:
             draft = base or plain.new_schedule()
         else:
             follows = follows or (base and base["follows"])
-            need(follows in self.store.site["schedule"], "missing")
+            need(follows, f"missing compartment {name} is new, so name the schedule that it follows")
+            need(follows in self.store.site["schedule"], f"missing there's no schedule {follows}")
             draft = (base or plain.new_compartment(follows)) | {"follows": follows}
-        need(not self.subject, "open_draft")
+        need(not self.subject, OPEN_DRAFT)
         self.subject, self.base, self.draft = (kind, name), base, copy.deepcopy(draft)
 
     def run(self, words):
@@ -151,24 +163,25 @@ class Session:
             case ["EDIT", *subject]:
                 self.begin(*subject)
             case ["ADD" | "REMOVE" | "SET" | "INHERIT", *_]:
-                need(self.subject, "no_draft")
+                need(self.subject, NO_DRAFT)
                 if self.subject[0] == "schedule":
                     edit_schedule(self.draft, words)
                 else:
                     edit_compartment(self.draft, view["schedule"].get(self.draft["follows"]), words)
             case ["CHECK" | "COMMIT"]:
-                need(self.subject, "no_draft")
+                need(self.subject, NO_DRAFT)
                 kind, name = self.subject
-                need(store.site[kind].get(name) == self.base, "stale")
+                is_current = store.site[kind].get(name) == self.base
+                need(is_current, "stale someone else has changed it since this draft began")
                 yield f"checked {plain.days_text(len(checked(view)['days']))}"
                 if words == ["COMMIT"]:
                     store.site, self.subject = view, None
             case ["DISCARD"]:
-                need(self.subject, "no_draft")
+                need(self.subject, NO_DRAFT)
                 self.subject = None
             case ["DELETE", kind, name]:
-                need(not self.subject, "open_draft")
-                need(changed[kind].pop(name, None), "missing")
+                need(not self.subject, OPEN_DRAFT)
+                need(changed[kind].pop(name, None), f"missing there's no {kind} {name}")
                 store.site = checked(changed)
             case ["DAYLIGHT", first, *days]:
                 for n, times in enumerate(days):
