@@ -12,10 +12,11 @@
 1. Every minute of a supplied day has exactly one heating target and one venting target in each compartment.
 2. Nothing that's committed puts venting below heating plus the margin on a supplied day, whatever the weather.
 3. Committed periods start in their listed order on every supplied day.
-4. Editing a shared schedule never erases a compartment's own override, or stops it from applying.
+4. Editing a shared schedule never erases a compartment's own override, or stops it from applying. Nor does a change to the days, to another compartment or to another override.
 5. Nobody else sees my draft until I commit it, and my commit never overwrites one that I haven't seen.
 6. A confirmed change survives a crash, and a refused one changes nothing.
 7. The explanation of a minute gives the same targets as the preview.
+8. The season check never refuses a change that would leave no problems.
 
 ## Other rules
 - Every day has 1,440 minutes, so supply times on one clock all year, with no summer time.

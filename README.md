@@ -114,14 +114,37 @@ A session sees the latest commits with its own draft laid over them. DAYLIGHT, W
 There's room for 20 schedules with 16 periods on each track, 100 compartments, and 1,100 days each of daylight and weather. With all of that in use a check takes up to three seconds, in which other changes wait and reads don't.
 
 ## What's proved, and what's tested
-Proved:
-- Every committed compartment has a heating and a venting target for every minute of every supplied day, and venting is at least its schedule's margin above heating, whatever the radiation.
-- On those days its periods start in their listed order, and no ramp runs into the next period.
-- The check of a day reports a swap, an overlap or a clash only if that day has one of them.
-- Committing a schedule leaves every compartment's overrides as they were. Each overridden period still exists, and each override wins over the schedule.
-- A commit replaces only the version that its draft began from, and changes no other schedule or compartment. One that's refused changes nothing.
+`stet prove --list-claims` lists the claims behind these.
 
-Only tested:
-- That the targets are the ones that the settings call for, and the averages, explanations and details of each problem. test/model.py compares targets, averages and kinds of problem with a separate, plain model.
-- Reading requests and writing replies, and that drafts are private.
-- That confirmed changes survive crashes and disk faults, and that clients can commit at the same time.
+### Proved
+What's saved:
+- A new server's site is safe, and no change that the program can make leaves it unsafe. *Safe* means that every schedule and compartment has a heating and a venting target for every minute of every supplied day, with venting at least the margin above heating, whatever the radiation. On those days its periods start in their listed order and no ramp runs into the next period. Every overridden period exists.
+- No change to a schedule or to the daylight alters a compartment's overrides. Each override wins over the schedule, and the rest is inherited.
+- COMMIT, DAYLIGHT, WEATHER, FORGET and DELETE each change what they name and nothing else. One that's refused changes nothing.
+- Each of those requests is one change to the store, and gets its OK only after the store has returned from it.
+- A commit replaces only the version that its draft began from.
+- The checks refuse no fair change. They refuse one only if it's stale, over a quota or unsafe, or deletes what isn't there.
+
+Drafts:
+- A compartment's draft begins with all of its overrides, even if it moves to another schedule. Setting or giving up one keeps the others.
+- A request that's refused leaves the draft as it was.
+- A draft reaches the store only by its own COMMIT, and no request but the five above writes to the store. The compiler checks that connections have no other shared data.
+
+Targets:
+- The period in force is the one that started most recently, by its settings and the daylight of that day and those around it. It ramps from the one that started before it. In what's committed, that's the one listed before it, whose own ramp has ended.
+- Ramps, brightness, boosts and averages have the values and the rounding that are described above, and each minute gets the latest reading.
+- A day's preview has a row for each step, with that minute's targets. Given the same settings, daylight and weather, a minute's explanation ends with the same row.
+
+### Where the proofs stop
+- They take the store's word that it saves a change whole, and reads back what it saved. At startup the ranges of the saved values are checked, but the season isn't checked again.
+- They begin at a parsed request, and say nothing of how a number is written in a reply.
+- They're about calls that return. Working out a minute's targets is proved never to panic. Elsewhere, indexes and sums that the compiler can't prove are checked at run time.
+
+### Only tested
+- Reading requests and writing replies, and that a session hands the right draft, settings and weather to an edit, a CHECK, a preview or an explanation.
+- What ADD, REMOVE and SET do to a schedule's draft.
+- The details of each problem, and the lines of an explanation before its last.
+- That no reply gives away another session's draft.
+- That every kind of change is kept whole or not at all, with a crash, a power loss or a disk fault at each step, and that clients can make changes at the same time.
+
+test/model.py sends 3,600 random requests from three sessions to the built server, across restarts, and compares every reply word for word with a separate, plain model. test/run.py fills every quota.
