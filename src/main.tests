@@ -51,6 +51,16 @@ test "a shutdown doesn't wait for an idle client" {
   })
 }
 
+test "a saved change gets its OK without waiting for the requests that were sent with it" {
+  with_server(() => {
+    set_disk_fault(:slow(2s))
+    requests = "WEATHER 2027-03-01 12:00=1\nWEATHER 2027-03-02 12:00=2\n"
+    first = write_bytes_until("ann", requests, 1m, reply => not reply.bytes().is_empty())
+    expect first.bytes() == "OK\n"
+    expect write_bytes("ann", "", 1m).bytes() == "OK\n"
+  })
+}
+
 // ## Weather
 
 test "a day's weather replaces its earlier record, and survives a power failure" {
