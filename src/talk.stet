@@ -26,6 +26,11 @@ pub const options: listener.Options = listener.Options {
 // port in this list would be a way round that.
 pub fn handle_connection(edit connection: Connection)
     uses Clock, Log, Random, network.io, saved_state.Store, tasks {
+  // **Prompt replies.** None is held back for a later request, which could take seconds.
+  claim before Connection.read_line(_, _) {
+    after Connection.send(_, _) returned _ { Connection.flush returned _ }
+  }
+
   var client = Session()
   loop {
     connection.mark_idle()  // A shutdown doesn't wait for a connection that is between requests.
