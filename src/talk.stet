@@ -33,6 +33,7 @@ pub fn handle_connection(edit connection: Connection)
 
   var client = Session()
   loop {
+    connection.flush()
     connection.mark_idle()  // A shutdown doesn't wait for a connection that is between requests.
     line = connection.read_line(max_line_size)
     client.respond(edit connection, protocol.parse(line)) catch e {
