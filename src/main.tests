@@ -567,6 +567,19 @@ test "whatever fails, a compartment whose DELETE was confirmed stays deleted" {
   })
 }
 
+test "whatever fails, a refusal never rests on another client's change that's then lost" {
+  with_crop(() => {
+    replies =
+      simulate(() => tasks.map_index(2, i => send("client-{i}", "DELETE compartment north")))
+    power_loss()
+    start([])
+
+    if replies.has("ERR missing there's no compartment north") {
+      expect send("bob", "LIST") == "schedule crop\ncompartment south crop\nOK"
+    }
+  })
+}
+
 test "whatever fails, a compartment's commit changes all of its overrides or none" {
   with_crop(() => {
     query = "SHOW compartment north"

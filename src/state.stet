@@ -187,24 +187,15 @@ pub fn State.record_weather(edit self, date: Date, take record: Weather) {
   @weather.put(date, record)
 }
 
-type Outcome<T: Copy + Owned> = accepted(T) | rejected(Rejection)
-
 // Runs `apply` on a copy of the State, and waits until its edits are on disk. If it fails, they're
 // discarded.
 pub fn change<T: Copy + Owned>(apply: pure fn(edit State) -> T fails Rejection uses nothing) -> T {
   claim saved_state.Database.change.calls.size <= 1
   claim if succeeds { saved_state.Database.change returned _ }
 
-  // database.change can't pass on a failure of our own type, so a rejection is in its result.
-  outcome = database.change(rules.no_caller(), (state, tx) => {
-    Outcome<T>.accepted(apply(edit state)) catch reason {
-      tx.rollback()
-      Outcome<T>.rejected(reason)
-    }
-  })
+  // After either of these, the store would return without having saved.
+  claim never uses saved_state.Tx.rollback
+  claim never uses saved_state.Tx.dry_run
 
-  match outcome {
-    :accepted(value) => value
-    :rejected(reason) => fail reason
-  }
+  database.change(rules.no_caller(), (state, _) => apply(edit state))
 }
