@@ -299,12 +299,19 @@ test "a commit and the daylight that would break it can't slip through together"
   })
 }
 
-test "a commit that can't be saved isn't visible" {
+const unsaved = "ERR unsaved the server can't save now, and nothing was changed"
+
+test "a commit that can't be saved isn't visible, and its draft stays open to be tried again" {
   with_crop(() => {
     send_all("ann", ["EDIT schedule crop", "SET margin 0"])
     set_disk_fault(:full)
-    expect send("ann", "COMMIT") == "ERR down the change may not have been saved"
+    expect send("ann", "COMMIT") == unsaved
     expect shows("bob", "schedule crop", "margin 1.0")
+
+    set_disk_fault(:ok)
+    wait(10s)
+    commit("ann", [])
+    expect shows("bob", "schedule crop", "margin 0.0")
   })
 }
 
