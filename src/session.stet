@@ -1,5 +1,6 @@
 // Carries out one connection's requests, and holds its draft.
 import cores
+import error
 import server/listener { Connection, EndReason }
 import ./climate { Day }
 import ./draft { Draft }
@@ -52,6 +53,9 @@ pub fn Session.respond(edit self, edit connection: Connection, request: Request)
   // **Open drafts.** A refusal leaves the draft as it was, and COMMIT or DISCARD closes it.
   claim if fails Rejection(_) { identical(@pending, old @pending) }
   claim if succeeds and request is :commit | :discard { @pending is none }
+
+  // The store's own failure ends the session, so it's only for a change that may have been saved.
+  claim if fails error.Error(failure) { not failure.had_no_effect() }
 
   match request {
     :record_weather(date, record) => state.change(saved => saved.record_weather(date, record))
