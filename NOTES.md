@@ -32,4 +32,4 @@
 - A preview is refused unless all of its days have daylight. Its settings and daylight are fixed when it begins, and each day's weather is read as it's reached.
 - A line that isn't a command closes the connection, unless a draft is open. So does a line of over 32 KB, always.
 - Requests may be sent together, and each is answered before the next begins. If a client leaves without reading its replies, its later requests may not be run.
-- After `ERR down`, or no reply, a change may or may not have been saved.
+- After `ERR down`, or no reply, a change may or may not have been saved. After `ERR unsaved`, as on a full disk, it wasn't, and the connection and its draft stay open.

@@ -315,6 +315,14 @@ test "a commit that can't be saved isn't visible, and its draft stays open to be
   })
 }
 
+test "a commit whose sync fails isn't called unsaved" {
+  with_crop(() => {
+    send_all("ann", ["EDIT schedule crop", "SET margin 0"])
+    set_disk_fault(:error)
+    expect send("ann", "COMMIT") == "ERR down the change may not have been saved"
+  })
+}
+
 // This runs many times, with a crash, a power loss or a disk fault at each step in turn.
 test "whatever fails, a commit happens whole or not at all, and a confirmed one is kept" {
   with_crop(() => {
@@ -510,7 +518,7 @@ test "a day can't be forgotten if the one before would clash without it, and its
 data Effect { query: Str, before: Str, after: Str }
 
 // Makes a change with a crash, a power loss or a disk fault at each step in turn, and then cuts the
-// power. It has to have all of its effects or none, and all of them if it was confirmed.
+// power. It has to have all of its effects or none, and to agree with its reply.
 fn check_whole_or_nothing(request: Str, effects: [Effect]) {
   reply = simulate(() => send("ann", request))
   power_loss()
@@ -519,7 +527,7 @@ fn check_whole_or_nothing(request: Str, effects: [Effect]) {
   replies = effects.map(effect => send("bob", effect.query))
   was_saved = replies == effects.map(effect => "{effect.after}")
   was_dropped = replies == effects.map(effect => "{effect.before}")
-  expect was_saved or (was_dropped and not reply.ends_with("OK"))
+  expect (was_saved and reply != unsaved) or (was_dropped and not reply.ends_with("OK"))
 }
 
 const crop_days = "day 2027-03-01 07:00-18:00\nday 2027-03-02 06:58-18:02\nOK"

@@ -14,6 +14,7 @@ pub type Code =
   | stale       // Someone else has committed the same schedule or compartment.
   | problems    // The change doesn't pass the checks.
   | full        // A quota has been reached.
+  | unsaved     // The store can't take the change now, as when the disk is full.
 
 pub data Rejection { code: Code, message: Text, findings: List<Finding> = [] }
 

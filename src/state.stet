@@ -1,4 +1,5 @@
 // The stored data, and the one way to change it.
+import error
 import time { Date }
 import server/rules
 import server/saved_state
@@ -187,15 +188,20 @@ pub fn State.record_weather(edit self, date: Date, take record: Weather) {
   @weather.put(date, record)
 }
 
-// Runs `apply` on a copy of the State, and waits until its edits are on disk. If it fails, they're
-// discarded.
+// Runs `apply` on a copy of the State, and waits until its edits are on disk. After a Rejection
+// they're discarded, but after any other failure they may have been saved.
 pub fn change<T: Copy + Owned>(apply: pure fn(edit State) -> T fails Rejection uses nothing) -> T {
   claim saved_state.Database.change.calls.size <= 1
   claim if succeeds { saved_state.Database.change returned _ }
+  claim if fails error.Error(failure) { not failure.had_no_effect() }
 
   // After either of these, the store would return without having saved.
   claim never uses saved_state.Tx.rollback
   claim never uses saved_state.Tx.dry_run
 
-  database.change(rules.no_caller(), (state, _) => apply(edit state))
+  database.change(rules.no_caller(), (state, _) => apply(edit state)) catch error.Error(failure) {
+    Log.line("can't save a change: {failure}")
+    if not failure.had_no_effect() { fail failure }
+    fail Rejection(:unsaved, "the server can't save now, and nothing was changed")
+  }
 }

@@ -46,10 +46,7 @@ pub fn handle_connection(edit connection: Connection)
           // that has opened a draft isn't, and shouldn't lose it to a typing mistake.
           if reason.code is :unknown and not client.has_draft() { return }
         }
-        error.Error(failure) => {
-          Log.line("can't save a change: {failure}")
-          return connection.send("ERR down the change may not have been saved\n")
-        }
+        error.Error(_) => return connection.send("ERR down the change may not have been saved\n")
         listener.EndReason(reason) => fail reason
       }
     }
