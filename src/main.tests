@@ -259,6 +259,16 @@ test "a draft lasts through an hour's silence, and then its client is told that 
   })
 }
 
+test "a draft lasts while its client stops to look at the start of a preview" {
+  with_crop(() => {
+    send_all("ann", ["EDIT schedule crop", "SET margin 0"])
+    _ = write_bytes_until("ann", "PREVIEW schedule crop 2027-03-01 2027-03-02 1\n", 0s, _ => true)
+    wait(2m)
+    expect write_bytes("ann", "", 10s).bytes().ends_with("OK\n")
+    commit("ann", [])
+  })
+}
+
 test "of two drafts of one schedule that commit at once, one is told that it's stale" {
   with_crop(() => {
     for i in 0..2 {
