@@ -269,6 +269,18 @@ test "a draft lasts while its client stops to look at the start of a preview" {
   })
 }
 
+test "a draft lasts through an hour's silence before a request, within it or during its reply" {
+  request = "PREVIEW schedule crop 2027-03-01 2027-03-02 1\n"
+  sent = each(0, 1, request.size - 1, request.size)
+  with_crop(() => {
+    send_all("ann", ["EDIT schedule crop", "SET margin 0"])
+    _ = write_bytes_until("ann", request[..sent], 0s, _ => true)
+    wait(59m, jumps: 5)
+    expect write_bytes("ann", request[sent..], 10s).bytes().ends_with("OK\n")
+    commit("ann", [])
+  })
+}
+
 test "of two drafts of one schedule that commit at once, one is told that it's stale" {
   with_crop(() => {
     for i in 0..2 {
