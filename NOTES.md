@@ -21,7 +21,7 @@
 ## Other rules
 - Every day has 1,440 minutes, so supply times on one clock all year, with no summer time.
 - Sunrise comes before sunset, and both are from 00:00 to 23:59. For a sun that sets after midnight, supply 23:59.
-- A draft belongs to its connection, and is lost when that closes, which it does after an hour's silence.
+- A draft belongs to its connection, and is lost when that closes, which it does after an hour's silence. A client also has an hour to finish a line, or to go on reading a reply.
 - A session has one draft at a time, and can't DELETE while it's open. A refused commit or edit leaves it open.
 - A draft is stale once what's committed for its own subject differs from what it began with, and then has to be discarded and made again. Other commits don't make it stale, but it's checked against them.
 - A compartment can't add or remove periods. Its overrides go by a period's track and name, so they survive when a schedule removes and adds that period in one draft, and when the compartment moves to another schedule.

@@ -12,9 +12,13 @@ import ./session { Session }
 
 const max_line_size = 32 << 10  // A reading for every minute of a day takes half of this.
 
+// A draft goes with its connection, so a client gets as long to type or to read as to think.
+const max_pause = 1h
+
 pub const options: listener.Options = listener.Options {
-  idle_timeout: 1h,
-  request_read_timeout: 1m,
+  idle_timeout: max_pause,
+  request_read_timeout: max_pause,
+  write_timeout: max_pause,
   shutdown_timeout: 10s,
   memory_per_connection: 256 << 10,
 
