@@ -7,9 +7,12 @@ PORT = int(os.environ["PORT"])
 
 
 class Server:
+    def __init__(self, megabytes=None):
+        self.env = os.environ | ({"STET_MEMORY": str(megabytes << 20)} if megabytes else {})
+
     def __enter__(self):
         command = [os.environ["PROGRAM"], "--listen", f"127.0.0.1:{PORT}"]
-        self.process = subprocess.Popen(command, stdout=subprocess.PIPE)
+        self.process = subprocess.Popen(command, stdout=subprocess.PIPE, env=self.env)
         assert self.process.stdout.readline().startswith(b"listening on")
         return self
 

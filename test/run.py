@@ -57,6 +57,22 @@ def while_others_read(client, request):
     return client.reply()
 
 
+def as_many_as_fit():
+    crowd = []
+    while (reply := (client := Client()).ask("DAYS"))[-1] == "OK":
+        crowd.append(client)
+    assert reply == ["ERR busy there are too many connections"]
+    return crowd
+
+
+def all_at_once(crowd, request):
+    """Returns the different last lines of their replies."""
+    with timed(f"{len(crowd)} clients at once: {request[:30]}"):
+        for each in crowd:
+            each.send(request)
+        return {each.reply()[-1] for each in crowd}
+
+
 with Server():
     client = Client()
     with timed("commit 20 schedules and 100 compartments"):
@@ -105,3 +121,10 @@ with Server():
     with timed("forget every day"):
         crowd[0].ok(f"FORGET {SEASON}")
     assert crowd[0].ok("DAYS") == []
+
+# With little memory, a client may be turned away, but one that's let in has to be served.
+with Server(megabytes=128):
+    crowd = as_many_as_fit()
+    crowd[0].ok(daylight(30))
+    for request in ("EDIT schedule s0", "SET margin 1", "CHECK"):
+        assert all_at_once(crowd, request) == {"OK"}
