@@ -67,10 +67,9 @@ def as_many_as_fit():
 
 def all_at_once(crowd, request):
     """Returns the different last lines of their replies."""
-    with timed(f"{len(crowd)} clients at once: {request[:30]}"):
-        for each in crowd:
-            each.send(request)
-        return {each.reply()[-1] for each in crowd}
+    for each in crowd:
+        each.send(request)
+    return {each.reply()[-1] for each in crowd}
 
 
 with Server():
@@ -107,7 +106,7 @@ with Server():
         averages = while_others_read(client, f"AVERAGES compartment c99 {SEASON}")
         assert averages == [row for row in rows if not row.startswith("target")]
 
-with Server():
+with Server(megabytes=512):
     crowd = [Client() for _ in range(100)]
     for n, each in enumerate(crowd):
         each.ok(f"EDIT compartment c{n // 2}")
@@ -126,5 +125,21 @@ with Server():
 with Server(megabytes=128):
     crowd = as_many_as_fit()
     crowd[0].ok(daylight(30))
-    for request in ("EDIT schedule s0", "SET margin 1", "CHECK"):
-        assert all_at_once(crowd, request) == {"OK"}
+    for request in [
+        "EDIT schedule s0",
+        "SET margin 1",
+        "CHECK",
+        daylight(30),
+        f"WEATHER {DAYS[0]} {readings}",
+        f"READINGS {DAYS[0]}",
+        "LIST",
+        "SHOW compartment c99",
+        f"EXPLAIN compartment c99 {DAYS[0]} 12:00",
+        f"PREVIEW compartment c99 {DAYS[0]} {DAYS[6]} 1",
+        *(f"REMOVE {track} p{n}" for track, n in PERIODS if n > 0),
+    ]:
+        assert all_at_once(crowd, request) == {"OK"}, request[:80]
+
+    # Every compartment overrides each of the 30 periods that were removed.
+    for request in ("CHECK", "COMMIT"):
+        assert all_at_once(crowd, request) == {"ERR problems 3000 found"}, request
