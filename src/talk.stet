@@ -20,7 +20,9 @@ pub const options: listener.Options = listener.Options {
   request_read_timeout: max_pause,
   write_timeout: max_pause,
   shutdown_timeout: 10s,
-  memory_per_connection: 256 << 10,
+
+  // A CHECK holds its problems, and two copies of the setup of up to half a megabyte each.
+  memory_per_connection: 2 << 20,
 
   // Checking a site that's at every quota takes about three seconds.
   limits: tasks.Limits { cpu: :per_slice(1m), memory: 64 << 20 },
