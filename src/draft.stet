@@ -83,12 +83,58 @@ spec fn is_only_change(change: Edit, before: Compartment, after: Compartment) ->
   }
 }
 
+// Whether a schedule has changed in just the way that the edit says.
+spec fn is_only_schedule_change(change: Edit, before: Schedule, after: Schedule) -> Bool {
+  after.margin == (if change is :set_margin(margin) { margin } else { before.margin })
+    and after.light == (if change is :set_light(light) { light } else { before.light })
+    and is_only_track_change(change, :heat, before.heat, after.heat)
+    and is_only_track_change(change, :vent, before.vent, after.vent)
+}
+
+spec fn is_only_track_change(
+  change: Edit,
+  track: Track,
+  before: [Period],
+  after: [Period],
+) -> Bool {
+  match change {
+    :add(named, period, next) if named == track => any at in 0..=before.size {
+      before.get(at)?.name == next and is_without(after, at, before) and after[at] == period
+    }
+    :remove(id) if id.track == track => any at in 0..before.size {
+      before[at].name == id.name and is_without(before, at, after)
+    }
+    :set(id, setting) if id.track == track => after.size == before.size
+      and any at in 0..before.size {
+        before[at].name == id.name
+          and after[at].name == id.name
+          and every field: Field {
+            after[at].setting(field)
+              == if field == setting.field() { setting } else { before[at].setting(field) }
+          }
+          and every i in 0..before.size { i == at or after[i] == before[i] }
+      }
+    else => after == before
+  }
+}
+
+// Whether `rest` is what's left of `all`, in the same order, without the period at one index.
+spec fn is_without(all: [Period], at: Int, rest: [Period]) -> Bool {
+  all.size == rest.size + 1 and every i in 0..rest.size {
+    rest[i] == all[if i < at { i } else { i + 1 }]
+  }
+}
+
 pub fn Draft.apply(edit self, change: Edit, committed: Setup) {
   // **Edits.** One that's rejected leaves the draft as it was. None changes what the draft is of or
-  // what it began from, and setting or giving up one override keeps all the others.
+  // what it began from, and each changes only the period, setting or override that it names.
   claim if fails { identical(self, old self) }
   claim if old self is :schedule(name, base, _) {
     self is :schedule(same_name, same_base, _) and same_name == name and same_base == base
+  }
+
+  claim if succeeds and old self is :schedule(_, _, before) {
+    self is :schedule(_, _, after) and is_only_schedule_change(change, before, after)
   }
 
   claim if succeeds and old self is :compartment(name, base, before) {
@@ -105,6 +151,18 @@ pub fn Draft.apply(edit self, change: Edit, committed: Setup) {
 }
 
 fn edit_schedule(edit shared: Schedule, change: Edit) {
+  // An edit is accepted if the periods that it names exist, and a new one has its own name and
+  // fits.
+  spec was = old shared
+  claim succeeds == match change {
+    :add(track, period, next) => not was.has(PeriodId { track, name: period.name })
+      and was.periods(track).size < 16
+      and if next is some(name) { was.has(PeriodId { track, name }) }
+    :remove(id) | :set(id, _) => was.has(id)
+    :set_light(_) | :set_margin(_) => true
+    :inherit(..) | :inherit_light => false
+  }
+
   match change {
     :add(track, period, before) => {
       id = PeriodId { track, name: period.name }

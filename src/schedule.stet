@@ -90,6 +90,15 @@ pub spec fn Setting.field(self) -> Field {
   }
 }
 
+pub spec fn Period.setting(self, field: Field) -> Setting {
+  match field {
+    :start => :start(@start)
+    :ramp => :ramp(@ramp)
+    :temp => :temp(@temp)
+    :boost => :boost(@boost)
+  }
+}
+
 pub fn Period.set(edit self, setting: Setting) {
   match setting {
     :start(start) => @start = start
