@@ -54,6 +54,11 @@ pub fn Session.respond(edit self, edit connection: Connection, request: Request)
   claim if fails Rejection(_) { identical(@pending, old @pending) }
   claim if succeeds and request is :commit | :discard { @pending is none }
 
+  // Only its own edits change an open draft, so no read or second EDIT can lose it.
+  claim if (old @pending) is not none and request is not :change(_) | :commit | :discard {
+    identical(@pending, old @pending)
+  }
+
   // The store's own failure ends the session, so it's only for a change that may have been saved.
   claim if fails error.Error(failure) { not failure.had_no_effect() }
 
