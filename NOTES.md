@@ -7,6 +7,10 @@
 - **What if a schedule drops a period that a compartment overrides?** The commit is refused until the compartment gives up that override.
 - **Who sets the required margin?** Each shared schedule has one, and a compartment can't override it.
 - **Who may edit?** The spec names no users, so there's no sign-in, and anyone who can connect may commit.
+- **Should a refusal stop the requests that were sent with it?** It doesn't. So if a script's COMMIT is refused, its next EDIT is too, and the lines after that edit and commit the first draft. The alternative is to refuse edits after a refused EDIT, until the client names its draft again.
+- **May a day's last period start at a clock time after midnight?** No, a clock time is on its own day, so moving `night` from 23:30 to 00:30 is a swap. A schedule can list it first instead, but a compartment can't reorder, and has to use a time after sunset. The alternative is to accept times such as 24:30.
+- **Should a problem count every day that it's on?** Only a day's first clash is counted, so a later one's days and dates may be too few, and mending the first may show it. The alternative is to list each pair that clashes on a day, in longer replies.
+- **Should startup check the season again?** It refuses damaged files, and otherwise trusts them. A check would take up to three seconds, and would matter if a later release changed how targets are worked out. It would need a rule for a site that then fails.
 
 ## Rules that must always hold
 1. Every minute of a supplied day has exactly one heating target and one venting target in each compartment.
@@ -28,7 +32,6 @@
 - A shared schedule has to pass by itself too, even if every compartment overrides the setting at fault.
 - With no days supplied, a commit passes with `checked 0 days`, and is checked when they arrive.
 - A draft with swaps, overlaps or clashes can still be previewed and explained.
-- Only a day's first clash is counted, so mending it may show another.
 - A preview is refused unless all of its days have daylight. Its settings and daylight are fixed when it begins, and each day's weather is read as it's reached.
 - A line that isn't a command closes the connection, unless a draft is open. So does a line of over 32 KB, always.
 - Requests may be sent together, and each is answered before the next begins. If a client leaves without reading its replies, its later requests may not be run.

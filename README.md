@@ -80,7 +80,7 @@ The period that started most recently is in force. Brightness rises from 0% to 1
 A ramp and then a boost are each rounded to the nearest tenth of a degree, with halves going up. Brightness is rounded down to a whole percent. An average is of all 1,440 minutes, to the nearest hundredth. Where the supplied days end, the last one's daylight is taken to repeat.
 
 ## Commands
-A request is one line. Its reply is any number of lines of data, which begin in lower case, and then `OK` or `ERR code message`. src/rejection.stet explains the codes, apart from `busy`, `long`, `idle` and `down`, which close the connection. A *subject* is `schedule name` or `compartment name`, and a *track* is `heat` or `vent`.
+A request is one line. Its reply is any number of lines of data, which begin in lower case, and then `OK` or `ERR code message`. src/rejection.stet explains the codes, apart from `busy`, `long`, `idle` and `down`, which close the connection. Wait for the OK to an EDIT before you send its edits, since they go to whichever draft is open. A *subject* is `schedule name` or `compartment name`, and a *track* is `heat` or `vent`.
 
 | Command | What it does |
 |-|-|
@@ -121,19 +121,24 @@ What's saved:
 - A new server's site is safe, and no change that the program can make leaves it unsafe. *Safe* means that every schedule and compartment has a heating and a venting target for every minute of every supplied day, with venting at least the margin above heating, whatever the radiation. On those days its periods start in their listed order and no ramp runs into the next period. Every overridden period exists.
 - No change to a schedule or to the daylight alters a compartment's overrides. Each override wins over the schedule, and the rest is inherited.
 - COMMIT, DAYLIGHT, WEATHER, FORGET and DELETE each change what they name and nothing else. One that's refused changes nothing.
-- Each of those requests is one change to the store, and gets its OK only after the store has returned from it.
+- Each of those requests is one change to the store, and gets its OK only after the store has returned from it. The compiler checks that none is rolled back.
+- If the store says that it saved nothing, the request is refused like any other.
 - A commit replaces only the version that its draft began from.
 - The checks refuse no fair change. They refuse one only if it's stale, over a quota or unsafe, or deletes what isn't there.
 
 Drafts:
 - A compartment's draft begins with all of its overrides, even if it moves to another schedule. Setting or giving up one keeps the others.
-- A request that's refused leaves the draft as it was.
+- ADD, REMOVE and SET change just the period or setting that they name in a schedule's draft. They're refused only for a period that's missing, a name that's taken or a track that's full.
+- A request that's refused leaves the draft as it was. Once a draft is open, only its own edits, COMMIT and DISCARD change it.
 - A draft reaches the store only by its own COMMIT, and no request but the five above writes to the store. The compiler checks that connections have no other shared data.
 
 Targets:
 - The period in force is the one that started most recently, by its settings and the daylight of that day and those around it. It ramps from the one that started before it. In what's committed, that's the one listed before it, whose own ramp has ended.
 - Ramps, brightness, boosts and averages have the values and the rounding that are described above, and each minute gets the latest reading.
 - A day's preview has a row for each step, with that minute's targets. Given the same settings, daylight and weather, a minute's explanation ends with the same row.
+
+Replies:
+- Each reply has been handed to the network before the next request is read.
 
 ### Where the proofs stop
 - They take the store's word that it saves a change whole, and reads back what it saved. At startup the ranges of the saved values are checked, but the season isn't checked again.
@@ -142,9 +147,9 @@ Targets:
 
 ### Only tested
 - Reading requests and writing replies, and that a session hands the right draft, settings and weather to an edit, a CHECK, a preview or an explanation.
-- What ADD, REMOVE and SET do to a schedule's draft.
+- That a connection, and so its draft, outlasts a refusal or a pause.
 - The details of each problem, and the lines of an explanation before its last.
 - That no reply gives away another session's draft.
 - That every kind of change is kept whole or not at all, with a crash, a power loss or a disk fault at each step, and that clients can make changes at the same time.
 
-test/model.py sends 3,600 random requests from three sessions to the built server, across restarts, and compares every reply word for word with a separate, plain model. test/run.py fills every quota.
+test/model.py sends 3,600 random requests from three sessions to the built server, across restarts, and compares every reply word for word with a separate, plain model. test/run.py fills every quota, and then has as many clients as fit in 128 MB send large requests at once.
