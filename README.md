@@ -122,7 +122,7 @@ What's saved:
 - No change to a schedule or to the daylight alters a compartment's overrides. Each override wins over the schedule, and the rest is inherited.
 - COMMIT, DAYLIGHT, WEATHER, FORGET and DELETE each change what they name and nothing else. One that's refused changes nothing.
 - Each of those requests is one change to the store, and gets its OK only after the store has returned from it. The compiler checks that none is rolled back.
-- If the store says that it saved nothing, the request is refused like any other.
+- A failure of the store is passed on, to end the session, only if the change may have been saved.
 - A commit replaces only the version that its draft began from.
 - The checks refuse no fair change. They refuse one only if it's stale, over a quota or unsafe, or deletes what isn't there.
 
@@ -147,7 +147,7 @@ Replies:
 
 ### Only tested
 - Reading requests and writing replies, and that a session hands the right draft, settings and weather to an edit, a CHECK, a preview or an explanation.
-- That a connection, and so its draft, outlasts a refusal or a pause.
+- That a connection, and so its draft, outlasts a refusal or a pause, and that nothing was saved after `ERR unsaved`.
 - The details of each problem, and the lines of an explanation before its last.
 - That no reply gives away another session's draft.
 - That every kind of change is kept whole or not at all, with a crash, a power loss or a disk fault at each step, and that clients can make changes at the same time.
