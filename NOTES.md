@@ -1,16 +1,7 @@
 # Notes
 
 ## Open questions about the spec
-- **Which days are "the coming season"?** The margin has to hold "on the supplied days", so a commit checks every day that has daylight times, past ones too. The server never looks at today's date.
-- **Which weather does a commit check?** The coming season's isn't known yet, so it checks every brightness from sunrise to sunset. That refuses some schedules that the recorded weather alone would pass, and it means that no weather can break a committed one.
-- **What if new daylight times would break a committed schedule?** They're refused, with the problems, until the schedule is mended.
-- **What if a schedule drops a period that a compartment overrides?** The commit is refused until the compartment gives up that override.
-- **Who sets the required margin?** Each shared schedule has one, and a compartment can't override it.
-- **Who may edit?** The spec names no users, so there's no sign-in, and anyone who can connect may commit.
-- **Should a refusal stop the requests that were sent with it?** It doesn't. So if a script's COMMIT is refused, its next EDIT is too, and the lines after that edit and commit the first draft. The alternative is to refuse edits after a refused EDIT, until the client names its draft again.
-- **May a day's last period start at a clock time after midnight?** No, a clock time is on its own day, so moving `night` from 23:30 to 00:30 is a swap. A schedule can list it first instead, but a compartment can't reorder, and has to use a time after sunset. The alternative is to accept times such as 24:30.
-- **Should a problem count every day that it's on?** Only a day's first clash is counted, so a later one's days and dates may be too few, and mending the first may show it. The alternative is to list each pair that clashes on a day, in longer replies.
-- **Should startup check the season again?** It refuses damaged files, and otherwise trusts them. A check would take up to three seconds, and would matter if a later release changed how targets are worked out. It would need a rule for a site that then fails.
+None.
 
 ## Rules that must always hold
 1. Every minute of a supplied day has exactly one heating target and one venting target in each compartment.
@@ -23,6 +14,13 @@
 8. The season check never refuses a change that would leave no problems.
 
 ## Other rules
+- "The coming season" is every day that has daylight times, past ones too. The server never looks at today's date.
+- A commit checks every brightness from sunrise to sunset, and not just the recorded weather.
+- New daylight times that would break a committed schedule are refused, with the problems, until the schedule is mended.
+- A schedule can't drop a period that a compartment overrides, until the compartment gives up that override.
+- Each shared schedule sets its own margin, and a compartment can't override it.
+- There's no sign-in, and anyone who can connect may commit. One client's checks can make others' changes wait.
+- Startup refuses damaged files, and otherwise trusts them. It doesn't check the season again.
 - Every day has 1,440 minutes, so supply times on one clock all year, with no summer time.
 - Sunrise comes before sunset, and both are from 00:00 to 23:59. For a sun that sets after midnight, supply 23:59.
 - A draft belongs to its connection, and is lost when that closes, which it does after an hour's silence. A client also has an hour to finish a line, or to go on reading a reply.
