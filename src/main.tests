@@ -358,6 +358,65 @@ test "whatever fails, a commit happens whole or not at all, and a confirmed one 
   })
 }
 
+// ## Held drafts
+
+// Commits the tomato schedule for three days, with compartments north and south following it.
+fn with_tomato(scenario: fn()) {
+  with_server(() => {
+    send_all("setup", [
+      "DAYLIGHT 2027-03-01 07:00-18:00 07:00-18:00 07:00-18:00",
+      "EDIT schedule tomato",
+      "ADD heat day 07:00 0 20 0",
+      "ADD heat night 23:30 0 16 0",
+      "ADD vent all 00:00 0 24 0",
+    ])
+    expect send("setup", "COMMIT") == passed
+    for name in ["north", "south"] {
+      send_all("setup", ["EDIT compartment {name} tomato"])
+      expect send("setup", "COMMIT") == passed
+    }
+
+    scenario()
+  })
+}
+
+const passed = "checked 3 days\nOK"
+const north_is_held = "ERR held RESUME or DISCARD the draft of compartment north"
+
+test "south's lines don't reach north's draft after its COMMIT is refused" {
+  with_tomato(() => {
+    replies = send(
+      "ann",
+      """
+        EDIT compartment north
+        SET heat day temp 24
+        COMMIT
+        EDIT compartment south
+        SET heat day temp 18
+        COMMIT
+        """,
+    )
+    for name in ["north", "south"] {
+      expect not send("bob", "SHOW compartment {name}").contains("override")
+    }
+
+    expect replies == """
+      OK
+      OK
+      clash compartment north: heat day and vent all on 3 days from 2027-03-01 to 2027-03-03; on the first, at 07:00 with radiation 0, heat is 24.0 and vent is 24.0
+      ERR problems 1 found
+      ERR open_draft COMMIT or DISCARD it first
+      {north_is_held}
+      {north_is_held}
+      """
+    expect shows("ann", "compartment north", "override heat day temp 24.0")
+
+    send_all("ann", ["RESUME", "SET heat day temp 21"])
+    expect send("ann", "COMMIT") == passed
+    expect shows("bob", "compartment north", "override heat day temp 21.0")
+  })
+}
+
 // ## Previews
 
 test "a preview follows the recorded weather, and a day without any is dull" {
