@@ -417,6 +417,104 @@ test "south's lines don't reach north's draft after its COMMIT is refused" {
   })
 }
 
+// Returns "OK", or the code of the reply's error.
+fn code_for(client: Str, request: [u8]) -> Text {
+  reply = write_bytes(client, concat([request, "\n"]), 10s).bytes().utf8_lossy()
+  status = reply.lines().last() else panic("there's a reply")
+  status.trim_prefix("ERR ").cut(' ').0
+}
+
+test "however an EDIT is refused, nothing edits or commits the open draft until RESUME" {
+  refusals: List<(List<u8>, Text)> = [
+    (copy "EDIT".bytes, "usage"),
+    (copy "EDIT compartment".bytes, "usage"),
+    (copy "EDIT compartment So!uth".bytes, "bad"),
+    (copy "EDIT house south".bytes, "bad"),
+    (concat(["EDIT compartment s", [0xfc], "d"]), "unknown"),  // It's in Latin-1.
+    (copy "EDIT compartment nosuch".bytes, "missing"),
+    (copy "EDIT compartment south nosuch".bytes, "missing"),
+    (copy "EDIT compartment north".bytes, "open_draft"),
+    (copy " \tEDIT\tschedule tomato\r".bytes, "open_draft"),
+  ]
+  with_tomato(() => {
+    committed = send("bob", "SHOW compartment north")
+    send_all("ann", ["EDIT compartment north", "SET heat day temp 21", "SET light 1 2"])
+    drafted = send("ann", "SHOW compartment north")
+    for (refused, code) in refusals {
+      expect code_for("ann", refused) == code
+      for request in [
+        "ADD heat dusk 18:00 0 18 0",
+        "REMOVE heat day",
+        "SET heat day temp 18",
+        "SET light 3 4",
+        "SET margin 0",
+        "INHERIT heat day temp",
+        "INHERIT light",
+        "CHECK",
+      ] {
+        expect (request, send("ann", request)) == (request, north_is_held)
+      }
+
+      expect code_for("ann", "SET heat day temp 2x") == "bad"
+      expect send("ann", "RESUME now") == "ERR usage RESUME"
+      expect send("ann", "COMMIT") == north_is_held
+
+      send_all("ann", ["RESUME"])
+      expect send("ann", "CHECK") == passed
+      expect send("ann", "SHOW compartment north") == drafted
+      expect send("bob", "SHOW compartment north") == committed
+    }
+  })
+}
+
+test "no other request begins or ends a hold, or is answered differently during one" {
+  with_tomato(() => {
+    send_all("ann", ["EDIT schedule tomato", "SET heat day temp 21"])
+    for request in [
+      "LIST",
+      "SHOW compartment north",
+      "SHOW compartment nosuch",
+      "PREVIEW compartment north 2027-03-01 2027-03-01 720",
+      "AVERAGES compartment north 2027-03-01 2027-03-01",
+      "EXPLAIN compartment north 2027-03-01 12:00",
+      "DAYS",
+      "READINGS 2027-03-01",
+      "DAYLIGHT 2027-03-01 07:01-18:00",
+      "WEATHER 2027-03-01 12:00=5",
+      "FORGET 2027-04-01 2027-04-01",
+      "DELETE compartment south",
+      "SET margin EDIT",
+      "DISCARD it",
+      "EDITS compartment south",
+      "edit compartment south",
+      "",
+    ] {
+      reply = send("ann", request)
+      expect (request, send("ann", "CHECK")) == (request, passed)
+
+      expect code_for("ann", "EDIT compartment south") == "open_draft"
+      expect send("ann", request) == reply
+      expect (request, send("ann", "CHECK"))
+        == (request, "ERR held RESUME or DISCARD the draft of schedule tomato")
+      send_all("ann", ["RESUME", "RESUME"])
+    }
+  })
+}
+
+test "a hold needs a draft, and goes with it" {
+  with_tomato(() => {
+    expect send("ann", "RESUME") == "ERR no_draft begin one with EDIT"
+    expect code_for("ann", "EDIT compartment nosuch") == "missing"
+    send_all("ann", ["EDIT compartment north", "SET heat day temp 21"])
+    expect code_for("ann", "EDIT compartment south") == "open_draft"
+
+    send_all("ann", ["DISCARD", "EDIT compartment south", "SET heat day temp 18"])
+    expect send("ann", "COMMIT") == passed
+    expect shows("bob", "compartment south", "override heat day temp 18.0")
+    expect not send("bob", "SHOW compartment north").contains("override")
+  })
+}
+
 // ## Previews
 
 test "a preview follows the recorded weather, and a day without any is dull" {

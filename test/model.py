@@ -22,14 +22,15 @@ rng = random.Random(int(os.environ.get("SEED", 2027)))
 
 # A run that seldom met one of these would pass without having tested it.
 OUTCOMES = {
-    "COMMIT": "OK stale swap overlap clash orphan empty no_draft",
+    "COMMIT": "OK stale swap overlap clash orphan empty no_draft held",
     "CHECK": "OK stale clash",
     "DAYLIGHT": "OK problems",
     "FORGET": "OK",
     "DELETE": "OK missing orphan open_draft",
     "EDIT": "OK missing open_draft",
+    "RESUME": "OK no_draft",
     "ADD": "OK exists scope",
-    "SET": "OK missing scope",
+    "SET": "OK missing scope held",
     "INHERIT": "OK scope",
     "PREVIEW": "OK missing",
     "EXPLAIN": "OK missing",
@@ -68,10 +69,11 @@ def random_command(session):
     anywhere = {"PREVIEW": 4, "AVERAGES": 1, "EXPLAIN": 4, "DAYLIGHT": 3, "WEATHER": 2, "FORGET": 1}
     if not session.store.site["days"]:
         anywhere["DAYLIGHT"] = 30  # With no days, nearly every commit passes, and soon no day would.
-    misplaced = dict.fromkeys(["EDIT", "DELETE", "ADD", "REMOVE", "margin", "INHERIT", "COMMIT", "DISCARD"], 0.4)
+    misplaced = dict.fromkeys("EDIT DELETE ADD REMOVE margin INHERIT COMMIT DISCARD RESUME".split(), 0.4)
     if not session.subject:
         return pick(anywhere | misplaced | {"EDIT": 30, "DELETE": 3})
     in_draft = anywhere | misplaced | {"SET": 10, "light": 2, "CHECK": 3, "COMMIT": 14, "DISCARD": 5}
+    in_draft |= {"RESUME": 15} if session.is_held else {"EDIT": 1}
     if session.subject[0] == "schedule":
         return pick(in_draft | {"ADD": 8, "REMOVE": 3, "margin": 2})
     return pick(in_draft | {"INHERIT": 5})

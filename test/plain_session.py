@@ -130,6 +130,7 @@ class Session:
     def __init__(self, store):
         self.store = store
         self.subject = self.base = self.draft = None
+        self.is_held = False
 
     def view(self):
         site = copy.deepcopy(self.store.site)
@@ -143,6 +144,8 @@ class Session:
         try:
             return list(self.run(request.split())), "OK"
         except Refused as refusal:
+            if request.startswith("EDIT ") and self.subject:
+                self.is_held = True
             return refusal.lines, f"ERR {refusal.error}"
 
     def begin(self, kind, name, follows=None):
@@ -160,6 +163,8 @@ class Session:
     def run(self, words):
         store, view, changed = self.store, self.view(), copy.deepcopy(self.store.site)
         match words:
+            case ["ADD" | "REMOVE" | "SET" | "INHERIT" | "CHECK" | "COMMIT", *_] if self.is_held:
+                raise Refused(f"held RESUME or DISCARD the draft of {' '.join(self.subject)}")
             case ["EDIT", *subject]:
                 self.begin(*subject)
             case ["ADD" | "REMOVE" | "SET" | "INHERIT", *_]:
@@ -178,7 +183,10 @@ class Session:
                     store.site, self.subject = view, None
             case ["DISCARD"]:
                 need(self.subject, NO_DRAFT)
-                self.subject = None
+                self.subject, self.is_held = None, False
+            case ["RESUME"]:
+                need(self.subject, NO_DRAFT)
+                self.is_held = False
             case ["DELETE", kind, name]:
                 need(not self.subject, OPEN_DRAFT)
                 need(changed[kind].pop(name, None), f"missing there's no {kind} {name}")
