@@ -12,6 +12,7 @@ None.
 6. A confirmed change survives a crash, and a refused one changes nothing.
 7. The explanation of a minute gives the same targets as the preview.
 8. The season check never refuses a change that would leave no problems.
+9. Once my EDIT is refused, nothing that I send edits or commits the draft that was open, until I RESUME it.
 
 ## Other rules
 - "The coming season" is every day that has daylight times, past ones too. The server never looks at today's date.
@@ -25,6 +26,8 @@ None.
 - Sunrise comes before sunset, and both are from 00:00 to 23:59. For a sun that sets after midnight, supply 23:59.
 - A draft belongs to its connection, and is lost when that closes, which it does after an hour's silence. A client also has an hour to finish a line, or to go on reading a reply.
 - A session has one draft at a time, and can't DELETE while it's open. A refused commit or edit leaves it open.
+- Any refused line whose first word is `EDIT` holds an open draft, even one that gets `ERR unknown` because the rest isn't UTF-8. `edit` in lower case isn't a command, and holds nothing.
+- A malformed line gets its usual error while a draft is held. RESUME answers `OK` on a draft that isn't held, and `ERR no_draft` with none.
 - A draft is stale once what's committed for its own subject differs from what it began with, and then has to be discarded and made again. Other commits don't make it stale, but it's checked against them.
 - A compartment can't add or remove periods. Its overrides go by a period's track and name, so they survive when a schedule removes and adds that period in one draft, and when the compartment moves to another schedule.
 - A shared schedule has to pass by itself too, even if every compartment overrides the setting at fault.

@@ -80,7 +80,7 @@ The period that started most recently is in force. Brightness rises from 0% to 1
 A ramp and then a boost are each rounded to the nearest tenth of a degree, with halves going up. Brightness is rounded down to a whole percent. An average is of all 1,440 minutes, to the nearest hundredth. Where the supplied days end, the last one's daylight is taken to repeat.
 
 ## Commands
-A request is one line. Its reply is any number of lines of data, which begin in lower case, and then `OK` or `ERR code message`. src/rejection.stet explains the codes, apart from `busy`, `long`, `idle` and `down`, which close the connection. Wait for the OK to an EDIT before you send its edits, since they go to whichever draft is open. A *subject* is `schedule name` or `compartment name`, and a *track* is `heat` or `vent`.
+A request is one line. Its reply is any number of lines of data, which begin in lower case, and then `OK` or `ERR code message`. src/rejection.stet explains the codes, apart from `busy`, `long`, `idle` and `down`, which close the connection. A *subject* is `schedule name` or `compartment name`, and a *track* is `heat` or `vent`.
 
 | Command | What it does |
 |-|-|
@@ -91,6 +91,7 @@ A request is one line. Its reply is any number of lines of data, which begin in 
 | `SET margin degrees` | Changes a schedule's margin |
 | `INHERIT track name field`, `INHERIT light` | Gives up a compartment's override |
 | `CHECK`, `COMMIT`, `DISCARD` | Checks the draft, checks and saves it, or drops it |
+| `RESUME` | Carries on with a draft that's held |
 | `LIST`, `SHOW subject` | Lists the subjects, or the settings that apply to one |
 | `PREVIEW subject first-date last-date step` | Streams the targets every `step` minutes, and each day's averages |
 | `AVERAGES subject first-date last-date` | Streams just the averages |
@@ -100,6 +101,8 @@ A request is one line. Its reply is any number of lines of data, which begin in 
 | `DAYS`, `READINGS date` | Lists the daylight, or a day's weather |
 | `FORGET first-date last-date` | Removes those days' daylight and weather |
 | `DELETE subject` | Removes a compartment, or a schedule that none follows |
+
+If an EDIT is refused for any reason while a draft is open, that draft is *held*, so that lines that were meant for another don't reach it. ADD, REMOVE, SET, INHERIT, CHECK and COMMIT then change nothing and get `ERR held`, until you RESUME or DISCARD it. The other commands work as they do with any open draft. Nothing else holds a draft: a refused SET, or a line that isn't a command, doesn't stop an open draft's later lines, and a COMMIT among them still runs.
 
 A session sees the latest commits with its own draft laid over them. DAYLIGHT, WEATHER, FORGET and DELETE are never part of a draft, and take effect at once. A change that would leave any of these problems is refused, with a line for each:
 

@@ -5,7 +5,7 @@ import ./rejection { Rejection, fail_if_any, no_such }
 import ./schedule {
   Field, LightRange, Name, Period, PeriodId, Schedule, Setting, Track, max_periods,
 }
-import ./setup { Setup }
+import ./setup { Setup, Subject }
 import ./site { Site, is_safe }
 import ./units { Margin }
 
@@ -16,6 +16,13 @@ pub const max_compartments = 100
 pub type Draft =
   | schedule(name: Name, base: Schedule?, edited: Schedule)
   | compartment(name: Name, base: Compartment?, edited: Compartment)
+
+pub fn Draft.subject(self) -> Subject {
+  match self {
+    :schedule(name, _, _) => :schedule(name)
+    :compartment(name, _, _) => :compartment(name)
+  }
+}
 
 pub fn of_schedule(committed: Setup, name: Name) -> Draft {
   // **Opening a schedule.** Its draft begins as what's committed.

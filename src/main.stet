@@ -15,6 +15,9 @@ import ./talk
 claim never uses saved_state.Database.change except [state.change]
 claim never uses state.change except [session.Session.respond]
 
+// No request skips the rule that holds a draft.
+claim never uses session.Session.respond except [session.Session.answer]
+
 data Options is cli.Cli {
   listen: net.Address,  // where clients connect
   data: cli.File?,      // the folder that holds what's saved (data by default)

@@ -145,6 +145,7 @@ test "an edit needs a draft, and no mistake loses one" {
     draft_crop("ann")
     shown = send("ann", "SHOW schedule crop")
     expect send("ann", "EDIT schedule other") == "ERR open_draft COMMIT or DISCARD it first"
+    send_all("ann", ["RESUME"])
     expect send("ann", "INHERIT light") == "ERR scope only a compartment inherits"
     expect send("ann", "REMOVE vent dusk") == "ERR missing there's no period vent dusk"
     expect send("ann", "SETT margin 1") == "ERR unknown that isn't a command"
@@ -429,7 +430,7 @@ test "however an EDIT is refused, nothing edits or commits the open draft until 
     (copy "EDIT".bytes, "usage"),
     (copy "EDIT compartment".bytes, "usage"),
     (copy "EDIT compartment So!uth".bytes, "bad"),
-    (copy "EDIT house south".bytes, "bad"),
+    (copy "EDIT house south".bytes, "usage"),
     (concat(["EDIT compartment s", [0xfc], "d"]), "unknown"),  // It's in Latin-1.
     (copy "EDIT compartment nosuch".bytes, "missing"),
     (copy "EDIT compartment south nosuch".bytes, "missing"),

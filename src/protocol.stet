@@ -23,6 +23,7 @@ pub type Request =
   | check
   | commit
   | discard
+  | resume
   | delete(Subject)
   | list
   | show(Subject)
@@ -58,6 +59,7 @@ pub fn parse(line: [u8]) -> Request {
     ["DELETE", kind, name] => :delete(parse_subject(kind, name))
     ["LIST"] => :list
     ["DISCARD"] => :discard
+    ["RESUME"] => :resume
     ["SHOW", kind, name] => :show(parse_subject(kind, name))
     ["PREVIEW", kind, name, first, last, step] =>
       :preview(parse_subject(kind, name), parse_range(first, last), parse_step(step))
@@ -69,6 +71,9 @@ pub fn parse(line: [u8]) -> Request {
     else => fail Rejection(:unknown, "that isn't a command")
   }
 }
+
+// Whether a line's command is EDIT, even if the rest is malformed or isn't text.
+pub fn is_edit_command(line: [u8]) -> Bool { line.words().first() == "EDIT".bytes }
 
 table usage(command: Str) -> Str? {
   "WEATHER"  => "WEATHER date time=radiation..."
@@ -86,6 +91,7 @@ table usage(command: Str) -> Str? {
   "DELETE"   => "DELETE schedule|compartment name"
   "LIST"     => "LIST"
   "DISCARD"  => "DISCARD"
+  "RESUME"   => "RESUME"
   "SHOW"     => "SHOW schedule|compartment name"
   "PREVIEW"  => "PREVIEW schedule|compartment name first-date last-date step"
   "AVERAGES" => "AVERAGES schedule|compartment name first-date last-date"

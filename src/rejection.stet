@@ -10,6 +10,7 @@ pub type Code =
   | exists      // A period already has that name.
   | no_draft    // The command needs a draft, and none is open.
   | open_draft  // A draft is open already.
+  | held        // An EDIT was refused while this draft was open, and no RESUME has followed.
   | scope       // That edit is for the other kind of draft.
   | stale       // Someone else has committed the same schedule or compartment.
   | problems    // The change doesn't pass the checks.

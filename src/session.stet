@@ -12,11 +12,33 @@ import ./report
 import ./setup { Setup, Subject }
 import ./state { State, database }
 
-pub type Session { pending: Draft? = none }
+pub type Session { pending: Draft? = none, is_held: Bool = false }
+  claim if @is_held { @pending is not none }
 
 pub fn Session.new() -> Session { Session {} }
 
 pub fn Session.has_draft(self) -> Bool { @pending is not none }
+
+// The lines after a refused EDIT were meant for another draft, so the one that's open is held.
+pub fn Session.answer(edit self, edit connection: Connection, line: [u8]) {
+  // **Holds.** A refused EDIT holds the open draft, just as it was, and nothing else begins a hold.
+  claim if fails Rejection(_) and protocol.is_edit_command(line) and (old @pending) is not none {
+    @is_held and identical(@pending, old @pending)
+  } else {
+    old @is_held or not @is_held
+  }
+
+  // A held draft is never edited or committed, and only RESUME or DISCARD ends its hold.
+  claim if old @is_held { State.commit never called }
+  claim if old @is_held and not (protocol.parse(line) returns :resume | :discard) {
+    @is_held and identical(@pending, old @pending)
+  }
+
+  @respond(edit connection, protocol.parse(line)) catch Rejection(reason) {
+    if protocol.is_edit_command(line) and @has_draft() { @is_held = true }
+    fail reason
+  }
+}
 
 spec fn saves(request: Request) -> Bool {
   request is :record_weather(..) | :supply_daylight(_) | :forget(_) | :commit | :delete(_)
@@ -59,6 +81,11 @@ pub fn Session.respond(edit self, edit connection: Connection, request: Request)
     identical(@pending, old @pending)
   }
 
+  // RESUME is only refused if there's no draft, and leaves none held.
+  claim if request is :resume {
+    not @is_held and (fails Rejection(_)) == ((old @pending) is none)
+  }
+
   // The store's own failure ends the session, so it's only for a change that may have been saved.
   claim if fails error.Error(failure) { not failure.had_no_effect() }
 
@@ -80,7 +107,11 @@ pub fn Session.respond(edit self, edit connection: Connection, request: Request)
       state.change(saved => saved.delete(subject))
     }
     :list => send_lines(edit connection, report.names(@view()))
-    :discard => _ = @pending.take() else fail no_draft()
+    :discard => {
+      @end_hold()
+      @pending = none
+    }
+    :resume => @end_hold()
     :show(subject) => send_lines(edit connection, show(@view(), subject))
     :explain(subject, date, minute) => {
       lines = explain.minute(@view(), subject, date, minute, database.state().weather_on(date))
@@ -114,9 +145,19 @@ fn Session.begin(edit self, take changes: Draft) {
   @pending = changes
 }
 
+// Returns the draft for an edit, a CHECK or a COMMIT.
 fn Session.open_draft(self) -> edit Draft fails Rejection {
   edit changes = @pending else fail no_draft()
+  if @is_held {
+    fail Rejection(:held, "RESUME or DISCARD the draft of {changes.subject()}")
+  }
+
   changes
+}
+
+fn Session.end_hold(edit self) {
+  if not @has_draft() { fail no_draft() }
+  @is_held = false
 }
 
 fn no_draft() -> Rejection { Rejection(:no_draft, "begin one with EDIT") }

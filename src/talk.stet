@@ -5,7 +5,6 @@ import net
 import tasks
 import server/listener { Connection }
 import server/saved_state
-import ./protocol
 import ./rejection { Rejection }
 import ./report
 import ./session { Session }
@@ -42,7 +41,7 @@ pub fn handle_connection(edit connection: Connection)
     connection.flush()
     connection.mark_idle()  // A shutdown doesn't wait for a connection that is between requests.
     line = connection.read_line(max_line_size)
-    client.respond(edit connection, protocol.parse(line)) catch e {
+    client.answer(edit connection, line) catch e {
       match e {
         Rejection(reason) => {
           for finding in reason.findings { connection.send("{report.problem(finding)}\n") }
