@@ -39,6 +39,10 @@ test "a malformed request is told why" {
     ("SET heat day boost -20.1", "bad"),
     ("SET heat day boost +1.5", "accepted"),
     ("SET margin -0.1", "bad"),
+    ("ADD heat day 07:00 0 1e1 0", "bad"),
+    ("ADD heat day 07:00 0 20 5E-1", "bad"),
+    ("SET margin 1e0", "bad"),
+    ("ADD heat day 07:00 0 20 +1.5", "accepted"),
     ("SET light 400 400", "bad"),
     ("PREVIEW schedule crop 2027-03-01 2027-03-01 0", "bad"),
     ("AVERAGES schedule crop 2027-03-02 2027-03-01", "bad"),
