@@ -55,3 +55,18 @@ test "a setting reads back as it's shown" (setting: Setting) {
   expect parse("SET vent day {report.setting_text(setting)}")
     == :change(:set(PeriodId { track: :vent, name: "day" }, setting))
 }
+
+test "wherever degrees are given, they may have a sign and a point, but no exponent" {
+  form = each(
+    "ADD heat day 07:00 0 # 0",
+    "ADD vent day 07:00 0 20 # before night",
+    "SET heat day temp #",
+    "SET vent day boost #",
+    "SET margin #",
+  )
+  number = each("1", "01", "+1.5", "-0", ".5", "1.", "1.50")
+  expect code_for(form.replace("#", number)) == "accepted"
+  for exponent in ["e0", "E0", "e1", "E+1", "e-1", "e000"] {
+    expect code_for(form.replace("#", number + exponent)) == "bad"
+  }
+}
