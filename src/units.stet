@@ -31,7 +31,10 @@ pub fn clock_text(minutes: Int) -> Text {
 }
 
 // Reads degrees with at most one decimal place, such as "18" or "-0.5", as tenths.
-pub fn parse_degrees(word: Str) -> Int? { Tenths.read(word)?.units }
+pub fn parse_degrees(word: Str) -> Int? {
+  if word.has('e') or word.has('E') { return none }  // A Decimal would read that as an exponent.
+  Tenths.read(word)?.units
+}
 
 pub fn degrees_text(tenths: Int) -> Text { Tenths.units(tenths).text() }
 
