@@ -230,6 +230,17 @@ test "CHECK and COMMIT give the same problems, and the draft stays open to be me
   })
 }
 
+test "a schedule with no periods gets a line for each track" {
+  with_server(() => {
+    send_all("ann", ["EDIT schedule e"])
+    expect send("ann", "CHECK") == """
+      empty schedule e: it has no heat periods
+      empty schedule e: it has no vent periods
+      ERR problems 2 found
+      """
+  })
+}
+
 test "daylight that would break a committed schedule is refused" {
   with_crop(() => {
     days = send("ann", "DAYS")
