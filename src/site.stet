@@ -162,6 +162,9 @@ fn Site.plan_problems(self, subject: Subject, plan: Schedule, calendar: Calendar
   claim if is_safe(@setup) and result.is_empty() { holds_all_season(plan, calendar) }
   claim if holds_all_season(plan, calendar) { result.is_empty() }
 
+  // **Empty tracks.** Each is reported, whatever the other has.
+  claim every track: Track { result.has(:empty(track)) == plan.periods(track).is_empty() }
+
   if plan.heat.is_empty() { return [:empty(:heat)] }
   if plan.vent.is_empty() { return [:empty(:vent)] }
 

@@ -154,7 +154,7 @@ def problems(site):
         for name in site[kind]:
             if settings := plan(site, (kind, name)):
                 if empty := [track for track in TRACKS if not settings[track]]:
-                    yield f"empty {kind} {name}: it has no {empty[0]} periods"
+                    yield from (f"empty {kind} {name}: it has no {track} periods" for track in empty)
                 else:
                     yield from season_problems(f"{kind} {name}", settings, site["days"])
 
