@@ -112,7 +112,7 @@ A session sees the latest commits with its own draft laid over them. DAYLIGHT, W
 | `overlap` | A period starts before the previous one's ramp has ended |
 | `clash` | At some brightness, venting would be below heating plus the margin |
 | `orphan` | A compartment overrides a period, or follows a schedule, that wouldn't exist |
-| `empty` | A schedule has no heating periods, or no venting periods |
+| `empty` | A schedule has no heating periods, or no venting periods. Each gets a line, heating first |
 
 There's room for 20 schedules with 16 periods on each track, 100 compartments, and 1,100 days each of daylight and weather. With all of that in use a check takes up to three seconds, in which other changes wait and reads don't. The server lets in one client for each 4 MB of the machine's memory, or of `STET_MEMORY`, and the rest get `ERR busy`.
 

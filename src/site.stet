@@ -165,8 +165,10 @@ fn Site.plan_problems(self, subject: Subject, plan: Schedule, calendar: Calendar
   // **Empty tracks.** Each is reported, whatever the other has.
   claim every track: Track { result.has(:empty(track)) == plan.periods(track).is_empty() }
 
-  if plan.heat.is_empty() { return [:empty(:heat)] }
-  if plan.vent.is_empty() { return [:empty(:vent)] }
+  if not plan.is_complete() {
+    empty = Track.all.filter(track => plan.periods(track).is_empty())
+    return empty.map(track => Problem.empty(track))
+  }
 
   dates = @unchecked_dates(subject, plan, calendar)
   conflicts.find(plan, calendar, dates).map((conflict, seen) => Problem.conflict(conflict, seen))
