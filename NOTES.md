@@ -24,6 +24,7 @@ None.
 - Startup refuses damaged files, and otherwise trusts them. It doesn't check the season again.
 - Every day has 1,440 minutes, so supply times on one clock all year, with no summer time.
 - Sunrise comes before sunset, and both are from 00:00 to 23:59. For a sun that sets after midnight, supply 23:59.
+- Only a period's start may be later than 23:59. SHOW and EXPLAIN's `setting` lines give it as `24:30`. Elsewhere it reads like any start on that minute, as in `since 00:30` or `00:30(+1d)`.
 - Degrees may be written as `+1.5`, `.5`, `1.` or `1.50`. With an exponent, as in `1e1`, they get `ERR bad`.
 - A draft belongs to its connection, and is lost when that closes, which it does after an hour's silence. A client also has an hour to finish a line, or to go on reading a reply.
 - A session has one draft at a time, and can't DELETE while it's open. A refused commit or edit leaves it open.

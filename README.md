@@ -70,7 +70,7 @@ Heating and venting each have a list of periods, in the order that they should s
 
 | Field | Meaning | Range |
 |-|-|-|
-| `start` | `07:00`, `sunrise` or `sunset-1:30`. It may fall on the other side of midnight | within 12:00 of the sun |
+| `start` | `07:00`, `sunrise` or `sunset-1:30`. It may fall on the other side of midnight, and `24:30` is half past midnight on the next morning | 00:00 to 35:59, or within 12:00 of the sun |
 | `ramp` | Minutes from its start, in which the target moves from the previous period's to its own | 0 to 720 |
 | `temp` | The target in dull weather, in °C | 0 to 50, in tenths |
 | `boost` | What's added in fully bright weather. It's ramped along with `temp` | -20 to 20, in tenths |

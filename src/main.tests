@@ -527,6 +527,48 @@ test "a hold needs a draft, and goes with it" {
   })
 }
 
+// ## Starts after midnight
+
+test "a compartment can move its last period past midnight" {
+  with_tomato(() => {
+    send_all("ann", ["EDIT compartment north", "SET heat night start 24:30"])
+    expect send("ann", "COMMIT") == passed
+    expect shows("ann", "compartment north", "override heat night start 24:30")
+
+    power_loss()
+    start([])
+    expect shows("bob", "compartment north", "override heat night start 24:30")
+    expect send("bob", "EXPLAIN compartment north 2027-03-02 00:29").contains("00:29 heat 20.0")
+    explained = send("bob", "EXPLAIN compartment north 2027-03-02 00:30")
+    expect explained.contains("00:30 heat 16.0")
+    expect explained.lines().has("active heat night since 00:30")
+    expect explained.lines().has("setting heat night start 24:30 from compartment north")
+    expect send("bob", "AVERAGES compartment north 2027-03-02 2027-03-02")
+      == "average 2027-03-02 heat 18.92 vent 24.00 readings 0\nOK"
+  })
+}
+
+test "the last period has to start before the next day's first, and 00:30 is on its own day" {
+  days = "on 3 days from 2027-03-01 to 2027-03-03; on the first, they start at"
+  with_tomato(() => {
+    send_all("ann", ["EDIT compartment north"])
+    for time in ["24:00", "30:59"] {
+      send_all("ann", ["SET heat night start {time}"])
+      expect send("ann", "CHECK") == passed
+    }
+
+    for (time, periods, starts) in [
+      ("31:00", "heat night and heat day", "07:00 and 07:00"),
+      ("35:59", "heat night and heat day", "11:59 and 07:00"),
+      ("00:30", "heat day and heat night", "07:00 and 00:30"),
+    ] {
+      send_all("ann", ["SET heat night start {time}"])
+      expect send("ann", "CHECK")
+        == "swap compartment north: {periods} {days} {starts}\nERR problems 1 found"
+    }
+  })
+}
+
 // ## Previews
 
 test "a preview follows the recorded weather, and a day without any is dull" {

@@ -4,7 +4,9 @@ import ./daylight { Daylight }
 import ./draft { Edit }
 import ./preview { Step }
 import ./rejection { Rejection }
-import ./schedule { Field, LightRange, Name, Offset, Period, PeriodId, Ramp, Setting, Start, Track }
+import ./schedule {
+  ClockStart, Field, LightRange, Name, Offset, Period, PeriodId, Ramp, Setting, Start, Track,
+}
 import ./setup { Subject }
 import ./units { Boost, Margin, Minute, Radiation, Temperature }
 import ./weather { Reading, Weather }
@@ -215,7 +217,7 @@ fn parse_start(word: Str) -> Start {
 fn read_start(word: Str) -> Start? {
   if word.strip_prefix("sunrise") is some(offset) { return :sunrise(try read_offset(offset)) }
   if word.strip_prefix("sunset") is some(offset) { return :sunset(try read_offset(offset)) }
-  :clock(try Minute.of(try units.parse_minutes(word)))
+  :clock(try ClockStart.of(try units.parse_minutes(word)))
 }
 
 fn read_offset(text: Str) -> Offset? {

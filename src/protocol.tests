@@ -32,6 +32,12 @@ test "a malformed request is told why" {
     ("SET heat day start sunrise+-1:00", "bad"),
     ("SET heat day start sunset+12:01", "bad"),
     ("SET heat day start sunset-12:00", "accepted"),
+    ("SET heat day start 35:59", "accepted"),
+    ("SET heat day start 36:00", "bad"),
+    ("SET heat day start 24:60", "bad"),
+    ("ADD heat day 24:00 0 20 0", "accepted"),
+    ("DAYLIGHT 2027-03-01 07:00-24:00", "bad"),
+    ("EXPLAIN compartment north 2027-03-02 24:30", "bad"),
     ("SET heat day ramp 721", "bad"),
     ("SET heat day temp 20.05", "bad"),
     ("SET heat day temp 50.1", "bad"),

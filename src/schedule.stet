@@ -1,7 +1,7 @@
 // A shared schedule's settings.
 import bytes { Bytes }
 import ./daylight { Daylight }
-import ./units { Boost, Margin, Minute, Radiation, Temperature }
+import ./units { Boost, Margin, Radiation, Temperature }
 
 pub const max_periods = 16  // For heating, and again for venting.
 
@@ -11,11 +11,12 @@ fn is_name(text: Str) -> Bool {
   1 <= text.size <= 32 and text.bytes.all(c => c is 'a'..='z' | '0'..='9' | '-')
 }
 
-// These are in minutes. The limit on an Offset is why a daylight.Window has the days that it has.
+// These are in minutes. The limits on a start are why a daylight.Window has the days that it has.
+pub type ClockStart = Int where 0 <= it < 36 * 60  // 24:00 and later are on the next morning.
 pub type Offset = Int where -720 <= it <= 720
 pub type Ramp = Int where 0 <= it <= 720
 
-pub type Start = clock(Minute) | sunrise(Offset) | sunset(Offset)
+pub type Start = clock(ClockStart) | sunrise(Offset) | sunset(Offset)
 
 // Returns the minutes since that day's midnight, which may fall on the day before or after.
 pub fn Start.on(self, daylight: Daylight) -> Int {

@@ -1,5 +1,5 @@
 import ./samples { every_day }
-import ./schedule { Start }
+import ./schedule { Offset, Start }
 import ./units { Temperature }
 
 const six_to_six = Daylight { sunrise: 6 * 60, sunset: 18 * 60 }
@@ -36,6 +36,18 @@ test "tomorrow's period can start tonight" {
 test "midnight has a period even if all of yesterday's start after it" {
   periods = [period(:sunset(420), 0, 200), period(:sunset(720), 0, 160)]
   expect targets_at(periods, every_day(six_to_six), ["00:00", "01:00", "06:00"]) == [160, 200, 160]
+}
+
+test "a clock start after midnight acts like a start after sunset on that minute" (
+  late: Offset,
+  ramp: Ramp,
+  minute: Minute,
+) {
+  window = every_day(Daylight { sunrise: 6 * 60, sunset: 1_439 })
+  day = period(:sunrise(0), 90, 200)
+  by_clock = Timeline([day, period(:clock(1_439 + late), ramp, 160)], window)
+  by_sunset = Timeline([day, period(:sunset(late), ramp, 160)], window)
+  expect by_clock.position(minute) == by_sunset.position(minute)
 }
 
 test "a single period holds all day" (start: Start, ramp: Ramp, window: Window, minute: Minute) {

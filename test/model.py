@@ -51,7 +51,7 @@ def usually(choices, otherwise):
 def random_value(track, field):
     if field == "start":
         anchor = rng.choice(["clock", "sunrise", "sunset"])
-        value = anchor, 60 * (rng.randrange(24) if anchor == "clock" else rng.randint(-12, 12))
+        value = anchor, 60 * (rng.randrange(36) if anchor == "clock" else rng.randint(-12, 12))
     elif field == "ramp":
         value = rng.choice([0, 1, 60, 175, 720])
     elif field == "temp":
