@@ -104,7 +104,7 @@ A request is one line. Its reply is any number of lines of data, which begin in 
 
 If an EDIT is refused for any reason while a draft is open, that draft is *held*, so that lines that were meant for another don't reach it. ADD, REMOVE, SET, INHERIT, CHECK and COMMIT then change nothing and get `ERR held`, until you RESUME or DISCARD it. The other commands work as they do with any open draft. Nothing else holds a draft: a refused SET, or a line that isn't a command, doesn't stop an open draft's later lines, and a COMMIT among them still runs.
 
-A session sees the latest commits with its own draft laid over them. DAYLIGHT, WEATHER, FORGET and DELETE are never part of a draft, and take effect at once. A change that would leave any of these problems is refused, with a line for each:
+A session sees the latest commits with its own draft laid over them. DAYLIGHT, WEATHER, FORGET and DELETE are never part of a draft, and take effect at once. A change that would leave any of these problems is refused, with a line for each of the first 1,000. The number in `ERR problems` counts them all.
 
 | Problem | Meaning |
 |-|-|

@@ -1,6 +1,6 @@
 // Why a request was rejected. The client gets "ERR", the code's name and the message.
+import ./problem { Findings }
 import ./setup { Setup, Subject }
-import ./site { Finding }
 
 pub type Code =
   | unknown     // There's no such command.
@@ -17,7 +17,7 @@ pub type Code =
   | full        // A quota has been reached.
   | unsaved     // The store can't take the change now, as when the disk is full.
 
-pub data Rejection { code: Code, message: Text, findings: List<Finding> = [] }
+pub data Rejection { code: Code, message: Text, findings: Findings = Findings() }
 
 pub fn Rejection.new(code: Code, take message: Text) -> Rejection { Rejection { code, message } }
 
@@ -32,7 +32,7 @@ pub fn no_plan(view: Setup, subject: Subject) -> Rejection {
   no_such(subject)
 }
 
-pub fn fail_if_any(take findings: List<Finding>) {
+pub fn fail_if_any(take findings: Findings) {
   if findings.is_empty() { return }
-  fail Rejection { code: :problems, message: "{findings.size} found", findings }
+  fail Rejection { code: :problems, message: "{findings.count} found", findings }
 }

@@ -5,9 +5,9 @@ import ./compartment { Compartment }
 import ./conflicts { Evidence }
 import ./daylight { Calendar, Daylight }
 import ./preview { Averages }
+import ./problem { Finding }
 import ./schedule { Offset, Schedule, Setting, Start, Track }
 import ./setup { Setup }
-import ./site { Finding }
 import ./units { Minute, Radiation, clock_text, degrees_text, minutes_per_day }
 import ./weather { Weather }
 

@@ -3,21 +3,14 @@ import time { Date }
 import server/store
 import ./climate { Day }
 import ./compartment { Compartment }
-import ./conflicts { Conflict, Occurrences }
+import ./conflicts
 import ./daylight { Calendar }
 import ./handover
-import ./schedule { Name, PeriodId, Schedule, Track }
+import ./problem { Findings, Problem }
+import ./schedule { Name, Schedule, Track }
 import ./setup { Setup, Subject }
 import ./timeline { Timeline }
 import ./units { Minute, Radiation }
-
-pub type Problem =
-  | empty(Track)       // It has no periods for heating, or none for venting.
-  | no_schedule(Name)  // The schedule that it follows is gone.
-  | orphan(PeriodId)   // It overrides a period that its schedule doesn't have.
-  | conflict(Conflict, Occurrences)
-
-pub data Finding { subject: Subject, problem: Problem }
 
 // ## What a safe setup is
 
@@ -103,7 +96,7 @@ pub fn Site.new() -> Site {
 }
 
 // Makes `next` the committed setup, unless it has problems, which are then returned.
-pub fn Site.adopt(edit self, take next: Setup) -> List<Finding> {
+pub fn Site.adopt(edit self, take next: Setup) -> Findings {
   claim identical(@setup, if result.is_empty() { old next } else { old @setup })
   claim if is_safe(old @setup) { result.is_empty() == is_safe(old next) }
 
@@ -114,12 +107,12 @@ pub fn Site.adopt(edit self, take next: Setup) -> List<Finding> {
 
 // Returns the problems that `next` has. Whatever it shares with the committed setup has passed
 // already, so a plan that's unchanged is only checked on the days whose daylight has changed.
-pub fn Site.review(self, next: Setup) -> List<Finding> {
+pub fn Site.review(self, next: Setup) -> Findings {
   // **The check is exact.** It passes a setup if that's safe, and only then.
   claim if is_safe(@setup) and result.is_empty() { is_safe(next) }
   claim if is_safe(next) { result.is_empty() }
 
-  var findings = List<Finding>()
+  var findings = Findings()
   for name, shared in next.schedules {
     invariant if is_safe(@setup) and findings.is_empty() {
       every done, each in next.schedules {
@@ -128,7 +121,7 @@ pub fn Site.review(self, next: Setup) -> List<Finding> {
     }
 
     subject = Subject.schedule(name)
-    findings += findings_for(subject, @plan_problems(subject, shared, next.calendar))
+    findings.add(subject, @plan_problems(subject, shared, next.calendar))
   }
 
   spec schedules_passed = findings.is_empty()
@@ -139,14 +132,10 @@ pub fn Site.review(self, next: Setup) -> List<Finding> {
       }
     }
 
-    findings += findings_for(:compartment(name), @compartment_problems(name, own, next))
+    findings.add(:compartment(name), @compartment_problems(name, own, next))
   }
 
   findings
-}
-
-fn findings_for(subject: Subject, problems: [Problem]) -> List<Finding> {
-  problems.map(problem => Finding { subject, problem })
 }
 
 fn Site.compartment_problems(self, name: Name, own: Compartment, next: Setup) -> List<Problem> {

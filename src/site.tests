@@ -1,4 +1,6 @@
+import ./problem { Finding }
 import ./samples { march, step, summer, winter, winter_crop }
+import ./schedule { PeriodId }
 
 const day_heat = PeriodId { track: :heat, name: "day" }
 
@@ -21,7 +23,7 @@ fn problems_with(change: fn(edit Setup)) -> List<Text> {
   findings = site.adopt(next)
   expect site.setup == if findings.is_empty() { next } else { winter_site().setup }
 
-  findings.map(finding => match finding.problem {
+  findings.listed.map(finding => match finding.problem {
     :empty(track) => "{finding.subject}: empty {track.name}"
     :no_schedule(name) => "{finding.subject}: no {name}"
     :orphan(id) => "{finding.subject}: orphan {id}"
@@ -74,6 +76,7 @@ test "a new day is refused if its periods would clash on a day that had passed" 
 
   // The next day's heating now starts at 22:00 on the first, while the vents are set for the night.
   next.calendar.days[march(2)] = summer
-  [Finding { problem: :conflict(_, seen), .. }] = site.adopt(next) else panic("it has one problem")
+  [Finding { problem: :conflict(_, seen), .. }] =
+    site.adopt(next).listed else panic("it has one problem")
   expect seen.first == march(1)
 }

@@ -1,0 +1,39 @@
+// What the season check finds wrong with a setup.
+import ./conflicts { Conflict, Occurrences }
+import ./schedule { Name, PeriodId, Track }
+import ./setup { Subject }
+
+pub type Problem =
+  | empty(Track)       // It has no periods for heating, or none for venting.
+  | no_schedule(Name)  // The schedule that it follows is gone.
+  | orphan(PeriodId)   // It overrides a period that its schedule doesn't have.
+  | conflict(Conflict, Occurrences)
+
+pub data Finding { subject: Subject, problem: Problem }
+
+const max_listed = 1_000
+
+// A site can have over 30,000 problems, which is more than a connection has memory for. So those
+// that won't be listed are only counted.
+pub type Findings { pub readonly listed: List<Finding> = [], pub readonly count: Size = 0 }
+  claim @listed.size == min(@count, 1_000)
+
+pub fn Findings.new() -> Findings { Findings {} }
+
+pub fn Findings.is_empty(self) -> Bool { @count == 0 }
+
+pub fn Findings.add(edit self, subject: Subject, problems: [Problem]) {
+  // **Long lists.** Every problem is counted, and the first ones are listed, in order.
+  claim @count == old @count + problems.size
+  claim every i, finding in @listed {
+    if i < old @count {
+      finding == (old @listed)[i]
+    } else {
+      finding.subject == subject and finding.problem == problems[i - old @count]
+    }
+  }
+
+  room = max_listed - @listed.size
+  @listed += problems.first_items(room).map(problem => Finding { subject, problem })
+  @count += problems.size
+}
