@@ -370,6 +370,54 @@ test "whatever fails, a commit happens whole or not at all, and a confirmed one 
   })
 }
 
+// ## Clashes
+
+test "each pair that clashes gets a line, with all of its days" {
+  with_server(() => {
+    send_all("ann", [
+      "DAYLIGHT 2027-03-01 07:00-18:00 08:00-18:00 08:00-18:00",
+      "EDIT schedule two",
+      "ADD heat day sunrise 0 20 0",
+      "ADD heat night 20:00 0 16 0",
+      "ADD vent day 08:00 0 23 0",
+      "ADD vent evening 19:00 0 19 0",
+      "ADD vent night 22:00 0 18 0",
+    ])
+    expect send("ann", "CHECK") == """
+      clash schedule two: heat day and vent night on 1 day from 2027-03-01 to 2027-03-01; on the first, at 07:00 with radiation 0, heat is 20.0 and vent is 18.0
+      clash schedule two: heat day and vent evening on 3 days from 2027-03-01 to 2027-03-03; on the first, at 19:00 with radiation 0, heat is 20.0 and vent is 19.0
+      ERR problems 2 found
+      """
+  })
+}
+
+test "of 1,111 clashes, the first 1,000 are listed" {
+  with_server(() => {
+    send_all("ann", [
+      "DAYLIGHT 2027-03-01 07:00-18:00",
+      "EDIT schedule many",
+      "ADD heat all 00:00 0 20 0",
+    ])
+    for hour in 0..=10 { send_all("ann", ["ADD vent v{hour} {hour}:00 0 24 0"]) }
+    expect send("ann", "COMMIT") == "checked 1 day\nOK"
+    for i in 0..100 {
+      expect send("ann", "EDIT compartment c{i} many\nCOMMIT") == "OK\nchecked 1 day\nOK"
+    }
+
+    send_all("ann", ["EDIT schedule many", "SET heat all temp 30"])
+    for request in ["CHECK", "COMMIT"] {
+      reply = send("ann", request)
+      lines = reply.lines()
+      expect lines.last() == "ERR problems 1111 found"
+      expect lines.size == 1_001
+      for i in 0..1_000 {
+        subject = if i < 11 { "schedule many" } else { "compartment c{i / 11 - 1}" }
+        expect lines[i].starts_with("clash {subject}: heat all and vent v{i % 11} on 1 day ")
+      }
+    }
+  })
+}
+
 // ## Held drafts
 
 // Commits the tomato schedule for three days, with compartments north and south following it.
