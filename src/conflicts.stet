@@ -4,7 +4,7 @@ import time { Date }
 import ./climate { Clash, Day, Targets }
 import ./daylight { Calendar, Window }
 import ./schedule { Period, PeriodId, Schedule, Track }
-import ./units { minutes_per_day }
+import ./units { Minute, Radiation, minutes_per_day }
 
 pub type Kind =
   | swap     // The second period doesn't start after the first.
@@ -46,6 +46,24 @@ pub spec fn is_sound(plan: Schedule, window: Window) -> Bool {
 pub spec fn is_sound_on(plan: Schedule, calendar: Calendar, date: Date) -> Bool {
   window = calendar.window(date) else return true
   is_sound(plan, window)
+}
+
+// ## When two periods clash
+
+// Whether they're both in force at a minute when some weather would break the margin.
+spec fn clashes_at(pair: Conflict, plan: Schedule, window: Window, minute: Minute) -> Bool {
+  if not plan.is_complete() { return false }
+  day = Day(plan, window)
+  heating = plan.heat.get(day.heat.position(minute).current.period) else return false
+  venting = plan.vent.get(day.vent.position(minute).current.period) else return false
+  pair.first == PeriodId { track: :heat, name: heating.name }
+    and pair.second == PeriodId { track: :vent, name: venting.name }
+    and any radiation: Radiation? { not day.keeps_margin_at(minute, radiation) }
+}
+
+pub spec fn clashes_on(pair: Conflict, plan: Schedule, calendar: Calendar, date: Date) -> Bool {
+  window = calendar.window(date) else return false
+  any minute: Minute { clashes_at(pair, plan, window, minute) }
 }
 
 // ## One day
@@ -135,6 +153,16 @@ pub data Occurrences { first: Date, last: Date, days: Int, evidence: Evidence }
 pub fn find(plan: Schedule, calendar: Calendar, dates: [Date]) -> Map<Conflict, Occurrences> {
   proved require plan.is_complete()
   claim result.is_empty() == every date in dates { is_sound_on(plan, calendar, date) }
+
+  // **Clashes.** A clash's days and dates are exactly those on which its two periods clash.
+  claim every pair: Conflict {
+    days = dates.filter(date => clashes_on(pair, plan, calendar, date))
+    if pair.kind == :clash and dates.all_distinct(date => date) {
+      (result.get(pair)?.days else 0) == days.size
+        and result.get(pair)?.first == days.first()
+        and result.get(pair)?.last == days.last()
+    }
+  }
 
   var found = Map<Conflict, Occurrences>()
   for done, date in dates {

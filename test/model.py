@@ -129,10 +129,14 @@ def random_request(session):
 # ## Comparing
 
 
+def place(line):
+    return line.split(":")[0] if line.startswith(("clash ", "empty ")) else line
+
+
 def normalized(lines, code):
-    """Problems and overrides may be listed in any order."""
+    """Problems and overrides may be in any order, except for one subject's clashes or empty tracks."""
     loose = [line for line in lines if code == "problems" or line.startswith("override ")]
-    return lines[: len(lines) - len(loose)] + sorted(loose)
+    return lines[: len(lines) - len(loose)] + sorted(loose, key=place)
 
 
 def compare(client, session, request):

@@ -126,12 +126,11 @@ def conflicts(settings, days, date):
             if high < low + settings["margin"]:
                 evidence = f"at {clock(minute)} with radiation {radiation}, heat is {low / 10} and vent is {high / 10}"
                 yield "clash", f"heat {heat.now['name']} and vent {vent.now['name']}", evidence
-                return
 
 
 def season_problems(subject, settings, days):
     found = {}
-    for date in days:
+    for date in sorted(days):
         for kind, pair, evidence in conflicts(settings, days, date):
             found.setdefault((kind, pair), {}).setdefault(date, evidence)
     for (kind, pair), dates in found.items():
@@ -140,7 +139,7 @@ def season_problems(subject, settings, days):
 
 
 def problems(site):
-    """Lists the line for each problem, in no particular order."""
+    """Lists the line for each problem. Only a subject's clashes, and its empty tracks, are in order."""
     for name, own in site["compartment"].items():
         shared = site["schedule"].get(own["follows"])
         if shared is None:
