@@ -13,6 +13,7 @@ None.
 7. The explanation of a minute gives the same targets as the preview.
 8. The season check never refuses a change that would leave no problems.
 9. Once my EDIT is refused, nothing that I send edits or commits the draft that was open, until I RESUME it.
+10. A clash's days and dates are exactly those on which its two periods clash.
 
 ## Other rules
 - "The coming season" is every day that has daylight times, past ones too. The server never looks at today's date.
@@ -33,6 +34,7 @@ None.
 - A draft is stale once what's committed for its own subject differs from what it began with, and then has to be discarded and made again. Other commits don't make it stale, but it's checked against them.
 - A compartment can't add or remove periods. Its overrides go by a period's track and name, so they survive when a schedule removes and adds that period in one draft, and when the compartment moves to another schedule.
 - A shared schedule has to pass by itself too, even if every compartment overrides the setting at fault.
+- A clash's details are from its pair's first clashing minute. A subject's clashes are listed by their first day, and then by that minute.
 - With no days supplied, a commit passes with `checked 0 days`, and is checked when they arrive.
 - A draft with swaps, overlaps or clashes can still be previewed and explained.
 - A preview is refused unless all of its days have daylight. Its settings and daylight are fixed when it begins, and each day's weather is read as it's reached.

@@ -110,7 +110,7 @@ A session sees the latest commits with its own draft laid over them. DAYLIGHT, W
 |-|-|
 | `swap` | A period doesn't start after the one that's listed before it. The first follows the last, across midnight |
 | `overlap` | A period starts before the previous one's ramp has ended |
-| `clash` | At some brightness, venting would be below heating plus the margin |
+| `clash` | At some brightness, venting would be below heating plus the margin. Each pair of a heating and a venting period that are in force at such a minute gets a line |
 | `orphan` | A compartment overrides a period, or follows a schedule, that wouldn't exist |
 | `empty` | A schedule has no heating periods, or no venting periods. Each gets a line, heating first |
 

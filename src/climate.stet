@@ -84,33 +84,64 @@ pub spec fn Day.keeps_margin(self) -> Bool {
   }
 }
 
-// A minute and a radiation at which venting is below heating plus the margin.
-pub data Clash { minute: Minute, radiation: Radiation }
+// The heating and the venting period that are in force, by their positions in their lists.
+pub spec fn Day.pair_at(self, minute: Minute) -> (Size, Size) {
+  (@heat.position(minute).current.period, @vent.position(minute).current.period)
+}
 
-pub fn Day.first_clash(self) -> Clash? {
+// A minute and a radiation at which venting is below heating plus the margin.
+pub data Clash { minute: Minute, radiation: Radiation, pair: (Size, Size) }
+
+// Returns the first clash of each pair of periods, earliest first.
+pub fn Day.clashes(self) -> List<Clash> {
   // **The margin.** A day passes only if it keeps the margin at every minute, in any weather, and
   // a clash that's reported is real.
-  claim (result is none) == @keeps_margin()
-  claim if result is some(clash) { not @keeps_margin_at(clash.minute, clash.radiation) }
-
-  for minute in 0..minutes_per_day {
-    if @clashing_radiation(minute) is some(radiation) { return Clash { minute, radiation } }
+  claim result.is_empty() == @keeps_margin()
+  claim every clash in result {
+    not @keeps_margin_at(clash.minute, clash.radiation) and clash.pair == @pair_at(clash.minute)
   }
 
-  none
+  // Every pair that clashes is reported, at its first such minute.
+  claim every minute in 0..minutes_per_day { @is_covered_by(result, minute) }
+
+  var found = List<Clash>()
+  for minute in 0..minutes_per_day {
+    invariant every seen in found { seen.minute < minute }
+    invariant every earlier in 0..minute { @is_covered_by(found, earlier) }
+
+    clash = @clash_at(minute) else continue
+
+    // It's nearly always the latest pair, so the search begins there.
+    if found.find_last_where(seen => seen.pair == clash.pair) is none { found.push(clash) }
+  }
+
+  found
+}
+
+spec fn Day.is_covered_by(self, found: [Clash], minute: Minute) -> Bool {
+  is_clear = every radiation: Radiation? { @keeps_margin_at(minute, radiation) }
+  is_clear or any clash in found { clash.pair == @pair_at(minute) and clash.minute <= minute }
 }
 
 // Both targets move in a straight line from dull to bright, so only those two ends need testing.
-fn Day.clashing_radiation(self, minute: Minute) -> Radiation? {
+fn Day.clash_at(self, minute: Minute) -> Clash? {
   claim if result is none {
     every radiation: Radiation? { @keeps_margin_at(minute, radiation) }
   }
 
-  claim if result is some(radiation) { not @keeps_margin_at(minute, radiation) }
+  claim if result is some(clash) {
+    not @keeps_margin_at(minute, clash.radiation)
+      and clash.minute == minute
+      and clash.pair == @pair_at(minute)
+  }
 
-  heat = @heat.position(minute).level()
-  vent = @vent.position(minute).level()
-  if vent.dull < heat.dull + @margin { return 0 }
-  if @daylight.is_sun_up(minute) and vent.bright < heat.bright + @margin { return @light.to }
+  (heating, venting) = (@heat.position(minute), @vent.position(minute))
+  (heat, vent) = (heating.level(), venting.level())
+  pair = (heating.current.period, venting.current.period)
+  if vent.dull < heat.dull + @margin { return Clash { minute, radiation: 0, pair } }
+  if @daylight.is_sun_up(minute) and vent.bright < heat.bright + @margin {
+    return Clash { minute, radiation: @light.to, pair }
+  }
+
   none
 }

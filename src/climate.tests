@@ -21,32 +21,42 @@ test "it's only bright from sunrise until sunset" {
 }
 
 test "an early sunrise starts the heating while the vents are still set for the night" {
-  expect Day(winter_crop(), every_day(winter)).first_clash() is none
-  expect Day(winter_crop(), every_day(summer)).first_clash()
-    == Clash { minute: summer.sunrise, radiation: 0 }
+  expect Day(winter_crop(), every_day(winter)).clashes() == []
+  expect Day(winter_crop(), every_day(summer)).clashes()
+    == [Clash { minute: summer.sunrise, radiation: 0, pair: (0, 1) }]
 }
 
 test "a boost may use up the gap down to the margin, and no more" {
   var plan = winter_crop()
   plan.heat[0].boost = 20
-  expect Day(plan, every_day(winter)).first_clash() is none
+  expect Day(plan, every_day(winter)).clashes() == []
   plan.heat[0].boost = 21
-  expect Day(plan, every_day(winter)).first_clash()
-    == Clash { minute: winter.sunrise, radiation: 600 }
+  expect Day(plan, every_day(winter)).clashes()
+    == [Clash { minute: winter.sunrise, radiation: 600, pair: (0, 0) }]
 }
 
 test "a boost can't clash at night" {
   var plan = winter_crop()
   plan.heat[1].boost = 200
-  expect Day(plan, every_day(winter)).first_clash() is none
+  expect Day(plan, every_day(winter)).clashes() == []
 }
 
 test "heating that ramps down too slowly clashes, though its own target is safe" {
   var plan = winter_crop()
   plan.heat[1].ramp = 420
-  expect Day(plan, every_day(winter)).first_clash() == Clash { minute: 22 * 60, radiation: 0 }
+  expect Day(plan, every_day(winter)).clashes()
+    == [Clash { minute: 22 * 60, radiation: 0, pair: (1, 1) }]
 
   // This one is still running from yesterday when the day begins.
   plan.heat[1].ramp = 600
-  expect Day(plan, every_day(winter)).first_clash() == Clash { minute: 0, radiation: 0 }
+  expect Day(plan, every_day(winter)).clashes() == [Clash { minute: 0, radiation: 0, pair: (1, 1) }]
+}
+
+test "each pair's first clash is listed by its minute, and a pair that comes back isn't repeated" {
+  plan = Schedule { ..winter_crop(), margin: 200 }
+  expect Day(plan, every_day(winter)).clashes() == [
+    Clash { minute: 0, radiation: 0, pair: (1, 1) },
+    Clash { minute: 7 * 60, radiation: 0, pair: (1, 0) },
+    Clash { minute: winter.sunrise, radiation: 0, pair: (0, 0) },
+  ]
 }

@@ -61,46 +61,59 @@ spec fn clashes_at(pair: Conflict, plan: Schedule, window: Window, minute: Minut
     and any radiation: Radiation? { not day.keeps_margin_at(minute, radiation) }
 }
 
+spec fn clashes_in(pair: Conflict, plan: Schedule, window: Window) -> Bool {
+  opaque
+  any minute in 0..minutes_per_day { clashes_at(pair, plan, window, minute) }
+}
+
 pub spec fn clashes_on(pair: Conflict, plan: Schedule, calendar: Calendar, date: Date) -> Bool {
   window = calendar.window(date) else return false
-  any minute: Minute { clashes_at(pair, plan, window, minute) }
+  clashes_in(pair, plan, window)
 }
 
 // ## One day
 
 data Incident { conflict: Conflict, evidence: Evidence }
 
+spec fn includes(incidents: [Incident], conflict: Conflict) -> Bool {
+  any incident in incidents { incident.conflict == conflict }
+}
+
 fn incidents_on(plan: Schedule, window: Window) -> List<Incident> {
   proved require plan.is_complete()
   claim result.is_empty() == is_sound(plan, window)
+  claim every pair: Conflict {
+    if pair.kind == :clash { includes(result, pair) == clashes_in(pair, plan, window) }
+  }
 
   bad_handovers(:heat, plan.heat, window)
     + bad_handovers(:vent, plan.vent, window)
     + clashes(plan, window)
 }
 
-// Only the day's first clash is reported.
 fn clashes(plan: Schedule, window: Window) -> List<Incident> {
   proved require plan.is_complete()
   claim result.is_empty() == Day(plan, window).keeps_margin()
-
-  day = Day(plan, window)
-  clash = day.first_clash() else return []
-  heating = plan.heat[day.heat.position(clash.minute).current.period]
-  venting = plan.vent[day.vent.position(clash.minute).current.period]
-  conflict = Conflict {
-    kind: :clash,
-    first: PeriodId { track: :heat, name: heating.name },
-    second: PeriodId { track: :vent, name: venting.name },
+  claim every pair: Conflict {
+    if pair.kind == :clash { includes(result, pair) == clashes_in(pair, plan, window) }
   }
 
-  [Incident { conflict, evidence: :targets(clash, day.targets(clash.minute, clash.radiation)) }]
+  day = Day(plan, window)
+  day.clashes().map(clash => Incident {
+    conflict: Conflict {
+      kind: :clash,
+      first: PeriodId { track: :heat, name: plan.heat[clash.pair.0].name },
+      second: PeriodId { track: :vent, name: plan.vent[clash.pair.1].name },
+    },
+    evidence: :targets(clash, day.targets(clash.minute, clash.radiation)),
+  })
 }
 
 // Tests the handover to each of today's periods, and to the first of tomorrow's.
 fn bad_handovers(track: Track, periods: [Period], window: Window) -> List<Incident> {
   proved require periods.size > 0
   claim result.is_empty() == are_in_order(periods, window)
+  claim every incident in result { incident.conflict.kind != :clash }
 
   (first, last) = (periods[0], periods[periods.size - 1])
   var found = List<Incident>()
@@ -149,45 +162,75 @@ fn check_handover(
 // The days on which a conflict happens. The evidence is from the first.
 pub data Occurrences { first: Date, last: Date, days: Int, evidence: Evidence }
 
+pub spec fn are_on(seen: Occurrences?, days: [Date]) -> Bool {
+  (seen?.days else 0) == days.size and seen?.first == days.first() and seen?.last == days.last()
+}
+
 // Checks a plan on these dates, which should be in order.
 pub fn find(plan: Schedule, calendar: Calendar, dates: [Date]) -> Map<Conflict, Occurrences> {
   proved require plan.is_complete()
+  proved require dates.all_distinct(date => date)
   claim result.is_empty() == every date in dates { is_sound_on(plan, calendar, date) }
 
   // **Clashes.** A clash's days and dates are exactly those on which its two periods clash.
   claim every pair: Conflict {
-    days = dates.filter(date => clashes_on(pair, plan, calendar, date))
-    if pair.kind == :clash and dates.all_distinct(date => date) {
-      (result.get(pair)?.days else 0) == days.size
-        and result.get(pair)?.first == days.first()
-        and result.get(pair)?.last == days.last()
+    if pair.kind == :clash {
+      are_on(result.get(pair), dates.filter(date => clashes_on(pair, plan, calendar, date)))
     }
   }
 
   var found = Map<Conflict, Occurrences>()
   for done, date in dates {
     invariant found.is_empty() == every i in 0..done { is_sound_on(plan, calendar, dates[i]) }
-
-    window = calendar.window(date) else continue
-    incidents = incidents_on(plan, window)
-    spec was_empty = found.is_empty()
-    for counted, incident in incidents {
-      invariant found.is_empty() == (was_empty and counted == 0)
-
-      edit seen = found.get_or_insert(incident.conflict, Occurrences {
-        first: date,
-        last: date,
-        days: 1,
-        evidence: incident.evidence,
-      })
-
-      // A handover across midnight can fail at both ends of one day.
-      if seen.last != date {
-        seen.last = date
-        seen.days += 1
+    invariant every pair: Conflict {
+      if pair.kind == :clash {
+        are_on(found.get(pair), dates[..done].filter(day => clashes_on(pair, plan, calendar, day)))
       }
     }
+
+    window = calendar.window(date) else continue
+    count_day(edit found, date, incidents_on(plan, window))
   }
 
   found
+}
+
+fn count_day(edit found: Map<Conflict, Occurrences>, date: Date, incidents: [Incident]) {
+  claim found.is_empty() == ((old found).is_empty() and incidents.is_empty())
+  claim every conflict: Conflict {
+    is_counted((old found).get(conflict), found.get(conflict), date, includes(incidents, conflict))
+  }
+
+  for counted, incident in incidents {
+    invariant found.is_empty() == ((old found).is_empty() and counted == 0)
+    invariant every conflict: Conflict {
+      is_counted(
+        (old found).get(conflict),
+        found.get(conflict),
+        date,
+        includes(incidents[..counted], conflict),
+      )
+    }
+
+    edit seen = found.get_or_insert(incident.conflict, Occurrences {
+      first: date,
+      last: date,
+      days: 1,
+      evidence: incident.evidence,
+    })
+
+    // A handover across midnight can fail at both ends of one day.
+    if seen.last != date {
+      seen.last = date
+      seen.days += 1
+    }
+  }
+}
+
+spec fn is_counted(before: Occurrences?, after: Occurrences?, date: Date, happens: Bool) -> Bool {
+  if not happens or before?.last == date { return after == before }
+  after is some(seen)
+    and seen.days == (before?.days else 0) + 1
+    and seen.first == (before?.first else date)
+    and seen.last == date
 }

@@ -164,6 +164,7 @@ fn Site.plan_problems(self, subject: Subject, plan: Schedule, calendar: Calendar
 }
 
 fn Site.unchecked_dates(self, subject: Subject, plan: Schedule, calendar: Calendar) -> List<Date> {
+  claim result.all_distinct(date => date)
   claim if is_safe(@setup) {
     every date, _ in calendar.days {
       result.has(date) or conflicts.is_sound_on(plan, calendar, date)
