@@ -63,12 +63,46 @@ spec fn clashes_at(pair: Conflict, plan: Schedule, window: Window, minute: Minut
 
 spec fn clashes_in(pair: Conflict, plan: Schedule, window: Window) -> Bool {
   opaque
+
+  claim if result { plan.is_complete() and not is_sound(plan, window) }
+
   any minute in 0..minutes_per_day { clashes_at(pair, plan, window, minute) }
 }
 
-pub spec fn clashes_on(pair: Conflict, plan: Schedule, calendar: Calendar, date: Date) -> Bool {
+spec fn clashes_on(pair: Conflict, plan: Schedule, calendar: Calendar, date: Date) -> Bool {
   window = calendar.window(date) else return false
   clashes_in(pair, plan, window)
+}
+
+pub spec fn clashing_days(
+  pair: Conflict,
+  plan: Schedule,
+  calendar: Calendar,
+  dates: [Date],
+) -> [Date] {
+  dates.filter(date => clashes_on(pair, plan, calendar, date))
+}
+
+pub proof fn sound_days_can_be_skipped(
+  plan: Schedule,
+  calendar: Calendar,
+  dates: [Date],
+  is_checked: fn(Date) -> Bool,
+) {
+  spec skips_only_those = every date in dates {
+    is_checked(date) or is_sound_on(plan, calendar, date)
+  }
+
+  claim if skips_only_those {
+    every pair: Conflict {
+      clashing_days(pair, plan, calendar, dates.filter(is_checked))
+        == clashing_days(pair, plan, calendar, dates)
+    }
+  }
+
+  if dates.size > 0 {
+    sound_days_can_be_skipped(plan, calendar, dates[..dates.size - 1], is_checked)
+  }
 }
 
 // ## One day
@@ -175,7 +209,7 @@ pub fn find(plan: Schedule, calendar: Calendar, dates: [Date]) -> Map<Conflict, 
   // **Clashes.** A clash's days and dates are exactly those on which its two periods clash.
   claim every pair: Conflict {
     if pair.kind == :clash {
-      are_on(result.get(pair), dates.filter(date => clashes_on(pair, plan, calendar, date)))
+      are_on(result.get(pair), clashing_days(pair, plan, calendar, dates))
     }
   }
 
@@ -184,7 +218,7 @@ pub fn find(plan: Schedule, calendar: Calendar, dates: [Date]) -> Map<Conflict, 
     invariant found.is_empty() == every i in 0..done { is_sound_on(plan, calendar, dates[i]) }
     invariant every pair: Conflict {
       if pair.kind == :clash {
-        are_on(found.get(pair), dates[..done].filter(day => clashes_on(pair, plan, calendar, day)))
+        are_on(found.get(pair), clashing_days(pair, plan, calendar, dates[..done]))
       }
     }
 

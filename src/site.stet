@@ -3,7 +3,7 @@ import time { Date }
 import server/store
 import ./climate { Day }
 import ./compartment { Compartment }
-import ./conflicts
+import ./conflicts { Conflict, clashing_days }
 import ./daylight { Calendar }
 import ./handover
 import ./problem { Findings, Problem }
@@ -147,12 +147,28 @@ fn Site.compartment_problems(self, name: Name, own: Compartment, next: Setup) ->
     + @plan_problems(:compartment(name), own.plan(shared), next.calendar)
 }
 
+// Whether the problems give this conflict just these days, and leave it out only if there are none.
+spec fn reports(problems: [Problem], conflict: Conflict, days: [Date]) -> Bool {
+  is_listed = any each in problems { each is :conflict(named, _) and named == conflict }
+  (is_listed or days.is_empty()) and every each in problems {
+    if each is :conflict(named, seen) and named == conflict { conflicts.are_on(seen, days) }
+  }
+}
+
 fn Site.plan_problems(self, subject: Subject, plan: Schedule, calendar: Calendar) -> List<Problem> {
   claim if is_safe(@setup) and result.is_empty() { holds_all_season(plan, calendar) }
   claim if holds_all_season(plan, calendar) { result.is_empty() }
 
   // **Empty tracks.** Each is reported, whatever the other has.
   claim every track: Track { result.has(:empty(track)) == plan.periods(track).is_empty() }
+
+  // **Clashes.** Each is reported with all of its days, though some days aren't checked again.
+  claim if is_safe(@setup) {
+    every pair: Conflict {
+      days = clashing_days(pair, plan, calendar, calendar.days.keys().sorted())
+      if pair.kind == :clash { reports(result, pair, days) }
+    }
+  }
 
   if not plan.is_complete() {
     empty = Track.all.filter(track => plan.periods(track).is_empty())
@@ -171,8 +187,32 @@ fn Site.unchecked_dates(self, subject: Subject, plan: Schedule, calendar: Calend
     }
   }
 
+  claim if is_safe(@setup) {
+    every pair: Conflict {
+      clashing_days(pair, plan, calendar, result)
+        == clashing_days(pair, plan, calendar, calendar.days.keys().sorted())
+    }
+  }
+
   dates = calendar.days.keys().sorted()
+  prove dates.all_distinct(date => date)
   if @setup.plan(subject) != plan { return dates }
 
-  dates.filter(date => calendar.window(date) != @setup.calendar.window(date))
+  prove if is_safe(@setup) {
+    every date in dates {
+      @has_new_window(calendar, date) or conflicts.is_sound_on(plan, calendar, date)
+    }
+  }
+
+  proof conflicts.sound_days_can_be_skipped(
+    plan,
+    calendar,
+    dates,
+    date => @has_new_window(calendar, date),
+  )
+  dates.filter(date => @has_new_window(calendar, date))
+}
+
+fn Site.has_new_window(self, calendar: Calendar, date: Date) -> Bool {
+  calendar.window(date) != @setup.calendar.window(date)
 }
