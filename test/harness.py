@@ -49,5 +49,20 @@ class Client:
         return data
 
 
+def as_many_as_fit():
+    crowd = []
+    while (reply := (client := Client()).ask("DAYS"))[-1] == "OK":
+        crowd.append(client)
+    assert reply == ["ERR busy there are too many connections"]
+    return crowd
+
+
+def all_at_once(crowd, request):
+    """Returns the different last lines of their replies."""
+    for each in crowd:
+        each.send(request)
+    return {each.reply()[-1] for each in crowd}
+
+
 def clock(minute):
     return f"{minute // 60:02}:{minute % 60:02}"

@@ -4,7 +4,7 @@ import datetime
 import time
 from contextlib import contextmanager
 
-from harness import Client, Server, clock
+from harness import Client, Server, all_at_once, as_many_as_fit, clock
 
 DAYS = [datetime.date(2027, 1, 1) + datetime.timedelta(n) for n in range(1100)]
 SEASON = f"{DAYS[0]} {DAYS[-1]}"
@@ -55,21 +55,6 @@ def while_others_read(client, request):
     with timed("  another client's read meanwhile"):
         assert len(other.ok("LIST")) == 120
     return client.reply()
-
-
-def as_many_as_fit():
-    crowd = []
-    while (reply := (client := Client()).ask("DAYS"))[-1] == "OK":
-        crowd.append(client)
-    assert reply == ["ERR busy there are too many connections"]
-    return crowd
-
-
-def all_at_once(crowd, request):
-    """Returns the different last lines of their replies."""
-    for each in crowd:
-        each.send(request)
-    return {each.reply()[-1] for each in crowd}
 
 
 with Server():
