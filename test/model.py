@@ -71,7 +71,7 @@ def random_command(session):
         anywhere["DAYLIGHT"] = 30  # With no days, nearly every commit passes, and soon no day would.
     misplaced = dict.fromkeys("EDIT DELETE ADD REMOVE margin INHERIT COMMIT DISCARD RESUME".split(), 0.4)
     if not session.subject:
-        return pick(anywhere | misplaced | {"EDIT": 30, "DELETE": 3})
+        return pick(anywhere | misplaced | {"EDIT": 30, "DELETE": 3, "COMMIT": 1, "RESUME": 1})
     in_draft = anywhere | misplaced | {"SET": 10, "light": 2, "CHECK": 3, "COMMIT": 14, "DISCARD": 5}
     in_draft |= {"RESUME": 15} if session.is_held else {"EDIT": 1}
     if session.subject[0] == "schedule":
