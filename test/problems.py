@@ -1,5 +1,7 @@
 #!/usr/bin/env python3
 """Has every client of a server with little memory meet tens of thousands of problems at once."""
+import datetime
+
 from harness import Server, all_at_once, as_many_as_fit, clock
 
 # Heating follows the sunrise, which moves round the clock, so it meets every venting period.
@@ -49,18 +51,33 @@ def check_refused(crowd, request, count):
         assert (len(lines), status) == (1000, f"ERR problems {count} found"), (request[:20], status)
 
 
+def fill_weather(client):
+    readings = " ".join(f"{clock(minute)}={minute}" for minute in range(1440))
+    for n in range(1100):
+        client.ok(f"WEATHER {datetime.date(2027, 1, 1) + datetime.timedelta(n)} {readings}")
+
+
+def check_drafts(crowd):
+    for request in (f"EDIT schedule {name(0)}", "SET margin 20"):
+        assert all_at_once(crowd, request) == {"OK"}
+    for request in ("CHECK", "COMMIT"):
+        check_refused(crowd, request, 101 * PAIRS)
+    assert all_at_once(crowd, "DISCARD") == {"OK"}
+
+
 with Server(megabytes=128):
     crowd = as_many_as_fit()
     assert len(crowd) >= 30
     fill_settings(crowd[0])
+    fill_weather(crowd[0])
 
     set_margins(crowd[0], 20)
     check_refused(crowd, DAYLIGHT, 120 * PAIRS)
 
     set_margins(crowd[0], 1)
     crowd[0].ok(DAYLIGHT)
-    for request in (f"EDIT schedule {name(0)}", "SET margin 20"):
-        assert all_at_once(crowd, request) == {"OK"}
-    for request in ("CHECK", "COMMIT"):
-        check_refused(crowd, request, 101 * PAIRS)
-    assert all_at_once(crowd, "DISCARD") == {"OK"}
+    check_drafts(crowd)
+
+# The saved weather takes nearly half of this.
+with Server(megabytes=64):
+    check_drafts(as_many_as_fit())
