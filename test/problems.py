@@ -78,6 +78,9 @@ with Server(megabytes=128):
     crowd[0].ok(DAYLIGHT)
     check_drafts(crowd)
 
-# The saved weather takes nearly half of this.
-with Server(megabytes=64):
-    check_drafts(as_many_as_fit())
+# With less memory, what's saved takes a larger share of it.
+for megabytes in (48, 64, 80, 96):
+    with Server(megabytes):
+        crowd = as_many_as_fit()
+        assert len(crowd) >= 2
+        check_drafts(crowd)
