@@ -14,6 +14,7 @@ None.
 8. The season check never refuses a change that would leave no problems.
 9. Once my EDIT is refused, nothing that I send edits or commits the draft that was open, until I RESUME it.
 10. A clash's days and dates are exactly those on which its two periods clash.
+11. However many problems there are, a client that was let in gets its reply, and isn't cut off for lack of memory.
 
 ## Other rules
 - "The coming season" is every day that has daylight times, past ones too. The server never looks at today's date.

@@ -114,7 +114,7 @@ A session sees the latest commits with its own draft laid over them. DAYLIGHT, W
 | `orphan` | A compartment overrides a period, or follows a schedule, that wouldn't exist |
 | `empty` | A schedule has no heating periods, or no venting periods. Each gets a line, heating first |
 
-There's room for 20 schedules with 16 periods on each track, 100 compartments, and 1,100 days each of daylight and weather. With all of that in use a check takes up to three seconds, in which other changes wait and reads don't. The server lets in one client for each 4 MB of the machine's memory, or of `STET_MEMORY`, and the rest get `ERR busy`.
+There's room for 20 schedules with 16 periods on each track, 100 compartments, and 1,100 days each of daylight and weather. With all of that in use a check takes up to three seconds, in which other changes wait and reads don't. The server lets in one client for each 4 MB of the machine's memory, or of `STET_MEMORY`, and the rest get `ERR busy`. Below 128 MB it lets in fewer, to leave room for what's saved: 8 at 64 MB, and 2 at 48 MB, which is the least to give a site that uses every quota.
 
 ## What's proved, and what's tested
 `stet prove --list-claims` lists the claims behind these.

@@ -2,6 +2,7 @@
 // or ERR. A change gets its OK only once it's on disk.
 import error
 import net
+import runtime
 import tasks
 import server/listener { Connection }
 import server/saved_state
@@ -14,18 +15,36 @@ const max_line_size = 32 << 10  // A reading for every minute of a day takes hal
 // A draft goes with its connection, so a client gets as long to type or to read as to think.
 const max_pause = 1h
 
-pub const options: listener.Options = listener.Options {
-  idle_timeout: max_pause,
-  request_read_timeout: max_pause,
-  write_timeout: max_pause,
-  shutdown_timeout: 10s,
+// A CHECK holds the problems that it lists, and two copies of the setup. Each of the three takes up
+// to half a megabyte.
+const memory_per_connection = 2 << 20
 
-  // A CHECK holds its problems, and two copies of the setup of up to half a megabyte each.
-  memory_per_connection: 2 << 20,
+const store_memory = 32 << 20  // With every quota in use. Nearly all of it is weather.
 
-  // Checking a site that's at every quota takes about three seconds.
-  limits: tasks.Limits { cpu: :per_slice(1m), memory: 64 << 20 },
+pub fn options() -> listener.Options {
+  listener.Options {
+    idle_timeout: max_pause,
+    request_read_timeout: max_pause,
+    write_timeout: max_pause,
+    shutdown_timeout: 10s,
+    memory_per_connection,
+    max_connections: max_connections(runtime.read(:memory_limit)),
+
+    // Checking a site that's at every quota takes about three seconds.
+    limits: tasks.Limits { cpu: :per_slice(1m), memory: 64 << 20 },
+  }
 }
+
+// Tasks are stopped once three quarters of the memory is in use. The listener gives half to its
+// connections, so it needs a lower limit if the store might not fit in the other quarter.
+fn max_connections(memory_limit: Int?) -> Int? {
+  quarter = (try memory_limit) / 4
+  if quarter >= store_memory { return none }
+  max((3 * quarter - store_memory) / memory_per_connection, 1)
+}
+
+expect max_connections(128 << 20) is none and max_connections(127 << 20) == 31
+expect max_connections(64 << 20) == 8 and max_connections(32 << 20) == 1
 
 // Drafts are private because the store is the only data that connections share. Another shared
 // port in this list would be a way round that.
