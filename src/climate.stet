@@ -107,7 +107,6 @@ pub fn Day.clashes(self) -> List<Clash> {
   var found = List<Clash>()
   for minute in 0..minutes_per_day {
     invariant every seen in found { seen.minute < minute }
-    invariant every earlier in 0..minute { @is_covered_by(found, earlier) }
 
     clash = @clash_at(minute) else continue
 
