@@ -114,7 +114,7 @@ A session sees the latest commits with its own draft laid over them. DAYLIGHT, W
 | `orphan` | A compartment overrides a period, or follows a schedule, that wouldn't exist |
 | `empty` | A schedule has no heating periods, or no venting periods. Each gets a line, heating first |
 
-There's room for 20 schedules with 16 periods on each track, 100 compartments, and 1,100 days each of daylight and weather. With all of that in use a check takes up to three seconds, in which other changes wait and reads don't. The server lets in one client for each 4 MB of the machine's memory, or of `STET_MEMORY`, and the rest get `ERR busy`. Below 128 MB it lets in fewer, to leave room for what's saved: 8 at 64 MB, and 2 at 48 MB, which is the least to give a site that uses every quota.
+There's room for 20 schedules with 16 periods on each track, 100 compartments, and 1,100 days each of daylight and weather. With all of that in use a check takes three to five seconds, whether or not it passes, in which other changes wait and reads don't. The server lets in one client for each 4 MB of the machine's memory, or of `STET_MEMORY`, and the rest get `ERR busy`. Below 128 MB it lets in fewer, to leave room for what's saved: 8 at 64 MB, and 2 at 48 MB, which is the least to give a site that uses every quota.
 
 ## What's proved, and what's tested
 `stet prove --list-claims` lists the claims behind these.
@@ -131,14 +131,19 @@ What's saved:
 
 Drafts:
 - A compartment's draft begins with all of its overrides, even if it moves to another schedule. Setting or giving up one keeps the others.
-- ADD, REMOVE and SET change just the period or setting that they name in a schedule's draft. They're refused only for a period that's missing, a name that's taken or a track that's full.
-- A request that's refused leaves the draft as it was. Once a draft is open, only its own edits, COMMIT and DISCARD change it.
+- ADD, REMOVE and SET change just the period or setting that they name in a schedule's draft. Unless it's held, they're refused only for a period that's missing, a name that's taken or a track that's full.
+- A request that's refused leaves the draft's settings as they were. Once a draft is open, only its own edits, COMMIT and DISCARD change them.
+- A refused EDIT holds the open draft, and nothing else does. A held draft is never edited or committed, and only RESUME or DISCARD ends the hold. Telling which lines are EDITs is only tested.
 - A draft reaches the store only by its own COMMIT, and no request but the five above writes to the store. The compiler checks that connections have no other shared data.
 
 Targets:
 - The period in force is the one that started most recently, by its settings and the daylight of that day and those around it. It ramps from the one that started before it. In what's committed, that's the one listed before it, whose own ramp has ended.
 - Ramps, brightness, boosts and averages have the values and the rounding that are described above, and each minute gets the latest reading.
 - A day's preview has a row for each step, with that minute's targets. Given the same settings, daylight and weather, a minute's explanation ends with the same row.
+
+Problems:
+- The check of a schedule or a compartment finds each of its empty tracks, and just the pairs of its periods that clash. A clash's number of days, and its first and last dates, are those of the supplied days on which that pair clashes.
+- The list that collects problems counts all that it's given, and keeps the first 1,000.
 
 Replies:
 - Each reply has been handed to the network before the next request is read.
@@ -150,9 +155,10 @@ Replies:
 
 ### Only tested
 - Reading requests and writing replies, and that a session hands the right draft, settings and weather to an edit, a CHECK, a preview or an explanation.
+- That a CHECK of a held draft is refused, and that a client that's let in has the memory for its reply.
 - That a connection, and so its draft, outlasts a refusal or a pause, and that nothing was saved after `ERR unsaved`.
-- The details of each problem, and the lines of an explanation before its last.
+- The order of the problems, their other details, that each reaches the reply, and the lines of an explanation before its last.
 - That no reply gives away another session's draft.
 - That every kind of change is kept whole or not at all, with a crash, a power loss or a disk fault at each step, and that clients can make changes at the same time.
 
-test/model.py sends 3,600 random requests from three sessions to the built server, across restarts, and compares every reply word for word with a separate, plain model. test/run.py fills every quota, and then has as many clients as fit in 128 MB send large requests at once.
+test/model.py sends 3,600 random requests from three sessions to the built server, across restarts, and compares every reply word for word with a separate, plain model. test/run.py fills every quota, and then has as many clients as fit in 128 MB send large requests at once. test/problems.py has as many as fit beside a full store, in 48 to 128 MB, each meet over 25,000 problems at once.

@@ -30,7 +30,7 @@ pub fn options() -> listener.Options {
     memory_per_connection,
     max_connections: max_connections(runtime.read(:memory_limit)),
 
-    // Checking a site that's at every quota takes about three seconds.
+    // Checking a site that's at every quota takes three to five seconds.
     limits: tasks.Limits { cpu: :per_slice(1m), memory: 64 << 20 },
   }
 }
