@@ -1,9 +1,11 @@
 # Notes
 
 ## Open questions about the spec
-None.
+- Should a stage's periods be checked on a date that isn't supplied, if it's next to one that is? They're checked only where one of them starts on the supplied day, since rule 3 needs that. A swap that's wholly on days that aren't supplied passes, and the supplied day then begins with whichever period started last.
 
 ## Rules that must always hold
+These hold in every stage, and through the night of each change. For a schedule by itself, 2, 3 and 10 cover the supplied days in its season.
+
 1. Every minute of a supplied day has exactly one heating target and one venting target in each compartment.
 2. Nothing that's committed puts venting below heating plus the margin on a supplied day, whatever the weather.
 3. Committed periods start in their listed order on every supplied day.
@@ -15,12 +17,13 @@ None.
 9. Once my EDIT is refused, nothing that I send edits or commits the draft that was open, until I RESUME it.
 10. A clash's days and dates are exactly those on which its two periods clash.
 11. However many problems there are, a client that was let in gets its reply, and isn't cut off for lack of memory.
+12. Adding, changing or removing a dated stage never changes a committed target before noon on the day before its date.
 
 ## Other rules
-- "The coming season" is every day that has daylight times, past ones too. The server never looks at today's date.
+- "The coming season" is every day that has daylight times, past ones too. A schedule's own season limits only the check of that schedule by itself. The server never looks at today's date.
 - A commit checks every brightness from sunrise to sunset, and not just the recorded weather.
 - New daylight times that would break a committed schedule are refused, with the problems, until the schedule is mended.
-- A schedule can't drop a period that a compartment overrides, until the compartment gives up that override.
+- A schedule can't drop a period that a compartment overrides, in any stage, until the compartment gives up that override.
 - Each shared schedule sets its own margin, and a compartment can't override it.
 - There's no sign-in, and anyone who can connect may commit. One client's checks can make others' changes wait.
 - Startup refuses damaged files, and otherwise trusts them. It doesn't check the season again.
@@ -33,8 +36,11 @@ None.
 - Any refused line whose first word is `EDIT` holds an open draft, even one that gets `ERR unknown` because the rest isn't UTF-8. `edit` in lower case isn't a command, and holds nothing.
 - A malformed line gets its usual error while a draft is held. RESUME answers `OK` on a draft that isn't held, and `ERR no_draft` with none.
 - A draft is stale once what's committed for its own subject differs from what it began with, and then has to be discarded and made again. Other commits don't make it stale, but it's checked against them.
-- A compartment can't add or remove periods. Its overrides go by a period's track and name, so they survive when a schedule removes and adds that period in one draft, and when the compartment moves to another schedule.
-- A shared schedule has to pass by itself too, even if every compartment overrides the setting at fault.
+- A compartment can't add or remove periods. Its overrides go by a period's track and name, so they survive when a schedule removes and adds that period in one draft, and when a stage moves to another schedule.
+- A shared schedule has to pass by itself too, in its season, even if every compartment overrides the setting at fault.
+- `in first` is accepted with no dated stages too. `SET margin` and `SET season` get `ERR scope` in either kind of draft if they end with `in`.
+- STAGE gets `ERR missing` if the schedule that the stage would follow is gone, even one that it only copies. That comes before `ERR full`.
+- SHOW of a stage needs only that stage's schedule. A preview or an explanation of any day needs every stage's, each with both tracks.
 - A clash's details are from its pair's first clashing minute. A subject's clashes are listed by their first day, and then by that minute.
 - With no days supplied, a commit passes with `checked 0 days`, and is checked when they arrive.
 - A draft with swaps, overlaps or clashes can still be previewed and explained.
