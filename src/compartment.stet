@@ -96,11 +96,15 @@ pub fn Compartment.plan(self, shared: Schedule) -> Schedule {
   claim @is_laid_over(:vent, shared.vent, result.vent)
   claim result.light == (@light else shared.light) and result.margin == shared.margin
 
+  // A compartment is checked on every supplied day, whatever its schedule's season.
+  claim result.season == :all
+
   Schedule {
     margin: shared.margin,
     light: @light else shared.light,
     heat: shared.heat.map(period => @own_version(:heat, period)),
     vent: shared.vent.map(period => @own_version(:vent, period)),
+    season: :all,
   }
 }
 

@@ -10,7 +10,31 @@ pub fn Daylight.is_sun_up(self, minute: Minute) -> Bool { @sunrise <= minute < @
 // a day's targets depend on the daylight of the days around it.
 pub data Window { two_before: Daylight, before: Daylight, today: Daylight, after: Daylight }
 
+pub data DateRange { first: Date, last: Date } where first <= last
+
+// The dates on which a plan is checked, if they've been supplied.
+pub type Season = all | only(DateRange)
+
+pub fn Season.has(self, date: Date) -> Bool {
+  match self {
+    :all => true
+    :only(dates) => dates.first <= date <= dates.last
+  }
+}
+
 pub data Calendar { days: Map<Date, Daylight> = Map() }
+
+// Returns a season's supplied days, in order.
+pub fn Calendar.dates_in(self, season: Season) -> List<Date> {
+  // **Seasons.** A season has each supplied day from its first date to its last, once.
+  claim result.all_distinct(date => date)
+  claim every date: Date {
+    result.has(date)
+      == (@days.has(date) and if season is :only(dates) { dates.first <= date <= dates.last })
+  }
+
+  @days.keys().filter(date => season.has(date)).sorted()
+}
 
 spec fn Calendar.supplied(self, date: Date, days_later: Int) -> Daylight? {
   @days.entry_list().first_where(day => time.days_between(date, day.key) == days_later)?.value

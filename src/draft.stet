@@ -1,6 +1,7 @@
 // One session's uncommitted changes to a shared schedule or to one compartment. A draft is a value
 // that its connection owns, so no other session can see it.
 import ./compartment { Compartment }
+import ./daylight { Season }
 import ./rejection { Rejection, fail_if_any, no_such }
 import ./schedule {
   Field, LightRange, Name, Period, PeriodId, Schedule, Setting, Track, max_periods,
@@ -66,6 +67,7 @@ pub type Edit =
   | set(id: PeriodId, setting: Setting)
   | set_light(LightRange)
   | set_margin(Margin)
+  | set_season(Season)
   | inherit(id: PeriodId, field: Field)
   | inherit_light
 
@@ -94,6 +96,7 @@ spec fn is_only_change(change: Edit, before: Compartment, after: Compartment) ->
 spec fn is_only_schedule_change(change: Edit, before: Schedule, after: Schedule) -> Bool {
   after.margin == (if change is :set_margin(margin) { margin } else { before.margin })
     and after.light == (if change is :set_light(light) { light } else { before.light })
+    and after.season == (if change is :set_season(season) { season } else { before.season })
     and is_only_track_change(change, :heat, before.heat, after.heat)
     and is_only_track_change(change, :vent, before.vent, after.vent)
 }
@@ -166,7 +169,7 @@ fn edit_schedule(edit shared: Schedule, change: Edit) {
       and was.periods(track).size < 16
       and if next is some(name) { was.has(PeriodId { track, name }) }
     :remove(id) | :set(id, _) => was.has(id)
-    :set_light(_) | :set_margin(_) => true
+    :set_light(_) | :set_margin(_) | :set_season(_) => true
     :inherit(..) | :inherit_light => false
   }
 
@@ -192,6 +195,7 @@ fn edit_schedule(edit shared: Schedule, change: Edit) {
     }
     :set_light(light) => shared.light = light
     :set_margin(margin) => shared.margin = margin
+    :set_season(season) => shared.season = season
     :inherit(..) | :inherit_light => fail Rejection(:scope, "only a compartment inherits")
   }
 }
@@ -209,7 +213,7 @@ fn edit_compartment(edit own: Compartment, change: Edit, committed: Setup) {
       :set(id, _) => followed.has(id)
       :inherit(id, _) => followed.has(id) or (old own.periods).has(id)
       :set_light(_) | :inherit_light => true
-      :add(..) | :remove(_) | :set_margin(_) => false
+      :add(..) | :remove(_) | :set_margin(_) | :set_season(_) => false
     }
   }
 
@@ -228,6 +232,7 @@ fn edit_compartment(edit own: Compartment, change: Edit, committed: Setup) {
     :inherit_light => own.light = none
     :add(..) | :remove(_) | :set_margin(_) =>
       fail Rejection(:scope, "the margin and the list of periods belong to the shared schedule")
+    :set_season(_) => fail Rejection(:scope, "only a schedule has a season")
   }
 }
 
@@ -242,6 +247,14 @@ pub fn Draft.laid_over(self, committed: Setup) -> Setup {
   }
 
   next
+}
+
+// The dates on which its own subject is checked.
+pub fn Draft.season(self) -> Season {
+  match self {
+    :schedule(_, _, edited) => edited.season
+    :compartment(..) => :all
+  }
 }
 
 // Like `laid_over`, but fails if it couldn't be committed whatever its settings were.

@@ -793,6 +793,89 @@ test "a day can't be forgotten if the one before would clash without it, and its
   })
 }
 
+// ## Seasons
+
+// Commits winter and spring for four days, with north following winter.
+fn with_winter_and_spring(scenario: fn()) {
+  with_server(() => {
+    send_all("setup", ["DAYLIGHT 2027-03-01" + " 07:00-18:00".repeat(4)])
+    commit_for("4 days", "setup", [
+      "EDIT schedule winter",
+      "ADD heat day 07:00 60 20 0",
+      "ADD heat night 20:00 0 18 0",
+      "ADD vent day 07:00 0 24 0",
+      "ADD vent night 20:00 0 20 0",
+    ])
+    commit_for("4 days", "setup", [
+      "EDIT schedule spring",
+      "ADD heat day 06:00 60 19 1",
+      "ADD heat night 21:00 0 14 0",
+      "ADD vent day 05:00 0 22 0",
+      "ADD vent night 21:00 0 16 0",
+    ])
+    commit_for("4 days", "setup", ["EDIT compartment north winter", "SET heat night temp 17"])
+    scenario()
+  })
+}
+
+fn commit_for(days: Str, client: Str, requests: [Str]) {
+  send_all(client, requests)
+  expect send(client, "COMMIT") == "checked {days}\nOK"
+}
+
+// Its dusk comes after its night on 21 June.
+fn draft_dark(client: Str) {
+  send_all(client, [
+    "DAYLIGHT 2027-06-21 04:20-21:05",
+    "EDIT schedule dark",
+    "ADD heat dusk sunset 0 15 0",
+    "ADD heat night 21:00 0 17 0",
+    "ADD vent all 07:00 0 24 0",
+  ])
+}
+
+fn june_swap(subject: Str) -> Text {
+  "swap {subject}: heat dusk and heat night on 1 day from 2027-06-21 to 2027-06-21;"
+    + " on the first, they start at 21:05 and 21:00\nERR problems 1 found"
+}
+
+test "a season limits the check of a schedule by itself, and nothing else" {
+  with_winter_and_spring(() => {
+    draft_dark("ann")
+    expect send("ann", "COMMIT") == june_swap("schedule dark")
+    send_all("ann", ["SET season 2027-01-01 2027-03-03"])
+    expect send("ann", "CHECK") == "checked 3 days\nOK"
+    commit_for("3 days", "ann", [])
+
+    power_loss()
+    start([])
+    expect send("bob", "SHOW schedule dark").ends_with("\nseason 2027-01-01 2027-03-03\nOK")
+    expect code_for("bob", "PREVIEW schedule dark 2027-06-21 2027-06-21 60") == "OK"
+    send_all("bob", ["EDIT compartment south dark"])
+    expect not send("bob", "SHOW compartment south").contains("season")
+    expect send("bob", "SET season all") == "ERR scope only a schedule has a season"
+    expect send("bob", "COMMIT") == june_swap("compartment south")
+  })
+}
+
+test "a season that grows is checked on the days that it gains" {
+  with_winter_and_spring(() => {
+    draft_dark("ann")
+    commit_for("0 days", "ann", ["SET season 2027-03-05 2027-06-20"])
+    send_all("bob", ["EDIT schedule dark"])
+    send_all("ann", ["EDIT schedule dark"])
+    for season in ["all", "2027-03-05 2027-06-21", "2027-06-21 9999-12-31"] {
+      send_all("ann", ["SET season {season}"])
+      expect send("ann", "COMMIT") == june_swap("schedule dark")
+    }
+
+    commit_for("1 day", "ann", ["SET season 2027-03-04 2027-06-20"])
+    expect code_for("bob", "COMMIT") == "stale"
+    expect code_for("ann", "DAYLIGHT 2027-06-20 04:20-21:05") == "problems"
+    expect code_for("ann", "DAYLIGHT 2027-06-22 04:20-21:05") == "OK"
+  })
+}
+
 // ## Faults
 
 // What a request that only reads gets before a change, and after it.

@@ -11,14 +11,12 @@ import ./setup { Subject }
 import ./units { Boost, Margin, Minute, Radiation, Temperature }
 import ./weather { Reading, Weather }
 
-pub data DateRange { first: Date, last: Date } where first <= last
-
 pub type Request =
   | record_weather(date: Date, record: Weather)
   | readings(date: Date)
   | supply_daylight(days: List<(Date, Daylight)>)
   | days
-  | forget(DateRange)
+  | forget(daylight.DateRange)
   | edit_schedule(name: Name)
   | edit_compartment(name: Name, follows: Name?)
   | change(Edit)
@@ -30,7 +28,8 @@ pub type Request =
   | list
   | show(Subject)
   | explain(subject: Subject, date: Date, minute: Minute)
-  | preview(subject: Subject, dates: DateRange, step: Step?)  // With no step, only the averages.
+  // With no step, only the averages.
+  | preview(subject: Subject, dates: daylight.DateRange, step: Step?)
 
 pub fn parse(line: [u8]) -> Request {
   text = line.utf8() else fail Rejection(:unknown, "that isn't a command")
@@ -51,6 +50,8 @@ pub fn parse(line: [u8]) -> Request {
       :change(:add(parse_track(track), parse_period(words[2..7]), parse_name(next)))
     ["REMOVE", track, name] => :change(:remove(parse_id(track, name)))
     ["SET", "margin", margin] => :change(:set_margin(parse_margin(margin)))
+    ["SET", "season", "all"] => :change(:set_season(:all))
+    ["SET", "season", first, last] => :change(:set_season(:only(parse_range(first, last))))
     ["SET", "light", from, to] => :change(:set_light(parse_light(from, to)))
     ["SET", track, name, field, value] =>
       :change(:set(parse_id(track, name), parse_setting(parse_field(field), value)))
@@ -86,7 +87,7 @@ table usage(command: Str) -> Str? {
   "EDIT"     => "EDIT schedule name, or EDIT compartment name [schedule]"
   "ADD"      => "ADD heat|vent name start ramp temp boost [before name]"
   "REMOVE"   => "REMOVE heat|vent name"
-  "SET"      => "SET heat|vent name field value, SET light from to, or SET margin degrees"
+  "SET"      => "SET heat|vent name field value, SET light from to, SET margin degrees, SET season first-date last-date, or SET season all"
   "INHERIT"  => "INHERIT heat|vent name field, or INHERIT light"
   "CHECK"    => "CHECK"
   "COMMIT"   => "COMMIT"
@@ -110,10 +111,10 @@ fn parse_date(word: Str) -> Date {
   Date.read(word) else fail expected("a date such as 2027-03-01")
 }
 
-fn parse_range(from: Str, to: Str) -> DateRange {
+fn parse_range(from: Str, to: Str) -> daylight.DateRange {
   (first, last) = (parse_date(from), parse_date(to))
   if first > last { fail expected("a last date that isn't before the first") }
-  DateRange { first, last }
+  daylight.DateRange { first, last }
 }
 
 fn parse_step(word: Str) -> Step {

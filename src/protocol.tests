@@ -50,6 +50,9 @@ test "a malformed request is told why" {
     ("SET margin 1e0", "bad"),
     ("ADD heat day 07:00 0 20 +1.5", "accepted"),
     ("SET light 400 400", "bad"),
+    ("SET season 2027-03-01 2027-03-01", "accepted"),
+    ("SET season 2027-03-02 2027-03-01", "bad"),
+    ("SET season 2027-03-01", "usage"),
     ("PREVIEW schedule crop 2027-03-01 2027-03-01 0", "bad"),
     ("AVERAGES schedule crop 2027-03-02 2027-03-01", "bad"),
   ] {

@@ -67,6 +67,7 @@ pub fn settings(plan: Schedule) -> List<Text> {
     }
   }
 
+  if plan.season is :only(dates) { lines.push("season {dates.first} {dates.last}") }
   lines
 }
 

@@ -1,6 +1,6 @@
 // A shared schedule's settings.
 import bytes { Bytes }
-import ./daylight { Daylight }
+import ./daylight { Daylight, Season }
 import ./units { Boost, Margin, Radiation, Temperature }
 
 pub const max_periods = 16  // For heating, and again for venting.
@@ -40,6 +40,7 @@ pub data Schedule {
   light: LightRange = LightRange { from: 200, to: 600 },
   heat: List<Period> = [],
   vent: List<Period> = [],
+  season: Season = :all,  // This limits the check of the schedule by itself, and nothing else.
 } where heat.size <= max_periods and vent.size <= max_periods
 
 pub fn Schedule.is_complete(self) -> Bool { @heat.size > 0 and @vent.size > 0 }

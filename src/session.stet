@@ -6,11 +6,12 @@ import ./climate { Day }
 import ./draft { Draft }
 import ./explain
 import ./preview { Step }
-import ./protocol { DateRange, Request }
+import ./protocol { Request }
 import ./rejection { Rejection, fail_if_any, no_plan }
 import ./report
 import ./setup { Setup, Subject }
 import ./state { State, database }
+import ./daylight
 
 pub type Session { pending: Draft? = none, is_held: Bool = false }
   claim if @is_held { @pending is not none }
@@ -166,7 +167,7 @@ fn check(changes: Draft) -> Text {
   site = copy database.state().site
   next = changes.proposal(site.setup)
   fail_if_any(cores.compute(() => site.review(next)) else fail EndReason.aborted)
-  report.days_checked(next.calendar.days.size)
+  report.days_checked(next.calendar.dates_in(changes.season()).size)
 }
 
 // A draft that's refused stays open, so that it can be mended.
@@ -191,7 +192,7 @@ fn Session.stream(
   self,
   edit connection: Connection,
   subject: Subject,
-  dates: DateRange,
+  dates: daylight.DateRange,
   step: Step?,
 ) {
   (plan, windows) = {

@@ -15,8 +15,9 @@ import ./units { Minute, Radiation }
 // ## What a safe setup is
 
 spec fn holds_all_season(plan: Schedule, calendar: Calendar) -> Bool {
-  plan.is_complete()
-    and every date, _ in calendar.days { conflicts.is_sound_on(plan, calendar, date) }
+  plan.is_complete() and every date, _ in calendar.days {
+    if plan.season.has(date) { conflicts.is_sound_on(plan, calendar, date) }
+  }
 }
 
 spec fn is_safe_compartment(setup: Setup, own: Compartment) -> Bool {
@@ -64,7 +65,9 @@ pub proof fn ramps_from_the_period_before(
   minute: Minute,
 ) {
   require is_safe(setup)
-  claim if setup.plan(subject) is some(plan) and setup.calendar.window(date) is some(window) {
+  claim if setup.plan(subject) is some(plan)
+      and plan.season == :all
+      and setup.calendar.window(date) is some(window) {
     plan.is_complete()
       and handover.is_clean(
         Timeline(plan.periods(track), window).position(minute),
@@ -74,6 +77,7 @@ pub proof fn ramps_from_the_period_before(
 
   own_plan = setup.plan(subject) else return
   days = setup.calendar.window(date) else return
+  if own_plan.season != :all { return }
   prove holds_all_season(own_plan, setup.calendar)
 
   handover.hands_over_cleanly(own_plan.periods(track), setup.calendar, date, days, minute)
@@ -165,7 +169,7 @@ fn Site.plan_problems(self, subject: Subject, plan: Schedule, calendar: Calendar
   // **Clashes.** Each is reported with all of its days, though some days aren't checked again.
   claim if is_safe(@setup) {
     every pair: Conflict {
-      days = clashing_days(pair, plan, calendar, calendar.days.keys().sorted())
+      days = clashing_days(pair, plan, calendar, calendar.dates_in(plan.season))
       if pair.kind == :clash { reports(result, pair, days) }
     }
   }
@@ -183,19 +187,20 @@ fn Site.unchecked_dates(self, subject: Subject, plan: Schedule, calendar: Calend
   claim result.all_distinct(date => date)
   claim if is_safe(@setup) {
     every date, _ in calendar.days {
-      result.has(date) or conflicts.is_sound_on(plan, calendar, date)
+      if plan.season.has(date) {
+        result.has(date) or conflicts.is_sound_on(plan, calendar, date)
+      }
     }
   }
 
   claim if is_safe(@setup) {
     every pair: Conflict {
       clashing_days(pair, plan, calendar, result)
-        == clashing_days(pair, plan, calendar, calendar.days.keys().sorted())
+        == clashing_days(pair, plan, calendar, calendar.dates_in(plan.season))
     }
   }
 
-  dates = calendar.days.keys().sorted()
-  prove dates.all_distinct(date => date)
+  dates = calendar.dates_in(plan.season)
   if @setup.plan(subject) != plan { return dates }
 
   prove if is_safe(@setup) {

@@ -54,7 +54,7 @@ pub fn State.commit(edit self, changes: Draft) -> Size {
   claim if fails { Draft.commit failed _ }
 
   changes.commit(edit @site)
-  @site.setup.calendar.days.size
+  @site.setup.calendar.dates_in(changes.season()).size
 }
 
 pub fn State.delete(edit self, subject: Subject) {

@@ -69,13 +69,13 @@ def random_command(session):
     anywhere = {"PREVIEW": 4, "AVERAGES": 1, "EXPLAIN": 4, "DAYLIGHT": 3, "WEATHER": 2, "FORGET": 1}
     if not session.store.site["days"]:
         anywhere["DAYLIGHT"] = 30  # With no days, nearly every commit passes, and soon no day would.
-    misplaced = dict.fromkeys("EDIT DELETE ADD REMOVE margin INHERIT COMMIT DISCARD RESUME".split(), 0.4)
+    misplaced = dict.fromkeys("EDIT DELETE ADD REMOVE margin season INHERIT COMMIT DISCARD RESUME".split(), 0.4)
     if not session.subject:
         return pick(anywhere | misplaced | {"EDIT": 30, "DELETE": 3, "COMMIT": 1, "RESUME": 1})
     in_draft = anywhere | misplaced | {"SET": 10, "light": 2, "CHECK": 3, "COMMIT": 14, "DISCARD": 5}
     in_draft |= {"RESUME": 15} if session.is_held else {"EDIT": 1}
     if session.subject[0] == "schedule":
-        return pick(in_draft | {"ADD": 8, "REMOVE": 3, "margin": 2})
+        return pick(in_draft | {"ADD": 8, "REMOVE": 3, "margin": 2, "season": 2})
     return pick(in_draft | {"INHERIT": 5})
 
 
@@ -103,6 +103,8 @@ def random_request(session):
             return "SET light {} {}".format(*sorted(rng.sample(range(900), 2)))
         case "margin":
             return f"SET margin {rng.randrange(40) / 10}"
+        case "season":
+            return "SET season " + rng.choice(["all", "{} {}".format(*sorted(rng.choices(DATES, k=2)))])
         case "INHERIT":
             overridden = session.subject and session.draft.get("overrides")
             return "INHERIT " + " ".join(usually(overridden, [(track, period, field), ("light",)]))

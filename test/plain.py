@@ -19,7 +19,7 @@ Position = namedtuple("Position", "before now start dull bright")
 
 
 def new_schedule():
-    return {"margin": 10, "light": (200, 600), "heat": [], "vent": []}
+    return {"margin": 10, "light": (200, 600), "heat": [], "vent": [], "season": None}
 
 
 def new_compartment(follows):
@@ -128,14 +128,19 @@ def conflicts(settings, days, date):
                 yield "clash", f"heat {heat.now['name']} and vent {vent.now['name']}", evidence
 
 
-def season_problems(subject, settings, days):
+def season_problems(subject, settings, days, checked):
     found = {}
-    for date in sorted(days):
+    for date in checked:
         for kind, pair, evidence in conflicts(settings, days, date):
             found.setdefault((kind, pair), {}).setdefault(date, evidence)
     for (kind, pair), dates in found.items():
         when = f"on {days_text(len(dates))} from {min(dates)} to {max(dates)}"
         yield f"{kind} {subject}: {pair} {when}; on the first, {dates[min(dates)]}"
+
+
+def checked_dates(site, kind, name):
+    season = kind == "schedule" and site[kind][name]["season"]
+    return [date for date in sorted(site["days"]) if not season or season[0] <= date <= season[1]]
 
 
 def problems(site):
@@ -155,7 +160,7 @@ def problems(site):
                 if empty := [track for track in TRACKS if not settings[track]]:
                     yield from (f"empty {kind} {name}: it has no {track} periods" for track in empty)
                 else:
-                    yield from season_problems(f"{kind} {name}", settings, site["days"])
+                    yield from season_problems(f"{kind} {name}", settings, site["days"], checked_dates(site, kind, name))
 
 
 def run_day(settings, days, date, readings):

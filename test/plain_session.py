@@ -64,6 +64,8 @@ def edit_schedule(shared, words):
             del shared[track][index_of(shared, track, name)]
         case ["SET", "margin", margin]:
             shared["margin"] = parse_value("margin", margin)
+        case ["SET", "season", *dates]:
+            shared["season"] = None if dates == ["all"] else tuple(map(parse_date, dates))
         case ["SET", "light", low, high]:
             shared["light"] = int(low), int(high)
         case ["SET", track, name, field, value]:
@@ -73,6 +75,7 @@ def edit_schedule(shared, words):
 
 
 def edit_compartment(own, shared, words):
+    need(words[:2] != ["SET", "season"], "scope only a schedule has a season")
     need(shared, f"missing there's no schedule {own['follows']}")
     match words:
         case ["SET", "light", low, high]:
@@ -103,6 +106,8 @@ def show(site, kind, name):
     for track in TRACKS:
         for period in settings[track]:
             yield f"period {track} {period['name']} " + " ".join(text(f, period[f]) for f in FIELDS)
+    if kind == "schedule" and settings["season"]:
+        yield "season {} {}".format(*settings["season"])
     if kind == "compartment":
         own = site[kind][name]
         yield f"follows {own['follows']}"
@@ -178,7 +183,7 @@ class Session:
                 kind, name = self.subject
                 is_current = store.site[kind].get(name) == self.base
                 need(is_current, "stale someone else has changed it since this draft began")
-                yield f"checked {plain.days_text(len(checked(view)['days']))}"
+                yield f"checked {plain.days_text(len(plain.checked_dates(checked(view), kind, name)))}"
                 if words == ["COMMIT"]:
                     store.site, self.subject = view, None
             case ["DISCARD"]:
