@@ -8,6 +8,7 @@ import ./schedule {
 }
 import ./setup { Setup, Subject }
 import ./site { Site, is_safe }
+import ./stage { Stage }
 import ./units { Margin }
 
 pub const max_schedules = 20
@@ -39,24 +40,27 @@ pub fn of_compartment(committed: Setup, name: Name, follows: Name?) -> Draft {
   // **Opening a compartment.** Its draft begins with all of its overrides, even if it's moving.
   spec was = committed.compartments.get(name)
   claim succeeds
-    == ((follows else was?.follows) is some(chosen) and committed.schedules.has(chosen))
+    == ((follows else was?.first().follows) is some(chosen) and committed.schedules.has(chosen))
   claim if succeeds {
     result is :compartment(subject, began_from, edited)
       and subject == name
       and identical(began_from, was)
-      and edited.follows == (follows else was?.follows)
-      and edited.light == was?.light
-      and every id: PeriodId { edited.periods.get(id) == was?.periods.get(id) }
+      and edited.first().follows == (follows else was?.first().follows)
+      and edited.first().light == was?.first().light
+      and every id: PeriodId {
+        edited.first().periods.get(id) == was?.first().periods.get(id)
+      }
   }
 
   base = copy committed.compartments.get(name)
   schedule_name = follows
-    else base?.follows
+    else base?.first().follows
     else fail Rejection(:missing, "compartment {name} is new, so name the schedule that it follows")
   if not committed.schedules.has(schedule_name) { fail no_such(:schedule(schedule_name)) }
 
-  own = base else Compartment { follows: schedule_name }
-  :compartment(name, base, Compartment { ..own, follows: schedule_name })
+  var own = base else Compartment(Stage { follows: schedule_name })
+  own.stages[:first].follows = schedule_name
+  :compartment(name, base, own)
 }
 
 // ## Editing
@@ -72,7 +76,7 @@ pub type Edit =
   | inherit_light
 
 // Whether a compartment has changed in just the one override that the edit names.
-spec fn is_only_change(change: Edit, before: Compartment, after: Compartment) -> Bool {
+spec fn is_only_change(change: Edit, before: Stage, after: Stage) -> Bool {
   light: LightRange? = match change {
     :set_light(range) => range
     :inherit_light => none
@@ -151,12 +155,12 @@ pub fn Draft.apply(edit self, change: Edit, committed: Setup) {
     self is :compartment(same_name, same_base, after)
       and same_name == name
       and identical(same_base, base)
-      and is_only_change(change, before, after)
+      and is_only_change(change, before.first(), after.first())
   }
 
   match edit self {
     :schedule(_, _, edited) => edit_schedule(edit edited, change)
-    :compartment(_, _, edited) => edit_compartment(edit edited, change, committed)
+    :compartment(_, _, edited) => edit_stage(edit edited.stages[:first], change, committed)
   }
 }
 
@@ -206,7 +210,7 @@ fn index_of(shared: Schedule, id: PeriodId) -> Size {
 
 fn no_period(id: PeriodId) -> Rejection { Rejection(:missing, "there's no period {id}") }
 
-fn edit_compartment(edit own: Compartment, change: Edit, committed: Setup) {
+fn edit_stage(edit own: Stage, change: Edit, committed: Setup) {
   // Any of its schedule's periods can be overridden, and any override can be given up.
   claim if committed.schedules.get(old own.follows) is some(followed) {
     succeeds == match change {

@@ -64,7 +64,7 @@ test "a compartment that moves to another schedule has to give up the overrides 
   moved = of_compartment(committed.setup, "north", "other")
   expect moved.commit(edit committed) fails Rejection { code: :problems, .. }
   commit_edits(edit committed, moved, [:inherit(day_heat, :temp)])
-  expect committed.setup.compartments["north"] == Compartment { follows: "other" }
+  expect committed.setup.compartments["north"] == Compartment(Stage { follows: "other" })
 }
 
 test "there's a limit on schedules and on compartments, but those that exist can still be edited" {

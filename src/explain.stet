@@ -1,7 +1,7 @@
 // Says which settings produced one minute's targets, and where each of them was set.
 import time { Date }
 import ./climate { Day }
-import ./compartment { Compartment }
+import ./stage { Stage }
 import ./preview { Step }
 import ./report
 import ./schedule { PeriodId, Schedule, Setting, Track }
@@ -11,12 +11,12 @@ import ./units { Minute, clock_text, degrees_text }
 import ./weather { Weather }
 
 // A shared schedule is explained as if it were a compartment with no overrides.
-type Sources { subject: Subject, own: Compartment }
+type Sources { subject: Subject, own: Stage }
 
 fn Sources.new(view: Setup, subject: Subject) -> Sources {
   own = match subject {
-    :schedule(name) => Compartment { follows: name }
-    :compartment(name) => view.compartments[name]
+    :schedule(name) => Stage { follows: name }
+    :compartment(name) => view.compartments[name].first()
   }
 
   Sources { subject, own }

@@ -1,7 +1,7 @@
 // Writes the lines of data in a reply. Each begins with a word in lower case that says what it is.
 import time { Date }
 import ./climate { Targets }
-import ./compartment { Compartment }
+import ./stage { Stage }
 import ./conflicts { Evidence }
 import ./daylight { Calendar, Daylight }
 import ./preview { Averages }
@@ -47,7 +47,7 @@ pub fn day(date: Date, times: Daylight) -> Text {
 
 pub fn names(view: Setup) -> List<Text> {
   schedules = view.schedules.map((name, _) => "schedule {name}")
-  compartments = view.compartments.map((name, own) => "compartment {name} {own.follows}")
+  compartments = view.compartments.map((name, own) => "compartment {name} {own.first().follows}")
   schedules.sorted() + compartments.sorted()
 }
 
@@ -71,7 +71,7 @@ pub fn settings(plan: Schedule) -> List<Text> {
   lines
 }
 
-pub fn overrides(own: Compartment) -> List<Text> {
+pub fn overrides(own: Stage) -> List<Text> {
   var lines: List<Text> = ["follows {own.follows}"]
   if own.light is some(light) { lines.push("override light {light.from} {light.to}") }
   for id, overridden in own.periods {

@@ -182,7 +182,7 @@ fn show(view: Setup, subject: Subject) -> List<Text> {
   lines = report.settings(view.plan(subject) else fail no_plan(view, subject))
   match subject {
     :schedule(_) => lines
-    :compartment(name) => lines + report.overrides(view.compartments[name])
+    :compartment(name) => lines + report.overrides(view.compartments[name].first())
   }
 }
 

@@ -27,8 +27,9 @@ pub Subject is Shown {
 pub fn Setup.plan(self, subject: Subject) -> Schedule? {
   claim if subject is :schedule(name) { result == @schedules.get(name) }
   claim if subject is :compartment(name) {
-    if @compartments.get(name) is some(own) and @schedules.get(own.follows) is some(shared) {
-      result == own.plan(shared)
+    if @compartments.get(name) is some(own)
+        and @schedules.get(own.first().follows) is some(shared) {
+      result == own.first().plan(shared)
     } else {
       result is none
     }
@@ -37,7 +38,7 @@ pub fn Setup.plan(self, subject: Subject) -> Schedule? {
   match subject {
     :schedule(name) => @schedules.get(name)
     :compartment(name) => {
-      own = try @compartments.get(name)
+      own = (try @compartments.get(name)).first()
       own.plan(try @schedules.get(own.follows))
     }
   }

@@ -2,13 +2,13 @@
 import time { Date }
 import server/store
 import ./climate { Day }
-import ./compartment { Compartment }
 import ./conflicts { Conflict, clashing_days }
 import ./daylight { Calendar }
 import ./handover
 import ./problem { Findings, Problem }
 import ./schedule { Name, Schedule, Track }
 import ./setup { Setup, Subject }
+import ./stage { Stage }
 import ./timeline { Timeline }
 import ./units { Minute, Radiation }
 
@@ -20,7 +20,7 @@ spec fn holds_all_season(plan: Schedule, calendar: Calendar) -> Bool {
   }
 }
 
-spec fn is_safe_compartment(setup: Setup, own: Compartment) -> Bool {
+spec fn is_safe_compartment(setup: Setup, own: Stage) -> Bool {
   shared = setup.schedules.get(own.follows) else return false
   overrides_apply = every id, _ in own.periods { shared.has(id) }
   overrides_apply and holds_all_season(own.plan(shared), setup.calendar)
@@ -28,7 +28,7 @@ spec fn is_safe_compartment(setup: Setup, own: Compartment) -> Bool {
 
 pub spec fn is_safe(setup: Setup) -> Bool {
   schedules_hold = every _, shared in setup.schedules { holds_all_season(shared, setup.calendar) }
-  schedules_hold and every _, own in setup.compartments { is_safe_compartment(setup, own) }
+  schedules_hold and every _, own in setup.compartments { is_safe_compartment(setup, own.first()) }
 }
 
 // **No heating while venting.** In a safe setup, every compartment has targets for every minute of
@@ -46,7 +46,7 @@ pub proof fn never_heats_while_venting(
     and setup.calendar.window(date) is some(window)
     and Day(plan, window).targets(minute, radiation).vent
       >= Day(plan, window).targets(minute, radiation).heat
-        + setup.schedules[setup.compartments[name].follows].margin
+        + setup.schedules[setup.compartments[name].first().follows].margin
 
   if setup.plan(:compartment(name)) is some(own_plan)
       and setup.calendar.window(date) is some(days) {
@@ -132,17 +132,17 @@ pub fn Site.review(self, next: Setup) -> Findings {
   for name, own in next.compartments {
     invariant if is_safe(@setup) and findings.is_empty() {
       schedules_passed and every done, each in next.compartments {
-        _rest.has(done) or is_safe_compartment(next, each)
+        _rest.has(done) or is_safe_compartment(next, each.first())
       }
     }
 
-    findings.add(:compartment(name), @compartment_problems(name, own, next))
+    findings.add(:compartment(name), @compartment_problems(name, own.first(), next))
   }
 
   findings
 }
 
-fn Site.compartment_problems(self, name: Name, own: Compartment, next: Setup) -> List<Problem> {
+fn Site.compartment_problems(self, name: Name, own: Stage, next: Setup) -> List<Problem> {
   claim if is_safe(@setup) and result.is_empty() { is_safe_compartment(next, own) }
   claim if is_safe_compartment(next, own) { result.is_empty() }
 

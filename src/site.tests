@@ -1,3 +1,4 @@
+import ./compartment { Compartment }
 import ./problem { Finding }
 import ./samples { march, step, summer, winter, winter_crop }
 import ./schedule { PeriodId }
@@ -6,11 +7,11 @@ const day_heat = PeriodId { track: :heat, name: "day" }
 
 // North overrides its daytime heating, and south overrides nothing.
 fn winter_site() -> Site {
-  var next = Setup {}, north = Compartment { follows: "crop" }, site = Site()
+  var next = Setup {}, north = Stage { follows: "crop" }, site = Site()
   north.override(day_heat, :temp(220))
   next.schedules["crop"] = winter_crop()
-  next.compartments["north"] = north
-  next.compartments["south"] = Compartment { follows: "crop" }
+  next.compartments["north"] = Compartment(north)
+  next.compartments["south"] = Compartment(Stage { follows: "crop" })
   next.calendar.days[march(1)] = winter
   expect site.adopt(next).is_empty()
   site

@@ -77,7 +77,7 @@ pub fn State.delete(edit self, subject: Subject) {
     succeeds == match subject {
       :compartment(name) => before.compartments.has(name)
       :schedule(name) => before.schedules.has(name)
-        and every _, own in before.compartments { own.follows != name }
+        and every _, own in before.compartments { own.first().follows != name }
     }
   }
 

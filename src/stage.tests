@@ -3,7 +3,7 @@ import ./samples { winter_crop }
 const day_heat = PeriodId { track: :heat, name: "day" }
 
 test "an override hides one setting of one period, and the rest follow the schedule" {
-  var north = Compartment { follows: "crop" }, shared = winter_crop()
+  var north = Stage { follows: "crop" }, shared = winter_crop()
   north.override(day_heat, :temp(190))
   shared.heat[0].temp = 210
   shared.heat[0].ramp = 30
@@ -14,15 +14,15 @@ test "an override hides one setting of one period, and the rest follow the sched
 }
 
 test "inheriting every setting undoes any overrides" (settings: List<Setting>) {
-  var north = Compartment { follows: "crop" }
+  var north = Stage { follows: "crop" }
   for setting in settings { north.override(day_heat, setting) }
   for field in Field.all { north.inherit(day_heat, field) }
 
-  expect north == Compartment { follows: "crop" }
+  expect north == Stage { follows: "crop" }
 }
 
 test "inheriting one setting leaves the others" {
-  var north = Compartment { follows: "crop" }
+  var north = Stage { follows: "crop" }
   north.override(day_heat, :temp(190))
   north.override(day_heat, :boost(5))
   north.inherit(day_heat, :temp)
@@ -30,7 +30,7 @@ test "inheriting one setting leaves the others" {
 }
 
 test "an override is an orphan if only the other track has its period" {
-  var north = Compartment { follows: "crop" }, shared = winter_crop()
+  var north = Stage { follows: "crop" }, shared = winter_crop()
   north.override(day_heat, :temp(190))
   expect north.orphans(shared).is_empty()
 
