@@ -31,8 +31,10 @@ pub spec fn are_in_order(periods: [Period], window: Window) -> Bool {
   }
 
   within_the_day
-    and 1_440 + first.start.on(window.today) - last.start.on(window.before) >= max(last.ramp, 1)
-    and 1_440 + first.start.on(window.after) - last.start.on(window.today) >= max(last.ramp, 1)
+    and 1_440 + first.start.on(window.today) - last.start.on(window.daylight(-1))
+      >= max(last.ramp, 1)
+    and 1_440 + first.start.on(window.daylight(1)) - last.start.on(window.today)
+      >= max(last.ramp, 1)
 }
 
 pub spec fn is_sound(plan: Schedule, window: Window) -> Bool {
@@ -163,8 +165,8 @@ fn bad_handovers(track: Track, periods: [Period], window: Window) -> List<Incide
     )
   }
 
-  yesterday = last.start.on(window.before) - minutes_per_day
-  tomorrow = first.start.on(window.after) + minutes_per_day
+  yesterday = last.start.on(window.daylight(-1)) - minutes_per_day
+  tomorrow = first.start.on(window.daylight(1)) + minutes_per_day
   check_handover(edit found, track, last, yesterday, first, first.start.on(window.today))
   check_handover(edit found, track, last, last.start.on(window.today), first, tomorrow)
   found

@@ -6,9 +6,28 @@ pub data Daylight { sunrise: Minute, sunset: Minute } where sunrise < sunset
 
 pub fn Daylight.is_sun_up(self, minute: Minute) -> Bool { @sunrise <= minute < @sunset }
 
+pub type DayOffset = Int where -3 <= it <= 1  // 0 is today, and -1 is yesterday.
+
 // A period can start on the other side of midnight from the sunrise or sunset that it's tied to, so
-// a day's targets depend on the daylight of the days around it.
-pub data Window { two_before: Daylight, before: Daylight, today: Daylight, after: Daylight }
+// a day's targets depend on the days around it. Those that haven't been supplied are none.
+pub data Window {
+  date: Date,
+  three_before: Daylight? = none,
+  two_before: Daylight? = none,
+  before: Daylight? = none,
+  today: Daylight,
+  after: Daylight? = none,
+}
+
+// Where the supplied days end, the last one repeats.
+pub fn Window.daylight(self, day: DayOffset) -> Daylight {
+  if day == 0 { return @today }
+  if day == 1 { return @after else @today }
+  before = @before else return @today
+  if day == -1 { return before }
+  two_before = @two_before else return before
+  if day == -2 { two_before } else { @three_before else two_before }
+}
 
 pub data DateRange { first: Date, last: Date } where first <= last
 
@@ -40,26 +59,37 @@ spec fn Calendar.supplied(self, date: Date, days_later: Int) -> Daylight? {
   @days.entry_list().first_where(day => time.days_between(date, day.key) == days_later)?.value
 }
 
-// Returns none if the date hasn't been supplied. Where the supplied days end, the last one repeats.
+// Returns none if the date hasn't been supplied.
 pub fn Calendar.window(self, date: Date) -> Window? {
   claim result?.today == @days.get(date)
   claim if result is some(found) {
-    found.after == (@supplied(date, 1) else found.today)
-      and found.before == (@supplied(date, -1) else found.today)
-      and found.two_before
-        == if @supplied(date, -1) is none {
-          found.today
-        } else {
-          @supplied(date, -2) else found.before
-        }
+    found.date == date
+      and found.daylight(1) == (@supplied(date, 1) else found.today)
+      and found.daylight(0) == found.today
+      and found.daylight(-1) == (@supplied(date, -1) else found.today)
+      and every day in -3..=-2 {
+        is_unbroken = @supplied(date, -1) is not none and @supplied(date, -2) is not none
+        found.daylight(day)
+          == if is_unbroken and @supplied(date, day) is some(times) {
+            times
+          } else {
+            found.daylight(day + 1)
+          }
+      }
   }
 
-  today = try @days.get(date)
-  after = @near(date, 1) else today
-  before = @near(date, -1) else return Window { two_before: today, before: today, today, after }
-  Window { two_before: @near(date, -2) else before, before, today, after }
+  Window {
+    date,
+    three_before: @near(date, -3),
+    two_before: @near(date, -2),
+    before: @near(date, -1),
+    today: try @days.get(date),
+    after: @near(date, 1),
+  }
 }
 
 fn Calendar.near(self, date: Date, days_later: Int) -> Daylight? {
+  claim result == @supplied(date, days_later)
+
   @days.get(try date.plus_days(days_later))
 }

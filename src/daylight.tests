@@ -4,12 +4,14 @@ import ./samples { march }
 fn window_days(supplied: [Minute], day: Int) -> List<Int> {
   days = Map.of(supplied, each => (march(each), Daylight { sunrise: each, sunset: 1_000 }))
   window = Calendar { days }.window(march(day)) else return []
-  [window.two_before.sunrise, window.before.sunrise, window.today.sunrise, window.after.sunrise]
+  List.filled_by(5, i => window.daylight(i - 3).sunrise)
 }
 
 test "a window has the days around it, and repeats the last one where they end" {
-  expect window_days([1, 2, 3, 4, 5], 3) == [1, 2, 3, 4]
-  expect window_days([2, 3], 3) == [2, 2, 3, 3]
-  expect window_days([1, 3, 4], 3) == [3, 3, 3, 4]
+  expect window_days([1, 2, 3, 4, 5], 4) == [1, 2, 3, 4, 5]
+  expect window_days([1, 3, 4], 4) == [3, 3, 3, 4, 4]
+  expect window_days([1, 2, 3, 4, 5], 3) == [1, 1, 2, 3, 4]
+  expect window_days([2, 3], 3) == [2, 2, 2, 3, 3]
+  expect window_days([1, 3, 4], 3) == [3, 3, 3, 3, 4]
   expect window_days([1, 2, 4], 3) == []
 }

@@ -78,9 +78,9 @@ pub proof fn agrees_with_preview(
   require row * step < 1_440
   claim if preview.plan_of(view, subject) returns plan
       and preview.windows_of(view, first, last) returns windows
-      and windows.get(day) is some((date, window))
-      and preview.lines(date, Day(plan, window), record, step) returns rows
-      and minute(view, subject, date, row * step, record) returns explanation {
+      and windows.get(day) is some(window)
+      and preview.lines(window.date, Day(plan, window), record, step) returns rows
+      and minute(view, subject, window.date, row * step, record) returns explanation {
     explanation.last() == rows[row]
   }
 }

@@ -39,14 +39,14 @@ pub proof fn hands_over_cleanly(
 
 spec fn are_in_order_throughout(periods: [Period], window: Window) -> Bool {
   last = periods.last() else return true
-  within_days = every day in -2..=1 {
+  within_days = every day in -3..=1 {
     every i in 1..periods.size {
       start_of(periods[i], window, day) - start_of(periods[i - 1], window, day)
         >= max(periods[i - 1].ramp, 1)
     }
   }
 
-  within_days and every day in -1..=1 {
+  within_days and every day in -2..=1 {
     start_of(periods[0], window, day) - start_of(last, window, day - 1) >= max(last.ramp, 1)
   }
 }
@@ -78,7 +78,7 @@ proof fn window_is_in_order(periods: [Period], calendar: Calendar, date: Date, w
 
 proof fn starts_rise(periods: [Period], window: Window, day: Int, i: Int, later_day: Int, j: Int) {
   require are_in_order_throughout(periods, window)
-  require -2 <= day <= later_day <= 1, 0 <= i < periods.size, 0 <= j < periods.size
+  require -3 <= day <= later_day <= 1, 0 <= i < periods.size, 0 <= j < periods.size
   require day < later_day or i < j
   claim start_of(periods[i], window, day) < start_of(periods[j], window, later_day)
   decreases (later_day + 2, j)

@@ -27,17 +27,17 @@ pub fn window_of(view: Setup, date: Date) -> Window {
 }
 
 // Fails unless every day has been supplied, so that a stream never stops partway for that.
-pub fn windows_of(view: Setup, first: Date, last: Date) -> List<(Date, Window)> {
+pub fn windows_of(view: Setup, first: Date, last: Date) -> List<Window> {
   claim if succeeds {
-    result.size == max(time.days_between(first, last) + 1, 0) and every i, day in result {
-      day.0 == first.plus_days(i) and day.1 == view.calendar.window(day.0)
+    result.size == max(time.days_between(first, last) + 1, 0) and every i, window in result {
+      window.date == first.plus_days(i) and window == view.calendar.window(window.date)
     }
   }
 
-  var windows = List<(Date, Window)>()
+  var windows = List<Window>()
   for days_later in 0..=time.days_between(first, last) {
     date = first.plus_days(days_later) else panic("it's no later than `last`")
-    windows.push((date, window_of(view, date)))
+    windows.push(window_of(view, date))
   }
 
   windows

@@ -9,9 +9,7 @@ pub const summer = Daylight { sunrise: 5 * 60, sunset: 21 * 60 }
 
 pub fn march(day: Int) -> Date { Date.of(2027, 3, day) else panic("March has that day") }
 
-pub fn every_day(today: Daylight) -> Window {
-  Window { two_before: today, before: today, today, after: today }
-}
+pub fn every_day(today: Daylight) -> Window { Window { date: march(10), today } }
 
 pub fn step(name: Name, start: Start, temp: Temperature) -> Period {
   Period { name, start, ramp: 0, temp, boost: 0 }

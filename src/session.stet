@@ -200,8 +200,8 @@ fn Session.stream(
     (preview.plan_of(view, subject), preview.windows_of(view, dates.first, dates.last))
   }
 
-  for (date, window) in windows {
-    record = database.state().weather_on(date)
-    send_lines(edit connection, preview.lines(date, Day(plan, window), record, step))
+  for window in windows {
+    record = database.state().weather_on(window.date)
+    send_lines(edit connection, preview.lines(window.date, Day(plan, window), record, step))
   }
 }

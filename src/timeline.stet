@@ -1,15 +1,13 @@
 // Places a list of periods on one day, and finds where the target stands at each minute.
-import ./daylight { Daylight, Window }
+import ./daylight { DayOffset, Window }
 import ./schedule { Period, Ramp }
 import ./units { Minute, Target, minutes_per_day }
 
 // A target in dull weather, and in fully bright weather.
 pub data Level { dull: Target, bright: Target }
 
-pub type DayOffset = Int where -2 <= it <= 1  // 0 is today, and -1 is yesterday.
-
 // Minutes since today's midnight, for a time that's in or near a Window.
-pub type WindowTime = Int where -3 * minutes_per_day <= it <= 3 * minutes_per_day
+pub type WindowTime = Int where -4 * minutes_per_day <= it <= 3 * minutes_per_day
 
 // One period's turn on one day.
 pub data Stint {
@@ -21,14 +19,8 @@ pub data Stint {
 }
 
 // When a period starts on one of a window's days, in minutes since today's midnight.
-pub spec fn start_of(period: Period, window: Window, day: Int) -> Int {
-  times = match day {
-    -2 => window.two_before
-    -1 => window.before
-    0 => window.today
-    else => window.after
-  }
-
+pub spec fn start_of(period: Period, window: Window, day: DayOffset) -> Int {
+  times = window.daylight(day)
   1_440 * day + match period.start {
     :clock(minute) => minute
     :sunrise(offset) => times.sunrise + offset
@@ -48,7 +40,7 @@ pub spec fn Stint.is_turn_of(self, periods: [Period], window: Window) -> Bool {
 // Whether these are the periods' turns, each once, with every one that starts before today ends.
 spec fn are_turns_of(stints: [Stint], periods: [Period], window: Window) -> Bool {
   are_real = every stint in stints { stint.is_turn_of(periods, window) }
-  are_real and stints.all_distinct(stint => (stint.day, stint.period)) and every day in -2..=1 {
+  are_real and stints.all_distinct(stint => (stint.day, stint.period)) and every day in -3..=1 {
     every index, period in periods {
       start_of(period, window, day) >= 1_440
         or any stint in stints { stint.day == day and stint.period == index }
@@ -61,13 +53,15 @@ fn stints(periods: [Period], window: Window) -> List<Stint> {
   claim if periods.size > 0 { result.size > 0 and result[0].start <= 0 }
   claim are_turns_of(result, periods, window)
 
-  stints_on(periods, -2, window.two_before)
-    + stints_on(periods, -1, window.before)
-    + stints_on(periods, 0, window.today)
-    + stints_on(periods, 1, window.after)
+  stints_on(periods, window, -3)
+    + stints_on(periods, window, -2)
+    + stints_on(periods, window, -1)
+    + stints_on(periods, window, 0)
+    + stints_on(periods, window, 1)
 }
 
-fn stints_on(periods: [Period], day: DayOffset, daylight: Daylight) -> List<Stint> {
+fn stints_on(periods: [Period], window: Window, day: DayOffset) -> List<Stint> {
+  daylight = window.daylight(day)
   List.filled_by(periods.size, index => {
     period = periods[index]
     Stint {
@@ -130,7 +124,7 @@ pub fn Timeline.position(self, minute: Minute) -> Position {
 
 // Whether this is where the periods' settings put a minute.
 pub spec fn Position.is_right_for(self, periods: [Period], window: Window, minute: Minute) -> Bool {
-  are_the_latest = every day in -2..=1 {
+  are_the_latest = every day in -3..=1 {
     every index, period in periods {
       (day == @current.day and index == @current.period)
         or not (@previous.start < start_of(period, window, day) <= minute)

@@ -1,3 +1,4 @@
+import ./daylight { Daylight }
 import ./samples { every_day }
 import ./schedule { Offset, Start }
 import ./units { Temperature }
@@ -24,12 +25,14 @@ test "a ramp runs from the period's start, and the last period holds through mid
 test "a ramp that crosses midnight follows yesterday's sunset" {
   periods = [period(:sunrise(0), 0, 200), period(:sunset(60), 240, 160)]
   window = Window { ..every_day(six_to_six), before: Daylight { sunrise: 300, sunset: 22 * 60 } }
+
   expect targets_at(periods, window, ["00:00", "02:00", "03:00"]) == [190, 170, 160]
 }
 
 test "tomorrow's period can start tonight" {
   periods = [period(:sunrise(-300), 0, 200), period(:clock(12 * 60), 0, 160)]
   window = Window { ..every_day(six_to_six), after: Daylight { sunrise: 4 * 60, sunset: 1_200 } }
+
   expect targets_at(periods, window, ["22:59", "23:00"]) == [160, 200]
 }
 
