@@ -1,6 +1,7 @@
 // Works out one day's heating and venting targets, and whether they could work against each other.
 import ./daylight { Daylight, Window }
-import ./schedule { LightRange, Schedule }
+import ./plan { Place, Plan }
+import ./schedule { LightRange }
 import ./timeline { Level, Timeline, is_part_way }
 import ./units { Margin, Minute, Radiation, Target, minutes_per_day }
 
@@ -8,7 +9,7 @@ pub type Percent = Int where 0 <= it <= 100
 
 pub data Targets { heat: Target, vent: Target }
 
-// A schedule, placed on one day.
+// A plan, placed on one day.
 pub data Day {
   heat: Timeline,
   vent: Timeline,
@@ -17,20 +18,25 @@ pub data Day {
   margin: Margin,
 }
 
-pub fn Day.new(plan: Schedule, window: Window) -> Day {
+pub fn Day.new(plan: Plan, window: Window) -> Day {
   proved require plan.is_complete()
   claim never panics
-  claim result.margin == plan.margin
-    and result.light == plan.light
-    and result.daylight == window.today
-  claim result.heat == Timeline(plan.heat, window) and result.vent == Timeline(plan.vent, window)
 
+  // A minute's margin and light range come from its own date's stage, whichever periods are in
+  // force.
+  claim result.margin == plan.on(window.date).margin
+    and result.light == plan.on(window.date).light
+    and result.daylight == window.today
+  claim result.heat == Timeline(plan, :heat, window)
+    and result.vent == Timeline(plan, :vent, window)
+
+  settings = plan.on(window.date)
   Day {
-    heat: Timeline(plan.heat, window),
-    vent: Timeline(plan.vent, window),
+    heat: Timeline(plan, :heat, window),
+    vent: Timeline(plan, :vent, window),
     daylight: window.today,
-    light: plan.light,
-    margin: plan.margin,
+    light: settings.light,
+    margin: settings.margin,
   }
 }
 
@@ -84,13 +90,13 @@ pub spec fn Day.keeps_margin(self) -> Bool {
   }
 }
 
-// The heating and the venting period that are in force, by their positions in their lists.
-pub spec fn Day.pair_at(self, minute: Minute) -> (Size, Size) {
-  (@heat.position(minute).current.period, @vent.position(minute).current.period)
+// The heating and the venting period that are in force.
+pub spec fn Day.pair_at(self, minute: Minute) -> (Place, Place) {
+  (@heat.position(minute).current.place, @vent.position(minute).current.place)
 }
 
 // A minute and a radiation at which venting is below heating plus the margin.
-pub data Clash { minute: Minute, radiation: Radiation, pair: (Size, Size) }
+pub data Clash { minute: Minute, radiation: Radiation, pair: (Place, Place) }
 
 // Returns the first clash of each pair of periods, earliest first.
 pub fn Day.clashes(self) -> List<Clash> {
@@ -136,7 +142,7 @@ fn Day.clash_at(self, minute: Minute) -> Clash? {
 
   (heating, venting) = (@heat.position(minute), @vent.position(minute))
   (heat, vent) = (heating.level(), venting.level())
-  pair = (heating.current.period, venting.current.period)
+  pair = (heating.current.place, venting.current.place)
   if vent.dull < heat.dull + @margin { return Clash { minute, radiation: 0, pair } }
   if @daylight.is_sun_up(minute) and vent.bright < heat.bright + @margin {
     return Clash { minute, radiation: @light.to, pair }

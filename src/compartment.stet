@@ -1,5 +1,7 @@
 // A compartment's crop, in stages. Each applies from its date until the next stage's.
 import server/store
+import ./plan { Plan, StagePlan }
+import ./schedule { Name, Schedule }
 import ./stage { Stage, StageId }
 
 pub data Compartment { stages: Map<StageId, Stage> } where stages.has(:first)
@@ -16,3 +18,20 @@ pub fn Compartment.new(take first: Stage) -> Compartment {
 }
 
 pub fn Compartment.first(self) -> read Stage { @stages[:first] }
+
+// Returns them in order of their dates.
+pub fn Compartment.stage_ids(self) -> List<StageId> {
+  @stages.keys().sorted_by(id => id.first_day())
+}
+
+// Returns none if any stage's schedule is missing.
+pub fn Compartment.plan(self, schedules: Map<Name, Schedule>) -> Plan? {
+  if @stages.any((_, own) => not schedules.has(own.follows)) { return none }
+
+  Plan {
+    stages: @stage_ids().map(id => {
+      own = @stages[id]
+      StagePlan { id, settings: own.plan(schedules[own.follows]) }
+    }),
+  }
+}

@@ -1,9 +1,10 @@
-// Finds the periods of a plan that swap order or work against each other. A plan is a shared
-// schedule, or one with a compartment's overrides laid over it.
+// Finds the periods of a plan that swap order or work against each other.
 import time { Date }
 import ./climate { Clash, Day, Targets }
-import ./daylight { Calendar, Window }
-import ./schedule { Period, PeriodId, Schedule, Track }
+import ./daylight { Calendar, DayOffset, Window }
+import ./plan { Plan, StagePeriod }
+import ./schedule { Track }
+import ./timeline { Stint, periods_on, start_of, stints_on }
 import ./units { Minute, Radiation, minutes_per_day }
 
 pub type Kind =
@@ -11,7 +12,7 @@ pub type Kind =
   | overlap  // The second period starts before the first one's ramp ends.
   | clash    // The first heats to within the margin of where the second vents.
 
-pub data Conflict { kind: Kind, first: PeriodId, second: PeriodId }
+pub data Conflict { kind: Kind, first: StagePeriod, second: StagePeriod }
 
 // These times are in minutes since the day's midnight, and may fall outside the day.
 pub type Evidence =
@@ -20,32 +21,40 @@ pub type Evidence =
 
 // ## What a sound day is
 
-// Each period starts after the one that's listed before it, and not before that one's ramp ends.
-// The same goes across both midnights, where the first period follows the last.
-pub spec fn are_in_order(periods: [Period], window: Window) -> Bool {
-  first = periods.first() else return true
-  last = periods.last() else return true
-  within_the_day = every i in 1..periods.size {
-    periods[i].start.on(window.today) - periods[i - 1].start.on(window.today)
+// Each of a day's periods starts after the one that's listed before it, and not before that one's
+// ramp ends.
+pub spec fn is_day_in_order(plan: Plan, track: Track, window: Window, day: DayOffset) -> Bool {
+  periods = periods_on(plan, track, window, day)
+  every i in 1..periods.size {
+    start_of(periods[i], window, day) - start_of(periods[i - 1], window, day)
       >= max(periods[i - 1].ramp, 1)
   }
-
-  within_the_day
-    and 1_440 + first.start.on(window.today) - last.start.on(window.daylight(-1))
-      >= max(last.ramp, 1)
-    and 1_440 + first.start.on(window.daylight(1)) - last.start.on(window.today)
-      >= max(last.ramp, 1)
 }
 
-pub spec fn is_sound(plan: Schedule, window: Window) -> Bool {
+// The same goes for a day's first period and the last of the day before, which may be another
+// stage's.
+pub spec fn follows_day_before(plan: Plan, track: Track, window: Window, day: DayOffset) -> Bool {
+  day_before = DayOffset.of(day - 1) else return true
+  last = periods_on(plan, track, window, day_before).last() else return true
+  first = periods_on(plan, track, window, day).first() else return true
+  start_of(first, window, day) - start_of(last, window, day_before) >= max(last.ramp, 1)
+}
+
+pub spec fn are_in_order(plan: Plan, track: Track, window: Window) -> Bool {
+  is_day_in_order(plan, track, window, 0)
+    and follows_day_before(plan, track, window, 0)
+    and follows_day_before(plan, track, window, 1)
+}
+
+pub spec fn is_sound(plan: Plan, window: Window) -> Bool {
   opaque
   plan.is_complete()
-    and are_in_order(plan.heat, window)
-    and are_in_order(plan.vent, window)
+    and are_in_order(plan, :heat, window)
+    and are_in_order(plan, :vent, window)
     and Day(plan, window).keeps_margin()
 }
 
-pub spec fn is_sound_on(plan: Schedule, calendar: Calendar, date: Date) -> Bool {
+pub spec fn is_sound_on(plan: Plan, calendar: Calendar, date: Date) -> Bool {
   window = calendar.window(date) else return true
   is_sound(plan, window)
 }
@@ -53,17 +62,18 @@ pub spec fn is_sound_on(plan: Schedule, calendar: Calendar, date: Date) -> Bool 
 // ## When two periods clash
 
 // Whether they're both in force at a minute when some weather would break the margin.
-spec fn clashes_at(pair: Conflict, plan: Schedule, window: Window, minute: Minute) -> Bool {
+spec fn clashes_at(pair: Conflict, plan: Plan, window: Window, minute: Minute) -> Bool {
   if not plan.is_complete() { return false }
   day = Day(plan, window)
-  heating = plan.heat.get(day.heat.position(minute).current.period) else return false
-  venting = plan.vent.get(day.vent.position(minute).current.period) else return false
-  pair.first == PeriodId { track: :heat, name: heating.name }
-    and pair.second == PeriodId { track: :vent, name: venting.name }
+  (heating, venting) = day.pair_at(minute)
+  plan.has_period_at(:heat, heating)
+    and plan.has_period_at(:vent, venting)
+    and pair.first == plan.name_at(:heat, heating)
+    and pair.second == plan.name_at(:vent, venting)
     and any radiation: Radiation? { not day.keeps_margin_at(minute, radiation) }
 }
 
-spec fn clashes_in(pair: Conflict, plan: Schedule, window: Window) -> Bool {
+spec fn clashes_in(pair: Conflict, plan: Plan, window: Window) -> Bool {
   opaque
 
   claim if result { plan.is_complete() and not is_sound(plan, window) }
@@ -71,22 +81,17 @@ spec fn clashes_in(pair: Conflict, plan: Schedule, window: Window) -> Bool {
   any minute in 0..minutes_per_day { clashes_at(pair, plan, window, minute) }
 }
 
-spec fn clashes_on(pair: Conflict, plan: Schedule, calendar: Calendar, date: Date) -> Bool {
+spec fn clashes_on(pair: Conflict, plan: Plan, calendar: Calendar, date: Date) -> Bool {
   window = calendar.window(date) else return false
   clashes_in(pair, plan, window)
 }
 
-pub spec fn clashing_days(
-  pair: Conflict,
-  plan: Schedule,
-  calendar: Calendar,
-  dates: [Date],
-) -> [Date] {
+pub spec fn clashing_days(pair: Conflict, plan: Plan, calendar: Calendar, dates: [Date]) -> [Date] {
   dates.filter(date => clashes_on(pair, plan, calendar, date))
 }
 
 pub proof fn sound_days_can_be_skipped(
-  plan: Schedule,
+  plan: Plan,
   calendar: Calendar,
   dates: [Date],
   is_checked: fn(Date) -> Bool,
@@ -115,19 +120,17 @@ spec fn includes(incidents: [Incident], conflict: Conflict) -> Bool {
   any incident in incidents { incident.conflict == conflict }
 }
 
-fn incidents_on(plan: Schedule, window: Window) -> List<Incident> {
+fn incidents_on(plan: Plan, window: Window) -> List<Incident> {
   proved require plan.is_complete()
   claim result.is_empty() == is_sound(plan, window)
   claim every pair: Conflict {
     if pair.kind == :clash { includes(result, pair) == clashes_in(pair, plan, window) }
   }
 
-  bad_handovers(:heat, plan.heat, window)
-    + bad_handovers(:vent, plan.vent, window)
-    + clashes(plan, window)
+  bad_handovers(plan, :heat, window) + bad_handovers(plan, :vent, window) + clashes(plan, window)
 }
 
-fn clashes(plan: Schedule, window: Window) -> List<Incident> {
+fn clashes(plan: Plan, window: Window) -> List<Incident> {
   proved require plan.is_complete()
   claim result.is_empty() == Day(plan, window).keeps_margin()
   claim every pair: Conflict {
@@ -138,58 +141,44 @@ fn clashes(plan: Schedule, window: Window) -> List<Incident> {
   day.clashes().map(clash => Incident {
     conflict: Conflict {
       kind: :clash,
-      first: PeriodId { track: :heat, name: plan.heat[clash.pair.0].name },
-      second: PeriodId { track: :vent, name: plan.vent[clash.pair.1].name },
+      first: plan.name_at(:heat, clash.pair.0),
+      second: plan.name_at(:vent, clash.pair.1),
     },
     evidence: :targets(clash, day.targets(clash.minute, clash.radiation)),
   })
 }
 
 // Tests the handover to each of today's periods, and to the first of tomorrow's.
-fn bad_handovers(track: Track, periods: [Period], window: Window) -> List<Incident> {
-  proved require periods.size > 0
-  claim result.is_empty() == are_in_order(periods, window)
+fn bad_handovers(plan: Plan, track: Track, window: Window) -> List<Incident> {
+  proved require plan.is_complete()
+  claim result.is_empty() == are_in_order(plan, track, window)
   claim every incident in result { incident.conflict.kind != :clash }
 
-  (first, last) = (periods[0], periods[periods.size - 1])
+  yesterday = stints_on(plan, track, window, -1)
+  today = stints_on(plan, track, window, 0)
+  tomorrow = stints_on(plan, track, window, 1)
+
   var found = List<Incident>()
-  for i in 1..periods.size {
-    (from, to) = (periods[i - 1], periods[i])
-    check_handover(
-      edit found,
-      track,
-      from,
-      from.start.on(window.today),
-      to,
-      to.start.on(window.today),
-    )
+  for i in 1..today.size {
+    check_handover(edit found, plan, track, today[i - 1], today[i])
   }
 
-  yesterday = last.start.on(window.daylight(-1)) - minutes_per_day
-  tomorrow = first.start.on(window.daylight(1)) + minutes_per_day
-  check_handover(edit found, track, last, yesterday, first, first.start.on(window.today))
-  check_handover(edit found, track, last, last.start.on(window.today), first, tomorrow)
+  check_handover(edit found, plan, track, yesterday[yesterday.size - 1], today[0])
+  check_handover(edit found, plan, track, today[today.size - 1], tomorrow[0])
   found
 }
 
-fn check_handover(
-  edit found: List<Incident>,
-  track: Track,
-  from: Period,
-  from_start: Int,
-  to: Period,
-  to_start: Int,
-) {
-  ramp_end = from_start + from.ramp
-  if to_start > from_start and to_start >= ramp_end { return }
+fn check_handover(edit found: List<Incident>, plan: Plan, track: Track, from: Stint, to: Stint) {
+  ramp_end = from.start + from.ramp
+  if to.start > from.start and to.start >= ramp_end { return }
 
   found.push(Incident {
     conflict: Conflict {
-      kind: if to_start <= from_start { :swap } else { :overlap },
-      first: PeriodId { track, name: from.name },
-      second: PeriodId { track, name: to.name },
+      kind: if to.start <= from.start { :swap } else { :overlap },
+      first: plan.name_at(track, from.place),
+      second: plan.name_at(track, to.place),
     },
-    evidence: :times(from_start, ramp_end, to_start),
+    evidence: :times(from.start, ramp_end, to.start),
   })
 }
 
@@ -203,7 +192,7 @@ pub spec fn are_on(seen: Occurrences?, days: [Date]) -> Bool {
 }
 
 // Checks a plan on these dates, which should be in order.
-pub fn find(plan: Schedule, calendar: Calendar, dates: [Date]) -> Map<Conflict, Occurrences> {
+pub fn find(plan: Plan, calendar: Calendar, dates: [Date]) -> Map<Conflict, Occurrences> {
   proved require plan.is_complete()
   proved require dates.all_distinct(date => date)
   claim result.is_empty() == every date in dates { is_sound_on(plan, calendar, date) }

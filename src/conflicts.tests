@@ -1,12 +1,17 @@
 import ./daylight { Daylight }
-import ./samples { march, step, summer, winter, winter_crop }
+import ./samples { march, staged, step, summer, winter, winter_crop }
+import ./schedule { Period, Schedule }
 
 // Checks days that begin on 1 March.
-fn conflicts_on(plan: Schedule, season: [Daylight]) -> List<Text> {
+fn conflicts_on(
+  plan: Schedule,
+  season: [Daylight],
+  later: List<(Int, Schedule)> = [],
+) -> List<Text> {
   var calendar = Calendar {}
   for index, daylight in season { calendar.days[march(index + 1)] = daylight }
 
-  find(plan, calendar, calendar.days.keys()).map((conflict, seen) => {
+  find(staged(plan, later), calendar, calendar.days.keys()).map((conflict, seen) => {
     "{conflict.kind.name} {conflict.first}, {conflict.second}: {seen.days} from {seen.first.day} to {seen.last.day}"
   })
 }
@@ -52,4 +57,24 @@ test "venting periods are checked for order too" {
   var plan = heating([step("all", :clock(0), 100)])
   plan.vent.push(step("night", :sunrise(-600), 400))
   expect conflicts_on(plan, [winter]) == ["swap vent all, vent night: 1 from 1 to 1"]
+}
+
+test "each stage's periods have their own conflicts" {
+  expect conflicts_on(winter_crop(), [summer, summer, summer, summer], [(3, winter_crop())]) == [
+    "clash heat day, vent night: 2 from 1 to 2",
+    "clash heat day@2027-03-03, vent night: 1 from 3 to 3",
+    "clash heat day@2027-03-03, vent night@2027-03-03: 1 from 4 to 4",
+  ]
+}
+
+test "the old stage's last ramp has to end before the new stage's first period, supplied or not" {
+  var before = heating([step("day", :clock(9 * 60), 200), step("night", :clock(22 * 60), 160)])
+  after = heating([step("all", :clock(6 * 60), 180)])
+  before.heat[1].ramp = 480
+  expect conflicts_on(before, [winter, winter], [(2, after)]) == []
+  before.heat[1].ramp = 481
+  for (day, days) in [(1, "1 from 1 to 1"), (2, "2 from 1 to 2"), (3, "1 from 2 to 2")] {
+    expect conflicts_on(before, [winter, winter], [(day, after)])
+      == ["overlap heat night, heat all@{march(day)}: {days}"]
+  }
 }

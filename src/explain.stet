@@ -1,22 +1,23 @@
 // Says which settings produced one minute's targets, and where each of them was set.
 import time { Date }
 import ./climate { Day }
-import ./stage { Stage }
+import ./stage { Stage, StageId }
+import ./plan { Plan, StagePeriod }
 import ./preview { Step }
 import ./report
-import ./schedule { PeriodId, Schedule, Setting, Track }
+import ./schedule { Setting, Track }
 import ./setup { Setup, Subject }
 import ./timeline { Position }
 import ./units { Minute, clock_text, degrees_text }
 import ./weather { Weather }
 
-// A shared schedule is explained as if it were a compartment with no overrides.
+// One stage's settings. A shared schedule is explained as if it were a stage with no overrides.
 type Sources { subject: Subject, own: Stage }
 
-fn Sources.new(view: Setup, subject: Subject) -> Sources {
+fn Sources.new(view: Setup, subject: Subject, id: StageId) -> Sources {
   own = match subject {
     :schedule(name) => Stage { follows: name }
-    :compartment(name) => view.compartments[name].first()
+    :compartment(name) => view.compartments[name].stages[id]
   }
 
   Sources { subject, own }
@@ -26,9 +27,9 @@ fn Sources.source(self, is_overridden: Bool) -> Subject {
   if is_overridden { @subject } else { :schedule(@own.follows) }
 }
 
-fn Sources.setting_line(self, id: PeriodId, setting: Setting) -> Text {
-  source = @source(@own.overrides(id).settings().has(setting))
-  "setting {id} {report.setting_text(setting)} from {source}"
+fn Sources.setting_line(self, period: StagePeriod, setting: Setting) -> Text {
+  source = @source(@own.overrides(period.id).settings().has(setting))
+  "setting {period} {report.setting_text(setting)} from {source}"
 }
 
 pub fn minute(
@@ -47,20 +48,20 @@ pub fn minute(
 
   plan = preview.plan_of(view, subject)
   day = Day(plan, preview.window_of(view, date))
-  sources = Sources(view, subject)
+  sources = Sources(view, subject, plan.stages[plan.stage_on(date)].id)
   radiation = record.radiation_at(at)
 
   light_source = sources.source(sources.own.light is not none)
   sun = if day.daylight.is_sun_up(at) { "up" } else { "down" }
   weather_lines: List<Text> = [
     report.day(date, day.daylight),
-    "setting light {plan.light.from} {plan.light.to} from {light_source}",
+    "setting light {day.light.from} {day.light.to} from {light_source}",
     "brightness {day.brightness(at, radiation)}% with the sun {sun}",
   ]
 
   weather_lines
-    + track_lines(:heat, plan, day.heat.position(at), sources)
-    + track_lines(:vent, plan, day.vent.position(at), sources)
+    + track_lines(view, subject, plan, :heat, day.heat.position(at))
+    + track_lines(view, subject, plan, :vent, day.vent.position(at))
     + [report.target(date, at, day.targets(at, radiation), radiation)]
 }
 
@@ -85,9 +86,16 @@ pub proof fn agrees_with_preview(
   }
 }
 
-fn track_lines(track: Track, plan: Schedule, position: Position, sources: Sources) -> List<Text> {
-  period = plan.periods(track)[position.current.period]
-  id = PeriodId { track, name: period.name }
+fn track_lines(
+  view: Setup,
+  subject: Subject,
+  plan: Plan,
+  track: Track,
+  position: Position,
+) -> List<Text> {
+  period = plan.period_at(track, position.current.place)
+  id = plan.name_at(track, position.current.place)
+  sources = Sources(view, subject, id.stage)
   var lines: List<Text> = [
     "active {id} since {report.time_text(position.current.start)}",
     sources.setting_line(id, :start(period.start)),
@@ -97,11 +105,12 @@ fn track_lines(track: Track, plan: Schedule, position: Position, sources: Source
   ]
 
   if position.is_ramping() {
-    previous = plan.periods(track)[position.previous.period]
-    previous_id = PeriodId { track, name: previous.name }
+    previous = plan.period_at(track, position.previous.place)
+    previous_id = plan.name_at(track, position.previous.place)
+    previous_sources = Sources(view, subject, previous_id.stage)
     lines.push("ramping {position.ramped} of {period.ramp} minutes from {previous_id}")
-    lines.push(sources.setting_line(previous_id, :temp(previous.temp)))
-    lines.push(sources.setting_line(previous_id, :boost(previous.boost)))
+    lines.push(previous_sources.setting_line(previous_id, :temp(previous.temp)))
+    lines.push(previous_sources.setting_line(previous_id, :boost(previous.boost)))
   }
 
   level = position.level()

@@ -1,115 +1,149 @@
 // Proofs that join the order that's checked at a commit to the order that a Timeline follows.
 // Nothing here runs.
 import time { Date }
-import ./conflicts { are_in_order }
-import ./daylight { Calendar, Window }
-import ./schedule { Period }
-import ./timeline { Position, Timeline, start_of }
+import ./conflicts { are_in_order, follows_day_before, is_day_in_order }
+import ./daylight { Calendar, DayOffset, Window }
+import ./plan { Plan }
+import ./schedule { Track }
+import ./timeline { Position, Timeline, periods_on, start_of }
 import ./units { Minute }
 
-// Whether the period in force took over from the one that's listed before it, or from the last if
-// it's the first, and that one had reached its own target.
-pub spec fn is_clean(position: Position, count: Int) -> Bool {
+// Whether the period in force took over from the one that's listed before it, or from the last of
+// the day before if it's the first, and that one had reached its own target.
+pub spec fn is_clean(position: Position, plan: Plan, track: Track, window: Window) -> Bool {
   (previous, current) = (position.previous, position.current)
-  previous.period == (if current.period == 0 { count } else { current.period }) - 1
-    and (count == 1 or previous.start + previous.ramp <= current.start)
+  are_neighbors = if current.place.period == 0 {
+    previous.day == current.day - 1
+      and previous.place.period == periods_on(plan, track, window, previous.day).size - 1
+  } else {
+    previous.day == current.day and previous.place.period == current.place.period - 1
+  }
+
+  are_neighbors and previous.start + previous.ramp <= current.start
+}
+
+// Whether each of a window's days is checked, or has the same stage and daylight as one that is.
+pub spec fn is_fully_checked(plan: Plan, window: Window) -> Bool {
+  every day in -3..=1 {
+    source = daylight_source(window, day)
+    plan.stage_on(window.date, day) == plan.stage_on(window.date, source)
+      and if window.date.plus_days(source) is some(date) { plan.season().has(date) }
+  }
+}
+
+// The supplied day whose daylight a day has.
+spec fn daylight_source(window: Window, day: DayOffset) -> DayOffset {
+  if day >= 0 {
+    return if window.after is none { 0 } else { day }
+  }
+
+  if window.before is none { return 0 }
+  if window.two_before is none { return -1 }
+  if window.three_before is none { max(day, -2) } else { day }
+}
+
+spec fn is_always_in_order(plan: Plan, track: Track, calendar: Calendar) -> Bool {
+  every date: Date {
+    if plan.season().has(date) and calendar.window(date) is some(days) {
+      are_in_order(plan, track, days)
+    }
+  }
 }
 
 // A day's window reaches into the days around it, so this needs the whole calendar to be in order.
 pub proof fn hands_over_cleanly(
-  periods: [Period],
+  plan: Plan,
+  track: Track,
   calendar: Calendar,
   date: Date,
   window: Window,
   minute: Minute,
 ) {
-  require 0 < periods.size <= schedule.max_periods, calendar.window(date) == window
-  require every each: Date {
-    if calendar.window(each) is some(days) { are_in_order(periods, days) }
-  }
+  require plan.is_complete(), calendar.window(date) == window
+  require is_always_in_order(plan, track, calendar), is_fully_checked(plan, window)
+  claim is_clean(Timeline(plan, track, window).position(minute), plan, track, window)
 
-  claim is_clean(Timeline(periods, window).position(minute), periods.size)
-
-  window_is_in_order(periods, calendar, date, window)
-  timeline.follows_the_periods(periods, window, minute)
-  latest_two_are_neighbors(periods, window, minute, Timeline(periods, window).position(minute))
+  window_is_in_order(plan, track, calendar, date, window)
+  timeline.follows_the_periods(plan, track, window, minute)
+  latest_two_are_neighbors(
+    plan,
+    track,
+    window,
+    minute,
+    Timeline(plan, track, window).position(minute),
+  )
 }
 
 // ## The proof
 
-spec fn are_in_order_throughout(periods: [Period], window: Window) -> Bool {
-  last = periods.last() else return true
-  within_days = every day in -3..=1 {
-    every i in 1..periods.size {
-      start_of(periods[i], window, day) - start_of(periods[i - 1], window, day)
-        >= max(periods[i - 1].ramp, 1)
-    }
-  }
-
-  within_days and every day in -2..=1 {
-    start_of(periods[0], window, day) - start_of(last, window, day - 1) >= max(last.ramp, 1)
+spec fn are_in_order_throughout(plan: Plan, track: Track, window: Window) -> Bool {
+  every day in -3..=1 {
+    is_day_in_order(plan, track, window, day) and follows_day_before(plan, track, window, day)
   }
 }
 
-proof fn window_is_in_order(periods: [Period], calendar: Calendar, date: Date, window: Window) {
+proof fn window_is_in_order(
+  plan: Plan,
+  track: Track,
+  calendar: Calendar,
+  date: Date,
+  window: Window,
+) {
   require calendar.window(date) == window
-  require every each: Date {
-    if calendar.window(each) is some(days) { are_in_order(periods, days) }
-  }
-
-  claim are_in_order_throughout(periods, window)
-
-  prove are_in_order(periods, window)
-
-  if date.plus_days(1) is some(tomorrow) and calendar.window(tomorrow) is some(days) {
-    prove days.today == window.after and are_in_order(periods, days)
-  }
-
-  if date.plus_days(-1) is some(yesterday) and calendar.window(yesterday) is some(days) {
-    prove yesterday.plus_days(-1) == date.plus_days(-2)
-    prove days.today == window.before
-      and days.before == window.two_before
-      and are_in_order(periods, days)
-    if date.plus_days(-2) is some(earliest) and calendar.window(earliest) is some(earlier) {
-      prove earlier.today == window.two_before and are_in_order(periods, earlier)
-    }
-  }
+  require is_always_in_order(plan, track, calendar), is_fully_checked(plan, window)
+  claim are_in_order_throughout(plan, track, window)
 }
 
-proof fn starts_rise(periods: [Period], window: Window, day: Int, i: Int, later_day: Int, j: Int) {
-  require are_in_order_throughout(periods, window)
-  require -3 <= day <= later_day <= 1, 0 <= i < periods.size, 0 <= j < periods.size
-  require day < later_day or i < j
-  claim start_of(periods[i], window, day) < start_of(periods[j], window, later_day)
-  decreases (later_day + 2, j)
+proof fn starts_rise(
+  plan: Plan,
+  track: Track,
+  window: Window,
+  day: DayOffset,
+  i: Size,
+  later_day: DayOffset,
+  j: Size,
+) {
+  require plan.is_complete(), are_in_order_throughout(plan, track, window)
+  require i < periods_on(plan, track, window, day).size
+  require j < periods_on(plan, track, window, later_day).size
+  require day < later_day or (day == later_day and i < j)
+  claim start_of(periods_on(plan, track, window, day)[i], window, day)
+    < start_of(periods_on(plan, track, window, later_day)[j], window, later_day)
+  decreases (later_day + 3, j)
 
-  (prior_day, prior) = if j == 0 { (later_day - 1, periods.size - 1) } else { (later_day, j - 1) }
-  if prior_day != day or prior != i { starts_rise(periods, window, day, i, prior_day, prior) }
+  (prior_day, prior) = if j == 0 {
+    (later_day - 1, periods_on(plan, track, window, later_day - 1).size - 1)
+  } else {
+    (later_day, j - 1)
+  }
+
+  if prior_day != day or prior != i { starts_rise(plan, track, window, day, i, prior_day, prior) }
 }
 
 proof fn latest_two_are_neighbors(
-  periods: [Period],
+  plan: Plan,
+  track: Track,
   window: Window,
   minute: Minute,
   position: Position,
 ) {
-  require are_in_order_throughout(periods, window), position.is_right_for(periods, window, minute)
-  claim is_clean(position, periods.size)
+  require plan.is_complete(), are_in_order_throughout(plan, track, window)
+  require position.is_right_for(plan, track, window, minute)
+  claim is_clean(position, plan, track, window)
 
   (previous, current) = (position.previous, position.current)
-  if previous == current { return }
-  if current.day < previous.day
-      or (current.day == previous.day and current.period < previous.period) {
-    starts_rise(periods, window, current.day, current.period, previous.day, previous.period)
+  (i, j) = (previous.place.period, current.place.period)
+  if current.day < previous.day or (current.day == previous.day and j < i) {
+    starts_rise(plan, track, window, current.day, j, previous.day, i)
   }
 
-  (day, prior) = if current.period == 0 {
-    (current.day - 1, periods.size - 1)
+  (day, prior) = if j == 0 {
+    (current.day - 1, periods_on(plan, track, window, current.day - 1).size - 1)
   } else {
-    (current.day, current.period - 1)
+    (current.day, j - 1)
   }
 
-  if previous.day != day or previous.period != prior {
-    starts_rise(periods, window, previous.day, previous.period, day, prior)
+  if previous.day != day or i != prior {
+    starts_rise(plan, track, window, previous.day, i, day, prior)
   }
 }

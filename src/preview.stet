@@ -2,9 +2,9 @@
 import time { Date }
 import ./climate { Day, Targets }
 import ./daylight { Window }
+import ./plan { Plan }
 import ./rejection { Rejection }
 import ./report
-import ./schedule { Schedule }
 import ./setup { Setup, Subject }
 import ./units { Minute, minutes_per_day }
 import ./weather { Weather }
@@ -12,7 +12,7 @@ import ./weather { Weather }
 pub type Step = Int where 1 <= it <= minutes_per_day  // The minutes between two rows.
 
 // A plan that has targets. If it's from a draft, it may still have conflicts.
-pub type Runnable = Schedule where it.is_complete()
+pub type Runnable = Plan where it.is_complete()
 
 pub fn plan_of(view: Setup, subject: Subject) -> Runnable {
   claim succeeds == (view.plan(subject)?.is_complete() == true)

@@ -2,11 +2,12 @@
 import ./conflicts { Conflict, Occurrences }
 import ./schedule { Name, PeriodId, Track }
 import ./setup { Subject }
+import ./stage { StageId }
 
 pub type Problem =
-  | empty(Track)       // It has no periods for heating, or none for venting.
-  | no_schedule(Name)  // The schedule that it follows is gone.
-  | orphan(PeriodId)   // It overrides a period that its schedule doesn't have.
+  | empty(StageId, Track)       // It has no periods for heating, or none for venting.
+  | no_schedule(StageId, Name)  // The schedule that it follows is gone.
+  | orphan(StageId, PeriodId)   // It overrides a period that its schedule doesn't have.
   | conflict(Conflict, Occurrences)
 
 pub data Finding { subject: Subject, problem: Problem }

@@ -26,7 +26,10 @@ pub fn no_such(subject: Subject) -> Rejection { Rejection(:missing, "there's no 
 // Says why `view.plan(subject)` is none. A draft's schedule may have been deleted since it began.
 pub fn no_plan(view: Setup, subject: Subject) -> Rejection {
   if subject is :compartment(name) and view.compartments.get(name) is some(own) {
-    return no_such(:schedule(own.first().follows))
+    for id in own.stage_ids() {
+      follows = own.stages[id].follows
+      if not view.schedules.has(follows) { return no_such(:schedule(follows)) }
+    }
   }
 
   no_such(subject)

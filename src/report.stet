@@ -1,7 +1,7 @@
 // Writes the lines of data in a reply. Each begins with a word in lower case that says what it is.
 import time { Date }
 import ./climate { Targets }
-import ./stage { Stage }
+import ./stage { Stage, StageId }
 import ./conflicts { Evidence }
 import ./daylight { Calendar, Daylight }
 import ./preview { Averages }
@@ -129,13 +129,20 @@ pub fn average(date: Date, averages: Averages, record: Weather) -> Text {
 pub fn problem(finding: Finding) -> Text {
   subject = finding.subject
   match finding.problem {
-    :empty(track) => "empty {subject}: it has no {track.name} periods"
-    :no_schedule(name) => "orphan {subject}: it follows schedule {name}"
-    :orphan(id) => "orphan {subject}: it overrides {id}"
+    :empty(stage, track) => "empty {subject}: it has no {track.name} periods{stage_text(stage)}"
+    :no_schedule(stage, name) => "orphan {subject}: it follows schedule {name}{stage_text(stage)}"
+    :orphan(stage, id) => "orphan {subject}: it overrides {id}{stage_text(stage)}"
     :conflict(conflict, seen) =>
       "{conflict.kind.name} {subject}: {conflict.first} and {conflict.second}"
         + " on {days_text(seen.days)} from {seen.first} to {seen.last};"
         + " on the first, {evidence_text(seen.evidence)}"
+  }
+}
+
+fn stage_text(id: StageId) -> Text {
+  match id {
+    :first => ""
+    :dated(date) => " in stage {date}"
   }
 }
 

@@ -1,6 +1,7 @@
 // Values that several modules' tests share.
 import time { Date }
 import ./daylight { Daylight, Window }
+import ./plan { Plan, StagePlan }
 import ./schedule { Name, Period, Schedule, Start }
 import ./units { Temperature }
 
@@ -22,4 +23,10 @@ pub fn winter_crop() -> Schedule {
     heat: [step("day", :sunrise(0), 200), step("night", :sunset(0), 160)],
     vent: [step("day", :clock(7 * 60), 230), step("night", :clock(22 * 60), 180)],
   }
+}
+
+// Each later stage begins on a day of March.
+pub fn staged(first: Schedule, later: [(Int, Schedule)]) -> Plan {
+  dated = later.map(((day, settings)) => StagePlan { id: :dated(march(day)), settings })
+  Plan { stages: Plan(first).stages + dated }
 }

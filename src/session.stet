@@ -179,7 +179,8 @@ fn Session.commit(edit self) -> Text {
 }
 
 fn show(view: Setup, subject: Subject) -> List<Text> {
-  lines = report.settings(view.plan(subject) else fail no_plan(view, subject))
+  plan = view.plan(subject) else fail no_plan(view, subject)
+  lines = report.settings(plan.stages[0].settings)
   match subject {
     :schedule(_) => lines
     :compartment(name) => lines + report.overrides(view.compartments[name].first())

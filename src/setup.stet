@@ -3,6 +3,7 @@
 import time { Date }
 import ./compartment { Compartment }
 import ./daylight { Calendar, Daylight }
+import ./plan { Plan }
 import ./schedule { Name, Schedule }
 
 pub data Setup {
@@ -23,24 +24,15 @@ pub Subject is Shown {
   }
 }
 
-// Returns the settings that apply to a subject, or none if it or its schedule doesn't exist.
-pub fn Setup.plan(self, subject: Subject) -> Schedule? {
-  claim if subject is :schedule(name) { result == @schedules.get(name) }
-  claim if subject is :compartment(name) {
-    if @compartments.get(name) is some(own)
-        and @schedules.get(own.first().follows) is some(shared) {
-      result == own.first().plan(shared)
-    } else {
-      result is none
-    }
-  }
+// Returns the settings that apply to a subject, or none if it or one of its schedules doesn't
+// exist.
+pub fn Setup.plan(self, subject: Subject) -> Plan? {
+  claim if subject is :schedule(name) { result == @schedules.get(name).map(shared => Plan(shared)) }
+  claim if subject is :compartment(name) { result == @compartments.get(name)?.plan(@schedules) }
 
   match subject {
-    :schedule(name) => @schedules.get(name)
-    :compartment(name) => {
-      own = (try @compartments.get(name)).first()
-      own.plan(try @schedules.get(own.follows))
-    }
+    :schedule(name) => Plan(try @schedules.get(name))
+    :compartment(name) => @compartments.get(name)?.plan(@schedules)
   }
 }
 

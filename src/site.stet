@@ -2,33 +2,44 @@
 import time { Date }
 import server/store
 import ./climate { Day }
+import ./compartment { Compartment }
 import ./conflicts { Conflict, clashing_days }
 import ./daylight { Calendar }
 import ./handover
+import ./plan { Plan }
 import ./problem { Findings, Problem }
 import ./schedule { Name, Schedule, Track }
 import ./setup { Setup, Subject }
-import ./stage { Stage }
+import ./stage { Stage, StageId }
 import ./timeline { Timeline }
 import ./units { Minute, Radiation }
 
 // ## What a safe setup is
 
-spec fn holds_all_season(plan: Schedule, calendar: Calendar) -> Bool {
+spec fn holds_all_season(plan: Plan, calendar: Calendar) -> Bool {
   plan.is_complete() and every date, _ in calendar.days {
-    if plan.season.has(date) { conflicts.is_sound_on(plan, calendar, date) }
+    if plan.season().has(date) { conflicts.is_sound_on(plan, calendar, date) }
   }
 }
 
-spec fn is_safe_compartment(setup: Setup, own: Stage) -> Bool {
+// Whether its schedule exists, with both tracks and every period that it overrides.
+spec fn is_whole_stage(setup: Setup, own: Stage) -> Bool {
   shared = setup.schedules.get(own.follows) else return false
-  overrides_apply = every id, _ in own.periods { shared.has(id) }
-  overrides_apply and holds_all_season(own.plan(shared), setup.calendar)
+  shared.is_complete() and every id, _ in own.periods { shared.has(id) }
+}
+
+spec fn is_safe_compartment(setup: Setup, own: Compartment) -> Bool {
+  plan = own.plan(setup.schedules) else return false
+  are_whole = every _, each in own.stages { is_whole_stage(setup, each) }
+  are_whole and holds_all_season(plan, setup.calendar)
 }
 
 pub spec fn is_safe(setup: Setup) -> Bool {
-  schedules_hold = every _, shared in setup.schedules { holds_all_season(shared, setup.calendar) }
-  schedules_hold and every _, own in setup.compartments { is_safe_compartment(setup, own.first()) }
+  schedules_hold = every _, shared in setup.schedules {
+    holds_all_season(Plan(shared), setup.calendar)
+  }
+
+  schedules_hold and every _, own in setup.compartments { is_safe_compartment(setup, own) }
 }
 
 // **No heating while venting.** In a safe setup, every compartment has targets for every minute of
@@ -45,8 +56,7 @@ pub proof fn never_heats_while_venting(
     and plan.is_complete()
     and setup.calendar.window(date) is some(window)
     and Day(plan, window).targets(minute, radiation).vent
-      >= Day(plan, window).targets(minute, radiation).heat
-        + setup.schedules[setup.compartments[name].first().follows].margin
+      >= Day(plan, window).targets(minute, radiation).heat + plan.on(date).margin
 
   if setup.plan(:compartment(name)) is some(own_plan)
       and setup.calendar.window(date) is some(days) {
@@ -65,22 +75,19 @@ pub proof fn ramps_from_the_period_before(
   minute: Minute,
 ) {
   require is_safe(setup)
-  claim if setup.plan(subject) is some(plan)
-      and plan.season == :all
-      and setup.calendar.window(date) is some(window) {
+  claim if setup.plan(subject) is some(plan) and setup.calendar.window(date) is some(window) {
     plan.is_complete()
-      and handover.is_clean(
-        Timeline(plan.periods(track), window).position(minute),
-        plan.periods(track).size,
-      )
+      and if handover.is_fully_checked(plan, window) {
+        handover.is_clean(Timeline(plan, track, window).position(minute), plan, track, window)
+      }
   }
 
   own_plan = setup.plan(subject) else return
   days = setup.calendar.window(date) else return
-  if own_plan.season != :all { return }
+  if not handover.is_fully_checked(own_plan, days) { return }
   prove holds_all_season(own_plan, setup.calendar)
 
-  handover.hands_over_cleanly(own_plan.periods(track), setup.calendar, date, days, minute)
+  handover.hands_over_cleanly(own_plan, track, setup.calendar, date, days, minute)
 }
 
 // ## The site
@@ -120,35 +127,61 @@ pub fn Site.review(self, next: Setup) -> Findings {
   for name, shared in next.schedules {
     invariant if is_safe(@setup) and findings.is_empty() {
       every done, each in next.schedules {
-        _rest.has(done) or holds_all_season(each, next.calendar)
+        _rest.has(done) or holds_all_season(Plan(each), next.calendar)
       }
     }
 
     subject = Subject.schedule(name)
-    findings.add(subject, @plan_problems(subject, shared, next.calendar))
+    findings.add(subject, empty_tracks(:first, shared))
+    findings.add(subject, @plan_problems(subject, Plan(shared), next.calendar))
   }
 
   spec schedules_passed = findings.is_empty()
   for name, own in next.compartments {
     invariant if is_safe(@setup) and findings.is_empty() {
       schedules_passed and every done, each in next.compartments {
-        _rest.has(done) or is_safe_compartment(next, each.first())
+        _rest.has(done) or is_safe_compartment(next, each)
       }
     }
 
-    findings.add(:compartment(name), @compartment_problems(name, own.first(), next))
+    findings.add(:compartment(name), @compartment_problems(name, own, next))
   }
 
   findings
 }
 
-fn Site.compartment_problems(self, name: Name, own: Stage, next: Setup) -> List<Problem> {
+fn Site.compartment_problems(self, name: Name, own: Compartment, next: Setup) -> List<Problem> {
   claim if is_safe(@setup) and result.is_empty() { is_safe_compartment(next, own) }
   claim if is_safe_compartment(next, own) { result.is_empty() }
 
-  shared = next.schedules.get(own.follows) else return [:no_schedule(own.follows)]
-  own.orphans(shared).map(id => Problem.orphan(id))
-    + @plan_problems(:compartment(name), own.plan(shared), next.calendar)
+  gaps = own.stage_ids().flat_map(id => stage_problems(id, own.stages[id], next))
+  plan = own.plan(next.schedules) else return gaps
+  gaps + @plan_problems(:compartment(name), plan, next.calendar)
+}
+
+// These don't depend on the days, so a stage that has none can have them too.
+fn stage_problems(id: StageId, own: Stage, next: Setup) -> List<Problem> {
+  claim result.is_empty() == is_whole_stage(next, own)
+  claim if next.schedules.get(own.follows) is some(followed) {
+    every track: Track {
+      result.has(:empty(id, track)) == followed.periods(track).is_empty()
+    }
+  }
+
+  shared = next.schedules.get(own.follows) else return [:no_schedule(id, own.follows)]
+  own.orphans(shared).map(period => Problem.orphan(id, period)) + empty_tracks(id, shared)
+}
+
+fn empty_tracks(id: StageId, shared: Schedule) -> List<Problem> {
+  // **Empty tracks.** Each is reported, whatever the other has.
+  claim every track: Track {
+    result.has(:empty(id, track)) == shared.periods(track).is_empty()
+  }
+
+  claim result.is_empty() == shared.is_complete()
+
+  empty = Track.all.filter(track => shared.periods(track).is_empty())
+  empty.map(track => Problem.empty(id, track))
 }
 
 // Whether the problems give this conflict just these days, and leave it out only if there are none.
@@ -159,35 +192,32 @@ spec fn reports(problems: [Problem], conflict: Conflict, days: [Date]) -> Bool {
   }
 }
 
-fn Site.plan_problems(self, subject: Subject, plan: Schedule, calendar: Calendar) -> List<Problem> {
-  claim if is_safe(@setup) and result.is_empty() { holds_all_season(plan, calendar) }
-  claim if holds_all_season(plan, calendar) { result.is_empty() }
+fn Site.plan_problems(self, subject: Subject, plan: Plan, calendar: Calendar) -> List<Problem> {
+  claim if is_safe(@setup) and plan.is_complete() and result.is_empty() {
+    holds_all_season(plan, calendar)
+  }
 
-  // **Empty tracks.** Each is reported, whatever the other has.
-  claim every track: Track { result.has(:empty(track)) == plan.periods(track).is_empty() }
+  claim if holds_all_season(plan, calendar) { result.is_empty() }
 
   // **Clashes.** Each is reported with all of its days, though some days aren't checked again.
   claim if is_safe(@setup) {
     every pair: Conflict {
-      days = clashing_days(pair, plan, calendar, calendar.dates_in(plan.season))
+      days = clashing_days(pair, plan, calendar, calendar.dates_in(plan.season()))
       if pair.kind == :clash { reports(result, pair, days) }
     }
   }
 
-  if not plan.is_complete() {
-    empty = Track.all.filter(track => plan.periods(track).is_empty())
-    return empty.map(track => Problem.empty(track))
-  }
+  if not plan.is_complete() { return [] }  // It has no targets to check.
 
   dates = @unchecked_dates(subject, plan, calendar)
   conflicts.find(plan, calendar, dates).map((conflict, seen) => Problem.conflict(conflict, seen))
 }
 
-fn Site.unchecked_dates(self, subject: Subject, plan: Schedule, calendar: Calendar) -> List<Date> {
+fn Site.unchecked_dates(self, subject: Subject, plan: Plan, calendar: Calendar) -> List<Date> {
   claim result.all_distinct(date => date)
   claim if is_safe(@setup) {
     every date, _ in calendar.days {
-      if plan.season.has(date) {
+      if plan.season().has(date) {
         result.has(date) or conflicts.is_sound_on(plan, calendar, date)
       }
     }
@@ -196,11 +226,11 @@ fn Site.unchecked_dates(self, subject: Subject, plan: Schedule, calendar: Calend
   claim if is_safe(@setup) {
     every pair: Conflict {
       clashing_days(pair, plan, calendar, result)
-        == clashing_days(pair, plan, calendar, calendar.dates_in(plan.season))
+        == clashing_days(pair, plan, calendar, calendar.dates_in(plan.season()))
     }
   }
 
-  dates = calendar.dates_in(plan.season)
+  dates = calendar.dates_in(plan.season())
   if @setup.plan(subject) != plan { return dates }
 
   prove if is_safe(@setup) {

@@ -1,4 +1,3 @@
-import ./compartment { Compartment }
 import ./problem { Finding }
 import ./samples { march, step, summer, winter, winter_crop }
 import ./schedule { PeriodId }
@@ -25,9 +24,9 @@ fn problems_with(change: fn(edit Setup)) -> List<Text> {
   expect site.setup == if findings.is_empty() { next } else { winter_site().setup }
 
   findings.listed.map(finding => match finding.problem {
-    :empty(track) => "{finding.subject}: empty {track.name}"
-    :no_schedule(name) => "{finding.subject}: no {name}"
-    :orphan(id) => "{finding.subject}: orphan {id}"
+    :empty(_, track) => "{finding.subject}: empty {track.name}"
+    :no_schedule(_, name) => "{finding.subject}: no {name}"
+    :orphan(_, id) => "{finding.subject}: orphan {id}"
     :conflict(conflict, seen) => "{finding.subject}: {conflict.kind.name} {seen.first}"
   })
 }

@@ -12,6 +12,14 @@ pub type StageId = first | dated(Date)
 
 pub StageId is Bytes
 
+// The number of the day from which it applies. The first stage applies before any date.
+pub fn StageId.first_day(self) -> Int {
+  match self {
+    :first => Int.min_value()
+    :dated(date) => date.day_number()
+  }
+}
+
 // A stage's own settings for one period. It inherits those that are none.
 pub data Overrides {
   start: Start? = none,

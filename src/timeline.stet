@@ -1,6 +1,7 @@
-// Places a list of periods on one day, and finds where the target stands at each minute.
+// Places one of a plan's tracks on one day, and finds where the target stands at each minute.
 import ./daylight { DayOffset, Window }
-import ./schedule { Period, Ramp }
+import ./plan { Place, Plan }
+import ./schedule { Period, Ramp, Track }
 import ./units { Minute, Target, minutes_per_day }
 
 // A target in dull weather, and in fully bright weather.
@@ -10,13 +11,7 @@ pub data Level { dull: Target, bright: Target }
 pub type WindowTime = Int where -4 * minutes_per_day <= it <= 3 * minutes_per_day
 
 // One period's turn on one day.
-pub data Stint {
-  period: Size,  // Its position in the list of periods.
-  day: DayOffset,
-  start: WindowTime,
-  ramp: Ramp,
-  level: Level,
-}
+pub data Stint { place: Place, day: DayOffset, start: WindowTime, ramp: Ramp, level: Level }
 
 // When a period starts on one of a window's days, in minutes since today's midnight.
 pub spec fn start_of(period: Period, window: Window, day: DayOffset) -> Int {
@@ -28,44 +23,54 @@ pub spec fn start_of(period: Period, window: Window, day: DayOffset) -> Int {
   }
 }
 
+// Each date's periods come from that date's stage, even if they start on another.
+pub spec fn periods_on(plan: Plan, track: Track, window: Window, day: DayOffset) -> [Period] {
+  plan.on(window.date, day).periods(track)
+}
+
 // Whether it has the settings of the period that it names.
-pub spec fn Stint.is_turn_of(self, periods: [Period], window: Window) -> Bool {
-  period = periods.get(@period) else return false
-  @start == start_of(period, window, @day)
+pub spec fn Stint.is_turn_of(self, plan: Plan, track: Track, window: Window) -> Bool {
+  period = periods_on(plan, track, window, @day).get(@place.period) else return false
+  @place.stage == plan.stage_on(window.date, @day)
+    and @start == start_of(period, window, @day)
     and @ramp == period.ramp
     and @level.dull == period.temp
     and @level.bright == period.temp + period.boost
 }
 
 // Whether these are the periods' turns, each once, with every one that starts before today ends.
-spec fn are_turns_of(stints: [Stint], periods: [Period], window: Window) -> Bool {
-  are_real = every stint in stints { stint.is_turn_of(periods, window) }
-  are_real and stints.all_distinct(stint => (stint.day, stint.period)) and every day in -3..=1 {
-    every index, period in periods {
-      start_of(period, window, day) >= 1_440
-        or any stint in stints { stint.day == day and stint.period == index }
+spec fn are_turns_of(stints: [Stint], plan: Plan, track: Track, window: Window) -> Bool {
+  are_real = every stint in stints { stint.is_turn_of(plan, track, window) }
+  are_real
+    and stints.all_distinct(stint => (stint.day, stint.place.period))
+    and every day in -3..=1 {
+      every index, period in periods_on(plan, track, window, day) {
+        start_of(period, window, day) >= 1_440
+          or any stint in stints { stint.day == day and stint.place.period == index }
+      }
     }
-  }
 }
 
 // Returns the stints of all the window's days, with each day's in the order that they're listed.
-fn stints(periods: [Period], window: Window) -> List<Stint> {
-  claim if periods.size > 0 { result.size > 0 and result[0].start <= 0 }
-  claim are_turns_of(result, periods, window)
+fn stints(plan: Plan, track: Track, window: Window) -> List<Stint> {
+  claim if plan.is_complete() { result.size > 0 and result[0].start <= 0 }
+  claim are_turns_of(result, plan, track, window)
 
-  stints_on(periods, window, -3)
-    + stints_on(periods, window, -2)
-    + stints_on(periods, window, -1)
-    + stints_on(periods, window, 0)
-    + stints_on(periods, window, 1)
+  stints_on(plan, track, window, -3)
+    + stints_on(plan, track, window, -2)
+    + stints_on(plan, track, window, -1)
+    + stints_on(plan, track, window, 0)
+    + stints_on(plan, track, window, 1)
 }
 
-fn stints_on(periods: [Period], window: Window, day: DayOffset) -> List<Stint> {
+pub fn stints_on(plan: Plan, track: Track, window: Window, day: DayOffset) -> List<Stint> {
+  stage = plan.stage_on(window.date, day)
+  periods = plan.stages[stage].settings.periods(track)
   daylight = window.daylight(day)
   List.filled_by(periods.size, index => {
     period = periods[index]
     Stint {
-      period: index,
+      place: Place { stage, period: index },
       day,
       start: day * minutes_per_day + period.start.on(daylight),
       ramp: period.ramp,
@@ -80,12 +85,12 @@ pub type Timeline { stints: List<Stint> }
   claim @stints.size > 0 and @stints[0].start <= 0
   claim every i in 1..@stints.size { @stints[i - 1].start <= @stints[i].start }
 
-pub fn Timeline.new(periods: [Period], window: Window) -> Timeline {
-  proved require 0 < periods.size <= schedule.max_periods
+pub fn Timeline.new(plan: Plan, track: Track, window: Window) -> Timeline {
+  proved require plan.is_complete()
   claim never panics
-  claim are_turns_of(result.stints, periods, window)
+  claim are_turns_of(result.stints, plan, track, window)
 
-  all = stints(periods, window)
+  all = stints(plan, track, window)
   begun = all.filter(stint => stint.start < minutes_per_day)
   Timeline { stints: begun.sorted_by(stint => stint.start) }
 }
@@ -109,7 +114,7 @@ pub fn Timeline.position(self, minute: Minute) -> Position {
   }
 
   claim if result.previous == result.current
-      and @stints.all_distinct(stint => (stint.day, stint.period)) {
+      and @stints.all_distinct(stint => (stint.day, stint.place.period)) {
     every stint in @stints { stint == result.current or stint.start > minute }
   }
 
@@ -117,38 +122,48 @@ pub fn Timeline.position(self, minute: Minute) -> Position {
     else panic("a stint has started by midnight")
   current = @stints[index]
 
-  // The first stint is only ever in force if there's a single period, which follows itself.
+  // A timeline begins days earlier, so a plan's first stint is never the one that's in force.
   previous = if index == 0 { current } else { @stints[index - 1] }
   Position { previous, current, ramped: min(minute - current.start, current.ramp) }
 }
 
 // Whether this is where the periods' settings put a minute.
-pub spec fn Position.is_right_for(self, periods: [Period], window: Window, minute: Minute) -> Bool {
+pub spec fn Position.is_right_for(
+  self,
+  plan: Plan,
+  track: Track,
+  window: Window,
+  minute: Minute,
+) -> Bool {
   are_the_latest = every day in -3..=1 {
-    every index, period in periods {
-      (day == @current.day and index == @current.period)
+    every index, period in periods_on(plan, track, window, day) {
+      (day == @current.day and index == @current.place.period)
         or not (@previous.start < start_of(period, window, day) <= minute)
     }
   }
 
-  @current.is_turn_of(periods, window)
-    and @previous.is_turn_of(periods, window)
+  @current.is_turn_of(plan, track, window)
+    and @previous.is_turn_of(plan, track, window)
     and @previous.start <= @current.start <= minute
-    and (@previous != @current or periods.size == 1)
+    and @previous != @current
     and are_the_latest
     and @ramped == min(minute - @current.start, @current.ramp)
 }
 
 // **Periods.** The period in force is the one that started most recently, and it ramps from the
 // one that started before that.
-pub proof fn follows_the_periods(periods: [Period], window: Window, minute: Minute) {
-  require 0 < periods.size <= schedule.max_periods
-  claim Timeline(periods, window).position(minute).is_right_for(periods, window, minute)
+pub proof fn follows_the_periods(plan: Plan, track: Track, window: Window, minute: Minute) {
+  require plan.is_complete()
+  claim Timeline(plan, track, window).position(minute).is_right_for(plan, track, window, minute)
 
-  if periods.size > 1 {
-    prove start_of(periods[0], window, -2) <= 0 and start_of(periods[1], window, -2) <= 0
-    prove any stint in Timeline(periods, window).stints { stint.day == -2 and stint.period == 0 }
-    prove any stint in Timeline(periods, window).stints { stint.day == -2 and stint.period == 1 }
+  prove start_of(periods_on(plan, track, window, -3)[0], window, -3) <= 0
+  prove start_of(periods_on(plan, track, window, -2)[0], window, -2) <= 0
+  prove any stint in Timeline(plan, track, window).stints {
+    stint.day == -3 and stint.place.period == 0
+  }
+
+  prove any stint in Timeline(plan, track, window).stints {
+    stint.day == -2 and stint.place.period == 0
   }
 }
 

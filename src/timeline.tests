@@ -1,6 +1,6 @@
 import ./daylight { Daylight }
-import ./samples { every_day }
-import ./schedule { Offset, Start }
+import ./samples { every_day, staged }
+import ./schedule { Offset, Schedule, Start }
 import ./units { Temperature }
 
 const six_to_six = Daylight { sunrise: 6 * 60, sunset: 18 * 60 }
@@ -9,8 +9,14 @@ fn period(start: Start, ramp: Ramp, temp: Temperature) -> Period {
   Period { name: "any", start, ramp, temp, boost: 0 }
 }
 
+fn heating(periods: [Period], window: Window) -> Timeline {
+  plan = Plan(Schedule { heat: periods, vent: periods })
+  if not plan.is_complete() { panic("there's a period") }
+  Timeline(plan, :heat, window)
+}
+
 fn targets_at(periods: [Period], window: Window, times: [Str]) -> List<Int> {
-  timeline = Timeline(periods, window)
+  timeline = heating(periods, window)
   times.map(time => {
     timeline.position(units.parse_minutes(time) else panic("that's a time")).level().dull
   })
@@ -48,13 +54,27 @@ test "a clock start after midnight acts like a start after sunset on that minute
 ) {
   window = every_day(Daylight { sunrise: 6 * 60, sunset: 1_439 })
   day = period(:sunrise(0), 90, 200)
-  by_clock = Timeline([day, period(:clock(1_439 + late), ramp, 160)], window)
-  by_sunset = Timeline([day, period(:sunset(late), ramp, 160)], window)
+  by_clock = heating([day, period(:clock(1_439 + late), ramp, 160)], window)
+  by_sunset = heating([day, period(:sunset(late), ramp, 160)], window)
   expect by_clock.position(minute) == by_sunset.position(minute)
 }
 
 test "a single period holds all day" (start: Start, ramp: Ramp, window: Window, minute: Minute) {
-  expect Timeline([period(start, ramp, 180)], window).position(minute).level().dull == 180
+  expect heating([period(start, ramp, 180)], window).position(minute).level().dull == 180
+}
+
+fn starting_at(start: Start, temp: Temperature) -> Schedule {
+  Schedule { heat: [period(start, 0, temp)], vent: [period(start, 0, temp)] }
+}
+
+test "after three stages in a row, the latest start can be that of three days ago" {
+  plan = staged(starting_at(:clock(35 * 60), 100), [
+    (8, starting_at(:clock(60), 200)),
+    (9, starting_at(:clock(25 * 60), 300)),
+  ])
+  if not plan.is_complete() { panic("there's a period") }
+  tenth = Timeline(plan, :heat, every_day(six_to_six))
+  expect tenth.position(59).level().dull == 100 and tenth.position(60).level().dull == 300
 }
 
 expect blend(160, 161, 1, 2) == 161
