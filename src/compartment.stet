@@ -1,8 +1,11 @@
 // A compartment's crop, in stages. Each applies from its date until the next stage's.
+import time { Date }
 import server/store
 import ./plan { Plan, StagePlan }
 import ./schedule { Name, Schedule }
 import ./stage { Stage, StageId }
+
+pub const max_dated_stages = 24
 
 pub data Compartment { stages: Map<StageId, Stage> } where stages.has(:first)
 
@@ -22,6 +25,17 @@ pub fn Compartment.first(self) -> read Stage { @stages[:first] }
 // Returns them in order of their dates.
 pub fn Compartment.stage_ids(self) -> List<StageId> {
   @stages.keys().sorted_by(id => id.first_day())
+}
+
+pub fn Compartment.stage_on(self, date: Date) -> StageId {
+  // **Stages.** Each applies from its date until the next stage's.
+  claim @stages.has(result) and result.first_day() <= date.day_number()
+  claim every id, _ in @stages {
+    if id.first_day() <= date.day_number() { id.first_day() <= result.first_day() }
+  }
+
+  @stage_ids().last_where(id => id.first_day() <= date.day_number())
+    else panic("the first stage has always begun")
 }
 
 // Returns none if any stage's schedule is missing.

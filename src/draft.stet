@@ -1,6 +1,7 @@
 // One session's uncommitted changes to a shared schedule or to one compartment. A draft is a value
 // that its connection owns, so no other session can see it.
-import ./compartment { Compartment }
+import time { Date }
+import ./compartment { Compartment, max_dated_stages }
 import ./daylight { Season }
 import ./rejection { Rejection, fail_if_any, no_such }
 import ./schedule {
@@ -8,7 +9,7 @@ import ./schedule {
 }
 import ./setup { Setup, Subject }
 import ./site { Site, is_safe }
-import ./stage { Stage }
+import ./stage { Stage, StageId }
 import ./units { Margin }
 
 pub const max_schedules = 20
@@ -35,7 +36,8 @@ pub fn of_schedule(committed: Setup, name: Name) -> Draft {
   :schedule(name, base, base else Schedule {})
 }
 
-// A new compartment has to name its schedule. One that exists may, and then moves to that one.
+// A new compartment has to name its schedule. One that exists may, and then its first stage moves
+// to that one.
 pub fn of_compartment(committed: Setup, name: Name, follows: Name?) -> Draft {
   // **Opening a compartment.** Its draft begins with all of its overrides, even if it's moving.
   spec was = committed.compartments.get(name)
@@ -49,6 +51,9 @@ pub fn of_compartment(committed: Setup, name: Name, follows: Name?) -> Draft {
       and edited.first().light == was?.first().light
       and every id: PeriodId {
         edited.first().periods.get(id) == was?.first().periods.get(id)
+      }
+      and every id: StageId {
+        id == :first or identical(edited.stages.get(id), was?.stages.get(id))
       }
   }
 
@@ -66,6 +71,11 @@ pub fn of_compartment(committed: Setup, name: Name, follows: Name?) -> Draft {
 // ## Editing
 
 pub type Edit =
+  | settings(change: SettingsEdit, scope: StageId?)  // The scope is what follows `in`.
+  | stage(date: Date, follows: Name?)
+  | unstage(date: Date)
+
+pub type SettingsEdit =
   | add(track: Track, period: Period, before: Name?)
   | remove(id: PeriodId)
   | set(id: PeriodId, setting: Setting)
@@ -75,8 +85,32 @@ pub type Edit =
   | inherit(id: PeriodId, field: Field)
   | inherit_light
 
-// Whether a compartment has changed in just the one override that the edit names.
-spec fn is_only_change(change: Edit, before: Stage, after: Stage) -> Bool {
+// Whether a compartment has changed in just the one stage that the edit names, and as it says.
+spec fn is_only_stage_change(request: Edit, before: Compartment, after: Compartment) -> Bool {
+  named: StageId = match request {
+    :settings(_, scope) => scope else :first
+    :stage(date, _) | :unstage(date) => :dated(date)
+  }
+
+  keeps_others = every id: StageId {
+    id == named or identical(after.stages.get(id), before.stages.get(id))
+  }
+
+  keeps_others and match request {
+    :settings(change, _) => before.stages.get(named) is some(was)
+      and after.stages.get(named) is some(now)
+      and is_only_change(change, was, now)
+    :stage(date, follows) => before.stages.get(before.stage_on(date)) is some(was)
+      and after.stages.get(named) is some(now)
+      and now.follows == (follows else was.follows)
+      and now.light == was.light
+      and identical(now.periods, was.periods)
+    :unstage(_) => not after.stages.has(named)
+  }
+}
+
+// Whether a stage has changed in just the one override that the edit names.
+spec fn is_only_change(change: SettingsEdit, before: Stage, after: Stage) -> Bool {
   light: LightRange? = match change {
     :set_light(range) => range
     :inherit_light => none
@@ -97,7 +131,7 @@ spec fn is_only_change(change: Edit, before: Stage, after: Stage) -> Bool {
 }
 
 // Whether a schedule has changed in just the way that the edit says.
-spec fn is_only_schedule_change(change: Edit, before: Schedule, after: Schedule) -> Bool {
+spec fn is_only_schedule_change(change: SettingsEdit, before: Schedule, after: Schedule) -> Bool {
   after.margin == (if change is :set_margin(margin) { margin } else { before.margin })
     and after.light == (if change is :set_light(light) { light } else { before.light })
     and after.season == (if change is :set_season(season) { season } else { before.season })
@@ -106,7 +140,7 @@ spec fn is_only_schedule_change(change: Edit, before: Schedule, after: Schedule)
 }
 
 spec fn is_only_track_change(
-  change: Edit,
+  change: SettingsEdit,
   track: Track,
   before: [Period],
   after: [Period],
@@ -139,32 +173,37 @@ spec fn is_without(all: [Period], at: Int, rest: [Period]) -> Bool {
   }
 }
 
-pub fn Draft.apply(edit self, change: Edit, committed: Setup) {
+pub fn Draft.apply(edit self, request: Edit, committed: Setup) {
   // **Edits.** One that's rejected leaves the draft as it was. None changes what the draft is of or
-  // what it began from, and each changes only the period, setting or override that it names.
+  // what it began from, and each changes only the period, setting, override or stage that it names.
   claim if fails { identical(self, old self) }
   claim if old self is :schedule(name, base, _) {
     self is :schedule(same_name, same_base, _) and same_name == name and same_base == base
   }
 
   claim if succeeds and old self is :schedule(_, _, before) {
-    self is :schedule(_, _, after) and is_only_schedule_change(change, before, after)
+    self is :schedule(_, _, after)
+      and request is :settings(change, none)
+      and is_only_schedule_change(change, before, after)
   }
 
   claim if succeeds and old self is :compartment(name, base, before) {
     self is :compartment(same_name, same_base, after)
       and same_name == name
       and identical(same_base, base)
-      and is_only_change(change, before.first(), after.first())
+      and is_only_stage_change(request, before, after)
   }
 
   match edit self {
-    :schedule(_, _, edited) => edit_schedule(edit edited, change)
-    :compartment(_, _, edited) => edit_stage(edit edited.stages[:first], change, committed)
+    :schedule(_, _, edited) => {
+      :settings(change, none) = request else fail Rejection(:scope, "only a compartment has stages")
+      edit_schedule(edit edited, change)
+    }
+    :compartment(_, _, edited) => edit_compartment(edit edited, request, committed)
   }
 }
 
-fn edit_schedule(edit shared: Schedule, change: Edit) {
+fn edit_schedule(edit shared: Schedule, change: SettingsEdit) {
   // An edit is accepted if the periods that it names exist, and a new one has its own name and
   // fits.
   spec was = old shared
@@ -210,7 +249,61 @@ fn index_of(shared: Schedule, id: PeriodId) -> Size {
 
 fn no_period(id: PeriodId) -> Rejection { Rejection(:missing, "there's no period {id}") }
 
-fn edit_stage(edit own: Stage, change: Edit, committed: Setup) {
+fn edit_compartment(edit own: Compartment, request: Edit, committed: Setup) {
+  spec was = old own
+
+  // **Scope.** While there are dated stages, no setting changes unless its stage is named.
+  claim if request is :settings(_, none) and any id, _ in was.stages { id != :first } { fails }
+
+  // A stage can be added if its schedule exists and there's room, and removed if it's there.
+  claim if request is :stage(date, follows) {
+    succeeds
+      == (committed.schedules.has(follows else was.stages[was.stage_on(date)].follows)
+        and (was.stages.has(:dated(date)) or was.stages.size - 1 < 24))
+  }
+
+  claim if request is :unstage(date) { succeeds == was.stages.has(:dated(date)) }
+
+  match request {
+    :settings(:set_season(_), _) => fail Rejection(:scope, "only a schedule has a season")
+    :settings(change, scope) => {
+      if scope is none and own.stages.size > 1 and change.is_override() {
+        fail Rejection(:scope, "this draft has dated stages, so end with in date or in first")
+      }
+
+      // What only a schedule has is refused alike, whichever stage is named.
+      id = if change.is_override() { scope else :first } else { :first }
+      edit named = own.stages.get(id) else fail no_stage(id)
+      edit_stage(edit named, change, committed)
+    }
+    :stage(date, follows) => {
+      // If a stage is already on that date, it's the one that applies, and so it stays.
+      current = own.stages[own.stage_on(date)]
+      added = Stage { ..current, follows: follows else current.follows }
+      if not committed.schedules.has(added.follows) { fail no_such(:schedule(added.follows)) }
+      if not own.stages.has(:dated(date)) and own.stages.size > max_dated_stages {
+        fail Rejection(:full, "there's room for {max_dated_stages} dated stages")
+      }
+
+      own.stages[:dated(date)] = added
+    }
+    :unstage(date) => {
+      if not own.stages.has(:dated(date)) { fail no_stage(:dated(date)) }
+      own.stages.swap_remove(:dated(date))
+    }
+  }
+}
+
+fn SettingsEdit.is_override(self) -> Bool {
+  match self {
+    :set(..) | :set_light(_) | :inherit(..) | :inherit_light => true
+    :add(..) | :remove(_) | :set_margin(_) | :set_season(_) => false
+  }
+}
+
+fn no_stage(id: StageId) -> Rejection { Rejection(:missing, "there's no stage {id}") }
+
+fn edit_stage(edit own: Stage, change: SettingsEdit, committed: Setup) {
   // Any of its schedule's periods can be overridden, and any override can be given up.
   claim if committed.schedules.get(old own.follows) is some(followed) {
     succeeds == match change {
@@ -234,9 +327,8 @@ fn edit_stage(edit own: Stage, change: Edit, committed: Setup) {
     }
     :set_light(light) => own.light = light
     :inherit_light => own.light = none
-    :add(..) | :remove(_) | :set_margin(_) =>
+    :add(..) | :remove(_) | :set_margin(_) | :set_season(_) =>
       fail Rejection(:scope, "the margin and the list of periods belong to the shared schedule")
-    :set_season(_) => fail Rejection(:scope, "only a schedule has a season")
   }
 }
 

@@ -8,8 +8,8 @@ fn site_with_crop() -> Site {
   committed
 }
 
-fn commit_edits(edit committed: Site, take changes: Draft, edits: [Edit]) {
-  for change in edits { changes.apply(change, committed.setup) }
+fn commit_edits(edit committed: Site, take changes: Draft, edits: [SettingsEdit]) {
+  for change in edits { changes.apply(:settings(change, none), committed.setup) }
   changes.commit(edit committed)
 }
 

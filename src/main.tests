@@ -510,6 +510,10 @@ test "however an EDIT is refused, nothing edits or commits the open draft until 
         "SET margin 0",
         "INHERIT heat day temp",
         "INHERIT light",
+        "INHERIT light in first",
+        "SET season all",
+        "STAGE 2027-03-02",
+        "UNSTAGE 2027-03-02",
         "CHECK",
       ] {
         expect (request, send("ann", request)) == (request, north_is_held)
@@ -873,6 +877,70 @@ test "a season that grows is checked on the days that it gains" {
     expect code_for("bob", "COMMIT") == "stale"
     expect code_for("ann", "DAYLIGHT 2027-06-20 04:20-21:05") == "problems"
     expect code_for("ann", "DAYLIGHT 2027-06-22 04:20-21:05") == "OK"
+  })
+}
+
+// ## Stages
+
+test "a stage begins as a copy of the one before, and then goes its own way" {
+  with_winter_and_spring(() => {
+    first = send("ann", "SHOW compartment north").trim_suffix("OK")
+    spring = send("ann", "SHOW schedule spring").trim_suffix("OK")
+    send_all("ann", ["EDIT compartment north", "STAGE 2027-03-03 spring"])
+    expect send("ann", "COMMIT") == """
+      clash compartment north: heat night@2027-03-03 and vent night@2027-03-03 on 2 days from 2027-03-03 to 2027-03-04; on the first, at 21:00 with radiation 0, heat is 17.0 and vent is 16.0
+      ERR problems 1 found
+      """
+    expect send("bob", "SHOW compartment north 2027-03-04") == first + "OK"
+    expect code_for("ann", "INHERIT heat night temp") == "scope"
+    commit_for("4 days", "ann", ["INHERIT heat night temp in 2027-03-03"])
+
+    stages = "stage 2027-03-03 spring\nOK"
+    for client in ["bob", "cy"] {
+      expect send(client, "SHOW compartment north") == first + stages
+      expect send(client, "SHOW compartment north 2027-03-02") == first + stages
+      for date in ["2027-03-03", "2027-03-04"] {
+        expect send(client, "SHOW compartment north {date}") == "{spring}follows spring\n{stages}"
+      }
+
+      expect send(client, "LIST").ends_with("compartment north winter\nOK")
+      power_loss()
+      start([])
+    }
+  })
+}
+
+test "an edit of a stage is refused if it's misplaced, or names what isn't there" {
+  with_winter_and_spring(() => {
+    for (request, code) in [
+      ("STAGE 2027-03-03", "no_draft"),
+      ("EDIT schedule winter", "OK"),
+      ("STAGE 2027-03-03", "scope"),
+      ("UNSTAGE 2027-03-03", "scope"),
+      ("SET heat day temp 19 in first", "scope"),
+      ("SET margin 1 in first", "scope"),
+      ("SET season 2027-03-02 2027-03-01", "bad"),
+      ("DISCARD", "OK"),
+      ("EDIT compartment north", "OK"),
+      ("SET season all", "scope"),
+      ("SET margin 1 in 2027-03-03", "scope"),
+      ("STAGE", "usage"),
+      ("STAGE 2027-02-29", "bad"),
+      ("UNSTAGE first", "bad"),
+      ("STAGE 2027-03-03 nosuch", "missing"),
+      ("SET heat day temp 19 in 2027-03-03", "missing"),
+      ("UNSTAGE 2027-03-03", "missing"),
+      ("SET heat day temp 19 in first", "OK"),
+    ] {
+      expect (request, code_for("ann", request)) == (request, code)
+    }
+
+    for day in 1..=24 { send_all("ann", ["STAGE 2027-04-{day.zero_pad(2)}"]) }
+    expect code_for("ann", "STAGE 2027-04-25") == "full"
+    expect code_for("ann", "SET heat day temp 19 in 2027-04-25") == "missing"
+    expect code_for("ann", "STAGE 2027-04-24 spring") == "OK"
+    expect code_for("ann", "EDIT compartment north") == "open_draft"
+    expect code_for("ann", "UNSTAGE 2027-04-01") == "held"
   })
 }
 

@@ -1,13 +1,14 @@
 // Parses a line into a request. README.md describes the commands.
 import time { Date }
 import ./daylight { Daylight }
-import ./draft { Edit }
+import ./draft { Edit, SettingsEdit }
 import ./preview { Step }
 import ./rejection { Rejection }
 import ./schedule {
   ClockStart, Field, LightRange, Name, Offset, Period, PeriodId, Ramp, Setting, Start, Track,
 }
 import ./setup { Subject }
+import ./stage { StageId }
 import ./units { Boost, Margin, Minute, Radiation, Temperature }
 import ./weather { Reading, Weather }
 
@@ -26,7 +27,7 @@ pub type Request =
   | resume
   | delete(Subject)
   | list
-  | show(Subject)
+  | show(subject: Subject, date: Date?)  // Only a compartment takes a date.
   | explain(subject: Subject, date: Date, minute: Minute)
   // With no step, only the averages.
   | preview(subject: Subject, dates: daylight.DateRange, step: Step?)
@@ -45,25 +46,24 @@ pub fn parse(line: [u8]) -> Request {
     ["EDIT", "compartment", name, follows] =>
       :edit_compartment(parse_name(name), parse_name(follows))
     ["ADD", track, _, _, _, _, _] =>
-      :change(:add(parse_track(track), parse_period(words[2..]), none))
+      unscoped(:add(parse_track(track), parse_period(words[2..]), none))
     ["ADD", track, _, _, _, _, _, "before", next] =>
-      :change(:add(parse_track(track), parse_period(words[2..7]), parse_name(next)))
-    ["REMOVE", track, name] => :change(:remove(parse_id(track, name)))
-    ["SET", "margin", margin] => :change(:set_margin(parse_margin(margin)))
-    ["SET", "season", "all"] => :change(:set_season(:all))
-    ["SET", "season", first, last] => :change(:set_season(:only(parse_range(first, last))))
-    ["SET", "light", from, to] => :change(:set_light(parse_light(from, to)))
-    ["SET", track, name, field, value] =>
-      :change(:set(parse_id(track, name), parse_setting(parse_field(field), value)))
-    ["INHERIT", "light"] => :change(:inherit_light)
-    ["INHERIT", track, name, field] => :change(:inherit(parse_id(track, name), parse_field(field)))
+      unscoped(:add(parse_track(track), parse_period(words[2..7]), parse_name(next)))
+    ["REMOVE", track, name] => unscoped(:remove(parse_id(track, name)))
+    [.., "in", stage] if parse_change(words[..words.size - 2]) is some(change) =>
+      :change(:settings(change, parse_stage(stage)))
+    ["SET" | "INHERIT", ..] if parse_change(words) is some(change) => unscoped(change)
+    ["STAGE", date] => :change(:stage(parse_date(date), none))
+    ["STAGE", date, follows] => :change(:stage(parse_date(date), parse_name(follows)))
+    ["UNSTAGE", date] => :change(:unstage(parse_date(date)))
     ["CHECK"] => :check
     ["COMMIT"] => :commit
     ["DELETE", kind, name] => :delete(parse_subject(kind, name))
     ["LIST"] => :list
     ["DISCARD"] => :discard
     ["RESUME"] => :resume
-    ["SHOW", kind, name] => :show(parse_subject(kind, name))
+    ["SHOW", kind, name] => :show(parse_subject(kind, name), none)
+    ["SHOW", "compartment", name, date] => :show(:compartment(parse_name(name)), parse_date(date))
     ["PREVIEW", kind, name, first, last, step] =>
       :preview(parse_subject(kind, name), parse_range(first, last), parse_step(step))
     ["AVERAGES", kind, name, first, last] =>
@@ -72,6 +72,23 @@ pub fn parse(line: [u8]) -> Request {
       :explain(parse_subject(kind, name), parse_date(date), parse_minute(minute))
     [command, ..] if usage(command) is some(form) => fail Rejection(:usage, form)
     else => fail Rejection(:unknown, "that isn't a command")
+  }
+}
+
+fn unscoped(take change: SettingsEdit) -> Request { :change(:settings(change, none)) }
+
+// Parses a SET or an INHERIT without its `in`. Returns none if the words aren't in any such form.
+fn parse_change(words: [Str]) -> SettingsEdit? {
+  match words {
+    ["SET", "margin", margin] => :set_margin(parse_margin(margin))
+    ["SET", "season", "all"] => :set_season(:all)
+    ["SET", "season", first, last] => :set_season(:only(parse_range(first, last)))
+    ["SET", "light", from, to] => :set_light(parse_light(from, to))
+    ["SET", track, name, field, value] =>
+      :set(parse_id(track, name), parse_setting(parse_field(field), value))
+    ["INHERIT", "light"] => :inherit_light
+    ["INHERIT", track, name, field] => :inherit(parse_id(track, name), parse_field(field))
+    else => none
   }
 }
 
@@ -87,15 +104,17 @@ table usage(command: Str) -> Str? {
   "EDIT"     => "EDIT schedule name, or EDIT compartment name [schedule]"
   "ADD"      => "ADD heat|vent name start ramp temp boost [before name]"
   "REMOVE"   => "REMOVE heat|vent name"
-  "SET"      => "SET heat|vent name field value, SET light from to, SET margin degrees, SET season first-date last-date, or SET season all"
-  "INHERIT"  => "INHERIT heat|vent name field, or INHERIT light"
+  "SET"      => "SET heat|vent name field value [in date|first], SET light from to [in date|first], SET margin degrees, SET season first-date last-date, or SET season all"
+  "INHERIT"  => "INHERIT heat|vent name field [in date|first], or INHERIT light [in date|first]"
+  "STAGE"    => "STAGE date [schedule]"
+  "UNSTAGE"  => "UNSTAGE date"
   "CHECK"    => "CHECK"
   "COMMIT"   => "COMMIT"
   "DELETE"   => "DELETE schedule|compartment name"
   "LIST"     => "LIST"
   "DISCARD"  => "DISCARD"
   "RESUME"   => "RESUME"
-  "SHOW"     => "SHOW schedule|compartment name"
+  "SHOW"     => "SHOW schedule name, or SHOW compartment name [date]"
   "PREVIEW"  => "PREVIEW schedule|compartment name first-date last-date step"
   "AVERAGES" => "AVERAGES schedule|compartment name first-date last-date"
   "EXPLAIN"  => "EXPLAIN schedule|compartment name date time"
@@ -177,6 +196,10 @@ fn parse_subject(kind: Str, name: Str) -> Subject {
     "compartment" => :compartment(parse_name(name))
     else => fail expected("schedule or compartment")
   }
+}
+
+fn parse_stage(word: Str) -> StageId {
+  if word == "first" { :first } else { :dated(parse_date(word)) }
 }
 
 fn parse_track(word: Str) -> Track { Track.from_name(word) else fail expected("heat or vent") }

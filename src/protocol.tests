@@ -53,6 +53,17 @@ test "a malformed request is told why" {
     ("SET season 2027-03-01 2027-03-01", "accepted"),
     ("SET season 2027-03-02 2027-03-01", "bad"),
     ("SET season 2027-03-01", "usage"),
+    ("STAGE", "usage"),
+    ("STAGE 2027-02-29", "bad"),
+    ("STAGE 2027-03-01 in first", "usage"),
+    ("UNSTAGE first", "bad"),
+    ("REMOVE heat day in first", "usage"),
+    ("SET heat day temp in first", "usage"),
+    ("SET heat day temp 19 in last", "bad"),
+    ("INHERIT light in 2027-03-01", "accepted"),
+    ("in first", "unknown"),
+    ("SHOW compartment north first", "bad"),
+    ("SHOW schedule crop 2027-03-01", "usage"),
     ("PREVIEW schedule crop 2027-03-01 2027-03-01 0", "bad"),
     ("AVERAGES schedule crop 2027-03-02 2027-03-01", "bad"),
   ] {
@@ -62,7 +73,7 @@ test "a malformed request is told why" {
 
 test "a setting reads back as it's shown" (setting: Setting) {
   expect parse("SET vent day {report.setting_text(setting)}")
-    == :change(:set(PeriodId { track: :vent, name: "day" }, setting))
+    == unscoped(:set(PeriodId { track: :vent, name: "day" }, setting))
 }
 
 test "wherever degrees are given, they may have a sign and a point, but no exponent" {
@@ -78,4 +89,10 @@ test "wherever degrees are given, they may have a sign and a point, but no expon
   for exponent in ["e0", "E0", "e1", "E+1", "e-1", "e000"] {
     expect code_for(form.replace("#", number + exponent)) == "bad"
   }
+}
+
+test "a period may be named `in`" {
+  change = SettingsEdit.inherit(PeriodId { track: :heat, name: "in" }, :temp)
+  expect parse("INHERIT heat in temp") == unscoped(change)
+  expect parse("INHERIT heat in temp in first") == :change(:settings(change, :first))
 }

@@ -11,7 +11,7 @@ pub type Code =
   | no_draft    // The command needs a draft, and none is open.
   | open_draft  // A draft is open already.
   | held        // An EDIT was refused while this draft was open, and no RESUME has followed.
-  | scope       // That edit is for the other kind of draft.
+  | scope       // That edit is for the other kind of draft, or has to name its stage.
   | stale       // Someone else has committed the same schedule or compartment.
   | problems    // The change doesn't pass the checks.
   | full        // A quota has been reached.

@@ -2,6 +2,7 @@
 import time { Date }
 import ./climate { Targets }
 import ./stage { Stage, StageId }
+import ./compartment { Compartment }
 import ./conflicts { Evidence }
 import ./daylight { Calendar, Daylight }
 import ./preview { Averages }
@@ -81,6 +82,10 @@ pub fn overrides(own: Stage) -> List<Text> {
   lines
 }
 
+pub fn dated_stages(own: Compartment) -> List<Text> {
+  own.stage_ids().filter(id => id != :first).map(id => "stage {id} {own.stages[id].follows}")
+}
+
 pub fn setting_text(setting: Setting) -> Text {
   match setting {
     :start(start) => "start {start_text(start)}"
@@ -140,10 +145,7 @@ pub fn problem(finding: Finding) -> Text {
 }
 
 fn stage_text(id: StageId) -> Text {
-  match id {
-    :first => ""
-    :dated(date) => " in stage {date}"
-  }
+  if id == :first { "" } else { " in stage {id}" }
 }
 
 fn evidence_text(evidence: Evidence) -> Text {

@@ -1,13 +1,14 @@
 // Carries out one connection's requests, and holds its draft.
 import cores
 import error
+import time { Date }
 import server/listener { Connection, EndReason }
 import ./climate { Day }
 import ./draft { Draft }
 import ./explain
 import ./preview { Step }
 import ./protocol { Request }
-import ./rejection { Rejection, fail_if_any, no_plan }
+import ./rejection { Rejection, fail_if_any, no_such }
 import ./report
 import ./setup { Setup, Subject }
 import ./state { State, database }
@@ -113,7 +114,7 @@ pub fn Session.respond(edit self, edit connection: Connection, request: Request)
       @pending = none
     }
     :resume => @end_hold()
-    :show(subject) => send_lines(edit connection, show(@view(), subject))
+    :show(subject, date) => send_lines(edit connection, show(@view(), subject, date))
     :explain(subject, date, minute) => {
       lines = explain.minute(@view(), subject, date, minute, database.state().weather_on(date))
       send_lines(edit connection, lines)
@@ -178,12 +179,15 @@ fn Session.commit(edit self) -> Text {
   report.days_checked(days)
 }
 
-fn show(view: Setup, subject: Subject) -> List<Text> {
-  plan = view.plan(subject) else fail no_plan(view, subject)
-  lines = report.settings(plan.stages[0].settings)
+fn show(view: Setup, subject: Subject, date: Date?) -> List<Text> {
   match subject {
-    :schedule(_) => lines
-    :compartment(name) => lines + report.overrides(view.compartments[name].first())
+    :schedule(name) => report.settings(view.schedules.get(name) else fail no_such(subject))
+    :compartment(name) => {
+      own = view.compartments.get(name) else fail no_such(subject)
+      shown = if date is some(day) { own.stages[own.stage_on(day)] } else { own.first() }
+      shared = view.schedules.get(shown.follows) else fail no_such(:schedule(shown.follows))
+      report.settings(shown.plan(shared)) + report.overrides(shown) + report.dated_stages(own)
+    }
   }
 }
 

@@ -12,6 +12,15 @@ pub type StageId = first | dated(Date)
 
 pub StageId is Bytes
 
+pub StageId is Shown {
+  fn text(self) -> Text {
+    match self {
+      :first => "first"
+      :dated(date) => "{date}"
+    }
+  }
+}
+
 // The number of the day from which it applies. The first stage applies before any date.
 pub fn StageId.first_day(self) -> Int {
   match self {

@@ -72,12 +72,13 @@ pub fn State.delete(edit self, subject: Subject) {
     }
   }
 
-  // Any compartment can be deleted, and so can a schedule that none follows.
+  // Any compartment can be deleted, and so can a schedule that no stage follows.
   claim if is_safe(before) {
     succeeds == match subject {
       :compartment(name) => before.compartments.has(name)
-      :schedule(name) => before.schedules.has(name)
-        and every _, own in before.compartments { own.first().follows != name }
+      :schedule(name) => before.schedules.has(name) and every _, own in before.compartments {
+        every _, each in own.stages { each.follows != name }
+      }
     }
   }
 
