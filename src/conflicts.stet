@@ -40,10 +40,22 @@ pub spec fn follows_day_before(plan: Plan, track: Track, window: Window, day: Da
   start_of(first, window, day) - start_of(last, window, day_before) >= max(last.ramp, 1)
 }
 
+// A day that isn't supplied has no check of its own, but its periods may start today. If it has
+// another stage, they could be out of order although today's own aren't.
+spec fn is_in_order_today(plan: Plan, track: Track, window: Window, day: DayOffset) -> Bool {
+  periods = periods_on(plan, track, window, day)
+  every i in 1..periods.size {
+    (from, to) = (start_of(periods[i - 1], window, day), start_of(periods[i], window, day))
+    if to < 1_440 and (from >= 0 or to >= 0) { to - from >= max(periods[i - 1].ramp, 1) }
+  }
+}
+
 pub spec fn are_in_order(plan: Plan, track: Track, window: Window) -> Bool {
   is_day_in_order(plan, track, window, 0)
     and follows_day_before(plan, track, window, 0)
     and follows_day_before(plan, track, window, 1)
+    and (window.before is not none or is_in_order_today(plan, track, window, -1))
+    and (window.after is not none or is_in_order_today(plan, track, window, 1))
 }
 
 pub spec fn is_sound(plan: Plan, window: Window) -> Bool {
@@ -165,7 +177,19 @@ fn bad_handovers(plan: Plan, track: Track, window: Window) -> List<Incident> {
 
   check_handover(edit found, plan, track, yesterday[yesterday.size - 1], today[0])
   check_handover(edit found, plan, track, today[today.size - 1], tomorrow[0])
+  if window.before is none { check_unsupplied_day(edit found, plan, track, yesterday) }
+  if window.after is none { check_unsupplied_day(edit found, plan, track, tomorrow) }
   found
+}
+
+// Tests just those of a neighboring day's handovers that reach today.
+fn check_unsupplied_day(edit found: List<Incident>, plan: Plan, track: Track, stints: [Stint]) {
+  for i in 1..stints.size {
+    (from, to) = (stints[i - 1], stints[i])
+    if to.start < minutes_per_day and max(from.start, to.start) >= 0 {
+      check_handover(edit found, plan, track, from, to)
+    }
+  }
 }
 
 fn check_handover(edit found: List<Incident>, plan: Plan, track: Track, from: Stint, to: Stint) {

@@ -78,3 +78,26 @@ test "the old stage's last ramp has to end before the new stage's first period, 
       == ["overlap heat night, heat all@{march(day)}: {days}"]
   }
 }
+
+test "an unsupplied day's periods have to be in order if one starts on a supplied day" {
+  plain = heating([step("all", :clock(6 * 60), 180)])
+  (start, swaps) = each((1_439, 0), (1_440, 1), (32 * 60, 1))
+  late = heating([step("a", :clock(start), 150), step("b", :clock(20 * 60), 170)])
+  expect conflicts_on(late, [winter], [(1, plain)])
+    == List.filled(swaps, "swap heat a, heat b: 1 from 1 to 1")
+
+  // Once the day is supplied, the swap is its own.
+  expect conflicts_on(late, [winter, winter, winter], [(3, plain)])
+    == ["swap heat a, heat b: 2 from 1 to 2"]
+}
+
+test "tomorrow's second period can't start tonight, ahead of its first" {
+  plain = heating([step("all", :clock(6 * 60), 180)])
+  var early = heating([step("a", :clock(7 * 60), 150), step("b", :sunrise(-480), 170)])
+  expect conflicts_on(plain, [winter], [(2, early)]) == []
+
+  early.heat[1].start = :sunrise(-481)
+  swap = "swap heat a@2027-03-02, heat b@2027-03-02"
+  expect conflicts_on(plain, [winter], [(2, early)]) == ["{swap}: 1 from 1 to 1"]
+  expect conflicts_on(plain, [winter, winter], [(2, early)]) == ["{swap}: 1 from 2 to 2"]
+}
