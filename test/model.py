@@ -10,11 +10,12 @@ import random
 from collections import Counter
 
 from harness import Client, Server, clock
-from plain import FIELDS, KINDS, TRACKS, plan, text
+from plain import FIELDS, FIRST, KINDS, TRACKS, plan, text
 from plain_session import Session, Store
 
 # There are few of each, so that requests often meet.
 DATES = [datetime.date(2027, 12, 29) + datetime.timedelta(n) for n in range(5)]
+STAGE_DATES = [DATES[0] + datetime.timedelta(n) for n in range(-2, 6)]
 NAMES = {"schedule": ["crop", "trial", "spare"], "compartment": ["north", "south", "crop"]}
 PERIODS = ["dawn", "day", "dusk", "night", "late"]
 SUBJECTS = [(kind, name) for kind in KINDS for name in NAMES[kind]]
@@ -22,7 +23,7 @@ rng = random.Random(int(os.environ.get("SEED", 2027)))
 
 # A run that seldom met one of these would pass without having tested it.
 OUTCOMES = {
-    "COMMIT": "OK stale swap overlap clash orphan empty no_draft held",
+    "COMMIT": "OK stale swap overlap clash orphan empty no_draft held staged",
     "CHECK": "OK stale clash",
     "DAYLIGHT": "OK problems",
     "FORGET": "OK",
@@ -32,8 +33,10 @@ OUTCOMES = {
     "ADD": "OK exists scope",
     "SET": "OK missing scope held",
     "INHERIT": "OK scope",
+    "STAGE": "OK missing scope held",
+    "UNSTAGE": "OK missing scope",
     "PREVIEW": "OK missing",
-    "EXPLAIN": "OK missing",
+    "EXPLAIN": "OK missing staged",
     "move": "OK orphan",
 }
 
@@ -65,23 +68,39 @@ def random_add(track):
     return f"ADD {track} {rng.choice(PERIODS)} " + " ".join(random_value(track, field) for field in FIELDS)
 
 
+def random_daylight():
+    if rng.random() < 0.1:
+        return "-".join(map(clock, sorted(rng.sample(range(1440), 2))))
+    return f"{rng.randint(2, 10)}:00-{rng.randint(14, 23)}:00"
+
+
 def random_command(session):
     anywhere = {"PREVIEW": 4, "AVERAGES": 1, "EXPLAIN": 4, "DAYLIGHT": 3, "WEATHER": 2, "FORGET": 1}
     if not session.store.site["days"]:
         anywhere["DAYLIGHT"] = 30  # With no days, nearly every commit passes, and soon no day would.
     misplaced = dict.fromkeys("EDIT DELETE ADD REMOVE margin season INHERIT COMMIT DISCARD RESUME".split(), 0.4)
+    misplaced |= {"STAGE": 1, "UNSTAGE": 1}
     if not session.subject:
-        return pick(anywhere | misplaced | {"EDIT": 30, "DELETE": 3, "COMMIT": 1, "RESUME": 1})
+        deletes = 4 if session.store.site["days"] else 40  # Clear away whatever keeps the days out.
+        return pick(anywhere | misplaced | {"EDIT": 30, "DELETE": deletes, "COMMIT": 1, "RESUME": 1})
     in_draft = anywhere | misplaced | {"SET": 10, "light": 2, "CHECK": 3, "COMMIT": 14, "DISCARD": 5}
     in_draft |= {"RESUME": 15} if session.is_held else {"EDIT": 1}
     if session.subject[0] == "schedule":
         return pick(in_draft | {"ADD": 8, "REMOVE": 3, "margin": 2, "season": 2})
-    return pick(in_draft | {"INHERIT": 5})
+    return pick(in_draft | {"INHERIT": 5, "STAGE": 6, "UNSTAGE": 3})
+
+
+def random_scope(stage, stage_count):
+    if rng.random() < 0.1:
+        return rng.choice(["", " in first", f" in {rng.choice(STAGE_DATES)}"])
+    return "" if stage_count == 1 else f" in {'first' if stage == FIRST else stage}"
 
 
 def random_request(session):
     view, track, field = session.view(), rng.choice(TRACKS), rng.choice(FIELDS)
-    settings = session.subject and plan(view, session.subject)
+    stages = plan(view, session.subject) if session.subject else {FIRST: None}
+    stage = rng.choice(list(stages))
+    settings, scope = stages[stage], random_scope(stage, len(stages))
     if settings and not settings[track] and rng.random() < 0.9:
         return random_add(track)
 
@@ -98,22 +117,26 @@ def random_request(session):
         case "REMOVE":
             return f"REMOVE {track} {period}"
         case "SET":
-            return f"SET {track} {period} {field} {random_value(track, field)}"
+            return f"SET {track} {period} {field} {random_value(track, field)}{scope}"
         case "light":
-            return "SET light {} {}".format(*sorted(rng.sample(range(900), 2)))
+            return "SET light {} {}".format(*sorted(rng.sample(range(900), 2))) + scope
         case "margin":
             return f"SET margin {rng.randrange(40) / 10}"
         case "season":
             return "SET season " + rng.choice(["all", "{} {}".format(*sorted(rng.choices(DATES, k=2)))])
         case "INHERIT":
-            overridden = session.subject and session.draft.get("overrides")
-            return "INHERIT " + " ".join(usually(overridden, [(track, period, field), ("light",)]))
+            overridden = session.subject and session.draft.get(stage, {}).get("overrides")
+            return "INHERIT " + " ".join(usually(overridden, [(track, period, field), ("light",)])) + scope
+        case "STAGE":
+            return f"STAGE {rng.choice(STAGE_DATES)} " + rng.choice(["", usually(view["schedule"], ["nosuch"])])
+        case "UNSTAGE":
+            return f"UNSTAGE {usually(sorted(stages)[1:], STAGE_DATES)}"
         case "DELETE":
             return f"DELETE {rng.choice([subject, ' '.join(rng.choice(SUBJECTS))])}"
         case "DAYLIGHT":
             at = rng.randrange(len(DATES))
             days = DATES[at : at + rng.randint(1, 3)]
-            return f"DAYLIGHT {days[0]} " + " ".join(f"{rng.randint(2, 10)}:00-{rng.randint(14, 23)}:00" for _ in days)
+            return f"DAYLIGHT {days[0]} " + " ".join(random_daylight() for _ in days)
         case "WEATHER":
             minutes = sorted(rng.sample(range(1440), rng.choice([1, 40, 40])))
             return f"WEATHER {rng.choice(DATES)} " + " ".join(f"{clock(m)}={rng.randrange(800)}" for m in minutes)
@@ -137,8 +160,10 @@ def place(line):
 
 def normalized(lines, code):
     """Problems and overrides may be in any order, except for one subject's clashes or empty tracks."""
-    loose = [line for line in lines if code == "problems" or line.startswith("override ")]
-    return lines[: len(lines) - len(loose)] + sorted(loose, key=place)
+    if code == "problems":
+        return sorted(lines, key=place)
+    overrides = iter(sorted(line for line in lines if line.startswith("override ")))
+    return [next(overrides) if line.startswith("override ") else line for line in lines]
 
 
 def compare(client, session, request):
@@ -149,17 +174,40 @@ def compare(client, session, request):
     code = status.removeprefix("ERR ").split()[0]
     for line, wanted in zip(normalized(lines, code), normalized(expected, code), strict=True):
         assert line == wanted, (line, wanted, context)
-    return {code} | {line.split()[0] for line in lines if code == "problems"}
+    staged = {"staged"} if any("@" in line for line in lines) else set()
+    return {code} | staged | {line.split()[0] for line in lines if code == "problems"}
 
 
 def compare_everything(client, session):
     shows = [f"SHOW {kind} {name}" for kind, name in SUBJECTS]
+    shows += [f"SHOW compartment {name} {rng.choice(STAGE_DATES)}" for name in NAMES["compartment"]]
     for request in ["LIST", "DAYS", *shows, *(f"READINGS {date}" for date in DATES)]:
         compare(client, session, request)
 
 
 def is_moving(session):
-    return session.subject and session.base and session.base.get("follows") != session.draft.get("follows")
+    if not (session.subject and session.subject[0] == "compartment" and session.base):
+        return False
+    return any(own["follows"] != session.draft.get(stage, own)["follows"] for stage, own in session.base.items())
+
+
+def nights_of_change():
+    """Tries stages a day or two apart, with gaps in the days and schedules that no day limits."""
+    yield from (f"DELETE compartment {name}" for name in NAMES["compartment"])
+    for _ in range(40):
+        yield f"FORGET {DATES[0]} {DATES[-1]}"
+        for name in NAMES["schedule"]:
+            yield from (f"DELETE schedule {name}", f"EDIT schedule {name}", "SET season 2020-01-01 2020-01-01")
+            yield from (random_add(track) for track in TRACKS for _ in range(rng.randint(1, 2)))
+            yield "COMMIT"
+        days = rng.sample(DATES, rng.randint(1, 4))
+        yield from (f"DAYLIGHT {day} {random_daylight()}" for day in days)
+        yield "EDIT compartment north crop"
+        yield from (f"STAGE {date} {rng.choice(NAMES['schedule'])}" for date in rng.sample(STAGE_DATES, 4))
+        for day in days:
+            yield f"AVERAGES compartment north {day} {day}"
+            yield f"EXPLAIN compartment north {day} {clock(rng.randrange(1440))}"
+        yield from ("CHECK", "DISCARD")
 
 
 store, seen = Store(), Counter()
@@ -174,6 +222,11 @@ for _ in range(4):
             seen.update((command, outcome) for outcome in compare(client, session, request))
             if rng.random() < 0.2:
                 compare_everything(*rng.choice(pairs))
+
+with Server():
+    client, session = Client(), Session(store)
+    for request in nights_of_change():
+        compare(client, session, request)
 
 for command, outcomes in OUTCOMES.items():
     counts = {outcome: seen[command, outcome] for outcome in outcomes.split()}

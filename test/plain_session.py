@@ -4,8 +4,9 @@ import datetime
 
 import plain
 from harness import clock
-from plain import DAY, FIELDS, TRACKS, text
+from plain import DAY, FIELDS, FIRST, TRACKS, stage_on, text
 
+EDITS = ("ADD", "REMOVE", "SET", "INHERIT", "STAGE", "UNSTAGE")
 NO_DRAFT = "no_draft begin one with EDIT"
 OPEN_DRAFT = "open_draft COMMIT or DISCARD it first"
 parse_date = datetime.date.fromisoformat
@@ -55,6 +56,8 @@ def checked(site):
 
 def edit_schedule(shared, words):
     match words:
+        case ["STAGE" | "UNSTAGE", *_] | [*_, "in", _]:
+            raise Refused("scope only a compartment has stages")
         case ["ADD", track, name, *values]:
             is_new = all(period["name"] != name for period in shared[track])
             need(is_new, f"exists there's already a period {track} {name}")
@@ -74,9 +77,31 @@ def edit_schedule(shared, words):
             raise Refused("scope only a compartment inherits")
 
 
-def edit_compartment(own, shared, words):
-    need(words[:2] != ["SET", "season"], "scope only a schedule has a season")
-    need(shared, f"missing there's no schedule {own['follows']}")
+def edit_compartment(stages, schedules, words):
+    match words:
+        case ["SET", "season", *_]:
+            raise Refused("scope only a schedule has a season")
+        case ["ADD" | "REMOVE", *_] | ["SET", "margin", *_]:
+            edit_stage(stages[FIRST], schedules, words[:2])
+        case ["STAGE", day, *named]:
+            date = parse_date(day)
+            own = stages[date] if date in stages else copy.deepcopy(stages[stage_on(stages, date)])
+            follows = named[0] if named else own["follows"]
+            need(follows in schedules, f"missing there's no schedule {follows}")
+            need(len(stages.keys() - {FIRST} | {date}) <= 24, "full there's room for 24 dated stages")
+            stages[date] = own | {"follows": follows}
+        case ["UNSTAGE", day]:
+            need(stages.pop(parse_date(day), None), f"missing there's no stage {day}")
+        case [*change, "in", day]:
+            need(own := stages.get(FIRST if day == "first" else parse_date(day)), f"missing there's no stage {day}")
+            edit_stage(own, schedules, change)
+        case _:
+            need(len(stages) == 1, "scope this draft has dated stages, so end with in date or in first")
+            edit_stage(stages[FIRST], schedules, words)
+
+
+def edit_stage(own, schedules, words):
+    need(shared := schedules.get(own["follows"]), f"missing there's no schedule {own['follows']}")
     match words:
         case ["SET", "light", low, high]:
             own["light"] = int(low), int(high)
@@ -93,37 +118,46 @@ def edit_compartment(own, shared, words):
             raise Refused("scope the margin and the list of periods belong to the shared schedule")
 
 
-def plan_of(site, kind, name):
-    need(found := site[kind].get(name), f"missing there's no {kind} {name}")
-    need(settings := plain.plan(site, (kind, name)), f"missing there's no schedule {found.get('follows')}")
+def stages_of(site, kind, name):
+    need(name in site[kind], f"missing there's no {kind} {name}")
+    return plain.stages_of(site, kind, name)
+
+
+def settings_of(site, stage, own):
+    need(settings := plain.stage_settings(site, stage, own), f"missing there's no schedule {own['follows']}")
     return settings
 
 
-def show(site, kind, name):
-    settings = plan_of(site, kind, name)
+def show(site, kind, name, date):
+    stages = stages_of(site, kind, name)
+    stage = stage_on(stages, date)
+    own = stages[stage]
+    settings = settings_of(site, stage, own)
     yield f"margin {settings['margin'] / 10}"
     yield "light {} {}".format(*settings["light"])
     for track in TRACKS:
         for period in settings[track]:
             yield f"period {track} {period['name']} " + " ".join(text(f, period[f]) for f in FIELDS)
-    if kind == "schedule" and settings["season"]:
-        yield "season {} {}".format(*settings["season"])
+    if kind == "schedule" and (season := site[kind][name]["season"]):
+        yield "season {} {}".format(*season)
     if kind == "compartment":
-        own = site[kind][name]
         yield f"follows {own['follows']}"
         if own["light"]:
             yield "override light {} {}".format(*own["light"])
         for key, value in own["overrides"].items():
             yield f"override {' '.join(key)} {text(key[2], value)}"
+        for each in sorted(stages)[1:]:
+            yield f"stage {each} {stages[each]['follows']}"
 
 
 def runnable(site, subject, dates):
-    settings = plan_of(site, *subject)
-    for track in TRACKS:
-        need(settings[track], f"missing {' '.join(subject)} needs a heat period and a vent period")
+    stages = {stage: settings_of(site, stage, own) for stage, own in sorted(stages_of(site, *subject).items())}
+    for settings in stages.values():
+        for track in TRACKS:
+            need(settings[track], f"missing {' '.join(subject)} needs a heat period and a vent period")
     for date in dates:
         need(date in site["days"], f"missing there's no daylight for {date}")
-    return settings
+    return stages
 
 
 class Store:
@@ -158,26 +192,27 @@ class Session:
         if kind == "schedule":
             draft = base or plain.new_schedule()
         else:
-            follows = follows or (base and base["follows"])
+            follows = follows or (base and base[FIRST]["follows"])
             need(follows, f"missing compartment {name} is new, so name the schedule that it follows")
             need(follows in self.store.site["schedule"], f"missing there's no schedule {follows}")
-            draft = (base or plain.new_compartment(follows)) | {"follows": follows}
+            draft = copy.deepcopy(base or {FIRST: plain.new_stage(follows)})
+            draft[FIRST]["follows"] = follows
         need(not self.subject, OPEN_DRAFT)
         self.subject, self.base, self.draft = (kind, name), base, copy.deepcopy(draft)
 
     def run(self, words):
         store, view, changed = self.store, self.view(), copy.deepcopy(self.store.site)
         match words:
-            case ["ADD" | "REMOVE" | "SET" | "INHERIT" | "CHECK" | "COMMIT", *_] if self.is_held:
+            case [command, *_] if self.is_held and command in (*EDITS, "CHECK", "COMMIT"):
                 raise Refused(f"held RESUME or DISCARD the draft of {' '.join(self.subject)}")
             case ["EDIT", *subject]:
                 self.begin(*subject)
-            case ["ADD" | "REMOVE" | "SET" | "INHERIT", *_]:
+            case [command, *_] if command in EDITS:
                 need(self.subject, NO_DRAFT)
                 if self.subject[0] == "schedule":
                     edit_schedule(self.draft, words)
                 else:
-                    edit_compartment(self.draft, view["schedule"].get(self.draft["follows"]), words)
+                    edit_compartment(self.draft, view["schedule"], words)
             case ["CHECK" | "COMMIT"]:
                 need(self.subject, NO_DRAFT)
                 kind, name = self.subject
@@ -217,9 +252,10 @@ class Session:
                     yield f"reading {clock(minute)} {radiation}"
             case ["LIST"]:
                 yield from sorted(f"schedule {name}" for name in view["schedule"])
-                yield from sorted(f"compartment {name} {own['follows']}" for name, own in view["compartment"].items())
-            case ["SHOW", kind, name]:
-                yield from show(view, kind, name)
+                for name, stages in sorted(view["compartment"].items()):
+                    yield f"compartment {name} {stages[FIRST]['follows']}"
+            case ["SHOW", kind, name, *day]:
+                yield from show(view, kind, name, parse_date(day[0]) if day else FIRST)
             case ["PREVIEW" | "AVERAGES", kind, name, first, last, *rest]:
                 dates, step = parse_dates(first, last), int(rest[0]) if rest else None
                 settings = runnable(view, (kind, name), dates)
