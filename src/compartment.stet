@@ -7,7 +7,8 @@ import ./stage { Stage, StageId }
 
 pub const max_dated_stages = 24
 
-pub data Compartment { stages: Map<StageId, Stage> } where stages.has(:first)
+// A full site's stages take some 20 MB, so copies of a Setup share them.
+pub data Compartment { stages: Frozen<Map<StageId, Stage>> } where stages.has(:first)
 
 pub Compartment is store.Row {
   version = 2
@@ -17,10 +18,22 @@ pub Compartment is store.Row {
 }
 
 pub fn Compartment.new(take first: Stage) -> Compartment {
-  Compartment { stages: Map.of_pairs([(StageId.first, first)]) }
+  Compartment { stages: Frozen.of(Map.of_pairs([(StageId.first, first)])) }
 }
 
 pub fn Compartment.first(self) -> read Stage { @stages[:first] }
+
+pub fn Compartment.put(edit self, id: StageId, take own: Stage) {
+  var stages = copy @stages.value
+  stages[id] = own
+  @stages = Frozen.of(stages)
+}
+
+pub fn Compartment.remove(edit self, date: Date) {
+  var stages = copy @stages.value
+  stages.swap_remove(:dated(date))
+  @stages = Frozen.of(stages)
+}
 
 // Returns them in order of their dates.
 pub fn Compartment.stage_ids(self) -> List<StageId> {

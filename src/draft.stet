@@ -64,7 +64,7 @@ pub fn of_compartment(committed: Setup, name: Name, follows: Name?) -> Draft {
   if not committed.schedules.has(schedule_name) { fail no_such(:schedule(schedule_name)) }
 
   var own = base else Compartment(Stage { follows: schedule_name })
-  own.stages[:first].follows = schedule_name
+  own.put(:first, Stage { ..own.first(), follows: schedule_name })
   :compartment(name, base, own)
 }
 
@@ -273,8 +273,9 @@ fn edit_compartment(edit own: Compartment, request: Edit, committed: Setup) {
 
       // What only a schedule has is refused alike, whichever stage is named.
       id = if change.is_override() { scope else :first } else { :first }
-      edit named = own.stages.get(id) else fail no_stage(id)
+      var named = own.stages.get(id) else fail no_stage(id)
       edit_stage(edit named, change, committed)
+      own.put(id, named)
     }
     :stage(date, follows) => {
       // If a stage is already on that date, it's the one that applies, and so it stays.
@@ -285,11 +286,11 @@ fn edit_compartment(edit own: Compartment, request: Edit, committed: Setup) {
         fail Rejection(:full, "there's room for {max_dated_stages} dated stages")
       }
 
-      own.stages[:dated(date)] = added
+      own.put(:dated(date), added)
     }
     :unstage(date) => {
       if not own.stages.has(:dated(date)) { fail no_stage(:dated(date)) }
-      own.stages.swap_remove(:dated(date))
+      own.remove(date)
     }
   }
 }
