@@ -1,8 +1,10 @@
 // Finds the periods of a plan that swap order or work against each other.
 import time { Date }
 import ./climate { Clash, Day, Targets }
+import ./conflict_set { ConflictSet }
 import ./daylight { Calendar, DayOffset, Window }
 import ./plan { Plan, StagePeriod }
+import ./problem { max_listed }
 import ./schedule { Track }
 import ./timeline { Stint, periods_on, start_of, stints_on }
 import ./units { Minute, Radiation, minutes_per_day }
@@ -215,25 +217,43 @@ pub spec fn are_on(seen: Occurrences?, days: [Date]) -> Bool {
   (seen?.days else 0) == days.size and seen?.first == days.first() and seen?.last == days.last()
 }
 
+// A plan with many stages can have thousands of conflicts, which is more than a connection has
+// memory for. So days are kept only for as many as a reply can list.
+pub data Found { listed: Map<Conflict, Occurrences> = Map(), unlisted: ConflictSet = ConflictSet() }
+
+spec fn Found.lists_all_it_can(self) -> Bool {
+  (@unlisted.size() == 0 or @listed.size >= 1_000) and every conflict: Conflict {
+    if @unlisted.has(conflict) { not @listed.has(conflict) }
+  }
+}
+
+// Whether it gives a conflict just these days, or else counts it because there are some.
+spec fn Found.accounts_for(self, conflict: Conflict, days: [Date]) -> Bool {
+  if @unlisted.has(conflict) { days.size > 0 } else { are_on(@listed.get(conflict), days) }
+}
+
 // Checks a plan on these dates, which should be in order.
-pub fn find(plan: Plan, calendar: Calendar, dates: [Date]) -> Map<Conflict, Occurrences> {
+pub fn find(plan: Plan, calendar: Calendar, dates: [Date]) -> Found {
   proved require plan.is_complete()
   proved require dates.all_distinct(date => date)
-  claim result.is_empty() == every date in dates { is_sound_on(plan, calendar, date) }
+  claim result.listed.is_empty() == every date in dates { is_sound_on(plan, calendar, date) }
+  claim result.lists_all_it_can()
 
   // **Clashes.** A clash's days and dates are exactly those on which its two periods clash.
   claim every pair: Conflict {
     if pair.kind == :clash {
-      are_on(result.get(pair), clashing_days(pair, plan, calendar, dates))
+      result.accounts_for(pair, clashing_days(pair, plan, calendar, dates))
     }
   }
 
-  var found = Map<Conflict, Occurrences>()
+  var found = Found {}
   for done, date in dates {
-    invariant found.is_empty() == every i in 0..done { is_sound_on(plan, calendar, dates[i]) }
+    invariant found.listed.is_empty()
+      == every i in 0..done { is_sound_on(plan, calendar, dates[i]) }
+    invariant found.lists_all_it_can()
     invariant every pair: Conflict {
       if pair.kind == :clash {
-        are_on(found.get(pair), clashing_days(pair, plan, calendar, dates[..done]))
+        found.accounts_for(pair, clashing_days(pair, plan, calendar, dates[..done]))
       }
     }
 
@@ -244,24 +264,27 @@ pub fn find(plan: Plan, calendar: Calendar, dates: [Date]) -> Map<Conflict, Occu
   found
 }
 
-fn count_day(edit found: Map<Conflict, Occurrences>, date: Date, incidents: [Incident]) {
-  claim found.is_empty() == ((old found).is_empty() and incidents.is_empty())
+fn count_day(edit found: Found, date: Date, incidents: [Incident]) {
+  proved require found.lists_all_it_can()
+  claim found.lists_all_it_can()
+  claim found.listed.is_empty() == ((old found).listed.is_empty() and incidents.is_empty())
   claim every conflict: Conflict {
-    is_counted((old found).get(conflict), found.get(conflict), date, includes(incidents, conflict))
+    is_recorded(old found, found, conflict, date, includes(incidents, conflict))
   }
 
   for counted, incident in incidents {
-    invariant found.is_empty() == ((old found).is_empty() and counted == 0)
+    invariant found.lists_all_it_can()
+    invariant found.listed.is_empty() == ((old found).listed.is_empty() and counted == 0)
     invariant every conflict: Conflict {
-      is_counted(
-        (old found).get(conflict),
-        found.get(conflict),
-        date,
-        includes(incidents[..counted], conflict),
-      )
+      is_recorded(old found, found, conflict, date, includes(incidents[..counted], conflict))
     }
 
-    edit seen = found.get_or_insert(incident.conflict, Occurrences {
+    if found.listed.size >= max_listed and not found.listed.has(incident.conflict) {
+      found.unlisted.add(incident.conflict)
+      continue
+    }
+
+    edit seen = found.listed.get_or_insert(incident.conflict, Occurrences {
       first: date,
       last: date,
       days: 1,
@@ -274,6 +297,18 @@ fn count_day(edit found: Map<Conflict, Occurrences>, date: Date, incidents: [Inc
       seen.days += 1
     }
   }
+}
+
+spec fn is_recorded(
+  before: Found,
+  after: Found,
+  conflict: Conflict,
+  date: Date,
+  happens: Bool,
+) -> Bool {
+  if after.unlisted.has(conflict) { return happens or before.unlisted.has(conflict) }
+  not before.unlisted.has(conflict)
+    and is_counted(before.listed.get(conflict), after.listed.get(conflict), date, happens)
 }
 
 spec fn is_counted(before: Occurrences?, after: Occurrences?, date: Date, happens: Bool) -> Bool {

@@ -11,7 +11,7 @@ fn conflicts_on(
   var calendar = Calendar {}
   for index, daylight in season { calendar.days[march(index + 1)] = daylight }
 
-  find(staged(plan, later), calendar, calendar.days.keys()).map((conflict, seen) => {
+  find(staged(plan, later), calendar, calendar.days.keys()).listed.map((conflict, seen) => {
     "{conflict.kind.name} {conflict.first}, {conflict.second}: {seen.days} from {seen.first.day} to {seen.last.day}"
   })
 }
@@ -100,4 +100,15 @@ test "tomorrow's second period can't start tonight, ahead of its first" {
   swap = "swap heat a@2027-03-02, heat b@2027-03-02"
   expect conflicts_on(plain, [winter], [(2, early)]) == ["{swap}: 1 from 1 to 1"]
   expect conflicts_on(plain, [winter, winter], [(2, early)]) == ["{swap}: 1 from 2 to 2"]
+}
+
+test "conflicts past the first 1,000 are counted once each, however many days have them" {
+  // Each period clashes with the other track's, and its ramp overlaps the next period.
+  periods = List.filled_by(16, i => Period { ..step("p{i}", :clock(90 * i), 200), ramp: 91 })
+  bad = Schedule { heat: periods, vent: periods }
+  calendar = Calendar { days: Map.of(march(1).through(march(31)), date => (date, winter)) }
+  found = find(staged(bad, List.filled_by(24, i => (i + 2, bad))), calendar, calendar.days.keys())
+
+  // The first stage and the last also hand over to themselves at midnight.
+  expect found.listed.size == 1_000 and found.unlisted.size() == 25 * 46 + 26 * 2 - 1_000
 }

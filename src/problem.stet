@@ -12,9 +12,13 @@ pub type Problem =
 
 pub data Finding { subject: Subject, problem: Problem }
 
-const max_listed = 1_000
+pub const max_listed = 1_000
 
-// A site can have over 30,000 problems, which is more than a connection has memory for. So those
+// One subject's problems. Some are only counted if there are more than a reply can list.
+pub data Problems { listed: List<Problem> = [], unlisted: Size = 0 }
+  where unlisted == 0 or listed.size >= max_listed
+
+// A site can have over 600,000 problems, which is more than a connection has memory for. So those
 // that won't be listed are only counted.
 pub type Findings { pub readonly listed: List<Finding> = [], pub readonly count: Size = 0 }
   claim @listed.size == min(@count, 1_000)
@@ -23,18 +27,18 @@ pub fn Findings.new() -> Findings { Findings {} }
 
 pub fn Findings.is_empty(self) -> Bool { @count == 0 }
 
-pub fn Findings.add(edit self, subject: Subject, problems: [Problem]) {
+pub fn Findings.add(edit self, subject: Subject, problems: Problems) {
   // **Long lists.** Every problem is counted, and the first ones are listed, in order.
-  claim @count == old @count + problems.size
+  claim @count == old @count + problems.listed.size + problems.unlisted
   claim every i, finding in @listed {
     if i < old @count {
       finding == (old @listed)[i]
     } else {
-      finding.subject == subject and finding.problem == problems[i - old @count]
+      finding.subject == subject and finding.problem == problems.listed[i - old @count]
     }
   }
 
   room = max_listed - @listed.size
-  @listed += problems.first_items(room).map(problem => Finding { subject, problem })
-  @count += problems.size
+  @listed += problems.listed.first_items(room).map(problem => Finding { subject, problem })
+  @count += problems.listed.size + problems.unlisted
 }

@@ -7,7 +7,7 @@ import ./conflicts { Conflict, clashing_days }
 import ./daylight { Calendar }
 import ./handover
 import ./plan { Plan }
-import ./problem { Findings, Problem }
+import ./problem { Findings, Problem, Problems }
 import ./schedule { Name, Schedule, Track }
 import ./setup { Setup, Subject }
 import ./stage { Stage, StageId }
@@ -132,7 +132,7 @@ pub fn Site.review(self, next: Setup) -> Findings {
     }
 
     subject = Subject.schedule(name)
-    findings.add(subject, empty_tracks(:first, shared))
+    findings.add(subject, Problems { listed: empty_tracks(:first, shared) })
     findings.add(subject, @plan_problems(subject, Plan(shared), next.calendar))
   }
 
@@ -150,13 +150,14 @@ pub fn Site.review(self, next: Setup) -> Findings {
   findings
 }
 
-fn Site.compartment_problems(self, name: Name, own: Compartment, next: Setup) -> List<Problem> {
-  claim if is_safe(@setup) and result.is_empty() { is_safe_compartment(next, own) }
-  claim if is_safe_compartment(next, own) { result.is_empty() }
+fn Site.compartment_problems(self, name: Name, own: Compartment, next: Setup) -> Problems {
+  claim if is_safe(@setup) and result.listed.is_empty() { is_safe_compartment(next, own) }
+  claim if is_safe_compartment(next, own) { result.listed.is_empty() }
 
   gaps = own.stage_ids().flat_map(id => stage_problems(id, own.stages[id], next))
-  plan = own.plan(next.schedules) else return gaps
-  gaps + @plan_problems(:compartment(name), plan, next.calendar)
+  plan = own.plan(next.schedules) else return Problems { listed: gaps }
+  found = @plan_problems(:compartment(name), plan, next.calendar)
+  Problems { listed: gaps + take found.listed, unlisted: found.unlisted }
 }
 
 // These don't depend on the days, so a stage that has none can have them too.
@@ -184,20 +185,21 @@ fn empty_tracks(id: StageId, shared: Schedule) -> List<Problem> {
   empty.map(track => Problem.empty(id, track))
 }
 
-// Whether the problems give this conflict just these days, and leave it out only if there are none.
-spec fn reports(problems: [Problem], conflict: Conflict, days: [Date]) -> Bool {
-  is_listed = any each in problems { each is :conflict(named, _) and named == conflict }
-  (is_listed or days.is_empty()) and every each in problems {
+// Whether the problems give this conflict just these days, and leave it out only if there are none,
+// or if some are only counted.
+spec fn reports(problems: Problems, conflict: Conflict, days: [Date]) -> Bool {
+  is_listed = any each in problems.listed { each is :conflict(named, _) and named == conflict }
+  (is_listed or days.is_empty() or problems.unlisted > 0) and every each in problems.listed {
     if each is :conflict(named, seen) and named == conflict { conflicts.are_on(seen, days) }
   }
 }
 
-fn Site.plan_problems(self, subject: Subject, plan: Plan, calendar: Calendar) -> List<Problem> {
-  claim if is_safe(@setup) and plan.is_complete() and result.is_empty() {
+fn Site.plan_problems(self, subject: Subject, plan: Plan, calendar: Calendar) -> Problems {
+  claim if is_safe(@setup) and plan.is_complete() and result.listed.is_empty() {
     holds_all_season(plan, calendar)
   }
 
-  claim if holds_all_season(plan, calendar) { result.is_empty() }
+  claim if holds_all_season(plan, calendar) { result.listed.is_empty() }
 
   // **Clashes.** Each is reported with all of its days, though some days aren't checked again.
   claim if is_safe(@setup) {
@@ -207,10 +209,14 @@ fn Site.plan_problems(self, subject: Subject, plan: Plan, calendar: Calendar) ->
     }
   }
 
-  if not plan.is_complete() { return [] }  // It has no targets to check.
+  if not plan.is_complete() { return Problems {} }  // It has no targets to check.
 
   dates = @unchecked_dates(subject, plan, calendar)
-  conflicts.find(plan, calendar, dates).map((conflict, seen) => Problem.conflict(conflict, seen))
+  found = conflicts.find(plan, calendar, dates)
+  Problems {
+    listed: found.listed.map((conflict, seen) => Problem.conflict(conflict, seen)),
+    unlisted: found.unlisted.size(),
+  }
 }
 
 fn Site.unchecked_dates(self, subject: Subject, plan: Plan, calendar: Calendar) -> List<Date> {
