@@ -159,7 +159,7 @@ fn parse_radiation(word: Str) -> Radiation {
 
 fn parse_reading(word: Str) -> Reading {
   (minute, some(radiation)) = word.cut('=') else fail expected("a reading such as 12:00=450")
-  Reading { minute: parse_minute(minute), radiation: parse_radiation(radiation) }
+  Reading { minute: u16(parse_minute(minute)), radiation: u16(parse_radiation(radiation)) }
 }
 
 fn parse_weather(words: [Str]) -> Weather {

@@ -1,7 +1,11 @@
 // One day's recorded weather. Only radiation affects the targets, so that's all that is kept.
 import ./units { Minute, Radiation }
 
-pub data Reading { minute: Minute, radiation: Radiation }
+// A full site has over 1.5 million readings. In Ints they'd take the memory that its stages need.
+pub type SmallMinute = u16 where it < 1_440
+pub type SmallRadiation = u16 where it <= 2_000
+
+pub data Reading { minute: SmallMinute, radiation: SmallRadiation }
 
 pub data Weather { readings: List<Reading> = [] }
   where every i in 1..readings.size { readings[i - 1].minute < readings[i].minute }
