@@ -1,21 +1,13 @@
 // A compartment's crop, in stages. Each applies from its date until the next stage's.
 import time { Date }
-import server/store
 import ./plan { Plan, StagePlan }
 import ./schedule { Name, Schedule }
 import ./stage { Stage, StageId }
 
 pub const max_dated_stages = 24
 
-// A full site's stages take some 20 MB, so copies of a Setup share them.
+// A full site's stages take 15 MB of memory, so copies of a Setup share them.
 pub data Compartment { stages: Frozen<Map<StageId, Stage>> } where stages.has(:first)
-
-pub Compartment is store.Row {
-  version = 2
-
-  // Before there were stages, a compartment was saved as a Stage is now.
-  fn upgrade(take old: Stage) -> Compartment { Compartment(old) }
-}
 
 pub fn Compartment.new(take first: Stage) -> Compartment {
   Compartment { stages: Frozen.of(Map.of_pairs([(StageId.first, first)])) }

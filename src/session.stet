@@ -11,6 +11,7 @@ import ./protocol { Request }
 import ./rejection { Rejection, fail_if_any, no_such }
 import ./report
 import ./setup { Setup, Subject }
+import ./site { Site }
 import ./state { State, database }
 import ./daylight
 
@@ -131,7 +132,7 @@ fn send_lines(edit connection: Connection, lines: [Text]) {
   for line in lines { connection.send("{line}\n") }
 }
 
-fn committed() -> Setup { database.state().site.setup }
+fn committed() -> Setup { database.state().setup() }
 
 // What this session sees: the latest that's committed, with its own draft laid over that.
 fn Session.view(self) -> Setup {
@@ -165,7 +166,7 @@ fn Session.end_hold(edit self) {
 fn no_draft() -> Rejection { Rejection(:no_draft, "begin one with EDIT") }
 
 fn check(changes: Draft) -> Text {
-  site = copy database.state().site
+  site = Site.restored(committed())
   next = changes.proposal(site.setup)
   fail_if_any(cores.compute(() => site.review(next)) else fail EndReason.aborted)
   report.days_checked(next.calendar.dates_in(changes.season()).size)

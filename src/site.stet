@@ -1,6 +1,5 @@
 // What's committed. It only changes through `adopt`, which checks the season first.
 import time { Date }
-import server/store
 import ./climate { Day }
 import ./compartment { Compartment }
 import ./conflicts { Conflict, clashing_days }
@@ -98,13 +97,14 @@ pub type Site { pub readonly setup: Setup = Setup {} }
     if is_safe(old @setup) { is_safe(@setup) }
   }
 
-pub Site is store.Row
-
 pub fn Site.new() -> Site {
   claim is_safe(result.setup)
 
   Site {}
 }
+
+// Returns the site whose setup the store has kept. State's rules see that it's safe.
+pub fn Site.restored(take setup: Setup) -> Site { Site { setup } }
 
 // Makes `next` the committed setup, unless it has problems, which are then returned.
 pub fn Site.adopt(edit self, take next: Setup) -> Findings {

@@ -7,6 +7,7 @@ import server/store
 import ./daylight { Daylight }
 import ./draft { Draft }
 import ./rejection { Rejection, fail_if_any, no_such }
+import ./saved_setup { OutlineRow, StagedRows }
 import ./schedule { Name }
 import ./setup { Setup, Subject }
 import ./site { Site, is_safe }
@@ -15,26 +16,28 @@ import ./weather { Weather }
 pub const max_days = 1_100  // About three years of daylight, and as many of weather.
 
 pub type State {
-  // This is one value because it's checked as a whole. The quotas keep it small.
-  pub readonly site: Site = Site(),
+  outline: OutlineRow = OutlineRow {},
+  staged: StagedRows = store.Table(),
   weather: store.Table<Date, Weather> = store.Table(max_rows: max_days),
 }
 
-pub State is store.Tables
+pub State is store.Tables { outline as "site" }
+
+pub fn State.setup(self) -> Setup { saved_setup.load(@outline.setup, @staged) }
 
 pub State is saved_state.Stored {
   // These are proved of every change that the program makes, and so are never run.
   fn rules(before: State, after: State, edit _tx: saved_state.Tx) {
     // **What's saved.** No change makes the saved site unsafe.
-    proved require if is_safe(before.site.setup) { is_safe(after.site.setup) }
+    proved require if is_safe(before.setup()) { is_safe(after.setup()) }
 
     // **Overrides.** No change to the schedules or the days touches a compartment.
-    proved require keeps_overrides(before.site.setup, after.site.setup)
+    proved require keeps_overrides(before.setup(), after.setup())
   }
 }
 
 // **A new server.** It starts out safe, and so by the rule above, all that it saves is safe.
-pub proof fn starts_safe() { claim is_safe(State {}.site.setup) }
+pub proof fn starts_safe() { claim is_safe(State {}.setup()) }
 
 spec fn keeps_overrides(before: Setup, after: Setup) -> Bool {
   identical(after.compartments, before.compartments)
@@ -45,29 +48,37 @@ pub const database = saved_state.Database<State>.new()
 
 // Returns the number of days that it holds for.
 pub fn State.commit(edit self, changes: Draft) -> Size {
-  spec before = old @site.setup
+  spec before = (old self).setup()
 
   // **COMMIT.** It saves the draft and nothing else, or is refused and changes nothing.
-  claim identical(@site.setup, if succeeds { changes.laid_over(before) } else { before })
+  claim identical(@setup(), if succeeds { changes.laid_over(before) } else { before })
   claim identical(@weather, old @weather)
   claim if succeeds { changes.is_up_to_date(before) }
   claim if fails { Draft.commit failed _ }
 
-  changes.commit(edit @site)
-  @site.setup.calendar.dates_in(changes.season()).size
+  var committed = Site.restored(@setup())
+  changes.commit(edit committed)
+  saved_setup.save(committed.setup, edit @outline.setup, edit @staged)
+  committed.setup.calendar.dates_in(changes.season()).size
+}
+
+fn State.adopt(edit self, take next: Setup) {
+  var committed = Site.restored(@setup())
+  fail_if_any(committed.adopt(next))
+  saved_setup.save(committed.setup, edit @outline.setup, edit @staged)
 }
 
 pub fn State.delete(edit self, subject: Subject) {
-  spec before = old @site.setup
+  spec before = (old self).setup()
 
   // **DELETE.** It removes its subject and nothing else, or is refused and changes nothing.
-  claim if fails { identical(@site.setup, before) }
-  claim identical(@site.setup.calendar, before.calendar) and identical(@weather, old @weather)
+  claim if fails { identical(@setup(), before) }
+  claim identical(@setup().calendar, before.calendar) and identical(@weather, old @weather)
   claim if succeeds {
     every name: Name {
-      @site.setup.schedules.get(name)
+      @setup().schedules.get(name)
           == (if subject == :schedule(name) { none } else { before.schedules.get(name) })
-        and @site.setup.compartments.get(name)
+        and @setup().compartments.get(name)
           == (if subject == :compartment(name) { none } else { before.compartments.get(name) })
     }
   }
@@ -82,7 +93,7 @@ pub fn State.delete(edit self, subject: Subject) {
     }
   }
 
-  var next = copy @site.setup
+  var next = @setup()
   existed = match subject {
     :schedule(name) => next.schedules.swap_remove(name) is not none
     :compartment(name) => next.compartments.swap_remove(name) is not none
@@ -90,19 +101,18 @@ pub fn State.delete(edit self, subject: Subject) {
 
   if not existed { fail no_such(subject) }
 
-  fail_if_any(@site.adopt(next))
+  @adopt(next)
 }
 
 pub fn State.supply_daylight(edit self, days: [(Date, Daylight)]) {
-  spec before = old @site.setup
+  spec before = (old self).setup()
 
   // **DAYLIGHT.** It sets its days' times and nothing else, or is refused and changes nothing.
-  claim if fails { identical(@site.setup, before) }
-  claim has_same_settings(before, @site.setup) and identical(@weather, old @weather)
+  claim if fails { identical(@setup(), before) }
+  claim has_same_settings(before, @setup()) and identical(@weather, old @weather)
   claim if succeeds {
     every date: Date {
-      @site.setup.calendar.days.get(date)
-        == (supplied(days, date) else before.calendar.days.get(date))
+      @setup().calendar.days.get(date) == (supplied(days, date) else before.calendar.days.get(date))
     }
   }
 
@@ -111,12 +121,12 @@ pub fn State.supply_daylight(edit self, days: [(Date, Daylight)]) {
     succeeds == (proposed.calendar.days.size <= 1_100 and is_safe(proposed))
   }
 
-  next = @site.setup.with_daylight(days)
+  next = @setup().with_daylight(days)
   if next.calendar.days.size > max_days {
     fail Rejection(:full, "there's room for {max_days} days of daylight")
   }
 
-  fail_if_any(@site.adopt(next))
+  @adopt(next)
 }
 
 // The last times that `days` gives for a date.
@@ -131,18 +141,18 @@ spec fn has_same_settings(before: Setup, after: Setup) -> Bool {
 }
 
 pub fn State.forget(edit self, first: Date, last: Date) {
-  spec before = old @site.setup
+  spec before = (old self).setup()
 
   // **FORGET.** It removes its days' daylight and weather and nothing else, or is refused and
   // changes nothing.
   claim if fails { identical(self, old self) }
-  claim has_same_settings(before, @site.setup)
+  claim has_same_settings(before, @setup())
   claim if succeeds {
     every date: Date {
       if first <= date <= last {
-        not @site.setup.calendar.days.has(date) and @weather.row(date) is none
+        not @setup().calendar.days.has(date) and @weather.row(date) is none
       } else {
-        @site.setup.calendar.days.get(date) == before.calendar.days.get(date)
+        @setup().calendar.days.get(date) == before.calendar.days.get(date)
           and @weather.row(date) == (old @weather).row(date)
       }
     }
@@ -151,7 +161,7 @@ pub fn State.forget(edit self, first: Date, last: Date) {
   // It's refused only if the days that are left would be unsafe without their neighbors.
   claim if is_safe(before) { succeeds == is_safe(before.without_days(first, last)) }
 
-  fail_if_any(@site.adopt(@site.setup.without_days(first, last)))
+  @adopt(@setup().without_days(first, last))
 
   recorded = @weather.keys_in(:all).filter(date => first <= date <= last)
   prove every date in recorded { first <= date <= last }
@@ -174,7 +184,7 @@ pub fn State.weather_on(self, date: Date) -> Weather { @weather.get(date) else W
 
 pub fn State.record_weather(edit self, date: Date, take record: Weather) {
   // **WEATHER.** It replaces one day's readings and nothing else, and is only refused for room.
-  claim identical(@site, old @site)
+  claim identical(@setup(), (old self).setup())
   claim if fails { identical(self, old self) }
   claim if succeeds {
     @weather.row(date) == old record and @weather.differs_only_at(old @weather, date)

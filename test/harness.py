@@ -2,6 +2,8 @@
 import os
 import socket
 import subprocess
+import time
+from contextlib import contextmanager
 
 PORT = int(os.environ["PORT"])
 
@@ -62,6 +64,13 @@ def all_at_once(crowd, request):
     for each in crowd:
         each.send(request)
     return {each.reply()[-1] for each in crowd}
+
+
+@contextmanager
+def timed(what):
+    start = time.monotonic()
+    yield
+    print(f"{time.monotonic() - start:6.2f} s  {what}")
 
 
 def clock(minute):

@@ -2,20 +2,12 @@
 """Fills every quota of the built server, and runs the largest request of each kind."""
 import datetime
 import time
-from contextlib import contextmanager
 
-from harness import Client, Server, all_at_once, as_many_as_fit, clock
+from harness import Client, Server, all_at_once, as_many_as_fit, clock, timed
 
 DAYS = [datetime.date(2027, 1, 1) + datetime.timedelta(n) for n in range(1100)]
 SEASON = f"{DAYS[0]} {DAYS[-1]}"
 PERIODS = [(track, n) for track in ("heat", "vent") for n in range(16)]
-
-
-@contextmanager
-def timed(what):
-    start = time.monotonic()
-    yield
-    print(f"{time.monotonic() - start:6.2f} s  {what}")
 
 
 def daylight(days):

@@ -39,5 +39,5 @@ for _ in range(2):
         client = Client()
         for request, lines in REPLIES.items():
             assert client.ok(request) == lines, request
-        for request in ("EDIT compartment south winter", "COMMIT", "DELETE compartment south"):
+        for request in ("EDIT compartment south winter", "STAGE 2027-03-02", "COMMIT", "DELETE compartment south"):
             client.ok(request)
