@@ -10,7 +10,9 @@ pub const max_dated_stages = 24
 pub data Compartment { stages: Frozen<Map<StageId, Stage>> } where stages.has(:first)
 
 pub fn Compartment.new(take first: Stage) -> Compartment {
-  Compartment { stages: Frozen.of(Map.of_pairs([(StageId.first, first)])) }
+  var stages = Map<StageId, Stage>()
+  stages[:first] = first
+  Compartment { stages: Frozen.of(stages) }
 }
 
 pub fn Compartment.first(self) -> read Stage { @stages[:first] }
@@ -29,6 +31,11 @@ pub fn Compartment.remove(edit self, date: Date) {
 
 // Returns them in order of their dates.
 pub fn Compartment.stage_ids(self) -> List<StageId> {
+  claim every id: StageId { result.has(id) == @stages.has(id) }
+  claim every j in 0..result.size {
+    every i in 0..j { result[i].first_day() <= result[j].first_day() }
+  }
+
   @stages.keys().sorted_by(id => id.first_day())
 }
 
@@ -45,12 +52,48 @@ pub fn Compartment.stage_on(self, date: Date) -> StageId {
 
 // Returns none if any stage's schedule is missing.
 pub fn Compartment.plan(self, schedules: Map<Name, Schedule>) -> Plan? {
-  if @stages.any((_, own) => not schedules.has(own.follows)) { return none }
+  // **Plans.** Each stage gets its own schedule, with its own overrides.
+  claim never panics
+  claim terminates
+  claim (result is none) == any _, own in @stages { not schedules.has(own.follows) }
+  claim if result is some(found) { @are_planned(found.stages, @stage_ids(), schedules) }
 
-  Plan {
-    stages: @stage_ids().map(id => {
-      own = @stages[id]
-      StagePlan { id, settings: own.plan(schedules[own.follows]) }
-    }),
+  ids = @stage_ids()
+  var stages = List<StagePlan>()
+  for done, id in ids {
+    invariant @are_planned(stages, ids[..done], schedules)
+
+    own = @stages[id]
+    stages.push(StagePlan { id, settings: own.plan(try schedules.get(own.follows)) })
   }
+
+  Plan { stages }
+}
+
+spec fn Compartment.are_planned(
+  self,
+  stages: [StagePlan],
+  ids: [StageId],
+  schedules: Map<Name, Schedule>,
+) -> Bool {
+  stages.size == ids.size and every i, each in stages {
+    each.id == ids[i]
+      and @stages.get(each.id) is some(own)
+      and schedules.get(own.follows) is some(shared)
+      and each.settings == own.plan(shared)
+  }
+}
+
+// **Stages.** On any date, a plan has the settings of the stage that applies on that date.
+pub proof fn plan_follows_the_stages(own: Compartment, schedules: Map<Name, Schedule>, date: Date) {
+  spec current = own.stages[own.stage_on(date)]
+  claim if own.plan(schedules) is some(found) {
+    schedules.get(current.follows) is some(shared) and found.on(date) == current.plan(shared)
+  }
+
+  made = own.plan(schedules) else return
+  id = made.stages[made.stage_on(date)].id
+  prove own.stage_ids().has(own.stage_on(date))
+  prove id.first_day() == own.stage_on(date).first_day()
+  stage.first_days_differ(id, own.stage_on(date))
 }

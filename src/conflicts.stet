@@ -174,25 +174,44 @@ fn bad_handovers(plan: Plan, track: Track, window: Window) -> List<Incident> {
 
   var found = List<Incident>()
   for i in 1..today.size {
+    invariant found.is_empty() == every j in 1..i { is_in_time(today[j - 1], today[j]) }
+
     check_handover(edit found, plan, track, today[i - 1], today[i])
   }
 
+  prove found.is_empty() == is_day_in_order(plan, track, window, 0)
+
   check_handover(edit found, plan, track, yesterday[yesterday.size - 1], today[0])
   check_handover(edit found, plan, track, today[today.size - 1], tomorrow[0])
-  if window.before is none { check_unsupplied_day(edit found, plan, track, yesterday) }
-  if window.after is none { check_unsupplied_day(edit found, plan, track, tomorrow) }
+  if window.before is none { found += stray_handovers(plan, track, window, -1) }
+  if window.after is none { found += stray_handovers(plan, track, window, 1) }
   found
 }
 
 // Tests just those of a neighboring day's handovers that reach today.
-fn check_unsupplied_day(edit found: List<Incident>, plan: Plan, track: Track, stints: [Stint]) {
+fn stray_handovers(plan: Plan, track: Track, window: Window, day: DayOffset) -> List<Incident> {
+  claim result.is_empty() == is_in_order_today(plan, track, window, day)
+  claim every incident in result { incident.conflict.kind != :clash }
+
+  stints = stints_on(plan, track, window, day)
+  var found = List<Incident>()
   for i in 1..stints.size {
-    (from, to) = (stints[i - 1], stints[i])
-    if to.start < minutes_per_day and max(from.start, to.start) >= 0 {
-      check_handover(edit found, plan, track, from, to)
+    invariant found.is_empty() == every j in 1..i {
+      if reaches_today(stints[j - 1], stints[j]) { is_in_time(stints[j - 1], stints[j]) }
     }
+
+    (from, to) = (stints[i - 1], stints[i])
+    if reaches_today(from, to) { check_handover(edit found, plan, track, from, to) }
   }
+
+  found
 }
+
+fn reaches_today(from: Stint, to: Stint) -> Bool {
+  to.start < minutes_per_day and max(from.start, to.start) >= 0
+}
+
+spec fn is_in_time(from: Stint, to: Stint) -> Bool { to.start - from.start >= max(from.ramp, 1) }
 
 fn check_handover(edit found: List<Incident>, plan: Plan, track: Track, from: Stint, to: Stint) {
   ramp_end = from.start + from.ramp

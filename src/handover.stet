@@ -92,6 +92,41 @@ proof fn window_is_in_order(
   require calendar.window(date) == window
   require is_always_in_order(plan, track, calendar), is_fully_checked(plan, window)
   claim are_in_order_throughout(plan, track, window)
+
+  prove every day in -3..=1 { is_day_in_order(plan, track, window, day) } by {
+    source = daylight_source(window, day)
+    windows_overlap(plan, calendar, window, source)
+    if date.plus_days(source) is some(other) and calendar.window(other) is some(days) {
+      prove are_in_order(plan, track, days)
+    }
+  }
+
+  prove every day in -2..=1 { follows_day_before(plan, track, window, day) } by {
+    source = min(daylight_source(window, day), 0)
+    windows_overlap(plan, calendar, window, source)
+    if date.plus_days(source) is some(other) and calendar.window(other) is some(days) {
+      prove are_in_order(plan, track, days)
+    }
+  }
+}
+
+// A supplied day in a window has a window of its own, with the same stages and daylight.
+proof fn windows_overlap(plan: Plan, calendar: Calendar, window: Window, day: DayOffset) {
+  require calendar.window(window.date) == window, daylight_source(window, day) == day
+  claim window.date.plus_days(day) is some(other)
+    and calendar.window(other) is some(days)
+    and days.date == other
+    and days.today == window.daylight(day)
+    and plan.stage_on(other) == plan.stage_on(window.date, day)
+    and if day > -3 {
+      days.daylight(-1) == window.daylight(day - 1)
+        and plan.stage_on(other, -1) == plan.stage_on(window.date, day - 1)
+    }
+
+  if window.date.plus_days(day) is some(date) {
+    prove date.day_number() == window.date.day_number() + day
+    prove date.plus_days(-1) == window.date.plus_days(day - 1)
+  }
 }
 
 proof fn starts_rise(

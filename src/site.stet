@@ -42,7 +42,8 @@ pub spec fn is_safe(setup: Setup) -> Bool {
 }
 
 // **No heating while venting.** In a safe setup, every compartment has targets for every minute of
-// a supplied day, and they keep its schedule's margin in any weather.
+// a supplied day, and in any weather they keep the margin of the schedule that it follows on that
+// day.
 pub proof fn never_heats_while_venting(
   setup: Setup,
   name: Name,
@@ -51,12 +52,16 @@ pub proof fn never_heats_while_venting(
   radiation: Radiation?,
 ) {
   require is_safe(setup), setup.compartments.has(name), setup.calendar.days.has(date)
+
+  spec own = setup.compartments[name]
   claim setup.plan(:compartment(name)) is some(plan)
     and plan.is_complete()
     and setup.calendar.window(date) is some(window)
     and Day(plan, window).targets(minute, radiation).vent
-      >= Day(plan, window).targets(minute, radiation).heat + plan.on(date).margin
+      >= Day(plan, window).targets(minute, radiation).heat
+        + setup.schedules[own.stages[own.stage_on(date)].follows].margin
 
+  compartment.plan_follows_the_stages(own, setup.schedules, date)
   if setup.plan(:compartment(name)) is some(own_plan)
       and setup.calendar.window(date) is some(days) {
     prove conflicts.is_sound(own_plan, days)
@@ -155,6 +160,8 @@ fn Site.compartment_problems(self, name: Name, own: Compartment, next: Setup) ->
   claim if is_safe_compartment(next, own) { result.listed.is_empty() }
 
   gaps = own.stage_ids().flat_map(id => stage_problems(id, own.stages[id], next))
+  prove gaps.is_empty() == every _, each in own.stages { is_whole_stage(next, each) }
+
   plan = own.plan(next.schedules) else return Problems { listed: gaps }
   found = @plan_problems(:compartment(name), plan, next.calendar)
   Problems { listed: gaps + take found.listed, unlisted: found.unlisted }

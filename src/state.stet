@@ -7,7 +7,7 @@ import server/store
 import ./daylight { Daylight }
 import ./draft { Draft }
 import ./rejection { Rejection, fail_if_any, no_such }
-import ./saved_setup { OutlineRow, StagedRows }
+import ./saved_setup { OutlineRow, StagedRows, has_same_compartments, is_same_setup }
 import ./schedule { Name }
 import ./setup { Setup, Subject }
 import ./site { Site, is_safe }
@@ -23,24 +23,32 @@ pub type State {
 
 pub State is store.Tables { outline as "site" }
 
-pub fn State.setup(self) -> Setup { saved_setup.load(@outline.setup, @staged) }
+pub fn State.setup(self) -> Setup {
+  claim never panics
+  claim terminates
+
+  saved_setup.load(@outline.setup, @staged)
+}
 
 pub State is saved_state.Stored {
   // These are proved of every change that the program makes, and so are never run.
   fn rules(before: State, after: State, edit _tx: saved_state.Tx) {
     // **What's saved.** No change makes the saved site unsafe.
-    proved require if is_safe(before.setup()) { is_safe(after.setup()) }
+    proved require if before.is_safe() { after.is_safe() }
 
     // **Overrides.** No change to the schedules or the days touches a compartment.
-    proved require keeps_overrides(before.setup(), after.setup())
+    proved require keeps_overrides(before, after)
   }
 }
 
 // **A new server.** It starts out safe, and so by the rule above, all that it saves is safe.
-pub proof fn starts_safe() { claim is_safe(State {}.setup()) }
+pub proof fn starts_safe() { claim State {}.is_safe() }
 
-spec fn keeps_overrides(before: Setup, after: Setup) -> Bool {
-  identical(after.compartments, before.compartments)
+pub spec fn State.is_safe(self) -> Bool { is_safe(@setup()) }
+
+spec fn keeps_overrides(earlier: State, later: State) -> Bool {
+  (before, after) = (earlier.setup(), later.setup())
+  has_same_compartments(after, before)
     or (identical(after.schedules, before.schedules) and identical(after.calendar, before.calendar))
 }
 
@@ -51,7 +59,8 @@ pub fn State.commit(edit self, changes: Draft) -> Size {
   spec before = (old self).setup()
 
   // **COMMIT.** It saves the draft and nothing else, or is refused and changes nothing.
-  claim identical(@setup(), if succeeds { changes.laid_over(before) } else { before })
+  claim if succeeds { is_same_setup(@setup(), changes.laid_over(before)) }
+  claim if fails { identical(@setup(), before) }
   claim identical(@weather, old @weather)
   claim if succeeds { changes.is_up_to_date(before) }
   claim if fails { Draft.commit failed _ }
@@ -63,6 +72,10 @@ pub fn State.commit(edit self, changes: Draft) -> Size {
 }
 
 fn State.adopt(edit self, take next: Setup) {
+  claim if succeeds { is_same_setup(@setup(), old next) } else { identical(self, old self) }
+  claim identical(@weather, old @weather)
+  claim if is_safe((old self).setup()) { succeeds == is_safe(old next) and @is_safe() }
+
   var committed = Site.restored(@setup())
   fail_if_any(committed.adopt(next))
   saved_setup.save(committed.setup, edit @outline.setup, edit @staged)
@@ -101,6 +114,12 @@ pub fn State.delete(edit self, subject: Subject) {
 
   if not existed { fail no_such(subject) }
 
+  prove every _, own in next.compartments {
+    if every _, each in own.stages { subject != :schedule(each.follows) } {
+      own.plan(next.schedules) == own.plan(before.schedules)
+    }
+  }
+
   @adopt(next)
 }
 
@@ -136,8 +155,7 @@ spec fn supplied(days: [(Date, Daylight)], date: Date) -> Daylight? {
 }
 
 spec fn has_same_settings(before: Setup, after: Setup) -> Bool {
-  identical(after.schedules, before.schedules)
-    and identical(after.compartments, before.compartments)
+  identical(after.schedules, before.schedules) and has_same_compartments(after, before)
 }
 
 pub fn State.forget(edit self, first: Date, last: Date) {

@@ -64,6 +64,11 @@ fn stints(plan: Plan, track: Track, window: Window) -> List<Stint> {
 }
 
 pub fn stints_on(plan: Plan, track: Track, window: Window, day: DayOffset) -> List<Stint> {
+  claim result.size == periods_on(plan, track, window, day).size
+  claim every index, stint in result {
+    stint.day == day and stint.place.period == index and stint.is_turn_of(plan, track, window)
+  }
+
   stage = plan.stage_on(window.date, day)
   periods = plan.stages[stage].settings.periods(track)
   daylight = window.daylight(day)
