@@ -1,5 +1,6 @@
 // A compartment's crop, in stages. Each applies from its date until the next stage's.
 import time { Date }
+import ./daylight { DayOffset }
 import ./plan { Plan, StagePlan }
 import ./schedule { Name, Schedule }
 import ./stage { Stage, StageId }
@@ -39,14 +40,16 @@ pub fn Compartment.stage_ids(self) -> List<StageId> {
   @stages.keys().sorted_by(id => id.first_day())
 }
 
-pub fn Compartment.stage_on(self, date: Date) -> StageId {
+pub fn Compartment.stage_on(self, date: Date, days_later: DayOffset = 0) -> StageId {
   // **Stages.** Each applies from its date until the next stage's.
-  claim @stages.has(result) and result.first_day() <= date.day_number()
+  spec wanted = date.day_number() + days_later
+  claim @stages.has(result) and result.first_day() <= wanted
   claim every id, _ in @stages {
-    if id.first_day() <= date.day_number() { id.first_day() <= result.first_day() }
+    if id.first_day() <= wanted { id.first_day() <= result.first_day() }
   }
 
-  @stage_ids().last_where(id => id.first_day() <= date.day_number())
+  day = date.day_number() + days_later
+  @stage_ids().last_where(id => id.first_day() <= day)
     else panic("the first stage has always begun")
 }
 
@@ -85,15 +88,20 @@ spec fn Compartment.are_planned(
 }
 
 // **Stages.** On any date, a plan has the settings of the stage that applies on that date.
-pub proof fn plan_follows_the_stages(own: Compartment, schedules: Map<Name, Schedule>, date: Date) {
-  spec current = own.stages[own.stage_on(date)]
+pub proof fn plan_follows_the_stages(
+  own: Compartment,
+  schedules: Map<Name, Schedule>,
+  date: Date,
+  day: DayOffset,
+) {
+  spec current = own.stages[own.stage_on(date, day)]
   claim if own.plan(schedules) is some(found) {
-    schedules.get(current.follows) is some(shared) and found.on(date) == current.plan(shared)
+    schedules.get(current.follows) is some(shared) and found.on(date, day) == current.plan(shared)
   }
 
   made = own.plan(schedules) else return
-  id = made.stages[made.stage_on(date)].id
-  prove own.stage_ids().has(own.stage_on(date))
-  prove id.first_day() == own.stage_on(date).first_day()
-  stage.first_days_differ(id, own.stage_on(date))
+  id = made.stages[made.stage_on(date, day)].id
+  prove own.stage_ids().has(own.stage_on(date, day))
+  prove id.first_day() == own.stage_on(date, day).first_day()
+  stage.first_days_differ(id, own.stage_on(date, day))
 }

@@ -61,7 +61,7 @@ pub proof fn never_heats_while_venting(
       >= Day(plan, window).targets(minute, radiation).heat
         + setup.schedules[own.stages[own.stage_on(date)].follows].margin
 
-  compartment.plan_follows_the_stages(own, setup.schedules, date)
+  compartment.plan_follows_the_stages(own, setup.schedules, date, 0)
   if setup.plan(:compartment(name)) is some(own_plan)
       and setup.calendar.window(date) is some(days) {
     prove conflicts.is_sound(own_plan, days)

@@ -13,6 +13,9 @@ pub type WindowTime = Int where -4 * minutes_per_day <= it <= 3 * minutes_per_da
 // One period's turn on one day.
 pub data Stint { place: Place, day: DayOffset, start: WindowTime, ramp: Ramp, level: Level }
 
+// Of stints that start in the same minute, the one that's listed later counts as starting later.
+pub fn Stint.rank(self) -> (Int, Int, Int) { (@start, @day, @place.period) }
+
 // When a period starts on one of a window's days, in minutes since today's midnight.
 pub spec fn start_of(period: Period, window: Window, day: DayOffset) -> Int {
   times = window.daylight(day)
@@ -88,7 +91,9 @@ pub fn stints_on(plan: Plan, track: Track, window: Window, day: DayOffset) -> Li
 pub type Timeline { stints: List<Stint> }
   // One has always started by midnight, so no minute is left without a period.
   claim @stints.size > 0 and @stints[0].start <= 0
-  claim every i in 1..@stints.size { @stints[i - 1].start <= @stints[i].start }
+  claim every j in 0..@stints.size {
+    every i in 0..j { @stints[i].rank() <= @stints[j].rank() }
+  }
 
 pub fn Timeline.new(plan: Plan, track: Track, window: Window) -> Timeline {
   proved require plan.is_complete()
@@ -97,7 +102,7 @@ pub fn Timeline.new(plan: Plan, track: Track, window: Window) -> Timeline {
 
   all = stints(plan, track, window)
   begun = all.filter(stint => stint.start < minutes_per_day)
-  Timeline { stints: begun.sorted_by(stint => stint.start) }
+  Timeline { stints: begun.sorted_by(stint => stint.rank()) }
 }
 
 // Where a timeline stands at one minute.
@@ -113,9 +118,9 @@ pub fn Timeline.position(self, minute: Minute) -> Position {
   claim every stint in @stints { stint.start <= result.current.start or stint.start > minute }
 
   // It ramps from the one that started before it.
-  claim @stints.has(result.previous) and result.previous.start <= result.current.start
+  claim @stints.has(result.previous) and result.previous.rank() <= result.current.rank()
   claim every stint in @stints {
-    stint == result.current or stint.start <= result.previous.start or stint.start > minute
+    stint == result.current or stint.rank() <= result.previous.rank() or stint.start > minute
   }
 
   claim if result.previous == result.current
@@ -142,15 +147,15 @@ pub spec fn Position.is_right_for(
 ) -> Bool {
   are_the_latest = every day in -3..=1 {
     every index, period in periods_on(plan, track, window, day) {
-      (day == @current.day and index == @current.place.period)
-        or not (@previous.start < start_of(period, window, day) <= minute)
+      rank: (Int, Int, Int) = (start_of(period, window, day), day, index)
+      rank == @current.rank() or rank <= @previous.rank() or rank.0 > minute
     }
   }
 
   @current.is_turn_of(plan, track, window)
     and @previous.is_turn_of(plan, track, window)
-    and @previous.start <= @current.start <= minute
-    and @previous != @current
+    and @previous.rank() < @current.rank()
+    and @current.start <= minute
     and are_the_latest
     and @ramped == min(minute - @current.start, @current.ramp)
 }
