@@ -88,6 +88,14 @@ pub fn Calendar.window(self, date: Date) -> Window? {
   }
 }
 
+pub proof fn have_same_window(a: Calendar, b: Calendar, date: Date) {
+  claim if a == b { a.window(date) == b.window(date) }
+
+  prove every day in -3..=1 {
+    if a == b { a.near(date, day) == b.near(date, day) }
+  }
+}
+
 fn Calendar.near(self, date: Date, days_later: Int) -> Daylight? {
   claim result == @supplied(date, days_later)
 

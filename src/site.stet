@@ -246,9 +246,15 @@ fn Site.unchecked_dates(self, subject: Subject, plan: Plan, calendar: Calendar) 
   dates = calendar.dates_in(plan.season())
   if @setup.plan(subject) != plan { return dates }
 
+  has_new_days = calendar != @setup.calendar  // This is much quicker than comparing each window.
+  prove every date in dates { has_new_days or not @has_new_window(calendar, date) } by {
+    daylight.have_same_window(calendar, @setup.calendar, date)
+  }
+
   prove if is_safe(@setup) {
     every date in dates {
-      @has_new_window(calendar, date) or conflicts.is_sound_on(plan, calendar, date)
+      (has_new_days and @has_new_window(calendar, date))
+        or conflicts.is_sound_on(plan, calendar, date)
     }
   }
 
@@ -256,9 +262,9 @@ fn Site.unchecked_dates(self, subject: Subject, plan: Plan, calendar: Calendar) 
     plan,
     calendar,
     dates,
-    date => @has_new_window(calendar, date),
+    date => has_new_days and @has_new_window(calendar, date),
   )
-  dates.filter(date => @has_new_window(calendar, date))
+  dates.filter(date => has_new_days and @has_new_window(calendar, date))
 }
 
 fn Site.has_new_window(self, calendar: Calendar, date: Date) -> Bool {
