@@ -103,5 +103,4 @@ pub proof fn plan_follows_the_stages(
   id = made.stages[made.stage_on(date, day)].id
   prove own.stage_ids().has(own.stage_on(date, day))
   prove id.first_day() == own.stage_on(date, day).first_day()
-  stage.first_days_differ(id, own.stage_on(date, day))
 }

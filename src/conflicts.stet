@@ -292,8 +292,6 @@ fn count_day(edit found: Found, date: Date, incidents: [Incident]) {
   }
 
   for counted, incident in incidents {
-    invariant found.lists_all_it_can()
-    invariant found.listed.is_empty() == ((old found).listed.is_empty() and counted == 0)
     invariant every conflict: Conflict {
       is_recorded(old found, found, conflict, date, includes(incidents[..counted], conflict))
     }

@@ -39,12 +39,10 @@ pub proof fn keeps_earlier_targets(
   } by {
     plan_follows_the_stages(before, schedules, window.date, day)
     plan_follows_the_stages(after, schedules, window.date, day)
-    stage.first_days_differ(before.stage_on(window.date, day), after.stage_on(window.date, day))
   }
 
   have_same_level(a, b, :heat, changed, window, minute)
   have_same_level(a, b, :vent, changed, window, minute)
-  prove a.on(window.date) == b.on(window.date)
 }
 
 spec fn agree_before(a: Compartment, b: Compartment, changed: Date) -> Bool {
@@ -83,7 +81,7 @@ proof fn have_same_level(
   claim one.level() == other.level()
 
   timeline.follows_the_periods(a, track, window, minute)
-  timeline.follows_the_periods(b, track, window, minute)
+  timeline.follows_the_periods(b, track, window, minute)  // So each is right for its own plan.
   have_same_turns(a, b, track, changed, window, minute, one, other)
 }
 
@@ -110,6 +108,7 @@ proof fn have_same_turns(
     == periods_on(b, track, window, other.current.day)
   prove periods_on(a, track, window, other.previous.day)
     == periods_on(b, track, window, other.previous.day)
-  prove one.current.rank() == other.current.rank()
-  prove one.previous.rank() == other.previous.rank()
+
+  // So the latest two to start are the same turns in both plans.
+  prove one.current.rank() == other.current.rank() and one.previous.rank() == other.previous.rank()
 }

@@ -148,8 +148,6 @@ proof fn have_same_plan(a: Compartment, b: Compartment, schedules: Map<Name, Sch
     if schedules.get(own.follows) is some(shared) { have_same_settings(own, b.stages[id], shared) }
   }
 
-  prove (a.plan(schedules) is none) == (b.plan(schedules) is none)
-
   if a.plan(schedules) is some(one) and b.plan(schedules) is some(other) {
     prove every i, each in one.stages { other.stages[i] == each }
   }
@@ -160,6 +158,4 @@ proof fn have_same_settings(a: Stage, b: Stage, shared: Schedule) {
   claim a.plan(shared) == b.plan(shared)
 
   prove every id: PeriodId { a.overrides(id) == b.overrides(id) }
-  prove every i, period in a.plan(shared).heat { b.plan(shared).heat[i] == period }
-  prove every i, period in a.plan(shared).vent { b.plan(shared).vent[i] == period }
 }

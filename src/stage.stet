@@ -29,13 +29,6 @@ pub fn StageId.first_day(self) -> Int {
   }
 }
 
-pub proof fn first_days_differ(a: StageId, b: StageId) {
-  claim if a.first_day() == b.first_day() { a == b }
-
-  if a is :dated(date) { time.epoch_day_round_trip(date) }
-  if b is :dated(date) { time.epoch_day_round_trip(date) }
-}
-
 // A stage's own settings for one period. It inherits those that are none.
 pub data Overrides {
   start: Start? = none,
