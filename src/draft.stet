@@ -255,6 +255,14 @@ fn edit_compartment(edit own: Compartment, request: Edit, committed: Setup) {
   // **Scope.** While there are dated stages, no setting changes unless its stage is named.
   claim if request is :settings(_, none) and any id, _ in was.stages { id != :first } { fails }
 
+  // Otherwise, a stage that's there can override any of its schedule's periods.
+  claim if request is :settings(:set(period, _), scope)
+      and (scope is not none or was.stages.size == 1)
+      and was.stages.get(scope else :first) is some(chosen)
+      and committed.schedules.get(chosen.follows) is some(followed) {
+    succeeds == followed.has(period)
+  }
+
   // A stage can be added if its schedule exists and there's room, and removed if it's there.
   claim if request is :stage(date, follows) {
     succeeds

@@ -1120,6 +1120,27 @@ test "stages work on the first and the last dates that there are, and are shown 
   })
 }
 
+test "EDIT moves only the first stage, and stages that are removed don't come back" {
+  removal = each(
+    "EDIT compartment north\nUNSTAGE 2027-03-03",
+    "DELETE compartment north\nEDIT compartment north spring",
+  )
+  with_winter_and_spring(() => {
+    commit_for("4 days", "ann", ["EDIT compartment north", "STAGE 2027-03-03"])
+    commit_for("4 days", "ann", [
+      "EDIT compartment north spring",
+      "INHERIT heat night temp in first",
+    ])
+    expect send("bob", "SHOW compartment north")
+      .ends_with("follows spring\nstage 2027-03-03 winter\nOK")
+
+    expect send("ann", "{removal}\nCOMMIT") == "OK\nOK\nchecked 4 days\nOK"
+    power_loss()
+    start([])
+    expect send("cy", "SHOW compartment north 2027-03-04").ends_with("follows spring\nOK")
+  })
+}
+
 test "a stage and the DELETE of its schedule can't slip through together" {
   with_winter_and_spring(() => {
     send_all("client-0", ["EDIT compartment north", "STAGE 2027-09-01 spring"])
