@@ -1,7 +1,7 @@
 # Notes
 
 ## Open questions about the spec
-- Should a stage's periods be checked on a date that isn't supplied, if it's next to one that is? They're checked only where one of them starts on the supplied day, since rule 3 needs that. A swap that's wholly on days that aren't supplied passes, and the supplied day then begins with whichever period started last.
+- Should a stage's periods be checked on a date that isn't supplied, if it's next to one that is? Their swaps and overlaps among themselves are refused only where they reach the supplied day, since rule 3 needs that. A swap that's wholly on days that aren't supplied passes, and the supplied day then begins with whichever period started last.
 
 ## Rules that must always hold
 These hold in every stage, and through the night of each change. For a schedule by itself, 2, 3 and 10 cover the supplied days in its season.

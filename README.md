@@ -1,6 +1,6 @@
 # Greenhouse climate schedule drafts
 
-A TCP server for greenhouse heating and venting schedules. Compartments follow shared schedules and override single settings of them. A session edits a private draft, previews it against recorded weather, and commits it if it holds up on every supplied day.
+A TCP server for greenhouse heating and venting schedules. Compartments follow shared schedules and override single settings of them, in dated stages if the crop needs that. A session edits a private draft, previews it against recorded weather, and commits it if it holds up on every supplied day.
 
     stet build
     tmp/main --listen 127.0.0.1:7000 --data data
@@ -65,6 +65,65 @@ Connect with any client that sends lines, such as `nc`. The lines after `>` are 
     checked 2 days
     OK
 
+## A staged crop
+This carries on from above. North keeps what it has as its *first* stage, moves to a spring schedule on 2 March, and has cooler nights from 1 April.
+
+    > EDIT schedule spring
+    OK
+    > ADD heat day sunrise 60 19 1
+    OK
+    > ADD heat night sunset 60 14 0
+    OK
+    > ADD vent day sunrise-1:00 30 22 0
+    OK
+    > ADD vent night 21:00 30 17 0
+    OK
+    > SET season 2027-03-02 2027-04-30
+    OK
+    > COMMIT
+    checked 1 day
+    OK
+    > EDIT compartment north
+    OK
+    > STAGE 2027-03-02 spring
+    OK
+    > INHERIT heat night temp
+    ERR scope this draft has dated stages, so end with in date or in first
+    > INHERIT heat night temp in 2027-03-02
+    OK
+    > STAGE 2027-04-01
+    OK
+    > SET heat night temp 13 in 2027-04-01
+    OK
+    > COMMIT
+    checked 2 days
+    OK
+    > SHOW compartment north 2027-04-15
+    margin 1.0
+    light 200 600
+    period heat day sunrise 60 19.0 1.0
+    period heat night sunset 60 13.0 0.0
+    period vent day sunrise-01:00 30 22.0 0.0
+    period vent night 21:00 30 17.0 0.0
+    follows spring
+    override heat night temp 13.0
+    stage 2027-03-02 spring
+    stage 2027-04-01 spring
+    OK
+    > PREVIEW compartment north 2027-03-02 2027-03-02 450
+    target 2027-03-02 00:00 heat 15.0 vent 18.0 radiation none
+    target 2027-03-02 07:30 heat 15.4 vent 22.0 radiation none
+    target 2027-03-02 15:00 heat 19.0 vent 22.0 radiation none
+    target 2027-03-02 22:30 heat 14.0 vent 17.0 radiation none
+    average 2027-03-02 heat 16.61 vent 20.32 readings 0
+    OK
+
+A compartment may have 24 dated stages, on any dates, supplied or not. Each follows a schedule, has its own overrides, and applies from its date until the next stage's. A new one begins as a copy of the stage that applied on its date, and is independent of it from then on. FORGET leaves stages alone.
+
+Each date's periods come from that date's stage, even those that start across midnight. So above, the first stage's night of 15.0 runs until spring's day begins, which ramps from it. A minute's margin and light range come from its own date's stage. Swaps, overlaps, clashes and EXPLAIN write a dated stage's period as `heat day@2027-03-02`.
+
+A schedule's *season* limits the check of the schedule by itself, and its `checked` count. Every compartment is still checked on every supplied day.
+
 ## How targets are worked out
 Heating and venting each have a list of periods, in the order that they should start. A period has four settings:
 
@@ -80,19 +139,23 @@ The period that started most recently is in force. Brightness rises from 0% to 1
 A ramp and then a boost are each rounded to the nearest tenth of a degree, with halves going up. Brightness is rounded down to a whole percent. An average is of all 1,440 minutes, to the nearest hundredth. Where the supplied days end, the last one's daylight is taken to repeat.
 
 ## Commands
-A request is one line. Its reply is any number of lines of data, which begin in lower case, and then `OK` or `ERR code message`. src/rejection.stet explains the codes, apart from `busy`, `long`, `idle` and `down`, which close the connection. A *subject* is `schedule name` or `compartment name`, and a *track* is `heat` or `vent`.
+A request is one line. Its reply is any number of lines of data, which begin in lower case, and then `OK` or `ERR code message`. src/rejection.stet explains the codes, apart from `busy`, `long`, `idle` and `down`, which close the connection. A *subject* is `schedule name` or `compartment name`, a *track* is `heat` or `vent`, and a *stage* is its date or `first`. While a draft has dated stages, leaving off `in stage` gets `ERR scope`.
 
 | Command | What it does |
 |-|-|
 | `EDIT schedule name` | Opens a draft of a schedule, which may be new |
-| `EDIT compartment name [schedule]` | Opens a draft of a compartment. Name a schedule to create it, or to move it |
+| `EDIT compartment name [schedule]` | Opens a draft of a compartment. Name a schedule to create it, or to move its first stage |
 | `ADD track name start ramp temp boost [before name]`, `REMOVE track name` | Changes a schedule's periods |
-| `SET track name field value`, `SET light from to` | Changes a schedule's setting, or overrides it in a compartment |
+| `SET track name field value [in stage]`, `SET light from to [in stage]` | Changes a schedule's setting, or overrides it in one stage of a compartment |
 | `SET margin degrees` | Changes a schedule's margin |
-| `INHERIT track name field`, `INHERIT light` | Gives up a compartment's override |
+| `SET season first-date last-date`, `SET season all` | Changes a schedule's season, which is `all` unless it's set |
+| `INHERIT track name field [in stage]`, `INHERIT light [in stage]` | Gives up one stage's override |
+| `STAGE date [schedule]` | Adds a stage to a compartment, unless there's one on that date. Name a schedule to move the stage to it |
+| `UNSTAGE date` | Removes a stage, with its overrides |
 | `CHECK`, `COMMIT`, `DISCARD` | Checks the draft, checks and saves it, or drops it |
 | `RESUME` | Carries on with a draft that's held |
-| `LIST`, `SHOW subject` | Lists the subjects, or the settings that apply to one |
+| `LIST`, `SHOW subject` | Lists the subjects, or the settings that apply to one. For a compartment, those are its first stage's, and SHOW then lists its dated stages |
+| `SHOW compartment name date` | The same, for the stage that applies on that date |
 | `PREVIEW subject first-date last-date step` | Streams the targets every `step` minutes, and each day's averages |
 | `AVERAGES subject first-date last-date` | Streams just the averages |
 | `EXPLAIN subject date time` | Lists the settings behind one minute, and where each was set |
@@ -102,27 +165,29 @@ A request is one line. Its reply is any number of lines of data, which begin in 
 | `FORGET first-date last-date` | Removes those days' daylight and weather |
 | `DELETE subject` | Removes a compartment, or a schedule that none follows |
 
-If an EDIT is refused for any reason while a draft is open, that draft is *held*, so that lines that were meant for another don't reach it. ADD, REMOVE, SET, INHERIT, CHECK and COMMIT then change nothing and get `ERR held`, until you RESUME or DISCARD it. The other commands work as they do with any open draft. Nothing else holds a draft: a refused SET, or a line that isn't a command, doesn't stop an open draft's later lines, and a COMMIT among them still runs.
+If an EDIT is refused for any reason while a draft is open, that draft is *held*, so that lines that were meant for another don't reach it. ADD, REMOVE, SET, INHERIT, STAGE, UNSTAGE, CHECK and COMMIT then change nothing and get `ERR held`, until you RESUME or DISCARD it. The other commands work as they do with any open draft. Nothing else holds a draft: a refused SET, or a line that isn't a command, doesn't stop an open draft's later lines, and a COMMIT among them still runs.
 
 A session sees the latest commits with its own draft laid over them. DAYLIGHT, WEATHER, FORGET and DELETE are never part of a draft, and take effect at once. A change that would leave any of these problems is refused, with a line for each of the first 1,000. The number in `ERR problems` counts them all.
 
 | Problem | Meaning |
 |-|-|
-| `swap` | A period doesn't start after the one that's listed before it. The first follows the last, across midnight |
+| `swap` | A period doesn't start after the one that's listed before it. The first follows the last of the day before, which may be another stage's |
 | `overlap` | A period starts before the previous one's ramp has ended |
 | `clash` | At some brightness, venting would be below heating plus the margin. Each pair of a heating and a venting period that are in force at such a minute gets a line |
-| `orphan` | A compartment overrides a period, or follows a schedule, that wouldn't exist |
+| `orphan` | A stage overrides a period, or follows a schedule, that wouldn't exist, even if it has no supplied days |
 | `empty` | A schedule has no heating periods, or no venting periods. Each gets a line, heating first |
 
-There's room for 20 schedules with 16 periods on each track, 100 compartments, and 1,100 days each of daylight and weather. With all of that in use a check takes three to five seconds, whether or not it passes, in which other changes wait and reads don't. The server lets in one client for each 4 MB of the machine's memory, or of `STET_MEMORY`, and the rest get `ERR busy`. Below 128 MB it lets in fewer, to leave room for what's saved: 8 at 64 MB, and 2 at 48 MB, which is the least to give a site that uses every quota.
+A compartment's `orphan` and `empty` lines come before its others, stage by stage, and a dated stage's end with `in stage date`. While any stage's schedule is missing or has an empty track, the compartment's days aren't checked or previewed.
+
+There's room for 20 schedules with 16 periods on each track, 100 compartments with 24 dated stages each, and 1,100 days each of daylight and weather. With all of that in use a check takes four to six seconds, whether or not it passes, in which other changes wait and reads don't. The server lets in one client for each 4 MB of the machine's memory, or of `STET_MEMORY`, and the rest get `ERR busy`. Below 128 MB it lets in fewer, to leave room for what's saved: 8 at 64 MB, and 2 at 48 MB, which is the least to give a site that uses every quota.
 
 ## What's proved, and what's tested
 `stet prove --list-claims` lists the claims behind these.
 
 ### Proved
 What's saved:
-- A new server's site is safe, and no change that the program can make leaves it unsafe. *Safe* means that every schedule and compartment has a heating and a venting target for every minute of every supplied day, with venting at least the margin above heating, whatever the radiation. On those days its periods start in their listed order and no ramp runs into the next period. Every overridden period exists.
-- No change to a schedule or to the daylight alters a compartment's overrides. Each override wins over the schedule, and the rest is inherited.
+- A new server's site is safe, and no change that the program can make leaves it unsafe. *Safe* means that every schedule and compartment has a heating and a venting target for every minute of every supplied day, with venting at least the margin above heating, whatever the radiation. On those days its periods start in their listed order and no ramp runs into the next period. That includes the handover from one stage to the next, on a supplied day or at either of its midnights. For a schedule by itself, only the days in its season count. Every stage's schedule and overridden periods exist.
+- No change to a schedule or to the daylight alters a compartment's overrides. Each override wins over its stage's schedule, and the rest is inherited.
 - COMMIT, DAYLIGHT, WEATHER, FORGET and DELETE each change what they name and nothing else. One that's refused changes nothing.
 - Each of those requests is one change to the store, and gets its OK only after the store has returned from it. The compiler checks that none is rolled back.
 - A failure of the store is passed on, to end the session, only if the change may have been saved.
@@ -130,19 +195,22 @@ What's saved:
 - The checks refuse no fair change. They refuse one only if it's stale, over a quota or unsafe, or deletes what isn't there.
 
 Drafts:
-- A compartment's draft begins with all of its overrides, even if it moves to another schedule. Setting or giving up one keeps the others.
-- ADD, REMOVE and SET change just the period or setting that they name in a schedule's draft. Unless it's held, they're refused only for a period that's missing, a name that's taken or a track that's full.
+- A compartment's draft begins with all of its stages and overrides, even if its first stage moves to another schedule. Setting or giving up an override keeps the others, in every stage, and is refused if there are dated stages and none is named.
+- STAGE copies the stage that applied on its date, and UNSTAGE removes one. Neither changes another stage.
+- ADD, REMOVE and SET change just the period or setting that they name in a schedule's draft. Unless it's held or they name a stage, they're refused only for a period that's missing, a name that's taken or a track that's full.
 - A request that's refused leaves the draft's settings as they were. Once a draft is open, only its own edits, COMMIT and DISCARD change them.
 - A refused EDIT holds the open draft, and nothing else does. A held draft is never edited or committed, and only RESUME or DISCARD ends the hold. Telling which lines are EDITs is only tested.
 - A draft reaches the store only by its own COMMIT, and no request but the five above writes to the store. The compiler checks that connections have no other shared data.
 
 Targets:
-- The period in force is the one that started most recently, by its settings and the daylight of that day and those around it. It ramps from the one that started before it. In what's committed, that's the one listed before it, whose own ramp has ended.
+- Each date's periods, margin and light range come from the stage that applies on that date.
+- Adding, changing or removing a dated stage changes no target before noon on the day before its date.
+- The period in force is the one that started most recently, of those from three days before to the day after. It ramps from the one that started before it. In what's committed, that's the one listed before it, whose own ramp has ended. That last part leaves out a day if one of those around it is outside the schedule's season, or is beyond the run of supplied days and has a different stage from the nearest of them, since such days aren't checked in full.
 - Ramps, brightness, boosts and averages have the values and the rounding that are described above, and each minute gets the latest reading.
 - A day's preview has a row for each step, with that minute's targets. Given the same settings, daylight and weather, a minute's explanation ends with the same row.
 
 Problems:
-- The check of a schedule or a compartment finds each of its empty tracks, and just the pairs of its periods that clash. A clash's number of days, and its first and last dates, are those of the supplied days on which that pair clashes.
+- The check of a schedule or a stage finds each of its empty tracks. The check of a subject's days finds just the pairs of its periods that clash, and only counts those past its first 1,000 conflicts. A listed clash's number of days, and its first and last dates, are those of the supplied days on which that pair clashes.
 - The list that collects problems counts all that it's given, and keeps the first 1,000.
 
 Replies:
@@ -157,8 +225,10 @@ Replies:
 - Reading requests and writing replies, and that a session hands the right draft, settings and weather to an edit, a CHECK, a preview or an explanation.
 - That a CHECK of a held draft is refused, and that a client that's let in has the memory for its reply.
 - That a connection, and so its draft, outlasts a refusal or a pause, and that nothing was saved after `ERR unsaved`.
+- That a day from more than three days before never matters to a target, and the `checked` count.
+- That a site that was saved before there were stages opens as it was, which test/upgrade.py tries.
 - The order of the problems, their other details, that each reaches the reply, and the lines of an explanation before its last.
 - That no reply gives away another session's draft.
 - That every kind of change is kept whole or not at all, with a crash, a power loss or a disk fault at each step, and that clients can make changes at the same time.
 
-test/model.py sends 3,600 random requests from three sessions to the built server, across restarts, and compares every reply word for word with a separate, plain model. test/run.py fills every quota, and then has as many clients as fit in 128 MB send large requests at once. test/problems.py has as many as fit beside a full store, in 48 to 128 MB, each meet over 25,000 problems at once.
+test/model.py sends 3,600 random requests from three sessions to the built server, across restarts, and compares every reply word for word with a separate, plain model. It then does the same for 40 compartments whose stages are a day or two apart. test/run.py fills every quota but the stages, and then has as many clients as fit in 128 MB send large requests at once. test/problems.py has as many as fit beside a full store, in 48 to 128 MB, each meet over 25,000 problems at once. test/stages.py fills all 2,500 stages with every override, in 48 MB, and has as many as fit in 48 to 128 MB check and commit at once.

@@ -15,11 +15,11 @@ const max_line_size = 32 << 10  // A reading for every minute of a day takes hal
 // A draft goes with its connection, so a client gets as long to type or to read as to think.
 const max_pause = 1h
 
-// A CHECK holds the problems that it lists, and two copies of the setup. Each of the three takes up
-// to half a megabyte.
+// A CHECK holds the problems that it lists, one subject's conflicts, and two copies of the setup,
+// which share its stages. That comes to over a megabyte.
 const memory_per_connection = 2 << 20
 
-const store_memory = 32 << 20  // With every quota in use. Nearly all of it is weather.
+const store_memory = 32 << 20  // With every quota in use. Most of it is stages and weather.
 
 pub fn options() -> listener.Options {
   listener.Options {
@@ -30,7 +30,7 @@ pub fn options() -> listener.Options {
     memory_per_connection,
     max_connections: max_connections(runtime.read(:memory_limit)),
 
-    // Checking a site that's at every quota takes three to five seconds.
+    // Checking a site that's at every quota takes four to six seconds.
     limits: tasks.Limits { cpu: :per_slice(1m), memory: 64 << 20 },
   }
 }
