@@ -186,7 +186,7 @@ There's room for 20 schedules with 16 periods on each track, 100 compartments wi
 
 ### Proved
 What's saved:
-- A new server's site is safe, and no change that the program can make leaves it unsafe. *Safe* means that every schedule and compartment has a heating and a venting target for every minute of every supplied day, with venting at least the margin above heating, whatever the radiation. On those days its periods start in their listed order and no ramp runs into the next period. That includes the handover from one stage to the next, on a supplied day or at either of its midnights. For a schedule by itself, only the days in its season count. Every stage's schedule and overridden periods exist.
+- A new server's site is safe, and no change that the program can make leaves it unsafe. *Safe* means that every schedule and compartment has a heating and a venting target for every minute of every supplied day, with venting at least the margin above heating, whatever the radiation. Those days' periods start in their listed order, and none of their ramps runs into the next period. That includes the handover from one stage to the next, on a supplied day or at either of its midnights. For a schedule by itself, only the days in its season count. Every stage's schedule and overridden periods exist.
 - No change to a schedule or to the daylight alters a compartment's overrides. Each override wins over its stage's schedule, and the rest is inherited.
 - COMMIT, DAYLIGHT, WEATHER, FORGET and DELETE each change what they name and nothing else. One that's refused changes nothing.
 - Each of those requests is one change to the store, and gets its OK only after the store has returned from it. The compiler checks that none is rolled back.

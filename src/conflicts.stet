@@ -152,6 +152,19 @@ fn clashes(plan: Plan, window: Window) -> List<Incident> {
   }
 
   day = Day(plan, window)
+
+  // The proof is much quicker with this step.
+  prove every pair: Conflict {
+    every minute: Minute {
+      if clashes_at(pair, plan, window, minute) {
+        any clash in day.clashes() {
+          pair.first == plan.name_at(:heat, clash.pair.0)
+            and pair.second == plan.name_at(:vent, clash.pair.1)
+        }
+      }
+    }
+  }
+
   day.clashes().map(clash => Incident {
     conflict: Conflict {
       kind: :clash,

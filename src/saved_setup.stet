@@ -135,6 +135,15 @@ proof fn stays_safe(loaded: Setup, saved: Setup) {
   } by {
     have_same_plan(own, saved.compartments[name], saved.schedules)
   }
+
+  // The proof is much quicker with this step.
+  prove every name, own in loaded.compartments {
+    every id, each in own.stages {
+      saved.compartments[name].stages.get(id) is some(other)
+        and other.follows == each.follows
+        and every period, _ in each.periods { other.periods.has(period) }
+    }
+  }
 }
 
 proof fn have_same_plan(a: Compartment, b: Compartment, schedules: Map<Name, Schedule>) {
