@@ -1,7 +1,7 @@
 # Notes
 
 ## Open questions about the spec
-- Should a stage's periods be checked on a date that isn't supplied, if it's next to one that is? Their swaps and overlaps among themselves are refused only where they reach the supplied day, since rule 3 needs that. A swap that's wholly on days that aren't supplied passes, and the supplied day then begins with whichever period started last.
+None.
 
 ## Rules that must always hold
 These hold in every stage, and through the night of each change. For a schedule by itself, 2, 3 and 10 cover the supplied days in its season.
@@ -21,6 +21,7 @@ These hold in every stage, and through the night of each change. For a schedule 
 
 ## Other rules
 - "The coming season" is every day that has daylight times, past ones too. A schedule's own season limits only the check of that schedule by itself. The server never looks at today's date.
+- An unsupplied day's swaps and overlaps count only where they reach a supplied day. One that's wholly on days that aren't supplied passes, and the supplied day then begins with whichever period started last.
 - A commit checks every brightness from sunrise to sunset, and not just the recorded weather.
 - New daylight times that would break a committed schedule are refused, with the problems, until the schedule is mended.
 - A schedule can't drop a period that a compartment overrides, in any stage, until the compartment gives up that override.
