@@ -1,7 +1,7 @@
 # Notes
 
 ## Open questions about the spec
-None.
+- What should RENAME do to the overrides of that period? The ticket doesn't say. They stay with the period under its new name, in open drafts too, since rules 4 and 13 need that. For the same reason, a period that's renamed to a removed one's name doesn't take its overrides, which stay orphans.
 
 ## Rules that must always hold
 These hold in every stage, and through the night of each change. For a schedule by itself, 2, 3 and 10 cover the supplied days in its season.
@@ -18,6 +18,7 @@ These hold in every stage, and through the night of each change. For a schedule 
 10. A clash's days and dates are exactly those on which its two periods clash.
 11. However many problems there are, a client that was let in gets its reply, and isn't cut off for lack of memory.
 12. Adding, changing or removing a dated stage never changes a committed target before noon on the day before its date.
+13. Renaming periods never changes a target.
 
 ## Other rules
 - "The coming season" is every day that has daylight times, past ones too. A schedule's own season limits only the check of that schedule by itself. The server never looks at today's date.
@@ -37,7 +38,9 @@ These hold in every stage, and through the night of each change. For a schedule 
 - Any refused line whose first word is `EDIT` holds an open draft, even one that gets `ERR unknown` because the rest isn't UTF-8. `edit` in lower case isn't a command, and holds nothing.
 - A malformed line gets its usual error while a draft is held. RESUME answers `OK` on a draft that isn't held, and `ERR no_draft` with none.
 - A draft is stale once what's committed for its own subject differs from what it began with, and then has to be discarded and made again. Other commits don't make it stale, but it's checked against them.
-- A compartment can't add or remove periods. Its overrides go by a period's track and name, so they survive when a schedule removes and adds that period in one draft, and when a stage moves to another schedule.
+- A compartment can't add, remove or rename periods. Its overrides stay with a period that's renamed, and a period that takes the old name gets none of them. A committed rename doesn't make a compartment's draft stale.
+- An override that loses its period goes by that period's track and last name. So it survives when a schedule removes and ADDs that period in one draft, and when a stage moves to another schedule.
+- Once a period's new name is committed, the schedule's earlier drafts stay stale, even if a later commit gives it the old name back.
 - A shared schedule has to pass by itself too, in its season, even if every compartment overrides the setting at fault.
 - `in first` is accepted with no dated stages too. `SET margin` and `SET season` get `ERR scope` in either kind of draft if they end with `in`.
 - STAGE gets `ERR missing` if the schedule that the stage would follow is gone, even one that it only copies. That comes before `ERR full`.
