@@ -5,7 +5,7 @@ import ./compartment { Compartment, max_dated_stages }
 import ./daylight { Season }
 import ./rejection { Rejection, fail_if_any, no_such }
 import ./schedule {
-  Field, LightRange, Name, Period, PeriodId, Schedule, Setting, Track, max_periods,
+  Field, LightRange, Name, Period, PeriodId, PeriodKey, Schedule, Setting, Track, max_periods,
 }
 import ./setup { Setup, Subject }
 import ./site { Site, is_safe }
@@ -49,8 +49,8 @@ pub fn of_compartment(committed: Setup, name: Name, follows: Name?) -> Draft {
       and identical(began_from, was)
       and edited.first().follows == (follows else was?.first().follows)
       and edited.first().light == was?.first().light
-      and every id: PeriodId {
-        edited.first().periods.get(id) == was?.first().periods.get(id)
+      and every key: PeriodKey {
+        edited.first().periods.get(key) == was?.first().periods.get(key)
       }
       and every id: StageId {
         id == :first or identical(edited.stages.get(id), was?.stages.get(id))
@@ -86,7 +86,12 @@ pub type SettingsEdit =
   | inherit_light
 
 // Whether a compartment has changed in just the one stage that the edit names, and as it says.
-spec fn is_only_stage_change(request: Edit, before: Compartment, after: Compartment) -> Bool {
+spec fn is_only_stage_change(
+  request: Edit,
+  before: Compartment,
+  after: Compartment,
+  committed: Setup,
+) -> Bool {
   named: StageId = match request {
     :settings(_, scope) => scope else :first
     :stage(date, _) | :unstage(date) => :dated(date)
@@ -99,7 +104,8 @@ spec fn is_only_stage_change(request: Edit, before: Compartment, after: Compartm
   keeps_others and match request {
     :settings(change, _) => before.stages.get(named) is some(was)
       and after.stages.get(named) is some(now)
-      and is_only_change(change, was, now)
+      and committed.schedules.get(was.follows) is some(shared)
+      and is_only_change(change, was, now, shared)
     :stage(date, follows) => before.stages.get(before.stage_on(date)) is some(was)
       and after.stages.get(named) is some(now)
       and now.follows == (follows else was.follows)
@@ -110,21 +116,27 @@ spec fn is_only_stage_change(request: Edit, before: Compartment, after: Compartm
 }
 
 // Whether a stage has changed in just the one override that the edit names.
-spec fn is_only_change(change: SettingsEdit, before: Stage, after: Stage) -> Bool {
+spec fn is_only_change(
+  change: SettingsEdit,
+  before: Stage,
+  after: Stage,
+  shared: Schedule,
+) -> Bool {
   light: LightRange? = match change {
     :set_light(range) => range
     :inherit_light => none
     else => before.light
   }
 
-  after.follows == before.follows and after.light == light and every id: PeriodId {
+  after.follows == before.follows and after.light == light and every key: PeriodKey {
     every field: Field {
       match change {
-        :set(named, setting) if named == id and setting.field() == field =>
-          after.own_setting(id, field) == setting
-        :inherit(named, given_up) if named == id and given_up == field =>
-          after.own_setting(id, field) is none
-        else => after.own_setting(id, field) == before.own_setting(id, field)
+        :set(named, setting) if shared.key_of(named) == key and setting.field() == field =>
+          after.own_setting(key, field) == setting
+        :inherit(named, given_up)
+          if before.key_to_inherit(named, field, shared) == key and given_up == field =>
+            after.own_setting(key, field) is none
+        else => after.own_setting(key, field) == before.own_setting(key, field)
       }
     }
   }
@@ -191,7 +203,7 @@ pub fn Draft.apply(edit self, request: Edit, committed: Setup) {
     self is :compartment(same_name, same_base, after)
       and same_name == name
       and identical(same_base, base)
-      and is_only_stage_change(request, before, after)
+      and is_only_stage_change(request, before, after, committed)
   }
 
   match edit self {
@@ -317,7 +329,8 @@ fn edit_stage(edit own: Stage, change: SettingsEdit, committed: Setup) {
   claim if committed.schedules.get(old own.follows) is some(followed) {
     succeeds == match change {
       :set(id, _) => followed.has(id)
-      :inherit(id, _) => followed.has(id) or (old own.periods).has(id)
+      :inherit(id, _) => followed.has(id)
+        or any key, _ in (old own.periods) { followed.id_of(key) == id }
       :set_light(_) | :inherit_light => true
       :add(..) | :remove(_) | :set_margin(_) | :set_season(_) => false
     }
@@ -325,15 +338,9 @@ fn edit_stage(edit own: Stage, change: SettingsEdit, committed: Setup) {
 
   shared = committed.schedules.get(own.follows) else fail no_such(:schedule(own.follows))
   match change {
-    :set(id, setting) => {
-      if not shared.has(id) { fail no_period(id) }
-      own.override(id, setting)
-    }
-    :inherit(id, field) => {
-      // After a move to another schedule, this is how an orphaned override is given up.
-      if not shared.has(id) and not own.periods.has(id) { fail no_period(id) }
-      own.inherit(id, field)
-    }
+    :set(id, setting) => own.override(shared.key_of(id) else fail no_period(id), setting)
+    :inherit(id, field) =>
+      own.inherit(own.key_to_inherit(id, field, shared) else fail no_period(id), field)
     :set_light(light) => own.light = light
     :inherit_light => own.light = none
     :add(..) | :remove(_) | :set_margin(_) | :set_season(_) =>

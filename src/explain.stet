@@ -5,7 +5,7 @@ import ./stage { Stage, StageId }
 import ./plan { Plan, StagePeriod }
 import ./preview { Step }
 import ./report
-import ./schedule { Setting, Track }
+import ./schedule { PeriodKey, Setting, Track }
 import ./setup { Setup, Subject }
 import ./timeline { Position }
 import ./units { Minute, clock_text, degrees_text }
@@ -27,8 +27,8 @@ fn Sources.source(self, is_overridden: Bool) -> Subject {
   if is_overridden { @subject } else { :schedule(@own.follows) }
 }
 
-fn Sources.setting_line(self, period: StagePeriod, setting: Setting) -> Text {
-  source = @source(@own.overrides(period.id).settings().has(setting))
+fn Sources.setting_line(self, period: StagePeriod, key: PeriodKey, setting: Setting) -> Text {
+  source = @source(@own.overrides(key).settings().has(setting))
   "setting {period} {report.setting_text(setting)} from {source}"
 }
 
@@ -95,22 +95,24 @@ fn track_lines(
 ) -> List<Text> {
   period = plan.period_at(track, position.current.place)
   id = plan.name_at(track, position.current.place)
+  key = period.key(track)
   sources = Sources(view, subject, id.stage)
   var lines: List<Text> = [
     "active {id} since {report.time_text(position.current.start)}",
-    sources.setting_line(id, :start(period.start)),
-    sources.setting_line(id, :ramp(period.ramp)),
-    sources.setting_line(id, :temp(period.temp)),
-    sources.setting_line(id, :boost(period.boost)),
+    sources.setting_line(id, key, :start(period.start)),
+    sources.setting_line(id, key, :ramp(period.ramp)),
+    sources.setting_line(id, key, :temp(period.temp)),
+    sources.setting_line(id, key, :boost(period.boost)),
   ]
 
   if position.is_ramping() {
     previous = plan.period_at(track, position.previous.place)
     previous_id = plan.name_at(track, position.previous.place)
+    previous_key = previous.key(track)
     previous_sources = Sources(view, subject, previous_id.stage)
     lines.push("ramping {position.ramped} of {period.ramp} minutes from {previous_id}")
-    lines.push(previous_sources.setting_line(previous_id, :temp(previous.temp)))
-    lines.push(previous_sources.setting_line(previous_id, :boost(previous.boost)))
+    lines.push(previous_sources.setting_line(previous_id, previous_key, :temp(previous.temp)))
+    lines.push(previous_sources.setting_line(previous_id, previous_key, :boost(previous.boost)))
   }
 
   level = position.level()

@@ -72,10 +72,11 @@ pub fn settings(plan: Schedule) -> List<Text> {
   lines
 }
 
-pub fn overrides(own: Stage) -> List<Text> {
+pub fn overrides(own: Stage, shared: Schedule) -> List<Text> {
   var lines: List<Text> = ["follows {own.follows}"]
   if own.light is some(light) { lines.push("override light {light.from} {light.to}") }
-  for id, overridden in own.periods {
+  for key, overridden in own.periods {
+    id = shared.id_of(key)
     for setting in overridden.settings() { lines.push("override {id} {setting_text(setting)}") }
   }
 

@@ -3,7 +3,7 @@
 import server/store
 import ./compartment { Compartment }
 import ./daylight { Calendar }
-import ./schedule { Name, PeriodId, Schedule }
+import ./schedule { Name, PeriodKey, Schedule }
 import ./setup { Setup }
 import ./site { is_safe }
 import ./stage { Stage }
@@ -166,5 +166,5 @@ proof fn have_same_settings(a: Stage, b: Stage, shared: Schedule) {
   require a == b
   claim a.plan(shared) == b.plan(shared)
 
-  prove every id: PeriodId { a.overrides(id) == b.overrides(id) }
+  prove every key: PeriodKey { a.overrides(key) == b.overrides(key) }
 }

@@ -29,7 +29,14 @@ pub fn Start.on(self, daylight: Daylight) -> Int {
 
 // From its start, a period takes `ramp` minutes to move the target from the previous period's to
 // its own, which then holds until the next one starts.
-pub data Period { name: Name, start: Start, ramp: Ramp, temp: Temperature, boost: Boost }
+pub data Period {
+  name: Name,
+  start: Start,
+  ramp: Ramp,
+  temp: Temperature,
+  boost: Boost,
+  pinned_key: PeriodKey? = none,  // With none, its key is just its track and name.
+}
 
 // A period's boost begins above one radiation, and is complete at the other.
 pub data LightRange { from: Radiation, to: Radiation } where from < to
@@ -66,8 +73,6 @@ pub fn Schedule.edit_periods(edit self, track: Track, change: fn(edit List<Perio
 // Heating and venting may each have a period of the same name.
 pub data PeriodId { track: Track, name: Name }
 
-pub PeriodId is Bytes
-
 pub PeriodId is Shown {
   fn text(self) -> Text { "{@track.name} {@name}" }
 }
@@ -77,6 +82,41 @@ pub fn Schedule.has(self, id: PeriodId) -> Bool {
   claim result == any period in listed { period.name == id.name }
 
   @periods(id.track).any(period => period.name == id.name)
+}
+
+// Overrides are filed under a period's key, which outlasts its name. A full site's overrides take
+// 15 MB, so a draft couldn't afford a copy of them under other names.
+//
+// `name` is the one that the period was added with, and `serial` tells apart those that were added
+// with the same one. A key means nothing outside its own schedule, and no reply shows it.
+pub data PeriodKey { track: Track, name: Name, serial: Size = 0 }
+
+pub PeriodKey is Bytes
+
+pub fn Period.key(self, track: Track) -> PeriodKey {
+  @pinned_key else PeriodKey { track, name: @name }
+}
+
+pub fn Schedule.key_of(self, id: PeriodId) -> PeriodKey? {
+  claim (result is not none) == @has(id)
+
+  @periods(id.track).first_where(period => period.name == id.name)?.key(id.track)
+}
+
+pub fn Schedule.period_with(self, key: PeriodKey) -> read Period? {
+  @periods(key.track).first_where(period => period.key(key.track) == key)
+}
+
+pub fn Schedule.has_key(self, key: PeriodKey) -> Bool {
+  spec listed = if key.track == :heat { @heat } else { @vent }
+  claim result == any period in listed { period.key(key.track) == key }
+
+  @period_with(key) is not none
+}
+
+// What the user calls the overrides that are filed under a key.
+pub fn Schedule.id_of(self, key: PeriodKey) -> PeriodId {
+  PeriodId { track: key.track, name: @period_with(key)?.name else key.name }
 }
 
 // One of a period's settings, without and with a value.

@@ -24,7 +24,7 @@ spec fn holds_all_season(plan: Plan, calendar: Calendar) -> Bool {
 // Whether its schedule exists, with both tracks and every period that it overrides.
 spec fn is_whole_stage(setup: Setup, own: Stage) -> Bool {
   shared = setup.schedules.get(own.follows) else return false
-  shared.is_complete() and every id, _ in own.periods { shared.has(id) }
+  shared.is_complete() and every key, _ in own.periods { shared.has_key(key) }
 }
 
 spec fn is_safe_compartment(setup: Setup, own: Compartment) -> Bool {
@@ -177,7 +177,7 @@ fn stage_problems(id: StageId, own: Stage, next: Setup) -> List<Problem> {
   }
 
   shared = next.schedules.get(own.follows) else return [:no_schedule(id, own.follows)]
-  own.orphans(shared).map(period => Problem.orphan(id, period)) + empty_tracks(id, shared)
+  own.orphans(shared).map(key => Problem.orphan(id, shared.id_of(key))) + empty_tracks(id, shared)
 }
 
 fn empty_tracks(id: StageId, shared: Schedule) -> List<Problem> {

@@ -1,8 +1,8 @@
 import ./problem { Finding }
 import ./samples { march, step, summer, winter, winter_crop }
-import ./schedule { PeriodId }
+import ./schedule { PeriodKey }
 
-const day_heat = PeriodId { track: :heat, name: "day" }
+const day_heat = PeriodKey { track: :heat, name: "day" }
 
 // North overrides its daytime heating, and south overrides nothing.
 fn winter_site() -> Site {

@@ -4,7 +4,7 @@
 import bytes { Bytes }
 import time { Date }
 import ./schedule {
-  Field, LightRange, Name, Period, PeriodId, Ramp, Schedule, Setting, Start, Track,
+  Field, LightRange, Name, Period, PeriodId, PeriodKey, Ramp, Schedule, Setting, Start, Track,
 }
 import ./units { Boost, Temperature }
 
@@ -46,22 +46,31 @@ pub fn Overrides.settings(self) -> List<Setting> {
   settings
 }
 
+fn Overrides.has(self, field: Field) -> Bool {
+  match field {
+    :start => @start is not none
+    :ramp => @ramp is not none
+    :temp => @temp is not none
+    :boost => @boost is not none
+  }
+}
+
 pub data Stage {
   follows: Name,
   light: LightRange? = none,
-  periods: Map<PeriodId, Overrides> = Map(),
+  periods: Map<PeriodKey, Overrides> = Map(),
 }
 
-pub fn Stage.overrides(self, id: PeriodId) -> Overrides {
-  claim result.start == @periods.get(id)?.start and result.ramp == @periods.get(id)?.ramp
-  claim result.temp == @periods.get(id)?.temp and result.boost == @periods.get(id)?.boost
+pub fn Stage.overrides(self, key: PeriodKey) -> Overrides {
+  claim result.start == @periods.get(key)?.start and result.ramp == @periods.get(key)?.ramp
+  claim result.temp == @periods.get(key)?.temp and result.boost == @periods.get(key)?.boost
 
-  @periods.get(id) else Overrides {}
+  @periods.get(key) else Overrides {}
 }
 
 // The value that it gives to one field of a period, or none if it inherits that.
-pub spec fn Stage.own_setting(self, id: PeriodId, field: Field) -> Setting? {
-  own = try @periods.get(id)
+pub spec fn Stage.own_setting(self, key: PeriodKey, field: Field) -> Setting? {
+  own = try @periods.get(key)
   match field {
     :start => Setting.start(try own.start)
     :ramp => Setting.ramp(try own.ramp)
@@ -70,8 +79,8 @@ pub spec fn Stage.own_setting(self, id: PeriodId, field: Field) -> Setting? {
   }
 }
 
-pub fn Stage.override(edit self, id: PeriodId, setting: Setting) {
-  edit own = @periods.get_or_insert(id, Overrides {})
+pub fn Stage.override(edit self, key: PeriodKey, setting: Setting) {
+  edit own = @periods.get_or_insert(key, Overrides {})
   match setting {
     :start(start) => own.start = start
     :ramp(ramp) => own.ramp = ramp
@@ -80,11 +89,11 @@ pub fn Stage.override(edit self, id: PeriodId, setting: Setting) {
   }
 }
 
-pub fn Stage.inherit(edit self, id: PeriodId, field: Field) {
+pub fn Stage.inherit(edit self, key: PeriodKey, field: Field) {
   // An empty entry would still stop the schedule from dropping that period.
-  claim @periods.get(id) != Overrides {}
+  claim @periods.get(key) != Overrides {}
 
-  edit own = @periods.get(id) else return
+  edit own = @periods.get(key) else return
   match field {
     :start => own.start = none
     :ramp => own.ramp = none
@@ -92,20 +101,31 @@ pub fn Stage.inherit(edit self, id: PeriodId, field: Field) {
     :boost => own.boost = none
   }
 
-  if own == Overrides {} { @periods.swap_remove(id) }
+  if own == Overrides {} { @periods.swap_remove(key) }
 }
 
 // Returns the overridden periods that a schedule doesn't have.
-pub fn Stage.orphans(self, shared: Schedule) -> List<PeriodId> {
-  claim result.is_empty() == every id, _ in @periods { shared.has(id) }
+pub fn Stage.orphans(self, shared: Schedule) -> List<PeriodKey> {
+  claim result.is_empty() == every key, _ in @periods { shared.has_key(key) }
 
-  @periods.keys().filter(id => not shared.has(id))
+  @periods.keys().filter(key => not shared.has_key(key))
+}
+
+// INHERIT is also how an orphan is given up, so that comes first if a period has taken its name.
+pub fn Stage.key_to_inherit(self, id: PeriodId, field: Field, shared: Schedule) -> PeriodKey? {
+  claim if result is some(key) {
+    key == shared.key_of(id) or (not shared.has_key(key) and shared.id_of(key) == id)
+  }
+
+  named = @periods.keys().filter(key => not shared.has_key(key) and shared.id_of(key) == id)
+  named.first_where(key => @overrides(key).has(field)) else shared.key_of(id) else named.first()
 }
 
 spec fn Stage.is_laid_over(self, track: Track, shared: [Period], plan: [Period]) -> Bool {
   plan.size == shared.size and every i in 0..shared.size {
-    own = @overrides(PeriodId { track, name: shared[i].name })
+    own = @overrides(shared[i].key(track))
     plan[i].name == shared[i].name
+      and plan[i].pinned_key == shared[i].pinned_key
       and plan[i].start == (own.start else shared[i].start)
       and plan[i].ramp == (own.ramp else shared[i].ramp)
       and plan[i].temp == (own.temp else shared[i].temp)
@@ -133,12 +153,13 @@ pub fn Stage.plan(self, shared: Schedule) -> Schedule {
 }
 
 fn Stage.own_version(self, track: Track, period: Period) -> Period {
-  own = @overrides(PeriodId { track, name: period.name })
+  own = @overrides(period.key(track))
   Period {
     name: period.name,
     start: own.start else period.start,
     ramp: own.ramp else period.ramp,
     temp: own.temp else period.temp,
     boost: own.boost else period.boost,
+    pinned_key: period.pinned_key,
   }
 }

@@ -1,6 +1,6 @@
 import ./samples { winter_crop }
 
-const day_heat = PeriodId { track: :heat, name: "day" }
+const day_heat = PeriodKey { track: :heat, name: "day" }
 
 test "an override hides one setting of one period, and the rest follow the schedule" {
   var north = Stage { follows: "crop" }, shared = winter_crop()
