@@ -9,7 +9,7 @@ import ./schedule {
 }
 import ./setup { Setup, Subject }
 import ./site { Site, is_safe }
-import ./stage { Stage, StageId }
+import ./stage { Stage, StageId, is_moved }
 import ./units { Margin }
 
 pub const max_schedules = 20
@@ -48,9 +48,10 @@ pub fn of_compartment(committed: Setup, name: Name, follows: Name?) -> Draft {
       and subject == name
       and identical(began_from, was)
       and edited.first().follows == (follows else was?.first().follows)
-      and edited.first().light == was?.first().light
-      and every key: PeriodKey {
-        edited.first().periods.get(key) == was?.first().periods.get(key)
+      and if was is some(existing) {
+        is_moved(existing.first(), edited.first(), committed.schedules)
+      } else {
+        edited.first().light is none and edited.first().periods.is_empty()
       }
       and every id: StageId {
         id == :first or identical(edited.stages.get(id), was?.stages.get(id))
@@ -64,7 +65,7 @@ pub fn of_compartment(committed: Setup, name: Name, follows: Name?) -> Draft {
   if not committed.schedules.has(schedule_name) { fail no_such(:schedule(schedule_name)) }
 
   var own = base else Compartment(Stage { follows: schedule_name })
-  own.put(:first, Stage { ..own.first(), follows: schedule_name })
+  own.put(:first, own.first().moved_to(schedule_name, committed.schedules))
   :compartment(name, base, own)
 }
 
@@ -109,8 +110,7 @@ spec fn is_only_stage_change(
     :stage(date, follows) => before.stages.get(before.stage_on(date)) is some(was)
       and after.stages.get(named) is some(now)
       and now.follows == (follows else was.follows)
-      and now.light == was.light
-      and identical(now.periods, was.periods)
+      and is_moved(was, now, committed.schedules)
     :unstage(_) => not after.stages.has(named)
   }
 }
@@ -300,13 +300,13 @@ fn edit_compartment(edit own: Compartment, request: Edit, committed: Setup) {
     :stage(date, follows) => {
       // If a stage is already on that date, it's the one that applies, and so it stays.
       current = own.stages[own.stage_on(date)]
-      added = Stage { ..current, follows: follows else current.follows }
-      if not committed.schedules.has(added.follows) { fail no_such(:schedule(added.follows)) }
+      name = follows else current.follows
+      if not committed.schedules.has(name) { fail no_such(:schedule(name)) }
       if not own.stages.has(:dated(date)) and own.stages.size > max_dated_stages {
         fail Rejection(:full, "there's room for {max_dated_stages} dated stages")
       }
 
-      own.put(:dated(date), added)
+      own.put(:dated(date), current.moved_to(name, committed.schedules))
     }
     :unstage(date) => {
       if not own.stages.has(:dated(date)) { fail no_stage(:dated(date)) }

@@ -119,6 +119,15 @@ pub fn Schedule.id_of(self, key: PeriodKey) -> PeriodId {
   PeriodId { track: key.track, name: @period_with(key)?.name else key.name }
 }
 
+// Returns a key for that name which none of these periods has, and which isn't one of `taken`.
+pub fn Schedule.unused_key(self, id: PeriodId, taken: [PeriodKey]) -> PeriodKey {
+  claim not @has_key(result) and not taken.has(result) and @id_of(result) == id
+
+  var key = PeriodKey { track: id.track, name: id.name }
+  while @has_key(key) or taken.has(key) { key.serial += 1 }
+  key
+}
+
 // One of a period's settings, without and with a value.
 pub type Field = start | ramp | temp | boost
 pub type Setting = start(Start) | ramp(Ramp) | temp(Temperature) | boost(Boost)

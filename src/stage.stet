@@ -163,3 +163,56 @@ fn Stage.own_version(self, track: Track, period: Period) -> Period {
     pinned_key: period.pinned_key,
   }
 }
+
+// ## Changing schedules
+
+// Whether a stage has the same overrides in the same order, each under the name that it had.
+pub spec fn keeps_names(before: Stage, from: Schedule, after: Stage, to: Schedule) -> Bool {
+  (was, now) = (before.periods.keys(), after.periods.keys())
+  after.light == before.light and now.size == was.size and every i in 0..was.size {
+    after.periods.get(now[i]) == before.periods.get(was[i])
+      and is_key_for(now[i], from.id_of(was[i]), to)
+  }
+}
+
+spec fn is_key_for(key: PeriodKey, id: PeriodId, shared: Schedule) -> Bool {
+  key == shared.key_of(id) or (not shared.has_key(key) and shared.id_of(key) == id)
+}
+
+// Whether a stage that has moved has all of its overrides, and overrides each period that has the
+// name of one.
+pub spec fn is_moved(before: Stage, after: Stage, schedules: Map<Name, Schedule>) -> Bool {
+  if after.follows == before.follows { return identical(after, before) }
+  from = schedules.get(before.follows) else Schedule {}
+  to = schedules.get(after.follows) else return false
+  keeps_names(before, from, after, to) and every key, _ in before.periods {
+    if to.key_of(from.id_of(key)) is some(namesake) { after.periods.has(namesake) }
+  }
+}
+
+pub fn Stage.moved_to(self, follows: Name, schedules: Map<Name, Schedule>) -> Stage {
+  require schedules.has(follows)
+  claim result.follows == follows and is_moved(self, result, schedules)
+
+  if follows == @follows { return self }
+  from = schedules.get(@follows) else Schedule {}  // A draft's schedule may have been deleted.
+  to = schedules[follows]
+  Stage { ..@refiled(from, to, key => to.key_of(from.id_of(key))), follows }
+}
+
+// Files each override under the key that's wanted for it. If there's none, or an earlier override
+// has taken it, it's kept as an orphan with the name that it had in `from`.
+fn Stage.refiled(self, from: Schedule, to: Schedule, wanted: fn(PeriodKey) -> PeriodKey?) -> Stage {
+  var periods = Map<PeriodKey, Overrides>()
+  for key, own in @periods {
+    next = if wanted(key) is some(chosen) and not periods.has(chosen) {
+      chosen
+    } else {
+      to.unused_key(from.id_of(key), periods.keys())
+    }
+
+    periods[next] = own
+  }
+
+  Stage { follows: @follows, light: @light, periods }
+}

@@ -37,3 +37,23 @@ test "an override is an orphan if only the other track has its period" {
   _ = shared.heat.remove(0)
   expect north.orphans(shared) == [day_heat]
 }
+
+test "a stage that moves takes its overrides along by name, whatever their keys" {
+  var north = Stage { follows: "crop" }, swapped = winter_crop(), other = winter_crop()
+  swapped.heat[0].pinned_key = PeriodKey { track: :heat, name: "night" }
+  swapped.heat[1].pinned_key = day_heat
+  other.heat[0] = Period { ..other.heat[0], name: "morning", pinned_key: day_heat }
+  var schedules = Map<Name, Schedule>()
+  schedules["crop"] = winter_crop()
+  schedules["swapped"] = swapped
+  schedules["other"] = other
+  north.override(day_heat, :temp(190))
+
+  expect north.moved_to("swapped", schedules).plan(swapped).heat.map(each => each.temp)
+    == [190, 160]
+
+  moved = north.moved_to("other", schedules)
+  expect moved.plan(other) == other
+  expect moved.orphans(other).map(key => "{other.id_of(key)}") == ["heat day"]
+  expect moved.moved_to("swapped", schedules).moved_to("crop", schedules) == north
+}
