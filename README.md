@@ -146,6 +146,7 @@ A request is one line. Its reply is any number of lines of data, which begin in 
 | `EDIT schedule name` | Opens a draft of a schedule, which may be new |
 | `EDIT compartment name [schedule]` | Opens a draft of a compartment. Name a schedule to create it, or to move its first stage |
 | `ADD track name start ramp temp boost [before name]`, `REMOVE track name` | Changes a schedule's periods |
+| `RENAME track name new-name` | Renames a schedule's period. It keeps its settings, its place and every stage's overrides of it, so no target changes. The old name is free at once |
 | `SET track name field value [in stage]`, `SET light from to [in stage]` | Changes a schedule's setting, or overrides it in one stage of a compartment |
 | `SET margin degrees` | Changes a schedule's margin |
 | `SET season first-date last-date`, `SET season all` | Changes a schedule's season, which is `all` unless it's set |
@@ -165,7 +166,7 @@ A request is one line. Its reply is any number of lines of data, which begin in 
 | `FORGET first-date last-date` | Removes those days' daylight and weather |
 | `DELETE subject` | Removes a compartment, or a schedule that none follows |
 
-If an EDIT is refused for any reason while a draft is open, that draft is *held*, so that lines that were meant for another don't reach it. ADD, REMOVE, SET, INHERIT, STAGE, UNSTAGE, CHECK and COMMIT then change nothing and get `ERR held`, until you RESUME or DISCARD it. The other commands work as they do with any open draft. Nothing else holds a draft: a refused SET, or a line that isn't a command, doesn't stop an open draft's later lines, and a COMMIT among them still runs.
+If an EDIT is refused for any reason while a draft is open, that draft is *held*, so that lines that were meant for another don't reach it. ADD, REMOVE, RENAME, SET, INHERIT, STAGE, UNSTAGE, CHECK and COMMIT then change nothing and get `ERR held`, until you RESUME or DISCARD it. The other commands work as they do with any open draft. Nothing else holds a draft: a refused SET, or a line that isn't a command, doesn't stop an open draft's later lines, and a COMMIT among them still runs.
 
 A session sees the latest commits with its own draft laid over them. DAYLIGHT, WEATHER, FORGET and DELETE are never part of a draft, and take effect at once. A change that would leave any of these problems is refused, with a line for each of the first 1,000. The number in `ERR problems` counts them all.
 

@@ -5,7 +5,8 @@ import ./compartment { Compartment, max_dated_stages }
 import ./daylight { Season }
 import ./rejection { Rejection, fail_if_any, no_such }
 import ./schedule {
-  Field, LightRange, Name, Period, PeriodId, PeriodKey, Schedule, Setting, Track, max_periods,
+  Field, LightRange, Name, Period, PeriodId, PeriodKey, Removed, Schedule, Setting, Track,
+  max_periods,
 }
 import ./setup { Setup, Subject }
 import ./site { Site, is_safe }
@@ -17,12 +18,12 @@ pub const max_compartments = 100
 
 // `base` is what was committed when the draft began, and is none if the subject is new.
 pub type Draft =
-  | schedule(name: Name, base: Schedule?, edited: Schedule)
+  | schedule(name: Name, base: Schedule?, edited: Schedule, removed: List<Removed>)
   | compartment(name: Name, base: Compartment?, edited: Compartment)
 
 pub fn Draft.subject(self) -> Subject {
   match self {
-    :schedule(name, _, _) => :schedule(name)
+    :schedule(name, _, _, _) => :schedule(name)
     :compartment(name, _, _) => :compartment(name)
   }
 }
@@ -30,10 +31,10 @@ pub fn Draft.subject(self) -> Subject {
 pub fn of_schedule(committed: Setup, name: Name) -> Draft {
   // **Opening a schedule.** Its draft begins as what's committed.
   spec was = committed.schedules.get(name)
-  claim result == :schedule(name, was, was else Schedule {})
+  claim result == :schedule(name, was, was else Schedule {}, [])
 
   base = copy committed.schedules.get(name)
-  :schedule(name, base, base else Schedule {})
+  :schedule(name, base, base else Schedule {}, [])
 }
 
 // A new compartment has to name its schedule. One that exists may, and then its first stage moves
@@ -79,6 +80,7 @@ pub type Edit =
 pub type SettingsEdit =
   | add(track: Track, period: Period, before: Name?)
   | remove(id: PeriodId)
+  | rename(id: PeriodId, name: Name)
   | set(id: PeriodId, setting: Setting)
   | set_light(LightRange)
   | set_margin(Margin)
@@ -159,11 +161,20 @@ spec fn is_only_track_change(
 ) -> Bool {
   match change {
     :add(named, period, next) if named == track => any at in 0..=before.size {
-      before.get(at)?.name == next and is_without(after, at, before) and after[at] == period
+      before.get(at)?.name == next
+        and is_without(after, at, before)
+        and after[at] == Period { ..period, pinned_key: after[at].pinned_key }
     }
     :remove(id) if id.track == track => any at in 0..before.size {
       before[at].name == id.name and is_without(before, at, after)
     }
+    :rename(id, name) if id.track == track => after.size == before.size
+      and any at in 0..before.size {
+        before[at].name == id.name
+          and after[at] == Period { ..before[at], name, pinned_key: after[at].pinned_key }
+          and after[at].key(track) == before[at].key(track)
+          and every i in 0..before.size { (i == at and name != id.name) or after[i] == before[i] }
+      }
     :set(id, setting) if id.track == track => after.size == before.size
       and any at in 0..before.size {
         before[at].name == id.name
@@ -189,12 +200,12 @@ pub fn Draft.apply(edit self, request: Edit, committed: Setup) {
   // **Edits.** One that's rejected leaves the draft as it was. None changes what the draft is of or
   // what it began from, and each changes only the period, setting, override or stage that it names.
   claim if fails { identical(self, old self) }
-  claim if old self is :schedule(name, base, _) {
-    self is :schedule(same_name, same_base, _) and same_name == name and same_base == base
+  claim if old self is :schedule(name, base, _, _) {
+    self is :schedule(same_name, same_base, _, _) and same_name == name and same_base == base
   }
 
-  claim if succeeds and old self is :schedule(_, _, before) {
-    self is :schedule(_, _, after)
+  claim if succeeds and old self is :schedule(_, _, before, _) {
+    self is :schedule(_, _, after, _)
       and request is :settings(change, none)
       and is_only_schedule_change(change, before, after)
   }
@@ -207,23 +218,29 @@ pub fn Draft.apply(edit self, request: Edit, committed: Setup) {
   }
 
   match edit self {
-    :schedule(_, _, edited) => {
+    :schedule(_, base, edited, removed) => {
       :settings(change, none) = request else fail Rejection(:scope, "only a compartment has stages")
-      edit_schedule(edit edited, change)
+      edit_schedule(edit edited, edit removed, change, base)
     }
     :compartment(_, _, edited) => edit_compartment(edit edited, request, committed)
   }
 }
 
-fn edit_schedule(edit shared: Schedule, change: SettingsEdit) {
-  // An edit is accepted if the periods that it names exist, and a new one has its own name and
-  // fits.
+fn edit_schedule(
+  edit shared: Schedule,
+  edit removed: List<Removed>,
+  change: SettingsEdit,
+  base: Schedule?,
+) {
+  // An edit is accepted if the periods that it names exist, a new name isn't taken, and a new
+  // period fits.
   spec was = old shared
   claim succeeds == match change {
     :add(track, period, next) => not was.has(PeriodId { track, name: period.name })
       and was.periods(track).size < 16
       and if next is some(name) { was.has(PeriodId { track, name }) }
     :remove(id) | :set(id, _) => was.has(id)
+    :rename(id, name) => was.has(id) and (name == id.name or not was.has(PeriodId { ..id, name }))
     :set_light(_) | :set_margin(_) | :set_season(_) => true
     :inherit(..) | :inherit_light => false
   }
@@ -231,18 +248,30 @@ fn edit_schedule(edit shared: Schedule, change: SettingsEdit) {
   match change {
     :add(track, period, before) => {
       id = PeriodId { track, name: period.name }
-      if shared.has(id) { fail Rejection(:exists, "there's already a period {id}") }
+      if shared.has(id) { fail name_taken(id) }
       count = shared.periods(track).size
       if count == max_periods {
         fail Rejection(:full, "there's room for {max_periods} {track.name} periods")
       }
 
       index = if before is some(name) { index_of(shared, PeriodId { track, name }) } else { count }
-      shared.edit_periods(track, periods => periods.insert(index, period))
+      added = with_key(period, track, shared, edit removed)
+      shared.edit_periods(track, periods => periods.insert(index, added))
     }
     :remove(id) => {
       index = index_of(shared, id)
+      gone = Removed { track: id.track, period: shared.periods(id.track)[index] }
       shared.edit_periods(id.track, periods => _ = periods.remove(index))
+      if base is some(committed) and committed.has_key(gone.key()) { removed.push(gone) }
+    }
+    :rename(id, name) => {
+      index = index_of(shared, id)
+      if name == id.name { return }
+      new_id = PeriodId { track: id.track, name }
+      if shared.has(new_id) { fail name_taken(new_id) }
+
+      period = renamed(shared.periods(id.track)[index], new_id, base)
+      shared.edit_periods(id.track, periods => periods[index] = period)
     }
     :set(id, setting) => {
       index = index_of(shared, id)
@@ -255,11 +284,42 @@ fn edit_schedule(edit shared: Schedule, change: SettingsEdit) {
   }
 }
 
+// A period that's added takes over the overrides of the last one that was removed under its name,
+// and otherwise gets none.
+fn with_key(period: Period, track: Track, shared: Schedule, edit removed: List<Removed>) -> Period {
+  claim result == Period { ..period, pinned_key: result.pinned_key }
+
+  id = PeriodId { track, name: period.name }
+  if removed.find_last_where(each => each.id() == id) is some(index) {
+    return Period { ..period, pinned_key: removed.remove(index).period.pinned_key }
+  }
+
+  key = shared.unused_key(id, removed.map(each => each.key()))
+  Period { ..period, pinned_key: if key.serial == 0 { none } else { key } }
+}
+
+fn renamed(period: Period, id: PeriodId, base: Schedule?) -> Period {
+  claim result == Period { ..period, name: id.name, pinned_key: result.pinned_key }
+  claim result.key(id.track) == period.key(id.track)
+
+  // A rename that's undone leaves no trace, or it would make others' drafts stale.
+  key = period.key(id.track)
+  if base is some(committed)
+      and committed.periods(id.track).first_where(each => each.name == id.name) is some(was)
+      and was.key(id.track) == key {
+    return Period { ..period, name: id.name, pinned_key: was.pinned_key }
+  }
+
+  Period { ..period, name: id.name, pinned_key: key }
+}
+
 fn index_of(shared: Schedule, id: PeriodId) -> Size {
   shared.periods(id.track).find_where(period => period.name == id.name) else fail no_period(id)
 }
 
 fn no_period(id: PeriodId) -> Rejection { Rejection(:missing, "there's no period {id}") }
+
+fn name_taken(id: PeriodId) -> Rejection { Rejection(:exists, "there's already a period {id}") }
 
 fn edit_compartment(edit own: Compartment, request: Edit, committed: Setup) {
   spec was = old own
@@ -286,6 +346,7 @@ fn edit_compartment(edit own: Compartment, request: Edit, committed: Setup) {
 
   match request {
     :settings(:set_season(_), _) => fail Rejection(:scope, "only a schedule has a season")
+    :settings(:rename(..), _) => fail Rejection(:scope, "only a schedule can rename its periods")
     :settings(change, scope) => {
       if scope is none and own.stages.size > 1 and change.is_override() {
         fail Rejection(:scope, "this draft has dated stages, so end with in date or in first")
@@ -318,7 +379,7 @@ fn edit_compartment(edit own: Compartment, request: Edit, committed: Setup) {
 fn SettingsEdit.is_override(self) -> Bool {
   match self {
     :set(..) | :set_light(_) | :inherit(..) | :inherit_light => true
-    :add(..) | :remove(_) | :set_margin(_) | :set_season(_) => false
+    :add(..) | :remove(_) | :rename(..) | :set_margin(_) | :set_season(_) => false
   }
 }
 
@@ -332,7 +393,7 @@ fn edit_stage(edit own: Stage, change: SettingsEdit, committed: Setup) {
       :inherit(id, _) => followed.has(id)
         or any key, _ in (old own.periods) { followed.id_of(key) == id }
       :set_light(_) | :inherit_light => true
-      :add(..) | :remove(_) | :set_margin(_) | :set_season(_) => false
+      :add(..) | :remove(_) | :rename(..) | :set_margin(_) | :set_season(_) => false
     }
   }
 
@@ -343,7 +404,7 @@ fn edit_stage(edit own: Stage, change: SettingsEdit, committed: Setup) {
       own.inherit(own.key_to_inherit(id, field, shared) else fail no_period(id), field)
     :set_light(light) => own.light = light
     :inherit_light => own.light = none
-    :add(..) | :remove(_) | :set_margin(_) | :set_season(_) =>
+    :add(..) | :remove(_) | :rename(..) | :set_margin(_) | :set_season(_) =>
       fail Rejection(:scope, "the margin and the list of periods belong to the shared schedule")
   }
 }
@@ -354,7 +415,10 @@ fn edit_stage(edit own: Stage, change: SettingsEdit, committed: Setup) {
 pub fn Draft.laid_over(self, committed: Setup) -> Setup {
   var next = copy committed
   match self {
-    :schedule(name, _, edited) => next.schedules[name] = edited
+    :schedule(name, _, edited, removed) => {
+      next.schedules[name] = edited
+      next.removed = removed
+    }
     :compartment(name, _, edited) => next.compartments[name] = edited
   }
 
@@ -364,7 +428,7 @@ pub fn Draft.laid_over(self, committed: Setup) -> Setup {
 // The dates on which its own subject is checked.
 pub fn Draft.season(self) -> Season {
   match self {
-    :schedule(_, _, edited) => edited.season
+    :schedule(_, _, edited, _) => edited.season
     :compartment(..) => :all
   }
 }
@@ -372,7 +436,7 @@ pub fn Draft.season(self) -> Season {
 // Like `laid_over`, but fails if it couldn't be committed whatever its settings were.
 pub fn Draft.proposal(self, committed: Setup) -> Setup {
   is_stale = match self {
-    :schedule(name, base, _) => committed.schedules.get(name) != base
+    :schedule(name, base, _, _) => committed.schedules.get(name) != base
     :compartment(name, base, _) => committed.compartments.get(name) != base
   }
 
@@ -393,7 +457,7 @@ pub fn Draft.proposal(self, committed: Setup) -> Setup {
 
 pub spec fn Draft.is_up_to_date(self, committed: Setup) -> Bool {
   match self {
-    :schedule(name, base, _) => committed.schedules.get(name) == base
+    :schedule(name, base, _, _) => committed.schedules.get(name) == base
     :compartment(name, base, _) => committed.compartments.get(name) == base
   }
 }
@@ -420,7 +484,7 @@ pub fn Draft.commit(self, edit committed: Site) {
   claim if self is :schedule(..) { identical(committed.setup.compartments, before.compartments) }
 
   // **Lost updates.** A commit replaces only what its draft began from, with just what it holds.
-  claim if succeeds and self is :schedule(name, base, edited) {
+  claim if succeeds and self is :schedule(name, base, edited, _) {
     before.schedules.get(name) == base
       and committed.setup.schedules.get(name) == edited
       and every other: Name {

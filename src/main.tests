@@ -505,6 +505,7 @@ test "however an EDIT is refused, nothing edits or commits the open draft until 
       for request in [
         "ADD heat dusk 18:00 0 18 0",
         "REMOVE heat day",
+        "RENAME heat day morning",
         "SET heat day temp 18",
         "SET light 3 4",
         "SET margin 0",
@@ -1152,6 +1153,274 @@ test "a stage and the DELETE of its schedule can't slip through together" {
   })
 }
 
+// ## Renaming
+
+// North follows winter in two stages, and overrides nothing.
+fn with_plain_north(scenario: fn()) {
+  with_winter_and_spring(() => {
+    commit_for("4 days", "setup", [
+      "EDIT compartment north",
+      "INHERIT heat night temp",
+      "STAGE 2027-03-03",
+    ])
+    scenario()
+  })
+}
+
+// Returns the lines of a reply that begin with a prefix, without it.
+fn lines_after(prefix: Str, client: Str, request: Str) -> List<Text> {
+  reply = send(client, request)
+  reply.lines().filter_map(line => "{try line.strip_prefix(prefix)}")
+}
+
+fn period_names(client: Str, subject: Str, track: Str) -> List<Text> {
+  lines_after("period {track} ", client, "SHOW {subject}").map(line => "{line.cut(' ').0}")
+}
+
+test "a renamed period keeps its settings and its place, across a restart" {
+  with_plain_north(() => {
+    commit_for("4 days", "ann", ["EDIT schedule winter", "RENAME heat day morning"])
+    for client in ["bob", "cy"] {
+      expect lines_after("average ", client, "AVERAGES compartment north 2027-03-01 2027-03-04")
+        == List.filled_by(4, i => "2027-03-0{i + 1} heat 19.04 vent 22.17 readings 0")
+      expect send(client, "SHOW schedule winter") == """
+        margin 1.0
+        light 200 600
+        period heat morning 07:00 60 20.0 0.0
+        period heat night 20:00 0 18.0 0.0
+        period vent day 07:00 0 24.0 0.0
+        period vent night 20:00 0 20.0 0.0
+        OK
+        """
+      expect period_names(client, "schedule spring", "heat") == ["day", "night"]
+      power_loss()
+      start([])
+    }
+  })
+}
+
+test "a rename is private until it's committed, and then makes other drafts of its schedule stale" {
+  with_plain_north(() => {
+    send_all("ann", ["EDIT schedule winter", "RENAME heat night dark"])
+    request = "EXPLAIN compartment north 2027-03-03 07:30"
+    explained = send("ann", request)
+    for line in [
+      "active heat day@2027-03-03 since 07:00",
+      "ramping 30 of 60 minutes from heat dark",
+      "setting heat dark temp 18.0 from schedule winter",
+      "target 2027-03-03 07:30 heat 19.0 vent 24.0 radiation none",
+    ] {
+      expect explained.lines().has(line)
+    }
+
+    expect lines_after("ramping ", "ann", "EXPLAIN compartment north 2027-03-04 07:30")
+      == ["30 of 60 minutes from heat dark@2027-03-03"]
+    expect lines_after("ramping ", "bob", request) == ["30 of 60 minutes from heat night"]
+
+    send_all("bob", ["EDIT schedule winter"])
+    commit_for("4 days", "ann", [])
+    expect code_for("bob", "COMMIT") == "stale"
+  })
+}
+
+test "a rename that's undone, or that keeps the name, makes no draft stale" {
+  with_plain_north(() => {
+    send_all("bob", ["EDIT schedule winter"])
+    commit_for("4 days", "ann", [
+      "EDIT schedule winter",
+      "RENAME heat night night",
+      "RENAME heat day morning",
+      "RENAME heat morning day",
+    ])
+    commit_for("4 days", "bob", [])
+  })
+}
+
+test "edits and problems go by a period's new name, until the draft is discarded" {
+  with_plain_north(() => {
+    send_all("ann", ["EDIT schedule winter", "RENAME heat day morning"])
+    expect code_for("ann", "SET heat day temp 21") == "missing"
+    send_all("ann", ["SET heat morning temp 23.5"])
+    expect send("ann", "CHECK") == """
+      clash schedule winter: heat morning and vent day on 4 days from 2027-03-01 to 2027-03-04; on the first, at 07:56 with radiation 0, heat is 23.1 and vent is 24.0
+      clash compartment north: heat morning and vent day on 2 days from 2027-03-01 to 2027-03-02; on the first, at 07:56 with radiation 0, heat is 23.1 and vent is 24.0
+      clash compartment north: heat morning@2027-03-03 and vent day@2027-03-03 on 2 days from 2027-03-03 to 2027-03-04; on the first, at 07:56 with radiation 0, heat is 23.1 and vent is 24.0
+      ERR problems 3 found
+      """
+    send_all("ann", ["DISCARD"])
+    expect shows("ann", "schedule winter", "period heat day 07:00 60 20.0 0.0")
+  })
+}
+
+test "a renamed period's old name is free at once" {
+  with_plain_north(() => {
+    commit_for("4 days", "ann", [
+      "EDIT schedule winter",
+      "RENAME heat day morning",
+      "RENAME vent day morning",
+      "ADD heat day 12:00 0 21 0 before night",
+    ])
+    expect period_names("bob", "schedule winter", "heat") == ["morning", "day", "night"]
+    expect period_names("bob", "schedule winter", "vent") == ["morning", "night"]
+  })
+}
+
+test "a period on a full track can be renamed, even to its own name" {
+  with_plain_north(() => {
+    send_all("ann", ["EDIT schedule full"])
+    for n in 1..=16 { send_all("ann", ["ADD heat p{n} {n}:00 0 18 0"]) }
+    send_all("ann", ["RENAME heat p7 noon"])
+    expect period_names("ann", "schedule full", "heat")[5..8] == ["p6", "noon", "p8"]
+
+    shown = send("ann", "SHOW schedule full")
+    send_all("ann", ["RENAME heat noon noon"])
+    expect send("ann", "SHOW schedule full") == shown
+  })
+}
+
+test "a refused RENAME gets the first error that applies, and changes nothing" {
+  with_plain_north(() => {
+    query = "SHOW schedule winter\nSHOW compartment north"
+    shown = send("ann", query)
+    for (request, code) in [
+      ("RENAME heat day morning", "no_draft"),
+      ("RENAME heat day", "usage"),
+      ("RENAME heat Day morning", "bad"),
+      ("EDIT compartment north", "OK"),
+      ("RENAME heat nosuch morning", "scope"),
+      ("DISCARD", "OK"),
+      ("EDIT schedule winter", "OK"),
+      ("RENAME heat day morning in first", "usage"),
+      ("RENAME cool day morning", "bad"),
+      ("RENAME heat nosuch Morning", "bad"),
+      ("RENAME heat nosuch night", "missing"),
+      ("RENAME heat nosuch nosuch", "missing"),
+      ("RENAME heat day night", "exists"),
+      ("EDIT schedule spring", "open_draft"),
+      ("RENAME heat day morning", "held"),
+    ] {
+      expect (request, code_for("ann", request)) == (request, code)
+      expect send("ann", query) == shown
+    }
+
+    send_all("bob", ["EDIT compartment south spring"])
+    send_all("cy", ["DELETE schedule spring"])
+    expect code_for("bob", "RENAME heat day morning") == "scope"
+  })
+}
+
+// North overrides its night in the first stage, and its day as well from 3 March.
+fn with_overriding_north(scenario: fn()) {
+  with_winter_and_spring(() => {
+    commit_for("4 days", "setup", [
+      "EDIT compartment north",
+      "STAGE 2027-03-03",
+      "SET heat day temp 19 in 2027-03-03",
+    ])
+    scenario()
+  })
+}
+
+const north_targets = "PREVIEW compartment north 2027-03-01 2027-03-04 30"
+
+fn north_overrides(client: Str) -> List<Text> {
+  lines_after("override heat ", client, "SHOW compartment north 2027-03-03")
+}
+
+fn swap_heat_names(client: Str) {
+  send_all(client, [
+    "EDIT schedule winter",
+    "RENAME heat day spare",
+    "RENAME heat night day",
+    "RENAME heat spare night",
+  ])
+}
+
+test "overrides stay with their periods in every stage, even if those swap names" {
+  with_overriding_north(() => {
+    targets = send("ann", north_targets)
+    swap_heat_names("ann")
+    expect send("ann", north_targets) == targets
+    expect north_overrides("ann") == ["day temp 17.0", "night temp 19.0"]
+    expect north_overrides("bob") == ["night temp 17.0", "day temp 19.0"]
+
+    commit_for("4 days", "ann", [])
+    power_loss()
+    start([])
+    expect send("cy", north_targets) == targets
+    explained = lines_after("setting heat ", "cy", "EXPLAIN compartment north 2027-03-03 07:30")
+    expect explained.has("night@2027-03-03 temp 19.0 from compartment north")
+    expect explained.has("day temp 17.0 from compartment north")
+
+    send_all("cy", [
+      "EDIT compartment north",
+      "INHERIT heat day temp in 2027-03-03",
+      "SET heat night temp 21 in 2027-03-03",
+    ])
+    expect north_overrides("cy") == ["night temp 21.0"]
+  })
+}
+
+test "a period that's added with a renamed one's old name gets none of its overrides" {
+  is_one_draft = each(true, false)
+  with_overriding_north(() => {
+    send_all("ann", ["EDIT schedule winter", "RENAME heat day morning"])
+    if not is_one_draft {
+      commit_for("4 days", "ann", [])
+      send_all("ann", ["EDIT schedule winter"])
+    }
+
+    commit_for("4 days", "ann", ["ADD heat day 12:00 0 21 0 before night"])
+    expect_north(["03 11:00 heat 19.0", "03 12:00 heat 21.0"])
+    commit_for("4 days", "ann", ["EDIT compartment north", "SET heat day temp 22 in 2027-03-03"])
+    expect north_overrides("bob") == ["night temp 17.0", "morning temp 19.0", "day temp 22.0"]
+  })
+}
+
+test "a renamed period that's removed leaves orphans, until it's added again by its new name" {
+  is_one_draft = each(true, false)
+  with_overriding_north(() => {
+    send_all("ann", ["EDIT schedule winter", "RENAME heat day morning"])
+    if not is_one_draft {
+      commit_for("4 days", "ann", [])
+      send_all("ann", ["EDIT schedule winter"])
+    }
+
+    send_all("ann", ["REMOVE heat morning", "ADD heat day 12:00 0 21 0 before night"])
+    expect send("ann", "COMMIT")
+      == "orphan compartment north: it overrides heat morning in stage 2027-03-03\nERR problems 1 found"
+    expect north_overrides("ann") == ["night temp 17.0", "morning temp 19.0"]
+
+    commit_for("4 days", "ann", ["ADD heat morning 07:00 0 20 0 before day"])
+    expect_north(["03 11:00 heat 19.0", "03 12:00 heat 21.0"])
+  })
+}
+
+test "a period that's renamed to a removed one's name doesn't take its overrides" {
+  with_winter_and_spring(() => {
+    send_all("ann", ["EDIT schedule winter", "SET heat day temp 19", "REMOVE heat night"])
+    targets = send("ann", north_targets)
+    send_all("ann", ["RENAME heat day night"])
+    expect send("ann", north_targets) == targets
+    expect send("ann", "COMMIT")
+      == "orphan compartment north: it overrides heat night\nERR problems 1 found"
+  })
+}
+
+test "a stage that moves takes its overrides along by their new names" {
+  with_winter_and_spring(() => {
+    commit_for("4 days", "ann", ["EDIT compartment north", "SET heat night temp 15"])
+    commit_for("4 days", "ann", ["EDIT schedule winter", "RENAME heat night dark"])
+    send_all("ann", ["EDIT compartment north spring"])
+    expect send("ann", "COMMIT")
+      == "orphan compartment north: it overrides heat dark\nERR problems 1 found"
+
+    commit_for("4 days", "ann", ["DISCARD", "EDIT schedule spring", "RENAME heat day dark"])
+    commit_for("4 days", "ann", ["EDIT compartment north", "STAGE 2027-03-03 spring"])
+    expect_north(["03 12:00 heat 15.0", "03 22:00 heat 14.0"])
+  })
+}
+
 // ## Faults
 
 // What a request that only reads gets before a change, and after it.
@@ -1263,6 +1532,18 @@ test "whatever fails, a compartment's commit changes all of its stages or none" 
     ])
     after = send("ann", query)
     expect after.ends_with("follows crop\noverride light 300 700\nstage 2027-03-02 crop\nOK")
+
+    check_whole_or_nothing("COMMIT", [Effect { query, before, after }])
+  })
+}
+
+test "whatever fails, a period and its overrides are renamed together or not at all" {
+  with_crop(() => {
+    query = "SHOW compartment north"
+    commit("ann", ["EDIT compartment north", "SET heat day temp 19"])
+    before = send("ann", query)
+    send_all("ann", ["EDIT schedule crop", "RENAME heat day morning"])
+    after = before.replace("heat day", "heat morning")
 
     check_whole_or_nothing("COMMIT", [Effect { query, before, after }])
   })

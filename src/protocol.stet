@@ -50,6 +50,8 @@ pub fn parse(line: [u8]) -> Request {
     ["ADD", track, _, _, _, _, _, "before", next] =>
       unscoped(:add(parse_track(track), parse_period(words[2..7]), parse_name(next)))
     ["REMOVE", track, name] => unscoped(:remove(parse_id(track, name)))
+    ["RENAME", track, name, new_name] =>
+      unscoped(:rename(parse_id(track, name), parse_name(new_name)))
     [.., "in", stage] if parse_change(words[..words.size - 2]) is some(change) =>
       :change(:settings(change, parse_stage(stage)))
     ["SET" | "INHERIT", ..] if parse_change(words) is some(change) => unscoped(change)
@@ -104,6 +106,7 @@ table usage(command: Str) -> Str? {
   "EDIT"     => "EDIT schedule name, or EDIT compartment name [schedule]"
   "ADD"      => "ADD heat|vent name start ramp temp boost [before name]"
   "REMOVE"   => "REMOVE heat|vent name"
+  "RENAME"   => "RENAME heat|vent name new-name"
   "SET"      => "SET heat|vent name field value [in date|first], SET light from to [in date|first], SET margin degrees, SET season first-date last-date, or SET season all"
   "INHERIT"  => "INHERIT heat|vent name field [in date|first], or INHERIT light [in date|first]"
   "STAGE"    => "STAGE date [schedule]"

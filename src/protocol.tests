@@ -58,6 +58,7 @@ test "a malformed request is told why" {
     ("STAGE 2027-03-01 in first", "usage"),
     ("UNSTAGE first", "bad"),
     ("REMOVE heat day in first", "usage"),
+    ("RENAME heat in first", "accepted"),
     ("SET heat day temp in first", "usage"),
     ("SET heat day temp 19 in last", "bad"),
     ("INHERIT light in 2027-03-01", "accepted"),

@@ -128,6 +128,13 @@ pub fn Schedule.unused_key(self, id: PeriodId, taken: [PeriodKey]) -> PeriodKey 
   key
 }
 
+// A committed period that a draft has removed. Stages may still have overrides under its key.
+pub data Removed { track: Track, period: Period }
+
+pub fn Removed.id(self) -> PeriodId { PeriodId { track: @track, name: @period.name } }
+
+pub fn Removed.key(self) -> PeriodKey { @period.key(@track) }
+
 // One of a period's settings, without and with a value.
 pub type Field = start | ramp | temp | boost
 pub type Setting = start(Start) | ramp(Ramp) | temp(Temperature) | boost(Boost)

@@ -187,9 +187,7 @@ fn show(view: Setup, subject: Subject, date: Date?) -> List<Text> {
       own = view.compartments.get(name) else fail no_such(subject)
       shown = if date is some(day) { own.stages[own.stage_on(day)] } else { own.first() }
       shared = view.schedules.get(shown.follows) else fail no_such(:schedule(shown.follows))
-      report.settings(shown.plan(shared))
-        + report.overrides(shown, shared)
-        + report.dated_stages(own)
+      report.settings(shown.plan(shared)) + report.overrides(shown, view) + report.dated_stages(own)
     }
   }
 }

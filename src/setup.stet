@@ -4,12 +4,13 @@ import time { Date }
 import ./compartment { Compartment }
 import ./daylight { Calendar, Daylight }
 import ./plan { Plan }
-import ./schedule { Name, Schedule }
+import ./schedule { Name, PeriodId, PeriodKey, Removed, Schedule }
 
 pub data Setup {
   schedules: Map<Name, Schedule> = Map(),
   compartments: Map<Name, Compartment> = Map(),
   calendar: Calendar = Calendar {},
+  removed: List<Removed> = [],  // These only name a schedule draft's orphans, and aren't saved.
 }
 
 // Something that has targets, and can be edited.
@@ -34,6 +35,11 @@ pub fn Setup.plan(self, subject: Subject) -> Plan? {
     :schedule(name) => Plan(try @schedules.get(name))
     :compartment(name) => @compartments.get(name)?.plan(@schedules)
   }
+}
+
+// What a reply calls the overrides that a stage of this schedule has under a key.
+pub fn Setup.id_of(self, shared: Schedule, key: PeriodKey) -> PeriodId {
+  @removed.first_where(each => each.key() == key)?.id() else shared.id_of(key)
 }
 
 pub fn Setup.with_daylight(self, days: [(Date, Daylight)]) -> Setup {

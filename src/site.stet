@@ -177,7 +177,8 @@ fn stage_problems(id: StageId, own: Stage, next: Setup) -> List<Problem> {
   }
 
   shared = next.schedules.get(own.follows) else return [:no_schedule(id, own.follows)]
-  own.orphans(shared).map(key => Problem.orphan(id, shared.id_of(key))) + empty_tracks(id, shared)
+  own.orphans(shared).map(key => Problem.orphan(id, next.id_of(shared, key)))
+    + empty_tracks(id, shared)
 }
 
 fn empty_tracks(id: StageId, shared: Schedule) -> List<Problem> {
