@@ -30,6 +30,24 @@ pub fn Compartment.remove(edit self, date: Date) {
   @stages = Frozen.of(stages)
 }
 
+// Others may remove a period that only a draft overrides. This refiles such overrides, given the
+// schedules as the draft last saw them.
+pub fn Compartment.caught_up(
+  self,
+  seen: Map<Name, Schedule>,
+  schedules: Map<Name, Schedule>,
+) -> Compartment {
+  var next = copy self
+  if seen == schedules { return next }
+  for id, own in @stages {
+    from = seen.get(own.follows) else continue
+    to = schedules.get(own.follows) else Schedule {}
+    if own.has_lost_key(from, to) { next.put(id, own.caught_up(from, to)) }
+  }
+
+  next
+}
+
 // Returns them in order of their dates.
 pub fn Compartment.stage_ids(self) -> List<StageId> {
   claim every id: StageId { result.has(id) == @stages.has(id) }

@@ -16,15 +16,16 @@ import ./units { Margin }
 pub const max_schedules = 20
 pub const max_compartments = 100
 
-// `base` is what was committed when the draft began, and is none if the subject is new.
+// `base` is what was committed when the draft began, and is none if the subject is new. `seen` has
+// the schedules as they were at its last edit, which give the keys of its overrides their names.
 pub type Draft =
   | schedule(name: Name, base: Schedule?, edited: Schedule, removed: List<Removed>)
-  | compartment(name: Name, base: Compartment?, edited: Compartment)
+  | compartment(name: Name, base: Compartment?, edited: Compartment, seen: Map<Name, Schedule>)
 
 pub fn Draft.subject(self) -> Subject {
   match self {
     :schedule(name, _, _, _) => :schedule(name)
-    :compartment(name, _, _) => :compartment(name)
+    :compartment(name, _, _, _) => :compartment(name)
   }
 }
 
@@ -45,7 +46,8 @@ pub fn of_compartment(committed: Setup, name: Name, follows: Name?) -> Draft {
   claim succeeds
     == ((follows else was?.first().follows) is some(chosen) and committed.schedules.has(chosen))
   claim if succeeds {
-    result is :compartment(subject, began_from, edited)
+    result is :compartment(subject, began_from, edited, seen)
+      and identical(seen, committed.schedules)
       and subject == name
       and identical(began_from, was)
       and edited.first().follows == (follows else was?.first().follows)
@@ -67,7 +69,7 @@ pub fn of_compartment(committed: Setup, name: Name, follows: Name?) -> Draft {
 
   var own = base else Compartment(Stage { follows: schedule_name })
   own.put(:first, own.first().moved_to(schedule_name, committed.schedules))
-  :compartment(name, base, own)
+  :compartment(name, base, own, committed.schedules)
 }
 
 // ## Editing
@@ -210,11 +212,17 @@ pub fn Draft.apply(edit self, request: Edit, committed: Setup) {
       and is_only_schedule_change(change, before, after)
   }
 
-  claim if succeeds and old self is :compartment(name, base, before) {
-    self is :compartment(same_name, same_base, after)
+  claim if succeeds and old self is :compartment(name, base, before, seen) {
+    self is :compartment(same_name, same_base, after, latest)
       and same_name == name
       and identical(same_base, base)
-      and is_only_stage_change(request, before, after, committed)
+      and identical(latest, committed.schedules)
+      and is_only_stage_change(
+        request,
+        before.caught_up(seen, committed.schedules),
+        after,
+        committed,
+      )
   }
 
   match edit self {
@@ -222,7 +230,12 @@ pub fn Draft.apply(edit self, request: Edit, committed: Setup) {
       :settings(change, none) = request else fail Rejection(:scope, "only a compartment has stages")
       edit_schedule(edit edited, edit removed, change, base)
     }
-    :compartment(_, _, edited) => edit_compartment(edit edited, request, committed)
+    :compartment(_, _, edited, seen) => {
+      var own = edited.caught_up(seen, committed.schedules)
+      edit_compartment(edit own, request, committed)
+      edited = own
+      seen = committed.schedules
+    }
   }
 }
 
@@ -419,7 +432,8 @@ pub fn Draft.laid_over(self, committed: Setup) -> Setup {
       next.schedules[name] = edited
       next.removed = removed
     }
-    :compartment(name, _, edited) => next.compartments[name] = edited
+    :compartment(name, _, edited, seen) =>
+      next.compartments[name] = edited.caught_up(seen, committed.schedules)
   }
 
   next
@@ -437,7 +451,7 @@ pub fn Draft.season(self) -> Season {
 pub fn Draft.proposal(self, committed: Setup) -> Setup {
   is_stale = match self {
     :schedule(name, base, _, _) => committed.schedules.get(name) != base
-    :compartment(name, base, _) => committed.compartments.get(name) != base
+    :compartment(name, base, _, _) => committed.compartments.get(name) != base
   }
 
   if is_stale {
@@ -458,7 +472,7 @@ pub fn Draft.proposal(self, committed: Setup) -> Setup {
 pub spec fn Draft.is_up_to_date(self, committed: Setup) -> Bool {
   match self {
     :schedule(name, base, _, _) => committed.schedules.get(name) == base
-    :compartment(name, base, _) => committed.compartments.get(name) == base
+    :compartment(name, base, _, _) => committed.compartments.get(name) == base
   }
 }
 
@@ -492,9 +506,9 @@ pub fn Draft.commit(self, edit committed: Site) {
       }
   }
 
-  claim if succeeds and self is :compartment(name, base, edited) {
+  claim if succeeds and self is :compartment(name, base, edited, seen) {
     before.compartments.get(name) == base
-      and committed.setup.compartments.get(name) == edited
+      and committed.setup.compartments.get(name) == edited.caught_up(seen, before.schedules)
       and identical(committed.setup.schedules, before.schedules)
       and every other: Name {
         other == name or committed.setup.compartments.get(other) == before.compartments.get(other)

@@ -1421,6 +1421,61 @@ test "a stage that moves takes its overrides along by their new names" {
   })
 }
 
+test "an open draft's overrides stay with periods that someone else renames" {
+  with_winter_and_spring(() => {
+    send_all("client-0", ["EDIT compartment north", "SET heat day temp 19"])
+    targets = send("client-0", north_targets)
+    swap_heat_names("client-1")
+
+    replies = simulate(only: [], () => tasks.map_index(2, i => send("client-{i}", "COMMIT")))
+    expect replies == ["checked 4 days\nOK", "checked 4 days\nOK"]
+    expect send("bob", north_targets) == targets
+    expect north_overrides("bob") == ["day temp 17.0", "night temp 19.0"]
+  })
+}
+
+test "an open draft's override of a renamed period keeps its name when someone else removes it" {
+  removal = each(
+    "EDIT schedule spring\nREMOVE heat morning",
+    "DELETE schedule spring\nEDIT schedule spring\nADD vent all 05:00 0 30 0",
+  )
+  with_winter_and_spring(() => {
+    send_all("ann", ["EDIT compartment south spring"])
+    commit_for("4 days", "bob", ["EDIT schedule spring", "RENAME heat day morning"])
+    send_all("ann", ["SET heat morning temp 13"])
+
+    expect send("bob", removal).lines().all(line => line == "OK")
+    commit_for("4 days", "bob", ["ADD heat late 22:00 0 14 0"])
+    orphan = "orphan compartment south: it overrides heat morning\nERR problems 1 found"
+    expect send("ann", "COMMIT") == orphan
+
+    commit_for("4 days", "bob", ["EDIT schedule spring", "ADD heat day 22:30 0 14 0"])
+    expect send("ann", "COMMIT") == orphan
+    if each(true, false) { send_all("ann", ["SET light 1 2"]) }
+
+    commit_for("4 days", "bob", ["EDIT schedule spring", "ADD heat morning 23:00 0 14 0"])
+    commit_for("4 days", "ann", [])
+    expect shows("bob", "compartment south", "period heat day 22:30 0 14.0 0.0")
+    expect shows("bob", "compartment south", "period heat morning 23:00 0 13.0 0.0")
+  })
+}
+
+test "if a rename takes an orphan's name, INHERIT gives up the orphan first" {
+  with_winter_and_spring(() => {
+    send_all("ann", ["EDIT compartment north", "SET heat night ramp 5", "SET heat day temp 19"])
+    commit_for("4 days", "bob", [
+      "EDIT schedule winter",
+      "REMOVE heat day",
+      "RENAME heat night day",
+    ])
+    expect send("ann", "COMMIT")
+      == "orphan compartment north: it overrides heat day\nERR problems 1 found"
+
+    commit_for("4 days", "ann", ["INHERIT heat day ramp", "INHERIT heat day temp"])
+    expect north_overrides("bob") == ["day temp 17.0"]
+  })
+}
+
 // ## Faults
 
 // What a request that only reads gets before a change, and after it.

@@ -114,6 +114,11 @@ pub fn Schedule.has_key(self, key: PeriodKey) -> Bool {
   @period_with(key) is not none
 }
 
+// A committed period's key stays pinned for as long as the period lasts.
+pub fn Schedule.has_pinned(self, key: PeriodKey) -> Bool {
+  @period_with(key)?.pinned_key is not none
+}
+
 // What the user calls the overrides that are filed under a key.
 pub fn Schedule.id_of(self, key: PeriodKey) -> PeriodId {
   PeriodId { track: key.track, name: @period_with(key)?.name else key.name }
