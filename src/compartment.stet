@@ -38,11 +38,11 @@ pub fn Compartment.caught_up(
   schedules: Map<Name, Schedule>,
 ) -> Compartment {
   var next = copy self
-  if seen == schedules { return next }
   for id, own in @stages {
-    from = seen.get(own.follows) else continue
+    from = seen.get(own.follows) else Schedule {}
     to = schedules.get(own.follows) else Schedule {}
-    if own.has_lost_key(from, to) { next.put(id, own.caught_up(from, to)) }
+    if from == to or own.periods.all((key, _) => from.lasts(key, to)) { continue }
+    next.put(id, own.caught_up(from, to))
   }
 
   next

@@ -430,7 +430,7 @@ pub fn Draft.laid_over(self, committed: Setup) -> Setup {
   match self {
     :schedule(name, _, edited, removed) => {
       next.schedules[name] = edited
-      next.removed = removed
+      next.removed[name] = removed
     }
     :compartment(name, _, edited, seen) =>
       next.compartments[name] = edited.caught_up(seen, committed.schedules)

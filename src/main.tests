@@ -1396,6 +1396,13 @@ test "a renamed period that's removed leaves orphans, until it's added again by 
   })
 }
 
+test "a removed period doesn't lend its name to another schedule's overrides" {
+  with_winter_and_spring(() => {
+    send_all("ann", ["EDIT schedule spring", "RENAME heat night dark", "REMOVE heat dark"])
+    expect north_overrides("ann") == ["night temp 17.0"]
+  })
+}
+
 test "a period that's renamed to a removed one's name doesn't take its overrides" {
   with_winter_and_spring(() => {
     send_all("ann", ["EDIT schedule winter", "SET heat day temp 19", "REMOVE heat night"])
@@ -1457,6 +1464,23 @@ test "an open draft's override of a renamed period keeps its name when someone e
     commit_for("4 days", "ann", [])
     expect shows("bob", "compartment south", "period heat day 22:30 0 14.0 0.0")
     expect shows("bob", "compartment south", "period heat morning 23:00 0 13.0 0.0")
+  })
+}
+
+test "an open draft's orphan goes to a period that's added with its name, whatever its key" {
+  with_winter_and_spring(() => {
+    send_all("ann", ["EDIT compartment north", "SET heat day temp 19"])
+    commit_for("4 days", "bob", [
+      "EDIT schedule winter",
+      "RENAME heat day morning",
+      "REMOVE heat morning",
+      "ADD heat day 08:00 0 20 0 before night",
+    ])
+    targets = send("ann", north_targets)
+    commit_for("4 days", "bob", ["EDIT schedule winter", "RENAME heat day noon"])
+    commit_for("4 days", "ann", [])
+    expect send("bob", north_targets) == targets
+    expect north_overrides("bob") == ["night temp 17.0", "noon temp 19.0"]
   })
 }
 

@@ -76,7 +76,7 @@ pub fn overrides(own: Stage, view: Setup) -> List<Text> {
   var lines: List<Text> = ["follows {own.follows}"]
   if own.light is some(light) { lines.push("override light {light.from} {light.to}") }
   for key, overridden in own.periods {
-    id = view.id_of(view.schedules[own.follows], key)
+    id = view.id_of(own.follows, key)
     for setting in overridden.settings() { lines.push("override {id} {setting_text(setting)}") }
   }
 

@@ -114,9 +114,12 @@ pub fn Schedule.has_key(self, key: PeriodKey) -> Bool {
   @period_with(key) is not none
 }
 
-// A committed period's key stays pinned for as long as the period lasts.
-pub fn Schedule.has_pinned(self, key: PeriodKey) -> Bool {
-  @period_with(key)?.pinned_key is not none
+// Whether the period with this key is still in a later version of the schedule. A committed key
+// stays pinned, so one that no longer is has passed to another period.
+pub fn Schedule.lasts(self, key: PeriodKey, later: Schedule) -> Bool {
+  was = @period_with(key) else return false
+  now = later.period_with(key) else return false
+  was.pinned_key is none or now.pinned_key is not none
 }
 
 // What the user calls the overrides that are filed under a key.

@@ -10,7 +10,9 @@ pub data Setup {
   schedules: Map<Name, Schedule> = Map(),
   compartments: Map<Name, Compartment> = Map(),
   calendar: Calendar = Calendar {},
-  removed: List<Removed> = [],  // These only name a schedule draft's orphans, and aren't saved.
+
+  // The periods that a schedule's draft has removed. They only name its orphans, and aren't saved.
+  removed: Map<Name, List<Removed>> = Map(),
 }
 
 // Something that has targets, and can be edited.
@@ -38,8 +40,13 @@ pub fn Setup.plan(self, subject: Subject) -> Plan? {
 }
 
 // What a reply calls the overrides that a stage of this schedule has under a key.
-pub fn Setup.id_of(self, shared: Schedule, key: PeriodKey) -> PeriodId {
-  @removed.first_where(each => each.key() == key)?.id() else shared.id_of(key)
+pub fn Setup.id_of(self, follows: Name, key: PeriodKey) -> PeriodId {
+  if @removed.get(follows) is some(periods)
+      and periods.first_where(each => each.key() == key) is some(gone) {
+    return gone.id()
+  }
+
+  @schedules[follows].id_of(key)
 }
 
 pub fn Setup.with_daylight(self, days: [(Date, Daylight)]) -> Setup {

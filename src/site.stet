@@ -177,7 +177,7 @@ fn stage_problems(id: StageId, own: Stage, next: Setup) -> List<Problem> {
   }
 
   shared = next.schedules.get(own.follows) else return [:no_schedule(id, own.follows)]
-  own.orphans(shared).map(key => Problem.orphan(id, next.id_of(shared, key)))
+  own.orphans(shared).map(key => Problem.orphan(id, next.id_of(own.follows, key)))
     + empty_tracks(id, shared)
 }
 

@@ -200,22 +200,18 @@ pub fn Stage.moved_to(self, follows: Name, schedules: Map<Name, Schedule>) -> St
   Stage { ..@refiled(from, to, key => to.key_of(from.id_of(key))), follows }
 }
 
-// Whether it overrides a period that has gone, and whose key may say nothing of its name.
-pub fn Stage.has_lost_key(self, from: Schedule, to: Schedule) -> Bool {
-  @periods.any((key, _) => from.has_pinned(key) and not to.has_pinned(key))
+// Returns the stage for a later version of its schedule. An override that has no period keeps its
+// name, and so applies to a period that has since been added with that name, but not renamed to it.
+pub fn Stage.caught_up(self, from: Schedule, to: Schedule) -> Stage {
+  @refiled(from, to, key => successor(key, from, to))
 }
 
-// Returns the stage for a later version of its schedule. An override whose period has gone keeps
-// its name, and so applies to a period that has been added with that name, but not renamed to it.
-pub fn Stage.caught_up(self, from: Schedule, to: Schedule) -> Stage {
-  kept = @periods.keys()
-    .filter(key => if from.has_pinned(key) { to.has_pinned(key) } else { to.has_key(key) })
-  @refiled(from, to, key => {
-    if kept.has(key) { return key }
-    id = from.id_of(key)
-    namesake = try to.key_of(id)
-    if namesake.name == id.name and not kept.has(namesake) { namesake } else { none }
-  })
+fn successor(key: PeriodKey, from: Schedule, to: Schedule) -> PeriodKey? {
+  if from.lasts(key, to) { return key }
+  PeriodId { track, name } = from.id_of(key)
+  to.periods(track)
+    .first_where(each => each.key(track).name == name and not from.lasts(each.key(track), to))
+    ?.key(track)
 }
 
 // Files each override under the key that's wanted for it. If there's none, or an earlier override
