@@ -197,7 +197,15 @@ pub fn Stage.moved_to(self, follows: Name, schedules: Map<Name, Schedule>) -> St
   if follows == @follows { return self }
   from = schedules.get(@follows) else Schedule {}  // A draft's schedule may have been deleted.
   to = schedules[follows]
-  Stage { ..@refiled(from, to, key => to.key_of(from.id_of(key))), follows }
+  Stage { ..@refiled(from, to, key => @namesake(key, from, to)), follows }
+}
+
+// An orphan gives way to an override that applies, if a rename has given them the same name.
+fn Stage.namesake(self, key: PeriodKey, from: Schedule, to: Schedule) -> PeriodKey? {
+  id = from.id_of(key)
+  gives_way = not from.has_key(key)
+    and @periods.keys().any(other => from.has_key(other) and from.id_of(other) == id)
+  if gives_way { none } else { to.key_of(id) }
 }
 
 // Returns the stage for a later version of its schedule. An override that has no period keeps its

@@ -57,3 +57,16 @@ test "a stage that moves takes its overrides along by name, whatever their keys"
   expect moved.orphans(other).map(key => "{other.id_of(key)}") == ["heat day"]
   expect moved.moved_to("swapped", schedules).moved_to("crop", schedules) == north
 }
+
+test "on a move, an orphan doesn't displace an override that has taken its name" {
+  var north = Stage { follows: "other" }, other = winter_crop(), schedules = Map<Name, Schedule>()
+  renamed = PeriodKey { track: :heat, name: "dawn" }
+  other.heat[0].pinned_key = renamed
+  schedules["other"] = other
+  schedules["crop"] = winter_crop()
+  north.override(day_heat, :temp(100))
+  north.override(renamed, :temp(190))
+
+  moved = north.moved_to("crop", schedules)
+  expect moved.plan(winter_crop()).heat[0].temp == 190 and moved.orphans(winter_crop()).size == 1
+}
