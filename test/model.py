@@ -10,7 +10,7 @@ import random
 from collections import Counter
 
 from harness import Client, Server, clock
-from plain import FIELDS, FIRST, KINDS, TRACKS, plan, text
+from plain import APART, FIELDS, FIRST, KINDS, TRACKS, plan, text
 from plain_session import Session, Store
 
 # There are few of each, so that requests often meet.
@@ -31,6 +31,7 @@ OUTCOMES = {
     "EDIT": "OK missing open_draft",
     "RESUME": "OK no_draft",
     "ADD": "OK exists scope",
+    "RENAME": "OK missing exists scope held no_draft",
     "SET": "OK missing scope held",
     "INHERIT": "OK scope",
     "STAGE": "OK missing scope held",
@@ -90,13 +91,25 @@ def random_command(session):
     return pick(in_draft | {"INHERIT": 5, "STAGE": 6, "UNSTAGE": 3})
 
 
+def command_among_renames(session):
+    """Has periods change their names often, while other sessions override them and move stages."""
+    if not session.subject:
+        return pick({"EDIT": 30, "DELETE": 2, "RENAME": 1})
+    if session.is_held:
+        return pick({"RESUME": 1, "RENAME": 1})
+    in_draft = {"COMMIT": 8, "DISCARD": 2, "EDIT": 0.3}
+    if session.subject[0] == "schedule":
+        return pick(in_draft | {"RENAME": 15, "ADD": 4, "REMOVE": 4})
+    return pick(in_draft | {"SET": 15, "INHERIT": 5, "STAGE": 3, "UNSTAGE": 2, "RENAME": 0.5})
+
+
 def random_scope(stage, stage_count):
     if rng.random() < 0.1:
         return rng.choice(["", " in first", f" in {rng.choice(STAGE_DATES)}"])
     return "" if stage_count == 1 else f" in {'first' if stage == FIRST else stage}"
 
 
-def random_request(session):
+def random_request(session, choose_command=random_command):
     view, track, field = session.view(), rng.choice(TRACKS), rng.choice(FIELDS)
     stages = plan(view, session.subject) if session.subject else {FIRST: None}
     stage = rng.choice(list(stages))
@@ -107,7 +120,7 @@ def random_request(session):
     period = usually(settings and [each["name"] for each in settings[track]], PERIODS)
     subject = " ".join(usually([(kind, name) for kind in KINDS for name in view[kind]], SUBJECTS))
     first, last = sorted(usually(view["days"], DATES) for _ in range(2))
-    match command := random_command(session):
+    match command := choose_command(session):
         case "EDIT":
             kind, name = rng.choice(SUBJECTS)
             names_schedule = kind == "compartment" and rng.random() < (0.3 if name in view[kind] else 0.9)
@@ -116,6 +129,8 @@ def random_request(session):
             return random_add(track) + rng.choice(["", f" before {period}"])
         case "REMOVE":
             return f"REMOVE {track} {period}"
+        case "RENAME":
+            return f"RENAME {track} {period} {rng.choice(PERIODS)}"
         case "SET":
             return f"SET {track} {period} {field} {random_value(track, field)}{scope}"
         case "light":
@@ -126,7 +141,7 @@ def random_request(session):
             return "SET season " + rng.choice(["all", "{} {}".format(*sorted(rng.choices(DATES, k=2)))])
         case "INHERIT":
             overridden = session.subject and session.draft.get(stage, {}).get("overrides")
-            return "INHERIT " + " ".join(usually(overridden, [(track, period, field), ("light",)])) + scope
+            return "INHERIT " + " ".join(usually(overridden, [(track, period, field), ("light",)])).replace(APART, "") + scope
         case "STAGE":
             return f"STAGE {rng.choice(STAGE_DATES)} " + rng.choice(["", usually(view["schedule"], ["nosuch"])])
         case "UNSTAGE":
@@ -191,6 +206,14 @@ def is_moving(session):
     return any(own["follows"] != session.draft.get(stage, own)["follows"] for stage, own in session.base.items())
 
 
+def discard_stale_schedules(pairs):
+    """The spec doesn't say which of a stale draft's periods are the ones that others have added since."""
+    for client, session in pairs:
+        if session.subject and session.subject[0] == "schedule" and not session.is_current():
+            for request in ("COMMIT", "DISCARD"):
+                compare(client, session, request)
+
+
 def nights_of_change():
     """Tries stages a day or two apart, with gaps in the days and schedules that no day limits."""
     yield from (f"DELETE compartment {name}" for name in NAMES["compartment"])
@@ -227,6 +250,20 @@ with Server():
     client, session = Client(), Session(store)
     for request in nights_of_change():
         compare(client, session, request)
+
+# With no days, only an orphan or a stale draft stops a commit.
+with Server():
+    pairs = [(Client(), Session(store)) for _ in range(3)]
+    compare(*pairs[0], f"FORGET {DATES[0]} {DATES[-1]}")
+    for _ in range(2000):
+        client, session = rng.choice(pairs)
+        request = random_request(session, command_among_renames)
+        outcomes = compare(client, session, request)
+        if request.startswith("RENAME"):
+            seen.update(("RENAME", outcome) for outcome in outcomes)
+        discard_stale_schedules(pairs)
+        if rng.random() < 0.3:
+            compare_everything(*rng.choice(pairs))
 
 for command, outcomes in OUTCOMES.items():
     counts = {outcome: seen[command, outcome] for outcome in outcomes.split()}

@@ -16,6 +16,7 @@ DAY = datetime.timedelta(1)
 FIELDS = ("start", "ramp", "temp", "boost")
 KINDS = ("schedule", "compartment")
 FIRST = datetime.date.min  # A compartment's stages go by their dates, and this is the first one's.
+APART = "*"  # It ends an orphan's name if another period has that name, and is never shown.
 
 Position = namedtuple("Position", "before now start dull bright")
 
@@ -174,7 +175,7 @@ def stage_problems(site, subject, own):
         return
     for track, period in {key[:2] for key in own["overrides"]}:
         if all(p["name"] != period for p in shared[track]):
-            yield f"orphan {subject}: it overrides {track} {period}"
+            yield f"orphan {subject}: it overrides {track} {period.rstrip(APART)}"
     yield from (f"empty {subject}: it has no {track} periods" for track in TRACKS if not shared[track])
 
 

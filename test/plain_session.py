@@ -1,15 +1,17 @@
 """A plain version of the server's commands and drafts, for model.py. Requests must be well formed."""
 import copy
 import datetime
+import itertools
 
 import plain
 from harness import clock
-from plain import DAY, FIELDS, FIRST, TRACKS, stage_on, text
+from plain import APART, DAY, FIELDS, FIRST, TRACKS, stage_on, text
 
-EDITS = ("ADD", "REMOVE", "SET", "INHERIT", "STAGE", "UNSTAGE")
+EDITS = ("ADD", "REMOVE", "RENAME", "SET", "INHERIT", "STAGE", "UNSTAGE")
 NO_DRAFT = "no_draft begin one with EDIT"
 OPEN_DRAFT = "open_draft COMMIT or DISCARD it first"
 parse_date = datetime.date.fromisoformat
+period_ids = itertools.count()
 
 
 class Refused(Exception):
@@ -54,7 +56,47 @@ def checked(site):
     return site
 
 
-def edit_schedule(shared, words):
+def find(periods, field, value):
+    return next((period for period in periods if period[field] == value), None)
+
+
+def carry_overrides(own, before, after, removed):
+    """Unlike the server, this keeps overrides by name, and renames them when their schedule changes."""
+    names = {}
+    for track in TRACKS:
+        overridden = dict.fromkeys(key[1] for key in own["overrides"] if key[0] == track)
+        added = [period for period in after[track] if not find(before[track], "id", period["id"])]
+        new_names, orphans = {}, {}
+        for name in overridden:
+            was = find(before[track], "name", name)
+            if now := was and find(after[track], "id", was["id"]):
+                new_names[name] = now["name"]
+            elif gone := was and find(removed[track], "id", was["id"]):
+                orphans[name] = gone["name"]
+            elif namesake := find(added, "added_as", name.rstrip(APART)):
+                new_names[name] = namesake["name"]
+                added.remove(namesake)
+            else:
+                orphans[name] = name.rstrip(APART)
+        for name, new_name in orphans.items():
+            while new_name in new_names.values() or find(after[track], "name", new_name):
+                new_name += APART
+            new_names[name] = new_name
+        names[track] = new_names
+    own["overrides"] = {(track, names[track][name], f): value for (track, name, f), value in own["overrides"].items()}
+
+
+def move(own, follows):
+    if follows != own["follows"]:
+        overridden = {key[:2] for key in own["overrides"]}
+        own["overrides"] = {
+            (track, name if (track, name.rstrip(APART)) in overridden else name.rstrip(APART), field): value
+            for (track, name, field), value in own["overrides"].items()
+        }
+    own["follows"] = follows
+
+
+def edit_schedule(shared, removed, base, words):
     match words:
         case ["STAGE" | "UNSTAGE", *_] | [*_, "in", _]:
             raise Refused("scope only a compartment has stages")
@@ -62,9 +104,19 @@ def edit_schedule(shared, words):
             is_new = all(period["name"] != name for period in shared[track])
             need(is_new, f"exists there's already a period {track} {name}")
             index = index_of(shared, track, values[5]) if values[4:] else len(shared[track])
-            shared[track].insert(index, {"name": name} | {f: parse_value(f, v) for f, v in zip(FIELDS, values)})
+            period = {"name": name, "id": next(period_ids), "added_as": name}
+            if earlier := find(reversed(removed[track]), "name", name):
+                removed[track].remove(period := earlier)
+            shared[track].insert(index, period | {f: parse_value(f, v) for f, v in zip(FIELDS, values)})
         case ["REMOVE", track, name]:
-            del shared[track][index_of(shared, track, name)]
+            period = shared[track].pop(index_of(shared, track, name))
+            if base and find(base[track], "id", period["id"]):
+                removed[track].append(period)
+        case ["RENAME", track, name, new_name]:
+            period = shared[track][index_of(shared, track, name)]
+            is_free = find(shared[track], "name", new_name) in (None, period)
+            need(is_free, f"exists there's already a period {track} {new_name}")
+            period["name"] = new_name
         case ["SET", "margin", margin]:
             shared["margin"] = parse_value("margin", margin)
         case ["SET", "season", *dates]:
@@ -81,6 +133,8 @@ def edit_compartment(stages, schedules, words):
     match words:
         case ["SET", "season", *_]:
             raise Refused("scope only a schedule has a season")
+        case ["RENAME", *_]:
+            raise Refused("scope only a schedule can rename its periods")
         case ["ADD" | "REMOVE", *_] | ["SET", "margin", *_]:
             edit_stage(stages[FIRST], schedules, words[:2])
         case ["STAGE", day, *named]:
@@ -89,7 +143,8 @@ def edit_compartment(stages, schedules, words):
             follows = named[0] if named else own["follows"]
             need(follows in schedules, f"missing there's no schedule {follows}")
             need(len(stages.keys() - {FIRST} | {date}) <= 24, "full there's room for 24 dated stages")
-            stages[date] = own | {"follows": follows}
+            move(own, follows)
+            stages[date] = own
         case ["UNSTAGE", day]:
             need(stages.pop(parse_date(day), None), f"missing there's no stage {day}")
         case [*change, "in", day]:
@@ -111,9 +166,10 @@ def edit_stage(own, schedules, words):
             index_of(shared, track, name)
             own["overrides"][track, name, field] = parse_value(field, value)
         case ["INHERIT", track, name, field]:
-            if all(key[:2] != (track, name) for key in own["overrides"]):
+            named = [key for key in own["overrides"] if (key[0], key[1].rstrip(APART)) == (track, name)]
+            if not named:
                 index_of(shared, track, name)
-            own["overrides"].pop((track, name, field), None)
+            own["overrides"].pop(max((key for key in named if key[2] == field), default=None), None)
         case _:
             raise Refused("scope the margin and the list of periods belong to the shared schedule")
 
@@ -145,7 +201,7 @@ def show(site, kind, name, date):
         if own["light"]:
             yield "override light {} {}".format(*own["light"])
         for key, value in own["overrides"].items():
-            yield f"override {' '.join(key)} {text(key[2], value)}"
+            yield f"override {' '.join(key).replace(APART, '')} {text(key[2], value)}"
         for each in sorted(stages)[1:]:
             yield f"stage {each} {stages[each]['follows']}"
 
@@ -175,8 +231,26 @@ class Session:
         site = copy.deepcopy(self.store.site)
         if self.subject:
             kind, name = self.subject
-            site[kind][name] = self.draft
+            site[kind][name] = self.caught_up(self.draft, self.seen)
+            if kind == "schedule":
+                committed = self.store.site[kind].get(name)
+                for own in (own for stages in site["compartment"].values() for own in stages.values()):
+                    if own["follows"] == name:
+                        carry_overrides(own, committed, self.draft, self.removed)
         return site
+
+    def caught_up(self, stages, seen):
+        """Carries a compartment's overrides from the schedules in `seen` to those that are committed."""
+        if self.subject[0] == "compartment" and stages:
+            stages, empty = copy.deepcopy(stages), plain.new_schedule()
+            for own in stages.values():
+                before, after = (each.get(own["follows"], empty) for each in (seen, self.store.site["schedule"]))
+                carry_overrides(own, before, after, empty)
+        return stages
+
+    def is_current(self):
+        kind, name = self.subject
+        return self.store.site[kind].get(name) == self.caught_up(self.base, self.first_seen)
 
     def reply(self, request):
         """Returns the lines of data, and the OK or ERR line."""
@@ -196,9 +270,11 @@ class Session:
             need(follows, f"missing compartment {name} is new, so name the schedule that it follows")
             need(follows in self.store.site["schedule"], f"missing there's no schedule {follows}")
             draft = copy.deepcopy(base or {FIRST: plain.new_stage(follows)})
-            draft[FIRST]["follows"] = follows
+            move(draft[FIRST], follows)
         need(not self.subject, OPEN_DRAFT)
         self.subject, self.base, self.draft = (kind, name), base, copy.deepcopy(draft)
+        self.seen = self.first_seen = self.store.site["schedule"]
+        self.removed = plain.new_schedule()
 
     def run(self, words):
         store, view, changed = self.store, self.view(), copy.deepcopy(self.store.site)
@@ -210,14 +286,15 @@ class Session:
             case [command, *_] if command in EDITS:
                 need(self.subject, NO_DRAFT)
                 if self.subject[0] == "schedule":
-                    edit_schedule(self.draft, words)
+                    edit_schedule(self.draft, self.removed, self.base, words)
                 else:
-                    edit_compartment(self.draft, view["schedule"], words)
+                    stages = view["compartment"][self.subject[1]]
+                    edit_compartment(stages, view["schedule"], words)
+                    self.draft, self.seen = stages, view["schedule"]
             case ["CHECK" | "COMMIT"]:
                 need(self.subject, NO_DRAFT)
                 kind, name = self.subject
-                is_current = store.site[kind].get(name) == self.base
-                need(is_current, "stale someone else has changed it since this draft began")
+                need(self.is_current(), "stale someone else has changed it since this draft began")
                 yield f"checked {plain.days_text(len(plain.checked_dates(checked(view), kind, name)))}"
                 if words == ["COMMIT"]:
                     store.site, self.subject = view, None

@@ -72,6 +72,21 @@ def work_at_once(crowd, light):
         assert all_at_once(crowd, request) == {"OK"}
 
 
+def rename_at_once(crowd):
+    """They all pass every name along by one period, in the schedule that 2,450 stages follow."""
+    averages = f"AVERAGES compartment {name(99)} {DAYS[43]} {DAYS[45]}"
+    before = crowd[0].ok(averages)
+    assert all_at_once(crowd, f"EDIT schedule {name(1)}") == {"OK"}
+    for track in ("heat", "vent"):
+        for old, new in [(n, n + 1) for n in reversed(range(16))] + [(16, 0)]:
+            assert all_at_once(crowd, f"RENAME {track} {name(old)} {name(new)}") == {"OK"}
+    assert all_at_once(crowd, averages) == {"OK"}
+
+    crowd[0].ok("COMMIT")
+    assert crowd[0].ok(averages) == before
+    assert all_at_once(crowd[1:], "DISCARD") == {"OK"}
+
+
 with Server(megabytes=48):
     crowd = as_many_as_fit()
     with timed("fill the site"):
@@ -85,5 +100,8 @@ for megabytes, clients in ((48, 2), (64, 8), (96, 20), (128, 32)):
     with Server(megabytes):
         crowd = as_many_as_fit()
         assert len(crowd) == clients
+        if megabytes in (48, 128):
+            with timed(f"{clients} clients rename every period"):
+                rename_at_once(crowd)
         with timed(f"{clients} clients in {megabytes} MB"):
             work_at_once(crowd, megabytes)
