@@ -39,9 +39,10 @@ pub fn Compartment.caught_up(
 ) -> Compartment {
   var next = copy self
   for id, own in @stages {
+    if seen.get(own.follows) == schedules.get(own.follows) { continue }
     from = seen.get(own.follows) else Schedule {}
     to = schedules.get(own.follows) else Schedule {}
-    if from == to or own.periods.all((key, _) => from.lasts(key, to)) { continue }
+    if own.periods.all((key, _) => from.lasts(key, to)) { continue }
     next.put(id, own.caught_up(from, to))
   }
 

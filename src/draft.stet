@@ -216,7 +216,7 @@ pub fn Draft.apply(edit self, request: Edit, committed: Setup) {
     self is :compartment(same_name, same_base, after, latest)
       and same_name == name
       and identical(same_base, base)
-      and identical(latest, committed.schedules)
+      and latest == committed.schedules
       and is_only_stage_change(
         request,
         before.caught_up(seen, committed.schedules),
@@ -234,7 +234,7 @@ pub fn Draft.apply(edit self, request: Edit, committed: Setup) {
       var own = edited.caught_up(seen, committed.schedules)
       edit_compartment(edit own, request, committed)
       edited = own
-      seen = committed.schedules
+      if seen != committed.schedules { seen = committed.schedules }  // A copy is slower.
     }
   }
 }
