@@ -37,8 +37,22 @@ pub fn Compartment.caught_up(
   seen: Map<Name, Schedule>,
   schedules: Map<Name, Schedule>,
 ) -> Compartment {
+  // **Others' commits.** They never erase a draft's override, or move it off a period that lasts.
+  claim if seen == schedules { identical(result, self) }
+  claim every id: StageId { result.stages.has(id) == @stages.has(id) }
+  claim every id, _ in @stages { @has_caught_up(id, result, seen, schedules) }
+
   var next = copy self
   for id, own in @stages {
+    invariant if seen == schedules { identical(next, self) }
+    invariant every each: StageId {
+      if _rest.has(each) or not @stages.has(each) {
+        identical(next.stages.get(each), @stages.get(each))
+      } else {
+        @has_caught_up(each, next, seen, schedules)
+      }
+    }
+
     if seen.get(own.follows) == schedules.get(own.follows) { continue }
     from = seen.get(own.follows) else Schedule {}
     to = schedules.get(own.follows) else Schedule {}
@@ -47,6 +61,19 @@ pub fn Compartment.caught_up(
   }
 
   next
+}
+
+spec fn Compartment.has_caught_up(
+  self,
+  id: StageId,
+  after: Compartment,
+  seen: Map<Name, Schedule>,
+  schedules: Map<Name, Schedule>,
+) -> Bool {
+  was = @stages.get(id) else return false
+  now = after.stages.get(id) else return false
+  from = seen.get(was.follows) else Schedule {}
+  stage.is_caught_up(was, from, now, schedules.get(was.follows) else Schedule {})
 }
 
 // Returns them in order of their dates.

@@ -336,6 +336,7 @@ fn name_taken(id: PeriodId) -> Rejection { Rejection(:exists, "there's already a
 
 fn edit_compartment(edit own: Compartment, request: Edit, committed: Setup) {
   spec was = old own
+  claim if succeeds { is_only_stage_change(request, was, own, committed) }
 
   // **Scope.** While there are dated stages, no setting changes unless its stage is named.
   claim if request is :settings(_, none) and any id, _ in was.stages { id != :first } { fails }

@@ -167,16 +167,16 @@ fn Stage.own_version(self, track: Track, period: Period) -> Period {
 // ## Changing schedules
 
 // Whether a stage has the same overrides in the same order, each under the name that it had.
-pub spec fn keeps_names(before: Stage, from: Schedule, after: Stage, to: Schedule) -> Bool {
-  (was, now) = (before.periods.keys(), after.periods.keys())
-  after.light == before.light and now.size == was.size and every i in 0..was.size {
-    after.periods.get(now[i]) == before.periods.get(was[i])
-      and is_key_for(now[i], from.id_of(was[i]), to)
+spec fn keeps_names(before: Stage, from: Schedule, after: Stage, to: Schedule) -> Bool {
+  (was, now) = (before.periods.entry_list(), after.periods.entry_list())
+  after.light == before.light and now.size == was.size and every i, entry in now {
+    id = from.id_of(was[i].key)
+    entry.value == was[i].value and (entry.key == to.key_of(id) or is_orphan_key(entry.key, id, to))
   }
 }
 
-spec fn is_key_for(key: PeriodKey, id: PeriodId, shared: Schedule) -> Bool {
-  key == shared.key_of(id) or (not shared.has_key(key) and shared.id_of(key) == id)
+spec fn is_orphan_key(key: PeriodKey, id: PeriodId, shared: Schedule) -> Bool {
+  not shared.has_key(key) and shared.id_of(key) == id
 }
 
 // Whether a stage that has moved has all of its overrides, and overrides each period that has the
@@ -197,7 +197,7 @@ pub fn Stage.moved_to(self, follows: Name, schedules: Map<Name, Schedule>) -> St
   if follows == @follows { return self }
   from = schedules.get(@follows) else Schedule {}  // A draft's schedule may have been deleted.
   to = schedules[follows]
-  Stage { ..@refiled(from, to, key => @namesake(key, from, to)), follows }
+  Stage { ..@refiled(from, to, @periods.keys().map(key => @namesake(key, from, to))), follows }
 }
 
 // An orphan gives way to an override that applies, if a rename has given them the same name.
@@ -208,33 +208,77 @@ fn Stage.namesake(self, key: PeriodKey, from: Schedule, to: Schedule) -> PeriodK
   if gives_way { none } else { to.key_of(id) }
 }
 
+// Whether a stage has all of its overrides, in order. Each is still on its period, or if that has
+// gone, it keeps its name and isn't on any period that was there before.
+pub spec fn is_caught_up(before: Stage, from: Schedule, after: Stage, to: Schedule) -> Bool {
+  (was, now) = (before.periods.entry_list(), after.periods.entry_list())
+  after.follows == before.follows
+    and after.light == before.light
+    and now.size == was.size
+    and every i, entry in now {
+      entry.value == was[i].value
+        and if from.lasts(was[i].key, to) {
+          entry.key == was[i].key
+        } else {
+          PeriodId { track: entry.key.track, name: entry.key.name } == from.id_of(was[i].key)
+            and not from.lasts(entry.key, to)
+        }
+    }
+}
+
 // Returns the stage for a later version of its schedule. An override that has no period keeps its
 // name, and so applies to a period that has since been added with that name, but not renamed to it.
 pub fn Stage.caught_up(self, from: Schedule, to: Schedule) -> Stage {
-  @refiled(from, to, key => successor(key, from, to))
+  claim is_caught_up(self, from, result, to)
+
+  @refiled(from, to, @periods.keys().map(key => successor(key, from, to)))
 }
 
 fn successor(key: PeriodKey, from: Schedule, to: Schedule) -> PeriodKey? {
   if from.lasts(key, to) { return key }
-  PeriodId { track, name } = from.id_of(key)
-  to.periods(track)
-    .first_where(each => each.key(track).name == name and not from.lasts(each.key(track), to))
-    ?.key(track)
+  id = from.id_of(key)
+  keys = to.periods(id.track).map(period => period.key(id.track))
+  keys.first_where(
+    each => each.track == id.track and each.name == id.name and not from.lasts(each, to)
+  )
 }
 
 // Files each override under the key that's wanted for it. If there's none, or an earlier override
 // has taken it, it's kept as an orphan with the name that it had in `from`.
-fn Stage.refiled(self, from: Schedule, to: Schedule, wanted: fn(PeriodKey) -> PeriodKey?) -> Stage {
+fn Stage.refiled(self, from: Schedule, to: Schedule, wanted: [PeriodKey?]) -> Stage {
+  require wanted.size == @periods.size
+  claim result.follows == @follows and result.light == @light
+  claim result.periods.size == @periods.size and @is_refiled(result.periods, from, to, wanted)
+
   var periods = Map<PeriodKey, Overrides>()
-  for key, own in @periods {
-    next = if wanted(key) is some(chosen) and not periods.has(chosen) {
+  for done, key in @periods.keys() {
+    invariant periods.size == done and @is_refiled(periods, from, to, wanted)
+
+    next = if wanted[done] is some(chosen) and not periods.has(chosen) {
       chosen
     } else {
       to.unused_key(from.id_of(key), periods.keys())
     }
 
-    periods[next] = own
+    periods[next] = @periods[key]
   }
 
   Stage { follows: @follows, light: @light, periods }
+}
+
+spec fn Stage.is_refiled(
+  self,
+  periods: Map<PeriodKey, Overrides>,
+  from: Schedule,
+  to: Schedule,
+  wanted: [PeriodKey?],
+) -> Bool {
+  (was, now) = (@periods.entry_list(), periods.entry_list())
+  now.size <= min(was.size, wanted.size) and every i, entry in now {
+    entry.value == was[i].value
+      and (entry.key == wanted[i] or is_orphan_key(entry.key, from.id_of(was[i].key), to))
+      and if wanted[i] is some(key) {
+        periods.has(key) and (entry.key == key or any j in 0..i { now[j].key == key })
+      }
+  }
 }

@@ -145,6 +145,10 @@ pub fn State.supply_daylight(edit self, days: [(Date, Daylight)]) {
     fail Rejection(:full, "there's room for {max_days} days of daylight")
   }
 
+  prove every date: Date {
+    next.calendar.days.get(date) == (supplied(days, date) else before.calendar.days.get(date))
+  }
+
   @adopt(next)
 }
 
