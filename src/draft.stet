@@ -210,6 +210,7 @@ pub fn Draft.apply(edit self, request: Edit, committed: Setup) {
     self is :schedule(_, _, after, _)
       and request is :settings(change, none)
       and is_only_schedule_change(change, before, after)
+      and if change is :rename(..) { schedule.differ_only_in_names(before, after) }
   }
 
   claim if succeeds and old self is :compartment(name, base, before, seen) {
@@ -301,6 +302,15 @@ fn edit_schedule(
 // and otherwise gets none.
 fn with_key(period: Period, track: Track, shared: Schedule, edit removed: List<Removed>) -> Period {
   claim result == Period { ..period, pinned_key: result.pinned_key }
+
+  spec namesake =
+    (old removed).last_where(each => each.track == track and each.period.name == period.name)
+  claim if namesake is some(gone) {
+    result.key(track) == gone.key()
+  } else {
+    not shared.has_key(result.key(track))
+      and every each in (old removed) { each.key() != result.key(track) }
+  }
 
   id = PeriodId { track, name: period.name }
   if removed.find_last_where(each => each.id() == id) is some(index) {

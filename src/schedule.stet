@@ -136,6 +136,24 @@ pub fn Schedule.unused_key(self, id: PeriodId, taken: [PeriodKey]) -> PeriodKey 
   key
 }
 
+pub spec fn differ_only_in_names(a: Schedule, b: Schedule) -> Bool {
+  a.margin == b.margin
+    and a.light == b.light
+    and a.season == b.season
+    and have_same_periods(:heat, a.heat, b.heat)
+    and have_same_periods(:vent, a.vent, b.vent)
+}
+
+spec fn have_same_periods(track: Track, a: [Period], b: [Period]) -> Bool {
+  a.size == b.size and every i, period in a {
+    b[i].key(track) == period.key(track)
+      and b[i].start == period.start
+      and b[i].ramp == period.ramp
+      and b[i].temp == period.temp
+      and b[i].boost == period.boost
+  }
+}
+
 // A committed period that a draft has removed. Stages may still have overrides under its key.
 pub data Removed { track: Track, period: Period }
 
