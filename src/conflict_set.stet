@@ -24,6 +24,18 @@ pub spec fn ConflictSet.has(self, conflict: Conflict) -> Bool {
   @members.has((conflict.kind, first, second))
 }
 
+// **Counting.** Each conflict that it has adds one to its size.
+pub proof fn counts_each(set: ConflictSet, conflicts: [Conflict]) {
+  require conflicts.all_distinct(each => each), every each in conflicts { set.has(each) }
+  claim conflicts.size <= set.size()
+
+  pigeonhole(
+    conflicts,
+    each => (each.kind, set.numbers.get(each.first) else 0, set.numbers.get(each.second) else 0),
+    set.members.keys(),
+  )
+}
+
 pub fn ConflictSet.add(edit self, added: Conflict) {
   claim every each: Conflict { @has(each) == (each == added or (old self).has(each)) }
   claim @size() == (old self).size() + if (old self).has(added) { 0 } else { 1 }

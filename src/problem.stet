@@ -1,4 +1,5 @@
 // What the season check finds wrong with a setup.
+import ./conflict_set { ConflictSet }
 import ./conflicts { Conflict, Occurrences }
 import ./schedule { Name, PeriodId, Track }
 import ./setup { Subject }
@@ -15,8 +16,8 @@ pub data Finding { subject: Subject, problem: Problem }
 pub const max_listed = 1_000
 
 // One subject's problems. Some are only counted if there are more than a reply can list.
-pub data Problems { listed: List<Problem> = [], unlisted: Size = 0 }
-  where unlisted == 0 or listed.size >= max_listed
+pub data Problems { listed: List<Problem> = [], unlisted: ConflictSet = ConflictSet() }
+  where unlisted.size() == 0 or listed.size >= max_listed
 
 // A site can have over 600,000 problems, which is more than a connection has memory for. So those
 // that won't be listed are only counted.
@@ -29,7 +30,7 @@ pub fn Findings.is_empty(self) -> Bool { @count == 0 }
 
 pub fn Findings.add(edit self, subject: Subject, problems: Problems) {
   // **Long lists.** Every problem is counted, and the first ones are listed, in order.
-  claim @count == old @count + problems.listed.size + problems.unlisted
+  claim @count == old @count + problems.listed.size + problems.unlisted.size()
   claim every i, finding in @listed {
     if i < old @count {
       finding == (old @listed)[i]
@@ -40,5 +41,5 @@ pub fn Findings.add(edit self, subject: Subject, problems: Problems) {
 
   room = max_listed - @listed.size
   @listed += problems.listed.first_items(room).map(problem => Finding { subject, problem })
-  @count += problems.listed.size + problems.unlisted
+  @count += problems.listed.size + problems.unlisted.size()
 }

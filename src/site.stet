@@ -158,18 +158,26 @@ pub fn Site.review(self, next: Setup) -> Findings {
 fn Site.compartment_problems(self, name: Name, own: Compartment, next: Setup) -> Problems {
   claim if is_safe(@setup) and result.listed.is_empty() { is_safe_compartment(next, own) }
   claim if is_safe_compartment(next, own) { result.listed.is_empty() }
+  claim if is_safe(@setup) and own.plan(next.schedules) is some(settings) {
+    has_every_clash(result, settings, next.calendar)
+  }
 
   gaps = own.stage_ids().flat_map(id => stage_problems(id, own.stages[id], next))
   prove gaps.is_empty() == every _, each in own.stages { is_whole_stage(next, each) }
 
   plan = own.plan(next.schedules) else return Problems { listed: gaps }
   found = @plan_problems(:compartment(name), plan, next.calendar)
-  Problems { listed: gaps + take found.listed, unlisted: found.unlisted }
+  prove every pair: Conflict {
+    lists(gaps + found.listed, pair) == lists(found.listed, pair)
+  }
+
+  Problems { listed: gaps + take found.listed, unlisted: take found.unlisted }
 }
 
 // These don't depend on the days, so a stage that has none can have them too.
 fn stage_problems(id: StageId, own: Stage, next: Setup) -> List<Problem> {
   claim result.is_empty() == is_whole_stage(next, own)
+  claim every each in result { each is not :conflict(..) }
   claim if next.schedules.get(own.follows) is some(followed) {
     every track: Track {
       result.has(:empty(id, track)) == followed.periods(track).is_empty()
@@ -193,12 +201,24 @@ fn empty_tracks(id: StageId, shared: Schedule) -> List<Problem> {
   empty.map(track => Problem.empty(id, track))
 }
 
-// Whether the problems give this conflict just these days, and leave it out only if there are none,
-// or if some are only counted.
+spec fn lists(problems: [Problem], conflict: Conflict) -> Bool {
+  any each in problems { each is :conflict(named, _) and named == conflict }
+}
+
+// Whether the problems have this conflict just if it has some days. It's either listed with those
+// days, or is one of those that are only counted.
 spec fn reports(problems: Problems, conflict: Conflict, days: [Date]) -> Bool {
-  is_listed = any each in problems.listed { each is :conflict(named, _) and named == conflict }
-  (is_listed or days.is_empty() or problems.unlisted > 0) and every each in problems.listed {
-    if each is :conflict(named, seen) and named == conflict { conflicts.are_on(seen, days) }
+  is_listed = lists(problems.listed, conflict)
+  problems.unlisted.has(conflict) == (not is_listed and not days.is_empty())
+    and every each in problems.listed {
+      if each is :conflict(named, seen) and named == conflict { conflicts.are_on(seen, days) }
+    }
+}
+
+spec fn has_every_clash(problems: Problems, plan: Plan, calendar: Calendar) -> Bool {
+  every pair: Conflict {
+    days = clashing_days(pair, plan, calendar, calendar.dates_in(plan.season()))
+    if pair.kind == :clash { reports(problems, pair, days) }
   }
 }
 
@@ -209,13 +229,9 @@ fn Site.plan_problems(self, subject: Subject, plan: Plan, calendar: Calendar) ->
 
   claim if holds_all_season(plan, calendar) { result.listed.is_empty() }
 
-  // **Clashes.** Each is reported with all of its days, though some days aren't checked again.
-  claim if is_safe(@setup) {
-    every pair: Conflict {
-      days = clashing_days(pair, plan, calendar, calendar.dates_in(plan.season()))
-      if pair.kind == :clash { reports(result, pair, days) }
-    }
-  }
+  // **Clashes.** Each is listed with all of its days or counted, though some days aren't checked
+  // again.
+  claim if is_safe(@setup) { has_every_clash(result, plan, calendar) }
 
   if not plan.is_complete() { return Problems {} }  // It has no targets to check.
 
@@ -223,7 +239,7 @@ fn Site.plan_problems(self, subject: Subject, plan: Plan, calendar: Calendar) ->
   found = conflicts.find(plan, calendar, dates)
   Problems {
     listed: found.listed.map((conflict, seen) => Problem.conflict(conflict, seen)),
-    unlisted: found.unlisted.size(),
+    unlisted: take found.unlisted,
   }
 }
 
