@@ -39,7 +39,7 @@ These hold in every stage, and through the night of each change. For a schedule 
 - A malformed line gets its usual error while a draft is held. RESUME answers `OK` on a draft that isn't held, and `ERR no_draft` with none.
 - A draft is stale once what's committed for its own subject differs from what it began with, and then has to be discarded and made again. Other commits don't make it stale, but it's checked against them.
 - A compartment can't add, remove or rename periods. Its overrides stay with a period that's renamed, and a period that takes the old name gets none of them. A committed rename doesn't make a compartment's draft stale.
-- An override that loses its period goes by that period's track and last name. So it survives when a schedule removes and ADDs that period in one draft, and when a stage moves to another schedule. If someone else removes the period, a compartment's draft keeps the name that it had at the draft's last edit.
+- An override that loses its period goes by that period's track and last name. So it survives when a schedule removes and ADDs that period in one draft, and when a stage moves to another schedule. If someone else removes the period, a compartment's draft keeps the name that it had at the draft's last edit. But a renamed period that they remove, and replace in a later commit with one that's added under its first name, may be taken for the same period.
 - If an orphan and an override that applies have the same name, INHERIT gives up the orphan's setting first.
 - Once a period's new name is committed, the schedule's earlier drafts may stay stale even if a later commit gives it the old name back. If periods have been both added and renamed since a stale draft began, it may show their overrides on the wrong periods.
 - A shared schedule has to pass by itself too, in its season, even if every compartment overrides the setting at fault.

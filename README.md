@@ -197,8 +197,9 @@ What's saved:
 
 Drafts:
 - A compartment's draft begins with all of its stages and overrides, even if its first stage moves to another schedule. Setting or giving up an override keeps the others, in every stage, and is refused if there are dated stages and none is named.
+- A stage that moves keeps each override under the name that it had. No commit of a schedule erases an open draft's override, or moves it off a period that's still there.
 - STAGE copies the stage that applied on its date, and UNSTAGE removes one. Neither changes another stage.
-- ADD, REMOVE and SET change just the period or setting that they name in a schedule's draft. Unless it's held or they name a stage, they're refused only for a period that's missing, a name that's taken or a track that's full.
+- ADD, REMOVE, RENAME and SET change just the period or setting that they name in a schedule's draft. Unless it's held or they name a stage, they're refused only for a period that's missing, a name that's taken or a track that's full.
 - A request that's refused leaves the draft's settings as they were. Once a draft is open, only its own edits, COMMIT and DISCARD change them.
 - A refused EDIT holds the open draft, and nothing else does. A held draft is never edited or committed, and only RESUME or DISCARD ends the hold. Telling which lines are EDITs is only tested.
 - A draft reaches the store only by its own COMMIT, and no request but the five above writes to the store. The compiler checks that connections have no other shared data.
@@ -206,12 +207,13 @@ Drafts:
 Targets:
 - Each date's periods, margin and light range come from the stage that applies on that date.
 - Adding, changing or removing a dated stage changes no target before noon on the day before its date.
+- Renaming periods changes no target of a schedule, or of any stage that follows it, whatever that overrides.
 - The period in force is the one that started most recently, of those from three days before to the day after. It ramps from the one that started before it. In what's committed, that's the one listed before it, whose own ramp has ended. That last part leaves out a day if one of those around it is outside the schedule's season, or is beyond the run of supplied days and has a different stage from the nearest of them, since such days aren't checked in full.
 - Ramps, brightness, boosts and averages have the values and the rounding that are described above, and each minute gets the latest reading.
 - A day's preview has a row for each step, with that minute's targets. Given the same settings, daylight and weather, a minute's explanation ends with the same row.
 
 Problems:
-- The check of a schedule or a stage finds each of its empty tracks. The check of a subject's days finds just the pairs of its periods that clash, and only counts those past its first 1,000 conflicts. A listed clash's number of days, and its first and last dates, are those of the supplied days on which that pair clashes.
+- The check of a schedule or a stage finds each of its empty tracks. The check of a subject's days finds just the pairs of its periods that clash. Each is listed, or past its first 1,000 conflicts, adds one to the count. A listed clash's number of days, and its first and last dates, are those of the supplied days on which that pair clashes.
 - The list that collects problems counts all that it's given, and keeps the first 1,000.
 
 Replies:
@@ -227,9 +229,10 @@ Replies:
 - That a CHECK of a held draft is refused, and that a client that's let in has the memory for its reply.
 - That a connection, and so its draft, outlasts a refusal or a pause, and that nothing was saved after `ERR unsaved`.
 - That a day from more than three days before never matters to a target, and the `checked` count.
-- That a site that was saved before there were stages opens as it was, which test/upgrade.py tries.
+- That a site that was saved before there were stages, or before RENAME, opens as it was, which test/upgrade.py tries.
+- Which name a reply gives to an override, and that a period that's added gets the overrides of the right removed one, or none. That someone else's rename changes no target in an open draft of a compartment.
 - The order of the problems, their other details, that each reaches the reply, and the lines of an explanation before its last.
 - That no reply gives away another session's draft.
 - That every kind of change is kept whole or not at all, with a crash, a power loss or a disk fault at each step, and that clients can make changes at the same time.
 
-test/model.py sends 3,600 random requests from three sessions to the built server, across restarts, and compares every reply word for word with a separate, plain model. It then does the same for 40 compartments whose stages are a day or two apart. test/run.py fills every quota but the stages, and then has as many clients as fit in 128 MB send large requests at once. test/problems.py has as many as fit beside a full store, in 48 to 128 MB, each meet over 25,000 problems at once. test/stages.py fills all 2,500 stages with every override, in 48 MB, and has as many as fit in 48 to 128 MB check and commit at once.
+test/model.py sends 3,600 random requests from three sessions to the built server, across restarts, and compares every reply word for word with a separate, plain model. It then does the same for 40 compartments whose stages are a day or two apart, and for 2,000 requests that mix renames with overrides and moves. test/run.py fills every quota but the stages, and then has as many clients as fit in 128 MB send large requests at once. test/problems.py has as many as fit beside a full store, in 48 to 128 MB, each meet over 25,000 problems at once. test/stages.py fills all 2,500 stages with every override, in 48 MB, and has as many as fit in 48 to 128 MB check and commit at once, after renaming every period of a schedule.
