@@ -77,10 +77,8 @@ proof fn have_same_day(a: Plan, b: Plan, window: Window) {
   require are_alike(a, b), a.is_complete()
   claim b.is_complete() and Day(a, window) == Day(b, window)
 
-  prove a.stage_on(window.date) == b.stage_on(window.date)
-
   have_same_timeline(a, b, :heat, window)
-  have_same_timeline(a, b, :vent, window)
+  have_same_timeline(a, b, :vent, window)  // A timeline holds no names, on either track.
 }
 
 proof fn have_same_timeline(a: Plan, b: Plan, track: Track, window: Window) {
@@ -97,9 +95,4 @@ proof fn have_same_timeline(a: Plan, b: Plan, track: Track, window: Window) {
 proof fn have_same_stints(a: Plan, b: Plan, track: Track, window: Window, day: DayOffset) {
   require are_alike(a, b)
   claim stints_on(a, track, window, day) == stints_on(b, track, window, day)
-
-  prove a.stage_on(window.date, day) == b.stage_on(window.date, day)
-  prove every i, stint in stints_on(a, track, window, day) {
-    stints_on(b, track, window, day)[i] == stint
-  }
 }

@@ -167,10 +167,7 @@ fn Site.compartment_problems(self, name: Name, own: Compartment, next: Setup) ->
 
   plan = own.plan(next.schedules) else return Problems { listed: gaps }
   found = @plan_problems(:compartment(name), plan, next.calendar)
-  prove every pair: Conflict {
-    lists(gaps + found.listed, pair) == lists(found.listed, pair)
-  }
-
+  proof gaps_add_no_conflict(gaps, found.listed)  // The proof is much quicker with this step.
   Problems { listed: gaps + take found.listed, unlisted: take found.unlisted }
 }
 
@@ -203,6 +200,11 @@ fn empty_tracks(id: StageId, shared: Schedule) -> List<Problem> {
 
 spec fn lists(problems: [Problem], conflict: Conflict) -> Bool {
   any each in problems { each is :conflict(named, _) and named == conflict }
+}
+
+proof fn gaps_add_no_conflict(gaps: [Problem], others: [Problem]) {
+  require every each in gaps { each is not :conflict(..) }
+  claim every pair: Conflict { lists(gaps + others, pair) == lists(others, pair) }
 }
 
 // Whether the problems have this conflict just if it has some days. It's either listed with those
