@@ -99,6 +99,9 @@ pub fn Period.key(self, track: Track) -> PeriodKey {
 
 pub fn Schedule.key_of(self, id: PeriodId) -> PeriodKey? {
   claim (result is not none) == @has(id)
+  claim if result is some(key) {
+    any period in @periods(id.track) { period.name == id.name and period.key(id.track) == key }
+  }
 
   @periods(id.track).first_where(period => period.name == id.name)?.key(id.track)
 }

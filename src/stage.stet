@@ -113,8 +113,14 @@ pub fn Stage.orphans(self, shared: Schedule) -> List<PeriodKey> {
 
 // INHERIT is also how an orphan is given up, so that comes first if a period has taken its name.
 pub fn Stage.key_to_inherit(self, id: PeriodId, field: Field, shared: Schedule) -> PeriodKey? {
-  claim if result is some(key) {
-    key == shared.key_of(id) or (not shared.has_key(key) and shared.id_of(key) == id)
+  claim if result is some(key) { key == shared.key_of(id) or is_orphan_key(key, id, shared) }
+
+  // If that setting is overridden under that name, this finds it.
+  claim every key, _ in @periods {
+    if (key == shared.key_of(id) or is_orphan_key(key, id, shared))
+        and @own_setting(key, field) is not none {
+      result is some(found) and @own_setting(found, field) is not none
+    }
   }
 
   named = @periods.keys().filter(key => not shared.has_key(key) and shared.id_of(key) == id)
