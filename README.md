@@ -188,38 +188,43 @@ There's room for 20 schedules with 16 periods on each track, 100 compartments wi
 ### Proved
 What's saved:
 - A new server's site is safe, and no change that the program can make leaves it unsafe. *Safe* means that every schedule and compartment has a heating and a venting target for every minute of every supplied day, with venting at least the margin above heating, whatever the radiation. Those days' periods start in their listed order, and none of their ramps runs into the next period. That includes the handover from one stage to the next, on a supplied day or at either of its midnights. For a schedule by itself, only the days in its season count. Every stage's schedule and overridden periods exist.
-- No change to a schedule or to the daylight alters a compartment's overrides. Each override wins over its stage's schedule, and the rest is inherited.
+- No change to a schedule or to the daylight alters a compartment's saved overrides. Each override wins over its stage's schedule, and the rest is inherited.
 - COMMIT, DAYLIGHT, WEATHER, FORGET and DELETE each change what they name and nothing else. One that's refused changes nothing.
 - Each of those requests is one change to the store, and gets its OK only after the store has returned from it. The compiler checks that none is rolled back.
-- A failure of the store is passed on, to end the session, only if the change may have been saved.
+- A change that the store certainly didn't save is never reported as one that may have been saved.
 - A commit replaces only the version that its draft began from.
 - The checks refuse no fair change. They refuse one only if it's stale, over a quota or unsafe, or deletes what isn't there.
 
 Drafts:
 - A compartment's draft begins with all of its stages and overrides, even if its first stage moves to another schedule. Setting or giving up an override keeps the others, in every stage, and is refused if there are dated stages and none is named.
-- A stage that moves keeps each override under the name that it had. No commit of a schedule erases an open draft's override, or moves it off a period that's still there.
+- A stage that moves keeps each override under the name that it had.
+- Someone else's commit never erases an open draft's override, or changes its value. It should also stay on its own period, but that isn't proved, and has [known bugs](#where-the-proofs-stop).
 - STAGE copies the stage that applied on its date, and UNSTAGE removes one. Neither changes another stage.
-- ADD, REMOVE, RENAME and SET change just the period or setting that they name in a schedule's draft. Unless it's held or they name a stage, they're refused only for a period that's missing, a name that's taken or a track that's full.
-- A request that's refused leaves the draft's settings as they were. Once a draft is open, only its own edits, COMMIT and DISCARD change them.
+- ADD, REMOVE, RENAME and SET change just the period or setting that they name in a schedule's draft. Unless the draft is held or they name a stage, they're refused only for a period that's missing, a name that's taken or a track that's full.
+- A request that's refused leaves the draft's settings as they were. Of a session's own requests, only its edits, COMMIT and DISCARD change its open draft.
 - A refused EDIT holds the open draft, and nothing else does. A held draft is never edited or committed, and only RESUME or DISCARD ends the hold. Telling which lines are EDITs is only tested.
 - A draft reaches the store only by its own COMMIT, and no request but the five above writes to the store. The compiler checks that connections have no other shared data.
 
 Targets:
 - Each date's periods, margin and light range come from the stage that applies on that date.
 - Adding, changing or removing a dated stage changes no target before noon on the day before its date.
-- Renaming periods changes no target of a schedule, or of any stage that follows it, whatever that overrides.
-- The period in force is the one that started most recently, of those from three days before to the day after. It ramps from the one that started before it. In what's committed, that's the one listed before it, whose own ramp has ended. That last part leaves out a day if one of those around it is outside the schedule's season, or is beyond the run of supplied days and has a different stage from the nearest of them, since such days aren't checked in full.
+- Renaming periods changes no target of a schedule, or of any committed stage that follows it, whatever that overrides.
+- The period in force is the one that started most recently, of those from three days before to the day after. It ramps from the one that started before it.
+- In what's committed, a period ramps from the one that's listed before it, whose own ramp has ended. That isn't proved on the first three days or the last day of a schedule's season, for the schedule by itself. Nor is it on those days of a run of supplied days, if the stage is different just outside the run.
 - Ramps, brightness, boosts and averages have the values and the rounding that are described above, and each minute gets the latest reading.
 - A day's preview has a row for each step, with that minute's targets. Given the same settings, daylight and weather, a minute's explanation ends with the same row.
 
 Problems:
-- The check of a schedule or a stage finds each of its empty tracks. The check of a subject's days finds just the pairs of its periods that clash. Each is listed, or past its first 1,000 conflicts, adds one to the count. A listed clash's number of days, and its first and last dates, are those of the supplied days on which that pair clashes.
+- The check of a schedule or a stage finds each of its empty tracks.
+- The check of a subject's days finds every pair of its periods that clashes, and no other. Each pair is listed, or just counted once the subject has 1,000 swaps, overlaps and clashes. A listed clash's number of days, and its first and last dates, are those of the supplied days on which that pair clashes.
 - The list that collects problems counts all that it's given, and keeps the first 1,000.
 
 Replies:
 - Each reply has been handed to the network before the next request is read.
 
 ### Where the proofs stop
+- They don't show that an open draft's override stays on the right period through others' commits, and it doesn't always. If someone else renames periods and reuses their names, it can land on another period, change the draft's targets, and be committed with no warning. REVIEWS.md has three cases.
+- They leave out that a renamed period keeps its overrides when a later SET changes it in the schedule.
 - They take the store's word that it saves a change whole, and reads back what it saved. At startup the ranges of the saved values are checked, but the season isn't checked again.
 - They begin at a parsed request, and say nothing of how a number is written in a reply.
 - They're about calls that return. Working out a minute's targets is proved never to panic. Elsewhere, indexes and sums that the compiler can't prove are checked at run time.
@@ -230,7 +235,8 @@ Replies:
 - That a connection, and so its draft, outlasts a refusal or a pause, and that nothing was saved after `ERR unsaved`.
 - That a day from more than three days before never matters to a target, and the `checked` count.
 - That a site that was saved before there were stages, or before RENAME, opens as it was, which test/upgrade.py tries.
-- Which name a reply gives to an override, and that a period that's added gets the overrides of the right removed one, or none. That someone else's rename changes no target in an open draft of a compartment.
+- Which name a reply gives to an override, and that a period that's added gets the saved overrides of the right removed one, or none.
+- That each swap, overlap and orphan gets a line of its own.
 - The order of the problems, their other details, that each reaches the reply, and the lines of an explanation before its last.
 - That no reply gives away another session's draft.
 - That every kind of change is kept whole or not at all, with a crash, a power loss or a disk fault at each step, and that clients can make changes at the same time.
