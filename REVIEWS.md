@@ -99,3 +99,71 @@ I saw each of these. All but the last follow from README.md or NOTES.md.
 - 200 rounds of two renames and an override committed at once, a repeated COMMIT, and 30 kills during a stream of renames.
 - A second server on the same data through a link, and a log that was halved, emptied, removed or had a bit flipped. Each was refused.
 - Every quota in 48 MB: renaming all 640 periods under an open draft, a preview of 1.6 million lines, 400 commits behind a stalled preview, two checks of 656,756 problems at once, FORGET of every day, and restarts after kills. A full check took 5 to 9 s.
+
+## 2027-01-08, a second review, at 56fe8ba
+Two more bugs. The code hasn't changed, so the three above still stand. Every request gets `OK` unless the case says otherwise.
+
+### Bug 4: an override goes to a period that had its name only in someone's private draft
+This begins with the same site as the cases above. It has the same harm, but takes only one commit while A's draft is open, and no committed period is removed or renamed.
+
+    B: EDIT schedule spring
+    B: ADD heat night 20:00 0 18 0
+    B: ADD vent day 07:00 0 24 0
+    B: COMMIT
+    A: EDIT compartment north
+    A: SET heat day temp 15 in first
+    A: COMMIT
+    A: EDIT compartment north spring
+    A: COMMIT      (refused: orphan compartment north: it overrides heat day)
+    B: EDIT schedule spring
+    B: ADD heat day 05:00 0 19 0 before night
+    B: RENAME heat day dawn
+    B: ADD heat day 09:00 0 21 0 before night
+    B: COMMIT
+    A: COMMIT
+
+**Right:** north's `day` is 15.0, and its `dawn` is 19.0. NOTES.md says that an override that loses its period "goes by that period's track and last name", and the ticket says that a rename is private until committed. That's also what happens if B adds `dawn` under that name at once, which gives the same SHOW of spring.
+
+**Seen:** `checked 4 days`, `OK`. North is saved with `override heat dawn temp 15.0`. On March 1 it heats to 15.0 at 06:00, not 19.0, and to 21.0 at 12:00, not 15.0. It also happens with no move, if B first commits the removal of `day`, or deletes the schedule and makes it again.
+
+### Bug 5: after a missing day, a supplied day's periods are placed by another day's sunset
+This needs a gap of exactly one day in the daylight, and a change of stage in it. On an empty site:
+
+    DAYLIGHT 2027-03-01 07:00-17:58
+    DAYLIGHT 2027-03-03 06:56-18:02
+    EDIT schedule winter
+    ADD heat dusk sunset 0 12 0
+    ADD heat night 18:00 0 18 0
+    ADD vent all 07:00 0 24 0
+    SET season 2027-01-01 2027-03-01
+    COMMIT
+    EDIT schedule flat
+    ADD heat all 22:00 360 18 0
+    ADD vent all 07:00 0 20 0
+    COMMIT
+    EDIT compartment north winter
+    STAGE 2027-03-02 flat
+    COMMIT
+    EXPLAIN compartment north 2027-03-03 00:00
+
+**Right:** `ramping 120 of 360 minutes from heat night`, with heat at 18.0. README.md says that a period "ramps from the one that started before it". March 1 is supplied, and its `dusk` starts at 17:58 and its `night` at 18:00. March 2 has only clock times, so its daylight can't matter.
+
+**Seen:** `from heat dusk`, with heat at 14.0, and an average of 17.67, not 18.00. Supplying March 2, with either neighbor's times, gives the right answer. The season check goes wrong too, with either of these before the last COMMIT:
+- With `SET heat night temp 23 in first`, it passes, although heat should then be 21.3 at 00:00 on March 3, with vent at 20.0. That's against rule 2.
+- With `SET heat dusk temp 23 in first`, it's refused for a clash at that minute, where `heat is 21.3`, although it should be 18.0. That's against rule 8. The same draft passes once March 2 is supplied.
+
+### For the owner to decide
+I saw each of these.
+- An overlap on an unsupplied day passes even if the ramp that's cut short would run into a supplied day. With only March 2 supplied, and a stage on that date, the first stage may have a ramp from 20:00 to 06:00 and a next period at 23:00. The ticket settled this "as it works now", but NOTES.md's "reach a supplied day" reads as if it were refused.
+- If a file of changes ends in `COMMIT` with no end of line, nothing is saved. The client gets an `OK` for each earlier line, and no `ERR`.
+- One client's reads can hold up another's. On a full site, while one client sent AVERAGES of all 100 compartments together, another's LIST waited 3.3 s.
+- If someone deletes the schedule that a draft's first stage follows, the draft can't move to another, since only EDIT moves that stage. It has to be discarded, unless the schedule is made again.
+- Weather for a date with no daylight, such as 2072 for 2027, gets `OK` and counts against the quota, but no command lists such dates. Nor can a day's readings be cleared without its daylight.
+
+### Tried, with nothing wrong
+- 300,000 random requests with no RENAME, from four sessions, got the same replies as the build from before RENAME, word for word. test/model.py passed with four other seeds.
+- Full sites that the builds from before stages and before RENAME had saved, after a clean stop and after a kill. Each opened as it was in 48 and 64 MB, and took a rename.
+- A write that failed at a limit on file size got `ERR unsaved`, and a restart had just the confirmed changes. A limit of 256 open files, with every connection in use, stopped no write.
+- A full site in 48, 64 and 128 MB, with every client holding a draft of 25 moved stages through 6,000 changes of weather. Then all of them checked over 400,000 problems at once.
+- 9 GB of previews and 2,000 season-long AVERAGES sent together, and a CHECK and a COMMIT from a client that had closed its sending side.
+- Periods named `in`, `first`, `before`, `light` and `-`, averages just below zero, and tabs and form feeds after EDIT.
