@@ -532,6 +532,38 @@ test "however an EDIT is refused, nothing edits or commits the open draft until 
   })
 }
 
+test "the lines after a mistyped EDIT don't reach the open draft until RESUME" {
+  mistyped: List<u8> = each(
+    copy "edit compartment south tomato".bytes,
+    copy "EDTI compartment south".bytes,
+    copy "EDITS compartment south".bytes,
+    copy "\u{feff}EDIT compartment south".bytes,
+    copy "EDIT\u{a0}compartment south".bytes,
+    [0xff],
+  )
+  with_tomato(() => {
+    send_all("ann", ["EDIT compartment north"])
+    expect code_for("ann", mistyped) == "unknown"
+    expect send("ann", "SET heat day temp 5 in first") == north_is_held
+    expect send("ann", "COMMIT") == north_is_held
+    expect not send("bob", "SHOW compartment north").contains("override")
+
+    send_all("ann", ["RESUME", "SET heat day temp 5 in first"])
+    expect send("ann", "COMMIT") == passed
+  })
+}
+
+test "a blank line holds nothing" {
+  with_tomato(() => {
+    for blank in ["", " ", "\r", " \t\u{b}\u{c} "] {
+      send_all("ann", ["EDIT compartment north"])
+      expect code_for("ann", blank) == "unknown"
+      send_all("ann", ["SET heat day temp 5 in first"])
+      expect send("ann", "COMMIT") == passed
+    }
+  })
+}
+
 test "no other request begins or ends a hold, or is answered differently during one" {
   with_tomato(() => {
     send_all("ann", ["EDIT schedule tomato", "SET heat day temp 21"])
