@@ -24,8 +24,12 @@ pub fn Session.has_draft(self) -> Bool { @pending is not none }
 
 // The lines after a refused EDIT were meant for another draft, so the one that's open is held.
 pub fn Session.answer(edit self, edit connection: Connection, line: [u8]) {
-  // **Holds.** A refused EDIT holds the open draft, just as it was, and nothing else begins a hold.
-  claim if fails Rejection(_) and protocol.is_edit_command(line) and (old @pending) is not none {
+  // **Holds.** A refused EDIT holds the open draft, just as it was, and so does any line that gets
+  // `ERR unknown` and isn't blank. Nothing else begins a hold.
+  spec is_white_space = line.utf8() is some(text) and text.chars.all(c => c.is_space())
+  claim if fails Rejection(reason)
+      and (protocol.is_edit_command(line) or (reason.code == :unknown and not is_white_space))
+      and (old @pending) is not none {
     @is_held and identical(@pending, old @pending)
   } else {
     old @is_held or not @is_held
