@@ -14,7 +14,7 @@ These hold in every stage, and through the night of each change. For a schedule 
 6. A confirmed change survives a crash, and a refused one changes nothing.
 7. The explanation of a minute gives the same targets as the preview.
 8. The season check never refuses a change that would leave no problems.
-9. Once my EDIT is refused, nothing that I send edits or commits the draft that was open, until I RESUME it.
+9. Once my EDIT is refused, or a line of mine that isn't blank gets `ERR unknown`, nothing that I send edits or commits the draft that was open, until I RESUME it.
 10. A clash's days and dates are exactly those on which its two periods clash.
 11. However many problems there are, a client that was let in gets its reply, and isn't cut off for lack of memory.
 12. Adding, changing or removing a dated stage never changes a committed target before noon on the day before its date.
@@ -35,7 +35,7 @@ These hold in every stage, and through the night of each change. For a schedule 
 - Degrees may be written as `+1.5`, `.5`, `1.` or `1.50`. With an exponent, as in `1e1`, they get `ERR bad`.
 - A draft belongs to its connection, and is lost when that closes, which it does after an hour's silence. A client also has an hour to finish a line, or to go on reading a reply.
 - A session has one draft at a time, and can't DELETE while it's open. A refused commit or edit leaves it open.
-- Any refused line whose first word is `EDIT` holds an open draft, even one that gets `ERR unknown` because the rest isn't UTF-8. `edit` in lower case isn't a command, and holds nothing.
+- A line is blank if it has only what Unicode calls white space. A no-break space is that, though it doesn't separate words, and a byte order mark isn't.
 - A malformed line gets its usual error while a draft is held. RESUME answers `OK` on a draft that isn't held, and `ERR no_draft` with none.
 - A draft is stale once what's committed for its own subject differs from what it began with, and then has to be discarded and made again. Other commits don't make it stale, but it's checked against them.
 - A compartment can't add, remove or rename periods. Its overrides stay with a period that's renamed, and a period that takes the old name gets none of them. A committed rename doesn't make a compartment's draft stale.

@@ -166,7 +166,7 @@ A request is one line. Its reply is any number of lines of data, which begin in 
 | `FORGET first-date last-date` | Removes those days' daylight and weather |
 | `DELETE subject` | Removes a compartment, or a schedule that none follows |
 
-If an EDIT is refused for any reason while a draft is open, that draft is *held*, so that lines that were meant for another don't reach it. ADD, REMOVE, RENAME, SET, INHERIT, STAGE, UNSTAGE, CHECK and COMMIT then change nothing and get `ERR held`, until you RESUME or DISCARD it. The other commands work as they do with any open draft. Nothing else holds a draft: a refused SET, or a line that isn't a command, doesn't stop an open draft's later lines, and a COMMIT among them still runs.
+If an EDIT is refused for any reason, or a line that isn't blank gets `ERR unknown`, an open draft is *held*, so that lines that were meant for another don't reach it. ADD, REMOVE, RENAME, SET, INHERIT, STAGE, UNSTAGE, CHECK and COMMIT then change nothing and get `ERR held`, until you RESUME or DISCARD it. The other commands work as they do with any open draft. Nothing else holds a draft: a refused SET, or a line that's empty or all white space, doesn't stop an open draft's later lines, and a COMMIT among them still runs.
 
 A session sees the latest commits with its own draft laid over them. DAYLIGHT, WEATHER, FORGET and DELETE are never part of a draft, and take effect at once. A change that would leave any of these problems is refused, with a line for each of the first 1,000. The number in `ERR problems` counts them all.
 
@@ -202,7 +202,7 @@ Drafts:
 - STAGE copies the stage that applied on its date, and UNSTAGE removes one. Neither changes another stage.
 - ADD, REMOVE, RENAME and SET change just the period or setting that they name in a schedule's draft. Unless the draft is held or they name a stage, they're refused only for a period that's missing, a name that's taken or a track that's full.
 - A request that's refused leaves the draft's settings as they were. Of a session's own requests, only its edits, COMMIT and DISCARD change its open draft.
-- A refused EDIT holds the open draft, and nothing else does. A held draft is never edited or committed, and only RESUME or DISCARD ends the hold. Telling which lines are EDITs is only tested.
+- A refused EDIT holds the open draft, as does any line that gets `ERR unknown` and isn't blank. Nothing else does. A held draft is never edited or committed, and only RESUME or DISCARD ends the hold. Telling which lines are EDITs is only tested.
 - A draft reaches the store only by its own COMMIT, and no request but the five above writes to the store. The compiler checks that connections have no other shared data.
 
 Targets:

@@ -582,8 +582,6 @@ test "no other request begins or ends a hold, or is answered differently during 
       "DELETE compartment south",
       "SET margin EDIT",
       "DISCARD it",
-      "EDITS compartment south",
-      "edit compartment south",
       "",
     ] {
       reply = send("ann", request)

@@ -97,6 +97,10 @@ fn parse_change(words: [Str]) -> SettingsEdit? {
 // Whether a line's command is EDIT, even if the rest is malformed or isn't text.
 pub fn is_edit_command(line: [u8]) -> Bool { line.words().first() == "EDIT".bytes }
 
+pub fn is_blank(line: [u8]) -> Bool {
+  line.utf8() is some(text) and text.chars.all(c => c.is_space())
+}
+
 table usage(command: Str) -> Str? {
   "WEATHER"  => "WEATHER date time=radiation..."
   "READINGS" => "READINGS date"

@@ -10,7 +10,7 @@ pub type Code =
   | exists      // A period already has that name.
   | no_draft    // The command needs a draft, and none is open.
   | open_draft  // A draft is open already.
-  | held        // An EDIT was refused while this draft was open, and no RESUME has followed.
+  | held        // No RESUME has followed a refused EDIT, or a line that isn't a command.
   | scope       // That edit is for the other kind of draft, or has to name its stage.
   | stale       // Someone else has committed the same schedule or compartment.
   | problems    // The change doesn't pass the checks.

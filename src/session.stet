@@ -22,7 +22,8 @@ pub fn Session.new() -> Session { Session {} }
 
 pub fn Session.has_draft(self) -> Bool { @pending is not none }
 
-// The lines after a refused EDIT were meant for another draft, so the one that's open is held.
+// The lines after a refused EDIT were meant for another draft, so the one that's open is held. A
+// line that isn't a command may be an EDIT that was mistyped.
 pub fn Session.answer(edit self, edit connection: Connection, line: [u8]) {
   // **Holds.** A refused EDIT holds the open draft, just as it was, and so does any line that gets
   // `ERR unknown` and isn't blank. Nothing else begins a hold.
@@ -42,7 +43,8 @@ pub fn Session.answer(edit self, edit connection: Connection, line: [u8]) {
   }
 
   @respond(edit connection, protocol.parse(line)) catch Rejection(reason) {
-    if protocol.is_edit_command(line) and @has_draft() { @is_held = true }
+    is_mistyped = reason.code is :unknown and not protocol.is_blank(line)
+    if (is_mistyped or protocol.is_edit_command(line)) and @has_draft() { @is_held = true }
     fail reason
   }
 }
