@@ -1530,6 +1530,146 @@ test "if a rename takes an orphan's name, INHERIT gives up the orphan first" {
   })
 }
 
+// ## A draft's overrides, through others' commits
+
+// Like `with_plain_north`, but spring has no heating period named `day`.
+fn with_dayless_spring(scenario: fn()) {
+  with_plain_north(() => {
+    send_all("setup", ["DELETE schedule spring"])
+    commit_to("spring", ["ADD heat night 20:00 0 18 0", "ADD vent day 07:00 0 24 0"])
+    scenario()
+  })
+}
+
+fn commit_to(schedule: Str, edits: [Str]) {
+  send_all("other", ["EDIT schedule {schedule}"])
+  commit_for("4 days", "other", edits)
+}
+
+fn override_day() {
+  send_all("ann", ["EDIT compartment north", "SET heat day temp 15 in first"])
+}
+
+// Leaves Ann with a draft whose override of `day` is an orphan.
+fn move_override_to_spring() {
+  override_day()
+  commit_for("4 days", "ann", [])
+  send_all("ann", ["EDIT compartment north spring"])
+}
+
+fn expect_orphan(name: Str) {
+  expect send("ann", "COMMIT")
+    == "orphan compartment north: it overrides heat {name}\nERR problems 1 found"
+}
+
+fn north_heat(client: Str) -> List<Text> {
+  lines_after("period heat ", client, "SHOW compartment north")
+}
+
+const first_afternoon = "PREVIEW compartment north 2027-03-01 2027-03-01 840"
+
+test "an orphan doesn't go to a period that was committed alongside its own" {
+  // Any request shows Ann's draft the new name, even one that's refused.
+  (request, name) = each(("SHOW compartment north", "morning"), ("DAYS 1", "morning"), ("", "day"))
+  with_plain_north(() => {
+    override_day()
+    commit_to("winter", ["RENAME heat day morning", "ADD heat day 12:00 0 21 0 before night"])
+    if not request.is_empty() { _ = send("ann", request) }
+    commit_to("winter", ["REMOVE heat morning"])
+
+    expect_orphan(name)
+    expect send("ann", first_afternoon).contains("14:00 heat 21.0")
+    commit_for("4 days", "ann", ["INHERIT heat {name} temp in first"])
+    expect not send("bob", "SHOW compartment north").contains("override")
+  })
+}
+
+test "a period that has taken an orphan keeps it when it's renamed" {
+  looks_between = each(true, false)
+  with_dayless_spring(() => {
+    move_override_to_spring()
+    commit_to("spring", ["ADD heat day 09:00 0 20 0 before night"])
+    if looks_between { expect north_heat("ann")[0] == "day 09:00 0 15.0 0.0" }
+    commit_to("spring", ["RENAME heat day midday", "ADD heat day 07:00 0 19 0 before midday"])
+
+    commit_for("4 days", "ann", [])
+    for client in ["bob", "cy"] {
+      expect north_heat(client)[..2] == ["day 07:00 0 19.0 0.0", "midday 09:00 0 15.0 0.0"]
+      expect shows(client, "compartment north", "override heat midday temp 15.0")
+      power_loss()
+      start([])
+    }
+  })
+}
+
+test "an orphan goes by the name that a period was first committed with" {
+  with_dayless_spring(() => {
+    move_override_to_spring()
+    expect_orphan("day")
+    commit_to("spring", [
+      "ADD heat day 05:00 0 19 0 before night",
+      "RENAME heat day dawn",
+      "ADD heat day 09:00 0 21 0 before night",
+    ])
+
+    commit_for("4 days", "ann", [])
+    expect north_heat("bob")[..2] == ["dawn 05:00 0 19.0 0.0", "day 09:00 0 15.0 0.0"]
+    expect shows("bob", "compartment north", "override heat day temp 15.0")
+  })
+}
+
+test "an orphan doesn't go to a period that began with the same name as its own" {
+  is_one_commit = each(true, false)
+  with_plain_north(() => {
+    commit_to("winter", ["RENAME heat day morning"])
+    send_all("ann", ["EDIT compartment north", "SET heat morning temp 15 in first"])
+    commit_to("winter", ["REMOVE heat morning"])
+    edits = ["ADD heat day 12:00 0 21 0 before night", "RENAME heat day noon"]
+    for together in edits.chunks(if is_one_commit { 2 } else { 1 }) {
+      commit_to("winter", together)
+    }
+
+    expect_orphan("morning")
+    previewed = send("ann", first_afternoon)
+    expect previewed.contains("14:00 heat 21.0")
+    expect previewed.contains("average 2027-03-01 heat 19.00")
+  })
+}
+
+test "an override goes by name, unless its schedule has lost a period that was renamed meanwhile" {
+  (renamed_in, is_removed) = each(("", false), ("winter", false), ("spring", true))
+  with_plain_north(() => {
+    override_day()
+    if not renamed_in.is_empty() { commit_to(renamed_in, ["RENAME vent night dark"]) }
+    if is_removed { commit_to(renamed_in, ["REMOVE vent dark"]) }
+    commit_to("winter", ["REMOVE heat day"])
+    commit_to("winter", ["ADD heat day 09:00 0 21 0 before night"])
+
+    commit_for("4 days", "ann", [])
+    expect north_heat("bob")[0] == "day 09:00 0 15.0 0.0"
+  })
+}
+
+test "a schedule that looks as it did may still have lost an override's period" {
+  is_deleted = each(true, false)
+  with_dayless_spring(() => {
+    add_day = "ADD heat day 09:00 0 20 0 before night"
+    commit_to("spring", [add_day])
+    send_all("ann", ["EDIT compartment north spring", "SET heat day temp 15 in first"])
+    commit_to("spring", ["RENAME heat day morning"])
+    if is_deleted {
+      send_all("other", ["DELETE schedule spring"])
+      commit_to("spring", ["ADD heat night 20:00 0 18 0", "ADD vent day 07:00 0 24 0"])
+    } else {
+      commit_to("spring", ["REMOVE heat morning"])
+    }
+
+    commit_to("spring", [add_day])
+    expect_orphan("day")
+    commit_for("4 days", "ann", ["INHERIT heat day temp in first"])
+  })
+}
+
 // ## Faults
 
 // What a request that only reads gets before a change, and after it.
