@@ -10,6 +10,7 @@ from plain import APART, DAY, FIELDS, FIRST, TRACKS, stage_on, text
 EDITS = ("ADD", "REMOVE", "RENAME", "SET", "INHERIT", "STAGE", "UNSTAGE")
 NO_DRAFT = "no_draft begin one with EDIT"
 OPEN_DRAFT = "open_draft COMMIT or DISCARD it first"
+EMPTY = plain.new_schedule()
 parse_date = datetime.date.fromisoformat
 period_ids = itertools.count()
 
@@ -60,39 +61,95 @@ def find(periods, field, value):
     return next((period for period in periods if period[field] == value), None)
 
 
-def carry_overrides(own, before, after, removed):
+def follow(name, versions, adopts):
+    """Returns the period that an override ends up on, given a track's periods after each commit."""
+    period, name = find(versions[0], "name", name), name.rstrip(APART)
+    for before, after in zip(versions, versions[1:]):
+        added = [each for each in after if adopts and not find(before, "id", each["id"])]
+        period = (period and find(after, "id", period["id"])) or find(added, "name", name)
+        name = period["name"] if period else name
+    return period
+
+
+def carry_overrides(own, versions, removed=EMPTY, adopts=True):
     """Unlike the server, this keeps overrides by name, and renames them when their schedule changes."""
     names = {}
     for track in TRACKS:
-        overridden = dict.fromkeys(key[1] for key in own["overrides"] if key[0] == track)
-        added = [period for period in after[track] if not find(before[track], "id", period["id"])]
-        new_names, orphans = {}, {}
-        for name in overridden:
-            was = find(before[track], "name", name)
-            if now := was and find(after[track], "id", was["id"]):
+        fields, taken, new_names, orphans = {}, set(), {}, {}
+        for key in (key for key in own["overrides"] if key[0] == track):
+            fields.setdefault(key[1], []).append(key[2])
+        for name in fields:
+            was = find(versions[0][track], "name", name)
+            now = follow(name, [version[track] for version in versions], adopts)
+            if now and taken.isdisjoint(settings := {(now["name"], field) for field in fields[name]}):
                 new_names[name] = now["name"]
+                taken |= settings
             elif gone := was and find(removed[track], "id", was["id"]):
                 orphans[name] = gone["name"]
-            elif namesake := find(added, "added_as", name.rstrip(APART)):
-                new_names[name] = namesake["name"]
-                added.remove(namesake)
             else:
                 orphans[name] = name.rstrip(APART)
         for name, new_name in orphans.items():
-            while new_name in new_names.values() or find(after[track], "name", new_name):
+            while new_name in new_names.values() or find(versions[-1][track], "name", new_name):
                 new_name += APART
             new_names[name] = new_name
         names[track] = new_names
     own["overrides"] = {(track, names[track][name], f): value for (track, name, f), value in own["overrides"].items()}
 
 
-def move(own, follows):
+def names_by_id(schedule):
+    return {period["id"]: period["name"] for track in TRACKS for period in schedule[track]}
+
+
+def versions_of(name, commits):
+    return [schedules.get(name, EMPTY) for schedules in commits]
+
+
+def renamed_in(versions):
+    names = [names_by_id(version) for version in versions]
+    return {each for was, now in zip(names, names[1:]) for each in was if now.get(each, was[each]) != was[each]}
+
+
+def is_past_the_limit(name, commits):
+    """Whether these commits are ones that README.md says a draft can't follow."""
+    versions = versions_of(name, commits)
+    renamed = renamed_in(versions)
+    last_missing = max((n for n, schedules in enumerate(commits) if name not in schedules), default=0)
+    for n in range(last_missing):
+        for deleted in commits[n].keys() - commits[n + 1].keys():
+            renamed |= renamed_in(versions_of(deleted, commits[: n + 1]))
+    return bool(renamed - names_by_id(versions[-1]).keys())
+
+
+def caught_up(stages, commits):
+    """Unlike the server, this has every commit since the draft's last request, and follows each in turn."""
+    stages = copy.deepcopy(stages)
+    for own in (stages or {}).values():
+        follows = own["follows"]
+        carry_overrides(own, versions_of(follows, commits), adopts=not is_past_the_limit(follows, commits))
+    return stages
+
+
+def give_up_one(own, shared, keys):
+    """The first orphan goes first. As in the server, the last overridden period fills a gap in the order."""
+    order = list(dict.fromkeys(each[:2] for each in own["overrides"]))
+    key = min(keys, key=lambda each: (bool(find(shared[each[0]], "name", each[1])), order.index(each[:2])))
+    del own["overrides"][key]
+    if all(each[:2] != key[:2] for each in own["overrides"]):
+        order[order.index(key[:2])] = order[-1]
+    own["overrides"] = dict(sorted(own["overrides"].items(), key=lambda item: order.index(item[0][:2])))
+
+
+def move(own, follows, schedules):
+    """Of overrides with one name, the one that applies keeps it, or else the first."""
     if follows != own["follows"]:
-        overridden = {key[:2] for key in own["overrides"]}
-        own["overrides"] = {
-            (track, name if (track, name.rstrip(APART)) in overridden else name.rstrip(APART), field): value
-            for (track, name, field), value in own["overrides"].items()
-        }
+        shared, names = schedules.get(own["follows"], EMPTY), {}
+        overridden = dict.fromkeys(key[:2] for key in own["overrides"])
+        for track, name in sorted(overridden, key=lambda key: not find(shared[key[0]], "name", key[1])):
+            new_name = name.rstrip(APART)
+            while (track, new_name) in names.values():
+                new_name += APART
+            names[track, name] = track, new_name
+        own["overrides"] = {(*names[key[:2]], key[2]): value for key, value in own["overrides"].items()}
     own["follows"] = follows
 
 
@@ -104,7 +161,7 @@ def edit_schedule(shared, removed, base, words):
             is_new = all(period["name"] != name for period in shared[track])
             need(is_new, f"exists there's already a period {track} {name}")
             index = index_of(shared, track, values[5]) if values[4:] else len(shared[track])
-            period = {"name": name, "id": next(period_ids), "added_as": name}
+            period = {"name": name, "id": next(period_ids)}
             if earlier := find(reversed(removed[track]), "name", name):
                 removed[track].remove(period := earlier)
             shared[track].insert(index, period | {f: parse_value(f, v) for f, v in zip(FIELDS, values)})
@@ -143,7 +200,7 @@ def edit_compartment(stages, schedules, words):
             follows = named[0] if named else own["follows"]
             need(follows in schedules, f"missing there's no schedule {follows}")
             need(len(stages.keys() - {FIRST} | {date}) <= 24, "full there's room for 24 dated stages")
-            move(own, follows)
+            move(own, follows, schedules)
             stages[date] = own
         case ["UNSTAGE", day]:
             need(stages.pop(parse_date(day), None), f"missing there's no stage {day}")
@@ -169,7 +226,8 @@ def edit_stage(own, schedules, words):
             named = [key for key in own["overrides"] if (key[0], key[1].rstrip(APART)) == (track, name)]
             if not named:
                 index_of(shared, track, name)
-            own["overrides"].pop(max((key for key in named if key[2] == field), default=None), None)
+            if keys := [key for key in named if key[2] == field]:
+                give_up_one(own, shared, keys)
         case _:
             raise Refused("scope the margin and the list of periods belong to the shared schedule")
 
@@ -219,6 +277,11 @@ def runnable(site, subject, dates):
 class Store:
     def __init__(self):
         self.site, self.weather = {"schedule": {}, "compartment": {}, "days": {}}, {}
+        self.commits = [{}]  # Every version of the schedules.
+
+    def save(self, site):
+        self.site = site
+        self.commits.append(site["schedule"])
 
 
 class Session:
@@ -231,29 +294,26 @@ class Session:
         site = copy.deepcopy(self.store.site)
         if self.subject:
             kind, name = self.subject
-            site[kind][name] = self.caught_up(self.draft, self.seen)
+            site[kind][name] = self.caught_up(self.draft)
             if kind == "schedule":
                 committed = self.store.site[kind].get(name)
                 for own in (own for stages in site["compartment"].values() for own in stages.values()):
                     if own["follows"] == name:
-                        carry_overrides(own, committed, self.draft, self.removed)
+                        carry_overrides(own, [committed, self.draft], self.removed, adopts=False)
         return site
 
-    def caught_up(self, stages, seen):
-        """Carries a compartment's overrides from the schedules in `seen` to those that are committed."""
-        if self.subject[0] == "compartment" and stages:
-            stages, empty = copy.deepcopy(stages), plain.new_schedule()
-            for own in stages.values():
-                before, after = (each.get(own["follows"], empty) for each in (seen, self.store.site["schedule"]))
-                carry_overrides(own, before, after, empty)
-        return stages
+    def caught_up(self, draft):
+        return caught_up(draft, self.store.commits[self.seen :]) if self.subject[0] == "compartment" else draft
 
     def is_current(self):
         kind, name = self.subject
-        return self.store.site[kind].get(name) == self.caught_up(self.base, self.first_seen)
+        return self.store.site[kind].get(name) == self.caught_up(self.base)
 
     def reply(self, request):
         """Returns the lines of data, and the OK or ERR line."""
+        if self.subject:
+            self.base, self.draft = self.caught_up(self.base), self.caught_up(self.draft)
+        self.seen = len(self.store.commits) - 1
         try:
             return list(self.run(request.split())), "OK"
         except Refused as refusal:
@@ -270,10 +330,9 @@ class Session:
             need(follows, f"missing compartment {name} is new, so name the schedule that it follows")
             need(follows in self.store.site["schedule"], f"missing there's no schedule {follows}")
             draft = copy.deepcopy(base or {FIRST: plain.new_stage(follows)})
-            move(draft[FIRST], follows)
+            move(draft[FIRST], follows, self.store.site["schedule"])
         need(not self.subject, OPEN_DRAFT)
         self.subject, self.base, self.draft = (kind, name), base, copy.deepcopy(draft)
-        self.seen = self.first_seen = self.store.site["schedule"]
         self.removed = plain.new_schedule()
 
     def run(self, words):
@@ -290,14 +349,15 @@ class Session:
                 else:
                     stages = view["compartment"][self.subject[1]]
                     edit_compartment(stages, view["schedule"], words)
-                    self.draft, self.seen = stages, view["schedule"]
+                    self.draft = stages
             case ["CHECK" | "COMMIT"]:
                 need(self.subject, NO_DRAFT)
                 kind, name = self.subject
                 need(self.is_current(), "stale someone else has changed it since this draft began")
                 yield f"checked {plain.days_text(len(plain.checked_dates(checked(view), kind, name)))}"
                 if words == ["COMMIT"]:
-                    store.site, self.subject = view, None
+                    store.save(view)
+                    self.subject = None
             case ["DISCARD"]:
                 need(self.subject, NO_DRAFT)
                 self.subject, self.is_held = None, False
@@ -307,7 +367,7 @@ class Session:
             case ["DELETE", kind, name]:
                 need(not self.subject, OPEN_DRAFT)
                 need(changed[kind].pop(name, None), f"missing there's no {kind} {name}")
-                store.site = checked(changed)
+                store.save(checked(changed))
             case ["DAYLIGHT", first, *days]:
                 for n, times in enumerate(days):
                     changed["days"][parse_date(first) + n * DAY] = tuple(map(parse_minutes, times.split("-")))
