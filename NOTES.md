@@ -1,7 +1,8 @@
 # Notes
 
 ## Open questions about the spec
-- What should RENAME do to the overrides of that period? The ticket doesn't say. They stay with the period under its new name, in open drafts too, since rules 4 and 13 need that. For the same reason, a period that's renamed to a removed one's name doesn't take its overrides, which stay orphans.
+- Which value should a new period get if two orphans in one stage have its name and override the same setting? It takes the one that SHOW lists first. The other stays an orphan, so COMMIT is refused until that's given up.
+- Is a period new if one draft removes it, ADDs it again and then renames it? The ticket says both that removing and adding in one draft works as before, and that a private name counts for nothing. It's taken to be the same period, renamed, so saved overrides and drafts' both stay on it.
 
 ## Rules that must always hold
 These hold in every stage, and through the night of each change. For a schedule by itself, 2, 3 and 10 cover the supplied days in its season.
@@ -19,6 +20,7 @@ These hold in every stage, and through the night of each change. For a schedule 
 11. However many problems there are, a client that was let in gets its reply, and isn't cut off for lack of memory.
 12. Adding, changing or removing a dated stage never changes a committed target before noon on the day before its date.
 13. Renaming periods never changes a target.
+14. Whatever others commit, my draft's override is saved on its own period, as README.md sets out, or my COMMIT is refused.
 
 ## Other rules
 - "The coming season" is every day that has daylight times, past ones too. A schedule's own season limits only the check of that schedule by itself. The server never looks at today's date.
@@ -38,10 +40,11 @@ These hold in every stage, and through the night of each change. For a schedule 
 - A line is blank if it has only what Unicode calls white space. A no-break space is that, though it doesn't separate words, and a byte order mark isn't.
 - A malformed line gets its usual error while a draft is held. RESUME answers `OK` on a draft that isn't held, and `ERR no_draft` with none.
 - A draft is stale once what's committed for its own subject differs from what it began with, and then has to be discarded and made again. Other commits don't make it stale, but it's checked against them.
-- A compartment can't add, remove or rename periods. Its overrides stay with a period that's renamed, and a period that takes the old name gets none of them. A committed rename doesn't make a compartment's draft stale.
-- An override that loses its period goes by that period's track and last name. So it survives when a schedule removes and ADDs that period in one draft, and when a stage moves to another schedule. If someone else removes the period, a compartment's draft keeps the name that it had at the draft's last edit. But a renamed period that they remove, and replace in a later commit with one that's added under its first name, may be taken for the same period.
+- A compartment can't add, remove or rename periods. A committed rename doesn't make a compartment's draft stale.
+- A period that one draft removes, and then ADDs under the name that it had then, is the same period, and keeps its overrides. No other period in that draft takes its saved overrides, even one that's added and then renamed to that name.
+- A stage that moves to another schedule takes its overrides along by track and name.
 - If an orphan and an override that applies have the same name, INHERIT gives up the orphan's setting first.
-- Once a period's new name is committed, the schedule's earlier drafts may stay stale even if a later commit gives it the old name back. If periods have been both added and renamed since a stale draft began, it may show their overrides on the wrong periods.
+- Once a period's new name is committed, the schedule's earlier drafts may stay stale even if a later commit gives it the old name back. If periods have been both added and renamed since a schedule's stale draft began, it may show compartments' overrides on the wrong periods.
 - A shared schedule has to pass by itself too, in its season, even if every compartment overrides the setting at fault.
 - `in first` is accepted with no dated stages too. `SET margin` and `SET season` get `ERR scope` in either kind of draft if they end with `in`.
 - STAGE gets `ERR missing` if the schedule that the stage would follow is gone, even one that it only copies. That comes before `ERR full`.

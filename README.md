@@ -124,6 +124,15 @@ Each date's periods come from that date's stage, even those that start across mi
 
 A schedule's *season* limits the check of the schedule by itself, and its `checked` count. Every compartment is still checked on every supplied day.
 
+## Overrides and others' commits
+Others may commit changes to a schedule while your compartment's draft is open.
+- An override stays with its period through any renames, for as long as that period exists.
+- If its period is removed, it's an *orphan* under that period's last committed name, and COMMIT is refused. A period that was already committed never takes it, even by being renamed to that name.
+- A new period takes the orphans of the name under which it's first committed, and keeps them through later renames.
+- INHERIT, with the name in the orphan's line, gives it up.
+
+There's one limit. A draft catches up at each of your requests, of any kind. If, between two of them, one commit renames a period and a later one removes it, the server no longer knows that period's names. So overrides of that schedule then stay only on periods that have been there throughout. The rest are orphans, under the names that they had at your last request. Deleting a schedule removes its periods, and a schedule that's made afterwards counts as that one made again.
+
 ## How targets are worked out
 Heating and venting each have a list of periods, in the order that they should start. A period has four settings:
 
@@ -198,7 +207,7 @@ What's saved:
 Drafts:
 - A compartment's draft begins with all of its stages and overrides, even if its first stage moves to another schedule. Setting or giving up an override keeps the others, in every stage, and is refused if there are dated stages and none is named.
 - A stage that moves keeps each override under the name that it had.
-- Someone else's commit never erases an open draft's override, or changes its value. It should also stay on its own period, but that isn't proved, and has [known bugs](#where-the-proofs-stop).
+- Someone else's commit never erases an open draft's override, or changes its value.
 - STAGE copies the stage that applied on its date, and UNSTAGE removes one. Neither changes another stage.
 - ADD, REMOVE, RENAME and SET change just the period or setting that they name in a schedule's draft. Unless the draft is held or they name a stage, they're refused only for a period that's missing, a name that's taken or a track that's full.
 - A request that's refused leaves the draft's settings as they were. Of a session's own requests, only its edits, COMMIT and DISCARD change its open draft.
@@ -223,7 +232,6 @@ Replies:
 - Each reply has been handed to the network before the next request is read.
 
 ### Where the proofs stop
-- They don't show that an open draft's override stays on the right period through others' commits, and it doesn't always. If someone else renames periods and reuses their names, it can land on another period, change the draft's targets, and be committed with no warning. REVIEWS.md has three cases.
 - They leave out that a renamed period keeps its overrides when a later SET changes it in the schedule.
 - They take the store's word that it saves a change whole, and reads back what it saved. At startup the ranges of the saved values are checked, but the season isn't checked again.
 - They begin at a parsed request, and say nothing of how a number is written in a reply.
@@ -235,10 +243,11 @@ Replies:
 - That a connection, and so its draft, outlasts a refusal or a pause, and that nothing was saved after `ERR unsaved`.
 - That a day from more than three days before never matters to a target, and the `checked` count.
 - That a site that was saved before there were stages, or before RENAME, opens as it was, which test/upgrade.py tries.
+- That an open draft's override ends up on the right period after others' commits.
 - Which name a reply gives to an override, and that a period that's added gets the saved overrides of the right removed one, or none.
 - That each swap, overlap and orphan gets a line of its own.
 - The order of the problems, their other details, that each reaches the reply, and the lines of an explanation before its last.
 - That no reply gives away another session's draft.
 - That every kind of change is kept whole or not at all, with a crash, a power loss or a disk fault at each step, and that clients can make changes at the same time.
 
-test/model.py sends 3,600 random requests from three sessions to the built server, across restarts, and compares every reply word for word with a separate, plain model. It then does the same for 40 compartments whose stages are a day or two apart, and for 2,000 requests that mix renames with overrides and moves. test/run.py fills every quota but the stages, and then has as many clients as fit in 128 MB send large requests at once. test/problems.py has as many as fit beside a full store, in 48 to 128 MB, each meet over 25,000 problems at once. test/stages.py fills all 2,500 stages with every override, in 48 MB, and has as many as fit in 48 to 128 MB check and commit at once, after renaming every period of a schedule.
+test/model.py sends 3,600 random requests from three sessions to the built server, across restarts, and compares every reply word for word with a separate, plain model. It then does the same for 40 compartments whose stages are a day or two apart, for 2,000 requests that mix renames with overrides and moves, and for drafts that stay open through some 1,500 changes to their schedules. test/run.py fills every quota but the stages, and then has as many clients as fit in 128 MB send large requests at once. test/problems.py has as many as fit beside a full store, in 48 to 128 MB, each meet over 25,000 problems at once. test/stages.py fills all 2,500 stages with every override, in 48 MB, and has as many as fit in 48 to 128 MB check and commit at once, after renaming every period of a schedule.

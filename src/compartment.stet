@@ -1,8 +1,10 @@
 // A compartment's crop, in stages. Each applies from its date until the next stage's.
 import time { Date }
 import ./daylight { DayOffset }
+import ./lineage { Seen }
 import ./plan { Plan, StagePlan }
 import ./schedule { Name, Schedule }
+import ./setup { Setup }
 import ./stage { Stage, StageId }
 
 pub const max_dated_stages = 24
@@ -32,32 +34,30 @@ pub fn Compartment.remove(edit self, date: Date) {
 
 // Others may remove a period that only a draft overrides. This refiles such overrides, given the
 // schedules as the draft last saw them.
-pub fn Compartment.caught_up(
-  self,
-  seen: Map<Name, Schedule>,
-  schedules: Map<Name, Schedule>,
-) -> Compartment {
-  // **Others' commits.** They never erase a draft's override, or move it off a period that lasts.
-  claim if seen == schedules { identical(result, self) }
+pub fn Compartment.caught_up(self, seen: Seen, committed: Setup) -> Compartment {
+  // **Others' commits.** They never erase a draft's override, or put it on any period but its heir.
   claim every id: StageId { result.stages.has(id) == @stages.has(id) }
-  claim every id, _ in @stages { @has_caught_up(id, result, seen, schedules) }
+  claim if seen.version == committed.ledger.version {
+    identical(result, self)
+  } else {
+    every id, _ in @stages { @has_caught_up(id, result, seen, committed) }
+  }
+
+  if seen.version == committed.ledger.version { return self }
 
   var next = copy self
   for id, own in @stages {
-    invariant if seen == schedules { identical(next, self) }
     invariant every each: StageId {
       if _rest.has(each) or not @stages.has(each) {
         identical(next.stages.get(each), @stages.get(each))
       } else {
-        @has_caught_up(each, next, seen, schedules)
+        @has_caught_up(each, next, seen, committed)
       }
     }
 
-    if seen.get(own.follows) == schedules.get(own.follows) { continue }
-    from = seen.get(own.follows) else Schedule {}
-    to = schedules.get(own.follows) else Schedule {}
-    if own.periods.all((key, _) => from.lasts(key, to)) { continue }
-    next.put(id, own.caught_up(from, to))
+    changes = committed.changes(own.follows, seen)
+    if own.periods.all((key, _) => changes.keeps(key)) { continue }
+    next.put(id, own.caught_up(changes))
   }
 
   next
@@ -67,13 +67,12 @@ spec fn Compartment.has_caught_up(
   self,
   id: StageId,
   after: Compartment,
-  seen: Map<Name, Schedule>,
-  schedules: Map<Name, Schedule>,
+  seen: Seen,
+  committed: Setup,
 ) -> Bool {
   was = @stages.get(id) else return false
   now = after.stages.get(id) else return false
-  from = seen.get(was.follows) else Schedule {}
-  stage.is_caught_up(was, from, now, schedules.get(was.follows) else Schedule {})
+  stage.is_caught_up(was, now, committed.changes(was.follows, seen))
 }
 
 // Returns them in order of their dates.

@@ -3,6 +3,7 @@
 import time { Date }
 import ./compartment { Compartment, max_dated_stages }
 import ./daylight { Season }
+import ./lineage { Seen, Version }
 import ./rejection { Rejection, fail_if_any, no_such }
 import ./schedule {
   Field, LightRange, Name, Period, PeriodId, PeriodKey, Removed, Schedule, Setting, Track,
@@ -17,10 +18,10 @@ pub const max_schedules = 20
 pub const max_compartments = 100
 
 // `base` is what was committed when the draft began, and is none if the subject is new. `seen` has
-// the schedules as they were at its last edit, which give the keys of its overrides their names.
+// the schedules that a compartment's keys refer to, in `base` and in `edited`.
 pub type Draft =
   | schedule(name: Name, base: Schedule?, edited: Schedule, removed: List<Removed>)
-  | compartment(name: Name, base: Compartment?, edited: Compartment, seen: Map<Name, Schedule>)
+  | compartment(name: Name, base: Compartment?, edited: Compartment, seen: Seen)
 
 pub fn Draft.subject(self) -> Subject {
   match self {
@@ -47,7 +48,7 @@ pub fn of_compartment(committed: Setup, name: Name, follows: Name?) -> Draft {
     == ((follows else was?.first().follows) is some(chosen) and committed.schedules.has(chosen))
   claim if succeeds {
     result is :compartment(subject, began_from, edited, seen)
-      and identical(seen, committed.schedules)
+      and identical(seen, committed.seen())
       and subject == name
       and identical(began_from, was)
       and edited.first().follows == (follows else was?.first().follows)
@@ -69,7 +70,16 @@ pub fn of_compartment(committed: Setup, name: Name, follows: Name?) -> Draft {
 
   var own = base else Compartment(Stage { follows: schedule_name })
   own.put(:first, own.first().moved_to(schedule_name, committed.schedules))
-  :compartment(name, base, own, committed.schedules)
+  :compartment(name, base, own, committed.seen())
+}
+
+pub fn Draft.is_behind(self, latest: Version) -> Bool {
+  self is :compartment(_, _, _, seen) and seen.version != latest
+}
+
+pub fn Draft.caught_up(self, committed: Setup) -> Draft {
+  :compartment(name, base, edited, seen) = self else return self
+  :compartment(name, base, edited.caught_up(seen, committed), committed.seen())
 }
 
 // ## Editing
@@ -217,13 +227,9 @@ pub fn Draft.apply(edit self, request: Edit, committed: Setup) {
     self is :compartment(same_name, same_base, after, latest)
       and same_name == name
       and identical(same_base, base)
-      and latest == committed.schedules
-      and is_only_stage_change(
-        request,
-        before.caught_up(seen, committed.schedules),
-        after,
-        committed,
-      )
+      and latest.version == committed.ledger.version
+      and identical(latest, if latest.version == seen.version { seen } else { committed.seen() })
+      and is_only_stage_change(request, before.caught_up(seen, committed), after, committed)
   }
 
   match edit self {
@@ -232,10 +238,10 @@ pub fn Draft.apply(edit self, request: Edit, committed: Setup) {
       edit_schedule(edit edited, edit removed, change, base)
     }
     :compartment(_, _, edited, seen) => {
-      var own = edited.caught_up(seen, committed.schedules)
+      var own = edited.caught_up(seen, committed)
       edit_compartment(edit own, request, committed)
       edited = own
-      if seen != committed.schedules { seen = committed.schedules }  // A copy is slower.
+      if seen.version != committed.ledger.version { seen = committed.seen() }
     }
   }
 }
@@ -444,7 +450,7 @@ pub fn Draft.laid_over(self, committed: Setup) -> Setup {
       next.removed[name] = removed
     }
     :compartment(name, _, edited, seen) =>
-      next.compartments[name] = edited.caught_up(seen, committed.schedules)
+      next.compartments[name] = edited.caught_up(seen, committed)
   }
 
   next
@@ -519,7 +525,7 @@ pub fn Draft.commit(self, edit committed: Site) {
 
   claim if succeeds and self is :compartment(name, base, edited, seen) {
     before.compartments.get(name) == base
-      and committed.setup.compartments.get(name) == edited.caught_up(seen, before.schedules)
+      and committed.setup.compartments.get(name) == edited.caught_up(seen, before)
       and identical(committed.setup.schedules, before.schedules)
       and every other: Name {
         other == name or committed.setup.compartments.get(other) == before.compartments.get(other)

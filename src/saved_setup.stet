@@ -3,6 +3,7 @@
 import server/store
 import ./compartment { Compartment }
 import ./daylight { Calendar }
+import ./lineage { Ledger }
 import ./schedule { Name, PeriodKey, Schedule }
 import ./setup { Setup }
 import ./site { is_safe }
@@ -13,6 +14,7 @@ pub data Outline {
   schedules: Map<Name, Schedule> = Map(),
   compartments: Map<Name, Stage> = Map(),
   calendar: Calendar = Calendar {},
+  ledger: Frozen<Ledger> = Frozen.of(Ledger {}),
 }
 
 pub data OutlineRow { setup: Outline = Outline {} }
@@ -24,6 +26,7 @@ pub fn load(outline: Outline, staged: StagedRows) -> Setup {
   claim terminates
   claim identical(result.schedules, outline.schedules)
     and identical(result.calendar, outline.calendar)
+    and identical(result.ledger, outline.ledger)
   claim result.compartments.keys() == outline.compartments.keys()
   claim every name, first in outline.compartments {
     identical(result.compartments.get(name), some(staged.row(name) else Compartment(first)))
@@ -41,7 +44,12 @@ pub fn load(outline: Outline, staged: StagedRows) -> Setup {
     compartments[name] = staged.get(name) else Compartment(outline.compartments[name])
   }
 
-  Setup { schedules: outline.schedules, compartments, calendar: outline.calendar }
+  Setup {
+    schedules: outline.schedules,
+    compartments,
+    calendar: outline.calendar,
+    ledger: outline.ledger,
+  }
 }
 
 // Unlike `==`, these also compare the order of what's in a Map, which replies follow. Unlike
@@ -69,6 +77,17 @@ pub fn save(next: Setup, edit outline: Outline, edit staged: StagedRows) {
   claim is_same_setup(load(outline, staged), next)
   claim if is_safe(next) { is_safe(load(outline, staged)) }
 
+  // **The ledger.** It records every change to the schedules.
+  spec was = old outline
+  claim identical(
+    outline.ledger.value,
+    if next.schedules == was.schedules {
+      was.ledger.value
+    } else {
+      was.ledger.after(was.schedules, next.schedules)
+    },
+  )
+
   outline = Outline {
     schedules: next.schedules,
     compartments: Map.of(
@@ -76,6 +95,11 @@ pub fn save(next: Setup, edit outline: Outline, edit staged: StagedRows) {
       name => (name, copy next.compartments[name].first()),
     ),
     calendar: next.calendar,
+    ledger: if next.schedules == outline.schedules {
+      outline.ledger
+    } else {
+      Frozen.of(outline.ledger.after(outline.schedules, next.schedules))
+    },
   }
 
   save_staged(next.compartments, edit staged)

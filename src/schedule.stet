@@ -88,7 +88,9 @@ pub fn Schedule.has(self, id: PeriodId) -> Bool {
 // 15 MB, so a draft couldn't afford a copy of them under other names.
 //
 // `name` is the one that the period was added with, and `serial` tells apart those that were added
-// with the same one. A key means nothing outside its own schedule, and no reply shows it.
+// with the same one. A key means nothing outside its own schedule, and no reply shows it. Once a
+// period's removal is committed its key may be used again, so only a Lineage can follow a period
+// through several commits.
 pub data PeriodKey { track: Track, name: Name, serial: Size = 0 }
 
 pub PeriodKey is Bytes
@@ -117,12 +119,8 @@ pub fn Schedule.has_key(self, key: PeriodKey) -> Bool {
   @period_with(key) is not none
 }
 
-// Whether the period with this key is still in a later version of the schedule. A committed key
-// stays pinned, so one that no longer is has passed to another period.
-pub fn Schedule.lasts(self, key: PeriodKey, later: Schedule) -> Bool {
-  was = @period_with(key) else return false
-  now = later.period_with(key) else return false
-  was.pinned_key is none or now.pinned_key is not none
+pub fn Schedule.keys(self) -> List<PeriodKey> {
+  @heat.map(period => period.key(:heat)) + @vent.map(period => period.key(:vent))
 }
 
 // What the user calls the overrides that are filed under a key.

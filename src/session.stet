@@ -22,6 +22,17 @@ pub fn Session.new() -> Session { Session {} }
 
 pub fn Session.has_draft(self) -> Bool { @pending is not none }
 
+// Every request does this first, even a read or one that's refused, so that an orphan has the last
+// name that its client could have seen.
+pub fn Session.catch_up(edit self) {
+  claim @is_held == old @is_held
+  claim identical(@pending, old @pending)
+    or (last committed returned latest and identical(@pending, (old @pending)?.caught_up(latest)))
+
+  edit changes = @pending else return
+  if changes.is_behind(database.state().version()) { changes = changes.caught_up(committed()) }
+}
+
 // The lines after a refused EDIT were meant for another draft, so the one that's open is held. A
 // line that isn't a command may be an EDIT that was mistyped.
 pub fn Session.answer(edit self, edit connection: Connection, line: [u8]) {

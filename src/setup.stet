@@ -3,6 +3,7 @@
 import time { Date }
 import ./compartment { Compartment }
 import ./daylight { Calendar, Daylight }
+import ./lineage { Changes, Ledger, Seen, or_empty }
 import ./plan { Plan }
 import ./schedule { Name, PeriodId, PeriodKey, Removed, Schedule }
 
@@ -10,6 +11,9 @@ pub data Setup {
   schedules: Map<Name, Schedule> = Map(),
   compartments: Map<Name, Compartment> = Map(),
   calendar: Calendar = Calendar {},
+
+  // This is of the committed schedules, and only changes as they're saved.
+  ledger: Frozen<Ledger> = Frozen.of(Ledger {}),
 
   // The periods that a schedule's draft has removed. They only name its orphans, and aren't saved.
   removed: Map<Name, List<Removed>> = Map(),
@@ -47,6 +51,17 @@ pub fn Setup.id_of(self, follows: Name, key: PeriodKey) -> PeriodId {
   }
 
   @schedules[follows].id_of(key)
+}
+
+pub fn Setup.seen(self) -> Seen { Seen { version: @ledger.version, schedules: @schedules } }
+
+pub fn Setup.changes(self, name: Name, seen: Seen) -> Changes {
+  Changes {
+    since: seen.version,
+    from: or_empty(seen.schedules, name),
+    to: or_empty(@schedules, name),
+    lineage: @ledger.lineage_of(name),
+  }
 }
 
 pub fn Setup.with_daylight(self, days: [(Date, Daylight)]) -> Setup {

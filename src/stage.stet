@@ -3,6 +3,7 @@
 // needed.
 import bytes { Bytes }
 import time { Date }
+import ./lineage { Changes }
 import ./schedule {
   Field, LightRange, Name, Period, PeriodId, PeriodKey, Ramp, Schedule, Setting, Start, Track,
 }
@@ -55,6 +56,34 @@ fn Overrides.has(self, field: Field) -> Bool {
   }
 }
 
+spec fn Overrides.setting(self, field: Field) -> Setting? {
+  match field {
+    :start => Setting.start(try @start)
+    :ramp => Setting.ramp(try @ramp)
+    :temp => Setting.temp(try @temp)
+    :boost => Setting.boost(try @boost)
+  }
+}
+
+spec fn Overrides.includes(self, other: Overrides) -> Bool {
+  every field: Field {
+    if other.has(field) { @setting(field) == other.setting(field) }
+  }
+}
+
+fn Overrides.overlaps(self, other: Overrides) -> Bool {
+  Field.all.any(field => @has(field) and other.has(field))
+}
+
+fn Overrides.joined(self, other: Overrides) -> Overrides {
+  Overrides {
+    start: @start else other.start,
+    ramp: @ramp else other.ramp,
+    temp: @temp else other.temp,
+    boost: @boost else other.boost,
+  }
+}
+
 pub data Stage {
   follows: Name,
   light: LightRange? = none,
@@ -70,13 +99,7 @@ pub fn Stage.overrides(self, key: PeriodKey) -> Overrides {
 
 // The value that it gives to one field of a period, or none if it inherits that.
 pub spec fn Stage.own_setting(self, key: PeriodKey, field: Field) -> Setting? {
-  own = try @periods.get(key)
-  match field {
-    :start => Setting.start(try own.start)
-    :ramp => Setting.ramp(try own.ramp)
-    :temp => Setting.temp(try own.temp)
-    :boost => Setting.boost(try own.boost)
-  }
+  @periods.get(key)?.setting(field)
 }
 
 pub fn Stage.override(edit self, key: PeriodKey, setting: Setting) {
@@ -120,6 +143,13 @@ pub fn Stage.key_to_inherit(self, id: PeriodId, field: Field, shared: Schedule) 
     if (key == shared.key_of(id) or is_orphan_key(key, id, shared))
         and @own_setting(key, field) is not none {
       result is some(found) and @own_setting(found, field) is not none
+    }
+  }
+
+  // **Orphans.** It finds an orphan's setting before a period's.
+  claim every key, _ in @periods {
+    if is_orphan_key(key, id, shared) and @own_setting(key, field) is not none {
+      result is some(found) and is_orphan_key(found, id, shared)
     }
   }
 
@@ -214,41 +244,6 @@ fn Stage.namesake(self, key: PeriodKey, from: Schedule, to: Schedule) -> PeriodK
   if gives_way { none } else { to.key_of(id) }
 }
 
-// Whether a stage has all of its overrides, in order. Each is still on its period, or if that has
-// gone, it keeps its name and isn't on any period that was there before.
-pub spec fn is_caught_up(before: Stage, from: Schedule, after: Stage, to: Schedule) -> Bool {
-  (was, now) = (before.periods.entry_list(), after.periods.entry_list())
-  after.follows == before.follows
-    and after.light == before.light
-    and now.size == was.size
-    and every i, entry in now {
-      entry.value == was[i].value
-        and if from.lasts(was[i].key, to) {
-          entry.key == was[i].key
-        } else {
-          PeriodId { track: entry.key.track, name: entry.key.name } == from.id_of(was[i].key)
-            and not from.lasts(entry.key, to)
-        }
-    }
-}
-
-// Returns the stage for a later version of its schedule. An override that has no period keeps its
-// name, and so applies to a period that has since been added with that name, but not renamed to it.
-pub fn Stage.caught_up(self, from: Schedule, to: Schedule) -> Stage {
-  claim is_caught_up(self, from, result, to)
-
-  @refiled(from, to, @periods.keys().map(key => successor(key, from, to)))
-}
-
-fn successor(key: PeriodKey, from: Schedule, to: Schedule) -> PeriodKey? {
-  if from.lasts(key, to) { return key }
-  id = from.id_of(key)
-  keys = to.periods(id.track).map(period => period.key(id.track))
-  keys.first_where(
-    each => each.track == id.track and each.name == id.name and not from.lasts(each, to)
-  )
-}
-
 // Files each override under the key that's wanted for it. If there's none, or an earlier override
 // has taken it, it's kept as an orphan with the name that it had in `from`.
 fn Stage.refiled(self, from: Schedule, to: Schedule, wanted: [PeriodKey?]) -> Stage {
@@ -287,4 +282,69 @@ spec fn Stage.is_refiled(
         periods.has(key) and (entry.key == key or any j in 0..i { now[j].key == key })
       }
   }
+}
+
+// ## Others' commits
+
+// Whether a stage has kept every override, and each that applies is on the period that it should
+// be.
+pub spec fn is_caught_up(before: Stage, after: Stage, changes: Changes) -> Bool {
+  after.follows == before.follows
+    and after.light == before.light
+    and has_no_strays(before, after, changes)
+    and every key, own in before.periods {
+      has_kept(after, key, own, changes) and if changes.keeps(key) { after.overrides(key) == own }
+    }
+}
+
+// An override with an heir is an orphan only if that heir has another for the same setting.
+spec fn has_kept(after: Stage, key: PeriodKey, own: Overrides, changes: Changes) -> Bool {
+  is_orphan = any place, kept in after.periods {
+    is_orphan_key(place, changes.from.id_of(key), changes.to) and kept.includes(own)
+  }
+
+  heir = changes.heir(key) else return is_orphan
+  after.overrides(heir).includes(own) or (is_orphan and after.overrides(heir).overlaps(own))
+}
+
+spec fn has_no_strays(before: Stage, after: Stage, changes: Changes) -> Bool {
+  every place, kept in after.periods {
+    every field: Field {
+      if changes.to.has_key(place) and kept.has(field) {
+        any key, own in before.periods {
+          changes.heir(key) == place and own.setting(field) == kept.setting(field)
+        }
+      }
+    }
+  }
+}
+
+// Returns the stage for the latest version of its schedule.
+pub fn Stage.caught_up(self, changes: Changes) -> Stage {
+  claim is_caught_up(self, result, changes)
+
+  var next = Stage { follows: @follows, light: @light }
+  for key, own in @periods {
+    invariant has_no_strays(self, next, changes)
+    invariant every kept, each in @periods {
+      if changes.keeps(kept) {
+        next.overrides(kept) == if _rest.has(kept) { Overrides {} } else { each }
+      }
+    }
+
+    invariant every done, each in @periods {
+      _rest.has(done) or has_kept(next, done, each, changes)
+    }
+
+    // A period takes all of its name's orphans, but can't have two values for one setting.
+    place = if changes.heir(key) is some(heir) and not next.overrides(heir).overlaps(own) {
+      heir
+    } else {
+      changes.to.unused_key(changes.from.id_of(key), next.periods.keys())
+    }
+
+    next.periods[place] = next.overrides(place).joined(own)
+  }
+
+  next
 }

@@ -6,6 +6,7 @@ import server/saved_state
 import server/store
 import ./daylight { Daylight }
 import ./draft { Draft }
+import ./lineage { Version }
 import ./rejection { Rejection, fail_if_any, no_such }
 import ./saved_setup { OutlineRow, StagedRows, has_same_compartments, is_same_setup }
 import ./schedule { Name }
@@ -29,6 +30,8 @@ pub fn State.setup(self) -> Setup {
 
   saved_setup.load(@outline.setup, @staged)
 }
+
+pub fn State.version(self) -> Version { @outline.setup.ledger.version }
 
 pub State is saved_state.Stored {
   // These are proved of every change that the program makes, and so are never run.

@@ -55,11 +55,17 @@ pub fn handle_connection(edit connection: Connection)
     after Connection.send(_, _) returned _ { Connection.flush returned _ }
   }
 
+  // A draft catches up with others' commits at every request.
+  claim before Session.answer(_, _, _) {
+    after Connection.read_line(_, _) returned _ { Session.catch_up returned _ }
+  }
+
   var client = Session()
   loop {
     connection.flush()
     connection.mark_idle()  // A shutdown doesn't wait for a connection that is between requests.
     line = connection.read_line(max_line_size)
+    client.catch_up()
     client.answer(edit connection, line) catch e {
       match e {
         Rejection(reason) => {
