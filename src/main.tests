@@ -1670,6 +1670,20 @@ test "a schedule that looks as it did may still have lost an override's period" 
   })
 }
 
+test "a draft is stale once its saved override is on another period, even one with the same key" {
+  with_plain_north(() => {
+    override_day()
+    commit_for("4 days", "ann", [])
+    send_all("ann", ["EDIT compartment north", "INHERIT heat day temp in first"])
+
+    commit_for("4 days", "bob", ["EDIT compartment north", "INHERIT heat day temp in first"])
+    commit_to("winter", ["REMOVE heat day"])
+    commit_to("winter", ["ADD heat day 12:00 0 21 0 before night", "RENAME heat day noon"])
+    commit_for("4 days", "bob", ["EDIT compartment north", "SET heat noon temp 15 in first"])
+    expect code_for("ann", "COMMIT") == "stale"
+  })
+}
+
 // ## Faults
 
 // What a request that only reads gets before a change, and after it.
