@@ -79,7 +79,12 @@ pub fn Draft.is_behind(self, latest: Version) -> Bool {
 
 pub fn Draft.caught_up(self, committed: Setup) -> Draft {
   :compartment(name, base, edited, seen) = self else return self
-  :compartment(name, base, edited.caught_up(seen, committed), committed.seen())
+  :compartment(
+    name,
+    base?.caught_up(seen, committed),
+    edited.caught_up(seen, committed),
+    committed.seen(),
+  )
 }
 
 // ## Editing
@@ -226,7 +231,7 @@ pub fn Draft.apply(edit self, request: Edit, committed: Setup) {
   claim if succeeds and old self is :compartment(name, base, before, seen) {
     self is :compartment(same_name, same_base, after, latest)
       and same_name == name
-      and identical(same_base, base)
+      and identical(same_base, base?.caught_up(seen, committed))
       and latest.version == committed.ledger.version
       and identical(latest, if latest.version == seen.version { seen } else { committed.seen() })
       and is_only_stage_change(request, before.caught_up(seen, committed), after, committed)
@@ -237,11 +242,12 @@ pub fn Draft.apply(edit self, request: Edit, committed: Setup) {
       :settings(change, none) = request else fail Rejection(:scope, "only a compartment has stages")
       edit_schedule(edit edited, edit removed, change, base)
     }
-    :compartment(_, _, edited, seen) => {
+    :compartment(_, base, edited, seen) => {
       var own = edited.caught_up(seen, committed)
       edit_compartment(edit own, request, committed)
       edited = own
-      if seen.version != committed.ledger.version { seen = committed.seen() }
+      base = base?.caught_up(seen, committed)
+      if seen.version != committed.ledger.version { seen = committed.seen() }  // A copy is slower.
     }
   }
 }
@@ -468,7 +474,8 @@ pub fn Draft.season(self) -> Season {
 pub fn Draft.proposal(self, committed: Setup) -> Setup {
   is_stale = match self {
     :schedule(name, base, _, _) => committed.schedules.get(name) != base
-    :compartment(name, base, _, _) => committed.compartments.get(name) != base
+    :compartment(name, base, _, seen) =>
+      committed.compartments.get(name) != base?.caught_up(seen, committed)
   }
 
   if is_stale {
@@ -489,7 +496,8 @@ pub fn Draft.proposal(self, committed: Setup) -> Setup {
 pub spec fn Draft.is_up_to_date(self, committed: Setup) -> Bool {
   match self {
     :schedule(name, base, _, _) => committed.schedules.get(name) == base
-    :compartment(name, base, _, _) => committed.compartments.get(name) == base
+    :compartment(name, base, _, seen) =>
+      committed.compartments.get(name) == base?.caught_up(seen, committed)
   }
 }
 
@@ -524,7 +532,7 @@ pub fn Draft.commit(self, edit committed: Site) {
   }
 
   claim if succeeds and self is :compartment(name, base, edited, seen) {
-    before.compartments.get(name) == base
+    before.compartments.get(name) == base?.caught_up(seen, before)
       and committed.setup.compartments.get(name) == edited.caught_up(seen, before)
       and identical(committed.setup.schedules, before.schedules)
       and every other: Name {
