@@ -207,7 +207,8 @@ What's saved:
 Drafts:
 - A compartment's draft begins with all of its stages and overrides, even if its first stage moves to another schedule. Setting or giving up an override keeps the others, in every stage, and is refused if there are dated stages and none is named.
 - A stage that moves keeps each override under the name that it had.
-- Someone else's commit never erases an open draft's override, or changes its value.
+- Someone else's commit never erases an open draft's override, or changes its value. However many commits a draft has missed, catching up puts each override on [its own period](#overrides-and-others-commits) or leaves it an orphan, and never puts it on another. A new period takes its orphans unless the server has lost track of a rename, or two of them override the same setting.
+- INHERIT gives up an orphan's setting if there's one with that name, so long as the stage's schedule exists.
 - STAGE copies the stage that applied on its date, and UNSTAGE removes one. Neither changes another stage.
 - ADD, REMOVE, RENAME and SET change just the period or setting that they name in a schedule's draft. Unless the draft is held or they name a stage, they're refused only for a period that's missing, a name that's taken or a track that's full.
 - A request that's refused leaves the draft's settings as they were. Of a session's own requests, only its edits, COMMIT and DISCARD change its open draft.
@@ -232,6 +233,7 @@ Replies:
 - Each reply has been handed to the network before the next request is read.
 
 ### Where the proofs stop
+- They take it that no two of a track's periods share a name, or the key that their overrides are filed under. ADD and RENAME are each proved to see to that, but it isn't claimed of what's saved.
 - They leave out that a renamed period keeps its overrides when a later SET changes it in the schedule.
 - They take the store's word that it saves a change whole, and reads back what it saved. At startup the ranges of the saved values are checked, but the season isn't checked again.
 - They begin at a parsed request, and say nothing of how a number is written in a reply.
@@ -243,7 +245,7 @@ Replies:
 - That a connection, and so its draft, outlasts a refusal or a pause, and that nothing was saved after `ERR unsaved`.
 - That a day from more than three days before never matters to a target, and the `checked` count.
 - That a site that was saved before there were stages, or before RENAME, opens as it was, which test/upgrade.py tries.
-- That an open draft's override ends up on the right period after others' commits.
+- That the server loses track of a rename only as described above.
 - Which name a reply gives to an override, and that a period that's added gets the saved overrides of the right removed one, or none.
 - That each swap, overlap and orphan gets a line of its own.
 - The order of the problems, their other details, that each reaches the reply, and the lines of an explanation before its last.

@@ -120,6 +120,10 @@ pub fn Schedule.has_key(self, key: PeriodKey) -> Bool {
 }
 
 pub fn Schedule.keys(self) -> List<PeriodKey> {
+  claim every key: PeriodKey {
+    if @has_key(key) { result.has(key) }
+  }
+
   @heat.map(period => period.key(:heat)) + @vent.map(period => period.key(:vent))
 }
 
