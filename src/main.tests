@@ -1183,6 +1183,56 @@ test "a stage and the DELETE of its schedule can't slip through together" {
   })
 }
 
+// ## Missing days
+
+// 2 March isn't supplied, and Ann's draft changes stage on it. With the sunset of the 3rd, the dusk
+// of the 1st would come after its night.
+fn with_missing_day(scenario: fn()) {
+  with_server(() => {
+    send_all("ann", ["DAYLIGHT 2027-03-01 07:00-17:58", "DAYLIGHT 2027-03-03 06:56-18:02"])
+    commit_for("1 day", "ann", [
+      "EDIT schedule winter",
+      "ADD heat dusk sunset 0 12 0",
+      "ADD heat night 18:00 0 18 0",
+      "ADD vent all 07:00 0 24 0",
+      "SET season 2027-01-01 2027-03-01",
+    ])
+    commit("ann", [
+      "EDIT schedule flat",
+      "ADD heat all 22:00 360 18 0",
+      "ADD vent all 07:00 0 20 0",
+    ])
+    send_all("ann", ["EDIT compartment north winter", "STAGE 2027-03-02 flat"])
+    scenario()
+  })
+}
+
+test "the day before a missing one keeps its own sunset" {
+  with_missing_day(() => {
+    commit("ann", [])
+    explained = send("ann", "EXPLAIN compartment north 2027-03-03 00:00")
+    midnight = "target 2027-03-03 00:00 heat 18.0 vent 20.0 radiation none"
+    expect explained.lines().has("ramping 120 of 360 minutes from heat night")
+    expect explained.lines().has(midnight)
+    expect send("ann", "PREVIEW compartment north 2027-03-03 2027-03-03 1440")
+      == "{midnight}\naverage 2027-03-03 heat 18.00 vent 20.00 readings 0\nOK"
+  })
+}
+
+test "a missing day doesn't make a sound draft clash" {
+  with_missing_day(() => commit("ann", ["SET heat dusk temp 23 in first"]))
+}
+
+test "a missing day doesn't hide a clash" {
+  with_missing_day(() => {
+    send_all("ann", ["SET heat night temp 23 in first"])
+    expect send("ann", "COMMIT") == """
+      clash compartment north: heat all@2027-03-02 and vent all@2027-03-02 on 1 day from 2027-03-03 to 2027-03-03; on the first, at 00:00 with radiation 0, heat is 21.3 and vent is 20.0
+      ERR problems 1 found
+      """
+  })
+}
+
 // ## Renaming
 
 // North follows winter in two stages, and overrides nothing.
