@@ -62,20 +62,20 @@ spec fn Calendar.supplied(self, date: Date, days_later: Int) -> Daylight? {
 // Returns none if the date hasn't been supplied.
 pub fn Calendar.window(self, date: Date) -> Window? {
   claim result?.today == @days.get(date)
-  claim if result is some(found) {
-    found.date == date
-      and found.daylight(1) == (@supplied(date, 1) else found.today)
-      and found.daylight(0) == found.today
-      and found.daylight(-1) == (@supplied(date, -1) else found.today)
-      and every day in -3..=-2 {
-        is_unbroken = @supplied(date, -1) is not none and @supplied(date, -2) is not none
-        found.daylight(day)
-          == if is_unbroken and @supplied(date, day) is some(times) {
-            times
-          } else {
-            found.daylight(day + 1)
-          }
-      }
+  claim if result is some(found) { found.date == date }
+
+  // **Own daylight.** A supplied day has its own times, whichever other days are missing.
+  claim every day in -3..=1 {
+    if result is some(found) and @supplied(date, day) is some(times) {
+      found.daylight(day) == times
+    }
+  }
+
+  // An unsupplied day has those of its neighbor toward this date.
+  claim every day in -3..=1 {
+    if result is some(found) and @supplied(date, day) is none {
+      found.daylight(day) == found.daylight(if day < 0 { day + 1 } else { 0 })
+    }
   }
 
   Window {

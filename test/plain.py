@@ -89,12 +89,9 @@ def plan(site, subject):
 def starts(stages, track, days, date):
     """Lists (day, start, period) from five days before a date to two after, in listed order."""
     for shift in range(-5, 3):
-        source = date
-        for _ in range(abs(shift)):
-            further = source + (DAY if shift > 0 else -DAY)
-            if further not in days:
-                break
-            source = further
+        source = date + shift * DAY
+        while source not in days:
+            source += DAY if shift < 0 else -DAY
         for period in stages[stage_on(stages, date + shift * DAY)][track]:
             anchor, offset = period["start"]
             base = {"clock": 0, "sunrise": days[source][0], "sunset": days[source][1]}[anchor]
