@@ -21,6 +21,7 @@ These hold in every stage, and through the night of each change. For a schedule 
 12. Adding, changing or removing a dated stage never changes a committed target before noon on the day before its date.
 13. Renaming periods never changes a target.
 14. Whatever others commit, my draft's override is saved on its own period, as README.md sets out, or my COMMIT is refused.
+15. A supplied day's periods start by that day's own sunrise and sunset, whichever other days are missing.
 
 ## Other rules
 - "The coming season" is every day that has daylight times, past ones too. A schedule's own season limits only the check of that schedule by itself. The server never looks at today's date.

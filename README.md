@@ -145,7 +145,9 @@ Heating and venting each have a list of periods, in the order that they should s
 
 The period that started most recently is in force. Brightness rises from 0% to 100% across the `light` range (200 to 600 W/m² unless it's set), and is 0% while the sun is down or nothing has been recorded. Venting has to stay at least `margin` above heating (1.0 unless it's set).
 
-A ramp and then a boost are each rounded to the nearest tenth of a degree, with halves going up. Brightness is rounded down to a whole percent. An average is of all 1,440 minutes, to the nearest hundredth. Where the supplied days end, the last one's daylight is taken to repeat.
+A ramp and then a boost are each rounded to the nearest tenth of a degree, with halves going up. Brightness is rounded down to a whole percent. An average is of all 1,440 minutes, to the nearest hundredth.
+
+A day's targets also depend on the days around it. A supplied day's periods are always placed by its own daylight. An unsupplied day takes the times of the first supplied day from it toward the day that's being worked out.
 
 ## Commands
 A request is one line. Its reply is any number of lines of data, which begin in lower case, and then `OK` or `ERR code message`. src/rejection.stet explains the codes, apart from `busy`, `long`, `idle` and `down`, which close the connection. A *subject* is `schedule name` or `compartment name`, a *track* is `heat` or `vent`, and a *stage* is its date or `first`. While a draft has dated stages, leaving off `in stage` gets `ERR scope`.
@@ -219,8 +221,9 @@ Targets:
 - Each date's periods, margin and light range come from the stage that applies on that date.
 - Adding, changing or removing a dated stage changes no target before noon on the day before its date.
 - Renaming periods changes no target of a schedule, or of any committed stage that follows it, whatever that overrides.
+- A supplied day's periods start by its own sunrise and sunset, whichever other days are missing, and an unsupplied day's as described above.
 - The period in force is the one that started most recently, of those from three days before to the day after. It ramps from the one that started before it.
-- In what's committed, a period ramps from the one that's listed before it, whose own ramp has ended. That isn't proved on the first three days or the last day of a schedule's season, for the schedule by itself. Nor is it on those days of a run of supplied days, if the stage is different just outside the run.
+- In what's committed, a period ramps from the one that's listed before it, whose own ramp has ended. That isn't proved on the first three days or the last day of a schedule's season, for the schedule by itself. Nor is it on those days of a run of supplied days, if the stage is different just outside the run. Nor is it on the first two days after a gap of one or two, if the gap's first period, placed by the later daylight, swaps with the one before it or overlaps it.
 - Ramps, brightness, boosts and averages have the values and the rounding that are described above, and each minute gets the latest reading.
 - A day's preview has a row for each step, with that minute's targets. Given the same settings, daylight and weather, a minute's explanation ends with the same row.
 

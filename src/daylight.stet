@@ -19,14 +19,15 @@ pub data Window {
   after: Daylight? = none,
 }
 
-// Where the supplied days end, the last one repeats.
+// An unsupplied day takes the times of the first supplied day from it toward today.
 pub fn Window.daylight(self, day: DayOffset) -> Daylight {
-  if day == 0 { return @today }
-  if day == 1 { return @after else @today }
-  before = @before else return @today
-  if day == -1 { return before }
-  two_before = @two_before else return before
-  if day == -2 { two_before } else { @three_before else two_before }
+  match day {
+    -3 => @three_before else @two_before else @before else @today
+    -2 => @two_before else @before else @today
+    -1 => @before else @today
+    0 => @today
+    1 => @after else @today
+  }
 }
 
 pub data DateRange { first: Date, last: Date } where first <= last

@@ -37,9 +37,23 @@ spec fn daylight_source(window: Window, day: DayOffset) -> DayOffset {
     return if window.after is none { 0 } else { day }
   }
 
-  if window.before is none { return 0 }
-  if window.two_before is none { return -1 }
-  if window.three_before is none { max(day, -2) } else { day }
+  if day == -3 and window.three_before is not none { return -3 }
+  if day <= -2 and window.two_before is not none { return -2 }
+  if window.before is none { 0 } else { -1 }
+}
+
+// The first day of a gap is checked with the daylight of the day before it, but a later day's
+// window gives it that of the day after the gap. No check covers its handover with those times.
+pub spec fn enters_gaps_in_order(plan: Plan, track: Track, window: Window) -> Bool {
+  every day in -2..=-1 {
+    if begins_gap(window, day) { follows_day_before(plan, track, window, day) }
+  }
+}
+
+spec fn begins_gap(window: Window, day: DayOffset) -> Bool {
+  -3 < day < 0
+    and daylight_source(window, day) != day
+    and daylight_source(window, day - 1) == day - 1
 }
 
 spec fn is_always_in_order(plan: Plan, track: Track, calendar: Calendar) -> Bool {
@@ -61,6 +75,7 @@ pub proof fn hands_over_cleanly(
 ) {
   require plan.is_complete(), calendar.window(date) == window
   require is_always_in_order(plan, track, calendar), is_fully_checked(plan, window)
+  require enters_gaps_in_order(plan, track, window)
   claim is_clean(Timeline(plan, track, window).position(minute), plan, track, window)
 
   window_is_in_order(plan, track, calendar, date, window)
@@ -91,6 +106,7 @@ proof fn window_is_in_order(
 ) {
   require calendar.window(date) == window
   require is_always_in_order(plan, track, calendar), is_fully_checked(plan, window)
+  require enters_gaps_in_order(plan, track, window)
   claim are_in_order_throughout(plan, track, window)
 
   prove every day in -3..=1 { is_day_in_order(plan, track, window, day) } by {

@@ -81,14 +81,16 @@ pub proof fn ramps_from_the_period_before(
   require is_safe(setup)
   claim if setup.plan(subject) is some(plan) and setup.calendar.window(date) is some(window) {
     plan.is_complete()
-      and if handover.is_fully_checked(plan, window) {
-        handover.is_clean(Timeline(plan, track, window).position(minute), plan, track, window)
-      }
+      and if handover.is_fully_checked(plan, window)
+          and handover.enters_gaps_in_order(plan, track, window) {
+            handover.is_clean(Timeline(plan, track, window).position(minute), plan, track, window)
+          }
   }
 
   own_plan = setup.plan(subject) else return
   days = setup.calendar.window(date) else return
   if not handover.is_fully_checked(own_plan, days) { return }
+  if not handover.enters_gaps_in_order(own_plan, track, days) { return }
   prove holds_all_season(own_plan, setup.calendar)
 
   handover.hands_over_cleanly(own_plan, track, setup.calendar, date, days, minute)
