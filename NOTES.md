@@ -31,7 +31,7 @@ These hold in every stage, and through the night of each change. For a schedule 
 - A schedule can't drop a period that a compartment overrides, in any stage, until the compartment gives up that override.
 - Each shared schedule sets its own margin, and a compartment can't override it.
 - There's no sign-in, and anyone who can connect may commit. One client's checks can make others' changes wait.
-- Startup refuses damaged files, and otherwise trusts them. It doesn't check the season again.
+- Startup refuses damaged files, and otherwise trusts them. It doesn't check the season again, so a site opens even with a clash that an earlier build passed. CHECK or COMMIT of a draft of that subject reports it, even with no edits. It stops no change that leaves that subject's settings, and the daylight around the clash, as they were.
 - Every day has 1,440 minutes, so supply times on one clock all year, with no summer time.
 - Sunrise comes before sunset, and both are from 00:00 to 23:59. For a sun that sets after midnight, supply 23:59.
 - Only a period's start may be later than 23:59. SHOW and EXPLAIN's `setting` lines give it as `24:30`. Elsewhere it reads like any start on that minute, as in `since 00:30` or `00:30(+1d)`.

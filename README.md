@@ -238,7 +238,7 @@ Replies:
 ### Where the proofs stop
 - They take it that no two of a track's periods share a name, or the key that their overrides are filed under. ADD and RENAME are each proved to see to that, but it isn't claimed of what's saved.
 - They leave out that a renamed period keeps its overrides when a later SET changes it in the schedule.
-- They take the store's word that it saves a change whole, and reads back what it saved. At startup the ranges of the saved values are checked, but the season isn't checked again.
+- They take the store's word that it saves a change whole, and reads back what it saved. At startup the ranges of the saved values are checked, but the season isn't checked again. So they call a site that an earlier build saved safe only if it was. To find out, CHECK a draft of each subject.
 - They begin at a parsed request, and say nothing of how a number is written in a reply.
 - They're about calls that return. Working out a minute's targets is proved never to panic. Elsewhere, indexes and sums that the compiler can't prove are checked at run time.
 
@@ -247,7 +247,7 @@ Replies:
 - That a CHECK of a held draft is refused, and that a client that's let in has the memory for its reply.
 - That a connection, and so its draft, outlasts a refusal or a pause, and that nothing was saved after `ERR unsaved`.
 - That a day from more than three days before never matters to a target, and the `checked` count.
-- That a site that was saved before there were stages, or before RENAME, opens as it was, which test/upgrade.py tries.
+- That a site that was saved before there were stages, before RENAME, or with renamed periods and a clash, opens as it was, and that its clashes can be found and mended one at a time. test/upgrade.py tries those.
 - That the server loses track of a rename only as described above.
 - Which name a reply gives to an override, and that a period that's added gets the saved overrides of the right removed one, or none.
 - That each swap, overlap and orphan gets a line of its own.

@@ -508,8 +508,9 @@ spec fn is_within_quotas(setup: Setup) -> Bool {
 pub fn Draft.commit(self, edit committed: Site) {
   spec before = old committed.setup
 
-  // **Fair commits.** A commit is refused only if it's stale, over a quota or unsafe.
-  claim if is_safe(before) and @laid_over(before) returns next {
+  // **Fair commits.** A commit is refused only if it's stale, over a quota or unsafe. That goes
+  // for one that mends an unsafe site too.
+  claim if @laid_over(before) returns next and (is_safe(before) or is_safe(next)) {
     succeeds == (@is_up_to_date(before) and is_within_quotas(next) and is_safe(next))
   }
 
@@ -540,5 +541,5 @@ pub fn Draft.commit(self, edit committed: Site) {
       }
   }
 
-  fail_if_any(committed.adopt(@proposal(committed.setup)))
+  fail_if_any(committed.adopt(@proposal(committed.setup), @subject()))
 }

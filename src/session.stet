@@ -185,7 +185,7 @@ fn no_draft() -> Rejection { Rejection(:no_draft, "begin one with EDIT") }
 fn check(changes: Draft) -> Text {
   site = Site.restored(committed())
   next = changes.proposal(site.setup)
-  fail_if_any(cores.compute(() => site.review(next)) else fail EndReason.aborted)
+  fail_if_any(cores.compute(() => site.review(next, changes.subject())) else fail EndReason.aborted)
   report.days_checked(next.calendar.dates_in(changes.season()).size)
 }
 

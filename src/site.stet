@@ -114,18 +114,20 @@ pub fn Site.new() -> Site {
 pub fn Site.restored(take setup: Setup) -> Site { Site { setup } }
 
 // Makes `next` the committed setup, unless it has problems, which are then returned.
-pub fn Site.adopt(edit self, take next: Setup) -> Findings {
+pub fn Site.adopt(edit self, take next: Setup, edited: Subject? = none) -> Findings {
   claim identical(@setup, if result.is_empty() { old next } else { old @setup })
   claim if is_safe(old @setup) { result.is_empty() == is_safe(old next) }
+  claim if is_safe(old next) { result.is_empty() }
 
-  findings = @review(next)
+  findings = @review(next, edited)
   if findings.is_empty() { @setup = next }
   findings
 }
 
 // Returns the problems that `next` has. Whatever it shares with the committed setup has passed
 // already, so a plan that's unchanged is only checked on the days whose daylight has changed.
-pub fn Site.review(self, next: Setup) -> Findings {
+// A draft's own subject is checked in full, since an earlier build may have passed it wrongly.
+pub fn Site.review(self, next: Setup, edited: Subject?) -> Findings {
   // **The check is exact.** It passes a setup if that's safe, and only then.
   claim if is_safe(@setup) and result.is_empty() { is_safe(next) }
   claim if is_safe(next) { result.is_empty() }
@@ -140,7 +142,7 @@ pub fn Site.review(self, next: Setup) -> Findings {
 
     subject = Subject.schedule(name)
     findings.add(subject, Problems { listed: empty_tracks(:first, shared) })
-    findings.add(subject, @plan_problems(subject, Plan(shared), next.calendar))
+    findings.add(subject, @plan_problems(subject, Plan(shared), next.calendar, edited))
   }
 
   spec schedules_passed = findings.is_empty()
@@ -151,13 +153,19 @@ pub fn Site.review(self, next: Setup) -> Findings {
       }
     }
 
-    findings.add(:compartment(name), @compartment_problems(name, own, next))
+    findings.add(:compartment(name), @compartment_problems(name, own, next, edited))
   }
 
   findings
 }
 
-fn Site.compartment_problems(self, name: Name, own: Compartment, next: Setup) -> Problems {
+fn Site.compartment_problems(
+  self,
+  name: Name,
+  own: Compartment,
+  next: Setup,
+  edited: Subject?,
+) -> Problems {
   claim if is_safe(@setup) and result.listed.is_empty() { is_safe_compartment(next, own) }
   claim if is_safe_compartment(next, own) { result.listed.is_empty() }
   claim if is_safe(@setup) and own.plan(next.schedules) is some(settings) {
@@ -168,7 +176,7 @@ fn Site.compartment_problems(self, name: Name, own: Compartment, next: Setup) ->
   prove gaps.is_empty() == every _, each in own.stages { is_whole_stage(next, each) }
 
   plan = own.plan(next.schedules) else return Problems { listed: gaps }
-  found = @plan_problems(:compartment(name), plan, next.calendar)
+  found = @plan_problems(:compartment(name), plan, next.calendar, edited)
   proof gaps_add_no_conflict(gaps, found.listed)  // The proof is much quicker with this step.
   Problems { listed: gaps + take found.listed, unlisted: take found.unlisted }
 }
@@ -226,7 +234,13 @@ spec fn has_every_clash(problems: Problems, plan: Plan, calendar: Calendar) -> B
   }
 }
 
-fn Site.plan_problems(self, subject: Subject, plan: Plan, calendar: Calendar) -> Problems {
+fn Site.plan_problems(
+  self,
+  subject: Subject,
+  plan: Plan,
+  calendar: Calendar,
+  edited: Subject?,
+) -> Problems {
   claim if is_safe(@setup) and plan.is_complete() and result.listed.is_empty() {
     holds_all_season(plan, calendar)
   }
@@ -239,7 +253,7 @@ fn Site.plan_problems(self, subject: Subject, plan: Plan, calendar: Calendar) ->
 
   if not plan.is_complete() { return Problems {} }  // It has no targets to check.
 
-  dates = @unchecked_dates(subject, plan, calendar)
+  dates = @unchecked_dates(subject, plan, calendar, edited)
   found = conflicts.find(plan, calendar, dates)
   Problems {
     listed: found.listed.map((conflict, seen) => Problem.conflict(conflict, seen)),
@@ -247,7 +261,13 @@ fn Site.plan_problems(self, subject: Subject, plan: Plan, calendar: Calendar) ->
   }
 }
 
-fn Site.unchecked_dates(self, subject: Subject, plan: Plan, calendar: Calendar) -> List<Date> {
+fn Site.unchecked_dates(
+  self,
+  subject: Subject,
+  plan: Plan,
+  calendar: Calendar,
+  edited: Subject?,
+) -> List<Date> {
   claim result.all_distinct(date => date)
   claim if is_safe(@setup) {
     every date, _ in calendar.days {
@@ -265,7 +285,7 @@ fn Site.unchecked_dates(self, subject: Subject, plan: Plan, calendar: Calendar) 
   }
 
   dates = calendar.dates_in(plan.season())
-  if @setup.plan(subject) != plan { return dates }
+  if subject == edited or @setup.plan(subject) != plan { return dates }
 
   has_new_days = calendar != @setup.calendar  // This is much quicker than comparing each window.
   prove every date in dates { has_new_days or not @has_new_window(calendar, date) } by {
