@@ -144,8 +144,5 @@ pub proof fn plan_follows_the_stages(
     schedules.get(current.follows) is some(shared) and found.on(date, day) == current.plan(shared)
   }
 
-  made = own.plan(schedules) else return
-  id = made.stages[made.stage_on(date, day)].id
   prove own.stage_ids().has(own.stage_on(date, day))
-  prove id.first_day() == own.stage_on(date, day).first_day()
 }

@@ -106,6 +106,8 @@ proof fn have_same_turns(
     == periods_on(b, track, window, one.previous.day)
   prove periods_on(a, track, window, other.current.day)
     == periods_on(b, track, window, other.current.day)
+
+  // That leaves the fourth turn, whose day has the same periods in both plans too.
   prove periods_on(a, track, window, other.previous.day)
     == periods_on(b, track, window, other.previous.day)
 

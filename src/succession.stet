@@ -180,7 +180,6 @@ proof fn tracks_one_commit(
 
     if now.to.key_of(id) is some(added) and not was.to.has_key(added) {
       prove now.lineage.added.has(Addition { key: added, name: id.name, version })
-      prove tracks(now, key, :on(added))
     }
   }
 }
