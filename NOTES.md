@@ -44,7 +44,7 @@ These hold in every stage, and through the night of each change. For a schedule 
 - A compartment can't add, remove or rename periods. A committed rename doesn't make a compartment's draft stale.
 - A period that one draft removes, and then ADDs under the name that it had then, is the same period, and keeps its overrides. No other period in that draft takes its saved overrides, even one that's added and then renamed to that name.
 - A stage that moves to another schedule takes its overrides along by track and name.
-- If an orphan and an override that applies have the same name, INHERIT gives up the orphan's setting first.
+- If an orphan and an override that applies have the same name, INHERIT gives up the orphan's setting first. It gives up one orphan's at a time, and like SET, gets `ERR missing` while the stage's schedule is gone.
 - Once a period's new name is committed, the schedule's earlier drafts may stay stale even if a later commit gives it the old name back. If periods have been both added and renamed since a schedule's stale draft began, it may show compartments' overrides on the wrong periods.
 - A shared schedule has to pass by itself too, in its season, even if every compartment overrides the setting at fault.
 - `in first` is accepted with no dated stages too. `SET margin` and `SET season` get `ERR scope` in either kind of draft if they end with `in`.

@@ -131,7 +131,7 @@ Others may commit changes to a schedule while your compartment's draft is open.
 - A new period takes the orphans of the name under which it's first committed, and keeps them through later renames.
 - INHERIT, with the name in the orphan's line, gives it up.
 
-There's one limit. A draft catches up at each of your requests, of any kind. If, between two of them, one commit renames a period and a later one removes it, the server no longer knows that period's names. So overrides of that schedule then stay only on periods that have been there throughout. The rest are orphans, under the names that they had at your last request. Deleting a schedule removes its periods, and a schedule that's made afterwards counts as that one made again.
+There's one limit. A draft catches up at each of your requests, of any kind. If, between two of them, one commit renames a period and a later one removes it, the server no longer knows that period's names. So overrides of that schedule then stay only on periods that have been there throughout. The rest are orphans, under the names that they had at your last request. For this limit, deleting a schedule removes its periods, and any schedule that's made afterwards counts as that one made again.
 
 ## How targets are worked out
 Heating and venting each have a list of periods, in the order that they should start. A period has four settings:
@@ -213,7 +213,7 @@ Drafts:
 - INHERIT gives up an orphan's setting if there's one with that name, so long as the stage's schedule exists.
 - STAGE copies the stage that applied on its date, and UNSTAGE removes one. Neither changes another stage.
 - ADD, REMOVE, RENAME and SET change just the period or setting that they name in a schedule's draft. Unless the draft is held or they name a stage, they're refused only for a period that's missing, a name that's taken or a track that's full.
-- A request that's refused leaves the draft's settings as they were. Of a session's own requests, only its edits, COMMIT and DISCARD change its open draft.
+- Apart from catching up with others' commits, a request that's refused leaves the draft's settings as they were. Of a session's own requests, only its edits, COMMIT and DISCARD change its open draft.
 - A refused EDIT holds the open draft, as does any line that gets `ERR unknown` and isn't blank. Nothing else does. A held draft is never edited or committed, and only RESUME or DISCARD ends the hold. Telling which lines are EDITs is only tested.
 - A draft reaches the store only by its own COMMIT, and no request but the five above writes to the store. The compiler checks that connections have no other shared data.
 
@@ -236,7 +236,7 @@ Replies:
 - Each reply has been handed to the network before the next request is read.
 
 ### Where the proofs stop
-- They take it that no two of a track's periods share a name, or the key that their overrides are filed under. ADD and RENAME are each proved to see to that, but it isn't claimed of what's saved.
+- The proof about missed commits takes it that no two of a track's periods share a name, or the key that their overrides are filed under, and that no key passes to another period within one commit. Those are only tested. That each save records its changes for it is proved separately.
 - They leave out that a renamed period keeps its overrides when a later SET changes it in the schedule.
 - They take the store's word that it saves a change whole, and reads back what it saved. At startup the ranges of the saved values are checked, but the season isn't checked again. So they call a site that an earlier build saved safe only if it was. To find out, CHECK a draft of each subject.
 - They begin at a parsed request, and say nothing of how a number is written in a reply.
@@ -248,7 +248,7 @@ Replies:
 - That a connection, and so its draft, outlasts a refusal or a pause, and that nothing was saved after `ERR unsaved`.
 - That a day from more than three days before never matters to a target, and the `checked` count.
 - That a site that was saved before there were stages, before RENAME, or with renamed periods and a clash, opens as it was, and that its clashes can be found and mended one at a time. test/upgrade.py tries those.
-- That the server loses track of a rename only as described above.
+- That a draft catches up at every request, and that the server loses track of a rename only as described above.
 - Which name a reply gives to an override, and that a period that's added gets the saved overrides of the right removed one, or none.
 - That each swap, overlap and orphan gets a line of its own.
 - The order of the problems, their other details, that each reaches the reply, and the lines of an explanation before its last.

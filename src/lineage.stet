@@ -108,6 +108,7 @@ pub fn Ledger.lineage_of(self, name: Name) -> Lineage {
   @lineages.get(name) else Lineage { lost_rename: @lost_rename }
 }
 
+// Whether nothing in it was added later than its own version.
 pub spec fn Ledger.has_no_future(self) -> Bool {
   every _, lineage in @lineages {
     every each in lineage.added { each.version <= @version }

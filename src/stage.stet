@@ -286,8 +286,7 @@ spec fn Stage.is_refiled(
 
 // ## Others' commits
 
-// Whether a stage has kept every override, and each that applies is on the period that it should
-// be.
+// Whether a stage has kept every override, and each that applies is on its heir.
 pub spec fn is_caught_up(before: Stage, after: Stage, changes: Changes) -> Bool {
   after.follows == before.follows
     and after.light == before.light
