@@ -37,7 +37,7 @@ fn serve(address: net.Address) {
 
 // The exit code is 2 for a bad option, 3 if the data is in use, 4 if it's damaged, and 1 for any
 // other failure.
-fn main() {
+pub fn main() {
   system.private_file_modes()  // so that this machine's other users can't read what it saves
   options = cli.read<Options>("greenhouse")
   folder: Path = options.data?.path() else "data"

@@ -4,18 +4,12 @@ import server/scenarios {
   checkpoint, close, power_loss, send_sigterm, set_disk_fault, start, wait, write_bytes,
   write_bytes_until,
 }
+import ./scenes/helpers {
+  checked, code_for, commit, cut_power_and_restart, last_line, lines_after, send, send_all,
+  send_at_once, shows, with_server,
+}
 
 with scenarios
-
-fn with_server(scenario: fn()) {
-  scenarios.run(main, settings: ["--listen", "127.0.0.1:8090"], scenario)
-}
-
-// Sends a request on the named connection, which stays open. Returns the reply, which is empty if
-// there wasn't one.
-fn send(client: Str, request: Str) -> Text {
-  write_bytes(client, "{request}\n", 10s).bytes().utf8_lossy().trim_end()
-}
 
 // ## Connections
 
@@ -70,8 +64,7 @@ test "a day's weather replaces its earlier record, and survives a power failure"
     expect send("ann", "WEATHER 2027-03-01 12:00=1 12:00=2")
       == "ERR bad expected readings in order of time"
 
-    power_loss()
-    start([])
+    cut_power_and_restart()
     expect send("bob", "READINGS 2027-03-01") == "reading 08:00 50\nreading 12:00 450\nOK"
   })
 }
@@ -83,8 +76,7 @@ test "daylight is supplied for a run of days, in any order, and may be corrected
     expect send("ann", "DAYLIGHT 2027-03-01 07:26-18:20 07:24-18:22") == "OK"
     expect send("ann", "DAYLIGHT 2027-02-28 07:28-18:18 07:27-18:21") == "OK"
 
-    power_loss()
-    start([])
+    cut_power_and_restart()
     expect send("bob", "DAYS") == """
       day 2027-02-28 07:28-18:18
       day 2027-03-01 07:27-18:21
@@ -103,10 +95,6 @@ test "daylight that doesn't all fit is refused whole" {
 }
 
 // ## Drafts
-
-fn send_all(client: Str, requests: [Str]) {
-  for request in requests { expect (request, send(client, request)) == (request, "OK") }
-}
 
 // Heating rises at sunrise, but venting rises at 06:00, so this clashes if the sun rises earlier.
 fn draft_crop(client: Str) {
@@ -166,15 +154,6 @@ fn with_crop(scenario: fn()) {
   })
 }
 
-fn commit(client: Str, requests: [Str]) {
-  send_all(client, requests)
-  expect send(client, "COMMIT") == "checked 2 days\nOK"
-}
-
-fn shows(client: Str, subject: Str, line: Str) -> Bool {
-  send(client, "SHOW {subject}").lines().has(line)
-}
-
 test "a schedule's edits reach its compartments, except where they have overrides" {
   with_crop(() => {
     commit("ann", ["EDIT compartment north", "SET heat day temp 19", "SET light 300 700"])
@@ -184,8 +163,7 @@ test "a schedule's edits reach its compartments, except where they have override
       "ADD heat day sunrise+0:30 45 19.5 1 before night",
     ])
 
-    power_loss()
-    start([])
+    cut_power_and_restart()
     expect send("cy", "LIST") == "schedule crop\ncompartment north crop\ncompartment south crop\nOK"
     expect shows("cy", "compartment south", "period heat day sunrise+00:30 45 19.5 1.0")
     expect send("cy", "SHOW compartment north") == """
@@ -223,7 +201,7 @@ test "CHECK and COMMIT give the same problems, and the draft stays open to be me
     expect not send("bob", "SHOW compartment north").contains("override")
 
     send_all("ann", ["INHERIT vent day start", "SET heat night start sunset"])
-    expect send("ann", "CHECK") == "checked 2 days\nOK"
+    expect send("ann", "CHECK") == checked(2)
     expect not send("bob", "SHOW compartment north").contains("override")
     commit("ann", [])
     expect send("ann", "COMMIT") == "ERR no_draft begin one with EDIT"
@@ -299,9 +277,9 @@ test "of two drafts of one schedule that commit at once, one is told that it's s
       send_all("client-{i}", ["EDIT schedule crop", "SET margin 0.{i}"])
     }
 
-    replies = simulate(only: [], () => tasks.map_index(2, i => send("client-{i}", "COMMIT")))
+    replies = send_at_once([("client-0", "COMMIT"), ("client-1", "COMMIT")])
 
-    winner = replies.find("checked 2 days\nOK") else panic("one of them commits")
+    winner = replies.find(checked(2)) else panic("one of them commits")
     expect replies[1 - winner] == "ERR stale someone else has changed it since this draft began"
     expect shows("cy", "schedule crop", "margin 0.{winner}")
   })
@@ -312,22 +290,20 @@ test "changes that are each safe, but clash in pairs, can't slip through togethe
     commit("setup", ["EDIT schedule crop", "SET vent night temp 19"])
     send_all("client-0", ["EDIT schedule crop", "SET vent night temp 17"])
     send_all("client-1", ["EDIT compartment north", "SET heat night temp 18"])
-    for i in 0..2 { expect send("client-{i}", "CHECK") == "checked 2 days\nOK" }
+    for i in 0..2 { expect send("client-{i}", "CHECK") == checked(2) }
 
-    replies = simulate(only: [], () => tasks.map_index(2, i => send("client-{i}", "COMMIT")))
-    expect replies.map(reply => "{reply.lines().last() else ""}").sorted()
-      == ["ERR problems 1 found", "OK"]
+    replies = send_at_once([("client-0", "COMMIT"), ("client-1", "COMMIT")])
+    expect replies.map(reply => last_line(reply)).sorted() == ["ERR problems 1 found", "OK"]
   })
 }
 
 test "a commit and the daylight that would break it can't slip through together" {
   with_crop(() => {
     send_all("client-0", ["EDIT compartment north", "SET vent day start 06:55"])
-    requests = ["COMMIT", "DAYLIGHT 2027-03-02 06:10-18:00"]
 
-    replies = simulate(only: [], () => tasks.map_index(2, i => send("client-{i}", requests[i])))
-    expect replies.map(reply => "{reply.lines().last() else ""}").sorted()
-      == ["ERR problems 1 found", "OK"]
+    replies =
+      send_at_once([("client-0", "COMMIT"), ("client-1", "DAYLIGHT 2027-03-02 06:10-18:00")])
+    expect replies.map(reply => last_line(reply)).sorted() == ["ERR problems 1 found", "OK"]
     expect send("cy", "DAYS").contains("06:10") == (replies[1] == "OK")
     expect send("cy", "SHOW compartment north").contains("override") == (replies[1] != "OK")
   })
@@ -399,7 +375,7 @@ test "of 1,111 clashes, the first 1,000 are listed" {
       "ADD heat all 00:00 0 20 0",
     ])
     for hour in 0..=10 { send_all("ann", ["ADD vent v{hour} {hour}:00 0 24 0"]) }
-    expect send("ann", "COMMIT") == "checked 1 day\nOK"
+    commit("ann", [])
     for i in 0..100 {
       expect send("ann", "EDIT compartment c{i} many\nCOMMIT") == "OK\nchecked 1 day\nOK"
     }
@@ -423,24 +399,19 @@ test "of 1,111 clashes, the first 1,000 are listed" {
 // Commits the tomato schedule for three days, with compartments north and south following it.
 fn with_tomato(scenario: fn()) {
   with_server(() => {
-    send_all("setup", [
+    commit("setup", [
       "DAYLIGHT 2027-03-01 07:00-18:00 07:00-18:00 07:00-18:00",
       "EDIT schedule tomato",
       "ADD heat day 07:00 0 20 0",
       "ADD heat night 23:30 0 16 0",
       "ADD vent all 00:00 0 24 0",
     ])
-    expect send("setup", "COMMIT") == passed
-    for name in ["north", "south"] {
-      send_all("setup", ["EDIT compartment {name} tomato"])
-      expect send("setup", "COMMIT") == passed
-    }
+    for name in ["north", "south"] { commit("setup", ["EDIT compartment {name} tomato"]) }
 
     scenario()
   })
 }
 
-const passed = "checked 3 days\nOK"
 const north_is_held = "ERR held RESUME or DISCARD the draft of compartment north"
 
 test "south's lines don't reach north's draft after its COMMIT is refused" {
@@ -471,17 +442,9 @@ test "south's lines don't reach north's draft after its COMMIT is refused" {
       """
     expect shows("ann", "compartment north", "override heat day temp 24.0")
 
-    send_all("ann", ["RESUME", "SET heat day temp 21"])
-    expect send("ann", "COMMIT") == passed
+    commit("ann", ["RESUME", "SET heat day temp 21"])
     expect shows("bob", "compartment north", "override heat day temp 21.0")
   })
-}
-
-// Returns "OK", or the code of the reply's error.
-fn code_for(client: Str, request: [u8]) -> Text {
-  reply = write_bytes(client, concat([request, "\n"]), 10s).bytes().utf8_lossy()
-  status = reply.lines().last() else panic("there's a reply")
-  status.trim_prefix("ERR ").cut(' ').0
 }
 
 test "however an EDIT is refused, nothing edits or commits the open draft until RESUME" {
@@ -525,7 +488,7 @@ test "however an EDIT is refused, nothing edits or commits the open draft until 
       expect send("ann", "COMMIT") == north_is_held
 
       send_all("ann", ["RESUME"])
-      expect send("ann", "CHECK") == passed
+      expect send("ann", "CHECK") == checked(3)
       expect send("ann", "SHOW compartment north") == drafted
       expect send("bob", "SHOW compartment north") == committed
     }
@@ -548,8 +511,7 @@ test "the lines after a mistyped EDIT don't reach the open draft until RESUME" {
     expect send("ann", "COMMIT") == north_is_held
     expect not send("bob", "SHOW compartment north").contains("override")
 
-    send_all("ann", ["RESUME", "SET heat day temp 5 in first"])
-    expect send("ann", "COMMIT") == passed
+    commit("ann", ["RESUME", "SET heat day temp 5 in first"])
   })
 }
 
@@ -558,8 +520,7 @@ test "a blank line holds nothing" {
     for blank in ["", " ", "\r", " \t\u{b}\u{c} "] {
       send_all("ann", ["EDIT compartment north"])
       expect code_for("ann", blank) == "unknown"
-      send_all("ann", ["SET heat day temp 5 in first"])
-      expect send("ann", "COMMIT") == passed
+      commit("ann", ["SET heat day temp 5 in first"])
     }
   })
 }
@@ -585,7 +546,7 @@ test "no other request begins or ends a hold, or is answered differently during 
       "",
     ] {
       reply = send("ann", request)
-      expect (request, send("ann", "CHECK")) == (request, passed)
+      expect (request, send("ann", "CHECK")) == (request, checked(3))
 
       expect code_for("ann", "EDIT compartment south") == "open_draft"
       expect send("ann", request) == reply
@@ -603,8 +564,7 @@ test "a hold needs a draft, and goes with it" {
     send_all("ann", ["EDIT compartment north", "SET heat day temp 21"])
     expect code_for("ann", "EDIT compartment south") == "open_draft"
 
-    send_all("ann", ["DISCARD", "EDIT compartment south", "SET heat day temp 18"])
-    expect send("ann", "COMMIT") == passed
+    commit("ann", ["DISCARD", "EDIT compartment south", "SET heat day temp 18"])
     expect shows("bob", "compartment south", "override heat day temp 18.0")
     expect not send("bob", "SHOW compartment north").contains("override")
   })
@@ -614,12 +574,10 @@ test "a hold needs a draft, and goes with it" {
 
 test "a compartment can move its last period past midnight" {
   with_tomato(() => {
-    send_all("ann", ["EDIT compartment north", "SET heat night start 24:30"])
-    expect send("ann", "COMMIT") == passed
+    commit("ann", ["EDIT compartment north", "SET heat night start 24:30"])
     expect shows("ann", "compartment north", "override heat night start 24:30")
 
-    power_loss()
-    start([])
+    cut_power_and_restart()
     expect shows("bob", "compartment north", "override heat night start 24:30")
     expect send("bob", "EXPLAIN compartment north 2027-03-02 00:29").contains("00:29 heat 20.0")
     explained = send("bob", "EXPLAIN compartment north 2027-03-02 00:30")
@@ -637,7 +595,7 @@ test "the last period has to start before the next day's first, and 00:30 is on 
     send_all("ann", ["EDIT compartment north"])
     for time in ["24:00", "30:59"] {
       send_all("ann", ["SET heat night start {time}"])
-      expect send("ann", "CHECK") == passed
+      expect send("ann", "CHECK") == checked(3)
     }
 
     for (time, periods, starts) in [
@@ -820,8 +778,7 @@ test "a day can't be forgotten if the one before would clash without it, and its
       ERR problems 1 found
       """
 
-    power_loss()
-    start([])
+    cut_power_and_restart()
     expect send("bob", "DAYS") == "day 2027-03-01 05:00-18:00\nday 2027-03-02 08:00-18:00\nOK"
     expect send("bob", "READINGS 2027-03-02") == "reading 12:00 5\nOK"
     send_all("bob", ["FORGET 2027-03-01 2027-03-02", "DAYS", "READINGS 2027-03-02"])
@@ -834,28 +791,23 @@ test "a day can't be forgotten if the one before would clash without it, and its
 fn with_winter_and_spring(scenario: fn()) {
   with_server(() => {
     send_all("setup", ["DAYLIGHT 2027-03-01" + " 07:00-18:00".repeat(4)])
-    commit_for("4 days", "setup", [
+    commit("setup", [
       "EDIT schedule winter",
       "ADD heat day 07:00 60 20 0",
       "ADD heat night 20:00 0 18 0",
       "ADD vent day 07:00 0 24 0",
       "ADD vent night 20:00 0 20 0",
     ])
-    commit_for("4 days", "setup", [
+    commit("setup", [
       "EDIT schedule spring",
       "ADD heat day 06:00 60 19 1",
       "ADD heat night 21:00 0 14 0",
       "ADD vent day 05:00 0 22 0",
       "ADD vent night 21:00 0 16 0",
     ])
-    commit_for("4 days", "setup", ["EDIT compartment north winter", "SET heat night temp 17"])
+    commit("setup", ["EDIT compartment north winter", "SET heat night temp 17"])
     scenario()
   })
-}
-
-fn commit_for(days: Str, client: Str, requests: [Str]) {
-  send_all(client, requests)
-  expect send(client, "COMMIT") == "checked {days}\nOK"
 }
 
 // Its dusk comes after its night on 21 June.
@@ -879,25 +831,24 @@ test "a season limits the check of a schedule by itself, and nothing else" {
     draft_dark("ann")
     expect send("ann", "COMMIT") == june_swap("schedule dark")
     send_all("ann", ["SET season 2027-01-01 2027-03-03"])
-    expect send("ann", "CHECK") == "checked 3 days\nOK"
-    commit_for("3 days", "ann", [])
+    expect send("ann", "CHECK") == checked(3)
+    commit("ann", [], days: 3)
 
-    power_loss()
-    start([])
+    cut_power_and_restart()
     expect send("bob", "SHOW schedule dark").ends_with("\nseason 2027-01-01 2027-03-03\nOK")
     expect code_for("bob", "PREVIEW schedule dark 2027-06-21 2027-06-21 60") == "OK"
     send_all("bob", ["EDIT compartment south dark"])
     expect not send("bob", "SHOW compartment south").contains("season")
     expect send("bob", "SET season all") == "ERR scope only a schedule has a season"
     expect send("bob", "COMMIT") == june_swap("compartment south")
-    commit_for("5 days", "bob", ["STAGE 2027-04-01 spring"])
+    commit("bob", ["STAGE 2027-04-01 spring"])
   })
 }
 
 test "a season that grows is checked on the days that it gains" {
   with_winter_and_spring(() => {
     draft_dark("ann")
-    commit_for("0 days", "ann", ["SET season 2027-03-05 2027-06-20"])
+    commit("ann", ["SET season 2027-03-05 2027-06-20"], days: 0)
     send_all("bob", ["EDIT schedule dark"])
     send_all("ann", ["EDIT schedule dark"])
     for season in ["all", "2027-03-05 2027-06-21", "2027-06-21 9999-12-31"] {
@@ -905,7 +856,7 @@ test "a season that grows is checked on the days that it gains" {
       expect send("ann", "COMMIT") == june_swap("schedule dark")
     }
 
-    commit_for("1 day", "ann", ["SET season 2027-03-04 2027-06-20"])
+    commit("ann", ["SET season 2027-03-04 2027-06-20"], days: 1)
     expect code_for("bob", "COMMIT") == "stale"
     expect code_for("ann", "DAYLIGHT 2027-06-20 04:20-21:05") == "problems"
     expect code_for("ann", "DAYLIGHT 2027-06-22 04:20-21:05") == "OK"
@@ -925,7 +876,7 @@ test "a stage begins as a copy of the one before, and then goes its own way" {
       """
     expect send("bob", "SHOW compartment north 2027-03-04") == first + "OK"
     expect code_for("ann", "INHERIT heat night temp") == "scope"
-    commit_for("4 days", "ann", ["INHERIT heat night temp in 2027-03-03"])
+    commit("ann", ["INHERIT heat night temp in 2027-03-03"])
 
     stages = "stage 2027-03-03 spring\nOK"
     for client in ["bob", "cy"] {
@@ -936,8 +887,7 @@ test "a stage begins as a copy of the one before, and then goes its own way" {
       }
 
       expect send(client, "LIST").ends_with("compartment north winter\nOK")
-      power_loss()
-      start([])
+      cut_power_and_restart()
     }
   })
 }
@@ -979,7 +929,7 @@ test "an edit of a stage is refused if it's misplaced, or names what isn't there
 // North moves to spring on 3 March.
 fn with_staged_north(scenario: fn()) {
   with_winter_and_spring(() => {
-    commit_for("4 days", "setup", [
+    commit("setup", [
       "EDIT compartment north",
       "STAGE 2027-03-03 spring",
       "INHERIT heat night temp in 2027-03-03",
@@ -1032,10 +982,7 @@ test "the night of a change is checked, with the margin of each minute's own dat
       clash compartment north: heat day@2027-03-03 and vent night on 1 day from 2027-03-03 to 2027-03-03; on the first, at 07:00 with radiation 600, heat is 20.0 and vent is 20.0
       ERR problems 2 found
       """
-    commit_for("4 days", "ann", [
-      "INHERIT vent night start in first",
-      "SET vent night temp 18 in first",
-    ])
+    commit("ann", ["INHERIT vent night start in first", "SET vent night temp 18 in first"])
 
     send_all("ann", ["EDIT schedule spring", "SET margin 2"])
     expect send("ann", "COMMIT") == """
@@ -1047,7 +994,7 @@ test "the night of a change is checked, with the margin of each minute's own dat
 
 test "a stage keeps its own settings when the one that it copied is removed" {
   with_staged_north(() => {
-    commit_for("4 days", "ann", [
+    commit("ann", [
       "WEATHER 2027-03-03 00:00=400",
       "WEATHER 2027-03-04 00:00=400",
       "EDIT compartment north",
@@ -1058,7 +1005,7 @@ test "a stage keeps its own settings when the one that it copied is removed" {
     expect_north(["03 12:00 heat 19.5", "03 22:00 heat 14.0"])
     expect_north(["04 00:00 heat 14.0", "04 12:00 heat 20.0", "04 22:00 heat 15.0"])
 
-    commit_for("4 days", "ann", ["EDIT compartment north", "UNSTAGE 2027-03-03"])
+    commit("ann", ["EDIT compartment north", "UNSTAGE 2027-03-03"])
     expect send("ann", "SHOW compartment north 2027-03-04").ends_with("""
       follows spring
       override light 100 400
@@ -1072,7 +1019,7 @@ test "a stage keeps its own settings when the one that it copied is removed" {
 
 test "a stage with no supplied days still needs its schedule and its periods" {
   with_staged_north(() => {
-    commit_for("4 days", "ann", [
+    commit("ann", [
       "EDIT compartment north",
       "STAGE 2027-09-01",
       "SET heat night temp 15 in 2027-09-01",
@@ -1110,7 +1057,7 @@ test "while any stage's schedule is missing, no day is checked or previewed" {
     }
 
     expect shows("ann", "compartment north", "stage 2027-09-01 spring")
-    commit_for("4 days", "ann", ["UNSTAGE 2027-09-01", "INHERIT heat day temp"])
+    commit("ann", ["UNSTAGE 2027-09-01", "INHERIT heat day temp"])
   })
 }
 
@@ -1127,7 +1074,7 @@ test "a stage whose date isn't supplied can start its periods on the evening bef
       ERR problems 1 found
       """
 
-    commit_for("4 days", "ann", ["SET vent day start sunrise-8:00 in 2027-03-05"])
+    commit("ann", ["SET vent day start sunrise-8:00 in 2027-03-05"])
     expect_north(["04 23:30 heat 18.5 vent 24.0"])
     expect code_for("bob", "COMMIT") == "stale"
   })
@@ -1135,7 +1082,7 @@ test "a stage whose date isn't supplied can start its periods on the evening bef
 
 test "stages work on the first and the last dates that there are, and are shown in order" {
   with_winter_and_spring(() => {
-    commit_for("6 days", "ann", [
+    commit("ann", [
       "DAYLIGHT 0000-01-01 07:00-18:00",
       "DAYLIGHT 9999-12-31 07:00-18:00",
       "EDIT compartment north",
@@ -1157,17 +1104,13 @@ test "EDIT moves only the first stage, and stages that are removed don't come ba
     "DELETE compartment north\nEDIT compartment north spring",
   )
   with_winter_and_spring(() => {
-    commit_for("4 days", "ann", ["EDIT compartment north", "STAGE 2027-03-03"])
-    commit_for("4 days", "ann", [
-      "EDIT compartment north spring",
-      "INHERIT heat night temp in first",
-    ])
+    commit("ann", ["EDIT compartment north", "STAGE 2027-03-03"])
+    commit("ann", ["EDIT compartment north spring", "INHERIT heat night temp in first"])
     expect send("bob", "SHOW compartment north")
       .ends_with("follows spring\nstage 2027-03-03 winter\nOK")
 
     expect send("ann", "{removal}\nCOMMIT") == "OK\nOK\nchecked 4 days\nOK"
-    power_loss()
-    start([])
+    cut_power_and_restart()
     expect send("cy", "SHOW compartment north 2027-03-04").ends_with("follows spring\nOK")
   })
 }
@@ -1175,11 +1118,9 @@ test "EDIT moves only the first stage, and stages that are removed don't come ba
 test "a stage and the DELETE of its schedule can't slip through together" {
   with_winter_and_spring(() => {
     send_all("client-0", ["EDIT compartment north", "STAGE 2027-09-01 spring"])
-    requests = ["COMMIT", "DELETE schedule spring"]
 
-    replies = simulate(only: [], () => tasks.map_index(2, i => send("client-{i}", requests[i])))
-    expect replies.map(reply => "{reply.lines().last() else ""}").sorted()
-      == ["ERR problems 1 found", "OK"]
+    replies = send_at_once([("client-0", "COMMIT"), ("client-1", "DELETE schedule spring")])
+    expect replies.map(reply => last_line(reply)).sorted() == ["ERR problems 1 found", "OK"]
   })
 }
 
@@ -1190,13 +1131,13 @@ test "a stage and the DELETE of its schedule can't slip through together" {
 fn with_missing_day(scenario: fn()) {
   with_server(() => {
     send_all("ann", ["DAYLIGHT 2027-03-01 07:00-17:58", "DAYLIGHT 2027-03-03 06:56-18:02"])
-    commit_for("1 day", "ann", [
+    send_all("ann", [
       "EDIT schedule winter",
       "ADD heat dusk sunset 0 12 0",
       "ADD heat night 18:00 0 18 0",
       "ADD vent all 07:00 0 24 0",
-      "SET season 2027-01-01 2027-03-01",
     ])
+    commit("ann", ["SET season 2027-01-01 2027-03-01"], days: 1)
     commit("ann", [
       "EDIT schedule flat",
       "ADD heat all 22:00 360 18 0",
@@ -1238,19 +1179,9 @@ test "a missing day doesn't hide a clash" {
 // North follows winter in two stages, and overrides nothing.
 fn with_plain_north(scenario: fn()) {
   with_winter_and_spring(() => {
-    commit_for("4 days", "setup", [
-      "EDIT compartment north",
-      "INHERIT heat night temp",
-      "STAGE 2027-03-03",
-    ])
+    commit("setup", ["EDIT compartment north", "INHERIT heat night temp", "STAGE 2027-03-03"])
     scenario()
   })
-}
-
-// Returns the lines of a reply that begin with a prefix, without it.
-fn lines_after(prefix: Str, client: Str, request: Str) -> List<Text> {
-  reply = send(client, request)
-  reply.lines().filter_map(line => "{try line.strip_prefix(prefix)}")
 }
 
 fn period_names(client: Str, subject: Str, track: Str) -> List<Text> {
@@ -1259,7 +1190,7 @@ fn period_names(client: Str, subject: Str, track: Str) -> List<Text> {
 
 test "a renamed period keeps its settings and its place, across a restart" {
   with_plain_north(() => {
-    commit_for("4 days", "ann", ["EDIT schedule winter", "RENAME heat day morning"])
+    commit("ann", ["EDIT schedule winter", "RENAME heat day morning"])
     for client in ["bob", "cy"] {
       expect lines_after("average ", client, "AVERAGES compartment north 2027-03-01 2027-03-04")
         == List.filled_by(4, i => "2027-03-0{i + 1} heat 19.04 vent 22.17 readings 0")
@@ -1273,8 +1204,7 @@ test "a renamed period keeps its settings and its place, across a restart" {
         OK
         """
       expect period_names(client, "schedule spring", "heat") == ["day", "night"]
-      power_loss()
-      start([])
+      cut_power_and_restart()
     }
   })
 }
@@ -1298,7 +1228,7 @@ test "a rename is private until it's committed, and then makes other drafts of i
     expect lines_after("ramping ", "bob", request) == ["30 of 60 minutes from heat night"]
 
     send_all("bob", ["EDIT schedule winter"])
-    commit_for("4 days", "ann", [])
+    commit("ann", [])
     expect code_for("bob", "COMMIT") == "stale"
   })
 }
@@ -1306,13 +1236,13 @@ test "a rename is private until it's committed, and then makes other drafts of i
 test "a rename that's undone, or that keeps the name, makes no draft stale" {
   with_plain_north(() => {
     send_all("bob", ["EDIT schedule winter"])
-    commit_for("4 days", "ann", [
+    commit("ann", [
       "EDIT schedule winter",
       "RENAME heat night night",
       "RENAME heat day morning",
       "RENAME heat morning day",
     ])
-    commit_for("4 days", "bob", [])
+    commit("bob", [])
   })
 }
 
@@ -1334,7 +1264,7 @@ test "edits and problems go by a period's new name, until the draft is discarded
 
 test "a renamed period's old name is free at once" {
   with_plain_north(() => {
-    commit_for("4 days", "ann", [
+    commit("ann", [
       "EDIT schedule winter",
       "RENAME heat day morning",
       "RENAME vent day morning",
@@ -1392,7 +1322,7 @@ test "a refused RENAME gets the first error that applies, and changes nothing" {
 // North overrides its night in the first stage, and its day as well from 3 March.
 fn with_overriding_north(scenario: fn()) {
   with_winter_and_spring(() => {
-    commit_for("4 days", "setup", [
+    commit("setup", [
       "EDIT compartment north",
       "STAGE 2027-03-03",
       "SET heat day temp 19 in 2027-03-03",
@@ -1424,9 +1354,8 @@ test "overrides stay with their periods in every stage, even if those swap names
     expect north_overrides("ann") == ["day temp 17.0", "night temp 19.0"]
     expect north_overrides("bob") == ["night temp 17.0", "day temp 19.0"]
 
-    commit_for("4 days", "ann", [])
-    power_loss()
-    start([])
+    commit("ann", [])
+    cut_power_and_restart()
     expect send("cy", north_targets) == targets
     explained = lines_after("setting heat ", "cy", "EXPLAIN compartment north 2027-03-03 07:30")
     expect explained.has("night@2027-03-03 temp 19.0 from compartment north")
@@ -1446,13 +1375,13 @@ test "a period that's added with a renamed one's old name gets none of its overr
   with_overriding_north(() => {
     send_all("ann", ["EDIT schedule winter", "RENAME heat day morning"])
     if not is_one_draft {
-      commit_for("4 days", "ann", [])
+      commit("ann", [])
       send_all("ann", ["EDIT schedule winter"])
     }
 
-    commit_for("4 days", "ann", ["ADD heat day 12:00 0 21 0 before night"])
+    commit("ann", ["ADD heat day 12:00 0 21 0 before night"])
     expect_north(["03 11:00 heat 19.0", "03 12:00 heat 21.0"])
-    commit_for("4 days", "ann", ["EDIT compartment north", "SET heat day temp 22 in 2027-03-03"])
+    commit("ann", ["EDIT compartment north", "SET heat day temp 22 in 2027-03-03"])
     expect north_overrides("bob") == ["night temp 17.0", "morning temp 19.0", "day temp 22.0"]
   })
 }
@@ -1462,7 +1391,7 @@ test "a renamed period that's removed leaves orphans, until it's added again by 
   with_overriding_north(() => {
     send_all("ann", ["EDIT schedule winter", "RENAME heat day morning"])
     if not is_one_draft {
-      commit_for("4 days", "ann", [])
+      commit("ann", [])
       send_all("ann", ["EDIT schedule winter"])
     }
 
@@ -1471,7 +1400,7 @@ test "a renamed period that's removed leaves orphans, until it's added again by 
       == "orphan compartment north: it overrides heat morning in stage 2027-03-03\nERR problems 1 found"
     expect north_overrides("ann") == ["night temp 17.0", "morning temp 19.0"]
 
-    commit_for("4 days", "ann", ["ADD heat morning 07:00 0 20 0 before day"])
+    commit("ann", ["ADD heat morning 07:00 0 20 0 before day"])
     expect_north(["03 11:00 heat 19.0", "03 12:00 heat 21.0"])
   })
 }
@@ -1496,14 +1425,14 @@ test "a period that's renamed to a removed one's name doesn't take its overrides
 
 test "a stage that moves takes its overrides along by their new names" {
   with_winter_and_spring(() => {
-    commit_for("4 days", "ann", ["EDIT compartment north", "SET heat night temp 15"])
-    commit_for("4 days", "ann", ["EDIT schedule winter", "RENAME heat night dark"])
+    commit("ann", ["EDIT compartment north", "SET heat night temp 15"])
+    commit("ann", ["EDIT schedule winter", "RENAME heat night dark"])
     send_all("ann", ["EDIT compartment north spring"])
     expect send("ann", "COMMIT")
       == "orphan compartment north: it overrides heat dark\nERR problems 1 found"
 
-    commit_for("4 days", "ann", ["DISCARD", "EDIT schedule spring", "RENAME heat day dark"])
-    commit_for("4 days", "ann", ["EDIT compartment north", "STAGE 2027-03-03 spring"])
+    commit("ann", ["DISCARD", "EDIT schedule spring", "RENAME heat day dark"])
+    commit("ann", ["EDIT compartment north", "STAGE 2027-03-03 spring"])
     expect_north(["03 12:00 heat 15.0", "03 22:00 heat 14.0"])
   })
 }
@@ -1514,8 +1443,8 @@ test "an open draft's overrides stay with periods that someone else renames" {
     targets = send("client-0", north_targets)
     swap_heat_names("client-1")
 
-    replies = simulate(only: [], () => tasks.map_index(2, i => send("client-{i}", "COMMIT")))
-    expect replies == ["checked 4 days\nOK", "checked 4 days\nOK"]
+    replies = send_at_once([("client-0", "COMMIT"), ("client-1", "COMMIT")])
+    expect replies == [checked(4), checked(4)]
     expect send("bob", north_targets) == targets
     expect north_overrides("bob") == ["day temp 17.0", "night temp 19.0"]
   })
@@ -1528,20 +1457,20 @@ test "an open draft's override of a renamed period keeps its name when someone e
   )
   with_winter_and_spring(() => {
     send_all("ann", ["EDIT compartment south spring"])
-    commit_for("4 days", "bob", ["EDIT schedule spring", "RENAME heat day morning"])
+    commit("bob", ["EDIT schedule spring", "RENAME heat day morning"])
     send_all("ann", ["SET heat morning temp 13"])
 
     expect send("bob", removal).lines().all(line => line == "OK")
-    commit_for("4 days", "bob", ["ADD heat late 22:00 0 14 0"])
+    commit("bob", ["ADD heat late 22:00 0 14 0"])
     orphan = "orphan compartment south: it overrides heat morning\nERR problems 1 found"
     expect send("ann", "COMMIT") == orphan
 
-    commit_for("4 days", "bob", ["EDIT schedule spring", "ADD heat day 22:30 0 14 0"])
+    commit("bob", ["EDIT schedule spring", "ADD heat day 22:30 0 14 0"])
     expect send("ann", "COMMIT") == orphan
     if each(true, false) { send_all("ann", ["SET light 1 2"]) }
 
-    commit_for("4 days", "bob", ["EDIT schedule spring", "ADD heat morning 23:00 0 14 0"])
-    commit_for("4 days", "ann", [])
+    commit("bob", ["EDIT schedule spring", "ADD heat morning 23:00 0 14 0"])
+    commit("ann", [])
     expect shows("bob", "compartment south", "period heat day 22:30 0 14.0 0.0")
     expect shows("bob", "compartment south", "period heat morning 23:00 0 13.0 0.0")
   })
@@ -1550,15 +1479,15 @@ test "an open draft's override of a renamed period keeps its name when someone e
 test "an open draft's orphan goes to a period that's added with its name, whatever its key" {
   with_winter_and_spring(() => {
     send_all("ann", ["EDIT compartment north", "SET heat day temp 19"])
-    commit_for("4 days", "bob", [
+    commit("bob", [
       "EDIT schedule winter",
       "RENAME heat day morning",
       "REMOVE heat morning",
       "ADD heat day 08:00 0 20 0 before night",
     ])
     targets = send("ann", north_targets)
-    commit_for("4 days", "bob", ["EDIT schedule winter", "RENAME heat day noon"])
-    commit_for("4 days", "ann", [])
+    commit("bob", ["EDIT schedule winter", "RENAME heat day noon"])
+    commit("ann", [])
     expect send("bob", north_targets) == targets
     expect north_overrides("bob") == ["night temp 17.0", "noon temp 19.0"]
   })
@@ -1567,15 +1496,11 @@ test "an open draft's orphan goes to a period that's added with its name, whatev
 test "if a rename takes an orphan's name, INHERIT gives up the orphan first" {
   with_winter_and_spring(() => {
     send_all("ann", ["EDIT compartment north", "SET heat night ramp 5", "SET heat day temp 19"])
-    commit_for("4 days", "bob", [
-      "EDIT schedule winter",
-      "REMOVE heat day",
-      "RENAME heat night day",
-    ])
+    commit("bob", ["EDIT schedule winter", "REMOVE heat day", "RENAME heat night day"])
     expect send("ann", "COMMIT")
       == "orphan compartment north: it overrides heat day\nERR problems 1 found"
 
-    commit_for("4 days", "ann", ["INHERIT heat day ramp", "INHERIT heat day temp"])
+    commit("ann", ["INHERIT heat day ramp", "INHERIT heat day temp"])
     expect north_overrides("bob") == ["day temp 17.0"]
   })
 }
@@ -1586,14 +1511,13 @@ test "if a rename takes an orphan's name, INHERIT gives up the orphan first" {
 fn with_dayless_spring(scenario: fn()) {
   with_plain_north(() => {
     send_all("setup", ["DELETE schedule spring"])
-    commit_to("spring", ["ADD heat night 20:00 0 18 0", "ADD vent day 07:00 0 24 0"])
+    commit("other", [
+      "EDIT schedule spring",
+      "ADD heat night 20:00 0 18 0",
+      "ADD vent day 07:00 0 24 0",
+    ])
     scenario()
   })
-}
-
-fn commit_to(schedule: Str, edits: [Str]) {
-  send_all("other", ["EDIT schedule {schedule}"])
-  commit_for("4 days", "other", edits)
 }
 
 fn override_day() {
@@ -1603,7 +1527,7 @@ fn override_day() {
 // Leaves Ann with a draft whose override of `day` is an orphan.
 fn move_override_to_spring() {
   override_day()
-  commit_for("4 days", "ann", [])
+  commit("ann", [])
   send_all("ann", ["EDIT compartment north spring"])
 }
 
@@ -1623,13 +1547,17 @@ test "an orphan doesn't go to a period that was committed alongside its own" {
   (request, name) = each(("SHOW compartment north", "morning"), ("DAYS 1", "morning"), ("", "day"))
   with_plain_north(() => {
     override_day()
-    commit_to("winter", ["RENAME heat day morning", "ADD heat day 12:00 0 21 0 before night"])
+    commit("other", [
+      "EDIT schedule winter",
+      "RENAME heat day morning",
+      "ADD heat day 12:00 0 21 0 before night",
+    ])
     if not request.is_empty() { _ = send("ann", request) }
-    commit_to("winter", ["REMOVE heat morning"])
+    commit("other", ["EDIT schedule winter", "REMOVE heat morning"])
 
     expect_orphan(name)
     expect send("ann", first_afternoon).contains("14:00 heat 21.0")
-    commit_for("4 days", "ann", ["INHERIT heat {name} temp in first"])
+    commit("ann", ["INHERIT heat {name} temp in first"])
     expect not send("bob", "SHOW compartment north").contains("override")
   })
 }
@@ -1638,16 +1566,19 @@ test "a period that has taken an orphan keeps it when it's renamed" {
   looks_between = each(true, false)
   with_dayless_spring(() => {
     move_override_to_spring()
-    commit_to("spring", ["ADD heat day 09:00 0 20 0 before night"])
+    commit("other", ["EDIT schedule spring", "ADD heat day 09:00 0 20 0 before night"])
     if looks_between { expect north_heat("ann")[0] == "day 09:00 0 15.0 0.0" }
-    commit_to("spring", ["RENAME heat day midday", "ADD heat day 07:00 0 19 0 before midday"])
+    commit("other", [
+      "EDIT schedule spring",
+      "RENAME heat day midday",
+      "ADD heat day 07:00 0 19 0 before midday",
+    ])
 
-    commit_for("4 days", "ann", [])
+    commit("ann", [])
     for client in ["bob", "cy"] {
       expect north_heat(client)[..2] == ["day 07:00 0 19.0 0.0", "midday 09:00 0 15.0 0.0"]
       expect shows(client, "compartment north", "override heat midday temp 15.0")
-      power_loss()
-      start([])
+      cut_power_and_restart()
     }
   })
 }
@@ -1656,13 +1587,14 @@ test "an orphan goes by the name that a period was first committed with" {
   with_dayless_spring(() => {
     move_override_to_spring()
     expect_orphan("day")
-    commit_to("spring", [
+    commit("other", [
+      "EDIT schedule spring",
       "ADD heat day 05:00 0 19 0 before night",
       "RENAME heat day dawn",
       "ADD heat day 09:00 0 21 0 before night",
     ])
 
-    commit_for("4 days", "ann", [])
+    commit("ann", [])
     expect north_heat("bob")[..2] == ["dawn 05:00 0 19.0 0.0", "day 09:00 0 15.0 0.0"]
     expect shows("bob", "compartment north", "override heat day temp 15.0")
   })
@@ -1671,12 +1603,13 @@ test "an orphan goes by the name that a period was first committed with" {
 test "an orphan doesn't go to a period that began with the same name as its own" {
   is_one_commit = each(true, false)
   with_plain_north(() => {
-    commit_to("winter", ["RENAME heat day morning"])
+    commit("other", ["EDIT schedule winter", "RENAME heat day morning"])
     send_all("ann", ["EDIT compartment north", "SET heat morning temp 15 in first"])
-    commit_to("winter", ["REMOVE heat morning"])
+    commit("other", ["EDIT schedule winter", "REMOVE heat morning"])
     edits = ["ADD heat day 12:00 0 21 0 before night", "RENAME heat day noon"]
     for together in edits.chunks(if is_one_commit { 2 } else { 1 }) {
-      commit_to("winter", together)
+      send_all("other", ["EDIT schedule winter"])
+      commit("other", together)
     }
 
     expect_orphan("morning")
@@ -1690,12 +1623,18 @@ test "an override goes by name, unless its schedule has lost a period that was r
   (renamed_in, is_removed) = each(("", false), ("winter", false), ("spring", true))
   with_plain_north(() => {
     override_day()
-    if not renamed_in.is_empty() { commit_to(renamed_in, ["RENAME vent night dark"]) }
-    if is_removed { commit_to(renamed_in, ["REMOVE vent dark"]) }
-    commit_to("winter", ["REMOVE heat day"])
-    commit_to("winter", ["ADD heat day 09:00 0 21 0 before night"])
+    if not renamed_in.is_empty() {
+      commit("other", ["EDIT schedule {renamed_in}", "RENAME vent night dark"])
+    }
 
-    commit_for("4 days", "ann", [])
+    if is_removed {
+      commit("other", ["EDIT schedule {renamed_in}", "REMOVE vent dark"])
+    }
+
+    commit("other", ["EDIT schedule winter", "REMOVE heat day"])
+    commit("other", ["EDIT schedule winter", "ADD heat day 09:00 0 21 0 before night"])
+
+    commit("ann", [])
     expect north_heat("bob")[0] == "day 09:00 0 15.0 0.0"
   })
 }
@@ -1704,32 +1643,40 @@ test "a schedule that looks as it did may still have lost an override's period" 
   is_deleted = each(true, false)
   with_dayless_spring(() => {
     add_day = "ADD heat day 09:00 0 20 0 before night"
-    commit_to("spring", [add_day])
+    commit("other", ["EDIT schedule spring", add_day])
     send_all("ann", ["EDIT compartment north spring", "SET heat day temp 15 in first"])
-    commit_to("spring", ["RENAME heat day morning"])
+    commit("other", ["EDIT schedule spring", "RENAME heat day morning"])
     if is_deleted {
       send_all("other", ["DELETE schedule spring"])
-      commit_to("spring", ["ADD heat night 20:00 0 18 0", "ADD vent day 07:00 0 24 0"])
+      commit("other", [
+        "EDIT schedule spring",
+        "ADD heat night 20:00 0 18 0",
+        "ADD vent day 07:00 0 24 0",
+      ])
     } else {
-      commit_to("spring", ["REMOVE heat morning"])
+      commit("other", ["EDIT schedule spring", "REMOVE heat morning"])
     }
 
-    commit_to("spring", [add_day])
+    commit("other", ["EDIT schedule spring", add_day])
     expect_orphan("day")
-    commit_for("4 days", "ann", ["INHERIT heat day temp in first"])
+    commit("ann", ["INHERIT heat day temp in first"])
   })
 }
 
 test "a draft is stale once its saved override is on another period, even one with the same key" {
   with_plain_north(() => {
     override_day()
-    commit_for("4 days", "ann", [])
+    commit("ann", [])
     send_all("ann", ["EDIT compartment north", "INHERIT heat day temp in first"])
 
-    commit_for("4 days", "bob", ["EDIT compartment north", "INHERIT heat day temp in first"])
-    commit_to("winter", ["REMOVE heat day"])
-    commit_to("winter", ["ADD heat day 12:00 0 21 0 before night", "RENAME heat day noon"])
-    commit_for("4 days", "bob", ["EDIT compartment north", "SET heat noon temp 15 in first"])
+    commit("bob", ["EDIT compartment north", "INHERIT heat day temp in first"])
+    commit("other", ["EDIT schedule winter", "REMOVE heat day"])
+    commit("other", [
+      "EDIT schedule winter",
+      "ADD heat day 12:00 0 21 0 before night",
+      "RENAME heat day noon",
+    ])
+    commit("bob", ["EDIT compartment north", "SET heat noon temp 15 in first"])
     expect code_for("ann", "COMMIT") == "stale"
   })
 }
@@ -1743,8 +1690,7 @@ data Effect { query: Str, before: Str, after: Str }
 // power. It has to have all of its effects or none, and to agree with its reply.
 fn check_whole_or_nothing(request: Str, effects: [Effect]) {
   reply = simulate(() => send("ann", request))
-  power_loss()
-  start([])
+  cut_power_and_restart()
 
   replies = effects.map(effect => send("bob", effect.query))
   was_saved = replies == effects.map(effect => "{effect.after}")
@@ -1808,8 +1754,7 @@ test "whatever fails, a refusal never rests on another client's change that's th
   with_crop(() => {
     replies =
       simulate(() => tasks.map_index(2, i => send("client-{i}", "DELETE compartment north")))
-    power_loss()
-    start([])
+    cut_power_and_restart()
 
     if replies.has("ERR missing there's no compartment north") {
       expect send("bob", "LIST") == "schedule crop\ncompartment south crop\nOK"
