@@ -8,6 +8,7 @@ import ./scenes/helpers {
   checked, code_for, commit, cut_power_and_restart, last_line, lines_after, send, send_all,
   send_at_once, shows, with_server,
 }
+import ./scenes/sites { crop, night_override, second_stage, with_crop, with_winter }
 
 with scenarios
 
@@ -96,20 +97,9 @@ test "daylight that doesn't all fit is refused whole" {
 
 // ## Drafts
 
-// Heating rises at sunrise, but venting rises at 06:00, so this clashes if the sun rises earlier.
-fn draft_crop(client: Str) {
-  send_all(client, [
-    "EDIT schedule crop",
-    "ADD heat day sunrise 60 20 2",
-    "ADD heat night sunset-1:00 120 16 0",
-    "ADD vent night 23:00 0 18 0",
-    "ADD vent day 06:00 0 24 -1 before night",
-  ])
-}
-
 test "a draft is shown to its own session only, until it's discarded" {
   with_server(() => {
-    draft_crop("ann")
+    send_all("ann", crop)
     send_all("ann", ["SET light 100 500", "SET margin 0.5", "SET vent night ramp 15"])
     expect send("ann", "SHOW schedule crop") == """
       margin 0.5
@@ -130,7 +120,7 @@ test "a draft is shown to its own session only, until it's discarded" {
 test "an edit needs a draft, and no mistake loses one" {
   with_server(() => {
     expect send("ann", "SET margin 1") == "ERR no_draft begin one with EDIT"
-    draft_crop("ann")
+    send_all("ann", crop)
     shown = send("ann", "SHOW schedule crop")
     expect send("ann", "EDIT schedule other") == "ERR open_draft COMMIT or DISCARD it first"
     send_all("ann", ["RESUME"])
@@ -142,17 +132,6 @@ test "an edit needs a draft, and no mistake loses one" {
 }
 
 // ## Commits
-
-// Commits the crop schedule for two days, with compartments north and south following it.
-fn with_crop(scenario: fn()) {
-  with_server(() => {
-    send_all("setup", ["DAYLIGHT 2027-03-01 07:00-18:00 06:58-18:02"])
-    draft_crop("setup")
-    commit("setup", [])
-    for name in ["north", "south"] { commit("setup", ["EDIT compartment {name} crop"]) }
-    scenario()
-  })
-}
 
 test "a schedule's edits reach its compartments, except where they have overrides" {
   with_crop(() => {
@@ -333,19 +312,6 @@ test "a commit whose sync fails isn't called unsaved" {
   })
 }
 
-// This runs many times, with a crash, a power loss or a disk fault at each step in turn.
-test "whatever fails, a commit happens whole or not at all, and a confirmed one is kept" {
-  with_crop(() => {
-    send_all("ann", ["EDIT schedule crop", "SET margin 0.5", "SET light 100 200"])
-    reply = simulate(() => send("ann", "COMMIT"))
-
-    shown = send("bob", "SHOW schedule crop")
-    was_saved = shown.starts_with("margin 0.5\nlight 100 200")
-    was_dropped = shown.starts_with("margin 1.0\nlight 200 600")
-    expect was_saved or (was_dropped and not reply.ends_with("OK"))
-  })
-}
-
 // ## Clashes
 
 test "each pair that clashes gets a line, with all of its days" {
@@ -396,26 +362,10 @@ test "of 1,111 clashes, the first 1,000 are listed" {
 
 // ## Held drafts
 
-// Commits the tomato schedule for three days, with compartments north and south following it.
-fn with_tomato(scenario: fn()) {
-  with_server(() => {
-    commit("setup", [
-      "DAYLIGHT 2027-03-01 07:00-18:00 07:00-18:00 07:00-18:00",
-      "EDIT schedule tomato",
-      "ADD heat day 07:00 0 20 0",
-      "ADD heat night 23:30 0 16 0",
-      "ADD vent all 00:00 0 24 0",
-    ])
-    for name in ["north", "south"] { commit("setup", ["EDIT compartment {name} tomato"]) }
-
-    scenario()
-  })
-}
-
 const north_is_held = "ERR held RESUME or DISCARD the draft of compartment north"
 
 test "south's lines don't reach north's draft after its COMMIT is refused" {
-  with_tomato(() => {
+  with_crop(() => {
     replies = send(
       "ann",
       """
@@ -434,16 +384,17 @@ test "south's lines don't reach north's draft after its COMMIT is refused" {
     expect replies == """
       OK
       OK
-      clash compartment north: heat day and vent all on 3 days from 2027-03-01 to 2027-03-03; on the first, at 07:00 with radiation 0, heat is 24.0 and vent is 24.0
-      ERR problems 1 found
+      clash compartment north: heat day and vent day on 2 days from 2027-03-01 to 2027-03-02; on the first, at 07:37 with radiation 600, heat is 22.2 and vent is 23.0
+      clash compartment north: heat night and vent day on 2 days from 2027-03-01 to 2027-03-02; on the first, at 17:00 with radiation 0, heat is 24.0 and vent is 24.0
+      ERR problems 2 found
       ERR open_draft COMMIT or DISCARD it first
       {north_is_held}
       {north_is_held}
       """
     expect shows("ann", "compartment north", "override heat day temp 24.0")
 
-    commit("ann", ["RESUME", "SET heat day temp 21"])
-    expect shows("bob", "compartment north", "override heat day temp 21.0")
+    commit("ann", ["RESUME", "SET heat day temp 19"])
+    expect shows("bob", "compartment north", "override heat day temp 19.0")
   })
 }
 
@@ -457,11 +408,11 @@ test "however an EDIT is refused, nothing edits or commits the open draft until 
     (copy "EDIT compartment nosuch".bytes, "missing"),
     (copy "EDIT compartment south nosuch".bytes, "missing"),
     (copy "EDIT compartment north".bytes, "open_draft"),
-    (copy " \tEDIT\tschedule tomato\r".bytes, "open_draft"),
+    (copy " \tEDIT\tschedule crop\r".bytes, "open_draft"),
   ]
-  with_tomato(() => {
+  with_crop(() => {
     committed = send("bob", "SHOW compartment north")
-    send_all("ann", ["EDIT compartment north", "SET heat day temp 21", "SET light 1 2"])
+    send_all("ann", ["EDIT compartment north", "SET heat day temp 19", "SET light 1 2"])
     drafted = send("ann", "SHOW compartment north")
     for (refused, code) in refusals {
       expect code_for("ann", refused) == code
@@ -488,7 +439,7 @@ test "however an EDIT is refused, nothing edits or commits the open draft until 
       expect send("ann", "COMMIT") == north_is_held
 
       send_all("ann", ["RESUME"])
-      expect send("ann", "CHECK") == checked(3)
+      expect send("ann", "CHECK") == checked(2)
       expect send("ann", "SHOW compartment north") == drafted
       expect send("bob", "SHOW compartment north") == committed
     }
@@ -497,14 +448,14 @@ test "however an EDIT is refused, nothing edits or commits the open draft until 
 
 test "the lines after a mistyped EDIT don't reach the open draft until RESUME" {
   mistyped: List<u8> = each(
-    copy "edit compartment south tomato".bytes,
+    copy "edit compartment south crop".bytes,
     copy "EDTI compartment south".bytes,
     copy "EDITS compartment south".bytes,
     copy "\u{feff}EDIT compartment south".bytes,
     copy "EDIT\u{a0}compartment south".bytes,
     [0xff],
   )
-  with_tomato(() => {
+  with_crop(() => {
     send_all("ann", ["EDIT compartment north"])
     expect code_for("ann", mistyped) == "unknown"
     expect send("ann", "SET heat day temp 5 in first") == north_is_held
@@ -516,7 +467,7 @@ test "the lines after a mistyped EDIT don't reach the open draft until RESUME" {
 }
 
 test "a blank line holds nothing" {
-  with_tomato(() => {
+  with_crop(() => {
     for blank in ["", " ", "\r", " \t\u{b}\u{c} "] {
       send_all("ann", ["EDIT compartment north"])
       expect code_for("ann", blank) == "unknown"
@@ -526,8 +477,8 @@ test "a blank line holds nothing" {
 }
 
 test "no other request begins or ends a hold, or is answered differently during one" {
-  with_tomato(() => {
-    send_all("ann", ["EDIT schedule tomato", "SET heat day temp 21"])
+  with_crop(() => {
+    send_all("ann", ["EDIT schedule crop", "SET heat day temp 19"])
     for request in [
       "LIST",
       "SHOW compartment north",
@@ -546,22 +497,22 @@ test "no other request begins or ends a hold, or is answered differently during 
       "",
     ] {
       reply = send("ann", request)
-      expect (request, send("ann", "CHECK")) == (request, checked(3))
+      expect (request, send("ann", "CHECK")) == (request, checked(2))
 
       expect code_for("ann", "EDIT compartment south") == "open_draft"
       expect send("ann", request) == reply
       expect (request, send("ann", "CHECK"))
-        == (request, "ERR held RESUME or DISCARD the draft of schedule tomato")
+        == (request, "ERR held RESUME or DISCARD the draft of schedule crop")
       send_all("ann", ["RESUME", "RESUME"])
     }
   })
 }
 
 test "a hold needs a draft, and goes with it" {
-  with_tomato(() => {
+  with_crop(() => {
     expect send("ann", "RESUME") == "ERR no_draft begin one with EDIT"
     expect code_for("ann", "EDIT compartment nosuch") == "missing"
-    send_all("ann", ["EDIT compartment north", "SET heat day temp 21"])
+    send_all("ann", ["EDIT compartment north", "SET heat day temp 19"])
     expect code_for("ann", "EDIT compartment south") == "open_draft"
 
     commit("ann", ["DISCARD", "EDIT compartment south", "SET heat day temp 18"])
@@ -572,8 +523,21 @@ test "a hold needs a draft, and goes with it" {
 
 // ## Starts after midnight
 
+// Its night starts just before midnight, and it vents far above any heating, for three days.
+fn commit_late_north(client: Str) {
+  commit(client, [
+    "DAYLIGHT 2027-03-01 07:00-18:00 07:00-18:00 07:00-18:00",
+    "EDIT schedule late",
+    "ADD heat day 07:00 0 20 0",
+    "ADD heat night 23:30 0 16 0",
+    "ADD vent all 00:00 0 24 0",
+  ])
+  commit(client, ["EDIT compartment north late"])
+}
+
 test "a compartment can move its last period past midnight" {
-  with_tomato(() => {
+  with_server(() => {
+    commit_late_north("setup")
     commit("ann", ["EDIT compartment north", "SET heat night start 24:30"])
     expect shows("ann", "compartment north", "override heat night start 24:30")
 
@@ -591,7 +555,8 @@ test "a compartment can move its last period past midnight" {
 
 test "the last period has to start before the next day's first, and 00:30 is on its own day" {
   days = "on 3 days from 2027-03-01 to 2027-03-03; on the first, they start at"
-  with_tomato(() => {
+  with_server(() => {
+    commit_late_north("setup")
     send_all("ann", ["EDIT compartment north"])
     for time in ["24:00", "30:59"] {
       send_all("ann", ["SET heat night start {time}"])
@@ -787,29 +752,6 @@ test "a day can't be forgotten if the one before would clash without it, and its
 
 // ## Seasons
 
-// Commits winter and spring for four days, with north following winter.
-fn with_winter_and_spring(scenario: fn()) {
-  with_server(() => {
-    send_all("setup", ["DAYLIGHT 2027-03-01" + " 07:00-18:00".repeat(4)])
-    commit("setup", [
-      "EDIT schedule winter",
-      "ADD heat day 07:00 60 20 0",
-      "ADD heat night 20:00 0 18 0",
-      "ADD vent day 07:00 0 24 0",
-      "ADD vent night 20:00 0 20 0",
-    ])
-    commit("setup", [
-      "EDIT schedule spring",
-      "ADD heat day 06:00 60 19 1",
-      "ADD heat night 21:00 0 14 0",
-      "ADD vent day 05:00 0 22 0",
-      "ADD vent night 21:00 0 16 0",
-    ])
-    commit("setup", ["EDIT compartment north winter", "SET heat night temp 17"])
-    scenario()
-  })
-}
-
 // Its dusk comes after its night on 21 June.
 fn draft_dark(client: Str) {
   send_all(client, [
@@ -827,7 +769,7 @@ fn june_swap(subject: Str) -> Text {
 }
 
 test "a season limits the check of a schedule by itself, and nothing else" {
-  with_winter_and_spring(() => {
+  with_winter(north: night_override, () => {
     draft_dark("ann")
     expect send("ann", "COMMIT") == june_swap("schedule dark")
     send_all("ann", ["SET season 2027-01-01 2027-03-03"])
@@ -846,7 +788,7 @@ test "a season limits the check of a schedule by itself, and nothing else" {
 }
 
 test "a season that grows is checked on the days that it gains" {
-  with_winter_and_spring(() => {
+  with_winter(north: night_override, () => {
     draft_dark("ann")
     commit("ann", ["SET season 2027-03-05 2027-06-20"], days: 0)
     send_all("bob", ["EDIT schedule dark"])
@@ -866,7 +808,7 @@ test "a season that grows is checked on the days that it gains" {
 // ## Stages
 
 test "a stage begins as a copy of the one before, and then goes its own way" {
-  with_winter_and_spring(() => {
+  with_winter(north: night_override, () => {
     first = send("ann", "SHOW compartment north").trim_suffix("OK")
     spring = send("ann", "SHOW schedule spring").trim_suffix("OK")
     send_all("ann", ["EDIT compartment north", "STAGE 2027-03-03 spring"])
@@ -893,7 +835,7 @@ test "a stage begins as a copy of the one before, and then goes its own way" {
 }
 
 test "an edit of a stage is refused if it's misplaced, or names what isn't there" {
-  with_winter_and_spring(() => {
+  with_winter(north: night_override, () => {
     for (request, code) in [
       ("STAGE 2027-03-03", "no_draft"),
       ("EDIT schedule winter", "OK"),
@@ -926,30 +868,21 @@ test "an edit of a stage is refused if it's misplaced, or names what isn't there
   })
 }
 
-// North moves to spring on 3 March.
-fn with_staged_north(scenario: fn()) {
-  with_winter_and_spring(() => {
-    commit("setup", [
-      "EDIT compartment north",
-      "STAGE 2027-03-03 spring",
-      "INHERIT heat night temp in 2027-03-03",
-    ])
-    scenario()
-  })
-}
+// North overrides its winter nights, and moves to spring on 3 March with no overrides.
+const spring_stage: [Str] = ["STAGE 2027-03-03 spring", "SET heat night temp 17 in first"]
 
 // Each row is a minute of March and its targets, as in "03 12:00 heat 19.5".
-fn expect_north(rows: [Str]) {
-  previewed = send("reader", "PREVIEW compartment north 2027-03-01 2027-03-04 30")
+fn expect_north(client: Str, rows: [Str]) {
+  previewed = send(client, "PREVIEW compartment north 2027-03-01 2027-03-04 30")
   for row in rows {
-    explained = send("reader", "EXPLAIN compartment north 2027-03-{row[..8]}")
+    explained = send(client, "EXPLAIN compartment north 2027-03-{row[..8]}")
     expect previewed.contains("target 2027-03-{row} ")
       and explained.contains("target 2027-03-{row} ")
   }
 }
 
 test "a new stage's first period ramps from the old stage's last, and earlier days keep their targets" {
-  with_staged_north(() => {
+  with_winter(north: spring_stage, () => {
     expect send("ann", "AVERAGES compartment north 2027-03-01 2027-03-04") == """
       average 2027-03-01 heat 18.56 vent 22.17 readings 0
       average 2027-03-02 heat 18.56 vent 22.17 readings 0
@@ -957,7 +890,7 @@ test "a new stage's first period ramps from the old stage's last, and earlier da
       average 2027-03-04 heat 17.02 vent 20.00 readings 0
       OK
       """
-    expect_north(["03 00:00 heat 17.0 vent 20.0"])
+    expect_north("reader", ["03 00:00 heat 17.0 vent 20.0"])
     explained = send("ann", "EXPLAIN compartment north 2027-03-03 06:30")
     for line in [
       "setting light 200 600 from schedule spring",
@@ -975,7 +908,7 @@ test "a new stage's first period ramps from the old stage's last, and earlier da
 }
 
 test "the night of a change is checked, with the margin of each minute's own date" {
-  with_staged_north(() => {
+  with_winter(north: spring_stage, () => {
     send_all("ann", ["EDIT compartment north", "SET vent night start 29:30 in first"])
     expect send("ann", "CHECK") == """
       swap compartment north: vent night and vent day@2027-03-03 on 2 days from 2027-03-02 to 2027-03-03; on the first, they start at 05:30(+1d) and 05:00(+1d)
@@ -993,7 +926,7 @@ test "the night of a change is checked, with the margin of each minute's own dat
 }
 
 test "a stage keeps its own settings when the one that it copied is removed" {
-  with_staged_north(() => {
+  with_winter(north: spring_stage, () => {
     commit("ann", [
       "WEATHER 2027-03-03 00:00=400",
       "WEATHER 2027-03-04 00:00=400",
@@ -1002,8 +935,8 @@ test "a stage keeps its own settings when the one that it copied is removed" {
       "SET light 100 400 in 2027-03-04",
       "SET heat night temp 15 in 2027-03-04",
     ])
-    expect_north(["03 12:00 heat 19.5", "03 22:00 heat 14.0"])
-    expect_north(["04 00:00 heat 14.0", "04 12:00 heat 20.0", "04 22:00 heat 15.0"])
+    expect_north("reader", ["03 12:00 heat 19.5", "03 22:00 heat 14.0"])
+    expect_north("reader", ["04 00:00 heat 14.0", "04 12:00 heat 20.0", "04 22:00 heat 15.0"])
 
     commit("ann", ["EDIT compartment north", "UNSTAGE 2027-03-03"])
     expect send("ann", "SHOW compartment north 2027-03-04").ends_with("""
@@ -1013,12 +946,12 @@ test "a stage keeps its own settings when the one that it copied is removed" {
       stage 2027-03-04 spring
       OK
       """)
-    expect_north(["04 00:00 heat 17.0"])
+    expect_north("reader", ["04 00:00 heat 17.0"])
   })
 }
 
 test "a stage with no supplied days still needs its schedule and its periods" {
-  with_staged_north(() => {
+  with_winter(north: spring_stage, () => {
     commit("ann", [
       "EDIT compartment north",
       "STAGE 2027-09-01",
@@ -1047,7 +980,7 @@ test "a stage with no supplied days still needs its schedule and its periods" {
 }
 
 test "while any stage's schedule is missing, no day is checked or previewed" {
-  with_winter_and_spring(() => {
+  with_winter(north: night_override, () => {
     send_all("ann", ["EDIT compartment north", "SET heat day temp 30", "STAGE 2027-09-01 spring"])
     send_all("bob", ["DELETE schedule spring"])
     expect send("ann", "COMMIT")
@@ -1062,7 +995,7 @@ test "while any stage's schedule is missing, no day is checked or previewed" {
 }
 
 test "a stage whose date isn't supplied can start its periods on the evening before" {
-  with_winter_and_spring(() => {
+  with_winter(north: night_override, () => {
     send_all("bob", ["EDIT compartment north"])
     send_all("ann", [
       "EDIT compartment north",
@@ -1075,13 +1008,13 @@ test "a stage whose date isn't supplied can start its periods on the evening bef
       """
 
     commit("ann", ["SET vent day start sunrise-8:00 in 2027-03-05"])
-    expect_north(["04 23:30 heat 18.5 vent 24.0"])
+    expect_north("reader", ["04 23:30 heat 18.5 vent 24.0"])
     expect code_for("bob", "COMMIT") == "stale"
   })
 }
 
 test "stages work on the first and the last dates that there are, and are shown in order" {
-  with_winter_and_spring(() => {
+  with_winter(north: night_override, () => {
     commit("ann", [
       "DAYLIGHT 0000-01-01 07:00-18:00",
       "DAYLIGHT 9999-12-31 07:00-18:00",
@@ -1103,7 +1036,7 @@ test "EDIT moves only the first stage, and stages that are removed don't come ba
     "EDIT compartment north\nUNSTAGE 2027-03-03",
     "DELETE compartment north\nEDIT compartment north spring",
   )
-  with_winter_and_spring(() => {
+  with_winter(north: night_override, () => {
     commit("ann", ["EDIT compartment north", "STAGE 2027-03-03"])
     commit("ann", ["EDIT compartment north spring", "INHERIT heat night temp in first"])
     expect send("bob", "SHOW compartment north")
@@ -1116,7 +1049,7 @@ test "EDIT moves only the first stage, and stages that are removed don't come ba
 }
 
 test "a stage and the DELETE of its schedule can't slip through together" {
-  with_winter_and_spring(() => {
+  with_winter(north: night_override, () => {
     send_all("client-0", ["EDIT compartment north", "STAGE 2027-09-01 spring"])
 
     replies = send_at_once([("client-0", "COMMIT"), ("client-1", "DELETE schedule spring")])
@@ -1126,30 +1059,25 @@ test "a stage and the DELETE of its schedule can't slip through together" {
 
 // ## Missing days
 
-// 2 March isn't supplied, and Ann's draft changes stage on it. With the sunset of the 3rd, the dusk
+// 2 March isn't supplied, and the draft changes stage on it. With the sunset of the 3rd, the dusk
 // of the 1st would come after its night.
-fn with_missing_day(scenario: fn()) {
-  with_server(() => {
-    send_all("ann", ["DAYLIGHT 2027-03-01 07:00-17:58", "DAYLIGHT 2027-03-03 06:56-18:02"])
-    send_all("ann", [
-      "EDIT schedule winter",
-      "ADD heat dusk sunset 0 12 0",
-      "ADD heat night 18:00 0 18 0",
-      "ADD vent all 07:00 0 24 0",
-    ])
-    commit("ann", ["SET season 2027-01-01 2027-03-01"], days: 1)
-    commit("ann", [
-      "EDIT schedule flat",
-      "ADD heat all 22:00 360 18 0",
-      "ADD vent all 07:00 0 20 0",
-    ])
-    send_all("ann", ["EDIT compartment north winter", "STAGE 2027-03-02 flat"])
-    scenario()
-  })
+fn draft_north_across_gap(client: Str) {
+  send_all(client, [
+    "DAYLIGHT 2027-03-01 07:00-17:58",
+    "DAYLIGHT 2027-03-03 06:56-18:02",
+    "EDIT schedule winter",
+    "ADD heat dusk sunset 0 12 0",
+    "ADD heat night 18:00 0 18 0",
+    "ADD vent all 07:00 0 24 0",
+  ])
+  commit(client, ["SET season 2027-01-01 2027-03-01"], days: 1)
+  commit(client, ["EDIT schedule flat", "ADD heat all 22:00 360 18 0", "ADD vent all 07:00 0 20 0"])
+  send_all(client, ["EDIT compartment north winter", "STAGE 2027-03-02 flat"])
 }
 
 test "the day before a missing one keeps its own sunset" {
-  with_missing_day(() => {
+  with_server(() => {
+    draft_north_across_gap("ann")
     commit("ann", [])
     explained = send("ann", "EXPLAIN compartment north 2027-03-03 00:00")
     midnight = "target 2027-03-03 00:00 heat 18.0 vent 20.0 radiation none"
@@ -1161,11 +1089,15 @@ test "the day before a missing one keeps its own sunset" {
 }
 
 test "a missing day doesn't make a sound draft clash" {
-  with_missing_day(() => commit("ann", ["SET heat dusk temp 23 in first"]))
+  with_server(() => {
+    draft_north_across_gap("ann")
+    commit("ann", ["SET heat dusk temp 23 in first"])
+  })
 }
 
 test "a missing day doesn't hide a clash" {
-  with_missing_day(() => {
+  with_server(() => {
+    draft_north_across_gap("ann")
     send_all("ann", ["SET heat night temp 23 in first"])
     expect send("ann", "COMMIT") == """
       clash compartment north: heat all@2027-03-02 and vent all@2027-03-02 on 1 day from 2027-03-03 to 2027-03-03; on the first, at 00:00 with radiation 0, heat is 21.3 and vent is 20.0
@@ -1176,20 +1108,12 @@ test "a missing day doesn't hide a clash" {
 
 // ## Renaming
 
-// North follows winter in two stages, and overrides nothing.
-fn with_plain_north(scenario: fn()) {
-  with_winter_and_spring(() => {
-    commit("setup", ["EDIT compartment north", "INHERIT heat night temp", "STAGE 2027-03-03"])
-    scenario()
-  })
-}
-
 fn period_names(client: Str, subject: Str, track: Str) -> List<Text> {
   lines_after("period {track} ", client, "SHOW {subject}").map(line => "{line.cut(' ').0}")
 }
 
 test "a renamed period keeps its settings and its place, across a restart" {
-  with_plain_north(() => {
+  with_winter(north: second_stage, () => {
     commit("ann", ["EDIT schedule winter", "RENAME heat day morning"])
     for client in ["bob", "cy"] {
       expect lines_after("average ", client, "AVERAGES compartment north 2027-03-01 2027-03-04")
@@ -1210,7 +1134,7 @@ test "a renamed period keeps its settings and its place, across a restart" {
 }
 
 test "a rename is private until it's committed, and then makes other drafts of its schedule stale" {
-  with_plain_north(() => {
+  with_winter(north: second_stage, () => {
     send_all("ann", ["EDIT schedule winter", "RENAME heat night dark"])
     request = "EXPLAIN compartment north 2027-03-03 07:30"
     explained = send("ann", request)
@@ -1234,7 +1158,7 @@ test "a rename is private until it's committed, and then makes other drafts of i
 }
 
 test "a rename that's undone, or that keeps the name, makes no draft stale" {
-  with_plain_north(() => {
+  with_winter(north: second_stage, () => {
     send_all("bob", ["EDIT schedule winter"])
     commit("ann", [
       "EDIT schedule winter",
@@ -1247,7 +1171,7 @@ test "a rename that's undone, or that keeps the name, makes no draft stale" {
 }
 
 test "edits and problems go by a period's new name, until the draft is discarded" {
-  with_plain_north(() => {
+  with_winter(north: second_stage, () => {
     send_all("ann", ["EDIT schedule winter", "RENAME heat day morning"])
     expect code_for("ann", "SET heat day temp 21") == "missing"
     send_all("ann", ["SET heat morning temp 23.5"])
@@ -1263,7 +1187,7 @@ test "edits and problems go by a period's new name, until the draft is discarded
 }
 
 test "a renamed period's old name is free at once" {
-  with_plain_north(() => {
+  with_winter(north: second_stage, () => {
     commit("ann", [
       "EDIT schedule winter",
       "RENAME heat day morning",
@@ -1276,7 +1200,7 @@ test "a renamed period's old name is free at once" {
 }
 
 test "a period on a full track can be renamed, even to its own name" {
-  with_plain_north(() => {
+  with_winter(north: second_stage, () => {
     send_all("ann", ["EDIT schedule full"])
     for n in 1..=16 { send_all("ann", ["ADD heat p{n} {n}:00 0 18 0"]) }
     send_all("ann", ["RENAME heat p7 noon"])
@@ -1289,7 +1213,7 @@ test "a period on a full track can be renamed, even to its own name" {
 }
 
 test "a refused RENAME gets the first error that applies, and changes nothing" {
-  with_plain_north(() => {
+  with_winter(north: second_stage, () => {
     query = "SHOW schedule winter\nSHOW compartment north"
     shown = send("ann", query)
     for (request, code) in [
@@ -1319,17 +1243,12 @@ test "a refused RENAME gets the first error that applies, and changes nothing" {
   })
 }
 
-// North overrides its night in the first stage, and its day as well from 3 March.
-fn with_overriding_north(scenario: fn()) {
-  with_winter_and_spring(() => {
-    commit("setup", [
-      "EDIT compartment north",
-      "STAGE 2027-03-03",
-      "SET heat day temp 19 in 2027-03-03",
-    ])
-    scenario()
-  })
-}
+// North overrides its night in both stages, and its day as well from 3 March.
+const staged_overrides: [Str] = [
+  "SET heat night temp 17",
+  "STAGE 2027-03-03",
+  "SET heat day temp 19 in 2027-03-03",
+]
 
 const north_targets = "PREVIEW compartment north 2027-03-01 2027-03-04 30"
 
@@ -1347,7 +1266,7 @@ fn swap_heat_names(client: Str) {
 }
 
 test "overrides stay with their periods in every stage, even if those swap names" {
-  with_overriding_north(() => {
+  with_winter(north: staged_overrides, () => {
     targets = send("ann", north_targets)
     swap_heat_names("ann")
     expect send("ann", north_targets) == targets
@@ -1372,7 +1291,7 @@ test "overrides stay with their periods in every stage, even if those swap names
 
 test "a period that's added with a renamed one's old name gets none of its overrides" {
   is_one_draft = each(true, false)
-  with_overriding_north(() => {
+  with_winter(north: staged_overrides, () => {
     send_all("ann", ["EDIT schedule winter", "RENAME heat day morning"])
     if not is_one_draft {
       commit("ann", [])
@@ -1380,7 +1299,7 @@ test "a period that's added with a renamed one's old name gets none of its overr
     }
 
     commit("ann", ["ADD heat day 12:00 0 21 0 before night"])
-    expect_north(["03 11:00 heat 19.0", "03 12:00 heat 21.0"])
+    expect_north("reader", ["03 11:00 heat 19.0", "03 12:00 heat 21.0"])
     commit("ann", ["EDIT compartment north", "SET heat day temp 22 in 2027-03-03"])
     expect north_overrides("bob") == ["night temp 17.0", "morning temp 19.0", "day temp 22.0"]
   })
@@ -1388,7 +1307,7 @@ test "a period that's added with a renamed one's old name gets none of its overr
 
 test "a renamed period that's removed leaves orphans, until it's added again by its new name" {
   is_one_draft = each(true, false)
-  with_overriding_north(() => {
+  with_winter(north: staged_overrides, () => {
     send_all("ann", ["EDIT schedule winter", "RENAME heat day morning"])
     if not is_one_draft {
       commit("ann", [])
@@ -1401,19 +1320,19 @@ test "a renamed period that's removed leaves orphans, until it's added again by 
     expect north_overrides("ann") == ["night temp 17.0", "morning temp 19.0"]
 
     commit("ann", ["ADD heat morning 07:00 0 20 0 before day"])
-    expect_north(["03 11:00 heat 19.0", "03 12:00 heat 21.0"])
+    expect_north("reader", ["03 11:00 heat 19.0", "03 12:00 heat 21.0"])
   })
 }
 
 test "a removed period doesn't lend its name to another schedule's overrides" {
-  with_winter_and_spring(() => {
+  with_winter(north: night_override, () => {
     send_all("ann", ["EDIT schedule spring", "RENAME heat night dark", "REMOVE heat dark"])
     expect north_overrides("ann") == ["night temp 17.0"]
   })
 }
 
 test "a period that's renamed to a removed one's name doesn't take its overrides" {
-  with_winter_and_spring(() => {
+  with_winter(north: night_override, () => {
     send_all("ann", ["EDIT schedule winter", "SET heat day temp 19", "REMOVE heat night"])
     targets = send("ann", north_targets)
     send_all("ann", ["RENAME heat day night"])
@@ -1424,7 +1343,7 @@ test "a period that's renamed to a removed one's name doesn't take its overrides
 }
 
 test "a stage that moves takes its overrides along by their new names" {
-  with_winter_and_spring(() => {
+  with_winter(north: night_override, () => {
     commit("ann", ["EDIT compartment north", "SET heat night temp 15"])
     commit("ann", ["EDIT schedule winter", "RENAME heat night dark"])
     send_all("ann", ["EDIT compartment north spring"])
@@ -1433,12 +1352,12 @@ test "a stage that moves takes its overrides along by their new names" {
 
     commit("ann", ["DISCARD", "EDIT schedule spring", "RENAME heat day dark"])
     commit("ann", ["EDIT compartment north", "STAGE 2027-03-03 spring"])
-    expect_north(["03 12:00 heat 15.0", "03 22:00 heat 14.0"])
+    expect_north("reader", ["03 12:00 heat 15.0", "03 22:00 heat 14.0"])
   })
 }
 
 test "an open draft's overrides stay with periods that someone else renames" {
-  with_winter_and_spring(() => {
+  with_winter(north: night_override, () => {
     send_all("client-0", ["EDIT compartment north", "SET heat day temp 19"])
     targets = send("client-0", north_targets)
     swap_heat_names("client-1")
@@ -1455,7 +1374,7 @@ test "an open draft's override of a renamed period keeps its name when someone e
     "EDIT schedule spring\nREMOVE heat morning",
     "DELETE schedule spring\nEDIT schedule spring\nADD vent all 05:00 0 30 0",
   )
-  with_winter_and_spring(() => {
+  with_winter(north: night_override, () => {
     send_all("ann", ["EDIT compartment south spring"])
     commit("bob", ["EDIT schedule spring", "RENAME heat day morning"])
     send_all("ann", ["SET heat morning temp 13"])
@@ -1477,7 +1396,7 @@ test "an open draft's override of a renamed period keeps its name when someone e
 }
 
 test "an open draft's orphan goes to a period that's added with its name, whatever its key" {
-  with_winter_and_spring(() => {
+  with_winter(north: night_override, () => {
     send_all("ann", ["EDIT compartment north", "SET heat day temp 19"])
     commit("bob", [
       "EDIT schedule winter",
@@ -1494,7 +1413,7 @@ test "an open draft's orphan goes to a period that's added with its name, whatev
 }
 
 test "if a rename takes an orphan's name, INHERIT gives up the orphan first" {
-  with_winter_and_spring(() => {
+  with_winter(north: night_override, () => {
     send_all("ann", ["EDIT compartment north", "SET heat night ramp 5", "SET heat day temp 19"])
     commit("bob", ["EDIT schedule winter", "REMOVE heat day", "RENAME heat night day"])
     expect send("ann", "COMMIT")
@@ -1507,32 +1426,23 @@ test "if a rename takes an orphan's name, INHERIT gives up the orphan first" {
 
 // ## A draft's overrides, through others' commits
 
-// Like `with_plain_north`, but spring has no heating period named `day`.
-fn with_dayless_spring(scenario: fn()) {
-  with_plain_north(() => {
-    send_all("setup", ["DELETE schedule spring"])
-    commit("other", [
-      "EDIT schedule spring",
-      "ADD heat night 20:00 0 18 0",
-      "ADD vent day 07:00 0 24 0",
-    ])
-    scenario()
-  })
+// It has no heating period named `day`.
+const dayless_spring: [Str] = [
+  "EDIT schedule spring",
+  "ADD heat night 20:00 0 18 0",
+  "ADD vent day 07:00 0 24 0",
+]
+
+const override_day: [Str] = ["EDIT compartment north", "SET heat day temp 15 in first"]
+
+// Leaves the client with a draft whose override of `day` is an orphan in a dayless spring.
+fn move_override_to_spring(client: Str) {
+  commit(client, override_day)
+  send_all(client, ["EDIT compartment north spring"])
 }
 
-fn override_day() {
-  send_all("ann", ["EDIT compartment north", "SET heat day temp 15 in first"])
-}
-
-// Leaves Ann with a draft whose override of `day` is an orphan.
-fn move_override_to_spring() {
-  override_day()
-  commit("ann", [])
-  send_all("ann", ["EDIT compartment north spring"])
-}
-
-fn expect_orphan(name: Str) {
-  expect send("ann", "COMMIT")
+fn expect_orphan(client: Str, name: Str) {
+  expect send(client, "COMMIT")
     == "orphan compartment north: it overrides heat {name}\nERR problems 1 found"
 }
 
@@ -1545,8 +1455,8 @@ const first_afternoon = "PREVIEW compartment north 2027-03-01 2027-03-01 840"
 test "an orphan doesn't go to a period that was committed alongside its own" {
   // Any request shows Ann's draft the new name, even one that's refused.
   (request, name) = each(("SHOW compartment north", "morning"), ("DAYS 1", "morning"), ("", "day"))
-  with_plain_north(() => {
-    override_day()
+  with_winter(north: second_stage, () => {
+    send_all("ann", override_day)
     commit("other", [
       "EDIT schedule winter",
       "RENAME heat day morning",
@@ -1555,7 +1465,7 @@ test "an orphan doesn't go to a period that was committed alongside its own" {
     if not request.is_empty() { _ = send("ann", request) }
     commit("other", ["EDIT schedule winter", "REMOVE heat morning"])
 
-    expect_orphan(name)
+    expect_orphan("ann", name)
     expect send("ann", first_afternoon).contains("14:00 heat 21.0")
     commit("ann", ["INHERIT heat {name} temp in first"])
     expect not send("bob", "SHOW compartment north").contains("override")
@@ -1564,8 +1474,8 @@ test "an orphan doesn't go to a period that was committed alongside its own" {
 
 test "a period that has taken an orphan keeps it when it's renamed" {
   looks_between = each(true, false)
-  with_dayless_spring(() => {
-    move_override_to_spring()
+  with_winter(north: second_stage, spring: dayless_spring, () => {
+    move_override_to_spring("ann")
     commit("other", ["EDIT schedule spring", "ADD heat day 09:00 0 20 0 before night"])
     if looks_between { expect north_heat("ann")[0] == "day 09:00 0 15.0 0.0" }
     commit("other", [
@@ -1584,9 +1494,9 @@ test "a period that has taken an orphan keeps it when it's renamed" {
 }
 
 test "an orphan goes by the name that a period was first committed with" {
-  with_dayless_spring(() => {
-    move_override_to_spring()
-    expect_orphan("day")
+  with_winter(north: second_stage, spring: dayless_spring, () => {
+    move_override_to_spring("ann")
+    expect_orphan("ann", "day")
     commit("other", [
       "EDIT schedule spring",
       "ADD heat day 05:00 0 19 0 before night",
@@ -1602,7 +1512,7 @@ test "an orphan goes by the name that a period was first committed with" {
 
 test "an orphan doesn't go to a period that began with the same name as its own" {
   is_one_commit = each(true, false)
-  with_plain_north(() => {
+  with_winter(north: second_stage, () => {
     commit("other", ["EDIT schedule winter", "RENAME heat day morning"])
     send_all("ann", ["EDIT compartment north", "SET heat morning temp 15 in first"])
     commit("other", ["EDIT schedule winter", "REMOVE heat morning"])
@@ -1612,7 +1522,7 @@ test "an orphan doesn't go to a period that began with the same name as its own"
       commit("other", together)
     }
 
-    expect_orphan("morning")
+    expect_orphan("ann", "morning")
     previewed = send("ann", first_afternoon)
     expect previewed.contains("14:00 heat 21.0")
     expect previewed.contains("average 2027-03-01 heat 19.00")
@@ -1621,8 +1531,8 @@ test "an orphan doesn't go to a period that began with the same name as its own"
 
 test "an override goes by name, unless its schedule has lost a period that was renamed meanwhile" {
   (renamed_in, is_removed) = each(("", false), ("winter", false), ("spring", true))
-  with_plain_north(() => {
-    override_day()
+  with_winter(north: second_stage, () => {
+    send_all("ann", override_day)
     if not renamed_in.is_empty() {
       commit("other", ["EDIT schedule {renamed_in}", "RENAME vent night dark"])
     }
@@ -1641,32 +1551,27 @@ test "an override goes by name, unless its schedule has lost a period that was r
 
 test "a schedule that looks as it did may still have lost an override's period" {
   is_deleted = each(true, false)
-  with_dayless_spring(() => {
+  with_winter(north: second_stage, spring: dayless_spring, () => {
     add_day = "ADD heat day 09:00 0 20 0 before night"
     commit("other", ["EDIT schedule spring", add_day])
     send_all("ann", ["EDIT compartment north spring", "SET heat day temp 15 in first"])
     commit("other", ["EDIT schedule spring", "RENAME heat day morning"])
     if is_deleted {
       send_all("other", ["DELETE schedule spring"])
-      commit("other", [
-        "EDIT schedule spring",
-        "ADD heat night 20:00 0 18 0",
-        "ADD vent day 07:00 0 24 0",
-      ])
+      commit("other", dayless_spring)
     } else {
       commit("other", ["EDIT schedule spring", "REMOVE heat morning"])
     }
 
     commit("other", ["EDIT schedule spring", add_day])
-    expect_orphan("day")
+    expect_orphan("ann", "day")
     commit("ann", ["INHERIT heat day temp in first"])
   })
 }
 
 test "a draft is stale once its saved override is on another period, even one with the same key" {
-  with_plain_north(() => {
-    override_day()
-    commit("ann", [])
+  with_winter(north: second_stage, () => {
+    commit("ann", override_day)
     send_all("ann", ["EDIT compartment north", "INHERIT heat day temp in first"])
 
     commit("bob", ["EDIT compartment north", "INHERIT heat day temp in first"])
@@ -1687,12 +1592,13 @@ test "a draft is stale once its saved override is on another period, even one wi
 data Effect { query: Str, before: Str, after: Str }
 
 // Makes a change with a crash, a power loss or a disk fault at each step in turn, and then cuts the
-// power. It has to have all of its effects or none, and to agree with its reply.
-fn check_whole_or_nothing(request: Str, effects: [Effect]) {
-  reply = simulate(() => send("ann", request))
-  cut_power_and_restart()
+// power, unless it's told not to. To a new connection, the change has to have all of its effects or
+// none, and to agree with its reply.
+fn check_whole_or_nothing(client: Str, request: Str, effects: [Effect], cuts_power: Bool = true) {
+  reply = simulate(() => send(client, request))
+  if cuts_power { cut_power_and_restart() }
 
-  replies = effects.map(effect => send("bob", effect.query))
+  replies = effects.map(effect => send("newcomer", effect.query))
   was_saved = replies == effects.map(effect => "{effect.after}")
   was_dropped = replies == effects.map(effect => "{effect.before}")
   expect (was_saved and reply != unsaved) or (was_dropped and not reply.ends_with("OK"))
@@ -1703,7 +1609,7 @@ const crop_days = "day 2027-03-01 07:00-18:00\nday 2027-03-02 06:58-18:02\nOK"
 test "whatever fails, FORGET removes all of its daylight and weather or none" {
   with_crop(() => {
     send_all("ann", ["WEATHER 2027-03-01 12:00=1", "WEATHER 2027-03-02 12:00=2"])
-    check_whole_or_nothing("FORGET 2027-03-01 2027-03-02", [
+    check_whole_or_nothing("ann", "FORGET 2027-03-01 2027-03-02", [
       Effect { query: "DAYS", before: crop_days, after: "OK" },
       Effect { query: "READINGS 2027-03-01", before: "reading 12:00 1\nOK", after: "OK" },
       Effect { query: "READINGS 2027-03-02", before: "reading 12:00 2\nOK", after: "OK" },
@@ -1719,7 +1625,7 @@ test "whatever fails, DAYLIGHT supplies all of its days or none" {
       day 2027-03-03 07:45-18:00
       OK
       """
-    check_whole_or_nothing("DAYLIGHT 2027-03-02 07:30-18:00 07:45-18:00", [
+    check_whole_or_nothing("ann", "DAYLIGHT 2027-03-02 07:30-18:00 07:45-18:00", [
       Effect { query: "DAYS", before: crop_days, after },
     ])
   })
@@ -1728,7 +1634,7 @@ test "whatever fails, DAYLIGHT supplies all of its days or none" {
 test "whatever fails, WEATHER leaves the earlier record or the new one" {
   with_server(() => {
     send_all("ann", ["WEATHER 2027-03-01 12:00=1"])
-    check_whole_or_nothing("WEATHER 2027-03-01 13:00=2", [
+    check_whole_or_nothing("ann", "WEATHER 2027-03-01 13:00=2", [
       Effect {
         query: "READINGS 2027-03-01",
         before: "reading 12:00 1\nOK",
@@ -1740,7 +1646,7 @@ test "whatever fails, WEATHER leaves the earlier record or the new one" {
 
 test "whatever fails, a compartment whose DELETE was confirmed stays deleted" {
   with_crop(() => {
-    check_whole_or_nothing("DELETE compartment north", [
+    check_whole_or_nothing("ann", "DELETE compartment north", [
       Effect {
         query: "LIST",
         before: "schedule crop\ncompartment north crop\ncompartment south crop\nOK",
@@ -1762,6 +1668,20 @@ test "whatever fails, a refusal never rests on another client's change that's th
   })
 }
 
+test "whatever fails, a commit happens whole or not at all, and a confirmed one is kept" {
+  cuts_power = each(false, true)
+  with_crop(() => {
+    query = "SHOW schedule crop"
+    before = send("ann", query)
+    expect before.starts_with("margin 1.0\nlight 200 600")
+    send_all("ann", ["EDIT schedule crop", "SET margin 0.5", "SET light 100 200"])
+    after = send("ann", query)
+    expect after.starts_with("margin 0.5\nlight 100 200")
+
+    check_whole_or_nothing("ann", "COMMIT", [Effect { query, before, after }], cuts_power)
+  })
+}
+
 test "whatever fails, a compartment's commit changes all of its overrides or none" {
   with_crop(() => {
     query = "SHOW compartment north"
@@ -1773,7 +1693,7 @@ test "whatever fails, a compartment's commit changes all of its overrides or non
       "follows crop\noverride heat day temp 19.0\noverride vent day boost 0.0\nOK"
     )
 
-    check_whole_or_nothing("COMMIT", [Effect { query, before, after }])
+    check_whole_or_nothing("ann", "COMMIT", [Effect { query, before, after }])
   })
 }
 
@@ -1791,7 +1711,7 @@ test "whatever fails, a compartment's commit changes all of its stages or none" 
     after = send("ann", query)
     expect after.ends_with("follows crop\noverride light 300 700\nstage 2027-03-02 crop\nOK")
 
-    check_whole_or_nothing("COMMIT", [Effect { query, before, after }])
+    check_whole_or_nothing("ann", "COMMIT", [Effect { query, before, after }])
   })
 }
 
@@ -1803,6 +1723,6 @@ test "whatever fails, a period and its overrides are renamed together or not at 
     send_all("ann", ["EDIT schedule crop", "RENAME heat day morning"])
     after = before.replace("heat day", "heat morning")
 
-    check_whole_or_nothing("COMMIT", [Effect { query, before, after }])
+    check_whole_or_nothing("ann", "COMMIT", [Effect { query, before, after }])
   })
 }
