@@ -1,7 +1,6 @@
 // The two sites that most scenes begin with. The crop's periods follow the sun, and it has two
-// compartments. Winter's and spring's follow the clock, so that stages are easy to work out by
-// hand.
-import ./helpers { commit, send_all, supplied_days, with_server }
+// compartments. Winter's and spring's follow the clock, so that their targets are easy to work out.
+import ./helpers { commit, send, send_all, supplied_days, with_server }
 
 // ## The crop
 
@@ -60,3 +59,13 @@ pub fn with_winter(north: [Str], spring: [Str] = usual_spring, scenario: fn()) {
 // These are the usual choices for `north`.
 pub const night_override: [Str] = ["SET heat night temp 17"]
 pub const second_stage: [Str] = ["STAGE 2027-03-03"]
+
+// Each row is a minute of March and its targets, as in "03 12:00 heat 19.5".
+pub fn expect_north(client: Str, rows: [Str]) {
+  previewed = send(client, "PREVIEW compartment north 2027-03-01 2027-03-04 30")
+  for row in rows {
+    explained = send(client, "EXPLAIN compartment north 2027-03-{row[..8]}")
+    expect previewed.contains("target 2027-03-{row} ")
+      and explained.contains("target 2027-03-{row} ")
+  }
+}
