@@ -72,6 +72,17 @@ test "a rename that's undone, or that keeps the name, makes no draft stale" {
   })
 }
 
+test "a rename that a later commit undoes leaves a draft stale, if it was the period's first" {
+  (name, code) = each(("day", "stale"), ("morning", "OK"))
+  with_winter(north: second_stage, () => {
+    commit("ann", ["EDIT schedule winter", "RENAME heat day {name}"])
+    send_all("bob", ["EDIT schedule winter"])
+    commit("ann", ["EDIT schedule winter", "RENAME heat {name} noon"])
+    commit("ann", ["EDIT schedule winter", "RENAME heat noon {name}"])
+    expect code_for("bob", "COMMIT") == code
+  })
+}
+
 test "edits and problems go by a period's new name, until the draft is discarded" {
   with_winter(north: second_stage, () => {
     send_all("ann", ["EDIT schedule winter", "RENAME heat day morning"])

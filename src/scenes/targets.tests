@@ -218,3 +218,26 @@ test "a missing day doesn't hide a clash" {
       """
   })
 }
+
+test "an overlap on an unsupplied day passes, though its ramp would have reached a supplied one" {
+  with_server(() => {
+    send_all("ann", [
+      "DAYLIGHT 2027-03-02 07:00-18:00",
+      "EDIT schedule slow",
+      "ADD heat dusk 20:00 600 12 0",
+      "ADD heat night 23:00 0 18 0",
+      "ADD vent all 07:00 0 24 0",
+    ])
+    commit("ann", ["SET season 2027-01-01 2027-01-02"], days: 0)
+    commit("ann", ["EDIT schedule flat", "ADD heat all 08:00 0 21 0", "ADD vent all 07:00 0 24 0"])
+    send_all("ann", ["EDIT compartment north slow", "STAGE 2027-03-02 flat"])
+    expect send("ann", "COMMIT") == checked(1)
+    expect send("ann", "AVERAGES compartment north 2027-03-02 2027-03-02")
+      == "average 2027-03-02 heat 20.00 vent 24.00 readings 0\nOK"
+
+    expect send("ann", "DAYLIGHT 2027-03-01 07:00-18:00") == """
+      overlap compartment north: heat dusk and heat night on 1 day from 2027-03-01 to 2027-03-01; on the first, one ramps until 06:00(+1d) and the next starts at 23:00
+      ERR problems 1 found
+      """
+  })
+}
