@@ -9,7 +9,7 @@ import os
 import random
 from collections import Counter
 
-from harness import Client, Server, clock
+from support.harness import Client, Server, clock
 from plain import APART, FIELDS, FIRST, KINDS, TRACKS, plan, text
 from plain_session import Session, Store
 

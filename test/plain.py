@@ -9,7 +9,7 @@ import math
 from collections import namedtuple
 from fractions import Fraction
 
-from harness import clock
+from support.harness import clock
 
 TRACKS = ("heat", "vent")
 DAY = datetime.timedelta(1)

@@ -4,7 +4,7 @@ import datetime
 import itertools
 
 import plain
-from harness import clock
+from support.harness import clock
 from plain import APART, DAY, FIELDS, FIRST, TRACKS, stage_on, text
 
 EDITS = ("ADD", "REMOVE", "RENAME", "SET", "INHERIT", "STAGE", "UNSTAGE")

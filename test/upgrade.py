@@ -4,7 +4,7 @@ import pathlib
 import shutil
 import zipfile
 
-from harness import Client, Server
+from support.harness import Client, Server
 
 VENT = "period vent all 07:00 0 24.0 0.0"
 BEFORE_STAGES = {

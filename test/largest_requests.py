@@ -1,13 +1,18 @@
 #!/usr/bin/env python3
-"""Fills every quota of the built server, and runs the largest request of each kind."""
-import datetime
+"""Fills every quota but the stages, and runs the largest request of each kind."""
 import time
 
-from harness import Client, Server, all_at_once, as_many_as_fit, clock, timed
+from support.full_site import DAYS, READINGS, after_sunrise, fill_compartment, fill_schedules, fill_weather, full_tracks
+from support.harness import Client, Server, all_at_once, as_many_as_fit, clock, timed
 
-DAYS = [datetime.date(2027, 1, 1) + datetime.timedelta(n) for n in range(1100)]
 SEASON = f"{DAYS[0]} {DAYS[-1]}"
-PERIODS = [(track, n) for track in ("heat", "vent") for n in range(16)]
+
+# Every minute of the day is on a ramp, or nearly, which is the slowest to check.
+PERIODS = full_tracks(
+    lambda n: f"p{n}",
+    heat=lambda n: {"start": after_sunrise(n * 90 - 720), "ramp": 89, "temp": 15 + n % 2, "boost": 1},
+    vent=lambda n: {"start": after_sunrise(n * 90 - 720), "ramp": 89, "temp": 30 + n % 2, "boost": 1},
+)
 
 
 def daylight(days):
@@ -16,27 +21,12 @@ def daylight(days):
     return f"DAYLIGHT {DAYS[0]} " + " ".join(times)
 
 
-def period(track, n):
-    """Every minute of the day is on a ramp, or nearly, which is the slowest to check."""
-    temp = (15 if track == "heat" else 30) + n % 2
-    offset = n * 90 - 720
-    start = f"sunrise{'-' if offset < 0 else '+'}{clock(abs(offset))}"
-    return {"start": start, "ramp": 89, "temp": temp, "boost": 1}
-
-
 def fill_settings(client):
-    for schedule in range(20):
-        client.ok(f"EDIT schedule s{schedule}")
-        for track, n in PERIODS:
-            client.ok(f"ADD {track} p{n} " + " ".join(map(str, period(track, n).values())))
-        client.ok("COMMIT")
-
-    for compartment in range(100):
-        client.ok(f"EDIT compartment c{compartment} s0")
-        for track, n in PERIODS:
-            for field, value in (period(track, n) | {"boost": compartment / 10}).items():
-                client.ok(f"SET {track} p{n} {field} {value}")
-        client.ok("COMMIT")
+    """The compartments all follow one schedule, but no two have the same boosts."""
+    fill_schedules(client, [f"s{n}" for n in range(20)], PERIODS)
+    for n in range(100):
+        overrides = {period: settings | {"boost": n / 10} for period, settings in PERIODS.items()}
+        fill_compartment(client, f"c{n}", "s0", overrides)
 
 
 def while_others_read(client, request):
@@ -55,10 +45,8 @@ with Server():
         fill_settings(client)
 
     with timed("record every minute's weather for 1,100 days"):
-        readings = " ".join(f"{clock(minute)}={minute}" for minute in range(1440))
-        for day in DAYS:
-            client.ok(f"WEATHER {day} {readings}")
-    assert client.ask(f"WEATHER 2020-01-01 {readings}")[0].startswith("ERR full")
+        fill_weather(client)
+    assert client.ask(f"WEATHER 2020-01-01 {READINGS}")[0].startswith("ERR full")
 
     with timed("supply 1,100 days of daylight"):
         assert while_others_read(client, daylight(1100)) == ["OK"]
@@ -107,13 +95,13 @@ with Server(megabytes=128):
         "SET margin 1",
         "CHECK",
         daylight(30),
-        f"WEATHER {DAYS[0]} {readings}",
+        f"WEATHER {DAYS[0]} {READINGS}",
         f"READINGS {DAYS[0]}",
         "LIST",
         "SHOW compartment c99",
         f"EXPLAIN compartment c99 {DAYS[0]} 12:00",
         f"PREVIEW compartment c99 {DAYS[0]} {DAYS[6]} 1",
-        *(f"REMOVE {track} p{n}" for track, n in PERIODS if n > 0),
+        *(f"REMOVE {period}" for period in PERIODS if not period.endswith(" p0")),
     ]:
         assert all_at_once(crowd, request) == {"OK"}, request[:80]
 
