@@ -255,4 +255,4 @@ Replies:
 - That no reply gives away another session's draft.
 - That every kind of change is kept whole or not at all, with a crash, a power loss or a disk fault at each step, and that clients can make changes at the same time.
 
-test/model.py sends 3,600 random requests from three sessions to the built server, across restarts, and compares every reply word for word with a separate, plain model. It then does the same for 40 compartments whose stages are a day or two apart, for 2,000 requests that mix renames with overrides and moves, and for drafts that stay open through some 1,500 changes to their schedules. test/largest_requests.py fills every quota but the stages, and then has as many clients as fit in 128 MB send large requests at once. test/many_problems.py has as many as fit beside a full store, in 48 to 128 MB, each meet over 25,000 problems at once. test/full_stages.py fills all 2,500 stages with every override, in 48 MB, and has as many as fit in 48 to 128 MB check and commit at once, after renaming every period of a schedule.
+test/random_sessions.py sends 3,600 random requests from three sessions to the built server, across restarts, and compares every reply word for word with a separate, plain model. The other random_*.py scripts do the same for 40 compartments whose stages are a day or two apart, for 4,000 requests that mix renames with overrides and moves, and for drafts that stay open through some 1,500 changes to their schedules. test/largest_requests.py fills every quota but the stages, and then has as many clients as fit in 128 MB send large requests at once. test/many_problems.py has as many as fit beside a full store, in 48 to 128 MB, each meet over 25,000 problems at once. test/full_stages.py fills all 2,500 stages with every override, in 48 MB, and has as many as fit in 48 to 128 MB check and commit at once, after renaming every period of a schedule.

@@ -1,11 +1,11 @@
-"""A plain version of the server's commands and drafts, for model.py. Requests must be well formed."""
+"""A plain version of the server's commands and drafts. Requests must be well formed."""
 import copy
 import datetime
 import itertools
 
-import plain
+from model import plain
+from model.plain import APART, DAY, FIELDS, FIRST, TRACKS, stage_on, text
 from support.harness import clock
-from plain import APART, DAY, FIELDS, FIRST, TRACKS, stage_on, text
 
 EDITS = ("ADD", "REMOVE", "RENAME", "SET", "INHERIT", "STAGE", "UNSTAGE")
 NO_DRAFT = "no_draft begin one with EDIT"

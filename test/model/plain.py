@@ -1,4 +1,4 @@
-"""A slow, plain version of the server's targets, checks and explanations, for model.py.
+"""A slow, plain version of the server's targets, checks and explanations, for the random_*.py scripts.
 
 It's written from README.md and NOTES.md. It checks everything at every change, in exact fractions.
 """
@@ -177,7 +177,7 @@ def stage_problems(site, subject, own):
 
 
 def problems(site):
-    """Lists the line for each problem. model.py says which of them have to be in this order."""
+    """Lists the line for each problem. support/comparison.py says which of them have to be in this order."""
     for kind in KINDS:
         for name in site[kind]:
             for stage, own in sorted(stages_of(site, kind, name).items()):
