@@ -4,7 +4,7 @@ import ./climate { Day }
 import ./compartment { Compartment }
 import ./conflicts { Conflict, clashing_days }
 import ./daylight { Calendar }
-import ./handover
+import ./proofs/handover
 import ./plan { Plan }
 import ./problem { Findings, Problem, Problems }
 import ./schedule { Name, Schedule, Track }

@@ -1,8 +1,8 @@
 // A proof that a draft which has missed commits puts an override where following each of them in
 // turn would have. Nothing here runs.
-import ./lineage { Addition, Changes, Version, is_recorded, or_empty }
-import ./schedule { Name, PeriodId, PeriodKey, Schedule }
-import ./setup { Setup }
+import ../lineage { Addition, Changes, Version, is_recorded, or_empty }
+import ../schedule { Name, PeriodId, PeriodKey, Schedule }
+import ../setup { Setup }
 
 spec type Fate = on(PeriodKey) | orphan(PeriodId)
 

@@ -1,12 +1,12 @@
 // Proofs that join the order that's checked at a commit to the order that a Timeline follows.
 // Nothing here runs.
 import time { Date }
-import ./conflicts { are_in_order, follows_day_before, is_day_in_order }
-import ./daylight { Calendar, DayOffset, Window }
-import ./plan { Plan }
-import ./schedule { Track }
-import ./timeline { Position, Timeline, periods_on, start_of }
-import ./units { Minute }
+import ../conflicts { are_in_order, follows_day_before, is_day_in_order }
+import ../daylight { Calendar, DayOffset, Window }
+import ../plan { Plan }
+import ../schedule { Track }
+import ../timeline { Position, Timeline, periods_on, start_of }
+import ../units { Minute }
 
 // Whether the period in force took over from the one that's listed before it, or from the last of
 // the day before if it's the first, and that one had reached its own target.

@@ -1,13 +1,13 @@
 // A proof that a dated stage doesn't rewrite the days before it. Nothing here runs.
 import time { Date }
-import ./climate { Day }
-import ./compartment { Compartment, plan_follows_the_stages }
-import ./daylight { DayOffset, Window }
-import ./plan { Plan }
-import ./schedule { Name, Schedule, Track }
-import ./stage { StageId }
-import ./timeline { Position, Timeline, periods_on, start_of }
-import ./units { Minute, Radiation }
+import ../climate { Day }
+import ../compartment { Compartment, plan_follows_the_stages }
+import ../daylight { DayOffset, Window }
+import ../plan { Plan }
+import ../schedule { Name, Schedule, Track }
+import ../stage { StageId }
+import ../timeline { Position, Timeline, periods_on, start_of }
+import ../units { Minute, Radiation }
 
 // **The past.** Adding, changing or removing stages that are dated from `changed` on changes no
 // target before noon on the day before.

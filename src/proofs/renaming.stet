@@ -1,12 +1,12 @@
 // A proof that periods' names don't matter to their targets. Nothing here runs.
-import ./climate { Day }
-import ./daylight { DayOffset, Window }
-import ./plan { Plan }
-import ./schedule { Name, Schedule, Track, differ_only_in_names }
-import ./setup { Setup, Subject }
-import ./stage { Stage }
-import ./timeline { Timeline, stints_on }
-import ./units { Minute, Radiation }
+import ../climate { Day }
+import ../daylight { DayOffset, Window }
+import ../plan { Plan }
+import ../schedule { Name, Schedule, Track, differ_only_in_names }
+import ../setup { Setup, Subject }
+import ../stage { Stage }
+import ../timeline { Timeline, stints_on }
+import ../units { Minute, Radiation }
 
 // **Renaming.** It changes no target of any schedule or compartment, whatever its stages override.
 // `Draft.apply` claims that RENAME is such a change.
