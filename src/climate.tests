@@ -8,10 +8,10 @@ fn places(heat: Size, vent: Size) -> (Place, Place) {
 }
 
 test "a boost grows across the light range, and may be negative" {
-  var plan = winter_crop()
-  plan.heat[0].boost = 10
-  plan.vent[0].boost = -20
-  day = Day(Plan(plan), every_day(winter))
+  var settings = winter_crop()
+  settings.heat[0].boost = 10
+  settings.vent[0].boost = -20
+  day = Day(Plan(settings), every_day(winter))
   expect day.targets(noon, none) == Targets { heat: 200, vent: 230 }
   expect day.targets(noon, 200) == Targets { heat: 200, vent: 230 }
   expect day.targets(noon, 400) == Targets { heat: 205, vent: 220 }
@@ -32,35 +32,35 @@ test "an early sunrise starts the heating while the vents are still set for the 
 }
 
 test "a boost may use up the gap down to the margin, and no more" {
-  var plan = winter_crop()
-  plan.heat[0].boost = 20
-  expect Day(Plan(plan), every_day(winter)).clashes() == []
-  plan.heat[0].boost = 21
-  expect Day(Plan(plan), every_day(winter)).clashes()
+  var settings = winter_crop()
+  settings.heat[0].boost = 20
+  expect Day(Plan(settings), every_day(winter)).clashes() == []
+  settings.heat[0].boost = 21
+  expect Day(Plan(settings), every_day(winter)).clashes()
     == [Clash { minute: winter.sunrise, radiation: 600, pair: places(0, 0) }]
 }
 
 test "a boost can't clash at night" {
-  var plan = winter_crop()
-  plan.heat[1].boost = 200
-  expect Day(Plan(plan), every_day(winter)).clashes() == []
+  var settings = winter_crop()
+  settings.heat[1].boost = 200
+  expect Day(Plan(settings), every_day(winter)).clashes() == []
 }
 
 test "heating that ramps down too slowly clashes, though its own target is safe" {
-  var plan = winter_crop()
-  plan.heat[1].ramp = 420
-  expect Day(Plan(plan), every_day(winter)).clashes()
+  var settings = winter_crop()
+  settings.heat[1].ramp = 420
+  expect Day(Plan(settings), every_day(winter)).clashes()
     == [Clash { minute: 22 * 60, radiation: 0, pair: places(1, 1) }]
 
   // This one is still running from yesterday when the day begins.
-  plan.heat[1].ramp = 600
-  expect Day(Plan(plan), every_day(winter)).clashes()
+  settings.heat[1].ramp = 600
+  expect Day(Plan(settings), every_day(winter)).clashes()
     == [Clash { minute: 0, radiation: 0, pair: places(1, 1) }]
 }
 
 test "each pair's first clash is listed by its minute, and a pair that comes back isn't repeated" {
-  plan = Schedule { ..winter_crop(), margin: 200 }
-  expect Day(Plan(plan), every_day(winter)).clashes() == [
+  settings = Schedule { ..winter_crop(), margin: 200 }
+  expect Day(Plan(settings), every_day(winter)).clashes() == [
     Clash { minute: 0, radiation: 0, pair: places(1, 1) },
     Clash { minute: 7 * 60, radiation: 0, pair: places(1, 0) },
     Clash { minute: winter.sunrise, radiation: 0, pair: places(0, 0) },

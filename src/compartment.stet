@@ -85,7 +85,7 @@ pub fn Compartment.stage_ids(self) -> List<StageId> {
   @stages.keys().sorted_by(id => id.first_day())
 }
 
-pub fn Compartment.stage_on(self, date: Date, days_later: DayOffset = 0) -> StageId {
+pub fn Compartment.stage_id_on(self, date: Date, days_later: DayOffset = 0) -> StageId {
   // **Stages.** Each applies from its date until the next stage's.
   spec wanted = date.day_number() + days_later
   claim @stages.has(result) and result.first_day() <= wanted
@@ -112,7 +112,7 @@ pub fn Compartment.plan(self, schedules: Map<Name, Schedule>) -> Plan? {
     invariant @are_planned(stages, ids[..done], schedules)
 
     own = @stages[id]
-    stages.push(StagePlan { id, settings: own.plan(try schedules.get(own.follows)) })
+    stages.push(StagePlan { id, settings: own.settings(try schedules.get(own.follows)) })
   }
 
   Plan { stages }
@@ -128,7 +128,7 @@ spec fn Compartment.are_planned(
     each.id == ids[i]
       and @stages.get(each.id) is some(own)
       and schedules.get(own.follows) is some(shared)
-      and each.settings == own.plan(shared)
+      and each.settings == own.settings(shared)
   }
 }
 
@@ -139,10 +139,11 @@ pub proof fn plan_follows_the_stages(
   date: Date,
   day: DayOffset,
 ) {
-  spec current = own.stages[own.stage_on(date, day)]
+  spec current = own.stages[own.stage_id_on(date, day)]
   claim if own.plan(schedules) is some(found) {
-    schedules.get(current.follows) is some(shared) and found.on(date, day) == current.plan(shared)
+    schedules.get(current.follows) is some(shared)
+      and found.on(date, day) == current.settings(shared)
   }
 
-  prove own.stage_ids().has(own.stage_on(date, day))
+  prove own.stage_ids().has(own.stage_id_on(date, day))
 }

@@ -251,21 +251,24 @@ pub spec fn are_on(seen: Occurrences?, days: [Date]) -> Bool {
 
 // A plan with many stages can have thousands of conflicts, which is more than a connection has
 // memory for. So days are kept only for as many as a reply can list.
-pub data Found { listed: Map<Conflict, Occurrences> = Map(), unlisted: ConflictSet = ConflictSet() }
+pub data PlanConflicts {
+  listed: Map<Conflict, Occurrences> = Map(),
+  unlisted: ConflictSet = ConflictSet(),
+}
 
-spec fn Found.lists_all_it_can(self) -> Bool {
+spec fn PlanConflicts.lists_all_it_can(self) -> Bool {
   (@unlisted.size() == 0 or @listed.size >= 1_000) and every conflict: Conflict {
     if @unlisted.has(conflict) { not @listed.has(conflict) }
   }
 }
 
 // Whether it gives a conflict just these days, or else counts it because there are some.
-spec fn Found.accounts_for(self, conflict: Conflict, days: [Date]) -> Bool {
+spec fn PlanConflicts.accounts_for(self, conflict: Conflict, days: [Date]) -> Bool {
   if @unlisted.has(conflict) { days.size > 0 } else { are_on(@listed.get(conflict), days) }
 }
 
 // Checks a plan on these dates, which should be in order.
-pub fn find(plan: Plan, calendar: Calendar, dates: [Date]) -> Found {
+pub fn find(plan: Plan, calendar: Calendar, dates: [Date]) -> PlanConflicts {
   proved require plan.is_complete()
   proved require dates.all_distinct(date => date)
   claim result.listed.is_empty() == every date in dates { is_sound_on(plan, calendar, date) }
@@ -278,7 +281,7 @@ pub fn find(plan: Plan, calendar: Calendar, dates: [Date]) -> Found {
     }
   }
 
-  var found = Found {}
+  var found = PlanConflicts {}
   for done, date in dates {
     invariant found.listed.is_empty()
       == every i in 0..done { is_sound_on(plan, calendar, dates[i]) }
@@ -296,7 +299,7 @@ pub fn find(plan: Plan, calendar: Calendar, dates: [Date]) -> Found {
   found
 }
 
-fn count_day(edit found: Found, date: Date, incidents: [Incident]) {
+fn count_day(edit found: PlanConflicts, date: Date, incidents: [Incident]) {
   proved require found.lists_all_it_can()
   claim found.lists_all_it_can()
   claim found.listed.is_empty() == ((old found).listed.is_empty() and incidents.is_empty())
@@ -330,8 +333,8 @@ fn count_day(edit found: Found, date: Date, incidents: [Incident]) {
 }
 
 spec fn is_recorded(
-  before: Found,
-  after: Found,
+  before: PlanConflicts,
+  after: PlanConflicts,
   conflict: Conflict,
   date: Date,
   happens: Bool,

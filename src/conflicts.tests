@@ -4,14 +4,14 @@ import ./schedule { Period, Schedule }
 
 // Checks days that begin on 1 March.
 fn conflicts_on(
-  plan: Schedule,
+  settings: Schedule,
   season: [Daylight],
   later: List<(Int, Schedule)> = [],
 ) -> List<Text> {
   var calendar = Calendar {}
   for index, daylight in season { calendar.days[march(index + 1)] = daylight }
 
-  find(staged(plan, later), calendar, calendar.days.keys()).listed.map((conflict, seen) => {
+  find(staged(settings, later), calendar, calendar.days.keys()).listed.map((conflict, seen) => {
     "{conflict.kind.name} {conflict.first}, {conflict.second}: {seen.days} from {seen.first.day} to {seen.last.day}"
   })
 }
@@ -28,35 +28,35 @@ test "a conflict is reported once, with the days that have it" {
 }
 
 test "a period that's tied to sunset passes one that's tied to the clock" {
-  plan = heating([step("dusk", :sunset(0), 150), step("night", :clock(20 * 60), 170)])
-  expect conflicts_on(plan, [winter, summer]) == ["swap heat dusk, heat night: 1 from 2 to 2"]
+  settings = heating([step("dusk", :sunset(0), 150), step("night", :clock(20 * 60), 170)])
+  expect conflicts_on(settings, [winter, summer]) == ["swap heat dusk, heat night: 1 from 2 to 2"]
 }
 
 test "two periods can't start in the same minute" {
-  plan = heating([step("dusk", :sunset(0), 150), step("night", :clock(winter.sunset), 170)])
-  expect conflicts_on(plan, [winter]) == ["swap heat dusk, heat night: 1 from 1 to 1"]
+  settings = heating([step("dusk", :sunset(0), 150), step("night", :clock(winter.sunset), 170)])
+  expect conflicts_on(settings, [winter]) == ["swap heat dusk, heat night: 1 from 1 to 1"]
 }
 
 test "a ramp may end as the next period starts, but no later" {
-  var plan = heating([step("dusk", :sunset(0), 150), step("night", :sunset(60), 170)])
-  plan.heat[0].ramp = 60
-  expect conflicts_on(plan, [winter]) == []
-  plan.heat[0].ramp = 61
-  expect conflicts_on(plan, [winter]) == ["overlap heat dusk, heat night: 1 from 1 to 1"]
+  var settings = heating([step("dusk", :sunset(0), 150), step("night", :sunset(60), 170)])
+  settings.heat[0].ramp = 60
+  expect conflicts_on(settings, [winter]) == []
+  settings.heat[0].ramp = 61
+  expect conflicts_on(settings, [winter]) == ["overlap heat dusk, heat night: 1 from 1 to 1"]
 }
 
 test "the last period can run into the next day's first" {
-  plan = heating([step("early", :clock(60), 150), step("late", :sunset(300), 170)])
-  expect conflicts_on(plan, [winter]) == []
-  expect conflicts_on(plan, [summer]) == ["swap heat late, heat early: 1 from 1 to 1"]
-  expect conflicts_on(plan, [winter, summer, winter, winter])
+  settings = heating([step("early", :clock(60), 150), step("late", :sunset(300), 170)])
+  expect conflicts_on(settings, [winter]) == []
+  expect conflicts_on(settings, [summer]) == ["swap heat late, heat early: 1 from 1 to 1"]
+  expect conflicts_on(settings, [winter, summer, winter, winter])
     == ["swap heat late, heat early: 2 from 2 to 3"]
 }
 
 test "venting periods are checked for order too" {
-  var plan = heating([step("all", :clock(0), 100)])
-  plan.vent.push(step("night", :sunrise(-600), 400))
-  expect conflicts_on(plan, [winter]) == ["swap vent all, vent night: 1 from 1 to 1"]
+  var settings = heating([step("all", :clock(0), 100)])
+  settings.vent.push(step("night", :sunrise(-600), 400))
+  expect conflicts_on(settings, [winter]) == ["swap vent all, vent night: 1 from 1 to 1"]
 }
 
 test "each stage's periods have their own conflicts" {

@@ -126,7 +126,7 @@ spec fn is_only_stage_change(
       and after.stages.get(named) is some(now)
       and committed.schedules.get(was.follows) is some(shared)
       and is_only_change(change, was, now, shared)
-    :stage(date, follows) => before.stages.get(before.stage_on(date)) is some(was)
+    :stage(date, follows) => before.stages.get(before.stage_id_on(date)) is some(was)
       and after.stages.get(named) is some(now)
       and now.follows == (follows else was.follows)
       and is_moved(was, now, committed.schedules)
@@ -374,7 +374,7 @@ fn edit_compartment(edit own: Compartment, request: Edit, committed: Setup) {
   // A stage can be added if its schedule exists and there's room, and removed if it's there.
   claim if request is :stage(date, follows) {
     succeeds
-      == (committed.schedules.has(follows else was.stages[was.stage_on(date)].follows)
+      == (committed.schedules.has(follows else was.stages[was.stage_id_on(date)].follows)
         and (was.stages.has(:dated(date)) or was.stages.size - 1 < 24))
   }
 
@@ -396,7 +396,7 @@ fn edit_compartment(edit own: Compartment, request: Edit, committed: Setup) {
     }
     :stage(date, follows) => {
       // If a stage is already on that date, it's the one that applies, and so it stays.
-      current = own.stages[own.stage_on(date)]
+      current = own.stages[own.stage_id_on(date)]
       name = follows else current.follows
       if not committed.schedules.has(name) { fail no_such(:schedule(name)) }
       if not own.stages.has(:dated(date)) and own.stages.size > max_dated_stages {

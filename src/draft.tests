@@ -8,9 +8,9 @@ fn site_with_crop() -> Site {
   committed
 }
 
-fn commit_edits(edit committed: Site, take changes: Draft, edits: [SettingsEdit]) {
-  for change in edits { changes.apply(:settings(change, none), committed.setup) }
-  changes.commit(edit committed)
+fn commit_edits(edit committed: Site, take pending: Draft, edits: [SettingsEdit]) {
+  for change in edits { pending.apply(:settings(change, none), committed.setup) }
+  pending.commit(edit committed)
 }
 
 fn edit_new(edit shared: Schedule, change: SettingsEdit) {
@@ -46,15 +46,15 @@ test "a track's periods have different names, and there's a limit on them" {
 
 test "a rejected edit leaves the draft as it was" (edits: List<Edit>) {
   committed = site_with_crop().setup
-  var changes = if each(true, false) {
+  var pending = if each(true, false) {
     of_schedule(committed, "crop")
   } else {
     of_compartment(committed, "north", "crop")
   }
 
   for change in edits {
-    before = copy changes
-    changes.apply(change, committed) catch _ { expect changes == before }
+    before = copy pending
+    pending.apply(change, committed) catch _ { expect pending == before }
   }
 }
 

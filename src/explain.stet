@@ -41,14 +41,14 @@ pub fn minute(
 ) -> List<Text> {
   claim succeeds == (view.plan(subject)?.is_complete() == true and view.calendar.days.has(date))
   claim if succeeds
-      and view.plan(subject) is some(settings)
+      and view.plan(subject) is some(own_plan)
       and view.calendar.window(date) is some(window) {
-    result.last() == preview.row_at(date, Day(settings, window), record, at)
+    result.last() == preview.row_at(date, Day(own_plan, window), record, at)
   }
 
   plan = preview.plan_of(view, subject)
   day = Day(plan, preview.window_of(view, date))
-  sources = Sources(view, subject, plan.stages[plan.stage_on(date)].id)
+  sources = Sources(view, subject, plan.stages[plan.stage_index_on(date)].id)
   radiation = record.radiation_at(at)
 
   light_source = sources.source(sources.own.light is not none)

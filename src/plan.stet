@@ -19,14 +19,14 @@ pub fn Plan.is_complete(self) -> Bool { @stages.all(each => each.settings.is_com
 pub fn Plan.season(self) -> Season { @stages[0].settings.season }
 
 // Returns the position of the stage that applies on a date, or on a day near it.
-pub fn Plan.stage_on(self, date: Date, days_later: DayOffset = 0) -> Size {
+pub fn Plan.stage_index_on(self, date: Date, days_later: DayOffset = 0) -> Size {
   day = date.day_number() + days_later
   @stages.find_last_where(each => each.id.first_day() <= day)
     else panic("the first stage has always begun")
 }
 
 pub fn Plan.on(self, date: Date, days_later: DayOffset = 0) -> read Schedule {
-  @stages[@stage_on(date, days_later)].settings
+  @stages[@stage_index_on(date, days_later)].settings
 }
 
 // The position of a stage in a plan, and of a period in one of that stage's tracks.

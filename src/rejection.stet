@@ -1,5 +1,5 @@
 // Why a request was rejected. The client gets "ERR", the code's name and the message.
-import ./problem { Findings }
+import ./problem { SiteProblems }
 import ./setup { Setup, Subject }
 
 pub type Code =
@@ -17,7 +17,7 @@ pub type Code =
   | full        // A quota has been reached.
   | unsaved     // The store can't take the change now, as when the disk is full.
 
-pub data Rejection { code: Code, message: Text, findings: Findings = Findings() }
+pub data Rejection { code: Code, message: Text, problems: SiteProblems = SiteProblems() }
 
 pub fn Rejection.new(code: Code, take message: Text) -> Rejection { Rejection { code, message } }
 
@@ -35,7 +35,7 @@ pub fn no_plan(view: Setup, subject: Subject) -> Rejection {
   no_such(subject)
 }
 
-pub fn fail_if_any(take findings: Findings) {
-  if findings.is_empty() { return }
-  fail Rejection { code: :problems, message: "{findings.count} found", findings }
+pub fn fail_if_any(take problems: SiteProblems) {
+  if problems.is_empty() { return }
+  fail Rejection { code: :problems, message: "{problems.count} found", problems }
 }

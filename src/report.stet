@@ -55,20 +55,20 @@ pub fn names(view: Setup) -> List<Text> {
 // With no supplied days there's little to check, so a client is told how many there were.
 pub fn days_checked(count: Size) -> Text { "checked {days_text(count)}" }
 
-pub fn settings(plan: Schedule) -> List<Text> {
+pub fn settings(shown: Schedule) -> List<Text> {
   var lines: List<Text> = [
-    "margin {degrees_text(plan.margin)}",
-    "light {plan.light.from} {plan.light.to}",
+    "margin {degrees_text(shown.margin)}",
+    "light {shown.light.from} {shown.light.to}",
   ]
   for track in Track.all {
-    for period in plan.periods(track) {
+    for period in shown.periods(track) {
       timing = "{start_text(period.start)} {period.ramp}"
       degrees = "{degrees_text(period.temp)} {degrees_text(period.boost)}"
       lines.push("period {track.name} {period.name} {timing} {degrees}")
     }
   }
 
-  if plan.season is :only(dates) { lines.push("season {dates.first} {dates.last}") }
+  if shown.season is :only(dates) { lines.push("season {dates.first} {dates.last}") }
   lines
 }
 

@@ -9,7 +9,8 @@ import ./setup { Setup }
 import ./site { is_safe }
 import ./stage { Stage }
 
-// A setup with only its first stages, which is all that was saved before there were others.
+// All that's saved of a site but its dated stages and its weather. `compartments` has their first
+// stages.
 pub data Outline {
   schedules: Map<Name, Schedule> = Map(),
   compartments: Map<Name, Stage> = Map(),
@@ -176,7 +177,9 @@ proof fn have_same_plan(a: Compartment, b: Compartment, schedules: Map<Name, Sch
 
   prove a.stage_ids() == b.stage_ids()
   prove every id, own in a.stages {
-    if schedules.get(own.follows) is some(shared) { own.plan(shared) == b.stages[id].plan(shared) }
+    if schedules.get(own.follows) is some(shared) {
+      own.settings(shared) == b.stages[id].settings(shared)
+    }
   } by {
     if schedules.get(own.follows) is some(shared) { have_same_settings(own, b.stages[id], shared) }
   }
@@ -188,7 +191,7 @@ proof fn have_same_plan(a: Compartment, b: Compartment, schedules: Map<Name, Sch
 
 proof fn have_same_settings(a: Stage, b: Stage, shared: Schedule) {
   require a == b
-  claim a.plan(shared) == b.plan(shared)
+  claim a.settings(shared) == b.settings(shared)
 
   prove every key: PeriodKey { a.overrides(key) == b.overrides(key) }
 }

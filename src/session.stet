@@ -29,8 +29,8 @@ pub fn Session.catch_up(edit self) {
   claim identical(@pending, old @pending)
     or (last committed returned latest and identical(@pending, (old @pending)?.caught_up(latest)))
 
-  edit changes = @pending else return
-  if changes.is_behind(database.state().version()) { changes = changes.caught_up(committed()) }
+  edit pending = @pending else return
+  if pending.is_behind(database.state().version()) { pending = pending.caught_up(committed()) }
 }
 
 // The lines after a refused EDIT were meant for another draft, so the one that's open is held. A
@@ -81,8 +81,8 @@ pub fn Session.respond(edit self, edit connection: Connection, request: Request)
 
   // **Private drafts.** A draft only reaches the store by its own COMMIT. Every other change is
   // given just what its request says.
-  claim before State.commit(_, changes) {
-    request is :commit and identical(some(changes), old @pending)
+  claim before State.commit(_, pending) {
+    request is :commit and identical(some(pending), old @pending)
   }
 
   claim before State.record_weather(_, date, record) { request == :record_weather(date, record) }
@@ -153,26 +153,26 @@ fn committed() -> Setup { database.state().setup() }
 
 // What this session sees: the latest that's committed, with its own draft laid over that.
 fn Session.view(self) -> Setup {
-  if @pending is some(changes) { changes.laid_over(committed()) } else { committed() }
+  if @pending is some(pending) { pending.laid_over(committed()) } else { committed() }
 }
 
 fn Session.check_no_draft(self) {
   if @has_draft() { fail Rejection(:open_draft, "COMMIT or DISCARD it first") }
 }
 
-fn Session.begin(edit self, take changes: Draft) {
+fn Session.begin(edit self, take pending: Draft) {
   @check_no_draft()
-  @pending = changes
+  @pending = pending
 }
 
 // Returns the draft for an edit, a CHECK or a COMMIT.
 fn Session.open_draft(self) -> edit Draft fails Rejection {
-  edit changes = @pending else fail no_draft()
+  edit pending = @pending else fail no_draft()
   if @is_held {
-    fail Rejection(:held, "RESUME or DISCARD the draft of {changes.subject()}")
+    fail Rejection(:held, "RESUME or DISCARD the draft of {pending.subject()}")
   }
 
-  changes
+  pending
 }
 
 fn Session.end_hold(edit self) {
@@ -182,17 +182,17 @@ fn Session.end_hold(edit self) {
 
 fn no_draft() -> Rejection { Rejection(:no_draft, "begin one with EDIT") }
 
-fn check(changes: Draft) -> Text {
+fn check(pending: Draft) -> Text {
   site = Site.restored(committed())
-  next = changes.proposal(site.setup)
-  fail_if_any(cores.compute(() => site.review(next, changes.subject())) else fail EndReason.aborted)
-  report.days_checked(next.calendar.dates_in(changes.season()).size)
+  next = pending.proposal(site.setup)
+  fail_if_any(cores.compute(() => site.review(next, pending.subject())) else fail EndReason.aborted)
+  report.days_checked(next.calendar.dates_in(pending.season()).size)
 }
 
 // A draft that's refused stays open, so that it can be mended.
 fn Session.commit(edit self) -> Text {
-  changes = @open_draft()
-  days = state.change(saved => saved.commit(changes))
+  pending = @open_draft()
+  days = state.change(saved => saved.commit(pending))
   @pending = none
   report.days_checked(days)
 }
@@ -202,9 +202,11 @@ fn show(view: Setup, subject: Subject, date: Date?) -> List<Text> {
     :schedule(name) => report.settings(view.schedules.get(name) else fail no_such(subject))
     :compartment(name) => {
       own = view.compartments.get(name) else fail no_such(subject)
-      shown = if date is some(day) { own.stages[own.stage_on(day)] } else { own.first() }
+      shown = if date is some(day) { own.stages[own.stage_id_on(day)] } else { own.first() }
       shared = view.schedules.get(shown.follows) else fail no_such(:schedule(shown.follows))
-      report.settings(shown.plan(shared)) + report.overrides(shown, view) + report.dated_stages(own)
+      report.settings(shown.settings(shared))
+        + report.overrides(shown, view)
+        + report.dated_stages(own)
     }
   }
 }

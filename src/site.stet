@@ -6,7 +6,7 @@ import ./conflicts { Conflict, clashing_days }
 import ./daylight { Calendar }
 import ./proofs/handover
 import ./plan { Plan }
-import ./problem { Findings, Problem, Problems }
+import ./problem { SiteProblems, Problem, SubjectProblems }
 import ./schedule { Name, Schedule, Track }
 import ./setup { Setup, Subject }
 import ./stage { Stage, StageId }
@@ -59,7 +59,7 @@ pub proof fn never_heats_while_venting(
     and setup.calendar.window(date) is some(window)
     and Day(plan, window).targets(minute, radiation).vent
       >= Day(plan, window).targets(minute, radiation).heat
-        + setup.schedules[own.stages[own.stage_on(date)].follows].margin
+        + setup.schedules[own.stages[own.stage_id_on(date)].follows].margin
 
   compartment.plan_follows_the_stages(own, setup.schedules, date, 0)
   if setup.plan(:compartment(name)) is some(own_plan)
@@ -114,49 +114,49 @@ pub fn Site.new() -> Site {
 pub fn Site.restored(take setup: Setup) -> Site { Site { setup } }
 
 // Makes `next` the committed setup, unless it has problems, which are then returned.
-pub fn Site.adopt(edit self, take next: Setup, edited: Subject? = none) -> Findings {
+pub fn Site.adopt(edit self, take next: Setup, edited: Subject? = none) -> SiteProblems {
   claim identical(@setup, if result.is_empty() { old next } else { old @setup })
   claim if is_safe(old @setup) { result.is_empty() == is_safe(old next) }
   claim if is_safe(old next) { result.is_empty() }
 
-  findings = @review(next, edited)
-  if findings.is_empty() { @setup = next }
-  findings
+  problems = @review(next, edited)
+  if problems.is_empty() { @setup = next }
+  problems
 }
 
 // Returns the problems that `next` has. Whatever it shares with the committed setup has passed
 // already, so a plan that's unchanged is only checked on the days whose daylight has changed.
 // A draft's own subject is checked in full, since an earlier build may have passed it wrongly.
-pub fn Site.review(self, next: Setup, edited: Subject?) -> Findings {
+pub fn Site.review(self, next: Setup, edited: Subject?) -> SiteProblems {
   // **The check is exact.** It passes a setup if that's safe, and only then.
   claim if is_safe(@setup) and result.is_empty() { is_safe(next) }
   claim if is_safe(next) { result.is_empty() }
 
-  var findings = Findings()
+  var problems = SiteProblems()
   for name, shared in next.schedules {
-    invariant if is_safe(@setup) and findings.is_empty() {
+    invariant if is_safe(@setup) and problems.is_empty() {
       every done, each in next.schedules {
         _rest.has(done) or holds_all_season(Plan(each), next.calendar)
       }
     }
 
     subject = Subject.schedule(name)
-    findings.add(subject, Problems { listed: empty_tracks(:first, shared) })
-    findings.add(subject, @plan_problems(subject, Plan(shared), next.calendar, edited))
+    problems.add(subject, SubjectProblems { listed: empty_tracks(:first, shared) })
+    problems.add(subject, @plan_problems(subject, Plan(shared), next.calendar, edited))
   }
 
-  spec schedules_passed = findings.is_empty()
+  spec schedules_passed = problems.is_empty()
   for name, own in next.compartments {
-    invariant if is_safe(@setup) and findings.is_empty() {
+    invariant if is_safe(@setup) and problems.is_empty() {
       schedules_passed and every done, each in next.compartments {
         _rest.has(done) or is_safe_compartment(next, each)
       }
     }
 
-    findings.add(:compartment(name), @compartment_problems(name, own, next, edited))
+    problems.add(:compartment(name), @compartment_problems(name, own, next, edited))
   }
 
-  findings
+  problems
 }
 
 fn Site.compartment_problems(
@@ -165,20 +165,22 @@ fn Site.compartment_problems(
   own: Compartment,
   next: Setup,
   edited: Subject?,
-) -> Problems {
+) -> SubjectProblems {
   claim if is_safe(@setup) and result.listed.is_empty() { is_safe_compartment(next, own) }
   claim if is_safe_compartment(next, own) { result.listed.is_empty() }
-  claim if is_safe(@setup) and own.plan(next.schedules) is some(settings) {
-    has_every_clash(result, settings, next.calendar)
+  claim if is_safe(@setup) and own.plan(next.schedules) is some(own_plan) {
+    has_every_clash(result, own_plan, next.calendar)
   }
 
-  gaps = own.stage_ids().flat_map(id => stage_problems(id, own.stages[id], next))
-  prove gaps.is_empty() == every _, each in own.stages { is_whole_stage(next, each) }
+  in_stages = own.stage_ids().flat_map(id => stage_problems(id, own.stages[id], next))
+  prove in_stages.is_empty() == every _, each in own.stages { is_whole_stage(next, each) }
 
-  plan = own.plan(next.schedules) else return Problems { listed: gaps }
-  found = @plan_problems(:compartment(name), plan, next.calendar, edited)
-  proof gaps_add_no_conflict(gaps, found.listed)  // The proof is much quicker with this step.
-  Problems { listed: gaps + take found.listed, unlisted: take found.unlisted }
+  plan = own.plan(next.schedules) else return SubjectProblems { listed: in_stages }
+  on_days = @plan_problems(:compartment(name), plan, next.calendar, edited)
+
+  // The proof is much quicker with this step.
+  proof stages_add_no_conflict(in_stages, on_days.listed)
+  SubjectProblems { listed: in_stages + take on_days.listed, unlisted: take on_days.unlisted }
 }
 
 // These don't depend on the days, so a stage that has none can have them too.
@@ -212,14 +214,14 @@ spec fn lists(problems: [Problem], conflict: Conflict) -> Bool {
   any each in problems { each is :conflict(named, _) and named == conflict }
 }
 
-proof fn gaps_add_no_conflict(gaps: [Problem], others: [Problem]) {
-  require every each in gaps { each is not :conflict(..) }
-  claim every pair: Conflict { lists(gaps + others, pair) == lists(others, pair) }
+proof fn stages_add_no_conflict(in_stages: [Problem], others: [Problem]) {
+  require every each in in_stages { each is not :conflict(..) }
+  claim every pair: Conflict { lists(in_stages + others, pair) == lists(others, pair) }
 }
 
 // Whether the problems have this conflict just if it has some days. It's either listed with those
 // days, or is one of those that are only counted.
-spec fn reports(problems: Problems, conflict: Conflict, days: [Date]) -> Bool {
+spec fn reports(problems: SubjectProblems, conflict: Conflict, days: [Date]) -> Bool {
   is_listed = lists(problems.listed, conflict)
   problems.unlisted.has(conflict) == (not is_listed and not days.is_empty())
     and every each in problems.listed {
@@ -227,7 +229,7 @@ spec fn reports(problems: Problems, conflict: Conflict, days: [Date]) -> Bool {
     }
 }
 
-spec fn has_every_clash(problems: Problems, plan: Plan, calendar: Calendar) -> Bool {
+spec fn has_every_clash(problems: SubjectProblems, plan: Plan, calendar: Calendar) -> Bool {
   every pair: Conflict {
     days = clashing_days(pair, plan, calendar, calendar.dates_in(plan.season()))
     if pair.kind == :clash { reports(problems, pair, days) }
@@ -240,7 +242,7 @@ fn Site.plan_problems(
   plan: Plan,
   calendar: Calendar,
   edited: Subject?,
-) -> Problems {
+) -> SubjectProblems {
   claim if is_safe(@setup) and plan.is_complete() and result.listed.is_empty() {
     holds_all_season(plan, calendar)
   }
@@ -251,11 +253,11 @@ fn Site.plan_problems(
   // again.
   claim if is_safe(@setup) { has_every_clash(result, plan, calendar) }
 
-  if not plan.is_complete() { return Problems {} }  // It has no targets to check.
+  if not plan.is_complete() { return SubjectProblems {} }  // It has no targets to check.
 
   dates = @unchecked_dates(subject, plan, calendar, edited)
   found = conflicts.find(plan, calendar, dates)
-  Problems {
+  SubjectProblems {
     listed: found.listed.map((conflict, seen) => Problem.conflict(conflict, seen)),
     unlisted: take found.unlisted,
   }

@@ -20,10 +20,10 @@ fn winter_site() -> Site {
 fn problems_with(change: fn(edit Setup)) -> List<Text> {
   var site = winter_site(), next = copy site.setup
   change(edit next)
-  findings = site.adopt(next)
-  expect site.setup == if findings.is_empty() { next } else { winter_site().setup }
+  problems = site.adopt(next)
+  expect site.setup == if problems.is_empty() { next } else { winter_site().setup }
 
-  findings.listed.map(finding => match finding.problem {
+  problems.listed.map(finding => match finding.problem {
     :empty(_, track) => "{finding.subject}: empty {track.name}"
     :no_schedule(_, name) => "{finding.subject}: no {name}"
     :orphan(_, id) => "{finding.subject}: orphan {id}"

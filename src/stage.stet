@@ -157,20 +157,20 @@ pub fn Stage.key_to_inherit(self, id: PeriodId, field: Field, shared: Schedule) 
   named.first_where(key => @overrides(key).has(field)) else shared.key_of(id) else named.first()
 }
 
-spec fn Stage.is_laid_over(self, track: Track, shared: [Period], plan: [Period]) -> Bool {
-  plan.size == shared.size and every i in 0..shared.size {
+spec fn Stage.is_laid_over(self, track: Track, shared: [Period], applied: [Period]) -> Bool {
+  applied.size == shared.size and every i in 0..shared.size {
     own = @overrides(shared[i].key(track))
-    plan[i].name == shared[i].name
-      and plan[i].pinned_key == shared[i].pinned_key
-      and plan[i].start == (own.start else shared[i].start)
-      and plan[i].ramp == (own.ramp else shared[i].ramp)
-      and plan[i].temp == (own.temp else shared[i].temp)
-      and plan[i].boost == (own.boost else shared[i].boost)
+    applied[i].name == shared[i].name
+      and applied[i].pinned_key == shared[i].pinned_key
+      and applied[i].start == (own.start else shared[i].start)
+      and applied[i].ramp == (own.ramp else shared[i].ramp)
+      and applied[i].temp == (own.temp else shared[i].temp)
+      and applied[i].boost == (own.boost else shared[i].boost)
   }
 }
 
 // Returns the schedule as it applies in this stage.
-pub fn Stage.plan(self, shared: Schedule) -> Schedule {
+pub fn Stage.settings(self, shared: Schedule) -> Schedule {
   // **Overrides.** Whatever the schedule says, each override wins, and the rest is inherited.
   claim @is_laid_over(:heat, shared.heat, result.heat)
   claim @is_laid_over(:vent, shared.vent, result.vent)

@@ -8,9 +8,9 @@ test "an override hides one setting of one period, and the rest follow the sched
   shared.heat[0].temp = 210
   shared.heat[0].ramp = 30
 
-  plan = north.plan(shared)
-  expect plan.heat[0].temp == 190 and plan.heat[0].ramp == 30
-  expect plan.heat[1] == shared.heat[1] and plan.vent == shared.vent
+  settings = north.settings(shared)
+  expect settings.heat[0].temp == 190 and settings.heat[0].ramp == 30
+  expect settings.heat[1] == shared.heat[1] and settings.vent == shared.vent
 }
 
 test "inheriting every setting undoes any overrides" (settings: List<Setting>) {
@@ -49,11 +49,11 @@ test "a stage that moves takes its overrides along by name, whatever their keys"
   schedules["other"] = other
   north.override(day_heat, :temp(190))
 
-  expect north.moved_to("swapped", schedules).plan(swapped).heat.map(each => each.temp)
+  expect north.moved_to("swapped", schedules).settings(swapped).heat.map(each => each.temp)
     == [190, 160]
 
   moved = north.moved_to("other", schedules)
-  expect moved.plan(other) == other
+  expect moved.settings(other) == other
   expect moved.orphans(other).map(key => "{other.id_of(key)}") == ["heat day"]
   expect moved.moved_to("swapped", schedules).moved_to("crop", schedules) == north
 }
@@ -68,5 +68,6 @@ test "on a move, an orphan doesn't displace an override that has taken its name"
   north.override(renamed, :temp(190))
 
   moved = north.moved_to("crop", schedules)
-  expect moved.plan(winter_crop()).heat[0].temp == 190 and moved.orphans(winter_crop()).size == 1
+  expect moved.settings(winter_crop()).heat[0].temp == 190
+    and moved.orphans(winter_crop()).size == 1
 }

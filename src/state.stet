@@ -58,20 +58,20 @@ spec fn keeps_overrides(earlier: State, later: State) -> Bool {
 pub const database = saved_state.Database<State>.new()
 
 // Returns the number of days that it holds for.
-pub fn State.commit(edit self, changes: Draft) -> Size {
+pub fn State.commit(edit self, pending: Draft) -> Size {
   spec before = (old self).setup()
 
   // **COMMIT.** It saves the draft and nothing else, or is refused and changes nothing.
-  claim if succeeds { is_same_setup(@setup(), changes.laid_over(before)) }
+  claim if succeeds { is_same_setup(@setup(), pending.laid_over(before)) }
   claim if fails { identical(@setup(), before) }
   claim identical(@weather, old @weather)
-  claim if succeeds { changes.is_up_to_date(before) }
+  claim if succeeds { pending.is_up_to_date(before) }
   claim if fails { Draft.commit failed _ }
 
   var committed = Site.restored(@setup())
-  changes.commit(edit committed)
+  pending.commit(edit committed)
   saved_setup.save(committed.setup, edit @outline.setup, edit @staged)
-  committed.setup.calendar.dates_in(changes.season()).size
+  committed.setup.calendar.dates_in(pending.season()).size
 }
 
 fn State.adopt(edit self, take next: Setup) {

@@ -69,7 +69,7 @@ pub fn handle_connection(edit connection: Connection)
     client.answer(edit connection, line) catch e {
       match e {
         Rejection(reason) => {
-          for finding in reason.findings.listed { connection.send("{report.problem(finding)}\n") }
+          for finding in reason.problems.listed { connection.send("{report.problem(finding)}\n") }
           connection.send("ERR {reason.code.name} {reason.message}\n")
 
           // The client may be speaking another protocol, so its later lines mustn't run. One

@@ -34,7 +34,7 @@ pub spec fn periods_on(plan: Plan, track: Track, window: Window, day: DayOffset)
 // Whether it has the settings of the period that it names.
 pub spec fn Stint.is_turn_of(self, plan: Plan, track: Track, window: Window) -> Bool {
   period = periods_on(plan, track, window, @day).get(@place.period) else return false
-  @place.stage == plan.stage_on(window.date, @day)
+  @place.stage == plan.stage_index_on(window.date, @day)
     and @start == start_of(period, window, @day)
     and @ramp == period.ramp
     and @level.dull == period.temp
@@ -72,7 +72,7 @@ pub fn stints_on(plan: Plan, track: Track, window: Window, day: DayOffset) -> Li
     stint.day == day and stint.place.period == index and stint.is_turn_of(plan, track, window)
   }
 
-  stage = plan.stage_on(window.date, day)
+  stage = plan.stage_index_on(window.date, day)
   periods = plan.stages[stage].settings.periods(track)
   daylight = window.daylight(day)
   List.filled_by(periods.size, index => {

@@ -26,7 +26,7 @@ pub spec fn is_clean(position: Position, plan: Plan, track: Track, window: Windo
 pub spec fn is_fully_checked(plan: Plan, window: Window) -> Bool {
   every day in -3..=1 {
     source = daylight_source(window, day)
-    plan.stage_on(window.date, day) == plan.stage_on(window.date, source)
+    plan.stage_index_on(window.date, day) == plan.stage_index_on(window.date, source)
       and if window.date.plus_days(source) is some(date) { plan.season().has(date) }
   }
 }
@@ -133,10 +133,10 @@ proof fn windows_overlap(plan: Plan, calendar: Calendar, window: Window, day: Da
     and calendar.window(other) is some(days)
     and days.date == other
     and days.today == window.daylight(day)
-    and plan.stage_on(other) == plan.stage_on(window.date, day)
+    and plan.stage_index_on(other) == plan.stage_index_on(window.date, day)
     and if day > -3 {
       days.daylight(-1) == window.daylight(day - 1)
-        and plan.stage_on(other, -1) == plan.stage_on(window.date, day - 1)
+        and plan.stage_index_on(other, -1) == plan.stage_index_on(window.date, day - 1)
     }
 
   if window.date.plus_days(day) is some(date) {

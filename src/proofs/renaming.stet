@@ -58,7 +58,7 @@ proof fn have_alike_plans(before: Setup, after: Setup, subject: Subject) {
   prove every _, each in own.stages {
     if before.schedules.get(each.follows) is some(was)
         and after.schedules.get(each.follows) is some(now) {
-      differ_only_in_names(each.plan(was), each.plan(now))
+      differ_only_in_names(each.settings(was), each.settings(now))
     }
   } by {
     if before.schedules.get(each.follows) is some(was)
@@ -70,7 +70,7 @@ proof fn have_alike_plans(before: Setup, after: Setup, subject: Subject) {
 
 proof fn overrides_follow(own: Stage, was: Schedule, now: Schedule) {
   require differ_only_in_names(was, now)
-  claim differ_only_in_names(own.plan(was), own.plan(now))
+  claim differ_only_in_names(own.settings(was), own.settings(now))
 }
 
 proof fn have_same_day(a: Plan, b: Plan, window: Window) {
