@@ -7,7 +7,7 @@ import ./lineage { Seen, Version }
 import ./rejection { Rejection, fail_if_any, no_such }
 import ./schedule {
   Field, LightRange, Name, Period, PeriodId, PeriodKey, Removed, Schedule, Setting, Track,
-  max_periods,
+  max_periods, renamed, with_key,
 }
 import ./setup { Setup, Subject }
 import ./site { Site, is_safe }
@@ -308,44 +308,6 @@ fn edit_schedule(
     :set_season(season) => shared.season = season
     :inherit(..) | :inherit_light => fail Rejection(:scope, "only a compartment inherits")
   }
-}
-
-// A period that's added takes over the overrides of the last one that was removed under its name,
-// and otherwise gets none.
-fn with_key(period: Period, track: Track, shared: Schedule, edit removed: List<Removed>) -> Period {
-  claim result == Period { ..period, pinned_key: result.pinned_key }
-
-  spec namesake =
-    (old removed).last_where(each => each.track == track and each.period.name == period.name)
-  claim if namesake is some(gone) {
-    result.key(track) == gone.key()
-  } else {
-    not shared.has_key(result.key(track))
-      and every each in (old removed) { each.key() != result.key(track) }
-  }
-
-  id = PeriodId { track, name: period.name }
-  if removed.find_last_where(each => each.id() == id) is some(index) {
-    return Period { ..period, pinned_key: removed.remove(index).period.pinned_key }
-  }
-
-  key = shared.unused_key(id, removed.map(each => each.key()))
-  Period { ..period, pinned_key: if key.serial == 0 { none } else { key } }
-}
-
-fn renamed(period: Period, id: PeriodId, base: Schedule?) -> Period {
-  claim result == Period { ..period, name: id.name, pinned_key: result.pinned_key }
-  claim result.key(id.track) == period.key(id.track)
-
-  // A rename that's undone leaves no trace, or it would make others' drafts stale.
-  key = period.key(id.track)
-  if base is some(committed)
-      and committed.periods(id.track).first_where(each => each.name == id.name) is some(was)
-      and was.key(id.track) == key {
-    return Period { ..period, name: id.name, pinned_key: was.pinned_key }
-  }
-
-  Period { ..period, name: id.name, pinned_key: key }
 }
 
 fn index_of(shared: Schedule, id: PeriodId) -> Size {

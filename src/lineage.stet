@@ -1,7 +1,7 @@
 // Tells a compartment's draft what has become of the periods that it overrides. A draft may miss
 // any number of commits, in which both names and keys can pass to other periods. So comparing the
 // schedules that it saw with the latest isn't enough, and there's no room to keep those in between.
-import ./schedule { Name, PeriodId, PeriodKey, Schedule }
+import ./schedule { Name, PeriodId, PeriodKey, Schedule, or_empty }
 
 pub type Version = Size  // Counts the changes to the site's committed schedules.
 
@@ -153,11 +153,6 @@ pub fn Ledger.after(self, from: Map<Name, Schedule>, to: Map<Name, Schedule>) ->
   }
 
   Ledger { version, lineages, lost_rename }
-}
-
-// A schedule that's missing has no periods.
-pub fn or_empty(schedules: Map<Name, Schedule>, name: Name) -> Schedule {
-  schedules.get(name) else Schedule {}
 }
 
 // ## Catching up

@@ -3,6 +3,8 @@ import bytes { Bytes }
 import ./daylight { Daylight, Season }
 import ./units { Boost, Margin, Radiation, Temperature }
 
+part identity
+
 pub const max_periods = 16  // For heating, and again for venting.
 
 pub type Name = Text where is_name(it)
@@ -35,7 +37,7 @@ pub data Period {
   ramp: Ramp,
   temp: Temperature,
   boost: Boost,
-  pinned_key: PeriodKey? = none,  // With none, its key is just its track and name.
+  pinned_key: PeriodKey? = none,  // identity.stet explains this.
 }
 
 // A period's boost begins above one radiation, and is complete at the other.
@@ -51,6 +53,11 @@ pub data Schedule {
 } where heat.size <= max_periods and vent.size <= max_periods
 
 pub fn Schedule.is_complete(self) -> Bool { @heat.size > 0 and @vent.size > 0 }
+
+// A schedule that's missing has no periods.
+pub fn or_empty(schedules: Map<Name, Schedule>, name: Name) -> Schedule {
+  schedules.get(name) else Schedule {}
+}
 
 pub type Track = heat | vent
 
@@ -69,102 +76,6 @@ pub fn Schedule.edit_periods(edit self, track: Track, change: fn(edit List<Perio
     :vent => @vent = periods
   }
 }
-
-// Heating and venting may each have a period of the same name.
-pub data PeriodId { track: Track, name: Name }
-
-pub PeriodId is Shown {
-  fn text(self) -> Text { "{@track.name} {@name}" }
-}
-
-pub fn Schedule.has(self, id: PeriodId) -> Bool {
-  spec listed = if id.track == :heat { @heat } else { @vent }
-  claim result == any period in listed { period.name == id.name }
-
-  @periods(id.track).any(period => period.name == id.name)
-}
-
-// Overrides are filed under a period's key, which outlasts its name. A full site's overrides take
-// 15 MB, so a draft couldn't afford a copy of them under other names.
-//
-// `name` is the one that the period was added with, and `serial` tells apart those that were added
-// with the same one. A key means nothing outside its own schedule, and no reply shows it. Once a
-// period's removal is committed its key may be used again, so only a Lineage can follow a period
-// through several commits.
-pub data PeriodKey { track: Track, name: Name, serial: Size = 0 }
-
-pub PeriodKey is Bytes
-
-pub fn Period.key(self, track: Track) -> PeriodKey {
-  @pinned_key else PeriodKey { track, name: @name }
-}
-
-pub fn Schedule.key_of(self, id: PeriodId) -> PeriodKey? {
-  claim (result is not none) == @has(id)
-  claim if result is some(key) {
-    any period in @periods(id.track) { period.name == id.name and period.key(id.track) == key }
-  }
-
-  @periods(id.track).first_where(period => period.name == id.name)?.key(id.track)
-}
-
-pub fn Schedule.period_with(self, key: PeriodKey) -> read Period? {
-  @periods(key.track).first_where(period => period.key(key.track) == key)
-}
-
-pub fn Schedule.has_key(self, key: PeriodKey) -> Bool {
-  spec listed = if key.track == :heat { @heat } else { @vent }
-  claim result == any period in listed { period.key(key.track) == key }
-
-  @period_with(key) is not none
-}
-
-pub fn Schedule.keys(self) -> List<PeriodKey> {
-  claim every key: PeriodKey {
-    if @has_key(key) { result.has(key) }
-  }
-
-  @heat.map(period => period.key(:heat)) + @vent.map(period => period.key(:vent))
-}
-
-// What the user calls the overrides that are filed under a key.
-pub fn Schedule.id_of(self, key: PeriodKey) -> PeriodId {
-  PeriodId { track: key.track, name: @period_with(key)?.name else key.name }
-}
-
-// Returns a key for that name which none of these periods has, and which isn't one of `taken`.
-pub fn Schedule.unused_key(self, id: PeriodId, taken: [PeriodKey]) -> PeriodKey {
-  claim not @has_key(result) and not taken.has(result) and @id_of(result) == id
-
-  var key = PeriodKey { track: id.track, name: id.name }
-  while @has_key(key) or taken.has(key) { key.serial += 1 }
-  key
-}
-
-pub spec fn differ_only_in_names(a: Schedule, b: Schedule) -> Bool {
-  a.margin == b.margin
-    and a.light == b.light
-    and a.season == b.season
-    and have_same_periods(:heat, a.heat, b.heat)
-    and have_same_periods(:vent, a.vent, b.vent)
-}
-
-spec fn have_same_periods(track: Track, a: [Period], b: [Period]) -> Bool {
-  a.size == b.size and every i, period in a {
-    b[i].key(track) == period.key(track)
-      and b[i].start == period.start
-      and b[i].ramp == period.ramp
-      and b[i].temp == period.temp
-      and b[i].boost == period.boost
-  }
-}
-
-// A committed period that a draft has removed. Stages may still have overrides under its key.
-pub data Removed { track: Track, period: Period }
-
-pub fn Removed.id(self) -> PeriodId { PeriodId { track: @track, name: @period.name } }
-
-pub fn Removed.key(self) -> PeriodKey { @period.key(@track) }
 
 // One of a period's settings, without and with a value.
 pub type Field = start | ramp | temp | boost

@@ -3,9 +3,9 @@
 import time { Date }
 import ./compartment { Compartment }
 import ./daylight { Calendar, Daylight }
-import ./lineage { Changes, Ledger, Seen, or_empty }
+import ./lineage { Changes, Ledger, Seen }
 import ./plan { Plan }
-import ./schedule { Name, PeriodId, PeriodKey, Removed, Schedule }
+import ./schedule { Name, PeriodId, PeriodKey, Removed, Schedule, or_empty }
 
 pub data Setup {
   schedules: Map<Name, Schedule> = Map(),

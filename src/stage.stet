@@ -6,6 +6,7 @@ import time { Date }
 import ./lineage { Changes }
 import ./schedule {
   Field, LightRange, Name, Period, PeriodId, PeriodKey, Ramp, Schedule, Setting, Start, Track,
+  or_empty,
 }
 import ./units { Boost, Temperature }
 
@@ -202,10 +203,15 @@ fn Stage.own_version(self, track: Track, period: Period) -> Period {
 
 // ## Changing schedules
 
-// Whether a stage has the same overrides in the same order, each under the name that it had.
-spec fn keeps_names(before: Stage, from: Schedule, after: Stage, to: Schedule) -> Bool {
-  (was, now) = (before.periods.entry_list(), after.periods.entry_list())
-  after.light == before.light and now.size == was.size and every i, entry in now {
+// Whether `moved` has a stage's first overrides in the same order, each under the name that it had.
+spec fn keeps_names(
+  before: Stage,
+  from: Schedule,
+  moved: Map<PeriodKey, Overrides>,
+  to: Schedule,
+) -> Bool {
+  (was, now) = (before.periods.entry_list(), moved.entry_list())
+  now.size <= was.size and every i, entry in now {
     id = from.id_of(was[i].key)
     entry.value == was[i].value and (entry.key == to.key_of(id) or is_orphan_key(entry.key, id, to))
   }
@@ -221,19 +227,39 @@ pub spec fn is_moved(before: Stage, after: Stage, schedules: Map<Name, Schedule>
   if after.follows == before.follows { return identical(after, before) }
   from = schedules.get(before.follows) else Schedule {}
   to = schedules.get(after.follows) else return false
-  keeps_names(before, from, after, to) and every key, _ in before.periods {
+  has_all = after.light == before.light and after.periods.size == before.periods.size
+  has_all and keeps_names(before, from, after.periods, to) and every key, _ in before.periods {
     if to.key_of(from.id_of(key)) is some(namesake) { after.periods.has(namesake) }
   }
 }
 
+// Files each override under its namesake in the new schedule. If there's none, or an earlier
+// override has taken it, it's kept as an orphan with the name that it had.
 pub fn Stage.moved_to(self, follows: Name, schedules: Map<Name, Schedule>) -> Stage {
   require schedules.has(follows)
   claim result.follows == follows and is_moved(self, result, schedules)
 
   if follows == @follows { return self }
-  from = schedules.get(@follows) else Schedule {}  // A draft's schedule may have been deleted.
+  from = or_empty(schedules, @follows)  // A draft's schedule may have been deleted.
   to = schedules[follows]
-  Stage { ..@refiled(from, to, @periods.keys().map(key => @namesake(key, from, to))), follows }
+  keys = @periods.keys()
+  var periods = Map<PeriodKey, Overrides>()
+  for done, key in keys {
+    invariant periods.size == done and keeps_names(self, from, periods, to)
+    invariant every each in keys[..done] {
+      if @namesake(each, from, to) is some(taken) { periods.has(taken) }
+    }
+
+    place = if @namesake(key, from, to) is some(wanted) and not periods.has(wanted) {
+      wanted
+    } else {
+      to.unused_key(from.id_of(key), periods.keys())
+    }
+
+    periods[place] = @periods[key]
+  }
+
+  Stage { follows, light: @light, periods }
 }
 
 // An orphan gives way to an override that applies, if a rename has given them the same name.
@@ -242,46 +268,6 @@ fn Stage.namesake(self, key: PeriodKey, from: Schedule, to: Schedule) -> PeriodK
   gives_way = not from.has_key(key)
     and @periods.keys().any(other => from.has_key(other) and from.id_of(other) == id)
   if gives_way { none } else { to.key_of(id) }
-}
-
-// Files each override under the key that's wanted for it. If there's none, or an earlier override
-// has taken it, it's kept as an orphan with the name that it had in `from`.
-fn Stage.refiled(self, from: Schedule, to: Schedule, wanted: [PeriodKey?]) -> Stage {
-  require wanted.size == @periods.size
-  claim result.follows == @follows and result.light == @light
-  claim result.periods.size == @periods.size and @is_refiled(result.periods, from, to, wanted)
-
-  var periods = Map<PeriodKey, Overrides>()
-  for done, key in @periods.keys() {
-    invariant periods.size == done and @is_refiled(periods, from, to, wanted)
-
-    next = if wanted[done] is some(chosen) and not periods.has(chosen) {
-      chosen
-    } else {
-      to.unused_key(from.id_of(key), periods.keys())
-    }
-
-    periods[next] = @periods[key]
-  }
-
-  Stage { follows: @follows, light: @light, periods }
-}
-
-spec fn Stage.is_refiled(
-  self,
-  periods: Map<PeriodKey, Overrides>,
-  from: Schedule,
-  to: Schedule,
-  wanted: [PeriodKey?],
-) -> Bool {
-  (was, now) = (@periods.entry_list(), periods.entry_list())
-  now.size <= min(was.size, wanted.size) and every i, entry in now {
-    entry.value == was[i].value
-      and (entry.key == wanted[i] or is_orphan_key(entry.key, from.id_of(was[i].key), to))
-      and if wanted[i] is some(key) {
-        periods.has(key) and (entry.key == key or any j in 0..i { now[j].key == key })
-      }
-  }
 }
 
 // ## Others' commits

@@ -1,7 +1,7 @@
 // A proof that a draft which has missed commits puts an override where following each of them in
 // turn would have. Nothing here runs.
-import ../lineage { Addition, Changes, Version, is_recorded, or_empty }
-import ../schedule { Name, PeriodId, PeriodKey, Schedule }
+import ../lineage { Addition, Changes, Version, is_recorded }
+import ../schedule { Name, PeriodId, PeriodKey, Schedule, or_empty }
 import ../setup { Setup }
 
 spec type Fate = on(PeriodKey) | orphan(PeriodId)
