@@ -1,7 +1,7 @@
 // Parses a line into a request. README.md describes the commands.
 import time { Date }
 import ./daylight { Daylight }
-import ./draft { Edit, SettingsEdit }
+import ./edits { Edit, SettingsEdit }
 import ./preview { Step }
 import ./rejection { Rejection }
 import ./schedule {

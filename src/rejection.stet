@@ -1,5 +1,6 @@
 // Why a request was rejected. The client gets "ERR", the code's name and the message.
 import ./problem { SiteProblems }
+import ./schedule { PeriodId }
 import ./setup { Setup, Subject }
 
 pub type Code =
@@ -22,6 +23,8 @@ pub data Rejection { code: Code, message: Text, problems: SiteProblems = SitePro
 pub fn Rejection.new(code: Code, take message: Text) -> Rejection { Rejection { code, message } }
 
 pub fn no_such(subject: Subject) -> Rejection { Rejection(:missing, "there's no {subject}") }
+
+pub fn no_period(id: PeriodId) -> Rejection { Rejection(:missing, "there's no period {id}") }
 
 // Says why `view.plan(subject)` is none. A draft's schedule may have been deleted since it began.
 pub fn no_plan(view: Setup, subject: Subject) -> Rejection {

@@ -4,12 +4,14 @@ import error
 import time { Date }
 import server/listener { Connection, EndReason }
 import ./climate { Day }
+import ./compartment_draft { CompartmentDraft }
 import ./draft { Draft }
 import ./explain
 import ./preview { Step }
 import ./protocol { Request }
 import ./rejection { Rejection, fail_if_any, no_such }
 import ./report
+import ./schedule_draft { ScheduleDraft }
 import ./setup { Setup, Subject }
 import ./site { Site }
 import ./state { State, database }
@@ -27,10 +29,14 @@ pub fn Session.has_draft(self) -> Bool { @pending is not none }
 pub fn Session.catch_up(edit self) {
   claim @is_held == old @is_held
   claim identical(@pending, old @pending)
-    or (last committed returned latest and identical(@pending, (old @pending)?.caught_up(latest)))
+    or (last committed returned latest
+      and (old @pending) is some(:compartment(before))
+      and @pending is some(:compartment(after))
+      and identical(after, before.caught_up(latest)))
 
-  edit pending = @pending else return
-  if pending.is_behind(database.state().version()) { pending = pending.caught_up(committed()) }
+  if edit @pending is some(:compartment(own)) and own.seen.version != database.state().version() {
+    own = own.caught_up(committed())
+  }
 }
 
 // The lines after a refused EDIT were meant for another draft, so the one that's open is held. A
@@ -116,8 +122,9 @@ pub fn Session.respond(edit self, edit connection: Connection, request: Request)
     :readings(date) =>
       send_lines(edit connection, report.readings(database.state().weather_on(date)))
     :days => send_lines(edit connection, report.days(committed().calendar))
-    :edit_schedule(name) => @begin(draft.of_schedule(committed(), name))
-    :edit_compartment(name, follows) => @begin(draft.of_compartment(committed(), name, follows))
+    :edit_schedule(name) => @begin(:schedule(ScheduleDraft(committed(), name)))
+    :edit_compartment(name, follows) =>
+      @begin(:compartment(CompartmentDraft(committed(), name, follows)))
     :change(change) => @open_draft().apply(change, committed())
     :check => send_lines(edit connection, [check(@open_draft())])
     :commit => send_lines(edit connection, [@commit()])

@@ -1,0 +1,247 @@
+// Opens and edits a draft of one compartment.
+import ./compartment { Compartment, max_dated_stages }
+import ./edits { Edit, SettingsEdit }
+import ./lineage { Seen }
+import ./rejection { Rejection, no_period, no_such }
+import ./schedule { Field, LightRange, Name, PeriodKey, Schedule }
+import ./setup { Setup }
+import ./stage { Stage, StageId, is_moved }
+
+pub data CompartmentDraft {
+  name: Name,
+  base: Compartment?,  // What was committed when the draft began, or none if it's new.
+  edited: Compartment,
+
+  // The schedules that the keys in `base` and `edited` refer to. Like their stages, it's shared, so
+  // that a copy of the draft is cheap.
+  seen: Frozen<Seen>,
+}
+
+// A new compartment has to name its schedule. One that exists may, and then its first stage moves
+// to that one.
+pub fn CompartmentDraft.new(committed: Setup, name: Name, follows: Name?) -> CompartmentDraft {
+  // **Opening a compartment.** Its draft begins with all of its overrides, even if it's moving.
+  spec was = committed.compartments.get(name)
+  claim succeeds
+    == ((follows else was?.first().follows) is some(chosen) and committed.schedules.has(chosen))
+  claim if succeeds {
+    identical(result.seen.value, committed.seen())
+      and result.name == name
+      and identical(result.base, was)
+      and result.edited.first().follows == (follows else was?.first().follows)
+      and if was is some(existing) {
+        is_moved(existing.first(), result.edited.first(), committed.schedules)
+      } else {
+        result.edited.first().light is none and result.edited.first().periods.is_empty()
+      }
+      and every id: StageId {
+        id == :first or identical(result.edited.stages.get(id), was?.stages.get(id))
+      }
+  }
+
+  base = copy committed.compartments.get(name)
+  schedule_name = follows
+    else base?.first().follows
+    else fail Rejection(:missing, "compartment {name} is new, so name the schedule that it follows")
+  if not committed.schedules.has(schedule_name) { fail no_such(:schedule(schedule_name)) }
+
+  var edited = base else Compartment(Stage { follows: schedule_name })
+  edited.put(:first, edited.first().moved_to(schedule_name, committed.schedules))
+  CompartmentDraft { name, base, edited, seen: Frozen.of(committed.seen()) }
+}
+
+pub fn CompartmentDraft.caught_up(self, committed: Setup) -> CompartmentDraft {
+  // What the draft began from catches up along with it.
+  claim result.name == @name
+    and identical(result.base, @base?.caught_up(@seen.value, committed))
+    and identical(result.edited, @edited.caught_up(@seen.value, committed))
+  claim result.seen.version == committed.ledger.version
+  claim identical(
+    result.seen.value,
+    if result.seen.version == @seen.version { @seen.value } else { committed.seen() },
+  )
+
+  if @seen.version == committed.ledger.version { return self }
+
+  CompartmentDraft {
+    name: @name,
+    base: @base?.caught_up(@seen.value, committed),
+    edited: @edited.caught_up(@seen.value, committed),
+    seen: Frozen.of(committed.seen()),
+  }
+}
+
+// The draft has to have caught up, or its keys could mean other periods.
+pub fn CompartmentDraft.laid_over(self, committed: Setup) -> Setup {
+  proved require @seen.version == committed.ledger.version
+
+  var next = copy committed
+  next.compartments[@name] = @edited
+  next
+}
+
+// ## Editing
+
+pub fn CompartmentDraft.apply(edit self, request: Edit, committed: Setup) {
+  var next = @caught_up(committed)
+  edit_compartment(edit next.edited, request, committed)
+  self = next
+}
+
+fn edit_compartment(edit own: Compartment, request: Edit, committed: Setup) {
+  spec was = old own
+  claim if succeeds { is_only_stage_change(request, was, own, committed) }
+
+  // **Scope.** While there are dated stages, no setting changes unless its stage is named.
+  claim if request is :settings(_, none) and any id, _ in was.stages { id != :first } { fails }
+
+  // Otherwise, a stage that's there can override any of its schedule's periods.
+  claim if request is :settings(:set(period, _), scope)
+      and (scope is not none or was.stages.size == 1)
+      and was.stages.get(scope else :first) is some(chosen)
+      and committed.schedules.get(chosen.follows) is some(followed) {
+    succeeds == followed.has(period)
+  }
+
+  // A stage can be added if its schedule exists and there's room, and removed if it's there.
+  claim if request is :stage(date, follows) {
+    succeeds
+      == (committed.schedules.has(follows else was.stages[was.stage_id_on(date)].follows)
+        and (was.stages.has(:dated(date)) or was.stages.size - 1 < 24))
+  }
+
+  claim if request is :unstage(date) { succeeds == was.stages.has(:dated(date)) }
+
+  match request {
+    :settings(:set_season(_), _) => fail Rejection(:scope, "only a schedule has a season")
+    :settings(:rename(..), _) => fail Rejection(:scope, "only a schedule can rename its periods")
+    :settings(change, scope) => {
+      if scope is none and own.stages.size > 1 and is_override(change) {
+        fail Rejection(:scope, "this draft has dated stages, so end with in date or in first")
+      }
+
+      // What only a schedule has is refused alike, whichever stage is named.
+      id = if is_override(change) { scope else :first } else { :first }
+      var named = own.stages.get(id) else fail no_stage(id)
+      edit_stage(edit named, change, committed)
+      own.put(id, named)
+    }
+    :stage(date, follows) => {
+      // If a stage is already on that date, it's the one that applies, and so it stays.
+      current = own.stages[own.stage_id_on(date)]
+      name = follows else current.follows
+      if not committed.schedules.has(name) { fail no_such(:schedule(name)) }
+      if not own.stages.has(:dated(date)) and own.stages.size > max_dated_stages {
+        fail Rejection(:full, "there's room for {max_dated_stages} dated stages")
+      }
+
+      own.put(:dated(date), current.moved_to(name, committed.schedules))
+    }
+    :unstage(date) => {
+      if not own.stages.has(:dated(date)) { fail no_stage(:dated(date)) }
+      own.remove(date)
+    }
+  }
+}
+
+fn is_override(change: SettingsEdit) -> Bool {
+  match change {
+    :set(..) | :set_light(_) | :inherit(..) | :inherit_light => true
+    :add(..) | :remove(_) | :rename(..) | :set_margin(_) | :set_season(_) => false
+  }
+}
+
+fn no_stage(id: StageId) -> Rejection { Rejection(:missing, "there's no stage {id}") }
+
+fn edit_stage(edit own: Stage, change: SettingsEdit, committed: Setup) {
+  // Any of its schedule's periods can be overridden, and any override can be given up.
+  claim if committed.schedules.get(old own.follows) is some(followed) {
+    succeeds == match change {
+      :set(id, _) => followed.has(id)
+      :inherit(id, _) => followed.has(id)
+        or any key, _ in (old own.periods) { followed.id_of(key) == id }
+      :set_light(_) | :inherit_light => true
+      :add(..) | :remove(_) | :rename(..) | :set_margin(_) | :set_season(_) => false
+    }
+  }
+
+  shared = committed.schedules.get(own.follows) else fail no_such(:schedule(own.follows))
+  match change {
+    :set(id, setting) => own.override(shared.key_of(id) else fail no_period(id), setting)
+    :inherit(id, field) =>
+      own.inherit(own.key_to_inherit(id, field, shared) else fail no_period(id), field)
+    :set_light(light) => own.light = light
+    :inherit_light => own.light = none
+    :add(..) | :remove(_) | :rename(..) | :set_margin(_) | :set_season(_) =>
+      fail Rejection(:scope, "the margin and the list of periods belong to the shared schedule")
+  }
+}
+
+// ## What an edit may change
+
+// Whether this is `before` with just that edit made.
+pub spec fn CompartmentDraft.is_edit_of(
+  self,
+  before: CompartmentDraft,
+  request: Edit,
+  committed: Setup,
+) -> Bool {
+  identical(self, CompartmentDraft { ..before, edited: @edited })
+    and is_only_stage_change(request, before.edited, @edited, committed)
+}
+
+// Whether a compartment has changed in just the one stage that the edit names, and as it says.
+spec fn is_only_stage_change(
+  request: Edit,
+  before: Compartment,
+  after: Compartment,
+  committed: Setup,
+) -> Bool {
+  named: StageId = match request {
+    :settings(_, scope) => scope else :first
+    :stage(date, _) | :unstage(date) => :dated(date)
+  }
+
+  keeps_others = every id: StageId {
+    id == named or identical(after.stages.get(id), before.stages.get(id))
+  }
+
+  keeps_others and match request {
+    :settings(change, _) => before.stages.get(named) is some(was)
+      and after.stages.get(named) is some(now)
+      and committed.schedules.get(was.follows) is some(shared)
+      and is_only_change(change, was, now, shared)
+    :stage(date, follows) => before.stages.get(before.stage_id_on(date)) is some(was)
+      and after.stages.get(named) is some(now)
+      and now.follows == (follows else was.follows)
+      and is_moved(was, now, committed.schedules)
+    :unstage(_) => not after.stages.has(named)
+  }
+}
+
+// Whether a stage has changed in just the one override that the edit names.
+spec fn is_only_change(
+  change: SettingsEdit,
+  before: Stage,
+  after: Stage,
+  shared: Schedule,
+) -> Bool {
+  light: LightRange? = match change {
+    :set_light(range) => range
+    :inherit_light => none
+    else => before.light
+  }
+
+  after.follows == before.follows and after.light == light and every key: PeriodKey {
+    every field: Field {
+      match change {
+        :set(named, setting) if shared.key_of(named) == key and setting.field() == field =>
+          after.own_setting(key, field) == setting
+        :inherit(named, given_up)
+          if before.key_to_inherit(named, field, shared) == key and given_up == field =>
+            after.own_setting(key, field) is none
+        else => after.own_setting(key, field) == before.own_setting(key, field)
+      }
+    }
+  }
+}
