@@ -3,7 +3,7 @@ import ./compartment { Compartment, max_dated_stages }
 import ./edits { Edit, SettingsEdit }
 import ./lineage { Seen }
 import ./rejection { Rejection, no_period, no_such }
-import ./schedule { Field, LightRange, Name, PeriodKey, Schedule }
+import ./schedule { Field, LightRange, Name, PeriodId, PeriodKey, Schedule, Setting }
 import ./setup { Setup }
 import ./stage { Stage, StageId, is_moved }
 
@@ -113,17 +113,15 @@ fn edit_compartment(edit own: Compartment, request: Edit, committed: Setup) {
   claim if request is :unstage(date) { succeeds == was.stages.has(:dated(date)) }
 
   match request {
-    :settings(:set_season(_), _) => fail Rejection(:scope, "only a schedule has a season")
-    :settings(:rename(..), _) => fail Rejection(:scope, "only a schedule can rename its periods")
     :settings(change, scope) => {
-      if scope is none and own.stages.size > 1 and is_override(change) {
+      override = as_override(change, own, committed)
+      if scope is none and own.stages.size > 1 {
         fail Rejection(:scope, "this draft has dated stages, so end with in date or in first")
       }
 
-      // What only a schedule has is refused alike, whichever stage is named.
-      id = if is_override(change) { scope else :first } else { :first }
+      id = scope else :first
       var named = own.stages.get(id) else fail no_stage(id)
-      edit_stage(edit named, change, committed)
+      edit_stage(edit named, override, committed)
       own.put(id, named)
     }
     :stage(date, follows) => {
@@ -144,16 +142,40 @@ fn edit_compartment(edit own: Compartment, request: Edit, committed: Setup) {
   }
 }
 
-fn is_override(change: SettingsEdit) -> Bool {
+fn no_stage(id: StageId) -> Rejection { Rejection(:missing, "there's no stage {id}") }
+
+// The edits of settings that suit a compartment.
+type OverrideEdit =
+  | set(id: PeriodId, setting: Setting)
+  | set_light(LightRange)
+  | inherit(id: PeriodId, field: Field)
+  | inherit_light
+
+// Refuses an edit that only suits a schedule. That comes before any error about its `in`.
+fn as_override(change: SettingsEdit, own: Compartment, committed: Setup) -> OverrideEdit {
+  claim succeeds == (change is :set(..) | :set_light(_) | :inherit(..) | :inherit_light)
+
   match change {
-    :set(..) | :set_light(_) | :inherit(..) | :inherit_light => true
-    :add(..) | :remove(_) | :rename(..) | :set_margin(_) | :set_season(_) => false
+    :set(id, setting) => :set(id, setting)
+    :set_light(light) => :set_light(light)
+    :inherit(id, field) => :inherit(id, field)
+    :inherit_light => :inherit_light
+    :set_season(_) => fail Rejection(:scope, "only a schedule has a season")
+    :rename(..) => fail Rejection(:scope, "only a schedule can rename its periods")
+    :add(..) | :remove(_) | :set_margin(_) => {
+      // For these three, `ERR missing` for the first stage's schedule comes before `ERR scope`.
+      _ = followed_schedule(own.first().follows, committed)
+      fail Rejection(:scope, "the margin and the list of periods belong to the shared schedule")
+    }
   }
 }
 
-fn no_stage(id: StageId) -> Rejection { Rejection(:missing, "there's no stage {id}") }
+// A draft may outlast the schedule that a stage follows.
+fn followed_schedule(name: Name, committed: Setup) -> read Schedule {
+  committed.schedules.get(name) else fail no_such(:schedule(name))
+}
 
-fn edit_stage(edit own: Stage, change: SettingsEdit, committed: Setup) {
+fn edit_stage(edit own: Stage, change: OverrideEdit, committed: Setup) {
   // Any of its schedule's periods can be overridden, and any override can be given up.
   claim if committed.schedules.get(old own.follows) is some(followed) {
     succeeds == match change {
@@ -161,19 +183,16 @@ fn edit_stage(edit own: Stage, change: SettingsEdit, committed: Setup) {
       :inherit(id, _) => followed.has(id)
         or any key, _ in (old own.periods) { followed.id_of(key) == id }
       :set_light(_) | :inherit_light => true
-      :add(..) | :remove(_) | :rename(..) | :set_margin(_) | :set_season(_) => false
     }
   }
 
-  shared = committed.schedules.get(own.follows) else fail no_such(:schedule(own.follows))
+  shared = followed_schedule(own.follows, committed)
   match change {
     :set(id, setting) => own.override(shared.key_of(id) else fail no_period(id), setting)
     :inherit(id, field) =>
       own.inherit(own.key_to_inherit(id, field, shared) else fail no_period(id), field)
     :set_light(light) => own.light = light
     :inherit_light => own.light = none
-    :add(..) | :remove(_) | :rename(..) | :set_margin(_) | :set_season(_) =>
-      fail Rejection(:scope, "the margin and the list of periods belong to the shared schedule")
   }
 }
 

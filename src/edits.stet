@@ -1,5 +1,6 @@
 // The edits that a client can ask for, as they're parsed. Either kind of draft may be sent any of
-// them, and refuses those that don't suit it.
+// them. schedule_draft.stet and compartment_draft.stet each refuse those that don't suit their
+// kind.
 import time { Date }
 import ./daylight { Season }
 import ./schedule { Field, LightRange, Name, Period, PeriodId, Setting, Track }
