@@ -6,6 +6,7 @@ import ./rejection { Rejection, no_period, no_such }
 import ./schedule { Field, LightRange, Name, PeriodId, PeriodKey, Schedule, Setting }
 import ./setup { Setup }
 import ./stage { Stage, StageId, is_moved }
+import ./view { View }
 
 pub data CompartmentDraft {
   name: Name,
@@ -72,12 +73,12 @@ pub fn CompartmentDraft.caught_up(self, committed: Setup) -> CompartmentDraft {
 }
 
 // The draft has to have caught up, or its keys could mean other periods.
-pub fn CompartmentDraft.laid_over(self, committed: Setup) -> Setup {
+pub fn CompartmentDraft.laid_over(self, committed: Setup) -> View {
   proved require @seen.version == committed.ledger.version
 
   var next = copy committed
   next.compartments[@name] = @edited
-  next
+  View { setup: next, drafted: :compartment(@name) }
 }
 
 // ## Editing

@@ -8,6 +8,7 @@ import ./schedule { Name }
 import ./schedule_draft { ScheduleDraft }
 import ./setup { Setup, Subject }
 import ./site { Site, is_safe }
+import ./view { View }
 
 pub const max_schedules = 20
 pub const max_compartments = 100
@@ -49,7 +50,7 @@ pub fn Draft.apply(edit self, request: Edit, committed: Setup) {
 }
 
 // Returns the setup as it would be if this were committed now.
-pub fn Draft.laid_over(self, committed: Setup) -> Setup {
+pub fn Draft.laid_over(self, committed: Setup) -> View {
   match self {
     :schedule(own) => own.laid_over(committed)
     :compartment(own) => own.caught_up(committed).laid_over(committed)
@@ -59,7 +60,7 @@ pub fn Draft.laid_over(self, committed: Setup) -> Setup {
 // ## Committing
 
 // Like `laid_over`, but fails if it couldn't be committed whatever its settings were.
-pub fn Draft.proposal(self, committed: Setup) -> Setup {
+pub fn Draft.proposal(self, committed: Setup) -> View {
   next = match self {
     :schedule(own) => {
       if committed.schedules.get(own.name) != own.base { fail stale() }
@@ -72,7 +73,7 @@ pub fn Draft.proposal(self, committed: Setup) -> Setup {
     }
   }
 
-  if next.schedules.size > max_schedules or next.compartments.size > max_compartments {
+  if next.setup.schedules.size > max_schedules or next.setup.compartments.size > max_compartments {
     fail Rejection(
       :full,
       "there's room for {max_schedules} schedules and {max_compartments} compartments",
@@ -102,11 +103,11 @@ pub fn Draft.commit(self, edit committed: Site) {
 
   // **Fair commits.** A commit is refused only if it's stale, over a quota or unsafe. That goes
   // for one that mends an unsafe site too.
-  claim if @laid_over(before) returns next and (is_safe(before) or is_safe(next)) {
-    succeeds == (@is_up_to_date(before) and is_within_quotas(next) and is_safe(next))
+  claim if @laid_over(before) returns next and (is_safe(before) or is_safe(next.setup)) {
+    succeeds == (@is_up_to_date(before) and is_within_quotas(next.setup) and is_safe(next.setup))
   }
 
-  claim if succeeds { identical(committed.setup, @laid_over(before)) }
+  claim if succeeds { identical(committed.setup, @laid_over(before).setup) }
   claim identical(committed.setup.calendar, before.calendar)
 
   // **Refusals.** A commit that's refused changes nothing.
@@ -134,5 +135,5 @@ pub fn Draft.commit(self, edit committed: Site) {
       }
   }
 
-  fail_if_any(committed.adopt(@proposal(committed.setup), @subject()))
+  fail_if_any(committed.adopt(@proposal(committed.setup)))
 }

@@ -14,10 +14,10 @@ import ./weather { Weather }
 // One stage's settings. A shared schedule is explained as if it were a stage with no overrides.
 type Sources { subject: Subject, own: Stage }
 
-fn Sources.new(view: Setup, subject: Subject, id: StageId) -> Sources {
+fn Sources.new(setup: Setup, subject: Subject, id: StageId) -> Sources {
   own = match subject {
     :schedule(name) => Stage { follows: name }
-    :compartment(name) => view.compartments[name].stages[id]
+    :compartment(name) => setup.compartments[name].stages[id]
   }
 
   Sources { subject, own }
@@ -33,22 +33,22 @@ fn Sources.setting_line(self, period: StagePeriod, key: PeriodKey, setting: Sett
 }
 
 pub fn minute(
-  view: Setup,
+  setup: Setup,
   subject: Subject,
   date: Date,
   at: Minute,
   record: Weather,
 ) -> List<Text> {
-  claim succeeds == (view.plan(subject)?.is_complete() == true and view.calendar.days.has(date))
+  claim succeeds == (setup.plan(subject)?.is_complete() == true and setup.calendar.days.has(date))
   claim if succeeds
-      and view.plan(subject) is some(own_plan)
-      and view.calendar.window(date) is some(window) {
+      and setup.plan(subject) is some(own_plan)
+      and setup.calendar.window(date) is some(window) {
     result.last() == preview.row_at(date, Day(own_plan, window), record, at)
   }
 
-  plan = preview.plan_of(view, subject)
-  day = Day(plan, preview.window_of(view, date))
-  sources = Sources(view, subject, plan.stages[plan.stage_index_on(date)].id)
+  plan = preview.plan_of(setup, subject)
+  day = Day(plan, preview.window_of(setup, date))
+  sources = Sources(setup, subject, plan.stages[plan.stage_index_on(date)].id)
   radiation = record.radiation_at(at)
 
   light_source = sources.source(sources.own.light is not none)
@@ -60,14 +60,14 @@ pub fn minute(
   ]
 
   weather_lines
-    + track_lines(view, subject, plan, :heat, day.heat.position(at))
-    + track_lines(view, subject, plan, :vent, day.vent.position(at))
+    + track_lines(setup, subject, plan, :heat, day.heat.position(at))
+    + track_lines(setup, subject, plan, :vent, day.vent.position(at))
     + [report.target(date, at, day.targets(at, radiation), radiation)]
 }
 
 // **EXPLAIN.** A minute's explanation ends with the very row that a preview has for it.
 pub proof fn agrees_with_preview(
-  view: Setup,
+  setup: Setup,
   subject: Subject,
   first: Date,
   last: Date,
@@ -77,17 +77,17 @@ pub proof fn agrees_with_preview(
   row: Size,
 ) {
   require row * step < 1_440
-  claim if preview.plan_of(view, subject) returns plan
-      and preview.windows_of(view, first, last) returns windows
+  claim if preview.plan_of(setup, subject) returns plan
+      and preview.windows_of(setup, first, last) returns windows
       and windows.get(day) is some(window)
       and preview.lines(window.date, Day(plan, window), record, step) returns rows
-      and minute(view, subject, window.date, row * step, record) returns explanation {
+      and minute(setup, subject, window.date, row * step, record) returns explanation {
     explanation.last() == rows[row]
   }
 }
 
 fn track_lines(
-  view: Setup,
+  setup: Setup,
   subject: Subject,
   plan: Plan,
   track: Track,
@@ -96,7 +96,7 @@ fn track_lines(
   period = plan.period_at(track, position.current.place)
   id = plan.name_at(track, position.current.place)
   key = period.key(track)
-  sources = Sources(view, subject, id.stage)
+  sources = Sources(setup, subject, id.stage)
   var lines: List<Text> = [
     "active {id} since {report.time_text(position.current.start)}",
     sources.setting_line(id, key, :start(period.start)),
@@ -109,7 +109,7 @@ fn track_lines(
     previous = plan.period_at(track, position.previous.place)
     previous_id = plan.name_at(track, position.previous.place)
     previous_key = previous.key(track)
-    previous_sources = Sources(view, subject, previous_id.stage)
+    previous_sources = Sources(setup, subject, previous_id.stage)
     lines.push("ramping {position.ramped} of {period.ramp} minutes from {previous_id}")
     lines.push(previous_sources.setting_line(previous_id, previous_key, :temp(previous.temp)))
     lines.push(previous_sources.setting_line(previous_id, previous_key, :boost(previous.boost)))

@@ -14,30 +14,30 @@ pub type Step = Int where 1 <= it <= minutes_per_day  // The minutes between two
 // A plan that has targets. If it's from a draft, it may still have conflicts.
 pub type Runnable = Plan where it.is_complete()
 
-pub fn plan_of(view: Setup, subject: Subject) -> Runnable {
-  claim succeeds == (view.plan(subject)?.is_complete() == true)
-  claim if succeeds { result == view.plan(subject) }
+pub fn plan_of(setup: Setup, subject: Subject) -> Runnable {
+  claim succeeds == (setup.plan(subject)?.is_complete() == true)
+  claim if succeeds { result == setup.plan(subject) }
 
-  plan = view.plan(subject) else fail rejection.no_plan(view, subject)
+  plan = setup.plan(subject) else fail rejection.no_plan(setup, subject)
   Runnable.of(plan) else fail Rejection(:missing, "{subject} needs a heat period and a vent period")
 }
 
-pub fn window_of(view: Setup, date: Date) -> Window {
-  view.calendar.window(date) else fail Rejection(:missing, "there's no daylight for {date}")
+pub fn window_of(setup: Setup, date: Date) -> Window {
+  setup.calendar.window(date) else fail Rejection(:missing, "there's no daylight for {date}")
 }
 
 // Fails unless every day has been supplied, so that a stream never stops partway for that.
-pub fn windows_of(view: Setup, first: Date, last: Date) -> List<Window> {
+pub fn windows_of(setup: Setup, first: Date, last: Date) -> List<Window> {
   claim if succeeds {
     result.size == max(time.days_between(first, last) + 1, 0) and every i, window in result {
-      window.date == first.plus_days(i) and window == view.calendar.window(window.date)
+      window.date == first.plus_days(i) and window == setup.calendar.window(window.date)
     }
   }
 
   var windows = List<Window>()
   for days_later in 0..=time.days_between(first, last) {
     date = first.plus_days(days_later) else panic("it's no later than `last`")
-    windows.push(window_of(view, date))
+    windows.push(window_of(setup, date))
   }
 
   windows

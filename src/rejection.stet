@@ -26,12 +26,12 @@ pub fn no_such(subject: Subject) -> Rejection { Rejection(:missing, "there's no 
 
 pub fn no_period(id: PeriodId) -> Rejection { Rejection(:missing, "there's no period {id}") }
 
-// Says why `view.plan(subject)` is none. A draft's schedule may have been deleted since it began.
-pub fn no_plan(view: Setup, subject: Subject) -> Rejection {
-  if subject is :compartment(name) and view.compartments.get(name) is some(own) {
+// Says why `setup.plan(subject)` is none. A draft's schedule may have been deleted since it began.
+pub fn no_plan(setup: Setup, subject: Subject) -> Rejection {
+  if subject is :compartment(name) and setup.compartments.get(name) is some(own) {
     for id in own.stage_ids() {
       follows = own.stages[id].follows
-      if not view.schedules.has(follows) { return no_such(:schedule(follows)) }
+      if not setup.schedules.has(follows) { return no_such(:schedule(follows)) }
     }
   }
 

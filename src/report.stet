@@ -10,6 +10,7 @@ import ./problem { Finding }
 import ./schedule { Offset, Schedule, Setting, Start, Track }
 import ./setup { Setup }
 import ./units { Minute, Radiation, clock_text, degrees_text, minutes_per_day }
+import ./view { View }
 import ./weather { Weather }
 
 // A time on another day says which, as in "23:30(-1d)".
@@ -46,9 +47,9 @@ pub fn day(date: Date, times: Daylight) -> Text {
 
 // ## Settings
 
-pub fn names(view: Setup) -> List<Text> {
-  schedules = view.schedules.map((name, _) => "schedule {name}")
-  compartments = view.compartments.map((name, own) => "compartment {name} {own.first().follows}")
+pub fn names(setup: Setup) -> List<Text> {
+  schedules = setup.schedules.map((name, _) => "schedule {name}")
+  compartments = setup.compartments.map((name, own) => "compartment {name} {own.first().follows}")
   schedules.sorted() + compartments.sorted()
 }
 
@@ -72,7 +73,7 @@ pub fn settings(shown: Schedule) -> List<Text> {
   lines
 }
 
-pub fn overrides(own: Stage, view: Setup) -> List<Text> {
+pub fn overrides(own: Stage, view: View) -> List<Text> {
   var lines: List<Text> = ["follows {own.follows}"]
   if own.light is some(light) { lines.push("override light {light.from} {light.to}") }
   for key, overridden in own.periods {

@@ -5,6 +5,7 @@ import ./schedule {
   Field, Name, Period, PeriodId, Removed, Schedule, Track, max_periods, renamed, with_key,
 }
 import ./setup { Setup }
+import ./view { View }
 
 pub data ScheduleDraft {
   name: Name,
@@ -22,11 +23,10 @@ pub fn ScheduleDraft.new(committed: Setup, name: Name) -> ScheduleDraft {
   ScheduleDraft { name, base, edited: base else Schedule {} }
 }
 
-pub fn ScheduleDraft.laid_over(self, committed: Setup) -> Setup {
+pub fn ScheduleDraft.laid_over(self, committed: Setup) -> View {
   var next = copy committed
   next.schedules[@name] = @edited
-  next.removed[@name] = @removed
-  next
+  View { setup: next, drafted: :schedule(@name), removed: @removed }
 }
 
 // ## Editing

@@ -5,6 +5,7 @@ import time { Date }
 import server/listener { Connection, EndReason }
 import ./climate { Day }
 import ./compartment_draft { CompartmentDraft }
+import ./daylight
 import ./draft { Draft }
 import ./explain
 import ./preview { Step }
@@ -15,7 +16,7 @@ import ./schedule_draft { ScheduleDraft }
 import ./setup { Setup, Subject }
 import ./site { Site }
 import ./state { State, database }
-import ./daylight
+import ./view { View }
 
 pub type Session { pending: Draft? = none, is_held: Bool = false }
   claim if @is_held { @pending is not none }
@@ -133,7 +134,7 @@ pub fn Session.respond(edit self, edit connection: Connection, request: Request)
       @check_no_draft()
       state.change(saved => saved.delete(subject))
     }
-    :list => send_lines(edit connection, report.names(@view()))
+    :list => send_lines(edit connection, report.names(@view().setup))
     :discard => {
       @end_hold()
       @pending = none
@@ -141,7 +142,8 @@ pub fn Session.respond(edit self, edit connection: Connection, request: Request)
     :resume => @end_hold()
     :show(subject, date) => send_lines(edit connection, show(@view(), subject, date))
     :explain(subject, date, minute) => {
-      lines = explain.minute(@view(), subject, date, minute, database.state().weather_on(date))
+      lines =
+        explain.minute(@view().setup, subject, date, minute, database.state().weather_on(date))
       send_lines(edit connection, lines)
     }
     :preview(subject, dates, step) => @stream(edit connection, subject, dates, step)
@@ -159,8 +161,12 @@ fn send_lines(edit connection: Connection, lines: [Text]) {
 fn committed() -> Setup { database.state().setup() }
 
 // What this session sees: the latest that's committed, with its own draft laid over that.
-fn Session.view(self) -> Setup {
-  if @pending is some(pending) { pending.laid_over(committed()) } else { committed() }
+fn Session.view(self) -> View {
+  if @pending is some(pending) {
+    pending.laid_over(committed())
+  } else {
+    View { setup: committed() }
+  }
 }
 
 fn Session.check_no_draft(self) {
@@ -192,8 +198,8 @@ fn no_draft() -> Rejection { Rejection(:no_draft, "begin one with EDIT") }
 fn check(pending: Draft) -> Text {
   site = Site.restored(committed())
   next = pending.proposal(site.setup)
-  fail_if_any(cores.compute(() => site.review(next, pending.subject())) else fail EndReason.aborted)
-  report.days_checked(next.calendar.dates_in(pending.season()).size)
+  fail_if_any(cores.compute(() => site.review(next)) else fail EndReason.aborted)
+  report.days_checked(next.setup.calendar.dates_in(pending.season()).size)
 }
 
 // A draft that's refused stays open, so that it can be mended.
@@ -204,13 +210,13 @@ fn Session.commit(edit self) -> Text {
   report.days_checked(days)
 }
 
-fn show(view: Setup, subject: Subject, date: Date?) -> List<Text> {
+fn show(view: View, subject: Subject, date: Date?) -> List<Text> {
   match subject {
-    :schedule(name) => report.settings(view.schedules.get(name) else fail no_such(subject))
+    :schedule(name) => report.settings(view.setup.schedules.get(name) else fail no_such(subject))
     :compartment(name) => {
-      own = view.compartments.get(name) else fail no_such(subject)
+      own = view.setup.compartments.get(name) else fail no_such(subject)
       shown = if date is some(day) { own.stages[own.stage_id_on(day)] } else { own.first() }
-      shared = view.schedules.get(shown.follows) else fail no_such(:schedule(shown.follows))
+      shared = view.setup.schedules.get(shown.follows) else fail no_such(:schedule(shown.follows))
       report.settings(shown.settings(shared))
         + report.overrides(shown, view)
         + report.dated_stages(own)
@@ -229,7 +235,7 @@ fn Session.stream(
 ) {
   (plan, windows) = {
     view = @view()
-    (preview.plan_of(view, subject), preview.windows_of(view, dates.first, dates.last))
+    (preview.plan_of(view.setup, subject), preview.windows_of(view.setup, dates.first, dates.last))
   }
 
   for window in windows {

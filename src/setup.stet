@@ -5,7 +5,7 @@ import ./compartment { Compartment }
 import ./daylight { Calendar, Daylight }
 import ./lineage { Changes, Ledger, Seen }
 import ./plan { Plan }
-import ./schedule { Name, PeriodId, PeriodKey, Removed, Schedule, or_empty }
+import ./schedule { Name, Schedule, or_empty }
 
 pub data Setup {
   schedules: Map<Name, Schedule> = Map(),
@@ -14,9 +14,6 @@ pub data Setup {
 
   // This is of the committed schedules, and only changes as they're saved.
   ledger: Frozen<Ledger> = Frozen.of(Ledger {}),
-
-  // The periods that a schedule's draft has removed. They only name its orphans, and aren't saved.
-  removed: Map<Name, List<Removed>> = Map(),
 }
 
 // Something that has targets, and can be edited.
@@ -41,16 +38,6 @@ pub fn Setup.plan(self, subject: Subject) -> Plan? {
     :schedule(name) => Plan(try @schedules.get(name))
     :compartment(name) => @compartments.get(name)?.plan(@schedules)
   }
-}
-
-// What a reply calls the overrides that a stage of this schedule has under a key.
-pub fn Setup.id_of(self, follows: Name, key: PeriodKey) -> PeriodId {
-  if @removed.get(follows) is some(periods)
-      and periods.first_where(each => each.key() == key) is some(gone) {
-    return gone.id()
-  }
-
-  @schedules[follows].id_of(key)
 }
 
 pub fn Setup.seen(self) -> Seen { Seen { version: @ledger.version, schedules: @schedules } }

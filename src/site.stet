@@ -12,6 +12,7 @@ import ./setup { Setup, Subject }
 import ./stage { Stage, StageId }
 import ./timeline { Timeline }
 import ./units { Minute, Radiation }
+import ./view { View }
 
 // ## What a safe setup is
 
@@ -114,69 +115,66 @@ pub fn Site.new() -> Site {
 pub fn Site.restored(take setup: Setup) -> Site { Site { setup } }
 
 // Makes `next` the committed setup, unless it has problems, which are then returned.
-pub fn Site.adopt(edit self, take next: Setup, edited: Subject? = none) -> SiteProblems {
-  claim identical(@setup, if result.is_empty() { old next } else { old @setup })
-  claim if is_safe(old @setup) { result.is_empty() == is_safe(old next) }
-  claim if is_safe(old next) { result.is_empty() }
+pub fn Site.adopt(edit self, take next: View) -> SiteProblems {
+  claim identical(@setup, if result.is_empty() { old next.setup } else { old @setup })
+  claim if is_safe(old @setup) { result.is_empty() == is_safe(old next.setup) }
+  claim if is_safe(old next.setup) { result.is_empty() }
 
-  problems = @review(next, edited)
-  if problems.is_empty() { @setup = next }
+  problems = @review(next)
+  if problems.is_empty() { @setup = take next.setup }
   problems
 }
 
 // Returns the problems that `next` has. Whatever it shares with the committed setup has passed
 // already, so a plan that's unchanged is only checked on the days whose daylight has changed.
 // A draft's own subject is checked in full, since an earlier build may have passed it wrongly.
-pub fn Site.review(self, next: Setup, edited: Subject?) -> SiteProblems {
+pub fn Site.review(self, next: View) -> SiteProblems {
   // **The check is exact.** It passes a setup if that's safe, and only then.
-  claim if is_safe(@setup) and result.is_empty() { is_safe(next) }
-  claim if is_safe(next) { result.is_empty() }
+  claim if is_safe(@setup) and result.is_empty() { is_safe(next.setup) }
+  claim if is_safe(next.setup) { result.is_empty() }
 
   var problems = SiteProblems()
-  for name, shared in next.schedules {
+  for name, shared in next.setup.schedules {
     invariant if is_safe(@setup) and problems.is_empty() {
-      every done, each in next.schedules {
-        _rest.has(done) or holds_all_season(Plan(each), next.calendar)
+      every done, each in next.setup.schedules {
+        _rest.has(done) or holds_all_season(Plan(each), next.setup.calendar)
       }
     }
 
     subject = Subject.schedule(name)
+    in_full = subject == next.drafted
     problems.add(subject, SubjectProblems { listed: empty_tracks(:first, shared) })
-    problems.add(subject, @plan_problems(subject, Plan(shared), next.calendar, edited))
+    problems.add(subject, @plan_problems(subject, Plan(shared), next.setup.calendar, in_full))
   }
 
   spec schedules_passed = problems.is_empty()
-  for name, own in next.compartments {
+  for name, own in next.setup.compartments {
     invariant if is_safe(@setup) and problems.is_empty() {
-      schedules_passed and every done, each in next.compartments {
-        _rest.has(done) or is_safe_compartment(next, each)
+      schedules_passed and every done, each in next.setup.compartments {
+        _rest.has(done) or is_safe_compartment(next.setup, each)
       }
     }
 
-    problems.add(:compartment(name), @compartment_problems(name, own, next, edited))
+    problems.add(:compartment(name), @compartment_problems(name, own, next))
   }
 
   problems
 }
 
-fn Site.compartment_problems(
-  self,
-  name: Name,
-  own: Compartment,
-  next: Setup,
-  edited: Subject?,
-) -> SubjectProblems {
-  claim if is_safe(@setup) and result.listed.is_empty() { is_safe_compartment(next, own) }
-  claim if is_safe_compartment(next, own) { result.listed.is_empty() }
-  claim if is_safe(@setup) and own.plan(next.schedules) is some(own_plan) {
-    has_every_clash(result, own_plan, next.calendar)
+fn Site.compartment_problems(self, name: Name, own: Compartment, next: View) -> SubjectProblems {
+  claim if is_safe(@setup) and result.listed.is_empty() { is_safe_compartment(next.setup, own) }
+  claim if is_safe_compartment(next.setup, own) { result.listed.is_empty() }
+  claim if is_safe(@setup) and own.plan(next.setup.schedules) is some(own_plan) {
+    has_every_clash(result, own_plan, next.setup.calendar)
   }
 
   in_stages = own.stage_ids().flat_map(id => stage_problems(id, own.stages[id], next))
-  prove in_stages.is_empty() == every _, each in own.stages { is_whole_stage(next, each) }
+  prove in_stages.is_empty() == every _, each in own.stages { is_whole_stage(next.setup, each) }
 
-  plan = own.plan(next.schedules) else return SubjectProblems { listed: in_stages }
-  on_days = @plan_problems(:compartment(name), plan, next.calendar, edited)
+  plan = own.plan(next.setup.schedules) else return SubjectProblems { listed: in_stages }
+  subject = Subject.compartment(name)
+  in_full = subject == next.drafted
+  on_days = @plan_problems(subject, plan, next.setup.calendar, in_full)
 
   // The proof is much quicker with this step.
   proof stages_add_no_conflict(in_stages, on_days.listed)
@@ -184,16 +182,16 @@ fn Site.compartment_problems(
 }
 
 // These don't depend on the days, so a stage that has none can have them too.
-fn stage_problems(id: StageId, own: Stage, next: Setup) -> List<Problem> {
-  claim result.is_empty() == is_whole_stage(next, own)
+fn stage_problems(id: StageId, own: Stage, next: View) -> List<Problem> {
+  claim result.is_empty() == is_whole_stage(next.setup, own)
   claim every each in result { each is not :conflict(..) }
-  claim if next.schedules.get(own.follows) is some(followed) {
+  claim if next.setup.schedules.get(own.follows) is some(followed) {
     every track: Track {
       result.has(:empty(id, track)) == followed.periods(track).is_empty()
     }
   }
 
-  shared = next.schedules.get(own.follows) else return [:no_schedule(id, own.follows)]
+  shared = next.setup.schedules.get(own.follows) else return [:no_schedule(id, own.follows)]
   own.orphans(shared).map(key => Problem.orphan(id, next.id_of(own.follows, key)))
     + empty_tracks(id, shared)
 }
@@ -241,7 +239,7 @@ fn Site.plan_problems(
   subject: Subject,
   plan: Plan,
   calendar: Calendar,
-  edited: Subject?,
+  in_full: Bool,
 ) -> SubjectProblems {
   claim if is_safe(@setup) and plan.is_complete() and result.listed.is_empty() {
     holds_all_season(plan, calendar)
@@ -255,7 +253,7 @@ fn Site.plan_problems(
 
   if not plan.is_complete() { return SubjectProblems {} }  // It has no targets to check.
 
-  dates = @unchecked_dates(subject, plan, calendar, edited)
+  dates = @dates_to_check(subject, plan, calendar, in_full)
   found = conflicts.find(plan, calendar, dates)
   SubjectProblems {
     listed: found.listed.map((conflict, seen) => Problem.conflict(conflict, seen)),
@@ -263,12 +261,13 @@ fn Site.plan_problems(
   }
 }
 
-fn Site.unchecked_dates(
+// Unless `in_full` is set, this leaves out the days that the committed setup has passed already.
+fn Site.dates_to_check(
   self,
   subject: Subject,
   plan: Plan,
   calendar: Calendar,
-  edited: Subject?,
+  in_full: Bool,
 ) -> List<Date> {
   claim result.all_distinct(date => date)
   claim if is_safe(@setup) {
@@ -287,7 +286,7 @@ fn Site.unchecked_dates(
   }
 
   dates = calendar.dates_in(plan.season())
-  if subject == edited or @setup.plan(subject) != plan { return dates }
+  if in_full or @setup.plan(subject) != plan { return dates }
 
   has_new_days = calendar != @setup.calendar  // This is much quicker than comparing each window.
   prove every date in dates { has_new_days or not @has_new_window(calendar, date) } by {

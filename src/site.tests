@@ -12,7 +12,7 @@ fn winter_site() -> Site {
   next.compartments["north"] = Compartment(north)
   next.compartments["south"] = Compartment(Stage { follows: "crop" })
   next.calendar.days[march(1)] = winter
-  expect site.adopt(next).is_empty()
+  expect site.adopt(View { setup: next }).is_empty()
   site
 }
 
@@ -20,7 +20,7 @@ fn winter_site() -> Site {
 fn problems_with(change: fn(edit Setup)) -> List<Text> {
   var site = winter_site(), next = copy site.setup
   change(edit next)
-  problems = site.adopt(next)
+  problems = site.adopt(View { setup: next })
   expect site.setup == if problems.is_empty() { next } else { winter_site().setup }
 
   problems.listed.map(finding => match finding.problem {
@@ -72,11 +72,11 @@ test "a new day is refused if its periods would clash on a day that had passed" 
   }
 
   next.calendar.days[march(1)] = winter
-  expect site.adopt(next).is_empty()
+  expect site.adopt(View { setup: next }).is_empty()
 
   // The next day's heating now starts at 22:00 on the first, while the vents are set for the night.
   next.calendar.days[march(2)] = summer
   [Finding { problem: :conflict(_, seen), .. }] =
-    site.adopt(next).listed else panic("it has one problem")
+    site.adopt(View { setup: next }).listed else panic("it has one problem")
   expect seen.first == march(1)
 }

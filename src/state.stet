@@ -12,6 +12,7 @@ import ./saved_setup { OutlineRow, StagedRows, has_same_compartments, is_same_se
 import ./schedule { Name }
 import ./setup { Setup, Subject }
 import ./site { Site, is_safe }
+import ./view { View }
 import ./weather { Weather }
 
 pub const max_days = 1_100  // About three years of daylight, and as many of weather.
@@ -62,7 +63,7 @@ pub fn State.commit(edit self, pending: Draft) -> Size {
   spec before = (old self).setup()
 
   // **COMMIT.** It saves the draft and nothing else, or is refused and changes nothing.
-  claim if succeeds { is_same_setup(@setup(), pending.laid_over(before)) }
+  claim if succeeds { is_same_setup(@setup(), pending.laid_over(before).setup) }
   claim if fails { identical(@setup(), before) }
   claim identical(@weather, old @weather)
   claim if succeeds { pending.is_up_to_date(before) }
@@ -80,7 +81,7 @@ fn State.adopt(edit self, take next: Setup) {
   claim if is_safe((old self).setup()) { succeeds == is_safe(old next) and @is_safe() }
 
   var committed = Site.restored(@setup())
-  fail_if_any(committed.adopt(next))
+  fail_if_any(committed.adopt(View { setup: next }))
   saved_setup.save(committed.setup, edit @outline.setup, edit @staged)
 }
 
