@@ -1,10 +1,8 @@
 // A compartment's crop, in stages. Each applies from its date until the next stage's.
 import time { Date }
 import ./daylight { DayOffset }
-import ./lineage { Seen }
 import ./plan { Plan, StagePlan }
 import ./schedule { Name, Schedule }
-import ./setup { Setup }
 import ./stage { Stage, StageId }
 
 pub const max_dated_stages = 24
@@ -30,49 +28,6 @@ pub fn Compartment.remove(edit self, date: Date) {
   var stages = copy @stages.value
   stages.swap_remove(:dated(date))
   @stages = Frozen.of(stages)
-}
-
-// Others may remove a period that only a draft overrides. This refiles such overrides, given the
-// schedules as the draft last saw them.
-pub fn Compartment.caught_up(self, seen: Seen, committed: Setup) -> Compartment {
-  // **Others' commits.** They never erase a draft's override, or put it on any period but its heir.
-  claim every id: StageId { result.stages.has(id) == @stages.has(id) }
-  claim if seen.version == committed.ledger.version {
-    identical(result, self)
-  } else {
-    every id, _ in @stages { @has_caught_up(id, result, seen, committed) }
-  }
-
-  if seen.version == committed.ledger.version { return self }
-
-  var next = copy self
-  for id, own in @stages {
-    invariant every each: StageId {
-      if _rest.has(each) or not @stages.has(each) {
-        identical(next.stages.get(each), @stages.get(each))
-      } else {
-        @has_caught_up(each, next, seen, committed)
-      }
-    }
-
-    changes = committed.changes(own.follows, seen)
-    if own.periods.all((key, _) => changes.keeps(key)) { continue }
-    next.put(id, own.caught_up(changes))
-  }
-
-  next
-}
-
-spec fn Compartment.has_caught_up(
-  self,
-  id: StageId,
-  after: Compartment,
-  seen: Seen,
-  committed: Setup,
-) -> Bool {
-  was = @stages.get(id) else return false
-  now = after.stages.get(id) else return false
-  stage.is_caught_up(was, now, committed.changes(was.follows, seen))
 }
 
 // Returns them in order of their dates.

@@ -1,11 +1,14 @@
 // Opens and edits a draft of one compartment.
 import ./compartment { Compartment, max_dated_stages }
 import ./edits { Edit, SettingsEdit }
-import ./lineage { Seen }
+import ./lineage { Lineage, Version }
 import ./rejection { Rejection, no_period, no_such }
-import ./schedule { Field, LightRange, Name, PeriodId, PeriodKey, Schedule, Setting }
+import ./schedule { Field, LightRange, Name, PeriodId, PeriodKey, Schedule, Setting, or_empty }
 import ./setup { Setup }
-import ./stage { Stage, StageId, is_moved }
+import ./stage { Overrides, Stage, StageId, is_moved, is_orphan_key }
+
+part catch_up
+
 import ./view { View }
 
 pub data CompartmentDraft {
@@ -26,7 +29,7 @@ pub fn CompartmentDraft.new(committed: Setup, name: Name, follows: Name?) -> Com
   claim succeeds
     == ((follows else was?.first().follows) is some(chosen) and committed.schedules.has(chosen))
   claim if succeeds {
-    identical(result.seen.value, committed.seen())
+    identical(result.seen.value, Seen(committed))
       and result.name == name
       and identical(result.base, was)
       and result.edited.first().follows == (follows else was?.first().follows)
@@ -48,28 +51,7 @@ pub fn CompartmentDraft.new(committed: Setup, name: Name, follows: Name?) -> Com
 
   var edited = base else Compartment(Stage { follows: schedule_name })
   edited.put(:first, edited.first().moved_to(schedule_name, committed.schedules))
-  CompartmentDraft { name, base, edited, seen: Frozen.of(committed.seen()) }
-}
-
-pub fn CompartmentDraft.caught_up(self, committed: Setup) -> CompartmentDraft {
-  // What the draft began from catches up along with it.
-  claim result.name == @name
-    and identical(result.base, @base?.caught_up(@seen.value, committed))
-    and identical(result.edited, @edited.caught_up(@seen.value, committed))
-  claim result.seen.version == committed.ledger.version
-  claim identical(
-    result.seen.value,
-    if result.seen.version == @seen.version { @seen.value } else { committed.seen() },
-  )
-
-  if @seen.version == committed.ledger.version { return self }
-
-  CompartmentDraft {
-    name: @name,
-    base: @base?.caught_up(@seen.value, committed),
-    edited: @edited.caught_up(@seen.value, committed),
-    seen: Frozen.of(committed.seen()),
-  }
+  CompartmentDraft { name, base, edited, seen: Frozen.of(Seen(committed)) }
 }
 
 // The draft has to have caught up, or its keys could mean other periods.

@@ -1,6 +1,6 @@
-// Tells a compartment's draft what has become of the periods that it overrides. A draft may miss
-// any number of commits, in which both names and keys can pass to other periods. So comparing the
-// schedules that it saw with the latest isn't enough, and there's no room to keep those in between.
+// Records when periods were added and renamed, for catch_up.stet. A draft may miss any number of
+// commits, in which both names and keys can pass to other periods. So comparing the schedules that
+// it saw with the latest isn't enough, and there's no room to keep those in between.
 import ./schedule { Name, PeriodId, PeriodKey, Schedule, or_empty }
 
 pub type Version = Size  // Counts the changes to the site's committed schedules.
@@ -153,38 +153,4 @@ pub fn Ledger.after(self, from: Map<Name, Schedule>, to: Map<Name, Schedule>) ->
   }
 
   Ledger { version, lineages, lost_rename }
-}
-
-// ## Catching up
-
-// The committed schedules, as they were at a draft's last request.
-pub data Seen { version: Version, schedules: Map<Name, Schedule> }
-
-// What's known of the commits that have taken a schedule from one version to the latest.
-pub data Changes { since: Version, from: Schedule, to: Schedule, lineage: Lineage }
-
-// Whether the period that had this key is still there.
-pub fn Changes.keeps(self, key: PeriodKey) -> Bool {
-  @from.has_key(key)
-    and @to.has_key(key)
-    and not @lineage.added.any(each => each.version > @since and each.key == key)
-}
-
-// Whether a period has been renamed and then removed. Any override that has lost its period may
-// have been on that one, whose last name isn't known.
-pub fn Changes.has_lost_track(self) -> Bool { @lineage.lost_rename > @since }
-
-// Returns the period that an override belongs on now, or none if it's an orphan.
-pub fn Changes.heir(self, key: PeriodKey) -> PeriodKey? {
-  // A period that has been there throughout keeps its own overrides, and takes no others.
-  claim if @keeps(key) { result == key }
-  claim if result is some(found) and @keeps(found) { found == key }
-
-  if @keeps(key) { return key }
-
-  if @has_lost_track() { return none }
-
-  id = @from.id_of(key)
-  namesakes = @lineage.added.filter(each => each.version > @since and each.id() == id)
-  namesakes.min_by(each => each.version)?.key
 }

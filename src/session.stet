@@ -25,8 +25,8 @@ pub fn Session.new() -> Session { Session {} }
 
 pub fn Session.has_draft(self) -> Bool { @pending is not none }
 
-// Every request does this first, even a read or one that's refused, so that an orphan has the last
-// name that its client could have seen.
+// Every request does this first, even a read or one that's refused. catch_up.stet says why, and why
+// it isn't enough.
 pub fn Session.catch_up(edit self) {
   claim @is_held == old @is_held
   claim identical(@pending, old @pending)

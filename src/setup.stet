@@ -3,9 +3,9 @@
 import time { Date }
 import ./compartment { Compartment }
 import ./daylight { Calendar, Daylight }
-import ./lineage { Changes, Ledger, Seen }
+import ./lineage { Ledger }
 import ./plan { Plan }
-import ./schedule { Name, Schedule, or_empty }
+import ./schedule { Name, Schedule }
 
 pub data Setup {
   schedules: Map<Name, Schedule> = Map(),
@@ -37,17 +37,6 @@ pub fn Setup.plan(self, subject: Subject) -> Plan? {
   match subject {
     :schedule(name) => Plan(try @schedules.get(name))
     :compartment(name) => @compartments.get(name)?.plan(@schedules)
-  }
-}
-
-pub fn Setup.seen(self) -> Seen { Seen { version: @ledger.version, schedules: @schedules } }
-
-pub fn Setup.changes(self, name: Name, seen: Seen) -> Changes {
-  Changes {
-    since: seen.version,
-    from: or_empty(seen.schedules, name),
-    to: or_empty(@schedules, name),
-    lineage: @ledger.lineage_of(name),
   }
 }
 

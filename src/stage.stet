@@ -3,7 +3,6 @@
 // needed.
 import bytes { Bytes }
 import time { Date }
-import ./lineage { Changes }
 import ./schedule {
   Field, LightRange, Name, Period, PeriodId, PeriodKey, Ramp, Schedule, Setting, Start, Track,
   or_empty,
@@ -48,7 +47,7 @@ pub fn Overrides.settings(self) -> List<Setting> {
   settings
 }
 
-fn Overrides.has(self, field: Field) -> Bool {
+pub fn Overrides.has(self, field: Field) -> Bool {
   match field {
     :start => @start is not none
     :ramp => @ramp is not none
@@ -57,7 +56,7 @@ fn Overrides.has(self, field: Field) -> Bool {
   }
 }
 
-spec fn Overrides.setting(self, field: Field) -> Setting? {
+pub spec fn Overrides.setting(self, field: Field) -> Setting? {
   match field {
     :start => Setting.start(try @start)
     :ramp => Setting.ramp(try @ramp)
@@ -66,17 +65,17 @@ spec fn Overrides.setting(self, field: Field) -> Setting? {
   }
 }
 
-spec fn Overrides.includes(self, other: Overrides) -> Bool {
+pub spec fn Overrides.includes(self, other: Overrides) -> Bool {
   every field: Field {
     if other.has(field) { @setting(field) == other.setting(field) }
   }
 }
 
-fn Overrides.overlaps(self, other: Overrides) -> Bool {
+pub fn Overrides.overlaps(self, other: Overrides) -> Bool {
   Field.all.any(field => @has(field) and other.has(field))
 }
 
-fn Overrides.joined(self, other: Overrides) -> Overrides {
+pub fn Overrides.joined(self, other: Overrides) -> Overrides {
   Overrides {
     start: @start else other.start,
     ramp: @ramp else other.ramp,
@@ -217,7 +216,7 @@ spec fn keeps_names(
   }
 }
 
-spec fn is_orphan_key(key: PeriodKey, id: PeriodId, shared: Schedule) -> Bool {
+pub spec fn is_orphan_key(key: PeriodKey, id: PeriodId, shared: Schedule) -> Bool {
   not shared.has_key(key) and shared.id_of(key) == id
 }
 
@@ -268,68 +267,4 @@ fn Stage.namesake(self, key: PeriodKey, from: Schedule, to: Schedule) -> PeriodK
   gives_way = not from.has_key(key)
     and @periods.keys().any(other => from.has_key(other) and from.id_of(other) == id)
   if gives_way { none } else { to.key_of(id) }
-}
-
-// ## Others' commits
-
-// Whether a stage has kept every override, and each that applies is on its heir.
-pub spec fn is_caught_up(before: Stage, after: Stage, changes: Changes) -> Bool {
-  after.follows == before.follows
-    and after.light == before.light
-    and has_no_strays(before, after, changes)
-    and every key, own in before.periods {
-      has_kept(after, key, own, changes) and if changes.keeps(key) { after.overrides(key) == own }
-    }
-}
-
-// An override with an heir is an orphan only if that heir has another for the same setting.
-spec fn has_kept(after: Stage, key: PeriodKey, own: Overrides, changes: Changes) -> Bool {
-  is_orphan = any place, kept in after.periods {
-    is_orphan_key(place, changes.from.id_of(key), changes.to) and kept.includes(own)
-  }
-
-  heir = changes.heir(key) else return is_orphan
-  after.overrides(heir).includes(own) or (is_orphan and after.overrides(heir).overlaps(own))
-}
-
-spec fn has_no_strays(before: Stage, after: Stage, changes: Changes) -> Bool {
-  every place, kept in after.periods {
-    every field: Field {
-      if changes.to.has_key(place) and kept.has(field) {
-        any key, own in before.periods {
-          changes.heir(key) == place and own.setting(field) == kept.setting(field)
-        }
-      }
-    }
-  }
-}
-
-// Returns the stage for the latest version of its schedule.
-pub fn Stage.caught_up(self, changes: Changes) -> Stage {
-  claim is_caught_up(self, result, changes)
-
-  var next = Stage { follows: @follows, light: @light }
-  for key, own in @periods {
-    invariant has_no_strays(self, next, changes)
-    invariant every kept, each in @periods {
-      if changes.keeps(kept) {
-        next.overrides(kept) == if _rest.has(kept) { Overrides {} } else { each }
-      }
-    }
-
-    invariant every done, each in @periods {
-      _rest.has(done) or has_kept(next, done, each, changes)
-    }
-
-    // A period takes all of its name's orphans, but can't have two values for one setting.
-    place = if changes.heir(key) is some(heir) and not next.overrides(heir).overlaps(own) {
-      heir
-    } else {
-      changes.to.unused_key(changes.from.id_of(key), next.periods.keys())
-    }
-
-    next.periods[place] = next.overrides(place).joined(own)
-  }
-
-  next
 }

@@ -1,6 +1,7 @@
 // A proof that a draft which has missed commits puts an override where following each of them in
 // turn would have. Nothing here runs.
-import ../lineage { Addition, Changes, Version, is_recorded }
+import ../compartment_draft { Changes, Seen }
+import ../lineage { Addition, Version, is_recorded }
 import ../schedule { Name, PeriodId, PeriodKey, Schedule, or_empty }
 import ../setup { Setup }
 
@@ -61,7 +62,7 @@ pub proof fn never_guesses(setups: [Setup], follows: Name, key: PeriodKey, at: S
   require at < setups.size, setups[0].ledger.has_no_future(), are_consecutive(setups, follows)
   require every each in setups { is_unambiguous(or_empty(each.schedules, follows)) }
 
-  spec changes = setups[at].changes(follows, setups[0].seen())
+  spec changes = Changes(follows, Seen(setups[0]), setups[at])
   claim match changes.heir(key) {
     some(heir) => fate(setups, follows, key, at) == :on(heir)
     none =>
@@ -121,7 +122,7 @@ proof fn tracks_every_commit(setups: [Setup], follows: Name, key: PeriodKey, at:
   require at < setups.size, setups[0].ledger.has_no_future(), are_consecutive(setups, follows)
   require every each in setups { is_unambiguous(or_empty(each.schedules, follows)) }
 
-  spec changes = setups[at].changes(follows, setups[0].seen())
+  spec changes = Changes(follows, Seen(setups[0]), setups[at])
   claim changes.since <= setups[at].ledger.version
   claim every each in changes.lineage.added { each.version <= setups[at].ledger.version }
   claim tracks(changes, key, fate(setups, follows, key, at))
@@ -129,7 +130,7 @@ proof fn tracks_every_commit(setups: [Setup], follows: Name, key: PeriodKey, at:
   if at == 0 { return }
   tracks_every_commit(setups, follows, key, at - 1)
   tracks_one_commit(
-    setups[at - 1].changes(follows, setups[0].seen()),
+    Changes(follows, Seen(setups[0]), setups[at - 1]),
     changes,
     setups[at].ledger.version,
     key,
