@@ -4,21 +4,23 @@
 // - Before each request, in `Session.catch_up`. The session keeps the result even if the request
 //   only reads or is refused, so that an orphan has the last name that its client could have seen.
 // - Whenever it's used with what's committed, in `Draft.apply`, `laid_over` and `proposal`. Those
-//   are given a later read of the store, and the keys have to be right for that one. A COMMIT,
-//   above all, waits its turn behind others' commits. If there have been none, catching up does
-//   nothing.
+//   are given a later read of the store, and the keys have to be right for that one. For example, a
+//   COMMIT waits its turn behind others' commits. If there have been none, this does nothing.
 part of compartment_draft
 
-pub fn CompartmentDraft.caught_up(self, committed: Setup) -> CompartmentDraft {
+pub fn CompartmentDraft.caught_up(self, committed: Site) -> CompartmentDraft {
   // What the draft began from catches up along with it.
-  claim result.name == @name
-    and identical(result.base, @base.map(own => compartment_caught_up(own, @seen.value, committed)))
-    and identical(result.edited, compartment_caught_up(@edited, @seen.value, committed))
-  claim result.seen.version == committed.ledger.version
-  claim identical(
-    result.seen.value,
-    if result.seen.version == @seen.version { @seen.value } else { Seen(committed) },
-  )
+  claim if @seen.version == committed.ledger.version {
+    identical(result, self)
+  } else {
+    result.name == @name
+      and identical(
+        result.base,
+        @base.map(own => compartment_caught_up(own, @seen.value, committed)),
+      )
+      and identical(result.edited, compartment_caught_up(@edited, @seen.value, committed))
+      and identical(result.seen.value, Seen(committed))
+  }
 
   if @seen.version == committed.ledger.version { return self }
 
@@ -35,18 +37,18 @@ pub fn CompartmentDraft.caught_up(self, committed: Setup) -> CompartmentDraft {
 // The committed schedules, as they were when a draft last caught up.
 pub data Seen { version: Version, schedules: Map<Name, Schedule> }
 
-pub fn Seen.new(committed: Setup) -> Seen {
-  Seen { version: committed.ledger.version, schedules: committed.schedules }
+pub fn Seen.new(committed: Site) -> Seen {
+  Seen { version: committed.ledger.version, schedules: committed.setup.schedules }
 }
 
 // What's known of the commits that have taken a schedule from one version to the latest.
 pub data Changes { since: Version, from: Schedule, to: Schedule, lineage: Lineage }
 
-pub fn Changes.new(name: Name, seen: Seen, committed: Setup) -> Changes {
+pub fn Changes.new(name: Name, seen: Seen, committed: Site) -> Changes {
   Changes {
     since: seen.version,
     from: or_empty(seen.schedules, name),
-    to: or_empty(committed.schedules, name),
+    to: or_empty(committed.setup.schedules, name),
     lineage: committed.ledger.lineage_of(name),
   }
 }
@@ -79,16 +81,10 @@ pub fn Changes.heir(self, key: PeriodKey) -> PeriodKey? {
 
 // ## A compartment
 
-fn compartment_caught_up(before: Compartment, seen: Seen, committed: Setup) -> Compartment {
+fn compartment_caught_up(before: Compartment, seen: Seen, committed: Site) -> Compartment {
   // **Others' commits.** They never erase a draft's override, or put it on any period but its heir.
   claim every id: StageId { result.stages.has(id) == before.stages.has(id) }
-  claim if seen.version == committed.ledger.version {
-    identical(result, before)
-  } else {
-    every id, _ in before.stages { has_caught_up(before, id, result, seen, committed) }
-  }
-
-  if seen.version == committed.ledger.version { return before }
+  claim every id, _ in before.stages { has_caught_up(before, id, result, seen, committed) }
 
   var next = copy before
   for id, own in before.stages {
@@ -113,7 +109,7 @@ spec fn has_caught_up(
   id: StageId,
   after: Compartment,
   seen: Seen,
-  committed: Setup,
+  committed: Site,
 ) -> Bool {
   was = before.stages.get(id) else return false
   now = after.stages.get(id) else return false

@@ -5,6 +5,7 @@ import ./lineage { Lineage, Version }
 import ./rejection { Rejection, no_period, no_such }
 import ./schedule { Field, LightRange, Name, PeriodId, PeriodKey, Schedule, Setting, or_empty }
 import ./setup { Setup }
+import ./site { Site }
 import ./stage { Overrides, Stage, StageId, is_moved, is_orphan_key }
 
 part catch_up
@@ -23,18 +24,19 @@ pub data CompartmentDraft {
 
 // A new compartment has to name its schedule. One that exists may, and then its first stage moves
 // to that one.
-pub fn CompartmentDraft.new(committed: Setup, name: Name, follows: Name?) -> CompartmentDraft {
+pub fn CompartmentDraft.new(committed: Site, name: Name, follows: Name?) -> CompartmentDraft {
   // **Opening a compartment.** Its draft begins with all of its overrides, even if it's moving.
-  spec was = committed.compartments.get(name)
+  spec was = committed.setup.compartments.get(name)
   claim succeeds
-    == ((follows else was?.first().follows) is some(chosen) and committed.schedules.has(chosen))
+    == ((follows else was?.first().follows) is some(chosen)
+      and committed.setup.schedules.has(chosen))
   claim if succeeds {
     identical(result.seen.value, Seen(committed))
       and result.name == name
       and identical(result.base, was)
       and result.edited.first().follows == (follows else was?.first().follows)
       and if was is some(existing) {
-        is_moved(existing.first(), result.edited.first(), committed.schedules)
+        is_moved(existing.first(), result.edited.first(), committed.setup.schedules)
       } else {
         result.edited.first().light is none and result.edited.first().periods.is_empty()
       }
@@ -43,31 +45,31 @@ pub fn CompartmentDraft.new(committed: Setup, name: Name, follows: Name?) -> Com
       }
   }
 
-  base = copy committed.compartments.get(name)
+  base = copy committed.setup.compartments.get(name)
   schedule_name = follows
     else base?.first().follows
     else fail Rejection(:missing, "compartment {name} is new, so name the schedule that it follows")
-  if not committed.schedules.has(schedule_name) { fail no_such(:schedule(schedule_name)) }
+  if not committed.setup.schedules.has(schedule_name) { fail no_such(:schedule(schedule_name)) }
 
   var edited = base else Compartment(Stage { follows: schedule_name })
-  edited.put(:first, edited.first().moved_to(schedule_name, committed.schedules))
+  edited.put(:first, edited.first().moved_to(schedule_name, committed.setup.schedules))
   CompartmentDraft { name, base, edited, seen: Frozen.of(Seen(committed)) }
 }
 
 // The draft has to have caught up, or its keys could mean other periods.
-pub fn CompartmentDraft.laid_over(self, committed: Setup) -> View {
+pub fn CompartmentDraft.laid_over(self, committed: Site) -> View {
   proved require @seen.version == committed.ledger.version
 
-  var next = copy committed
+  var next = copy committed.setup
   next.compartments[@name] = @edited
   View { setup: next, drafted: :compartment(@name) }
 }
 
 // ## Editing
 
-pub fn CompartmentDraft.apply(edit self, request: Edit, committed: Setup) {
+pub fn CompartmentDraft.apply(edit self, request: Edit, committed: Site) {
   var next = @caught_up(committed)
-  edit_compartment(edit next.edited, request, committed)
+  edit_compartment(edit next.edited, request, committed.setup)
   self = next
 }
 

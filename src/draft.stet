@@ -1,5 +1,6 @@
 // One session's uncommitted changes to a shared schedule or to one compartment, and how they're
 // committed. A draft is a value that its connection owns, so no other session can see it.
+// catch_up.stet says why each use of a compartment's draft begins by catching it up.
 import ./compartment_draft { CompartmentDraft }
 import ./daylight { Season }
 import ./edits { Edit }
@@ -30,7 +31,7 @@ pub fn Draft.season(self) -> Season {
   }
 }
 
-pub fn Draft.apply(edit self, request: Edit, committed: Setup) {
+pub fn Draft.apply(edit self, request: Edit, committed: Site) {
   // **Edits.** One that's rejected leaves the draft as it was. None changes what the draft is of or
   // what it began from, and each changes only the period, setting, override or stage that it names.
   claim if fails { identical(self, old self) }
@@ -40,7 +41,7 @@ pub fn Draft.apply(edit self, request: Edit, committed: Setup) {
 
   claim if succeeds and old self is :compartment(before) {
     self is :compartment(after)
-      and after.is_edit_of(before.caught_up(committed), request, committed)
+      and after.is_edit_of(before.caught_up(committed), request, committed.setup)
   }
 
   match edit self {
@@ -50,7 +51,7 @@ pub fn Draft.apply(edit self, request: Edit, committed: Setup) {
 }
 
 // Returns the setup as it would be if this were committed now.
-pub fn Draft.laid_over(self, committed: Setup) -> View {
+pub fn Draft.laid_over(self, committed: Site) -> View {
   match self {
     :schedule(own) => own.laid_over(committed)
     :compartment(own) => own.caught_up(committed).laid_over(committed)
@@ -60,15 +61,15 @@ pub fn Draft.laid_over(self, committed: Setup) -> View {
 // ## Committing
 
 // Like `laid_over`, but fails if it couldn't be committed whatever its settings were.
-pub fn Draft.proposal(self, committed: Setup) -> View {
+pub fn Draft.proposal(self, committed: Site) -> View {
   next = match self {
     :schedule(own) => {
-      if committed.schedules.get(own.name) != own.base { fail stale() }
+      if committed.setup.schedules.get(own.name) != own.base { fail stale() }
       own.laid_over(committed)
     }
     :compartment(own) => {
       current = own.caught_up(committed)
-      if committed.compartments.get(own.name) != current.base { fail stale() }
+      if committed.setup.compartments.get(own.name) != current.base { fail stale() }
       current.laid_over(committed)
     }
   }
@@ -87,10 +88,10 @@ fn stale() -> Rejection {
   Rejection(:stale, "someone else has changed it since this draft began")
 }
 
-pub spec fn Draft.is_up_to_date(self, committed: Setup) -> Bool {
+pub spec fn Draft.is_up_to_date(self, committed: Site) -> Bool {
   match self {
-    :schedule(own) => committed.schedules.get(own.name) == own.base
-    :compartment(own) => committed.compartments.get(own.name) == own.caught_up(committed).base
+    :schedule(own) => committed.setup.schedules.get(own.name) == own.base
+    :compartment(own) => committed.setup.compartments.get(own.name) == own.caught_up(committed).base
   }
 }
 
@@ -99,41 +100,44 @@ spec fn is_within_quotas(setup: Setup) -> Bool {
 }
 
 pub fn Draft.commit(self, edit committed: Site) {
-  spec before = old committed.setup
+  spec before = old committed
 
   // **Fair commits.** A commit is refused only if it's stale, over a quota or unsafe. That goes
   // for one that mends an unsafe site too.
-  claim if @laid_over(before) returns next and (is_safe(before) or is_safe(next.setup)) {
+  claim if @laid_over(before) returns next and (is_safe(before.setup) or is_safe(next.setup)) {
     succeeds == (@is_up_to_date(before) and is_within_quotas(next.setup) and is_safe(next.setup))
   }
 
   claim if succeeds { identical(committed.setup, @laid_over(before).setup) }
-  claim identical(committed.setup.calendar, before.calendar)
+  claim identical(committed.setup.calendar, before.setup.calendar)
 
   // **Refusals.** A commit that's refused changes nothing.
-  claim if fails { identical(committed.setup, before) }
+  claim if fails { identical(committed, before) }
 
   // **Overrides.** Committing a schedule leaves every compartment's overrides as they were.
-  claim if self is :schedule(..) { identical(committed.setup.compartments, before.compartments) }
+  claim if self is :schedule(..) {
+    identical(committed.setup.compartments, before.setup.compartments)
+  }
 
   // **Lost updates.** A commit replaces only what its draft began from, with just what it holds.
   claim if succeeds and self is :schedule(own) {
-    before.schedules.get(own.name) == own.base
+    before.setup.schedules.get(own.name) == own.base
       and committed.setup.schedules.get(own.name) == own.edited
       and every other: Name {
-        other == own.name or committed.setup.schedules.get(other) == before.schedules.get(other)
+        other == own.name
+          or committed.setup.schedules.get(other) == before.setup.schedules.get(other)
       }
   }
 
   claim if succeeds and self is :compartment(own) {
-    before.compartments.get(own.name) == own.caught_up(before).base
+    before.setup.compartments.get(own.name) == own.caught_up(before).base
       and committed.setup.compartments.get(own.name) == own.caught_up(before).edited
-      and identical(committed.setup.schedules, before.schedules)
+      and identical(committed.setup.schedules, before.setup.schedules)
       and every other: Name {
         other == own.name
-          or committed.setup.compartments.get(other) == before.compartments.get(other)
+          or committed.setup.compartments.get(other) == before.setup.compartments.get(other)
       }
   }
 
-  fail_if_any(committed.adopt(@proposal(committed.setup)))
+  fail_if_any(committed.adopt(@proposal(committed)))
 }

@@ -10,9 +10,9 @@ fn new_schedule(name: Name, edited: Schedule) -> Draft {
   :schedule(ScheduleDraft { name, base: none, edited })
 }
 
-fn of_schedule(committed: Setup, name: Name) -> Draft { :schedule(ScheduleDraft(committed, name)) }
+fn of_schedule(committed: Site, name: Name) -> Draft { :schedule(ScheduleDraft(committed, name)) }
 
-fn of_compartment(committed: Setup, name: Name, follows: Name) -> Draft {
+fn of_compartment(committed: Site, name: Name, follows: Name) -> Draft {
   :compartment(CompartmentDraft(committed, name, follows))
 }
 
@@ -23,12 +23,12 @@ fn site_with_crop() -> Site {
 }
 
 fn commit_edits(edit committed: Site, take pending: Draft, requests: [SettingsEdit]) {
-  for change in requests { pending.apply(:settings(change, none), committed.setup) }
+  for change in requests { pending.apply(:settings(change, none), committed) }
   pending.commit(edit committed)
 }
 
 test "a rejected edit leaves the draft as it was" (requests: List<Edit>) {
-  committed = site_with_crop().setup
+  committed = site_with_crop()
   var pending = if each(true, false) {
     of_schedule(committed, "crop")
   } else {
@@ -45,11 +45,11 @@ test "a compartment that moves to another schedule has to give up the overrides 
   var committed = site_with_crop(), other = winter_crop()
   other.heat[0].name = "morning"
   new_schedule("other", other).commit(edit committed)
-  commit_edits(edit committed, of_compartment(committed.setup, "north", "crop"), [
+  commit_edits(edit committed, of_compartment(committed, "north", "crop"), [
     :set(day_heat, :temp(190)),
   ])
 
-  moved = of_compartment(committed.setup, "north", "other")
+  moved = of_compartment(committed, "north", "other")
   expect moved.commit(edit committed) fails Rejection { code: :problems, .. }
   commit_edits(edit committed, moved, [:inherit(day_heat, :temp)])
   expect committed.setup.compartments["north"] == Compartment(Stage { follows: "other" })
@@ -60,7 +60,7 @@ test "there's a limit on schedules and on compartments, but those that exist can
   for i in 1..max_schedules { new_schedule("{i}", winter_crop()).commit(edit committed) }
 
   for i in 0..max_compartments {
-    of_compartment(committed.setup, "{i}", "crop").commit(edit committed)
+    of_compartment(committed, "{i}", "crop").commit(edit committed)
   }
 
   expect new_schedule("more", winter_crop()).commit(edit committed) fails Rejection {
@@ -68,10 +68,10 @@ test "there's a limit on schedules and on compartments, but those that exist can
     ..,
   }
 
-  expect of_compartment(committed.setup, "more", "crop").commit(edit committed) fails Rejection {
+  expect of_compartment(committed, "more", "crop").commit(edit committed) fails Rejection {
     code: :full,
     ..,
   }
 
-  commit_edits(edit committed, of_schedule(committed.setup, "crop"), [:set_margin(5)])
+  commit_edits(edit committed, of_schedule(committed, "crop"), [:set_margin(5)])
 }

@@ -1,4 +1,4 @@
-// How the store keeps a Setup. A change writes the whole of each row that it touches, and a full
+// How the store keeps a Site. A change writes the whole of each row that it touches, and a full
 // site's stages take 5 MB. So each compartment that has dated stages has a row of its own.
 import server/store
 import ./compartment { Compartment }
@@ -6,7 +6,7 @@ import ./daylight { Calendar }
 import ./lineage { Ledger }
 import ./schedule { Name, PeriodKey, Schedule }
 import ./setup { Setup }
-import ./site { is_safe }
+import ./site { Site, is_safe }
 import ./stage { Stage }
 
 // All that's saved of a site but its dated stages and its weather. `compartments` has their first
@@ -27,7 +27,6 @@ pub fn load(outline: Outline, staged: StagedRows) -> Setup {
   claim terminates
   claim identical(result.schedules, outline.schedules)
     and identical(result.calendar, outline.calendar)
-    and identical(result.ledger, outline.ledger)
   claim result.compartments.keys() == outline.compartments.keys()
   claim every name, first in outline.compartments {
     identical(result.compartments.get(name), some(staged.row(name) else Compartment(first)))
@@ -45,12 +44,7 @@ pub fn load(outline: Outline, staged: StagedRows) -> Setup {
     compartments[name] = staged.get(name) else Compartment(outline.compartments[name])
   }
 
-  Setup {
-    schedules: outline.schedules,
-    compartments,
-    calendar: outline.calendar,
-    ledger: outline.ledger,
-  }
+  Setup { schedules: outline.schedules, compartments, calendar: outline.calendar }
 }
 
 // Unlike `==`, these also compare the order of what's in a Map, which replies follow. Unlike
@@ -73,45 +67,31 @@ pub spec fn is_same_setup(a: Setup, b: Setup) -> Bool {
     and has_same_compartments(a, b)
 }
 
-pub fn save(next: Setup, edit outline: Outline, edit staged: StagedRows) {
-  // **Saving.** A setup is loaded just as it was saved.
-  claim is_same_setup(load(outline, staged), next)
-  claim if is_safe(next) { is_safe(load(outline, staged)) }
-
-  // **The ledger.** It records every change to the schedules.
-  spec was = old outline
-  claim identical(
-    outline.ledger.value,
-    if next.schedules == was.schedules {
-      was.ledger.value
-    } else {
-      was.ledger.after(was.schedules, next.schedules)
-    },
-  )
+pub fn save(next: Site, edit outline: Outline, edit staged: StagedRows) {
+  // **Saving.** A site is loaded just as it was saved.
+  claim is_same_setup(load(outline, staged), next.setup)
+  claim if is_safe(next.setup) { is_safe(load(outline, staged)) }
+  claim identical(outline.ledger, next.ledger)
 
   outline = Outline {
-    schedules: next.schedules,
+    schedules: next.setup.schedules,
     compartments: Map.of(
-      next.compartments.keys(),
-      name => (name, copy next.compartments[name].first()),
+      next.setup.compartments.keys(),
+      name => (name, copy next.setup.compartments[name].first()),
     ),
-    calendar: next.calendar,
-    ledger: if next.schedules == outline.schedules {
-      outline.ledger
-    } else {
-      Frozen.of(outline.ledger.after(outline.schedules, next.schedules))
-    },
+    calendar: next.setup.calendar,
+    ledger: next.ledger,
   }
 
-  save_staged(next.compartments, edit staged)
+  save_staged(next.setup.compartments, edit staged)
 
   spec loaded = load(outline, staged)
-  prove loaded.compartments.keys() == next.compartments.keys()
-  prove every _, own in next.compartments {
+  prove loaded.compartments.keys() == next.setup.compartments.keys()
+  prove every _, own in next.setup.compartments {
     if own.stages.size <= 1 { are_alike(Compartment(own.first()), own) }
   }
 
-  proof stays_safe(loaded, next)
+  proof stays_safe(loaded, next.setup)
 }
 
 fn row_for(compartments: Map<Name, Compartment>, name: Name) -> Compartment? {

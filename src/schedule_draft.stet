@@ -4,7 +4,7 @@ import ./rejection { Rejection, no_period }
 import ./schedule {
   Field, Name, Period, PeriodId, Removed, Schedule, Track, max_periods, renamed, with_key,
 }
-import ./setup { Setup }
+import ./site { Site }
 import ./view { View }
 
 pub data ScheduleDraft {
@@ -14,17 +14,17 @@ pub data ScheduleDraft {
   removed: List<Removed> = [],
 }
 
-pub fn ScheduleDraft.new(committed: Setup, name: Name) -> ScheduleDraft {
+pub fn ScheduleDraft.new(committed: Site, name: Name) -> ScheduleDraft {
   // **Opening a schedule.** Its draft begins as what's committed.
-  spec was = committed.schedules.get(name)
+  spec was = committed.setup.schedules.get(name)
   claim result == ScheduleDraft { name, base: was, edited: was else Schedule {}, removed: [] }
 
-  base = copy committed.schedules.get(name)
+  base = copy committed.setup.schedules.get(name)
   ScheduleDraft { name, base, edited: base else Schedule {} }
 }
 
-pub fn ScheduleDraft.laid_over(self, committed: Setup) -> View {
-  var next = copy committed
+pub fn ScheduleDraft.laid_over(self, committed: Site) -> View {
+  var next = copy committed.setup
   next.schedules[@name] = @edited
   View { setup: next, drafted: :schedule(@name), removed: @removed }
 }

@@ -13,7 +13,7 @@ import ./protocol { Request }
 import ./rejection { Rejection, fail_if_any, no_such }
 import ./report
 import ./schedule_draft { ScheduleDraft }
-import ./setup { Setup, Subject }
+import ./setup { Subject }
 import ./site { Site }
 import ./state { State, database }
 import ./view { View }
@@ -122,7 +122,7 @@ pub fn Session.respond(edit self, edit connection: Connection, request: Request)
     :forget(dates) => state.change(saved => saved.forget(dates.first, dates.last))
     :readings(date) =>
       send_lines(edit connection, report.readings(database.state().weather_on(date)))
-    :days => send_lines(edit connection, report.days(committed().calendar))
+    :days => send_lines(edit connection, report.days(committed().setup.calendar))
     :edit_schedule(name) => @begin(:schedule(ScheduleDraft(committed(), name)))
     :edit_compartment(name, follows) =>
       @begin(:compartment(CompartmentDraft(committed(), name, follows)))
@@ -158,15 +158,12 @@ fn send_lines(edit connection: Connection, lines: [Text]) {
   for line in lines { connection.send("{line}\n") }
 }
 
-fn committed() -> Setup { database.state().setup() }
+fn committed() -> Site { database.state().site() }
 
 // What this session sees: the latest that's committed, with its own draft laid over that.
 fn Session.view(self) -> View {
-  if @pending is some(pending) {
-    pending.laid_over(committed())
-  } else {
-    View { setup: committed() }
-  }
+  pending = @pending else return View { setup: database.state().setup() }
+  pending.laid_over(committed())
 }
 
 fn Session.check_no_draft(self) {
@@ -196,8 +193,8 @@ fn Session.end_hold(edit self) {
 fn no_draft() -> Rejection { Rejection(:no_draft, "begin one with EDIT") }
 
 fn check(pending: Draft) -> Text {
-  site = Site.restored(committed())
-  next = pending.proposal(site.setup)
+  site = committed()
+  next = pending.proposal(site)
   fail_if_any(cores.compute(() => site.review(next)) else fail EndReason.aborted)
   report.days_checked(next.setup.calendar.dates_in(pending.season()).size)
 }

@@ -3,7 +3,6 @@
 import time { Date }
 import ./compartment { Compartment }
 import ./daylight { Calendar, Daylight }
-import ./lineage { Ledger }
 import ./plan { Plan }
 import ./schedule { Name, Schedule }
 
@@ -11,9 +10,6 @@ pub data Setup {
   schedules: Map<Name, Schedule> = Map(),
   compartments: Map<Name, Compartment> = Map(),
   calendar: Calendar = Calendar {},
-
-  // This is of the committed schedules, and only changes as they're saved.
-  ledger: Frozen<Ledger> = Frozen.of(Ledger {}),
 }
 
 // Something that has targets, and can be edited.

@@ -5,6 +5,7 @@ import ./compartment { Compartment }
 import ./conflicts { Conflict, clashing_days }
 import ./daylight { Calendar }
 import ./proofs/handover
+import ./lineage { Ledger }
 import ./plan { Plan }
 import ./problem { SiteProblems, Problem, SubjectProblems }
 import ./schedule { Name, Schedule, Track }
@@ -99,7 +100,10 @@ pub proof fn ramps_from_the_period_before(
 
 // ## The site
 
-pub type Site { pub readonly setup: Setup = Setup {} }
+pub type Site {
+  pub readonly setup: Setup = Setup {},
+  pub readonly ledger: Frozen<Ledger> = Frozen.of(Ledger {}),  // Open drafts catch up by this.
+}
   // **Commits.** A site starts out safe, and nothing makes it unsafe.
   claim every method {
     if is_safe(old @setup) { is_safe(@setup) }
@@ -111,8 +115,19 @@ pub fn Site.new() -> Site {
   Site {}
 }
 
-// Returns the site whose setup the store has kept. State's rules see that it's safe.
-pub fn Site.restored(take setup: Setup) -> Site { Site { setup } }
+// Returns the site that the store has kept. State's rules see that it's safe.
+pub fn Site.restored(take setup: Setup, take ledger: Frozen<Ledger>) -> Site {
+  Site { setup, ledger }
+}
+
+// Whether the ledger has taken in the change from one site to the next, if its schedules changed.
+pub spec fn is_in_ledger(before: Site, after: Site) -> Bool {
+  (was, now) = (before.setup.schedules, after.setup.schedules)
+  identical(
+    after.ledger.value,
+    if now == was { before.ledger.value } else { before.ledger.after(was, now) },
+  )
+}
 
 // Makes `next` the committed setup, unless it has problems, which are then returned.
 pub fn Site.adopt(edit self, take next: View) -> SiteProblems {
@@ -120,8 +135,17 @@ pub fn Site.adopt(edit self, take next: View) -> SiteProblems {
   claim if is_safe(old @setup) { result.is_empty() == is_safe(old next.setup) }
   claim if is_safe(old next.setup) { result.is_empty() }
 
+  // **The ledger.** It records every change to the schedules.
+  claim is_in_ledger(old self, self)
+
   problems = @review(next)
-  if problems.is_empty() { @setup = take next.setup }
+  if not problems.is_empty() { return problems }
+
+  if next.setup.schedules != @setup.schedules {
+    @ledger = Frozen.of(@ledger.after(@setup.schedules, next.setup.schedules))
+  }
+
+  @setup = take next.setup
   problems
 }
 

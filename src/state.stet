@@ -11,7 +11,7 @@ import ./rejection { Rejection, fail_if_any, no_such }
 import ./saved_setup { OutlineRow, StagedRows, has_same_compartments, is_same_setup }
 import ./schedule { Name }
 import ./setup { Setup, Subject }
-import ./site { Site, is_safe }
+import ./site { Site, is_in_ledger, is_safe }
 import ./view { View }
 import ./weather { Weather }
 
@@ -32,6 +32,13 @@ pub fn State.setup(self) -> Setup {
   saved_setup.load(@outline.setup, @staged)
 }
 
+pub fn State.site(self) -> Site {
+  claim identical(result.ledger, @outline.setup.ledger)
+
+  Site.restored(@setup(), @outline.setup.ledger)
+}
+
+// This is much cheaper than loading the site.
 pub fn State.version(self) -> Version { @outline.setup.ledger.version }
 
 pub State is saved_state.Stored {
@@ -42,6 +49,9 @@ pub State is saved_state.Stored {
 
     // **Overrides.** No change to the schedules or the days touches a compartment.
     proved require keeps_overrides(before, after)
+
+    // **The ledger.** No change to the schedules is saved without its record.
+    proved require is_in_ledger(before.site(), after.site())
   }
 }
 
@@ -63,15 +73,18 @@ pub fn State.commit(edit self, pending: Draft) -> Size {
   spec before = (old self).setup()
 
   // **COMMIT.** It saves the draft and nothing else, or is refused and changes nothing.
-  claim if succeeds { is_same_setup(@setup(), pending.laid_over(before).setup) }
+  claim if succeeds {
+    is_same_setup(@setup(), pending.laid_over((old self).site()).setup)
+  }
+
   claim if fails { identical(@setup(), before) }
   claim identical(@weather, old @weather)
-  claim if succeeds { pending.is_up_to_date(before) }
+  claim if succeeds { pending.is_up_to_date((old self).site()) }
   claim if fails { Draft.commit failed _ }
 
-  var committed = Site.restored(@setup())
+  var committed = @site()
   pending.commit(edit committed)
-  saved_setup.save(committed.setup, edit @outline.setup, edit @staged)
+  saved_setup.save(committed, edit @outline.setup, edit @staged)
   committed.setup.calendar.dates_in(pending.season()).size
 }
 
@@ -80,9 +93,9 @@ fn State.adopt(edit self, take next: Setup) {
   claim identical(@weather, old @weather)
   claim if is_safe((old self).setup()) { succeeds == is_safe(old next) and @is_safe() }
 
-  var committed = Site.restored(@setup())
+  var committed = @site()
   fail_if_any(committed.adopt(View { setup: next }))
-  saved_setup.save(committed.setup, edit @outline.setup, edit @staged)
+  saved_setup.save(committed, edit @outline.setup, edit @staged)
 }
 
 pub fn State.delete(edit self, subject: Subject) {

@@ -3,7 +3,7 @@
 import ../compartment_draft { Changes, Seen }
 import ../lineage { Addition, Version, is_recorded }
 import ../schedule { Name, PeriodId, PeriodKey, Schedule, or_empty }
-import ../setup { Setup }
+import ../site { Site }
 
 spec type Fate = on(PeriodKey) | orphan(PeriodId)
 
@@ -19,29 +19,29 @@ spec fn Fate.after(self, from: Schedule, to: Schedule) -> Fate {
   if to.key_of(id) is some(added) and not from.has_key(added) { :on(added) } else { :orphan(id) }
 }
 
-// What has become of an override in the first of these setups, by a later one.
-spec fn fate(setups: [Setup], follows: Name, key: PeriodKey, at: Size) -> Fate {
-  require at < setups.size
+// What has become of an override in the first of these sites, by a later one.
+spec fn fate(sites: [Site], follows: Name, key: PeriodKey, at: Size) -> Fate {
+  require at < sites.size
 
-  now = or_empty(setups[at].schedules, follows)
+  now = or_empty(sites[at].setup.schedules, follows)
   if at > 0 {
-    return fate(setups, follows, key, at - 1)
-      .after(or_empty(setups[at - 1].schedules, follows), now)
+    return fate(sites, follows, key, at - 1)
+      .after(or_empty(sites[at - 1].setup.schedules, follows), now)
   }
 
   if now.has_key(key) { :on(key) } else { :orphan(now.id_of(key)) }
 }
 
-// Whether each setup follows the one before by one change to the schedules, as `save` records it.
-spec fn are_consecutive(setups: [Setup], follows: Name) -> Bool {
-  every i in 1..setups.size {
-    (was, now) = (setups[i - 1], setups[i])
+// Whether each site follows the one before by one change to the schedules, as `adopt` records it.
+spec fn are_consecutive(sites: [Site], follows: Name) -> Bool {
+  every i in 1..sites.size {
+    (was, now) = (sites[i - 1], sites[i])
     now.ledger.version == was.ledger.version + 1
       and is_recorded(
         was.ledger.lineage_of(follows),
         now.ledger.lineage_of(follows),
-        or_empty(was.schedules, follows),
-        or_empty(now.schedules, follows),
+        or_empty(was.setup.schedules, follows),
+        or_empty(now.setup.schedules, follows),
         now.ledger.version,
       )
   }
@@ -58,19 +58,19 @@ spec fn is_unambiguous(shared: Schedule) -> Bool {
 
 // **Whatever others commit.** An override's heir is its own period. It has none only if it's an
 // orphan, or if the ledger has lost a rename that the draft never saw.
-pub proof fn never_guesses(setups: [Setup], follows: Name, key: PeriodKey, at: Size) {
-  require at < setups.size, setups[0].ledger.has_no_future(), are_consecutive(setups, follows)
-  require every each in setups { is_unambiguous(or_empty(each.schedules, follows)) }
+pub proof fn never_guesses(sites: [Site], follows: Name, key: PeriodKey, at: Size) {
+  require at < sites.size, sites[0].ledger.has_no_future(), are_consecutive(sites, follows)
+  require every each in sites { is_unambiguous(or_empty(each.setup.schedules, follows)) }
 
-  spec changes = Changes(follows, Seen(setups[0]), setups[at])
+  spec changes = Changes(follows, Seen(sites[0]), sites[at])
   claim match changes.heir(key) {
-    some(heir) => fate(setups, follows, key, at) == :on(heir)
+    some(heir) => fate(sites, follows, key, at) == :on(heir)
     none =>
-      changes.has_lost_track() or fate(setups, follows, key, at) == :orphan(changes.from.id_of(key))
+      changes.has_lost_track() or fate(sites, follows, key, at) == :orphan(changes.from.id_of(key))
   }
 
-  tracks_every_commit(setups, follows, key, at)
-  finds_the_heir(changes, key, fate(setups, follows, key, at))
+  tracks_every_commit(sites, follows, key, at)
+  finds_the_heir(changes, key, fate(sites, follows, key, at))
 }
 
 // ## The proof
@@ -118,23 +118,23 @@ proof fn finds_the_heir(changes: Changes, key: PeriodKey, known: Fate) {
   }
 }
 
-proof fn tracks_every_commit(setups: [Setup], follows: Name, key: PeriodKey, at: Size) {
-  require at < setups.size, setups[0].ledger.has_no_future(), are_consecutive(setups, follows)
-  require every each in setups { is_unambiguous(or_empty(each.schedules, follows)) }
+proof fn tracks_every_commit(sites: [Site], follows: Name, key: PeriodKey, at: Size) {
+  require at < sites.size, sites[0].ledger.has_no_future(), are_consecutive(sites, follows)
+  require every each in sites { is_unambiguous(or_empty(each.setup.schedules, follows)) }
 
-  spec changes = Changes(follows, Seen(setups[0]), setups[at])
-  claim changes.since <= setups[at].ledger.version
-  claim every each in changes.lineage.added { each.version <= setups[at].ledger.version }
-  claim tracks(changes, key, fate(setups, follows, key, at))
+  spec changes = Changes(follows, Seen(sites[0]), sites[at])
+  claim changes.since <= sites[at].ledger.version
+  claim every each in changes.lineage.added { each.version <= sites[at].ledger.version }
+  claim tracks(changes, key, fate(sites, follows, key, at))
 
   if at == 0 { return }
-  tracks_every_commit(setups, follows, key, at - 1)
+  tracks_every_commit(sites, follows, key, at - 1)
   tracks_one_commit(
-    Changes(follows, Seen(setups[0]), setups[at - 1]),
+    Changes(follows, Seen(sites[0]), sites[at - 1]),
     changes,
-    setups[at].ledger.version,
+    sites[at].ledger.version,
     key,
-    fate(setups, follows, key, at - 1),
+    fate(sites, follows, key, at - 1),
   )
 }
 
