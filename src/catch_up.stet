@@ -5,30 +5,28 @@
 //   only reads or is refused, so that an orphan has the last name that its client could have seen.
 // - Whenever it's used with what's committed, in `Draft.apply`, `laid_over` and `proposal`. Those
 //   are given a later read of the store, and the keys have to be right for that one. For example, a
-//   COMMIT waits its turn behind others' commits. If there have been none, this does nothing.
+//   COMMIT waits its turn behind others' commits.
 part of compartment_draft
 
-pub fn CompartmentDraft.caught_up(self, committed: Site) -> CompartmentDraft {
+// Returns none if the draft has missed nothing. That's the usual case, and a copy would be slow.
+pub fn CompartmentDraft.caught_up(self, committed: Site) -> CompartmentDraft? {
+  claim (result is none) == (@seen.version == committed.ledger.version)
+
   // What the draft began from catches up along with it.
-  claim if @seen.version == committed.ledger.version {
-    identical(result, self)
-  } else {
-    result.name == @name
-      and identical(
-        result.base,
-        @base.map(own => compartment_caught_up(own, @seen.value, committed)),
-      )
-      and identical(result.edited, compartment_caught_up(@edited, @seen.value, committed))
-      and identical(result.seen.value, Seen(committed))
+  claim if result is some(next) {
+    next.name == @name
+      and identical(next.base, @base.map(own => compartment_caught_up(own, @seen, committed)))
+      and identical(next.edited, compartment_caught_up(@edited, @seen, committed))
+      and identical(next.seen, Seen(committed))
   }
 
-  if @seen.version == committed.ledger.version { return self }
+  if @seen.version == committed.ledger.version { return none }
 
   CompartmentDraft {
     name: @name,
-    base: @base.map(own => compartment_caught_up(own, @seen.value, committed)),
-    edited: compartment_caught_up(@edited, @seen.value, committed),
-    seen: Frozen.of(Seen(committed)),
+    base: @base.map(own => compartment_caught_up(own, @seen, committed)),
+    edited: compartment_caught_up(@edited, @seen, committed),
+    seen: Seen(committed),
   }
 }
 

@@ -16,10 +16,7 @@ pub data CompartmentDraft {
   name: Name,
   base: Compartment?,  // What was committed when the draft began, or none if it's new.
   edited: Compartment,
-
-  // The schedules that the keys in `base` and `edited` refer to. Like their stages, it's shared, so
-  // that a copy of the draft is cheap.
-  seen: Frozen<Seen>,
+  seen: Seen,  // The schedules that the keys in both of those refer to.
 }
 
 // A new compartment has to name its schedule. One that exists may, and then its first stage moves
@@ -31,7 +28,7 @@ pub fn CompartmentDraft.new(committed: Site, name: Name, follows: Name?) -> Comp
     == ((follows else was?.first().follows) is some(chosen)
       and committed.setup.schedules.has(chosen))
   claim if succeeds {
-    identical(result.seen.value, Seen(committed))
+    identical(result.seen, Seen(committed))
       and result.name == name
       and identical(result.base, was)
       and result.edited.first().follows == (follows else was?.first().follows)
@@ -53,7 +50,7 @@ pub fn CompartmentDraft.new(committed: Site, name: Name, follows: Name?) -> Comp
 
   var edited = base else Compartment(Stage { follows: schedule_name })
   edited.put(:first, edited.first().moved_to(schedule_name, committed.setup.schedules))
-  CompartmentDraft { name, base, edited, seen: Frozen.of(Seen(committed)) }
+  CompartmentDraft { name, base, edited, seen: Seen(committed) }
 }
 
 // The draft has to have caught up, or its keys could mean other periods.
@@ -68,9 +65,13 @@ pub fn CompartmentDraft.laid_over(self, committed: Site) -> View {
 // ## Editing
 
 pub fn CompartmentDraft.apply(edit self, request: Edit, committed: Site) {
-  var next = @caught_up(committed)
+  var next = @caught_up(committed) else {
+    edit_compartment(edit @edited, request, committed.setup)
+    return
+  }
+
   edit_compartment(edit next.edited, request, committed.setup)
-  self = next
+  self = next  // This comes last, so that a refused edit changes nothing.
 }
 
 fn edit_compartment(edit own: Compartment, request: Edit, committed: Setup) {

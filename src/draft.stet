@@ -41,7 +41,7 @@ pub fn Draft.apply(edit self, request: Edit, committed: Site) {
 
   claim if succeeds and old self is :compartment(before) {
     self is :compartment(after)
-      and after.is_edit_of(before.caught_up(committed), request, committed.setup)
+      and after.is_edit_of(before.caught_up(committed) else before, request, committed.setup)
   }
 
   match edit self {
@@ -54,7 +54,7 @@ pub fn Draft.apply(edit self, request: Edit, committed: Site) {
 pub fn Draft.laid_over(self, committed: Site) -> View {
   match self {
     :schedule(own) => own.laid_over(committed)
-    :compartment(own) => own.caught_up(committed).laid_over(committed)
+    :compartment(own) => (own.caught_up(committed) else own).laid_over(committed)
   }
 }
 
@@ -68,7 +68,7 @@ pub fn Draft.proposal(self, committed: Site) -> View {
       own.laid_over(committed)
     }
     :compartment(own) => {
-      current = own.caught_up(committed)
+      current = own.caught_up(committed) else own
       if committed.setup.compartments.get(own.name) != current.base { fail stale() }
       current.laid_over(committed)
     }
@@ -91,7 +91,8 @@ fn stale() -> Rejection {
 pub spec fn Draft.is_up_to_date(self, committed: Site) -> Bool {
   match self {
     :schedule(own) => committed.setup.schedules.get(own.name) == own.base
-    :compartment(own) => committed.setup.compartments.get(own.name) == own.caught_up(committed).base
+    :compartment(own) =>
+      committed.setup.compartments.get(own.name) == (own.caught_up(committed) else own).base
   }
 }
 
@@ -130,8 +131,8 @@ pub fn Draft.commit(self, edit committed: Site) {
   }
 
   claim if succeeds and self is :compartment(own) {
-    before.setup.compartments.get(own.name) == own.caught_up(before).base
-      and committed.setup.compartments.get(own.name) == own.caught_up(before).edited
+    before.setup.compartments.get(own.name) == (own.caught_up(before) else own).base
+      and committed.setup.compartments.get(own.name) == (own.caught_up(before) else own).edited
       and identical(committed.setup.schedules, before.setup.schedules)
       and every other: Name {
         other == own.name

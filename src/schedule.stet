@@ -54,9 +54,11 @@ pub data Schedule {
 
 pub fn Schedule.is_complete(self) -> Bool { @heat.size > 0 and @vent.size > 0 }
 
+const empty = Schedule {}
+
 // A schedule that's missing has no periods.
-pub fn or_empty(schedules: Map<Name, Schedule>, name: Name) -> Schedule {
-  schedules.get(name) else Schedule {}
+pub fn or_empty(schedules: Map<Name, Schedule>, name: Name) -> read Schedule {
+  schedules.get(name) else empty
 }
 
 pub type Track = heat | vent

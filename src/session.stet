@@ -33,10 +33,10 @@ pub fn Session.catch_up(edit self) {
     or (last committed returned latest
       and (old @pending) is some(:compartment(before))
       and @pending is some(:compartment(after))
-      and identical(after, before.caught_up(latest)))
+      and identical(some(after), before.caught_up(latest)))
 
   if edit @pending is some(:compartment(own)) and own.seen.version != database.state().version() {
-    own = own.caught_up(committed())
+    if own.caught_up(committed()) is some(next) { own = next }
   }
 }
 
