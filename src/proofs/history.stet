@@ -102,6 +102,8 @@ proof fn have_same_turns(
 
   prove periods_on(a, track, window, one.current.day)
     == periods_on(b, track, window, one.current.day)
+
+  // The same goes for the turn that it ramps from, and for the other plan's current one.
   prove periods_on(a, track, window, one.previous.day)
     == periods_on(b, track, window, one.previous.day)
   prove periods_on(a, track, window, other.current.day)
